@@ -1,0 +1,65 @@
+// What the designer has published, and what each edition was copied from.
+import json { Json }
+import time { Date }
+
+pub type PatternId = distinct Int
+pub type EditionId = distinct Int
+
+// Patterns that name the same chart share it.
+pub data Pattern is Json { name: Text, sizes: List<Text> = [], charts: List<Text> = [] }
+
+// One size of one pattern. A yoke's "M" has nothing to do with a mitten's.
+pub data PatternSize is Json { pattern: PatternId, name: Text }
+
+// Something that a mistake can be in, and that's copied from one edition to the next as a whole.
+pub type Part = words(PatternId) | chart(Text)
+pub Part is Json
+
+// A part as one edition prints it. It has no source if it was written or drawn for that edition.
+pub data Piece is Json { part: Part, source: EditionId? = none }
+
+// A single pattern, a collection or a translation, as it went out. They differ only in their
+// pieces and their language.
+pub data Edition is Json {
+  title: Text,
+  label: Text,
+  language: Text,
+  published: Date,
+  pieces: List<Piece>,
+  sizes: List<PatternSize> = [],
+}
+
+pub fn Edition.name(self) -> Text { "{@title}, {@label}" }
+
+pub fn Edition.prints(self, part: Part) -> Bool { @pieces.any(piece => piece.part == part) }
+
+pub fn Edition.source_of(self, part: Part) -> EditionId? {
+  piece = try @pieces.first_where(piece => piece.part == part)
+  piece.source
+}
+
+// An edition is only ever copied from an earlier one, so no trace can go round in a circle.
+pub data Catalog is Json {
+  patterns: Map<PatternId, Pattern> = Map(),
+  editions: Map<EditionId, Edition> = Map(),
+} where editions.all((id, edition) => edition.copies_only_before(id))
+
+pub fn Edition.copies_only_before(self, id: EditionId) -> Bool {
+  @pieces.all(piece => if piece.source is some(source) { 0 <= source < id } else { true })
+}
+
+pub fn Catalog.prints(self, id: EditionId, part: Part) -> Bool {
+  edition = @editions.get(id) else return false
+  edition.prints(part)
+}
+
+pub fn Catalog.source_of(self, id: EditionId, part: Part) -> EditionId? {
+  claim if result is some(source) { 0 <= source < id and @prints(id, part) }
+
+  edition = try @editions.get(id)
+  edition.source_of(part)
+}
+
+pub fn Catalog.share_language(self, one: EditionId, other: EditionId) -> Bool {
+  @editions.get(one)?.language == @editions.get(other)?.language
+}

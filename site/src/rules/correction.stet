@@ -1,0 +1,35 @@
+// A mistake, and what the designer knows about it at first hand.
+import json { Json }
+import time { Date }
+import ./catalog { EditionId, Part, PatternSize }
+
+// This is also the number that buyers see, as in "No. 3".
+pub type CorrectionId = distinct Int
+
+pub data Wording is Json { place: Text, wrong: Text, right: Text }
+
+// What the designer saw when she looked at one edition. It overrules what that edition inherited.
+pub type Finding = has_mistake | is_right
+pub Finding is Json
+
+pub data Withdrawal is Json { date: Date, reason: Text }
+
+pub data Correction is Json {
+  part: Part,
+  // If there are none, the mistake is in every size.
+  sizes: List<PatternSize> = [],
+  // The edition in which the mistake first appeared.
+  origin: EditionId,
+  findings: Map<EditionId, Finding> = Map(),
+  wording: Wording,
+  // The same wording as it stands in other languages, by their names.
+  translations: Map<Text, Wording> = Map(),
+  recorded: Date,
+  withdrawal: Withdrawal? = none,
+}
+
+pub fn Correction.is_withdrawn(self) -> Bool { @withdrawal is not none }
+
+pub fn Correction.finding_in(self, edition: EditionId) -> Finding? {
+  if edition == @origin { Finding.has_mistake } else { @findings.get(edition) }
+}

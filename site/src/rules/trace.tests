@@ -1,0 +1,90 @@
+import time { Date }
+import ./catalog { Edition, Part, PatternId, PatternSize, Piece }
+import ./correction { Wording }
+
+const hat = Part.words(PatternId(1))
+const star = Part.chart("Star")
+const day = Date.of(2026, 1, 1) else panic("that's a date")
+
+fn size(name: Str) -> PatternSize { PatternSize { pattern: PatternId(1), name } }
+
+fn edition(language: Str, part: Part, source: Int?, sizes: [Str] = ["S", "L"]) -> Edition {
+  Edition {
+    title: "Hat",
+    label: "",
+    language,
+    published: day,
+    pieces: [Piece { part, source: source.map(number => EditionId(number)) }],
+    sizes: sizes.map(size),
+  }
+}
+
+// The editions are numbered from 1.
+fn catalog_of(editions: [Edition]) -> Catalog {
+  var catalog = Catalog {}
+  for index, each_edition in editions { catalog.editions[EditionId(index + 1)] = each_edition }
+  catalog
+}
+
+fn mistake(part: Part, origin: Int, right_in: [Int] = []) -> Correction {
+  Correction {
+    part,
+    origin: EditionId(origin),
+    findings: Map.of(right_in, number => (EditionId(number), :is_right)),
+    wording: Wording { place: "Brim", wrong: "96", right: "98" },
+    recorded: day,
+  }
+}
+
+fn standings(catalog: Catalog, correction: Correction) -> List<Standing> {
+  catalog.editions.map((id, _) => standing(catalog, correction, id))
+}
+
+test "a mistake runs down to copies and translations, and never up or sideways" {
+  catalog = catalog_of([
+    edition("English", hat, none),
+    edition("English", hat, 1),
+    edition("German", hat, 2),
+    edition("French", hat, 1),
+    edition("English", hat, none),
+    edition("English", star, none),
+  ])
+  expect standings(catalog, mistake(hat, 2)) == [:clear, :faulty, :faulty, :clear, :clear, :clear]
+  expect standings(catalog, mistake(hat, 1)) == [:faulty, :faulty, :faulty, :faulty, :clear, :clear]
+}
+
+test "a fix passes to reprints, and leaves a translation faulty or unchecked" {
+  catalog = catalog_of([
+    edition("English", hat, none),
+    edition("German", hat, 1),
+    edition("English", hat, 1),
+    edition("English", hat, 3),
+    edition("French", hat, 3),
+    edition("French", hat, 5),
+  ])
+  expect standings(catalog, mistake(hat, 1, right_in: [3]))
+    == [:faulty, :faulty, :fixed, :fixed, :unchecked, :unchecked]
+  expect standings(catalog, mistake(hat, 1, right_in: [3, 5]))
+    == [:faulty, :faulty, :fixed, :fixed, :fixed, :fixed]
+}
+
+test "a mistake can come back after it was fixed" {
+  catalog = catalog_of([
+    edition("English", hat, none),
+    edition("English", hat, 1),
+    edition("English", hat, 2),
+  ])
+  var correction = mistake(hat, 1, right_in: [2])
+  correction.findings[EditionId(3)] = :has_mistake
+  expect standings(catalog, correction) == [:faulty, :fixed, :faulty]
+}
+
+test "an edition without the size is spared, and still passes the mistake on" {
+  catalog = catalog_of([
+    edition("English", hat, none),
+    edition("English", hat, 1, sizes: ["S"]),
+    edition("English", hat, 2),
+  ])
+  correction = Correction { ..mistake(hat, 1), sizes: [size("L")] }
+  expect standings(catalog, correction) == [:faulty, :other_sizes, :faulty]
+}
