@@ -1,40 +1,4 @@
-import time { Date }
-import ./catalog { Edition, Part, PatternId, PatternSize, Piece }
-import ./correction { Wording }
-
-const hat = Part.words(PatternId(1))
-const star = Part.chart("Star")
-const day = Date.of(2026, 1, 1) else panic("that's a date")
-
-fn size(name: Str) -> PatternSize { PatternSize { pattern: PatternId(1), name } }
-
-fn edition(language: Str, part: Part, source: Int?, sizes: [Str] = ["S", "L"]) -> Edition {
-  Edition {
-    title: "Hat",
-    label: "",
-    language,
-    published: day,
-    pieces: [Piece { part, source: source.map(number => EditionId(number)) }],
-    sizes: sizes.map(size),
-  }
-}
-
-// The editions are numbered from 1.
-fn catalog_of(editions: [Edition]) -> Catalog {
-  var catalog = Catalog {}
-  for index, each_edition in editions { catalog.editions[EditionId(index + 1)] = each_edition }
-  catalog
-}
-
-fn mistake(part: Part, origin: Int, right_in: [Int] = []) -> Correction {
-  Correction {
-    part,
-    origin: EditionId(origin),
-    findings: Map.of(right_in, number => (EditionId(number), :is_right)),
-    wording: Wording { place: "Brim", wrong: "96", right: "98" },
-    recorded: day,
-  }
-}
+import ./fixtures { catalog_of, edition, hat, mistake, size, star }
 
 fn standings(catalog: Catalog, correction: Correction) -> List<Standing> {
   catalog.editions.map((id, _) => standing(catalog, correction, id))

@@ -1,0 +1,70 @@
+// What one person has bought, and what they've been told.
+import json { Json }
+import time { Date }
+import ./catalog { EditionId }
+import ./correction { CorrectionId }
+
+pub table Format | label: Str {
+  download       | "PDF"
+  print          | "Printed copy"
+}
+
+pub Format is Json
+
+pub data Purchase is Json { edition: EditionId, format: Format, date: Date }
+
+// One thing that a buyer can be told.
+pub type News = correction(CorrectionId) | withdrawal(CorrectionId)
+pub News is Json
+
+pub fn News.subject(self) -> CorrectionId {
+  match self {
+    :correction(id) | :withdrawal(id) => id
+  }
+}
+
+pub type Channel = notice | slip
+pub Channel is Json
+
+pub data Telling is Json { date: Date, channel: Channel }
+
+// News is kept by the person and not by the copy, so a second copy brings no second notice.
+pub type Buyer {
+  pub name: Text,
+  pub purchases: List<Purchase> = [],
+  pub readonly heard: Map<News, Telling> = Map(),
+}
+  // What a buyer has heard is never forgotten or rewritten.
+  claim every method {
+    every news, telling in old @heard { @heard.get(news) == telling }
+  }
+
+pub Buyer is Json
+
+pub fn Buyer.new(name: Str) -> Buyer { Buyer { name } }
+
+pub fn Buyer.hear(edit self, items: [News], telling: Telling) {
+  claim every news: News {
+    @heard.has(news) == ((old @heard).has(news) or items.has(news))
+  }
+
+  claim @purchases == old @purchases
+
+  for news in items {
+    if not @heard.has(news) { @heard[news] = telling }
+  }
+}
+
+// Takes over the purchases and the news of another entry that turned out to be the same person.
+pub fn Buyer.absorb(edit self, other: Buyer) {
+  claim every news: News {
+    @heard.has(news) == ((old @heard).has(news) or other.heard.has(news))
+  }
+
+  claim @purchases == old @purchases + other.purchases
+
+  @purchases += other.purchases
+  for news, telling in other.heard {
+    if not @heard.has(news) { @heard[news] = telling }
+  }
+}

@@ -1,0 +1,65 @@
+// Small books for the tests of the rules.
+import email { Email }
+import time { Date }
+import ./book { Book }
+import ./buyer { Buyer, Purchase }
+import ./catalog { Catalog, Edition, EditionId, Part, Pattern, PatternId, PatternSize, Piece }
+import ./correction { Correction, Wording }
+
+pub const hat = Part.words(PatternId(1))
+pub const star = Part.chart("Star")
+pub const day = Date.of(2026, 1, 1) else panic("that's a date")
+
+pub fn size(name: Str) -> PatternSize { PatternSize { pattern: PatternId(1), name } }
+
+pub fn edition(language: Str, part: Part, source: Int?, sizes: [Str] = ["S", "L"]) -> Edition {
+  Edition {
+    title: "Hat",
+    label: language,
+    language,
+    published: day,
+    pieces: [Piece { part, source: source.map(number => EditionId(number)) }],
+    sizes: sizes.map(size),
+  }
+}
+
+// The editions are numbered from 1.
+pub fn catalog_of(editions: [Edition]) -> Catalog {
+  var catalog = Catalog {}
+  catalog.patterns[PatternId(1)] = Pattern { name: "Hat", sizes: ["S", "L"] }
+  for index, each_edition in editions { catalog.editions[EditionId(index + 1)] = each_edition }
+  catalog
+}
+
+pub fn mistake(part: Part, origin: Int, right_in: [Int] = []) -> Correction {
+  Correction {
+    part,
+    origin: EditionId(origin),
+    findings: Map.of(right_in, number => (EditionId(number), :is_right)),
+    wording: Wording { place: "Brim", wrong: "96", right: "98" },
+    recorded: day,
+  }
+}
+
+// A hat in its first edition (1), in German (2), and in a second English edition (3).
+pub fn hat_book() -> Book {
+  catalog = catalog_of([
+    edition("English", hat, none),
+    edition("German", hat, 1),
+    edition("English", hat, 1),
+  ])
+  Book { catalog }
+}
+
+pub fn address(name: Str) -> Email {
+  Email.read("{name}@example.com") else panic("that's an address")
+}
+
+pub fn add_buyer(edit book: Book, name: Str, editions: [Int]) {
+  var buyer = Buyer(name)
+  for number in editions {
+    buyer.purchases.push(Purchase { edition: EditionId(number), format: :download, date: day })
+  }
+
+  book.buyers[address(name)] = buyer
+}

@@ -1,0 +1,103 @@
+// Works out what each buyer still has to be told.
+import email { Email }
+import time { Date }
+import ./book { Book }
+import ./buyer { Buyer, News, Telling }
+import ./catalog { Catalog }
+import ./correction { Correction, CorrectionId }
+import ./trace
+import ./trace_claims { has_mistake, trace_is_exact }
+
+pub data Notice { key to: Email, items: List<News> }
+
+pub fn holds_faulty_copy(catalog: Catalog, correction: Correction, buyer: Buyer) -> Bool {
+  claim result == any bought in buyer.purchases { has_mistake(catalog, correction, bought.edition) }
+
+  prove every bought in buyer.purchases {
+    trace.is_faulty(catalog, correction, bought.edition)
+      == has_mistake(catalog, correction, bought.edition)
+  } by {
+    trace_is_exact(catalog, correction, bought.edition)
+  }
+
+  buyer.purchases.any(bought => trace.is_faulty(catalog, correction, bought.edition))
+}
+
+// What a buyer is owed, in the words of the spec.
+pub spec fn is_owed(book: Book, buyer: Buyer, news: News) -> Bool {
+  correction = book.corrections.get(news.subject()) else return false
+  not buyer.heard.has(news) and match news {
+    :correction(_) => correction.withdrawal is none
+      and any bought in buyer.purchases { has_mistake(book.catalog, correction, bought.edition) }
+    :withdrawal(id) => correction.withdrawal is not none and buyer.heard.has(:correction(id))
+  }
+}
+
+pub fn owed(book: Book, buyer: Buyer) -> List<News> {
+  claim every news: News { result.has(news) == is_owed(book, buyer, news) }
+
+  // No correction comes up twice in a notice, however many of the buyer's copies have it.
+  claim every later in 0..result.size {
+    every earlier in 0..later { result[earlier].subject() != result[later].subject() }
+  }
+
+  var items = List<News>()
+  for id, correction in book.corrections {
+    invariant every news: News {
+      items.has(news) == (is_owed(book, buyer, news) and not _rest.has(news.subject()))
+    }
+
+    invariant every later in 0..items.size {
+      every earlier in 0..later { items[earlier].subject() != items[later].subject() }
+    }
+
+    if news_of(book.catalog, id, correction, buyer) is some(news) { items.push(news) }
+  }
+
+  items
+}
+
+fn news_of(catalog: Catalog, id: CorrectionId, correction: Correction, buyer: Buyer) -> News? {
+  was_told = buyer.heard.has(:correction(id))
+  if correction.is_withdrawn() {
+    if was_told and not buyer.heard.has(:withdrawal(id)) { return News.withdrawal(id) }
+  } else if not was_told and holds_faulty_copy(catalog, correction, buyer) {
+    return News.correction(id)
+  }
+
+  none
+}
+
+// One notice for each buyer who is owed anything.
+pub fn drafts(book: Book) -> List<Notice> {
+  claim every notice in result {
+    book.buyers.get(notice.to) is some(buyer)
+      and not notice.items.is_empty()
+      and notice.items == owed(book, buyer)
+  }
+
+  claim every to, buyer in book.buyers {
+    result.count(notice => notice.to == to) == if owed(book, buyer).is_empty() { 0 } else { 1 }
+  }
+
+  var notices = List<Notice>()
+  for to, buyer in book.buyers {
+    items = owed(book, buyer)
+    if not items.is_empty() { notices.push(Notice { to, items }) }
+  }
+
+  notices
+}
+
+// Records just what the notice said. Anything that came up after it was drafted is still owed.
+pub fn mark_sent(edit book: Book, notice: Notice, date: Date) {
+  claim every to, was in old book.buyers {
+    book.buyers.get(to) is some(now) and every news: News {
+      now.heard.has(news) == (was.heard.has(news) or (to == notice.to and notice.items.has(news)))
+    }
+  }
+
+  if edit book.buyers.get(notice.to) is some(buyer) {
+    buyer.hear(notice.items, Telling { date, channel: :notice })
+  }
+}
