@@ -2,12 +2,19 @@
 import email { Email }
 import json { Json }
 import ./buyer { Buyer }
-import ./catalog { Catalog }
+import ./catalog { Catalog, EditionId }
 import ./correction { Correction, CorrectionId }
+import ./shelf { Shelf }
 
 pub data Book is Json {
   catalog: Catalog = Catalog {},
   corrections: Map<CorrectionId, Correction> = Map(),
   // An address is kept in lower case, so each person has one entry however it was typed.
   buyers: Map<Email, Buyer> = Map(),
+  shelves: Map<EditionId, Shelf> = Map(),
 }
+
+// Why a change wasn't made, in a sentence for the designer.
+pub data Refusal { reason: Text }
+
+pub fn Book.shelf(self, edition: EditionId) -> Shelf { @shelves.get(edition) else Shelf {} }
