@@ -63,3 +63,49 @@ pub fn Catalog.source_of(self, id: EditionId, part: Part) -> EditionId? {
 pub fn Catalog.share_language(self, one: EditionId, other: EditionId) -> Bool {
   @editions.get(one)?.language == @editions.get(other)?.language
 }
+
+// The lookups below are for ids that the book itself holds, which links.stet keeps valid.
+pub fn Catalog.edition(self, id: EditionId) -> read Edition {
+  @editions.get(id) else panic("no edition has this id")
+}
+
+pub fn Catalog.pattern(self, id: PatternId) -> read Pattern {
+  @patterns.get(id) else panic("no pattern has this id")
+}
+
+pub fn Edition.patterns(self) -> List<PatternId> {
+  @pieces.filter_map(piece => if piece.part is :words(pattern) { pattern } else { none })
+}
+
+// The editions that print a part, oldest first.
+pub fn Catalog.printings(self, part: Part) -> List<EditionId> {
+  @editions.keys().filter(id => @prints(id, part)).sorted()
+}
+
+pub fn Catalog.patterns_with(self, part: Part) -> List<PatternId> {
+  match part {
+    :words(pattern) => [pattern]
+    :chart(name) => @patterns.keys().filter(id => @pattern(id).charts.has(name))
+  }
+}
+
+pub fn Catalog.charts_of(self, patterns: [PatternId]) -> List<Text> {
+  Set.of(patterns.flat_map(id => @pattern(id).charts)).into_list()
+}
+
+pub fn Catalog.sizes_of(self, pattern: PatternId) -> List<PatternSize> {
+  @pattern(pattern).sizes.map(name => PatternSize { pattern, name })
+}
+
+pub fn Catalog.part_name(self, part: Part) -> Text {
+  match part {
+    :words(id) => @pattern(id).name
+    :chart(name) => "{name} chart"
+  }
+}
+
+pub fn Catalog.next_edition_id(self) -> EditionId {
+  claim every id, _ in @editions { id < result }
+
+  EditionId(Int(@editions.keys().max() else EditionId(0)) + 1)
+}

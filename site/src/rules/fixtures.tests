@@ -15,7 +15,7 @@ pub fn size(name: Str) -> PatternSize { PatternSize { pattern: PatternId(1), nam
 pub fn edition(language: Str, part: Part, source: Int?, sizes: [Str] = ["S", "L"]) -> Edition {
   Edition {
     title: "Hat",
-    label: language,
+    label: if source is some(number) { "{language} from {number}" } else { language },
     language,
     published: day,
     pieces: [Piece { part, source: source.map(number => EditionId(number)) }],

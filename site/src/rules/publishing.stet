@@ -1,0 +1,104 @@
+// Adds, changes and removes patterns and editions.
+import unicode
+import ./book { Book, Refusal }
+import ./catalog { Catalog, Edition, EditionId, Part, Pattern, PatternId, Piece }
+import ./correction { CorrectionId }
+
+// With no id, the pattern is a new one.
+pub fn save_pattern(edit book: Book, id: PatternId?, pattern: Pattern) {
+  before = copy book.catalog
+  if before.patterns.any((other, it) => other != id and is_same_name(it.name, pattern.name)) {
+    fail Refusal { reason: "There's already a pattern called {pattern.name}." }
+  }
+
+  next_id = PatternId(Int(before.patterns.keys().max() else PatternId(0)) + 1)
+  book.catalog.patterns[id else next_id] = pattern
+  relink_charts(edit book.catalog, before)
+}
+
+pub fn remove_pattern(edit book: Book, id: PatternId) {
+  book.catalog.patterns.retain((other, _) => other != id)
+}
+
+// `fixes` are the corrections that were made in the new edition.
+pub fn add_edition(edit book: Book, edition: Edition, fixes: [CorrectionId]) {
+  id = book.catalog.next_edition_id()
+  put_edition(edit book.catalog, id, edition)
+  for fix in fixes {
+    if edit book.corrections.get(fix) is some(correction) { correction.findings[id] = :is_right }
+  }
+}
+
+pub fn change_edition(edit book: Book, id: EditionId, edition: Edition) {
+  before = copy book.catalog
+  if not before.editions.has(id) { fail Refusal { reason: "That edition has been removed." } }
+  put_edition(edit book.catalog, id, edition)
+  relink_charts(edit book.catalog, before)
+}
+
+pub fn remove_edition(edit book: Book, id: EditionId) {
+  book.catalog.editions.retain((other, _) => other != id)
+  for _, edit correction in book.corrections { correction.findings.swap_remove(id) }
+}
+
+fn put_edition(edit catalog: Catalog, id: EditionId, edition: Edition) {
+  if catalog.editions.any((other, it) => other != id and is_same_name(it.name(), edition.name())) {
+    fail Refusal { reason: "There's already an edition called {edition.name()}." }
+  }
+
+  if not edition.patterns().all(pattern => catalog.patterns.has(pattern)) {
+    fail Refusal { reason: "One of those patterns has been removed." }
+  }
+
+  if not edition.copies_only_before(id) {
+    fail Refusal { reason: "An edition can only be copied from one that was recorded before it." }
+  }
+
+  // allow(slow-guard): One designer's editions are few.
+  catalog.editions[id] = edition
+}
+
+// The designer often notes that a chart is shared only when she finds a mistake in it. So after a
+// change, each edition gets the charts that its patterns now have. A source that she chose stays.
+fn relink_charts(edit catalog: Catalog, before: Catalog) {
+  for id in catalog.editions.keys().sorted() {
+    edition = copy catalog.edition(id)
+    var pieces = edition.pieces.filter(piece => piece.part is :words(_))
+    for name in catalog.charts_of(edition.patterns()) {
+      part = Part.chart(name)
+      is_settled = match edition.source_of(part) {
+        some(source) => catalog.prints(source, part)
+        none => edition.prints(part) and before.printings(part).any(other => other < id)
+      }
+
+      source = if is_settled {
+        edition.source_of(part)
+      } else {
+        likely_source(catalog, id, edition, part)
+      }
+
+      pieces.push(Piece { part, source })
+    }
+
+    // allow(slow-guard): One designer's editions are few.
+    catalog.editions[id].pieces = pieces
+  }
+}
+
+// Where edition `id` most likely got a part. A chart usually comes along with its pattern, and if
+// two patterns bring it, the older is the likelier to have a mistake. Anything else comes from its
+// latest printing, in the same language if there's one.
+pub fn likely_source(catalog: Catalog, id: EditionId, edition: Edition, part: Part) -> EditionId? {
+  earlier = catalog.printings(part).filter(other => other < id)
+  sources = catalog.patterns_with(part).filter_map(pattern => edition.source_of(:words(pattern)))
+  if earlier.first_where(other => sources.has(other)) is some(source) { return source }
+
+  earlier.max_by(other => (catalog.edition(other).language == edition.language, other))
+}
+
+fn is_same_name(one: Str, other: Str) -> Bool { unicode.name_key(one) == unicode.name_key(other) }
+
+// A chart or a language that's typed again in other capitals is the one that's already known.
+pub fn known_spelling(typed: Str, known: [Text]) -> Text {
+  known.first_where(name => is_same_name(name, typed)) else unicode.trim(typed)
+}

@@ -1,0 +1,83 @@
+import ./fixtures { add_buyer, edition, hat, hat_book, mistake, star }
+import ./links { revise }
+import ./slips
+import ./trace
+
+const starry_hat = Pattern { name: "Hat", sizes: ["S", "L"], charts: ["Star"] }
+
+fn chart_sources(book: Book) -> List<Int> {
+  book.catalog.printings(star).map(id => Int(book.catalog.source_of(id, star) else EditionId(0)))
+}
+
+// The yoke's only edition is number 4.
+fn add_yoke(edit book: Book) {
+  save_pattern(edit book, none, Pattern { name: "Yoke", charts: ["Star"] })
+  var yoke = Edition { ..edition("English", :words(PatternId(2)), none, sizes: []), title: "Yoke" }
+  yoke.pieces.push(Piece { part: star })
+  add_edition(edit book, yoke, [])
+}
+
+test "a chart that's noted later follows its pattern through the editions" {
+  var book = hat_book()
+  add_yoke(edit book)
+  expect chart_sources(book) == [0]
+
+  revise(edit book, it => save_pattern(edit it, PatternId(1), starry_hat))
+  expect chart_sources(book) == [0, 1, 1, 3]
+}
+
+test "a chart that was drawn afresh stays so" {
+  var book = hat_book()
+  save_pattern(edit book, PatternId(1), starry_hat)
+  add_yoke(edit book)
+  save_pattern(edit book, PatternId(1), Pattern { ..starry_hat, name: "Kep" })
+  expect chart_sources(book) == [0, 1, 1, 0]
+}
+
+test "a corrected edition leaves the earlier ones and their translations faulty" {
+  var book = hat_book()
+  book.corrections[CorrectionId(1)] = mistake(hat, 1)
+  add_edition(edit book, edition("English", hat, 3), [CorrectionId(1)])
+  correction = book.corrections[CorrectionId(1)]
+  expect book.catalog.editions.map((id, _) => trace.standing(book.catalog, correction, id))
+    == [:faulty, :faulty, :faulty, :fixed]
+}
+
+test "whatever something else depends on can't be removed" {
+  var book = hat_book()
+  add_buyer(edit book, "Ann", [2])
+  slips.recount(edit book, EditionId(3), 4)
+  before = copy book
+  expect revise(edit book, it => remove_pattern(edit it, PatternId(1))) fails Refusal {
+    reason: "That pattern is in Hat, English.",
+  }
+
+  expect revise(edit book, it => remove_edition(edit it, EditionId(1))) fails Refusal {
+    reason: "Hat, German from 1 copied Hat from that edition.",
+  }
+
+  expect revise(edit book, it => remove_edition(edit it, EditionId(2))) fails Refusal {
+    reason: "Ann has bought that edition.",
+  }
+
+  expect revise(edit book, it => remove_edition(edit it, EditionId(3))) fails Refusal {
+    reason: "There are copies of that edition on the shelf.",
+  }
+
+  expect revise(edit book, it => save_pattern(edit it, PatternId(1), Pattern {
+    name: "Hat",
+  })) fails Refusal { reason: "The size S is printed in Hat, English." }
+
+  expect book == before
+}
+
+test "an edition doesn't inherit the findings of a removed one whose id it takes" {
+  var book = hat_book()
+  book.corrections[CorrectionId(1)] = mistake(hat, 1, right_in: [3])
+  remove_edition(edit book, EditionId(3))
+  add_edition(edit book, edition("French", hat, 1), [])
+  expect trace.is_faulty(book.catalog, book.corrections[CorrectionId(1)], EditionId(3))
+}
+
+expect known_spelling(" peerie STAR", ["Wave", "Peerie star"]) == "Peerie star"
+expect known_spelling(" Tree ", ["Wave"]) == "Tree"
