@@ -3,6 +3,8 @@ import unicode
 import ./book { Book, Refusal }
 import ./catalog { Catalog, Edition, EditionId, Part, Pattern, PatternId, Piece }
 import ./correction { CorrectionId }
+import ./trace { standing }
+import ./trace_claims { differs_only_at, later_editions_change_nothing }
 
 // With no id, the pattern is a new one.
 pub fn save_pattern(edit book: Book, id: PatternId?, pattern: Pattern) {
@@ -22,10 +24,36 @@ pub fn remove_pattern(edit book: Book, id: PatternId) {
 
 // `fixes` are the corrections that were made in the new edition.
 pub fn add_edition(edit book: Book, edition: Edition, fixes: [CorrectionId]) {
+  // A corrected edition changes nothing for the copies that are already out, in any language.
+  claim every number, was in old book.corrections {
+    book.corrections.get(number) is some(now) and every earlier, _ in old book.catalog.editions {
+      standing(book.catalog, now, earlier) == standing(old book.catalog, was, earlier)
+    }
+  }
+
+  spec before = book
   id = book.catalog.next_edition_id()
   put_edition(edit book.catalog, id, edition)
   for fix in fixes {
+    invariant every number, was in before.corrections {
+      book.corrections.get(number) is some(now) and differs_only_at(was, now, id)
+    }
+
     if edit book.corrections.get(fix) is some(correction) { correction.findings[id] = :is_right }
+  }
+
+  prove every number, was in before.corrections {
+    every earlier, _ in before.catalog.editions {
+      standing(book.catalog, book.corrections[number], earlier)
+        == standing(before.catalog, was, earlier)
+    }
+  } by {
+    later_editions_change_nothing(
+      (before.catalog, was),
+      (book.catalog, book.corrections[number]),
+      id,
+      earlier,
+    )
   }
 }
 

@@ -1,7 +1,6 @@
 import ./fixtures { add_buyer, edition, hat, hat_book, mistake, star }
 import ./links { revise }
 import ./slips
-import ./trace
 
 const starry_hat = Pattern { name: "Hat", sizes: ["S", "L"], charts: ["Star"] }
 
@@ -39,7 +38,7 @@ test "a corrected edition leaves the earlier ones and their translations faulty"
   book.corrections[CorrectionId(1)] = mistake(hat, 1)
   add_edition(edit book, edition("English", hat, 3), [CorrectionId(1)])
   correction = book.corrections[CorrectionId(1)]
-  expect book.catalog.editions.map((id, _) => trace.standing(book.catalog, correction, id))
+  expect book.catalog.editions.map((id, _) => standing(book.catalog, correction, id))
     == [:faulty, :faulty, :faulty, :fixed]
 }
 
@@ -76,7 +75,7 @@ test "an edition doesn't inherit the findings of a removed one whose id it takes
   book.corrections[CorrectionId(1)] = mistake(hat, 1, right_in: [3])
   remove_edition(edit book, EditionId(3))
   add_edition(edit book, edition("French", hat, 1), [])
-  expect trace.is_faulty(book.catalog, book.corrections[CorrectionId(1)], EditionId(3))
+  expect standing(book.catalog, book.corrections[CorrectionId(1)], EditionId(3)) == :faulty
 }
 
 expect known_spelling(" peerie STAR", ["Wave", "Peerie star"]) == "Peerie star"

@@ -50,6 +50,16 @@ pub proof fn fix_is_in_own_language(catalog: Catalog, correction: Correction, id
   }
 }
 
+// Whether two versions of a correction are traced alike, apart from what was seen in one edition.
+pub spec fn differs_only_at(before: Correction, after: Correction, edition: EditionId) -> Bool {
+  after.part == before.part
+    and after.origin == before.origin
+    and identical(after.sizes, before.sizes)
+    and every other: EditionId {
+      other == edition or after.findings.get(other) == before.findings.get(other)
+    }
+}
+
 // Marking one edition as right never makes an edition in another language fixed, or clear.
 pub proof fn fix_stops_at_translation(
   catalog: Catalog,
@@ -58,20 +68,39 @@ pub proof fn fix_stops_at_translation(
   marked: EditionId,
   id: EditionId,
 ) {
-  require after.part == before.part and after.origin == before.origin
-  require after.findings.get(marked) == :is_right and not before.findings.has(marked)
-  require every other: EditionId {
-    other == marked or after.findings.get(other) == before.findings.get(other)
-  }
+  require differs_only_at(before, after, marked) and after.findings.get(marked) == :is_right
 
   spec was = text_standing(catalog, before, id)
   spec now = text_standing(catalog, after, id)
-  claim (now == :clear) == (was == :clear)
+  claim if was == :clear { now == :clear }
+  claim if now == :clear and before.findings.get(marked) != :has_mistake { was == :clear }
   claim if now == :fixed and was != :fixed { catalog.share_language(marked, id) }
 
   decreases max(Int(id), 0)
 
   if catalog.source_of(id, before.part) is some(source) {
     fix_stops_at_translation(catalog, before, after, marked, source)
+  }
+}
+
+// How an edition stands depends on nothing that was published after it.
+pub proof fn later_editions_change_nothing(
+  before: (Catalog, Correction),
+  after: (Catalog, Correction),
+  added: EditionId,
+  id: EditionId,
+) {
+  require id < added
+  require differs_only_at(before.1, after.1, added)
+  require every other: EditionId {
+    other == added or identical(after.0.editions.get(other), before.0.editions.get(other))
+  }
+
+  claim text_standing(after.0, after.1, id) == text_standing(before.0, before.1, id)
+  claim standing(after.0, after.1, id) == standing(before.0, before.1, id)
+  decreases max(Int(id), 0)
+
+  if before.0.source_of(id, before.1.part) is some(source) {
+    later_editions_change_nothing(before, after, added, source)
   }
 }

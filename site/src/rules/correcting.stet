@@ -1,0 +1,121 @@
+// Records, amends and withdraws corrections.
+import time { Date }
+import ./book { Book, Refusal }
+import ./catalog { Catalog, EditionId }
+import ./correction { Correction, CorrectionId, Finding, Withdrawal, Wording }
+import ./trace
+import ./trace_claims { fix_stops_at_translation }
+
+pub fn next_id(book: Book) -> CorrectionId {
+  claim not book.corrections.has(result)
+
+  CorrectionId(Int(book.corrections.keys().max() else CorrectionId(0)) + 1)
+}
+
+pub fn record(edit book: Book, correction: Correction) {
+  book.corrections[next_id(book)] = correction
+}
+
+// Whether anyone has been told of it, or may find it on a slip.
+pub fn has_gone_out(book: Book, id: CorrectionId) -> Bool {
+  book.buyers.any((_, buyer) => buyer.heard.has(:correction(id)))
+    or book.shelves.any((_, shelf) => shelf.slip.has(id))
+}
+
+// Nobody hears of a correction twice, so a change to what it says would never reach those who have
+// heard. Where it began, and its translations, can still change.
+pub fn amend(edit book: Book, id: CorrectionId, amended: Correction) {
+  was = copy existing(book, id)
+  is_same_news = (amended.part, amended.wording) == (was.part, was.wording)
+    and Set.of(amended.sizes) == Set.of(was.sizes)
+  if not is_same_news and has_gone_out(book, id) {
+    fail Refusal { reason: "No. {id} has gone out. Withdraw it, and record a new correction." }
+  }
+
+  var findings = if amended.part == was.part { was.findings } else { Map() }
+  findings.swap_remove(amended.origin)
+  book.corrections[id] = Correction {
+    ..amended,
+    findings,
+    recorded: was.recorded,
+    withdrawal: was.withdrawal,
+  }
+}
+
+pub fn remove(edit book: Book, id: CorrectionId) {
+  book.corrections.retain((other, _) => other != id)
+}
+
+// With no finding, the edition goes back to what it inherits.
+pub fn set_finding(edit book: Book, id: CorrectionId, edition: EditionId, finding: Finding?) {
+  var correction = copy existing(book, id)
+  match finding {
+    some(:is_right) => mark_right(book.catalog, edit correction, edition)
+    some(:has_mistake) => correction.findings[edition] = :has_mistake
+    none => correction.findings.swap_remove(edition)
+  }
+
+  book.corrections[id] = correction
+}
+
+fn mark_right(catalog: Catalog, edit correction: Correction, marked: EditionId) {
+  // Fixing one edition never marks one in another language as fixed.
+  claim every id: EditionId {
+    if trace.standing(catalog, correction, id) == :fixed
+        and trace.standing(catalog, old correction, id) != :fixed {
+      catalog.editions.get(id)?.language == catalog.editions.get(marked)?.language
+    }
+  }
+
+  spec before = correction
+  correction.findings[marked] = :is_right
+  prove every id: EditionId {
+    if trace.text_standing(catalog, correction, id) == :fixed
+        and trace.text_standing(catalog, before, id) != :fixed {
+      catalog.share_language(marked, id)
+    }
+  } by {
+    fix_stops_at_translation(catalog, before, correction, marked, id)
+  }
+}
+
+// A withdrawal is final, so that each buyer hears of it once too.
+pub fn withdraw(edit book: Book, id: CorrectionId, withdrawal: Withdrawal) {
+  if existing(book, id).is_withdrawn() { fail Refusal { reason: "No. {id} is already withdrawn." } }
+  book.corrections[id].withdrawal = withdrawal
+}
+
+// If a correction was wrong, so is each edition that printed it. This is the correction that
+// changes them back, or none if no edition did.
+pub fn reversal(catalog: Catalog, correction: Correction, today: Date) -> Correction? {
+  var findings = Map<EditionId, Finding>()
+  for id in catalog.printings(correction.part) {
+    match (correction.finding_in(id), trace.text_standing(catalog, correction, id)) {
+      (some(_), :fixed) => findings[id] = :has_mistake
+      (some(_), :faulty) => findings[id] = :is_right
+      else => {}
+    }
+  }
+
+  origin = try findings.keys().first_where(id => findings[id] == :has_mistake)
+  findings.swap_remove(origin)
+  Correction {
+    ..correction,
+    origin,
+    findings,
+    wording: reversed(correction.wording),
+    translations: Map.of_pairs(
+      correction.translations.map((language, it) => (language, reversed(it)))
+    ),
+    recorded: today,
+    withdrawal: none,
+  }
+}
+
+fn reversed(wording: Wording) -> Wording {
+  Wording { ..wording, wrong: wording.right, right: wording.wrong }
+}
+
+fn existing(book: Book, id: CorrectionId) -> read Correction {
+  book.corrections.get(id) else fail Refusal { reason: "No. {id} has been removed." }
+}

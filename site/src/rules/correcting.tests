@@ -1,0 +1,58 @@
+import ./fixtures { add_buyer, day, edition, hat, hat_book, mistake, size }
+import ./links { revise }
+import ./notices
+import ./publishing
+
+const first = CorrectionId(1)
+
+fn standings(catalog: Catalog, correction: Correction) -> List<trace.Standing> {
+  catalog.editions.map((id, _) => trace.standing(catalog, correction, id))
+}
+
+test "what a correction says is settled once it has gone out, but where it began isn't" {
+  var book = hat_book()
+  add_buyer(edit book, "Ann", [3])
+  record(edit book, mistake(hat, 1))
+  reworded = Correction {
+    ..mistake(hat, 3),
+    wording: Wording { place: "", wrong: "9", right: "8" },
+  }
+
+  amend(edit book, first, reworded)
+  notices.mark_sent(edit book, notices.drafts(book)[0], day)
+
+  expect amend(edit book, first, mistake(hat, 3)) fails Refusal { .. }
+  expect amend(edit book, first, Correction { ..reworded, sizes: [size("S")] }) fails Refusal { .. }
+  expect revise(edit book, it => remove(edit it, first)) fails Refusal { .. }
+  amend(edit book, first, Correction { ..reworded, origin: EditionId(1) })
+  expect standings(book.catalog, book.corrections[first]) == [:faulty, :faulty, :faulty]
+}
+
+test "a finding can be made, and taken back" {
+  var book = hat_book()
+  record(edit book, mistake(hat, 1))
+  set_finding(edit book, first, EditionId(3), :is_right)
+  expect standings(book.catalog, book.corrections[first]) == [:faulty, :faulty, :fixed]
+  set_finding(edit book, first, EditionId(3), none)
+  expect standings(book.catalog, book.corrections[first]) == [:faulty, :faulty, :faulty]
+}
+
+test "a correction is withdrawn just once" {
+  var book = hat_book()
+  record(edit book, mistake(hat, 1))
+  withdraw(edit book, first, Withdrawal { date: day, reason: "" })
+  expect withdraw(edit book, first, Withdrawal { date: day, reason: "" }) fails Refusal { .. }
+}
+
+test "a reversal reaches just the editions that printed the change" {
+  var book = hat_book()
+  publishing.add_edition(edit book, edition("English", hat, 3), [])
+  publishing.add_edition(edit book, edition("French", hat, 3), [])
+  expect reversal(book.catalog, mistake(hat, 1), day) is none
+
+  var correction = mistake(hat, 1, right_in: [3])
+  correction.findings[EditionId(5)] = :has_mistake
+  back = reversal(book.catalog, correction, day) else panic("edition 3 printed the change")
+  expect back.wording == Wording { place: "Brim", wrong: "98", right: "96" }
+  expect standings(book.catalog, back) == [:clear, :clear, :faulty, :faulty, :fixed]
+}
