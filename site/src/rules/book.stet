@@ -7,7 +7,10 @@ import ./correction { Correction, CorrectionId }
 import ./shelf { Shelf }
 
 pub data Book is Json {
-  catalog: Catalog = Catalog {},
+  // The name that signs each notice and slip.
+  designer: Text = "",
+  is_example: Bool = false,
+  catalog: Catalog,
   corrections: Map<CorrectionId, Correction> = Map(),
   // An address is kept in lower case, so each person has one entry however it was typed.
   buyers: Map<Email, Buyer> = Map(),
