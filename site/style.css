@@ -8,6 +8,8 @@
   --background: light-dark(#faf6ee, #1b1a18);
   --sidebar: light-dark(#f2ebdd, #161513);
   --card: light-dark(#fffdf9, #232220);
+  --secondary: light-dark(#eee6d5, #302e2a);
+  --accent: light-dark(#e6dcc7, #3a3732);
   --border: light-dark(#e3dac8, #393631);
 
   /* These are named for the plants that dye them. */
@@ -19,3 +21,26 @@
 h1 { font-size: 2rem; }
 h2 { font-size: 1.3rem; }
 .brand { font-family: var(--font-heading); font-size: 1.15rem; }
+h1, h2, h3 { font-family: var(--font-heading); }
+.shell > main { position: relative; max-width: none; padding-block: 5.75rem 4rem; padding-inline: max(clamp(1rem, 3vw, 2.5rem), 50% - 42rem); }
+main.flow > section { border-top: 1px solid var(--border); }
+
+.eyebrow { color: var(--muted-foreground); font-size: 0.8125rem; }
+
+.cards {
+  display: grid;
+  grid-template-columns: repeat(auto-fill, minmax(min(21rem, 100%), 1fr));
+  gap: 1rem;
+  padding: 0;
+  list-style: none;
+}
+
+.cards > li { position: relative; margin: 0; }
+.cards h2 { margin: 0; font-size: 1.15rem; }
+.cards .badges { margin-top: auto; }
+.cards .withdrawn { border-style: dashed; background: none; }
+
+/* A link that makes the whole of its card clickable. */
+.cover { color: inherit; text-decoration: none; }
+.cover::after { content: ""; position: absolute; inset: 0; }
+.card:has(.cover):hover { border-color: var(--input); }

@@ -1,18 +1,77 @@
 // A knitwear designer's book of corrections, which works out who needs to be told what.
 import icons { Icon }
+import router
 import site
+import widgets/toasts
 import ./parts/knitting { Band }
+import ./place { Screen }
+import ./rules/correction { CorrectionId }
+import ./screens/correction_page { CorrectionPage }
+import ./screens/corrections { Corrections }
 import ./screens/desk { Desk }
+import ./state
 
 const config = site.Config { base: "./" }
 
+task start_each_screen_at_its_top {
+  restart on router.fragment()
+
+  Window.scroll("html", 0, 0)
+}
+
 view Page() {
-  <Band/>
   <div class="shell side">
     <header>
-      <a class="brand" href="#"><Icon name={icons.volleyball}/>"Corrections Book"</a>
-      <nav><a href="#" aria-current="page"><Icon name={icons.lamp_desk}/>"Desk"</a></nav>
+      <a class="brand" href="#desk"><Icon name={icons.volleyball}/>"Corrections Book"</a>
+      <nav>
+        <NavLink to={:desk}><Icon name={icons.lamp_desk}/>"Desk"</NavLink>
+        <NavLink to={:corrections}><Icon name={icons.pencil_line}/>"Corrections"</NavLink>
+      </nav>
+      <div class="row tools">
+        <button
+          class="ghost icon"
+          aria-label="Undo"
+          title="Undo"
+          disabled={not state.can_undo}
+          on.click={state.undo_change()}
+        >
+          <Icon name={icons.undo_2}/>
+        </button>
+        <button
+          class="ghost icon"
+          aria-label="Redo"
+          title="Redo"
+          disabled={not state.can_redo}
+          on.click={state.redo_change()}
+        >
+          <Icon name={icons.redo_2}/>
+        </button>
+      </div>
     </header>
-    <Desk/>
+    <main class="flow">
+      <Band/>
+      <CurrentScreen/>
+    </main>
+    <toasts.ToastList/>
   </div>
+}
+
+view NavLink(to: Screen, children: view()) {
+  <a href="#{to.name}" aria-current={if place.screen == to { "page" }}>
+    children()
+  </a>
+}
+
+view CurrentScreen() {
+  match place.screen {
+    :corrections => {
+      id = CorrectionId(place.item?.to_int() else 0)
+      if state.book.corrections.get(id) is some(correction) {
+        <CorrectionPage key={id} id={id} correction={correction}/>
+      } else {
+        <Corrections/>
+      }
+    }
+    else => <Desk/>
+  }
 }

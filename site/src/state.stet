@@ -1,11 +1,74 @@
-// The book that's open, which is saved in the browser.
+// The book that's open, which is saved in the browser. Every change to it goes through `change`.
+import locale
 import storage
+import time { Date }
+import extra/undo
+import widgets/toasts
 import ./rules/backup
+import ./rules/book { Book, Refusal }
 import ./rules/example
+import ./rules/links
 import ./rules/notices
 
-live store = storage.slot("corrections-book", example.book(), from_text: backup.read, area: :unsent)
+// A book, and what was last done to it.
+data Version { book: Book, change: Text }
+
+var history = undo.History<Version>.new(max_steps: 30)
+var last_change = ""
+
+// Undo would erase another tab's work, so the history ends when one saves.
+live store = storage.slot(
+  "corrections-book",
+  example.book(),
+  from_text: backup.read,
+  area: :unsent,
+  on.outside_change: @history.clear(),
+)
 
 pub live book = @store.value
 pub live catalog = @book.catalog
 pub live drafts = notices.drafts(@book)
+pub live can_undo = @history.can_undo()
+pub live can_redo = @history.can_redo()
+
+// `done` tells the designer what happened, now and if she undoes it.
+pub fn change(done: Str, make_change: pure fn(edit Book) fails Refusal) {
+  before = @store.change(saved => {
+    was = copy saved
+    links.revise(edit saved, make_change)
+    was
+  })
+
+  @history.record(Version { book: before, change: @last_change })
+  @last_change = done
+  toasts.show(done, kind: :success, duration: 3s)
+}
+
+// The same, for a button that has no form to show a refusal in.
+pub fn attempt(done: Str, make_change: pure fn(edit Book) fails Refusal) -> ignorable Bool {
+  change(done, make_change) catch refusal {
+    toasts.show("That can't be done. {refusal.reason}", kind: :error, duration: 8s)
+    return false
+  }
+
+  true
+}
+
+pub fn undo_change() {
+  undone = copy @last_change
+  var version = Version { book: @book, change: undone }
+  if @history.undo(edit version) { go_to(version, "Undone: {undone}") }
+}
+
+pub fn redo_change() {
+  var version = Version { book: @book, change: @last_change }
+  if @history.redo(edit version) { go_to(version, "Done again: {version.change}") }
+}
+
+fn go_to(version: Version, message: Str) {
+  @store.set(version.book)
+  @last_change = version.change
+  toasts.show(message)
+}
+
+pub fn today() -> Date { locale.local_date(Clock.now()) else time.date(Clock.now()) }

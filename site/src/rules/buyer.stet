@@ -43,6 +43,10 @@ pub Buyer is Json
 
 pub fn Buyer.new(name: Str) -> Buyer { Buyer { name } }
 
+pub fn Buyer.owns(self, edition: EditionId) -> Bool {
+  @purchases.any(bought => bought.edition == edition)
+}
+
 pub fn Buyer.hear(edit self, items: [News], telling: Telling) {
   claim every news: News {
     @heard.has(news) == ((old @heard).has(news) or items.has(news))

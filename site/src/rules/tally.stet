@@ -1,7 +1,9 @@
 // The figures that the page shows.
+import email { Email }
+import ./buyer { Telling }
 import ./book { Book }
 import ./catalog { EditionId }
-import ./correction { CorrectionId }
+import ./correction { Correction, CorrectionId }
 import ./notices
 import ./slips
 import ./trace
@@ -42,5 +44,29 @@ pub fn checks(book: Book) -> List<Check> {
 
 // How many people own an edition, however many copies each has.
 pub fn owners(book: Book, edition: EditionId) -> Int {
-  book.buyers.count((_, buyer) => buyer.purchases.any(bought => bought.edition == edition))
+  book.buyers.count((_, buyer) => buyer.owns(edition))
+}
+
+pub fn faulty_editions(book: Book, correction: Correction) -> List<EditionId> {
+  book.catalog.printings(correction.part)
+    .filter(id => trace.is_faulty(book.catalog, correction, id))
+}
+
+// Someone whom a correction concerns. If it's withdrawn, `told` is about the follow-up.
+pub data Concerned { email: Email, name: Text, editions: List<EditionId>, told: Telling? }
+
+// Those who hold a faulty copy or, once a correction is withdrawn, those who had heard of it.
+pub fn concerned(book: Book, id: CorrectionId, correction: Correction) -> List<Concerned> {
+  faulty = faulty_editions(book, correction)
+  book.buyers.filter_map((email, buyer) => {
+    heard = buyer.heard.get(:correction(id))
+    editions = faulty.filter(edition => buyer.owns(edition))
+    if correction.is_withdrawn() {
+      if heard is none { return none }
+      Concerned { email, name: buyer.name, editions, told: buyer.heard.get(:withdrawal(id)) }
+    } else {
+      if editions.is_empty() { return none }
+      Concerned { email, name: buyer.name, editions, told: heard }
+    }
+  })
 }

@@ -11,26 +11,24 @@ import ../state
 pub view Desk() {
   live checks = tally.checks(state.book)
 
-  <main class="flow">
-    <header>
-      <hgroup>
-        <h1>"Who needs to know?"</h1>
-        <p>
-          "Each mistake is traced into every edition that inherited it, and on to whoever holds one."
-        </p>
-      </hgroup>
-    </header>
-    <dl class="stats">
-      <div>
-        <dt>"Buyers with a faulty copy"</dt>
-        <dd>"{tally.faulty_holders(state.book)} " <small>"of {state.book.buyers.size}"</small></dd>
-      </div>
-      <div><dt>"Notices to send"</dt><dd>"{state.drafts.size}"</dd></div>
-      <div><dt>"Shelf copies to see to"</dt><dd>"{tally.copies_to_open(state.book)}"</dd></div>
-      <div><dt>"Translations to check"</dt><dd>"{@checks.size}"</dd></div>
-    </dl>
-    <StandingChart/>
-  </main>
+  <header>
+    <hgroup>
+      <h1>"Who needs to know?"</h1>
+      <p>
+        "Each mistake is traced into every edition that inherited it, and on to whoever holds one."
+      </p>
+    </hgroup>
+  </header>
+  <dl class="stats">
+    <div>
+      <dt>"Buyers with a faulty copy"</dt>
+      <dd>"{tally.faulty_holders(state.book)} " <small>"of {state.book.buyers.size}"</small></dd>
+    </div>
+    <div><dt>"Notices to send"</dt><dd>"{state.drafts.size}"</dd></div>
+    <div><dt>"Shelf copies to see to"</dt><dd>"{tally.copies_to_open(state.book)}"</dd></div>
+    <div><dt>"Translations to check"</dt><dd>"{@checks.size}"</dd></div>
+  </dl>
+  <StandingChart/>
 }
 
 data ChartRow { id: Int, edition: Text, owners: Int }
@@ -56,12 +54,7 @@ view StandingChart() {
   if not @standing_ids.is_empty() {
     <section class="standing-chart">
       <h2>"Where each mistake stands"</h2>
-      <data_table.Table
-        table={@table}
-        label="Where each mistake stands"
-        cards={false}
-        class="pin-first"
-      >
+      <data_table.Table table={@table} label="Where each mistake stands" cards={false}>
         view cell(row, field) {
           if field.to_int() is some(number) {
             <ChartCell id={CorrectionId(number)} edition={EditionId(row.id)}/>
