@@ -44,3 +44,5 @@ main.flow > section { border-top: 1px solid var(--border); }
 .cover { color: inherit; text-decoration: none; }
 .cover::after { content: ""; position: absolute; inset: 0; }
 .card:has(.cover):hover { border-color: var(--input); }
+
+nav .count { margin-inline-start: auto; padding: 0 0.45rem; border-radius: 1rem; color: white; background: var(--madder); font-size: 0.75rem; font-weight: 600; line-height: 1.25rem; }

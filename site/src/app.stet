@@ -2,6 +2,7 @@
 import icons { Icon }
 import router
 import site
+import widgets/dialog
 import widgets/toasts
 import ./parts/knitting { Band }
 import ./place { Screen }
@@ -9,6 +10,7 @@ import ./rules/correction { CorrectionId }
 import ./screens/correction_page { CorrectionPage }
 import ./screens/corrections { Corrections }
 import ./screens/desk { Desk }
+import ./screens/notices { Notices }
 import ./state
 
 const config = site.Config { base: "./" }
@@ -26,6 +28,9 @@ view Page() {
       <nav>
         <NavLink to={:desk}><Icon name={icons.lamp_desk}/>"Desk"</NavLink>
         <NavLink to={:corrections}><Icon name={icons.pencil_line}/>"Corrections"</NavLink>
+        <NavLink to={:notices}>
+          <Icon name={icons.mail}/>"Notices"<Count of={state.drafts.size}/>
+        </NavLink>
       </nav>
       <div class="row tools">
         <button
@@ -52,6 +57,7 @@ view Page() {
       <Band/>
       <CurrentScreen/>
     </main>
+    <dialog.ConfirmDialog/>
     <toasts.ToastList/>
   </div>
 }
@@ -60,6 +66,10 @@ view NavLink(to: Screen, children: view()) {
   <a href="#{to.name}" aria-current={if place.screen == to { "page" }}>
     children()
   </a>
+}
+
+view Count(of: Int) {
+  if of > 0 { <span class="count">"{of}"</span> }
 }
 
 view CurrentScreen() {
@@ -72,6 +82,7 @@ view CurrentScreen() {
         <Corrections/>
       }
     }
+    :notices => <Notices/>
     else => <Desk/>
   }
 }

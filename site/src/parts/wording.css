@@ -4,3 +4,10 @@ dd { margin: 0; white-space: pre-wrap; overflow-wrap: anywhere; }
 del, ins { padding: 0.1em 0.35em; border-radius: 3px; box-decoration-break: clone; text-decoration: none; }
 del { background: var(--destructive-soft); color: var(--destructive); }
 ins { background: var(--success-soft); color: var(--foreground); font-weight: 600; }
+
+.entry { padding-inline-start: 1rem; border-inline-start: 3px dotted var(--madder); }
+.entry.withdrawn { border-color: var(--input); }
+h3 { margin: 0; font-size: 1.1em; }
+.detail { margin: 0; color: var(--muted-foreground); font-size: 0.9em; }
+.version { margin-top: 0.5rem; }
+.place { margin: 0 0 0.25rem; font-weight: 600; }

@@ -1,4 +1,6 @@
 import ../rules/correction { Wording }
+import ../rules/describe
+import ../rules/letters { Entry }
 
 // What the page says, and what it should say. Once that's withdrawn, the page was right after all.
 pub view Change(wording: Wording, is_withdrawn: Bool = false) {
@@ -15,4 +17,33 @@ pub view Change(wording: Wording, is_withdrawn: Bool = false) {
       <dd><ins>{wording.right}</ins></dd>
     }
   </dl>
+}
+
+// One correction in a letter. A slip is for a single edition, so it needn't name the copies.
+pub view EntryView(entry: Entry, names_copies: Bool = true) {
+  <div class="entry" class.withdrawn={entry.is_withdrawn}>
+    <h3>{entry.heading()}</h3>
+    if not entry.detail.is_empty() { <p class="detail">{entry.detail}</p> }
+    for index, version in entry.versions key index {
+      <div class="version">
+        if names_copies and not version.copies.is_empty() {
+          <p class="detail">"In {version.copies.join("; ")}"</p>
+        }
+        <p class="place">{version.wording.place}</p>
+        <Change wording={version.wording} is_withdrawn={entry.is_withdrawn}/>
+      </div>
+    }
+  </div>
+}
+
+// Tells the designer of any wording that the reader won't find in their own language.
+pub view MissingWording(entries: [Entry]) {
+  for entry in entries if not entry.untranslated.is_empty() {
+    <p class="alert warning missing-wording">
+      <span>
+        <a href="#corrections/{Int(entry.id)}">"No. {entry.id}"</a>
+        " has no {describe.listed(entry.untranslated)} wording yet, so this quotes the original."
+      </span>
+    </p>
+  }
 }

@@ -1,4 +1,5 @@
 // Puts the book's facts into English.
+import ./buyer { News }
 import ./catalog { Catalog, PatternSize }
 import ./correction { Correction }
 
@@ -26,3 +27,13 @@ pub fn sizes(catalog: Catalog, correction: Correction, chosen: [PatternSize]) ->
 }
 
 expect listed([]) == "" and listed(["S"]) == "S" and listed(["S", "M", "L"]) == "S, M and L"
+
+// Gives "No. 1 · No. 4 withdrawn".
+pub fn news(items: [News]) -> Text {
+  items
+    .map(item => match item {
+      :correction(id) => "No. {id}"
+      :withdrawal(id) => "No. {id} withdrawn"
+    })
+    .join(" · ")
+}

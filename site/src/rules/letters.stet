@@ -1,0 +1,135 @@
+// Words a notice or a slip. notices.stet and slips.stet have already chosen what goes in it.
+import ./book { Book }
+import ./catalog { Catalog, EditionId }
+import ./correction { Correction, CorrectionId, Wording }
+import ./describe
+import ./notices { Notice }
+import ./trace
+
+// A correction as it stands in some of the reader's copies, which share its wording.
+pub data Version { copies: List<Text>, wording: Wording }
+
+pub data Entry {
+  key id: CorrectionId,
+  title: Text,
+  is_withdrawn: Bool,
+  // The sizes that are affected, or the reason for a withdrawal.
+  detail: Text,
+  versions: List<Version>,
+  // The languages of the reader's copies for which the designer has given no wording.
+  untranslated: List<Text>,
+}
+
+pub data Letter {
+  subject: Text,
+  greeting: Text,
+  opening: Text,
+  entries: List<Entry>,
+  closing: Text,
+}
+
+pub fn letter(book: Book, notice: Notice) -> Letter {
+  claim result.entries.map(entry => entry.id) == notice.items.map(news => news.subject())
+
+  buyer = book.buyers[notice.to]
+  owned = book.catalog.editions.keys().filter(edition => buyer.owns(edition))
+  entries = notice.items.map(news => entry_for(book, news.subject(), owned))
+  withdrawals = entries.count(entry => entry.is_withdrawn)
+  Letter {
+    subject: subject(book, entries.size - withdrawals),
+    greeting: "Dear {buyer.name},",
+    opening: opening(entries.size - withdrawals, withdrawals),
+    entries,
+    closing: "With apologies, and happy knitting,\n{book.designer}".trim(),
+  }
+}
+
+pub fn slip(book: Book, edition: EditionId, ids: [CorrectionId]) -> List<Entry> {
+  claim result.map(entry => entry.id) == ids
+
+  ids.map(id => entry_for(book, id, [edition]))
+}
+
+fn subject(book: Book, corrections: Int) -> Text {
+  what = match corrections {
+    0 => "A knitting pattern correction is withdrawn"
+    1 => "A correction to your knitting pattern"
+    else => "{corrections} corrections to your knitting patterns"
+  }
+
+  if book.designer.is_empty() { what } else { "{what} ({book.designer})" }
+}
+
+fn opening(corrections: Int, withdrawals: Int) -> Text {
+  found = if corrections == 1 { "a mistake" } else { "{corrections} mistakes" }
+  earlier = if withdrawals == 1 { "a correction" } else { "{withdrawals} corrections" }
+  match (corrections, withdrawals) {
+    (_, 0) => "I've found {found} in what you bought from me."
+    (0, _) => "I have to take back {earlier} that I gave you."
+    else => "I've found {found} in what you bought from me, and I have to take back {earlier} that I gave you."
+  }
+}
+
+// An entry names only those of the reader's copies, and their sizes, that have the mistake.
+fn entry_for(book: Book, id: CorrectionId, owned: [EditionId]) -> Entry {
+  (catalog, correction) = (book.catalog, book.corrections[id])
+  copies = owned.filter(edition => trace.is_faulty(catalog, correction, edition))
+  sizes = correction.sizes.filter(size => copies.any(it => catalog.edition(it).sizes.has(size)))
+  languages = Set.of(copies.map(edition => catalog.edition(edition).language))
+  Entry {
+    id,
+    title: catalog.part_name(correction.part),
+    is_withdrawn: correction.is_withdrawn(),
+    detail: correction.withdrawal?.reason else describe.sizes(catalog, correction, sizes),
+    versions: versions(catalog, correction, copies),
+    untranslated: other_languages(catalog, correction)
+      .filter(it => languages.has(it) and not correction.translations.has(it)),
+  }
+}
+
+// A withdrawal is still owed to someone whose sale was struck out, so there may be no copies.
+fn versions(catalog: Catalog, correction: Correction, copies: [EditionId]) -> List<Version> {
+  if copies.is_empty() { return [Version { copies: [], wording: correction.wording }] }
+
+  copies
+    .group_by(
+      id => correction.translations.get(catalog.edition(id).language) else correction.wording
+    )
+    .map((wording, group) => Version {
+      copies: group.map(id => catalog.edition(id).name()),
+      wording,
+    })
+}
+
+// The languages that a correction's part is printed in, apart from the one it's worded in.
+pub fn other_languages(catalog: Catalog, correction: Correction) -> List<Text> {
+  languages = catalog.printings(correction.part).map(id => catalog.edition(id).language)
+  Set.of(languages).into_list().filter(it => it != catalog.edition(correction.origin).language)
+}
+
+pub fn Entry.heading(self) -> Text {
+  "No. {@id}{if @is_withdrawn { " is withdrawn" } else { "" }}: {@title}"
+}
+
+pub fn Letter.text(self) -> Text {
+  var paragraphs: List<Text> = [@greeting, @opening]
+  for entry in @entries { paragraphs.push(entry.text()) }
+  paragraphs.push(@closing)
+  paragraphs.join("\n\n")
+}
+
+fn Entry.text(self) -> Text {
+  var lines: List<Text> = [@heading(), @detail]
+  for version in @versions {
+    wording = version.wording
+    if not version.copies.is_empty() { lines.push("In {version.copies.join("; ")}") }
+    lines.push("  {wording.place}")
+    lines += if @is_withdrawn {
+      ["  Ignore: {wording.right}", "  Keep to: {wording.wrong}"]
+    } else {
+      ["  It says: {wording.wrong}", "  It should say: {wording.right}"]
+    }
+  }
+
+  lines.filter(line => not line.is_empty()).join("\n")
+}

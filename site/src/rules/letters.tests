@@ -1,0 +1,70 @@
+import ./catalog { PatternId, PatternSize }
+import ./example
+import ./fixtures { address }
+
+fn letter_to(book: Book, name: Str) -> Letter {
+  notice = notices.drafts(book).first_where(it => it.to == address(name)) else panic("no notice")
+  letter(book, notice)
+}
+
+test "a letter quotes each copy in its own language, and each correction once" {
+  annika = letter_to(example.book(), "annika.vogel")
+  expect annika.subject == "2 corrections to your knitting patterns (Ishbel Leask)"
+  expect annika.entries.map(entry => entry.untranslated) == [[], ["German"]]
+  expect annika.text() == """
+    Dear Annika Vogel,
+
+    I've found 2 mistakes in what you bought from me.
+
+    No. 1: Voe Kep
+    Sizes Adult and Large
+    In Voe Kep, first edition
+      Crown, round 1
+      It says: (K10, k2tog) to end. 144 sts.
+      It should say: (K12, k2tog) to end. 156 sts.
+    In Voe-Mütze, German edition
+      Krone, Runde 1
+      It says: (10 M re, 2 M re zus) bis Rd-Ende. 144 M.
+      It should say: (12 M re, 2 M re zus) bis Rd-Ende. 156 M.
+
+    No. 2: Peerie star chart
+    All sizes
+    In Voe Kep, first edition; Voe-Mütze, German edition
+      Row 7, stitch 4
+      It says: Moorit
+      It should say: Shetland white
+
+    With apologies, and happy knitting,
+    Ishbel Leask
+    """
+}
+
+test "a follow-up says what to ignore, and why" {
+  expect letter_to(example.book(), "hazel.mouat").text() == """
+    Dear Hazel Mouat,
+
+    I have to take back a correction that I gave you.
+
+    No. 4 is withdrawn: Simmer Dim Hap
+    I miscounted. The six shells need all 108 stitches.
+    In Simmer Dim Hap, first edition
+      Border, pick-up round
+      Ignore: Pick up 106 sts along each side.
+      Keep to: Pick up 108 sts along each side.
+
+    With apologies, and happy knitting,
+    Ishbel Leask
+    """
+}
+
+test "a letter leaves out a size that the reader's copy doesn't print" {
+  var book = example.book()
+  book.corrections[CorrectionId(2)].sizes = [
+    PatternSize { pattern: PatternId(1), name: "Child" },
+    PatternSize { pattern: PatternId(2), name: "L" },
+    PatternSize { pattern: PatternId(2), name: "XL" },
+  ]
+  expect letter_to(book, "elspeth.jamieson").entries[0].detail
+    == "Sizes Child of Voe Kep; L of Gruting Yoke"
+  expect letter_to(book, "callum.isbister").entries[0].detail == "Sizes L and XL of Gruting Yoke"
+}

@@ -1,0 +1,69 @@
+import test_tabs { BrowserTab, css, open_tab }
+
+with test_tabs
+
+fn waiting(tab: BrowserTab) -> List<Text> { tab.texts(css(".recipients a > span:last-child")) }
+
+test "each buyer is listed once, with just what they lack" {
+  expect waiting(open_tab("/#notices")) == [
+    "Morag Tulloch No. 1 · No. 2 · No. 4 withdrawn",
+    "Annika Vogel No. 1 · No. 2",
+    "Callum Isbister No. 2 · No. 3",
+    "Priya Nair No. 2",
+    "Hazel Mouat No. 4 withdrawn",
+    "Elspeth Jamieson No. 2",
+  ]
+}
+
+test "the letter that's shown is the one that's copied and mailed" {
+  tab = open_tab("/#notices")
+  tab.click(css(".recipients a", showing: "Elspeth"))
+  expect tab.texts(css(".entry")) == [
+    "No. 2: Peerie star chart All sizes In Westside Collection, reprint Row 7, stitch 4 It says Moorit It should say Shetland white",
+  ]
+
+  tab.click("Copy")
+  copied = tab.copied() else ""
+  expect copied.starts_with("Dear Elspeth Jamieson,") and copied.contains("It says: Moorit")
+  link = tab.attribute("Open in mail", "href") else ""
+  expect link.starts_with("mailto:elspeth.jamieson@example.com?subject=A%20correction")
+  expect link.contains("&body=Dear%20Elspeth%20Jamieson%2C%0D%0A")
+}
+
+test "a letter says when it has no wording in the buyer's language" {
+  tab = open_tab("/#notices")
+  expect tab.count(css(".missing-wording")) == 0
+  tab.click(css(".recipients a", showing: "Annika"))
+  expect tab.texts(css(".missing-wording"))
+    == ["No. 2 has no German wording yet, so this quotes the original."]
+}
+
+test "a double click marks one notice as sent, and it stays so after a reload" {
+  tab = open_tab("/#notices")
+  tab.double_click("Mark as sent")
+  tab.reload()
+  expect waiting(tab).size == 5 and waiting(tab)[0] == "Annika Vogel No. 1 · No. 2"
+}
+
+test "all the notices can be downloaded, and then marked as sent" {
+  tab = open_tab("/#notices")
+  tab.click("Download for mail merge")
+  rows = csv.rows(tab.downloads()[0].text(), ',')
+  expect rows.size == 7 and rows[4][..2] == ["priya.nair@example.com", "Priya Nair"]
+  expect rows[4][3].contains("No. 2:") and not rows[4][3].contains("No. 1:")
+
+  tab.click("Mark all as sent")
+  tab.click("Cancel")
+  expect waiting(tab).size == 6
+  tab.click("Mark all as sent")
+  tab.click("They've been sent")
+  expect tab.is_visible("There's nothing to send.")
+}
+
+test "two tabs work through the same notices, and neither can undo the other's" {
+  (one, other) = (open_tab("/#notices"), open_tab("/#notices"))
+  one.click("Mark as sent")
+  expect one.is_enabled("Undo")
+  other.click("Mark as sent")
+  expect waiting(one).size == 4 and waiting(other) == waiting(one) and one.is_disabled("Undo")
+}
