@@ -7,10 +7,12 @@ import widgets/toasts
 import ./parts/knitting { Band }
 import ./place { Screen }
 import ./rules/correction { CorrectionId }
+import ./rules/tally
 import ./screens/correction_page { CorrectionPage }
 import ./screens/corrections { Corrections }
 import ./screens/desk { Desk }
 import ./screens/notices { Notices }
+import ./screens/shelf { ShelfScreen }
 import ./state
 
 const config = site.Config { base: "./" }
@@ -30,6 +32,9 @@ view Page() {
         <NavLink to={:corrections}><Icon name={icons.pencil_line}/>"Corrections"</NavLink>
         <NavLink to={:notices}>
           <Icon name={icons.mail}/>"Notices"<Count of={state.drafts.size}/>
+        </NavLink>
+        <NavLink to={:shelf}>
+          <Icon name={icons.library_big}/>"Shelf"<Count of={tally.copies_to_open(state.book)}/>
         </NavLink>
       </nav>
       <div class="row tools">
@@ -83,6 +88,7 @@ view CurrentScreen() {
       }
     }
     :notices => <Notices/>
+    :shelf => <ShelfScreen/>
     else => <Desk/>
   }
 }

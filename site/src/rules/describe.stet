@@ -1,7 +1,8 @@
 // Puts the book's facts into English.
 import ./buyer { News }
 import ./catalog { Catalog, PatternSize }
-import ./correction { Correction }
+import ./correction { Correction, CorrectionId }
+import ./shelf { Shelf }
 
 // Gives "S, M and L".
 pub fn listed(names: [Text]) -> Text {
@@ -36,4 +37,21 @@ pub fn news(items: [News]) -> Text {
       :withdrawal(id) => "No. {id} withdrawn"
     })
     .join(" · ")
+}
+
+// What has to be done to a shelf, so that each copy has just this slip.
+pub fn shelf_job(shelf: Shelf, slip: [CorrectionId]) -> Text {
+  if shelf.out_of_date(slip) == 0 {
+    return if slip.is_empty() { "No slip is needed." } else { "Every copy has this slip." }
+  }
+
+  (bare, slipped) = (copies(shelf.bare), copies(shelf.slipped))
+  if slip.is_empty() { return "Take the old slip out of {slipped}." }
+  if shelf.slipped == 0 or shelf.slip == slip { return "Put this slip in {bare}." }
+  if shelf.bare == 0 { return "Replace the old slip in {slipped}." }
+  "Replace the old slip in {slipped}, and put one in {shelf.bare} more."
+}
+
+pub fn copies(count: Int) -> Text {
+  if count == 1 { "1 copy" } else { "{count} copies" }
 }

@@ -1,0 +1,168 @@
+// The printed copies in stock, and the slip that belongs in each.
+import icons { Icon }
+import widgets/dialog
+import ../parts/wording { EntryView, MissingWording }
+import ../rules/catalog { EditionId }
+import ../rules/correction { CorrectionId }
+import ../rules/describe
+import ../rules/letters { Entry }
+import ../rules/shelf { Copies }
+import ../rules/slips
+import ../rules/trace
+import ../state
+
+pub view ShelfScreen() {
+  live stocked = state.catalog.editions.keys().filter(id => state.book.shelf(id).copies() > 0)
+  live others = state.catalog.editions.keys().filter(id => not @stocked.has(id))
+
+  <header>
+    <hgroup>
+      <h1>"The shelf"</h1>
+      <p>"A buyer who gets a copy with its slip inside needs no notice of what the slip says."</p>
+    </hgroup>
+  </header>
+  if @stocked.is_empty() {
+    <p class="empty">"There are no printed copies on the shelf."</p>
+  }
+  <ul class="piles">
+    for edition in @stocked key edition { <Pile edition={edition}/> }
+  </ul>
+  if not @others.is_empty() { <StockForm editions={@others}/> }
+}
+
+view Pile(edition: EditionId) {
+  var is_printing = false
+  live name = state.catalog.edition(edition).name()
+  live copies = state.book.shelf(edition).copies()
+  live slip = slips.slip_for(state.book, edition)
+  live entries = letters.slip(state.book, edition, @slip)
+  live to_open = slips.copies_to_open(state.book, edition)
+
+  <li class="card pile">
+    <div class="stack">
+      <h2>{@name}</h2>
+      <label class="copies">
+        "Copies"
+        <input
+          inputmode="numeric"
+          aria-label="Copies of {@name}"
+          value={@copies}
+          on.change={recount(edition, value)}
+        />
+      </label>
+      <p class="job" class.due={@to_open > 0}>
+        {describe.shelf_job(state.book.shelf(edition), @slip)}
+      </p>
+      <HeldBack edition={edition}/>
+      <MissingWording entries={@entries}/>
+      <div class="row">
+        if not @slip.is_empty() {
+          <button aria-label="Print slips for {@name}" on.click={@is_printing = true}>
+            <Icon name={icons.printer}/>"Print slips"
+          </button>
+        }
+        if @to_open > 0 {
+          <button
+            class="primary"
+            aria-label="Done for {@name}"
+            on.click={mark_done(edition, @slip)}
+          >
+            <Icon name={icons.check}/>"Done"
+          </button>
+        }
+      </div>
+    </div>
+    if not @slip.is_empty() {
+      <Slip name={@name} entries={@entries}/>
+      if @is_printing {
+        <Sheet
+          name={@name}
+          entries={@entries}
+          count={max(@to_open, 1)}
+          on.close={@is_printing = false}
+        />
+      }
+    }
+  </li>
+}
+
+// A slip leaves out a correction that a translation hasn't been checked for.
+view HeldBack(edition: EditionId) {
+  for id, correction in state.book.corrections key id {
+    if not correction.is_withdrawn()
+        and trace.standing(state.catalog, correction, edition) == :unchecked {
+      <p class="alert warning held-back">
+        <span>
+          "Check this translation for "
+          <a href="#corrections/{Int(id)}">"No. {id}"</a>
+          " before you sell it."
+        </span>
+      </p>
+    }
+  }
+}
+
+view Slip(name: Str, entries: [Entry]) {
+  <div class="slip">
+    <p class="slip-title"><strong>"Errata"</strong>" {name}"</p>
+    for entry in entries { <EntryView entry={entry} names_copies={false}/> }
+    if not state.book.designer.is_empty() {
+      <p class="signed">"With apologies, {state.book.designer}"</p>
+    }
+  </div>
+}
+
+// An open dialog is printed in place of the page.
+view Sheet(name: Str, entries: [Entry], count: Int, on.close) {
+  <dialog.Dialog class="slip-sheet" aria-label="Slips for {name}" on.close={on.close()}>
+    <div class="row sheet-tools">
+      <h2>{count.with_noun("slip", "slips")}</h2>
+      <button class="end" on.click={on.close()}>"Close"</button>
+      <button class="primary" autofocus on.click={Window.print()}>
+        <Icon name={icons.printer}/>"Print"
+      </button>
+    </div>
+    <div class="sheet">
+      for _ in 0..count { <Slip name={name} entries={entries}/> }
+    </div>
+  </dialog.Dialog>
+}
+
+view StockForm(editions: [EditionId]) {
+  var chosen: EditionId? = none
+  var copies: Copies? = none
+
+  fn submit() {
+    recount(@chosen else return, @copies else return)
+    (@chosen, @copies) = (none, none)
+  }
+
+  <section>
+    <h2>"Shelve another edition"</h2>
+    <form class="row stock" on.submit={submit()}>
+      <label>
+        "Edition"
+        <select required value={edit @chosen}>
+          <option value="">"Choose…"</option>
+          for id in editions key id {
+            <option value="{id}">{state.catalog.edition(id).name()}</option>
+          }
+        </select>
+      </label>
+      <label class="copies">
+        "How many" <input required inputmode="numeric" value={edit @copies}/>
+      </label>
+      <button>"Add to the shelf"</button>
+    </form>
+  </section>
+}
+
+fn recount(edition: EditionId, copies: Copies) {
+  done = "Counted {copies.with_noun("copy", "copies")} of {state.catalog.edition(edition).name()}."
+  state.attempt(done, book => slips.recount(edit book, edition, copies))
+}
+
+fn mark_done(edition: EditionId, slip: [CorrectionId]) {
+  done = "Brought the slips in {state.catalog.edition(edition).name()} up to date."
+  state.attempt(done, book => slips.mark_slipped(edit book, edition, slip))
+}

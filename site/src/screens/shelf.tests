@@ -1,0 +1,62 @@
+import test_tabs { css, open_tab }
+
+with test_tabs
+
+test "each pile says what to do, and shows its slip" {
+  tab = open_tab("/#shelf")
+  expect tab.texts(css(".pile h2")) == [
+    "Voe Kep, first edition",
+    "Gruting Yoke, first edition",
+    "Voe Kep, second edition",
+    "Westside Collection, reprint",
+  ]
+  expect tab.texts(css(".job")) == [
+    "Replace the old slip in 4 copies.",
+    "Every copy has this slip.",
+    "No slip is needed.",
+    "Put this slip in 6 copies.",
+  ]
+  expect tab.texts(css(".slip h3")) == [
+    "No. 1: Voe Kep", "No. 2: Peerie star chart",
+    "No. 2: Peerie star chart", "No. 3: Gruting Yoke",
+    "No. 2: Peerie star chart",
+  ]
+}
+
+test "a slip is printed for each copy that needs one, including new stock" {
+  tab = open_tab("/#shelf")
+  tab.type("Copies of Voe Kep, first edition", "7")
+  tab.press("enter")
+  expect tab.texts(css(".job"))[0] == "Replace the old slip in 4 copies, and put one in 3 more."
+  tab.click("Print slips for Voe Kep, first edition")
+  expect tab.count(css("dialog .slip")) == 7
+  tab.click("Close")
+  tab.click("Done for Voe Kep, first edition")
+  expect tab.texts(css(".job"))[0] == "Every copy has this slip."
+
+  tab.type("Copies of Voe Kep, first edition", "9")
+  tab.press("enter")
+  tab.click("Print slips for Voe Kep, first edition")
+  expect tab.count(css("dialog .slip")) == 2
+}
+
+test "a count that isn't one changes nothing" {
+  tab = open_tab("/#shelf")
+  for typed in ["-1", "", "many", "10000"] {
+    tab.type("Copies of Voe Kep, first edition", typed)
+    tab.press("enter")
+    expect tab.is_disabled("Undo")
+  }
+}
+
+test "a translation's slip is in its language, and an unchecked one is flagged" {
+  tab = open_tab("/#shelf")
+  for edition in ["Voe-Mütze, German edition", "Voe-lue, Norwegian edition"] {
+    tab.type("Edition", edition)
+    tab.type("How many", "3")
+    tab.click("Add to the shelf")
+  }
+
+  expect tab.has_text(css(".pile", showing: "Voe-Mütze"), "Krone, Runde 1")
+  expect tab.texts(css(".held-back")) == ["Check this translation for No. 2 before you sell it."]
+}
