@@ -46,3 +46,12 @@ main.flow > section { border-top: 1px solid var(--border); }
 .card:has(.cover):hover { border-color: var(--input); }
 
 nav .count { margin-inline-start: auto; padding: 0 0.45rem; border-radius: 1rem; color: white; background: var(--madder); font-size: 0.75rem; font-weight: 600; line-height: 1.25rem; }
+
+/* A form's buttons, and whatever is wrong with it, stay in view while its fields scroll. */
+.form-dialog { width: min(40rem, 100% - 1.5rem); max-width: none; padding-bottom: 0; scroll-padding-bottom: 6rem; }
+.form-dialog footer { position: sticky; bottom: 0; flex-wrap: wrap; padding-block: 0.75rem 1.25rem; background: var(--popover); }
+.form-dialog footer .alert { flex-basis: 100%; margin: 0; }
+.form-dialog textarea { min-height: 2.25rem; }
+.pair { display: grid; grid-template-columns: repeat(auto-fit, minmax(min(13rem, 100%), 1fr)); gap: 0.9rem; align-items: start; }
+.ticks { display: flex; flex-wrap: wrap; align-items: center; gap: 0.4rem 1.1rem; }
+.ticks > label { width: auto; margin: 0; }

@@ -109,3 +109,10 @@ pub fn Catalog.next_edition_id(self) -> EditionId {
 
   EditionId(Int(@editions.keys().max() else EditionId(0)) + 1)
 }
+
+// Every part that some edition prints, with the patterns before the charts.
+pub fn Catalog.printed_parts(self) -> List<Part> {
+  patterns = @patterns.keys()
+  parts = patterns.map(id => Part.words(id)) + @charts_of(patterns).map(name => Part.chart(name))
+  parts.filter(part => not @printings(part).is_empty())
+}

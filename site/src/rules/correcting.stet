@@ -32,14 +32,14 @@ pub fn amend(edit book: Book, id: CorrectionId, amended: Correction) {
     fail Refusal { reason: "No. {id} has gone out. Withdraw it, and record a new correction." }
   }
 
+  book.corrections[id] = with_history(amended, was)
+}
+
+// What was seen in each edition still holds, unless the correction is now about another part.
+pub fn with_history(amended: Correction, was: Correction) -> Correction {
   var findings = if amended.part == was.part { was.findings } else { Map() }
   findings.swap_remove(amended.origin)
-  book.corrections[id] = Correction {
-    ..amended,
-    findings,
-    recorded: was.recorded,
-    withdrawal: was.withdrawal,
-  }
+  Correction { ..amended, findings, recorded: was.recorded, withdrawal: was.withdrawal }
 }
 
 pub fn remove(edit book: Book, id: CorrectionId) {

@@ -22,6 +22,7 @@ pub data Correction is Json {
   origin: EditionId,
   findings: Map<EditionId, Finding> = Map(),
   wording: Wording,
+  language: Text = "English",
   // The same wording as it stands in other languages, by their names.
   translations: Map<Text, Wording> = Map(),
   recorded: Date,

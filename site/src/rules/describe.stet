@@ -1,6 +1,6 @@
 // Puts the book's facts into English.
 import ./buyer { News }
-import ./catalog { Catalog, PatternSize }
+import ./catalog { Catalog, PatternId, PatternSize }
 import ./correction { Correction, CorrectionId }
 import ./shelf { Shelf }
 
@@ -8,6 +8,10 @@ import ./shelf { Shelf }
 pub fn listed(names: [Text]) -> Text {
   last = names.last() else return ""
   if names.size == 1 { last } else { "{names[..names.size - 1].join(", ")} and {last}" }
+}
+
+pub fn patterns(catalog: Catalog, ids: [PatternId]) -> Text {
+  listed(ids.map(id => catalog.pattern(id).name))
 }
 
 // Gives "Voe Kep: Crown, round 1".

@@ -82,8 +82,8 @@ fn entry_for(book: Book, id: CorrectionId, owned: [EditionId]) -> Entry {
     is_withdrawn: correction.is_withdrawn(),
     detail: correction.withdrawal?.reason else describe.sizes(catalog, correction, sizes),
     versions: versions(catalog, correction, copies),
-    untranslated: other_languages(catalog, correction)
-      .filter(it => languages.has(it) and not correction.translations.has(it)),
+    untranslated: languages.into_list()
+      .filter(it => it != correction.language and not correction.translations.has(it)),
   }
 }
 
@@ -99,12 +99,6 @@ fn versions(catalog: Catalog, correction: Correction, copies: [EditionId]) -> Li
       copies: group.map(id => catalog.edition(id).name()),
       wording,
     })
-}
-
-// The languages that a correction's part is printed in, apart from the one it's worded in.
-pub fn other_languages(catalog: Catalog, correction: Correction) -> List<Text> {
-  languages = catalog.printings(correction.part).map(id => catalog.edition(id).language)
-  Set.of(languages).into_list().filter(it => it != catalog.edition(correction.origin).language)
 }
 
 pub fn Entry.heading(self) -> Text {

@@ -1,8 +1,12 @@
 // One correction: what it says, where it has spread, and whom it concerns.
 import fields
+import icons { Icon }
 import locale
 import extra/data_table
+import ../forms/correction_form { CorrectionForm }
+import ../forms/withdrawal_form { WithdrawalForm }
 import ../parts/wording { Change }
+import ../rules/correcting
 import ../rules/correction { Correction, CorrectionId }
 import ../rules/describe
 import ../rules/tally
@@ -18,9 +22,12 @@ pub view CorrectionPage(id: CorrectionId, correction: Correction) {
       <h1>{describe.heading(state.catalog, correction)}</h1>
       <p class="scope">
         {describe.sizes(state.catalog, correction, correction.sizes)}
-        if correction.part is :chart(_) { ". The chart is in {pattern_names(correction)}." }
+        if correction.part is :chart(_) {
+          ". The chart is in {describe.patterns(state.catalog, state.catalog.patterns_with(correction.part))}."
+        }
       </p>
     </hgroup>
+    <Actions id={id} correction={correction}/>
   </header>
   if correction.withdrawal is some(withdrawal) {
     <p class="alert warning">"Withdrawn on {locale.date(withdrawal.date)}. {withdrawal.reason}"</p>
@@ -40,10 +47,28 @@ pub view CorrectionPage(id: CorrectionId, correction: Correction) {
   <Holders id={id} correction={correction}/>
 }
 
-fn pattern_names(correction: Correction) -> Text {
-  describe.listed(
-    state.catalog.patterns_with(correction.part).map(id => state.catalog.pattern(id).name)
-  )
+// A correction that nobody has heard of can just be deleted. Any other has to be withdrawn.
+view Actions(id: CorrectionId, correction: Correction) {
+  var is_editing = false
+  var is_withdrawing = false
+
+  <div class="row">
+    if not correction.is_withdrawn() {
+      <button on.click={@is_editing = true}><Icon name={icons.pencil}/>"Edit"</button>
+      <button on.click={@is_withdrawing = true}><Icon name={icons.ban}/>"Withdraw"</button>
+    }
+    if not correcting.has_gone_out(state.book, id) {
+      <button class="ghost" on.click={delete(id)}><Icon name={icons.trash}/>"Delete"</button>
+    }
+    if @is_editing { <CorrectionForm id={id} on.close={@is_editing = false}/> }
+    if @is_withdrawing {
+      <WithdrawalForm id={id} correction={correction} on.close={@is_withdrawing = false}/>
+    }
+  </div>
+}
+
+fn delete(id: CorrectionId) {
+  state.attempt("Deleted No. {id}.", book => correcting.remove(edit book, id))
 }
 
 data HolderRow { email: Text, name: Text, copies: Text, told: Text }

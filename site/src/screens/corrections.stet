@@ -1,4 +1,5 @@
 // The list of corrections, newest first.
+import ../forms/correction_form { RecordButton }
 import ../parts/wording { Change }
 import ../rules/correction { Correction, CorrectionId }
 import ../rules/describe
@@ -11,6 +12,7 @@ pub view Corrections() {
       <h1>"Corrections"</h1>
       <p>"Open one to follow it through your editions."</p>
     </hgroup>
+    <RecordButton/>
   </header>
   if state.book.corrections.is_empty() {
     <p class="empty">"No mistakes so far. Long may it last."</p>

@@ -1,6 +1,7 @@
 // The first screen: what needs doing, and how every edition stands with every mistake.
 import fields
 import extra/data_table
+import ../forms/correction_form { RecordButton }
 import ../parts/standing { Labeled, Mark }
 import ../rules/catalog { EditionId }
 import ../rules/correction { CorrectionId }
@@ -18,6 +19,7 @@ pub view Desk() {
         "Each mistake is traced into every edition that inherited it, and on to whoever holds one."
       </p>
     </hgroup>
+    <RecordButton/>
   </header>
   <dl class="stats">
     <div>

@@ -1,0 +1,201 @@
+// Records a correction, or amends one.
+import icons { Icon }
+import router
+import ../rules/catalog { Part }
+import ../rules/correcting
+import ../rules/correction { Correction, CorrectionId, Wording }
+import ../rules/correction_draft { CorrectionDraft, blank }
+import ../rules/describe
+import ../rules/tally
+import ../state
+import ./form_dialog { FormDialog, Tick, toggle }
+
+// There's nothing to correct until something has been published.
+pub view RecordButton() {
+  var is_open = false
+
+  if not state.catalog.editions.is_empty() {
+    <button class="primary" on.click={@is_open = true}>
+      <Icon name={icons.plus}/>"Record a correction"
+    </button>
+  }
+  if @is_open { <CorrectionForm id={none} on.close={@is_open = false}/> }
+}
+
+pub view CorrectionForm(id: CorrectionId?, on.close) {
+  var draft = if saved(id) is some(correction) {
+    CorrectionDraft.of(correction)
+  } else {
+    CorrectionDraft {}
+  }
+
+  var problem: Text? = none
+  live is_settled = id is some(number) and correcting.has_gone_out(state.book, number)
+
+  fn submit() {
+    save(id, @draft) catch refusal {
+      @problem = refusal.reason
+      return
+    }
+
+    on.close()
+  }
+
+  <FormDialog
+    title={if id is some(number) { "Edit No. {number}" } else { "Record a correction" }}
+    accept="Save and trace"
+    problem={@problem}
+    on.submit={submit()}
+    on.close={on.close()}
+  >
+    if @is_settled {
+      <p class="alert">
+        "This has gone out, so what it says is settled. To change that, withdraw it and record another."
+      </p>
+    }
+    <Whereabouts draft={edit @draft} is_settled={@is_settled}/>
+    <WordingFields
+      wording={@draft.wording}
+      is_settled={@is_settled}
+      on.edit={@draft.wording = value}
+    />
+    for language in @draft.other_languages(state.catalog) {
+      <details>
+        <summary>"Wording in {language}" <small class="muted">" (optional)"</small></summary>
+        <div class="stack">
+          <WordingFields
+            wording={@draft.translations.get(language) else blank}
+            suffix=" in {language}"
+            on.edit={@draft.translations[language] = value}
+          />
+        </div>
+      </details>
+    }
+    <Reach id={id} draft={@draft}/>
+  </FormDialog>
+}
+
+fn saved(id: CorrectionId?) -> Correction? { state.book.corrections.get(try id) }
+
+fn save(id: CorrectionId?, draft: CorrectionDraft) {
+  correction = draft.finish(state.catalog, state.today())
+  if id is some(number) {
+    state.change("Changed No. {number}.", book => correcting.amend(edit book, number, correction))
+  } else {
+    number = correcting.next_id(state.book)
+    state.change("Recorded No. {number}.", book => correcting.record(edit book, correction))
+    router.push("#corrections/{Int(number)}")
+  }
+}
+
+view Whereabouts(edit draft: CorrectionDraft, is_settled: Bool) {
+  live parts = state.catalog.printed_parts()
+  live chosen = @parts.first_where(part => part == @draft.part)
+
+  <div class="pair">
+    <label>
+      "The mistake is in"
+      <select
+        disabled={is_settled}
+        value={if @chosen is some(part) { "{part}" } else { "" }}
+        on.change={@draft.choose_part(state.catalog, @parts.first_where(part => "{part}" == value))}
+      >
+        <option value="">"Choose a pattern or a chart…"</option>
+        for part in @parts key "{part}" {
+          <option value="{part}">{state.catalog.part_name(part)}</option>
+        }
+      </select>
+    </label>
+    if @chosen is some(part) {
+      <label>
+        "It first appeared in"
+        <select value={edit @draft.origin}>
+          for id in state.catalog.printings(part) key id {
+            <option value="{id}">{state.catalog.edition(id).name()}</option>
+          }
+        </select>
+      </label>
+    }
+  </div>
+  if @chosen is some(part) {
+    <Sizes part={part} draft={edit @draft} is_settled={is_settled}/>
+  }
+}
+
+view Sizes(part: Part, edit draft: CorrectionDraft, is_settled: Bool) {
+  live patterns = state.catalog.patterns_with(part)
+  live sized = @patterns.filter(id => not state.catalog.pattern(id).sizes.is_empty())
+
+  if @patterns.size > 1 {
+    <p class="alert shared">
+      "This chart is shared by {describe.patterns(state.catalog, @patterns)}."
+    </p>
+  }
+  if not @sized.is_empty() {
+    <fieldset disabled={is_settled}>
+      <legend>
+        "Sizes affected"
+        <small class="muted">" (leave them all clear if it's in every size)"</small>
+      </legend>
+      for pattern in @sized key pattern {
+        name = state.catalog.pattern(pattern).name
+        <div class="ticks">
+          if @patterns.size > 1 { <span class="muted">{name}</span> }
+          for size in state.catalog.sizes_of(pattern) key size.name {
+            <Tick
+              aria-label="{name}, {size.name}"
+              is_on={@draft.sizes.has(size)}
+              on.toggle={toggle(edit @draft.sizes, size)}
+            >
+              {size.name}
+            </Tick>
+          }
+        </div>
+      }
+    </fieldset>
+  }
+}
+
+view WordingFields(wording: Wording, suffix: Str = "", is_settled: Bool = false, on.edit: Wording) {
+  <label>
+    "Where{suffix}"
+    <input
+      placeholder="Crown, round 12"
+      disabled={is_settled}
+      value={wording.place}
+      on.input={on.edit(Wording { ..wording, place: value })}
+    />
+  </label>
+  <div class="pair">
+    <label>
+      "It says{suffix}"
+      <textarea
+        disabled={is_settled}
+        value={wording.wrong}
+        on.input={on.edit(Wording { ..wording, wrong: value })}
+      ></textarea>
+    </label>
+    <label>
+      "It should say{suffix}"
+      <textarea
+        disabled={is_settled}
+        value={wording.right}
+        on.input={on.edit(Wording { ..wording, right: value })}
+      ></textarea>
+    </label>
+  </div>
+}
+
+// Shows what the correction would do, before it's saved.
+view Reach(id: CorrectionId?, draft: CorrectionDraft) {
+  var today = state.today()
+
+  typed = draft.so_far(state.catalog, @today) else return
+  correction = if saved(id) is some(was) { correcting.with_history(typed, was) } else { typed }
+  editions = tally.faulty_editions(state.book, correction)
+  holders = state.book.buyers.count((_, buyer) => editions.any(edition => buyer.owns(edition)))
+
+  <p class="alert reach" role="status">
+    "This reaches {editions.size.with_noun("edition", "editions")}, held by {holders.with_noun("buyer", "buyers")}."
+  </p>
+}

@@ -1,0 +1,83 @@
+import test_tabs { BrowserTab, css, open_tab, role }
+
+with test_tabs
+
+fn start(part: Str) -> BrowserTab {
+  tab = open_tab("/#corrections")
+  tab.click("Record a correction")
+  tab.type("The mistake is in", part)
+  tab
+}
+
+fn word(tab: BrowserTab, wrong: Str, right: Str) {
+  tab.type("Where", "Yoke, round 3")
+  tab.type("It says", wrong)
+  tab.type("It should say", right)
+}
+
+test "the form shows a correction's reach as its sizes and origin change" {
+  tab = start("Gruting Yoke")
+  expect tab.texts(css(".reach")) == ["This reaches 3 editions, held by 4 buyers."]
+  tab.click("Gruting Yoke, XL")
+  expect tab.texts(css(".reach")) == ["This reaches 1 edition, held by 2 buyers."]
+  tab.click("Gruting Yoke, M")
+  tab.type("It first appeared in", "Westside Collection, first printing")
+  expect tab.texts(css(".reach")) == ["This reaches 2 editions, held by 2 buyers."]
+
+  // The yoke's sizes mustn't linger once another part is chosen.
+  tab.type("The mistake is in", "Crown wheel chart")
+  expect tab.texts(css(".reach")) == ["This reaches 6 editions, held by 7 buyers."]
+}
+
+test "a new correction is traced, and joins the notices" {
+  tab = start("Peerie star chart")
+  expect tab.is_visible("This chart is shared by Voe Kep and Gruting Yoke.")
+  tab.click("Gruting Yoke, XL")
+  word(tab, "Start at stitch 3", "Start at stitch 5")
+  tab.click("Save and trace")
+  expect tab.texts(css(".scope"))[0].starts_with("Size XL of Gruting Yoke.")
+  expect tab.texts(css(".node.faulty h3")) == ["Gruting Yoke"]
+  expect tab.texts(css(".holders tbody td:first-child")) == ["Callum Isbister", "Tomoko Sato"]
+}
+
+test "a wording that's unfinished or changes nothing is refused, and the typing stays" {
+  tab = start("Voe Kep")
+  word(tab, "96 sts", " 96 sts ")
+  tab.click("Save and trace")
+  expect tab.texts(role(:alert)).has("The English wording is the same before and after.")
+
+  tab.type("It should say", "98 sts")
+  tab.click(css("summary", showing: "German"))
+  tab.type("Where in German", "Runde 3")
+  tab.click("Save and trace")
+  expect tab.is_visible("The German wording needs a place, what it says and what it should say.")
+  expect tab.value("It says") == "96 sts"
+
+  tab.click("Cancel")
+  expect tab.count(css(".correction")) == 4
+}
+
+test "one that has gone out can gain a translation, but can't be reworded or deleted" {
+  tab = open_tab("/#corrections/2")
+  expect not tab.is_visible("Delete")
+  tab.click("Edit")
+  expect tab.is_disabled("It should say") and tab.is_disabled("The mistake is in")
+  expect tab.texts(css(".reach")) == ["This reaches 5 editions, held by 7 buyers."]
+  tab.click(css("summary", showing: "German"))
+  tab.type("Where in German", "Reihe 7")
+  tab.type("It says in German", "Braun")
+  tab.type("It should say in German", "Weiß")
+  tab.click("Save and trace")
+  expect tab.count(css(".node.fixed")) == 1
+
+  tab.visit("/#notices/annika.vogel@example.com")
+  expect tab.is_visible("Weiß") and tab.count(css(".missing-wording")) == 0
+}
+
+test "one that nobody has heard of can be deleted" {
+  tab = start("Simmer Dim Hap")
+  word(tab, "4", "5")
+  tab.click("Save and trace")
+  tab.click("Delete")
+  expect tab.count(css(".correction")) == 4
+}

@@ -1,0 +1,68 @@
+// Withdraws a correction that turned out to be wrong.
+import unicode
+import ../rules/correcting
+import ../rules/correction { Correction, CorrectionId, Withdrawal }
+import ../rules/tally
+import ../state
+import ./form_dialog { FormDialog }
+
+pub view WithdrawalForm(id: CorrectionId, correction: Correction, on.close) {
+  var reason = ""
+  var changes_back = true
+  var problem: Text? = none
+  var today = state.today()
+  live told = state.book.buyers.count((_, buyer) => buyer.heard.has(:correction(id)))
+  live reversal = correcting.reversal(state.catalog, correction, @today)
+
+  fn submit() {
+    withdrawal = Withdrawal { date: state.today(), reason: unicode.trim(@reason) }
+    withdraw(id, withdrawal, if @changes_back { @reversal } else { none }) catch refusal {
+      @problem = refusal.reason
+      return
+    }
+
+    on.close()
+  }
+
+  <FormDialog
+    title="Withdraw No. {id}"
+    accept="Withdraw it"
+    problem={@problem}
+    on.submit={submit()}
+    on.close={on.close()}
+  >
+    <p class="outcome">
+      "It comes off every notice and slip. "
+      if @told == 0 {
+        "No buyer has been told of it."
+      } else {
+        "A follow-up is drafted for the {@told.with_noun("buyer who was", "buyers who were")} told."
+      }
+    </p>
+    <label>"Why, for the follow-up" <textarea autofocus value={edit @reason}></textarea></label>
+    if @reversal is some(back) {
+      names = tally.faulty_editions(state.book, back).map(it => state.catalog.edition(it).name())
+      <div class="alert warning stack reversal">
+        <p>"The change was printed in {names.join("; ")}."</p>
+        <label>
+          <input type="checkbox" checked={edit @changes_back}/>
+          "Record a correction that changes it back"
+        </label>
+      </div>
+    }
+  </FormDialog>
+}
+
+fn withdraw(id: CorrectionId, withdrawal: Withdrawal, reversal: Correction?) {
+  next = correcting.next_id(state.book)
+  done = if reversal is none {
+    "Withdrew No. {id}."
+  } else {
+    "Withdrew No. {id}, and recorded No. {next}."
+  }
+
+  state.change(done, book => {
+    correcting.withdraw(edit book, id, withdrawal)
+    if reversal is some(back) { correcting.record(edit book, back) }
+  })
+}

@@ -1,0 +1,34 @@
+import test_tabs { css, open_tab }
+
+with test_tabs
+
+test "a withdrawal is followed up with those who were told, and comes off the slips" {
+  tab = open_tab("/#corrections/3")
+  tab.click("Withdraw")
+  expect tab.has_text(css(".outcome"), "for the 1 buyer who was told.")
+  expect not tab.is_visible(css(".reversal"))
+  tab.type("Why, for the follow-up", "62 was right.")
+  tab.click("Withdraw it")
+  expect tab.texts(css(".holders tbody tr")) == ["Tomoko Sato Gruting Yoke, first edition Not yet"]
+
+  tab.click("Not yet")
+  expect tab.texts(css(".entry h3")) == ["No. 3 is withdrawn: Gruting Yoke"]
+  expect tab.is_visible("62 was right.")
+  expect tab.texts(css(".recipients a", showing: "Callum"))[0].ends_with("Isbister No. 2")
+
+  tab.visit("/#shelf")
+  expect tab.texts(css(".job"))[1] == "Replace the old slip in 9 copies."
+}
+
+test "the editions that printed a withdrawn change get a correction of their own" {
+  tab = open_tab("/#corrections/1")
+  tab.click("Withdraw")
+  expect tab.texts(css(".reversal p")) == [
+    "The change was printed in Voe Kep, second edition; Voe-lue, Norwegian edition; Westside Collection, reprint.",
+  ]
+  tab.click("Withdraw it")
+  tab.visit("/#corrections/5")
+  expect tab.texts(css("ins"))[0] == "(K10, k2tog) to end. 144 sts."
+  expect tab.texts(css(".holders tbody td:first-child"))
+    == ["Elspeth Jamieson", "Ruth Okafor", "Solveig Haugen"]
+}

@@ -1,0 +1,93 @@
+// A correction while it's being typed.
+import time { Date }
+import unicode
+import ./book { Refusal }
+import ./catalog { Catalog, EditionId, Part, PatternSize }
+import ./correction { Correction, Wording }
+
+pub const blank = Wording { place: "", wrong: "", right: "" }
+
+pub data CorrectionDraft {
+  part: Part? = none,
+  sizes: List<PatternSize> = [],
+  origin: EditionId? = none,
+  wording: Wording = blank,
+  // A new correction has none, and is in the language of the edition where it began.
+  language: Text? = none,
+  translations: Map<Text, Wording> = Map(),
+}
+
+pub fn CorrectionDraft.of(correction: Correction) -> CorrectionDraft {
+  CorrectionDraft {
+    part: correction.part,
+    sizes: correction.sizes,
+    origin: correction.origin,
+    wording: correction.wording,
+    language: correction.language,
+    translations: correction.translations,
+  }
+}
+
+// Most mistakes were there from the start, so the origin is the part's first printing.
+pub fn CorrectionDraft.choose_part(edit self, catalog: Catalog, part: Part?) {
+  (@part, @sizes, @language) = (part, [], none)
+  @origin = if part is some(chosen) { catalog.printings(chosen).min() } else { none }
+}
+
+pub fn CorrectionDraft.main_language(self, catalog: Catalog) -> Text? {
+  @language else catalog.editions.get(try @origin)?.language
+}
+
+// The other languages that the part is printed in.
+pub fn CorrectionDraft.other_languages(self, catalog: Catalog) -> List<Text> {
+  printings = catalog.printings(@part else return [])
+  languages = Set.of(printings.map(id => catalog.edition(id).language)).into_list()
+  languages.filter(language => language != @main_language(catalog))
+}
+
+// The correction as far as it's been typed, which is enough to trace.
+pub fn CorrectionDraft.so_far(self, catalog: Catalog, today: Date) -> Correction? {
+  Correction {
+    part: try @part,
+    sizes: @sizes,
+    origin: try @origin,
+    wording: @wording,
+    language: try @main_language(catalog),
+    recorded: today,
+  }
+}
+
+pub fn CorrectionDraft.finish(self, catalog: Catalog, today: Date) -> Correction {
+  var correction = @so_far(catalog, today)
+    else fail Refusal { reason: "Choose what the mistake is in." }
+  correction.wording = tidied(@wording, correction.language)
+  for language in @other_languages(catalog) {
+    typed = @translations.get(language) else continue
+    if trimmed(typed) != blank { correction.translations[language] = tidied(typed, language) }
+  }
+
+  correction
+}
+
+fn tidied(typed: Wording, language: Str) -> Wording {
+  wording = trimmed(typed)
+  if wording.place.is_empty() or wording.wrong.is_empty() or wording.right.is_empty() {
+    fail Refusal {
+      reason: "The {language} wording needs a place, what it says and what it should say.",
+    }
+  }
+
+  if wording.wrong == wording.right {
+    fail Refusal { reason: "The {language} wording is the same before and after." }
+  }
+
+  wording
+}
+
+fn trimmed(it: Wording) -> Wording {
+  Wording {
+    place: unicode.trim(it.place),
+    wrong: unicode.trim(it.wrong),
+    right: unicode.trim(it.right),
+  }
+}
