@@ -55,3 +55,6 @@ nav .count { margin-inline-start: auto; padding: 0 0.45rem; border-radius: 1rem;
 .pair { display: grid; grid-template-columns: repeat(auto-fit, minmax(min(13rem, 100%), 1fr)); gap: 0.9rem; align-items: start; }
 .ticks { display: flex; flex-wrap: wrap; align-items: center; gap: 0.4rem 1.1rem; }
 .ticks > label { width: auto; margin: 0; }
+.field { display: grid; gap: 0.375rem; }
+.form-dialog legend { font-weight: 600; }
+.form-dialog legend small { font-weight: normal; }

@@ -12,6 +12,7 @@ import ./screens/correction_page { CorrectionPage }
 import ./screens/corrections { Corrections }
 import ./screens/desk { Desk }
 import ./screens/notices { Notices }
+import ./screens/patterns { Patterns }
 import ./screens/shelf { ShelfScreen }
 import ./state
 
@@ -36,6 +37,7 @@ view Page() {
         <NavLink to={:shelf}>
           <Icon name={icons.library_big}/>"Shelf"<Count of={tally.copies_to_open(state.book)}/>
         </NavLink>
+        <NavLink to={:patterns}><Icon name={icons.book_open}/>"Patterns"</NavLink>
       </nav>
       <div class="row tools">
         <button
@@ -89,6 +91,7 @@ view CurrentScreen() {
     }
     :notices => <Notices/>
     :shelf => <ShelfScreen/>
+    :patterns => <Patterns/>
     else => <Desk/>
   }
 }

@@ -124,20 +124,19 @@ view Whereabouts(edit draft: CorrectionDraft, is_settled: Bool) {
 
 view Sizes(part: Part, edit draft: CorrectionDraft, is_settled: Bool) {
   live patterns = state.catalog.patterns_with(part)
-  live sized = @patterns.filter(id => not state.catalog.pattern(id).sizes.is_empty())
 
   if @patterns.size > 1 {
     <p class="alert shared">
       "This chart is shared by {describe.patterns(state.catalog, @patterns)}."
     </p>
   }
-  if not @sized.is_empty() {
+  if @patterns.sum(id => state.catalog.sizes_of(id).size) > 1 {
     <fieldset disabled={is_settled}>
       <legend>
         "Sizes affected"
         <small class="muted">" (leave them all clear if it's in every size)"</small>
       </legend>
-      for pattern in @sized key pattern {
+      for pattern in @patterns key pattern {
         name = state.catalog.pattern(pattern).name
         <div class="ticks">
           if @patterns.size > 1 { <span class="muted">{name}</span> }

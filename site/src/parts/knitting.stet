@@ -26,11 +26,11 @@ pub view Swatch(number: Int) {
 
   <svg
     class="knitting swatch colorway-{@look}"
-    viewBox="0 0 170 90"
+    viewBox="0 0 330 92"
     preserveAspectRatio="xMidYMid slice"
     aria-hidden="true"
   >
-    <Stitches motif={motifs[@look]} width={17}/>
+    <Stitches motif={motifs[@look]} width={33}/>
   </svg>
 }
 

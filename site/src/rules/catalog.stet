@@ -100,7 +100,7 @@ pub fn Catalog.sizes_of(self, pattern: PatternId) -> List<PatternSize> {
 pub fn Catalog.part_name(self, part: Part) -> Text {
   match part {
     :words(id) => @pattern(id).name
-    :chart(name) => "{name} chart"
+    :chart(name) => if name.lower_ascii().contains("chart") { name } else { "{name} chart" }
   }
 }
 
@@ -110,9 +110,15 @@ pub fn Catalog.next_edition_id(self) -> EditionId {
   EditionId(Int(@editions.keys().max() else EditionId(0)) + 1)
 }
 
-// Every part that some edition prints, with the patterns before the charts.
+// The patterns come before their charts.
+pub fn Catalog.parts_of(self, patterns: [PatternId]) -> List<Part> {
+  patterns.map(id => Part.words(id)) + @charts_of(patterns).map(name => Part.chart(name))
+}
+
 pub fn Catalog.printed_parts(self) -> List<Part> {
-  patterns = @patterns.keys()
-  parts = patterns.map(id => Part.words(id)) + @charts_of(patterns).map(name => Part.chart(name))
-  parts.filter(part => not @printings(part).is_empty())
+  @parts_of(@patterns.keys()).filter(part => not @printings(part).is_empty())
+}
+
+pub fn Catalog.languages(self) -> List<Text> {
+  Set.of(@editions.map((_, edition) => edition.language)).into_list()
 }

@@ -1,6 +1,6 @@
 // Puts the book's facts into English.
 import ./buyer { News }
-import ./catalog { Catalog, PatternId, PatternSize }
+import ./catalog { Catalog, Edition, PatternId, PatternSize }
 import ./correction { Correction, CorrectionId }
 import ./shelf { Shelf }
 
@@ -58,4 +58,28 @@ pub fn shelf_job(shelf: Shelf, slip: [CorrectionId]) -> Text {
 
 pub fn copies(count: Int) -> Text {
   if count == 1 { "1 copy" } else { "{count} copies" }
+}
+
+// Gives "Pattern", "Collection of 3" or "German translation".
+pub fn kind(catalog: Catalog, edition: Edition) -> Text {
+  patterns = edition.patterns()
+  is_translated = patterns.any(
+    id => catalog.edition(catalog.printings(:words(id))[0]).language != edition.language
+  )
+  match (patterns.size, is_translated) {
+    (1, false) => "Pattern"
+    (1, true) => "{edition.language} translation"
+    (count, false) => "Collection of {count}"
+    (count, true) => "{edition.language} collection of {count}"
+  }
+}
+
+// The editions that this one was copied from.
+pub fn sources(catalog: Catalog, edition: Edition) -> Text {
+  Set.of(edition.pieces.filter_map(piece => piece.source))
+    .map(source => {
+      gave_words = edition.patterns().any(id => edition.source_of(:words(id)) == source)
+      "{catalog.edition(source).name()}{if gave_words { "" } else { " (chart only)" }}"
+    })
+    .join("; ")
 }

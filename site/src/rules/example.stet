@@ -51,7 +51,7 @@ fn catalog() -> Catalog {
     charts: ["Peerie star", "Rowan tree"],
   }
 
-  it.patterns[hap] = Pattern { name: "Simmer Dim Hap", charts: ["Old shell"] }
+  it.patterns[hap] = Pattern { name: "Simmer Dim Hap", sizes: ["One size"], charts: ["Old shell"] }
 
   publish(edit it, "Voe Kep", "first edition", "2023-03-14", [(kep, none)])
   publish(

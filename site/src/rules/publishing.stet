@@ -8,13 +8,18 @@ import ./trace_claims { differs_only_at, later_editions_change_nothing }
 
 // With no id, the pattern is a new one.
 pub fn save_pattern(edit book: Book, id: PatternId?, pattern: Pattern) {
+  if pattern.name.is_empty() { fail Refusal { reason: "Give the pattern a name." } }
+
   before = copy book.catalog
   if before.patterns.any((other, it) => other != id and is_same_name(it.name, pattern.name)) {
     fail Refusal { reason: "There's already a pattern called {pattern.name}." }
   }
 
   next_id = PatternId(Int(before.patterns.keys().max() else PatternId(0)) + 1)
-  book.catalog.patterns[id else next_id] = pattern
+
+  // Even a shawl needs a size, or a mistake in some sizes of a shared chart couldn't include it.
+  sizes: List<Text> = if pattern.sizes.is_empty() { ["One size"] } else { pattern.sizes }
+  book.catalog.patterns[id else next_id] = Pattern { ..pattern, sizes }
   relink_charts(edit book.catalog, before)
 }
 
@@ -115,13 +120,17 @@ fn relink_charts(edit catalog: Catalog, before: Catalog) {
 
 // Where edition `id` most likely got a part. A chart usually comes along with its pattern, and if
 // two patterns bring it, the older is the likelier to have a mistake. Anything else comes from its
-// latest printing, in the same language if there's one.
+// latest printing in the same language, or failing that in the language it was first printed in.
 pub fn likely_source(catalog: Catalog, id: EditionId, edition: Edition, part: Part) -> EditionId? {
   earlier = catalog.printings(part).filter(other => other < id)
   sources = catalog.patterns_with(part).filter_map(pattern => edition.source_of(:words(pattern)))
   if earlier.first_where(other => sources.has(other)) is some(source) { return source }
 
-  earlier.max_by(other => (catalog.edition(other).language == edition.language, other))
+  original = catalog.edition(try earlier.first()).language
+  earlier.max_by(other => {
+    language = catalog.edition(other).language
+    (language == edition.language, language == original, other)
+  })
 }
 
 fn is_same_name(one: Str, other: Str) -> Bool { unicode.name_key(one) == unicode.name_key(other) }
@@ -129,4 +138,16 @@ fn is_same_name(one: Str, other: Str) -> Bool { unicode.name_key(one) == unicode
 // A chart or a language that's typed again in other capitals is the one that's already known.
 pub fn known_spelling(typed: Str, known: [Text]) -> Text {
   known.first_where(name => is_same_name(name, typed)) else unicode.trim(typed)
+}
+
+pub fn distinct_names(typed: [Text], known: [Text]) -> List<Text> {
+  var names = List<Text>()
+  for each_typed in typed {
+    name = known_spelling(each_typed, known)
+    if not name.is_empty() and not names.any(other => is_same_name(other, name)) {
+      names.push(name)
+    }
+  }
+
+  names
 }

@@ -80,3 +80,4 @@ test "an edition doesn't inherit the findings of a removed one whose id it takes
 
 expect known_spelling(" peerie STAR", ["Wave", "Peerie star"]) == "Peerie star"
 expect known_spelling(" Tree ", ["Wave"]) == "Tree"
+expect distinct_names(["wave", " ", "Tree", "TREE"], ["Wave"]) == ["Wave", "Tree"]

@@ -1,0 +1,145 @@
+// Adds an edition, or changes one.
+import text_search
+import widgets/combobox
+import ../rules/catalog { Edition, Part, PatternId }
+import ../rules/describe
+import ../rules/edition_draft { EditionDraft }
+import ../state
+import ./form_dialog { FormDialog, Tick, toggle }
+
+pub view EditionForm(initial: EditionDraft, on.close) {
+  var draft = initial
+  var problem: Text? = none
+  live edition = @draft.so_far(state.catalog)
+  live charts = @edition.pieces.filter(piece => piece.part is :chart(_))
+
+  fn submit() {
+    save(@draft, @edition.name()) catch refusal {
+      @problem = refusal.reason
+      return
+    }
+
+    on.close()
+  }
+
+  <FormDialog
+    title={if initial.id is none { "Add an edition" } else { "Edit an edition" }}
+    accept="Save edition"
+    problem={@problem}
+    on.submit={submit()}
+    on.close={on.close()}
+  >
+    <Imprint draft={edit @draft}/>
+    <fieldset>
+      <legend>"Patterns in it, and where each was copied from"</legend>
+      for id, _ in state.catalog.patterns key id {
+        <PatternChoice id={id} edition={@edition} draft={edit @draft}/>
+      }
+      <small class="muted">
+        "Only editions recorded before this one are offered, so enter the oldest first."
+      </small>
+    </fieldset>
+    if not @charts.is_empty() {
+      <fieldset>
+        <legend>"Their charts"</legend>
+        for piece in @charts key "{piece.part}" {
+          <div class="pair piece">
+            <span>{state.catalog.part_name(piece.part)}</span>
+            <Source part={piece.part} edition={@edition} draft={edit @draft}/>
+          </div>
+        }
+      </fieldset>
+    }
+    <Fixes draft={edit @draft}/>
+  </FormDialog>
+}
+
+fn save(draft: EditionDraft, name: Str) {
+  state.change("Saved {name}.", book => draft.save(edit book))
+}
+
+view Imprint(edit draft: EditionDraft) {
+  live languages = state.catalog.languages().filter(it => text_search.contains(it, @draft.language))
+
+  <div class="pair">
+    <label>"Title" <input autofocus value={edit @draft.title}/></label>
+    <label>"Which edition" <input placeholder="second edition" value={edit @draft.label}/></label>
+    <div class="field">
+      <label for="language">"Language"</label>
+      <combobox.Combobox
+        id="language"
+        text={@draft.language}
+        options={@languages}
+        no_options=""
+        on.input={@draft.language = value}
+        on.pick={@draft.language = value}
+      >
+        view row(language) { {language} }
+      </combobox.Combobox>
+    </div>
+    <label>"Published" <input type="date" required value={edit @draft.published}/></label>
+  </div>
+}
+
+view PatternChoice(id: PatternId, edition: Edition, edit draft: EditionDraft) {
+  name = state.catalog.pattern(id).name
+  is_in = @draft.patterns.has(id)
+
+  <div class="pair piece">
+    <Tick is_on={is_in} on.toggle={@draft.toggle_pattern(state.catalog, id)}>{name}</Tick>
+    if is_in {
+      <Source part={:words(id)} edition={edition} draft={edit @draft}/>
+    }
+  </div>
+  if is_in and state.catalog.sizes_of(id).size > 1 {
+    <div class="ticks sizes">
+      <span class="muted">"Sizes printed"</span>
+      for size in state.catalog.sizes_of(id) key size.name {
+        <Tick
+          aria-label="{name}, {size.name}"
+          is_on={@draft.sizes.has(size)}
+          on.toggle={toggle(edit @draft.sizes, size)}
+        >
+          {size.name}
+        </Tick>
+      }
+    </div>
+  }
+}
+
+view Source(part: Part, edition: Edition, edit draft: EditionDraft) {
+  <select
+    aria-label="Source of {state.catalog.part_name(part)}"
+    value={edition.source_of(part)}
+    on.change={@draft.choose_source(state.catalog, part, value)}
+  >
+    <option value="">
+      if part is :chart(_) { "Newly drawn" } else { "Newly written" }
+    </option>
+    for id in state.catalog.printings(part) if id < @draft.number(state.catalog) key id {
+      <option value="{id}">"From {state.catalog.edition(id).name()}"</option>
+    }
+  </select>
+}
+
+view Fixes(edit draft: EditionDraft) {
+  live inherited = @draft.inherited(state.book)
+
+  if not @inherited.is_empty() {
+    <fieldset class="fixes">
+      <legend>"Known mistakes. Tick each one that this edition has right."</legend>
+      for (id, standing) in @inherited key id {
+        <Tick
+          aria-label="No. {id} is right"
+          is_on={@draft.fixes.has(id)}
+          on.toggle={toggle(edit @draft.fixes, id)}
+        >
+          "No. {id}, {describe.heading(state.catalog, state.book.corrections[id])}"
+          if standing == :unchecked {
+            <small class="muted">" (its source doesn't settle this)"</small>
+          }
+        </Tick>
+      }
+    </fieldset>
+  }
+}

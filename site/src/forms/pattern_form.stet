@@ -1,0 +1,76 @@
+// Adds a pattern, or changes one.
+import text_search
+import unicode
+import widgets/combobox { Option }
+import ../rules/catalog { Catalog, Pattern, PatternId }
+import ../rules/describe
+import ../rules/publishing
+import ../state
+import ./form_dialog { FormDialog }
+
+pub view PatternForm(id: PatternId?, initial: Pattern, on.close) {
+  var draft = initial
+  var problem: Text? = none
+  live charts = state.catalog.charts_of(state.catalog.patterns.keys())
+
+  fn submit() {
+    save(id, Pattern { ..@draft, name: unicode.trim(@draft.name) }) catch refusal {
+      @problem = refusal.reason
+      return
+    }
+
+    on.close()
+  }
+
+  <FormDialog
+    title={if id is none { "Add a pattern" } else { "Edit {initial.name}" }}
+    accept="Save pattern"
+    problem={@problem}
+    on.submit={submit()}
+    on.close={on.close()}
+  >
+    <label>"Name" <input autofocus value={edit @draft.name}/></label>
+    <Names id="sizes" label="Sizes" known={initial.sizes} names={edit @draft.sizes}>
+      "Put a comma after each. Leave this empty if there's just one size."
+      if id is not none {
+        " A new size isn't in the editions that you've already recorded."
+      }
+    </Names>
+    <Names id="charts" label="Charts" known={@charts} names={edit @draft.charts}>
+      "Patterns that name the same chart share it, along with any mistake in it."
+    </Names>
+    for chart in @draft.charts {
+      others = state.catalog.patterns_with(:chart(chart)).filter(other => other != id)
+      if not others.is_empty() {
+        <p class="alert shared">
+          "{chart} is shared with {describe.patterns(state.catalog, others)}."
+        </p>
+      }
+    }
+  </FormDialog>
+}
+
+fn save(id: PatternId?, pattern: Pattern) {
+  state.change("Saved {pattern.name}.", book => publishing.save_pattern(edit book, id, pattern))
+}
+
+// A field of chips, which offers the names that are known and takes new ones.
+view Names(id: HtmlName, label: Str, known: [Text], edit names: List<Text>, children: view()) {
+  var search = ""
+
+  <div class="field">
+    <label for={id}>{label}</label>
+    <combobox.MultiSelect
+      id={id}
+      allows_custom={true}
+      no_options=""
+      chosen={@names.map(option)}
+      options={known.filter(name => text_search.contains(name, @search)).map(option)}
+      on.search={@search = value}
+      on.change={@names = publishing.distinct_names(value.map(it => it.value), known)}
+    />
+    <small class="muted">children()</small>
+  </div>
+}
+
+fn option(name: Text) -> Option { Option { value: name, label: name } }

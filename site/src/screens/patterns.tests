@@ -1,0 +1,97 @@
+import test_tabs { BrowserTab, css, open_tab }
+
+with test_tabs
+
+fn follow(edition: Str) -> BrowserTab {
+  tab = open_tab("/#patterns")
+  tab.click("Change {edition}")
+  tab.click("Make a new edition or translation of it")
+  tab
+}
+
+test "the patterns and editions are listed, with what each was copied from" {
+  tab = open_tab("/#patterns")
+  expect tab.texts(css(".pattern .sizes"))
+    == ["Child, Adult and Large", "S, M, L and XL", "One size"]
+  expect tab.texts(css(".pattern .badge"))
+    == ["Peerie star (shared)", "Crown wheel", "Peerie star (shared)", "Rowan tree", "Old shell"]
+  expect tab.texts(css(".editions tbody tr"))[..5] == [
+    "Voe Kep, first edition Pattern Mar 14, 2023 3",
+    "Voe-Mütze, German edition German translation Voe Kep, first edition Oct 2, 2023 2",
+    "Gruting Yoke, first edition Pattern Voe Kep, first edition (chart only) Feb 20, 2024 2",
+    "Simmer Dim Hap, first edition Pattern Jun 21, 2024 2",
+    "Westside Collection, first printing Collection of 3 Voe Kep, first edition; Gruting Yoke, first edition; Simmer Dim Hap, first edition Sep 28, 2024 1",
+  ]
+}
+
+test "a corrected edition has just the fixes that were ticked" {
+  tab = follow("Gruting Yoke, first edition")
+  expect tab.texts(css(".fixes label"))
+    == ["No. 2, Peerie star chart: Row 7, stitch 4", "No. 3, Gruting Yoke: Sleeve cuff"]
+  tab.click("No. 3 is right")
+  tab.type("Which edition", "first edition")
+  tab.click("Save edition")
+  expect tab.is_visible("There's already an edition called Gruting Yoke, first edition.")
+  tab.type("Which edition", "revised")
+  tab.click("Save edition")
+
+  tab.visit("/#desk")
+  expect tab.texts(css(".standing-chart tbody tr", showing: "Gruting Yoke")) == [
+    "Gruting Yoke, first edition 2 Never had it Faulty Faulty",
+    "Gruting Yoke, revised 0 Never had it Faulty Fixed",
+  ]
+}
+
+test "a translation of a fixed edition isn't fixed until it's ticked" {
+  tab = follow("Voe Kep, second edition")
+  tab.type("Which edition", "French edition")
+  tab.type("Language", "ENGLISH")
+  expect not tab.is_visible(css(".fixes"))
+  tab.type("Language", "French")
+  tab.click("No. 1 is right")
+  tab.click("Save edition")
+
+  tab.visit("/#desk")
+  expect tab.texts(css(".standing-chart tbody tr", showing: "French"))
+    == ["Voe Kep, French edition 0 Fixed To check Never had it"]
+}
+
+test "a chart follows its pattern's source, and an edition needs a pattern and a size" {
+  tab = open_tab("/#patterns")
+  tab.click("Add an edition")
+  tab.type("Title", "Keps")
+  tab.type("Which edition", "leaflet")
+  tab.click("Save edition")
+  expect tab.is_visible("An edition needs a pattern.")
+
+  tab.click(css("dialog label", text: "Voe Kep"))
+  tab.type("Source of Voe Kep", "From Voe Kep, second edition")
+  expect tab.value("Source of Peerie star chart") == "6" and not tab.is_visible(css(".fixes"))
+  tab.type("Source of Peerie star chart", "From Gruting Yoke, first edition")
+  expect tab.count(css(".fixes label")) == 1
+
+  for size in ["Child", "Adult", "Large"] { tab.click("Voe Kep, {size}") }
+  tab.click("Save edition")
+  expect tab.is_visible("Tick at least one size of Voe Kep.")
+}
+
+test "noting that a chart is shared carries its mistake into that pattern's editions" {
+  tab = open_tab("/#patterns")
+  tab.click("Change Simmer Dim Hap")
+  tab.click("Edit")
+  tab.type("Charts", "peerie STAR,")
+  expect tab.is_visible("Peerie star is shared with Voe Kep and Gruting Yoke.")
+  tab.click("Save pattern")
+
+  tab.visit("/#corrections/2")
+  expect tab.count(css(".node.faulty", showing: "Simmer Dim Hap")) == 1
+    and tab.is_visible("Hazel Mouat")
+}
+
+test "an edition that's been sold can't be removed" {
+  tab = open_tab("/#patterns")
+  tab.click("Change Voe-lue, Norwegian edition")
+  tab.click("Remove")
+  expect tab.is_visible("That can't be done. Solveig Haugen has bought that edition.")
+  expect tab.count(css(".editions tbody tr")) == 8
+}
