@@ -8,8 +8,8 @@
   --background: light-dark(#faf6ee, #1b1a18);
   --sidebar: light-dark(#f2ebdd, #161513);
   --card: light-dark(#fffdf9, #232220);
-  --secondary: light-dark(#eee6d5, #302e2a);
-  --accent: light-dark(#e6dcc7, #3a3732);
+  --secondary: light-dark(#f1eadb, #302e2a);
+  --accent: light-dark(#eae1ce, #3a3732);
   --border: light-dark(#e3dac8, #393631);
 
   /* These are named for the plants that dye them. */

@@ -1,4 +1,5 @@
 // A knitwear designer's book of corrections, which works out who needs to be told what.
+import email { Email }
 import icons { Icon }
 import router
 import site
@@ -8,6 +9,8 @@ import ./parts/knitting { Band }
 import ./place { Screen }
 import ./rules/correction { CorrectionId }
 import ./rules/tally
+import ./screens/buyer_page { BuyerPage }
+import ./screens/buyers { Buyers }
 import ./screens/correction_page { CorrectionPage }
 import ./screens/corrections { Corrections }
 import ./screens/desk { Desk }
@@ -38,6 +41,7 @@ view Page() {
           <Icon name={icons.library_big}/>"Shelf"<Count of={tally.copies_to_open(state.book)}/>
         </NavLink>
         <NavLink to={:patterns}><Icon name={icons.book_open}/>"Patterns"</NavLink>
+        <NavLink to={:buyers}><Icon name={icons.users}/>"Buyers"</NavLink>
       </nav>
       <div class="row tools">
         <button
@@ -92,6 +96,14 @@ view CurrentScreen() {
     :notices => <Notices/>
     :shelf => <ShelfScreen/>
     :patterns => <Patterns/>
+    :buyers => {
+      if Email.read(place.item else "") is some(email)
+          and state.book.buyers.get(email) is some(buyer) {
+        <BuyerPage key="{email}" email={email} buyer={buyer}/>
+      } else {
+        <Buyers/>
+      }
+    }
     else => <Desk/>
   }
 }

@@ -1,10 +1,12 @@
 // Records who has bought what.
 import email { Email }
 import time { Date }
+import unicode
 import ./book { Book, Refusal }
 import ./buyer { Buyer, Format, News, Purchase, Telling }
 import ./catalog { EditionId }
 import ./correction { CorrectionId }
+import ./shelf { Shelf }
 
 pub table Delivery | label: Str                             | format: Format {
   download         | "A PDF"                                | :download
@@ -63,4 +65,21 @@ pub fn change_details(edit book: Book, was: Email, name: Str, email: Email) {
   edit joined = book.buyers.get_or_insert(email, Buyer(name))
   joined.absorb(buyer)
   joined.name = name
+}
+
+// The ways that a copy of this edition can be sold, given what's on its shelf.
+pub fn deliveries(shelf: Shelf) -> List<Delivery> {
+  Delivery.all.filter(delivery => match delivery {
+    :slipped_copy => shelf.slipped > 0
+    :bare_copy => shelf.bare > 0
+    :download | :other_copy => true
+  })
+}
+
+// Reads a buyer's name and address as they were typed.
+pub fn read_person(name: Str, address: Str) -> (Text, Email) {
+  if unicode.trim(name).is_empty() { fail Refusal { reason: "Give the buyer's name." } }
+  email = Email.read(unicode.trim(address))
+    else fail Refusal { reason: "Give an email address, such as ann@example.com." }
+  (unicode.trim(name), email)
 }

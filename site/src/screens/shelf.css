@@ -5,7 +5,7 @@
 .job { color: var(--muted-foreground); }
 .job.due { color: var(--destructive); font-weight: 600; }
 .stock { display: flex; flex-flow: row wrap; align-items: end; }
-.stock label { flex: 0 1 auto; min-width: 0; }
+.stock :global(label) { flex: 0 1 auto; min-width: 0; }
 .stock button { align-self: end; }
 
 .slip { display: grid; gap: 0.8rem; padding: 1rem 1.2rem; border: 1.5px dashed var(--input); background: var(--background); font-size: 0.8125rem; break-inside: avoid; }

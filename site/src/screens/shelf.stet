@@ -1,6 +1,7 @@
 // The printed copies in stock, and the slip that belongs in each.
 import icons { Icon }
 import widgets/dialog
+import ../forms/edition_select { EditionSelect }
 import ../parts/wording { EntryView, MissingWording }
 import ../rules/catalog { EditionId }
 import ../rules/correction { CorrectionId }
@@ -140,15 +141,7 @@ view StockForm(editions: [EditionId]) {
   <section>
     <h2>"Shelve another edition"</h2>
     <form class="row stock" on.submit={submit()}>
-      <label>
-        "Edition"
-        <select required value={edit @chosen}>
-          <option value="">"Choose…"</option>
-          for id in editions key id {
-            <option value="{id}">{state.catalog.edition(id).name()}</option>
-          }
-        </select>
-      </label>
+      <EditionSelect chosen={edit @chosen} editions={editions}/>
       <label class="copies">
         "How many" <input required inputmode="numeric" value={edit @copies}/>
       </label>

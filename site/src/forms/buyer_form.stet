@@ -1,0 +1,48 @@
+// Changes a buyer's name or address.
+import email { Email }
+import router
+import ../rules/sales
+import ../state
+import ./form_dialog { FormDialog }
+
+pub view BuyerForm(email: Email, initial_name: Str, on.close) {
+  var name: Text = initial_name
+  var address = "{email}"
+  var problem: Text? = none
+
+  fn save() {
+    (new_name, new_email) = sales.read_person(@name, @address)
+    (was, now) = (copy email, "{new_email}")
+    state.change(
+      "Changed {new_name}'s details.",
+      book => sales.change_details(edit book, was, new_name, new_email),
+    )
+    on.close()
+    router.replace("#buyers/{now}")
+  }
+
+  <FormDialog
+    title="Edit buyer"
+    accept="Save buyer"
+    problem={@problem}
+    on.submit={save() catch refusal { @problem = refusal.reason }}
+    on.close={on.close()}
+  >
+    <label>"Name" <input autofocus value={edit @name}/></label>
+    <label>
+      "Email"
+      <input inputmode="email" autocomplete="off" value={edit @address}/>
+    </label>
+    if Email.read(@address.trim()) is some(typed)
+        and typed != email
+        and state.book.buyers.get(typed) is some(other) {
+      <p class="alert warning">
+        "That's {other.name}'s address. Saving joins the two into one buyer."
+      </p>
+    } else {
+      <p class="muted">
+        "If someone is in the book under two addresses, give one entry the other's address to join them."
+      </p>
+    }
+  </FormDialog>
+}

@@ -1,0 +1,113 @@
+// One buyer: what they own, and what they've been told.
+import email { Email }
+import icons { Icon }
+import locale
+import widgets/dialog
+import ../forms/buyer_form { BuyerForm }
+import ../forms/sale_form { SaleForm }
+import ../rules/buyer { Buyer, Purchase }
+import ../rules/describe
+import ../rules/notices
+import ../rules/sales
+import ../rules/slips
+import ../state
+
+pub view BuyerPage(email: Email, buyer: Buyer) {
+  var is_selling = false
+  var is_editing = false
+  live address = "{email}"
+  live owed = notices.owed(state.book, buyer)
+
+  <header>
+    <hgroup>
+      <p class="eyebrow"><a href="#buyers">"Buyers"</a></p>
+      <h1>{buyer.name}</h1>
+      <p>{@address}</p>
+    </hgroup>
+    <div class="row">
+      <button on.click={@is_selling = true}><Icon name={icons.plus}/>"Record a sale"</button>
+      <button on.click={@is_editing = true}><Icon name={icons.pencil}/>"Edit"</button>
+      <button class="ghost" on.click={remove(email, buyer.name)}>
+        <Icon name={icons.trash}/>"Remove"
+      </button>
+    </div>
+  </header>
+  if not @owed.is_empty() {
+    <p class="alert warning owed">
+      <span>
+        "Still to be told: {describe.news(@owed)}. "
+        <a href="#notices/{@address}">"Open the notice"</a>
+      </span>
+    </p>
+  }
+  <div class="columns">
+    <section>
+      <h2>"Bought"</h2>
+      if buyer.purchases.is_empty() { <p class="muted">"Nothing."</p> }
+      <ul class="list purchases">
+        for index, bought in buyer.purchases key index {
+          <PurchaseRow email={email} bought={bought}/>
+        }
+      </ul>
+    </section>
+    <History buyer={buyer}/>
+  </div>
+  if @is_selling {
+    <SaleForm initial_name={buyer.name} initial_address={@address} on.close={@is_selling = false}/>
+  }
+  if @is_editing {
+    <BuyerForm email={email} initial_name={buyer.name} on.close={@is_editing = false}/>
+  }
+}
+
+view PurchaseRow(email: Email, bought: Purchase) {
+  name = state.catalog.edition(bought.edition).name()
+  mistakes = slips.slip_for(state.book, bought.edition).size
+
+  <li>
+    <div>{name}<small>"{bought.format.label}, {locale.date(bought.date)}"</small></div>
+    if mistakes > 0 {
+      <span class="badge danger">{mistakes.with_noun("mistake", "mistakes")}</span>
+    }
+    <button
+      class="ghost icon small"
+      aria-label="Strike out {name}"
+      title="Strike out this sale"
+      on.click={strike_out(email, bought)}
+    >
+      <Icon name={icons.x}/>
+    </button>
+  </li>
+}
+
+view History(buyer: Buyer) {
+  <section>
+    <h2>"Told"</h2>
+    if buyer.heard.is_empty() { <p class="muted">"Nothing yet."</p> }
+    <ul class="list history">
+      for news, telling in buyer.heard key "{news}" {
+        <li>
+          <div>
+            <a href="#corrections/{Int(news.subject())}">{describe.news([news])}</a>
+            " {describe.heading(state.catalog, state.book.corrections[news.subject()])}"
+            <small>"By {telling.channel.name}, {locale.date(telling.date)}"</small>
+          </div>
+        </li>
+      }
+    </ul>
+  </section>
+}
+
+fn strike_out(email: Email, bought: Purchase) {
+  done = "Struck out a sale of {state.catalog.edition(bought.edition).name()}."
+  state.attempt(done, book => sales.strike_out(edit book, email, bought))
+}
+
+action remove(email: Email, name: Text) {
+  skip if running
+
+  detail = "Their purchases go too, and so does the record of what they've been told."
+  if await dialog.confirm("Remove {name}?", detail, accept: "Remove buyer", is_destructive: true) {
+    state.attempt("Removed {name}.", book => book.buyers.retain((other, _) => other != email))
+  }
+}

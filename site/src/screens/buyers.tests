@@ -1,0 +1,82 @@
+import test_tabs { BrowserTab, css, open_tab }
+
+with test_tabs
+
+fn sell(tab: BrowserTab, name: Str, address: Str, edition: Str, got: Str = "A PDF") {
+  tab.click("Record a sale")
+  tab.type("Name", name)
+  tab.type("Email", address)
+  tab.type("Edition", edition)
+  tab.type("They got", got)
+  tab.type("Date", "2027-01-05")
+  tab.click("Save sale")
+}
+
+fn row(tab: BrowserTab, name: Str) -> List<Text> { tab.texts(css("tbody tr", showing: name)) }
+
+test "a second copy joins the same buyer, who doesn't hear the same thing again" {
+  tab = open_tab("/#buyers")
+  sell(tab, "P. Nair", " Priya.Nair@Example.com ", "Westside Collection, first printing")
+  expect tab.count(css("tbody tr")) == 10
+  expect row(tab, "Nair") == [
+    "Priya Nair priya.nair@example.com Voe Kep, first edition; Westside Collection, first printing No. 2",
+  ]
+}
+
+test "a copy sold with an old slip leaves the shelf, and its buyer is owed just the rest" {
+  tab = open_tab("/#buyers")
+  sell(
+    tab,
+    "Ina Smith",
+    "ina+wool@example.com",
+    "Voe Kep, first edition",
+    got: "A copy from the shelf, with its slip",
+  )
+  tab.click("Ina Smith")
+  expect tab.texts(css(".owed")) == ["Still to be told: No. 2. Open the notice"]
+  expect tab.texts(css(".history li")) == ["No. 1 Voe Kep: Crown, round 1 By slip, Jan 5, 2027"]
+  expect tab.texts(css(".purchases .badge")) == ["2 mistakes"]
+  tab.click("Open the notice")
+  expect tab.is_visible("Dear Ina Smith,")
+
+  tab.visit("/#shelf")
+  expect tab.value("Copies of Voe Kep, first edition") == "3"
+}
+
+test "a sale needs an address, and a change of edition drops a slip that it hasn't got" {
+  tab = open_tab("/#buyers")
+  sell(tab, "Ina", "ina", "Voe Kep, first edition", got: "A copy from the shelf, with its slip")
+  expect tab.is_visible("Give an email address, such as ann@example.com.")
+  tab.type("Email", "ina@example.com")
+  tab.type("Edition", "Simmer Dim Hap, first edition")
+  expect tab.value("They got") == "download"
+}
+
+test "picking a known buyer fills in their address" {
+  tab = open_tab("/#buyers")
+  tab.click("Record a sale")
+  tab.type("Name", "haz")
+  tab.click(css("[role=option]"))
+  expect tab.value("Email") == "hazel.mouat@example.com" and tab.is_visible(css(".known"))
+}
+
+test "two entries for one person are joined, along with what each has heard" {
+  tab = open_tab("/#buyers/annika.vogel@example.com")
+  tab.click("Edit")
+  tab.type("Email", "jonas.brandt@example.com")
+  expect tab.is_visible("That's Jonas Brandt's address. Saving joins the two into one buyer.")
+  tab.click("Save buyer")
+  expect tab.texts(css("h1")) == ["Annika Vogel"] and tab.count(css(".purchases li")) == 3
+  expect not tab.is_visible(css(".owed"))
+}
+
+test "striking out a sale drops its corrections, but not a follow-up" {
+  tab = open_tab("/#buyers/morag.tulloch@example.com")
+  tab.click("Strike out Westside Collection, first printing")
+  tab.click("Strike out Voe Kep, first edition")
+  expect tab.texts(css(".owed")) == ["Still to be told: No. 4 withdrawn. Open the notice"]
+
+  tab.click("Remove")
+  tab.click("Remove buyer")
+  expect tab.count(css("tbody tr")) == 9 and row(tab, "Morag").is_empty()
+}
