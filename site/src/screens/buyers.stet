@@ -3,6 +3,7 @@ import email { Email }
 import fields
 import icons { Icon }
 import extra/data_table { DataTable }
+import ../forms/import_form { ImportForm }
 import ../forms/sale_form { SaleForm }
 import ../rules/buyer { Buyer }
 import ../rules/describe
@@ -31,6 +32,7 @@ const columns = [
 
 pub view Buyers() {
   var is_selling = false
+  var is_importing = false
   live rows = state.book.buyers.map((email, buyer) => buyer_row(email, buyer))
   live table = data_table.table(@rows, row => row.email, columns, default_sort: "name")
 
@@ -41,6 +43,7 @@ pub view Buyers() {
     </hgroup>
     if not state.catalog.editions.is_empty() {
       <div class="row">
+        <button on.click={@is_importing = true}><Icon name={icons.upload}/>"Import sales"</button>
         <button class="primary" on.click={@is_selling = true}>
           <Icon name={icons.plus}/>"Record a sale"
         </button>
@@ -68,5 +71,6 @@ pub view Buyers() {
       }
     </DataTable>
   }
+  if @is_importing { <ImportForm on.close={@is_importing = false}/> }
   if @is_selling { <SaleForm on.close={@is_selling = false}/> }
 }

@@ -1,0 +1,32 @@
+import ./fixtures { add_buyer, day, hat_book }
+
+fn sales_in(text: Str) -> List<Text> {
+  read(hat_book(), text, EditionId(1), day).sales.map(it => "{it.name} {it.email} {it.date}")
+}
+
+test "cells are told apart by their looks, in any order" {
+  expect sales_in("Ann Ure, Ann@Example.com, 2025-03-04\n2025-05-06T10:00Z,bo@example.com,17\n")
+    == ["Ann Ure ann@example.com 2025-03-04", "bo bo@example.com 2025-05-06"]
+  expect sales_in("Ann\tann@example.com\nBo\tbo@example.com")
+    == ["Ann ann@example.com 2026-01-01", "Bo bo@example.com 2026-01-01"]
+  expect sales_in("").is_empty()
+}
+
+test "a header picks the buyer's columns" {
+  text = "Product name,Seller email,Buyer mailing address,Buyer e-mail,Full name,Date\nHat,me@example.com,Walls,ann@example.com,\"Ure, Ann\",2025-03-04"
+  expect sales_in(text) == ["Ure, Ann ann@example.com 2025-03-04"]
+}
+
+test "repeats and rows with no address are counted, and not recorded" {
+  var book = hat_book()
+  add_buyer(edit book, "ann", [1])
+  add_buyer(edit book, "bo", [2])
+  text = "ann@example.com\nbo@example.com\nCy\nBO@example.com"
+  list = read(book, text, EditionId(1), day)
+  expect (list.sales.map(it => it.name), list.repeats, list.unread) == (["bo"], 2, [3])
+}
+
+test "any text is read or refused" (text: Text) {
+  list = read(hat_book(), text, EditionId(1), day) catch _ { return }
+  expect list.sales.all(sale => not sale.name.is_empty())
+}
