@@ -9,7 +9,7 @@
   --sidebar: light-dark(#f2ebdd, #161513);
   --card: light-dark(#fffdf9, #232220);
   --secondary: light-dark(#f1eadb, #302e2a);
-  --accent: light-dark(#ede5d4, #3a3732);
+  --accent: light-dark(#eee6d6, #3a3732);
   --border: light-dark(#e3dac8, #393631);
 
   /* These are named for the plants that dye them. */
@@ -23,7 +23,7 @@ h2 { font-size: 1.3rem; }
 .brand { font-family: var(--font-heading); font-size: 1.15rem; }
 h1, h2, h3 { font-family: var(--font-heading); }
 .shell > main { position: relative; max-width: none; padding-block: 5.75rem 4rem; padding-inline: max(clamp(1rem, 3vw, 2.5rem), 50% - 42rem); }
-main.flow > section { border-top: 1px solid var(--border); }
+main.flow section { border-top: 1px solid var(--border); }
 
 .eyebrow { color: var(--muted-foreground); font-size: 0.8125rem; }
 
@@ -58,3 +58,13 @@ nav .count { margin-inline-start: auto; padding: 0 0.45rem; border-radius: 1rem;
 .field { display: grid; gap: 0.375rem; }
 .form-dialog legend { font-weight: 600; }
 .form-dialog legend small { font-weight: normal; }
+
+@media (min-width: 48.01rem) {
+  .shell nav a[aria-current] { background: var(--card); }
+}
+
+/* On a phone the nav is a row of icons, and a count sits on its icon's corner. */
+@media (max-width: 48rem) {
+  .shell nav a { position: relative; }
+  nav .count { position: absolute; top: 0.1rem; inset-inline-start: 55%; padding: 0 0.3rem; font-size: 0.6875rem; line-height: 1rem; }
+}

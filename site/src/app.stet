@@ -16,6 +16,7 @@ import ./screens/corrections { Corrections }
 import ./screens/desk { Desk }
 import ./screens/notices { Notices }
 import ./screens/patterns { Patterns }
+import ./screens/settings { BookAlert, Settings }
 import ./screens/shelf { ShelfScreen }
 import ./state
 
@@ -62,10 +63,19 @@ view Page() {
         >
           <Icon name={icons.redo_2}/>
         </button>
+        <a
+          class="button ghost icon end"
+          href="#settings"
+          aria-label="Signature and backup"
+          title="Signature and backup"
+        >
+          <Icon name={icons.settings}/>
+        </a>
       </div>
     </header>
     <main class="flow">
       <Band/>
+      <BookAlert/>
       <CurrentScreen/>
     </main>
     <dialog.ConfirmDialog/>
@@ -104,6 +114,7 @@ view CurrentScreen() {
         <Buyers/>
       }
     }
-    else => <Desk/>
+    :settings => <Settings/>
+    :desk => <Desk/>
   }
 }

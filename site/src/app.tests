@@ -1,4 +1,4 @@
-import test_tabs { css, open_tab }
+import test_tabs { css, open_tab, role, wait }
 
 with test_tabs
 
@@ -15,4 +15,90 @@ test "the desk has the example's figures, and how each edition stands" {
     "Voe-lue, Norwegian edition 1 Fixed To check Never had it",
     "Westside Collection, reprint 1 Fixed Faulty Other sizes",
   ]
+}
+
+test "the desk lists what there is to do, until it's all done" {
+  set_time_limit(2m)
+  tab = open_tab("/")
+  expect tab.texts(css(".job")) == [
+    "Check a translation Does Voe-lue, Norwegian edition have the mistake in No. 2?",
+    "Send 6 notices 2 of them follow up a withdrawn correction.",
+    "Voe Kep, first edition Replace the old slip in 4 copies.",
+    "Westside Collection, reprint Put a slip in 6 copies.",
+  ]
+
+  for step in [
+    "Check a translation", "It's right", "Desk",
+    "Send 6 notices", "Mark all as sent", "They've been sent", "Desk",
+    "Voe Kep, first edition", "Done for Voe Kep, first edition",
+    "Done for Westside Collection, reprint", "Desk",
+  ] {
+    tab.click(step)
+  }
+
+  expect tab.is_visible("Nothing is waiting. Back to the knitting.")
+  expect tab.texts(css(".stats dd")) == ["7 of 10", "0", "0", "0"]
+}
+
+test "a new book goes from its first pattern to its first notice" {
+  set_time_limit(2m)
+  tab = open_tab("/")
+  tab.click("Start my own book")
+  tab.click("List a pattern")
+  tab.click("Add a pattern")
+  tab.type("Name", "Skerry Mitts")
+  tab.type("Sizes", "S, L")
+  tab.click("Save pattern")
+  expect tab.texts(css(".pattern .sizes")) == ["S and L"]
+
+  tab.click("Add an edition")
+  tab.type("Title", "Skerry Mitts")
+  tab.type("Which edition", "leaflet")
+  tab.click(css("dialog label", text: "Skerry Mitts"))
+  tab.click("Save edition")
+
+  tab.click(role(:link, "Buyers"))
+  tab.click("Record a sale")
+  tab.type("Name", "Ina")
+  tab.type("Email", "ina@example.com")
+  tab.type("Edition", "Skerry Mitts, leaflet")
+  tab.click("Save sale")
+
+  tab.click("Desk")
+  expect tab.count(css(".first-steps .success")) == 3
+  tab.click("Record a correction")
+  tab.type("The mistake is in", "Skerry Mitts")
+  tab.click("Skerry Mitts, L")
+  for (field, text) in [("Where", "Cuff"), ("It says", "48"), ("It should say", "52")] {
+    tab.type(field, text)
+  }
+
+  tab.click("Save and trace")
+  wait(4s)  // The toasts go, and uncover the table.
+  tab.click("Not yet")
+  expect tab.texts(css(".entry"))
+    == ["No. 1: Skerry Mitts Size L In Skerry Mitts, leaflet Cuff It says 48 It should say 52"]
+}
+
+test "each screen says so when it's empty" {
+  set_time_limit(2m)
+  tab = open_tab("/")
+  tab.click("Start my own book")
+  for screen in ["Corrections", "Notices", "Shelf", "Patterns", "Buyers"] {
+    tab.click(screen)
+    expect tab.count(css("main .empty")) == 1
+  }
+}
+
+test "every screen fits a phone" {
+  set_time_limit(2m)
+  tab = open_tab("/")
+  tab.resize(360, 740)
+  for screen in [
+    "desk", "corrections", "corrections/2", "notices", "shelf", "patterns", "buyers",
+    "buyers/morag.tulloch@example.com", "settings",
+  ] {
+    tab.visit("/#" + screen)
+    expect not tab.overflows_horizontally(css("html"))
+  }
 }

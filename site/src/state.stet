@@ -10,6 +10,8 @@ import ./rules/example
 import ./rules/links
 import ./rules/notices
 
+const storage_key = "corrections-book"
+
 // A book, and what was last done to it.
 data Version { book: Book, change: Text }
 
@@ -18,16 +20,19 @@ var last_change = ""
 
 // Undo would erase another tab's work, so the history ends when one saves.
 live store = storage.slot(
-  "corrections-book",
+  storage_key,
   example.book(),
   from_text: backup.read,
   area: :unsent,
+  shows_notice: false,
   on.outside_change: @history.clear(),
 )
 
 pub live book = @store.value
 pub live catalog = @book.catalog
 pub live drafts = notices.drafts(@book)
+pub live is_unreadable = @store.is_unreadable
+pub live has_save_failed = @store.has_failed
 pub live can_undo = @history.can_undo()
 pub live can_redo = @history.can_redo()
 
@@ -41,7 +46,7 @@ pub fn change(done: Str, make_change: pure fn(edit Book) fails Refusal) {
 
   @history.record(Version { book: before, change: @last_change })
   @last_change = done
-  toasts.show(done, kind: :success, duration: 3s)
+  if not @store.has_failed { toasts.show(done, kind: :success, duration: 3s) }
 }
 
 // The same, for a button that has no form to show a refusal in.
@@ -70,5 +75,7 @@ fn go_to(version: Version, message: Str) {
   @last_change = version.change
   toasts.show(message)
 }
+
+pub fn saved_text() -> Text { Storage.get(:unsent, storage_key) else "" }
 
 pub fn today() -> Date { locale.local_date(Clock.now()) else time.date(Clock.now()) }

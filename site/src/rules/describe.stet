@@ -46,12 +46,12 @@ pub fn news(items: [News]) -> Text {
 // What has to be done to a shelf, so that each copy has just this slip.
 pub fn shelf_job(shelf: Shelf, slip: [CorrectionId]) -> Text {
   if shelf.out_of_date(slip) == 0 {
-    return if slip.is_empty() { "No slip is needed." } else { "Every copy has this slip." }
+    return if slip.is_empty() { "No slip is needed." } else { "Every copy has its slip." }
   }
 
   (bare, slipped) = (copies(shelf.bare), copies(shelf.slipped))
   if slip.is_empty() { return "Take the old slip out of {slipped}." }
-  if shelf.slipped == 0 or shelf.slip == slip { return "Put this slip in {bare}." }
+  if shelf.slipped == 0 or shelf.slip == slip { return "Put a slip in {bare}." }
   if shelf.bare == 0 { return "Replace the old slip in {slipped}." }
   "Replace the old slip in {slipped}, and put one in {shelf.bare} more."
 }

@@ -5,9 +5,11 @@ import ../forms/correction_form { RecordButton }
 import ../parts/standing { Labeled, Mark }
 import ../rules/catalog { EditionId }
 import ../rules/correction { CorrectionId }
+import ../rules/describe
 import ../rules/tally
 import ../rules/trace { Standing }
 import ../state
+import ./to_do { FirstSteps, ToDo }
 
 pub view Desk() {
   live checks = tally.checks(state.book)
@@ -30,33 +32,46 @@ pub view Desk() {
     <div><dt>"Shelf copies to see to"</dt><dd>"{tally.copies_to_open(state.book)}"</dd></div>
     <div><dt>"Translations to check"</dt><dd>"{@checks.size}"</dd></div>
   </dl>
+  if state.book.corrections.is_empty() { <FirstSteps/> } else { <ToDo/> }
   <StandingChart/>
 }
 
 data ChartRow { id: Int, edition: Text, owners: Int }
 ChartRow is fields.Fields
 
+const first_columns: List<data_table.Column> = [
+  data_table.column("edition", "Edition", cell_class: "wrap"),
+  data_table.column("owners", "Buyers", width: 90),
+]
+
 // Editions run down it, and the corrections that stand run across.
 view StandingChart() {
-  live standing_ids = state.book.corrections.filter((_, it) => not it.is_withdrawn()).keys()
+  live mistakes = state.book.corrections.filter((_, it) => not it.is_withdrawn())
   live rows = state.catalog.editions.map((id, edition) => ChartRow {
     id: Int(id),
     edition: edition.name(),
     owners: tally.owners(state.book, id),
   })
 
-  live columns = [
-    data_table.column("edition", "Edition"), data_table.column("owners", "Buyers"),
-  ].list()
-    + @standing_ids.map(
-      id => data_table.column("{id}", "No. {id}", cell_class: "mark-cell", has_data: false)
+  live columns = first_columns + @mistakes.map((id, correction) => {
+    data_table.column(
+      "{id}",
+      "No. {id}: {state.catalog.part_name(correction.part)}",
+      has_data: false,
     )
+  })
+
   live table = data_table.table(@rows, row => "{row.id}", @columns, is_paged: false)
 
-  if not @standing_ids.is_empty() {
+  if not @mistakes.is_empty() {
     <section class="standing-chart">
       <h2>"Where each mistake stands"</h2>
-      <data_table.Table table={@table} label="Where each mistake stands" cards={false}>
+      <data_table.Table
+        table={@table}
+        label="Where each mistake stands"
+        cards={false}
+        class="pin-first"
+      >
         view cell(row, field) {
           if field.to_int() is some(number) {
             <ChartCell id={CorrectionId(number)} edition={EditionId(row.id)}/>
@@ -78,6 +93,11 @@ view ChartCell(id: CorrectionId, edition: EditionId) {
   correction = state.book.corrections.get(id) else return
   found = trace.standing(state.catalog, correction, edition)
 
-  <Mark standing={found}/>
-  <span class="sr-only">{standing.label(found)}</span>
+  <a
+    href="#corrections/{Int(id)}"
+    title="{standing.label(found)}: No. {id}, {describe.heading(state.catalog, correction)}"
+  >
+    <Mark standing={found}/>
+    <span class="sr-only">{standing.label(found)}</span>
+  </a>
 }

@@ -12,9 +12,9 @@ test "each pile says what to do, and shows its slip" {
   ]
   expect tab.texts(css(".job")) == [
     "Replace the old slip in 4 copies.",
-    "Every copy has this slip.",
+    "Every copy has its slip.",
     "No slip is needed.",
-    "Put this slip in 6 copies.",
+    "Put a slip in 6 copies.",
   ]
   expect tab.texts(css(".slip h3")) == [
     "No. 1: Voe Kep", "No. 2: Peerie star chart",
@@ -32,7 +32,7 @@ test "a slip is printed for each copy that needs one, including new stock" {
   expect tab.count(css("dialog .slip")) == 7
   tab.click("Close")
   tab.click("Done for Voe Kep, first edition")
-  expect tab.texts(css(".job"))[0] == "Every copy has this slip."
+  expect tab.texts(css(".job"))[0] == "Every copy has its slip."
 
   tab.type("Copies of Voe Kep, first edition", "9")
   tab.press("enter")
