@@ -34,6 +34,7 @@ pub view CorrectionPage(id: CorrectionId, correction: Correction) {
   }
   <div class="columns">
     <div class="card stack">
+      <p class="eyebrow">"In {correction.language} · {correction.wording.place}"</p>
       <Change wording={correction.wording} is_withdrawn={correction.is_withdrawn()}/>
     </div>
     for language, wording in correction.translations key language {

@@ -72,13 +72,26 @@ test "checking a translation brings its buyer in, and Undo takes that back" {
 
 test "fixing the original's reprint doesn't fix its translation" {
   tab = open_tab("/#corrections/2")
-  tab.click("Mark Voe Kep, second edition")
+  tab.click("Options for Voe Kep, second edition")
   tab.click("Go by what it was copied from")
   expect tab.texts(css(".node .verdict"))[5..] == ["Faulty Inherited", "Faulty Inherited"]
 
-  tab.click("Mark Voe Kep, second edition")
+  tab.click("Options for Voe Kep, second edition")
   tab.click("It's right as published")
   expect tab.texts(css(".node .verdict"))[5..] == ["Fixed Checked", "To check"]
   tab.click("It's right")
   expect tab.texts(css(".node .verdict"))[5..] == ["Fixed Checked", "Fixed Checked"]
+}
+
+test "a corrected edition is fixed, and every copy that's already out stays faulty" {
+  tab = open_tab("/#corrections/1")
+  holders = tab.texts(css(".holders tbody tr"))
+  tab.click("Options for Voe Kep, first edition")
+  tab.click("Add a corrected edition of it")
+  expect tab.is_checked("No. 1 is right") and not tab.is_checked("No. 2 is right")
+  tab.type("Which edition", "revised")
+  tab.click("Save edition")
+  expect tab.texts(css(".node.fixed .names")).last() == "Voe Kep revised"
+  expect tab.texts(css(".node.faulty h3")) == ["Voe Kep", "Voe-Mütze", "Westside Collection"]
+  expect tab.texts(css(".holders tbody tr")) == holders
 }

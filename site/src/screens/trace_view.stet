@@ -2,10 +2,12 @@
 // wherever it carries the mistake.
 import icons { Icon }
 import widgets/menus
+import ../forms/edition_form { EditionForm }
 import ../parts/standing { Labeled }
 import ../rules/catalog { EditionId }
 import ../rules/correcting
 import ../rules/correction { Correction, CorrectionId, Finding }
+import ../rules/edition_draft { EditionDraft }
 import ../rules/family_tree { Node }
 import ../rules/tally
 import ../rules/trace { Standing }
@@ -24,6 +26,9 @@ pub view TraceView(id: CorrectionId, correction: Correction) {
 
   <section>
     <h2>"Where it has spread"</h2>
+    <p class="muted">
+      "Use an edition's menu to add a corrected one, or to say what you found when you looked at it."
+    </p>
     for check in tally.checks(state.book) if check.correction == id key check.edition {
       <Question id={id} edition={check.edition}/>
     }
@@ -86,7 +91,7 @@ view EditionCard(id: CorrectionId, correction: Correction, node: Node) {
       <h3 title={edition.name()}>{edition.title}</h3>
       <p title={edition.label}>{edition.label}</p>
     </div>
-    <FindingMenu id={id} correction={correction} edition={node.edition}/>
+    <EditionMenu id={id} correction={correction} edition={node.edition}/>
     <p class="verdict">
       <Labeled standing={found}/>" "<small>{reason(correction, node.edition, found)}</small>
     </p>
@@ -110,13 +115,25 @@ fn reason(correction: Correction, edition: EditionId, found: Standing) -> Str {
   }
 }
 
-// The edition where the mistake began is changed by editing the correction.
-view FindingMenu(id: CorrectionId, correction: Correction, edition: EditionId) {
+view EditionMenu(id: CorrectionId, correction: Correction, edition: EditionId) {
+  var successor: EditionDraft? = none
   live finding = correction.finding_in(edition)
 
-  if edition != correction.origin {
-    <menus.Menu class="ghost icon small" aria-label="Mark {state.catalog.edition(edition).name()}">
-      view label() { <Icon name={icons.ellipsis}/> }
+  fn draft_successor() {
+    draft = EditionDraft.following(edition, state.catalog.edition(edition), state.today())
+    @successor = EditionDraft { ..draft, fixes: [id] }
+  }
+
+  <menus.Menu
+    class="ghost icon small"
+    aria-label="Options for {state.catalog.edition(edition).name()}"
+  >
+    view label() { <Icon name={icons.ellipsis}/> }
+    if edition == correction.origin or trace.is_faulty(state.catalog, correction, edition) {
+      <menus.MenuItem on.click={draft_successor()}>"Add a corrected edition of it"</menus.MenuItem>
+    }
+    // The edition where the mistake began is changed by editing the correction.
+    if edition != correction.origin {
       <menus.RadioItem checked={@finding is none} on.click={set_finding(id, edition, none)}>
         "Go by what it was copied from"
       </menus.RadioItem>
@@ -132,7 +149,10 @@ view FindingMenu(id: CorrectionId, correction: Correction, edition: EditionId) {
       >
         "It has the mistake as published"
       </menus.RadioItem>
-    </menus.Menu>
+    }
+  </menus.Menu>
+  if @successor is some(initial) {
+    <EditionForm initial={initial} on.close={@successor = none}/>
   }
 }
 
