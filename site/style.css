@@ -9,7 +9,6 @@
   --sidebar: light-dark(#f2ebdd, #161513);
   --card: light-dark(#fffdf9, #232220);
   --secondary: light-dark(#f1eadb, #302e2a);
-  --accent: light-dark(#eee6d6, #3a3732);
   --border: light-dark(#e3dac8, #393631);
 
   /* These are named for the plants that dye them. */

@@ -102,3 +102,9 @@ test "every screen fits a phone" {
     expect not tab.overflows_horizontally(css("html"))
   }
 }
+
+test "no run of clicks and keys breaks a screen" {
+  set_time_limit(3m)
+  screen = each("desk", "corrections/2", "notices", "shelf", "patterns", "buyers")
+  open_tab("/#" + screen).run_random_steps(60)
+}

@@ -4,7 +4,7 @@
 .recipients li { margin: 0; }
 .recipients a { display: flex; align-items: center; gap: 0.75rem; padding: 0.65rem 0.75rem; border-radius: var(--radius); color: inherit; text-decoration: none; }
 .recipients a:hover { background: var(--secondary); }
-.recipients a[aria-current] { background: var(--accent); }
+.recipients a[aria-current] { background: var(--card); box-shadow: 0 0 0 1px var(--border); }
 .recipients small { display: block; color: var(--muted-foreground); }
 
 .letter {
