@@ -4,7 +4,9 @@ import icons { Icon }
 import router
 import site
 import widgets/dialog
+import widgets/shortcuts { Command }
 import widgets/toasts
+import widgets/tooltips
 import ./parts/knitting { Band }
 import ./place { Screen }
 import ./rules/correction { CorrectionId }
@@ -28,50 +30,29 @@ task start_each_screen_at_its_top {
   Window.scroll("html", 0, 0)
 }
 
+type Shortcut = undo | redo
+
+const commands = [
+  Command { id: Shortcut.undo, label: "Undo", keys: "mod+z" },
+  Command { id: Shortcut.redo, label: "Redo", keys: "mod+shift+z" },
+]
+
 view Page() {
-  <div class="shell side">
+  var listener = shortcuts.Listener()
+
+  fn press(key: KeyEvent) {
+    shortcut = @listener.press(key, commands) else return
+    match shortcut {
+      :undo => state.undo_change()
+      :redo => state.redo_change()
+    }
+  }
+
+  <div class="shell side" on.keydown={press(event)}>
     <header>
       <a class="brand" href="#desk"><Icon name={icons.volleyball}/>"Corrections Book"</a>
-      <nav>
-        <NavLink to={:desk}><Icon name={icons.lamp_desk}/>"Desk"</NavLink>
-        <NavLink to={:corrections}><Icon name={icons.pencil_line}/>"Corrections"</NavLink>
-        <NavLink to={:notices}>
-          <Icon name={icons.mail}/>"Notices"<Count of={state.drafts.size}/>
-        </NavLink>
-        <NavLink to={:shelf}>
-          <Icon name={icons.library_big}/>"Shelf"<Count of={tally.copies_to_open(state.book)}/>
-        </NavLink>
-        <NavLink to={:patterns}><Icon name={icons.book_open}/>"Patterns"</NavLink>
-        <NavLink to={:buyers}><Icon name={icons.users}/>"Buyers"</NavLink>
-      </nav>
-      <div class="row tools">
-        <button
-          class="ghost icon"
-          aria-label="Undo"
-          title="Undo"
-          disabled={not state.can_undo}
-          on.click={state.undo_change()}
-        >
-          <Icon name={icons.undo_2}/>
-        </button>
-        <button
-          class="ghost icon"
-          aria-label="Redo"
-          title="Redo"
-          disabled={not state.can_redo}
-          on.click={state.redo_change()}
-        >
-          <Icon name={icons.redo_2}/>
-        </button>
-        <a
-          class="button ghost icon end"
-          href="#settings"
-          aria-label="Signature and backup"
-          title="Signature and backup"
-        >
-          <Icon name={icons.settings}/>
-        </a>
-      </div>
+      <Nav/>
+      <Tools/>
     </header>
     <main class="flow">
       <Band/>
@@ -80,7 +61,23 @@ view Page() {
     </main>
     <dialog.ConfirmDialog/>
     <toasts.ToastList/>
+    <tooltips.Tooltips/>
   </div>
+}
+
+view Nav() {
+  <nav>
+    <NavLink to={:desk}><Icon name={icons.lamp_desk}/>"Desk"</NavLink>
+    <NavLink to={:corrections}><Icon name={icons.pencil_line}/>"Corrections"</NavLink>
+    <NavLink to={:notices}>
+      <Icon name={icons.mail}/>"Notices"<Count of={state.drafts.size}/>
+    </NavLink>
+    <NavLink to={:shelf}>
+      <Icon name={icons.library_big}/>"Shelf"<Count of={tally.copies_to_open(state.book)}/>
+    </NavLink>
+    <NavLink to={:patterns}><Icon name={icons.book_open}/>"Patterns"</NavLink>
+    <NavLink to={:buyers}><Icon name={icons.users}/>"Buyers"</NavLink>
+  </nav>
 }
 
 view NavLink(to: Screen, children: view()) {
@@ -91,6 +88,37 @@ view NavLink(to: Screen, children: view()) {
 
 view Count(of: Int) {
   if of > 0 { <span class="count">"{of}"</span> }
+}
+
+view Tools() {
+  <div class="row">
+    <button
+      class="ghost icon"
+      aria-label="Undo"
+      data-tip="Undo"
+      disabled={not state.can_undo}
+      on.click={state.undo_change()}
+    >
+      <Icon name={icons.undo_2}/>
+    </button>
+    <button
+      class="ghost icon"
+      aria-label="Redo"
+      data-tip="Redo"
+      disabled={not state.can_redo}
+      on.click={state.redo_change()}
+    >
+      <Icon name={icons.redo_2}/>
+    </button>
+    <a
+      class="button ghost icon end"
+      href="#settings"
+      aria-label="Signature and backup"
+      data-tip="Signature and backup"
+    >
+      <Icon name={icons.settings}/>
+    </a>
+  </div>
 }
 
 view CurrentScreen() {

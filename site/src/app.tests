@@ -108,3 +108,16 @@ test "no run of clicks and keys breaks a screen" {
   screen = each("desk", "corrections/2", "notices", "shelf", "patterns", "buyers")
   open_tab("/#" + screen).run_random_steps(60)
 }
+
+test "Ctrl+Z undoes a change, but not from behind a form" {
+  tab = open_tab("/#corrections/2")
+  tab.click("It's right")
+  tab.click("Withdraw")
+  tab.press_in("Cancel", "ctrl+z")
+  tab.click("Cancel")
+  expect not tab.is_visible("It's right")
+  tab.press("ctrl+z")
+  expect tab.is_visible("It's right")
+  tab.press("ctrl+shift+z")
+  expect not tab.is_visible("It's right")
+}

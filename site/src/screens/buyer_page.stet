@@ -72,7 +72,7 @@ view PurchaseRow(email: Email, bought: Purchase) {
     <button
       class="ghost icon small"
       aria-label="Strike out {name}"
-      title="Strike out this sale"
+      data-tip="Strike out this sale"
       on.click={strike_out(email, bought)}
     >
       <Icon name={icons.x}/>

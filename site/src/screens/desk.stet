@@ -95,7 +95,7 @@ view ChartCell(id: CorrectionId, edition: EditionId) {
 
   <a
     href="#corrections/{Int(id)}"
-    title="{standing.label(found)}: No. {id}, {describe.heading(state.catalog, correction)}"
+    data-tip="{standing.label(found)}: No. {id}, {describe.heading(state.catalog, correction)}"
   >
     <Mark standing={found}/>
     <span class="sr-only">{standing.label(found)}</span>

@@ -88,8 +88,8 @@ view EditionCard(id: CorrectionId, correction: Correction, node: Node) {
     style.height="{card_height}px"
   >
     <div class="names">
-      <h3 title={edition.name()}>{edition.title}</h3>
-      <p title={edition.label}>{edition.label}</p>
+      <h3 data-tip={edition.name()}>{edition.title}</h3>
+      <p data-tip={edition.label}>{edition.label}</p>
     </div>
     <EditionMenu id={id} correction={correction} edition={node.edition}/>
     <p class="verdict">
