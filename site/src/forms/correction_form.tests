@@ -40,6 +40,14 @@ test "a new correction is traced, and joins the notices" {
   expect tab.texts(css(".holders tbody td:first-child")) == ["Callum Isbister", "Tomoko Sato"]
 }
 
+test "sizes are named in the pattern's order" {
+  tab = start("Gruting Yoke")
+  for size in ["XL", "S", "L"] { tab.click("Gruting Yoke, {size}") }
+  word(tab, "4", "5")
+  tab.click("Save and trace")
+  expect tab.texts(css(".scope")) == ["Sizes S, L and XL"]
+}
+
 test "a wording that's unfinished or changes nothing is refused, and the typing stays" {
   tab = start("Voe Kep")
   word(tab, "96 sts", " 96 sts ")

@@ -5,6 +5,7 @@ import widgets/combobox
 import ../rules/book { Refusal }
 import ../rules/catalog { EditionId }
 import ../rules/sales { Delivery, Sale }
+import ../rules/slips
 import ../state
 import ./edition_select { EditionSelect }
 import ./form_dialog { FormDialog }
@@ -52,6 +53,13 @@ pub view SaleForm(initial_name: Str = "", initial_address: Str = "", on.close) {
         for choice in @deliveries { <option value={choice.name}>{choice.label}</option> }
       </select>
     </label>
+    if @delivery == :slipped_copy
+        and @edition is some(sold)
+        and state.book.shelf(sold).slip != slips.slip_for(state.book, sold) {
+      <p class="alert warning old-slip">
+        "The slip in these copies is out of date. Replace it first if you can."
+      </p>
+    }
   </FormDialog>
 }
 

@@ -97,6 +97,11 @@ pub fn reversal(catalog: Catalog, correction: Correction, today: Date) -> Correc
     }
   }
 
+  // An edition that prints none of the sizes has no change to take back.
+  if not catalog.editions.any((id, _) => trace.standing(catalog, correction, id) == :fixed) {
+    return none
+  }
+
   origin = try findings.keys().first_where(id => findings[id] == :has_mistake)
   findings.swap_remove(origin)
   Correction {

@@ -56,3 +56,10 @@ test "a reversal reaches just the editions that printed the change" {
   expect back.wording == Wording { place: "Brim", wrong: "98", right: "96" }
   expect standings(book.catalog, back) == [:clear, :clear, :faulty, :faulty, :fixed]
 }
+
+test "there's nothing to reverse in an edition that left the size out" {
+  var book = hat_book()
+  publishing.add_edition(edit book, edition("English", hat, 3, sizes: ["S"]), [])
+  correction = Correction { ..mistake(hat, 1, right_in: [4]), sizes: [size("L")] }
+  expect reversal(book.catalog, correction, day) is none
+}

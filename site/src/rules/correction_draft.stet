@@ -47,9 +47,13 @@ pub fn CorrectionDraft.other_languages(self, catalog: Catalog) -> List<Text> {
 
 // The correction as far as it's been typed, which is enough to trace.
 pub fn CorrectionDraft.so_far(self, catalog: Catalog, today: Date) -> Correction? {
+  part = try catalog.printed_parts().first_where(it => it == @part)
   Correction {
-    part: try @part,
-    sizes: @sizes,
+    part,
+    // The sizes go in their pattern's order, whichever was ticked first.
+    sizes: catalog.patterns_with(part)
+      .flat_map(id => catalog.sizes_of(id))
+      .filter(size => @sizes.has(size)),
     origin: try @origin,
     wording: @wording,
     language: try @main_language(catalog),

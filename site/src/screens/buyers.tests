@@ -48,6 +48,9 @@ test "a sale needs an address, and a change of edition drops a slip that it hasn
   sell(tab, "Ina", "ina", "Voe Kep, first edition", got: "A copy from the shelf, with its slip")
   expect tab.is_visible("Give an email address, such as ann@example.com.")
   tab.type("Email", "ina@example.com")
+  expect tab.is_visible(css(".old-slip"))
+  tab.type("Edition", "Gruting Yoke, first edition")
+  expect tab.value("They got") == "slipped_copy" and not tab.is_visible(css(".old-slip"))
   tab.type("Edition", "Simmer Dim Hap, first edition")
   expect tab.value("They got") == "download"
 }
