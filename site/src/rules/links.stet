@@ -66,6 +66,11 @@ fn verify_correction(catalog: Catalog, id: CorrectionId, correction: Correction)
   if missing_size(catalog, correction.sizes) is some(size) {
     fail Refusal { reason: "No. {id} is about the size {size}." }
   }
+
+  patterns = catalog.patterns_with(correction.part)
+  if not correction.sizes.all(size => patterns.has(size.pattern)) {
+    fail Refusal { reason: "No. {id} is about that chart in this pattern's sizes." }
+  }
 }
 
 fn missing_size(catalog: Catalog, sizes: [PatternSize]) -> Text? {

@@ -1,3 +1,5 @@
+import ./catalog { PatternSize }
+import ./example
 import ./fixtures { add_buyer, edition, hat, hat_book, mistake, star }
 import ./links { revise }
 import ./slips
@@ -81,3 +83,15 @@ test "an edition doesn't inherit the findings of a removed one whose id it takes
 expect known_spelling(" peerie STAR", ["Wave", "Peerie star"]) == "Peerie star"
 expect known_spelling(" Tree ", ["Wave"]) == "Tree"
 expect distinct_names(["wave", " ", "Tree", "TREE"], ["Wave"]) == ["Wave", "Tree"]
+
+test "a pattern keeps a chart while a correction to that chart names its sizes" {
+  var book = example.book()
+  (yoke, chart_mistake) = (PatternId(2), CorrectionId(2))
+  plain = Pattern { ..book.catalog.pattern(yoke), charts: [] }
+  book.corrections[chart_mistake].sizes = [PatternSize { pattern: yoke, name: "XL" }]
+  expect revise(edit book, it => save_pattern(edit it, yoke, plain)) fails Refusal { .. }
+
+  book.corrections[chart_mistake].sizes = []
+  revise(edit book, it => save_pattern(edit it, yoke, plain))
+  expect standing(book.catalog, book.corrections[chart_mistake], EditionId(3)) == :clear
+}
