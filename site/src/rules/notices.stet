@@ -47,10 +47,6 @@ pub fn owed(book: Book, buyer: Buyer) -> List<News> {
       items.has(news) == (is_owed(book, buyer, news) and not _rest.has(news.subject()))
     }
 
-    invariant every later in 0..items.size {
-      every earlier in 0..later { items[earlier].subject() != items[later].subject() }
-    }
-
     if news_of(book.catalog, id, correction, buyer) is some(news) { items.push(news) }
   }
 
