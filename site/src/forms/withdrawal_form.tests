@@ -32,3 +32,21 @@ test "the editions that printed a withdrawn change get a correction of their own
   expect tab.texts(css(".holders tbody td:first-child"))
     == ["Elspeth Jamieson", "Ruth Okafor", "Solveig Haugen"]
 }
+
+test "with its box cleared nothing is changed back, and slips with nothing left come out" {
+  set_time_limit(2m)
+  tab = open_tab("/#corrections/1")
+  for number in [1, 2] {
+    tab.visit("/#corrections/{number}")
+    tab.click("Withdraw")
+    tab.click("Record a correction that changes it back")
+    tab.click("Withdraw it")
+  }
+
+  tab.visit("/#corrections")
+  expect tab.count(css(".correction")) == 4
+  tab.visit("/#shelf")
+  expect tab.texts(css(".job"))[0] == "Take the old slip out of 4 copies."
+  tab.click("Done for Voe Kep, first edition")
+  expect tab.texts(css(".job"))[0] == "No slip is needed."
+}

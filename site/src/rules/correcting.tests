@@ -2,6 +2,7 @@ import ./fixtures { add_buyer, day, edition, hat, hat_book, mistake, size }
 import ./links { revise }
 import ./notices
 import ./publishing
+import ./slips
 
 const first = CorrectionId(1)
 
@@ -62,4 +63,13 @@ test "there's nothing to reverse in an edition that left the size out" {
   publishing.add_edition(edit book, edition("English", hat, 3, sizes: ["S"]), [])
   correction = Correction { ..mistake(hat, 1, right_in: [4]), sizes: [size("L")] }
   expect reversal(book.catalog, correction, day) is none
+}
+
+test "a correction that's only on a slip has gone out too" {
+  var book = hat_book()
+  record(edit book, mistake(hat, 1))
+  slips.recount(edit book, EditionId(1), 3)
+  expect not has_gone_out(book, first)
+  slips.mark_slipped(edit book, EditionId(1), [first])
+  expect has_gone_out(book, first)
 }

@@ -1,6 +1,6 @@
 import ./catalog { PatternId, PatternSize }
 import ./example
-import ./fixtures { address }
+import ./fixtures { add_buyer, address }
 
 fn letter_to(book: Book, name: Str) -> Letter {
   notice = notices.drafts(book).first_where(it => it.to == address(name)) else panic("no notice")
@@ -67,4 +67,13 @@ test "a letter leaves out a size that the reader's copy doesn't print" {
   expect letter_to(book, "elspeth.jamieson").entries[0].detail
     == "Sizes Child of Voe Kep; L of Gruting Yoke"
   expect letter_to(book, "callum.isbister").entries[0].detail == "Sizes L and XL of Gruting Yoke"
+}
+
+test "an entry names just those of the reader's copies that have the mistake" {
+  var book = example.book()
+  add_buyer(edit book, "ann", [6, 4, 3, 8])
+  expect letter_to(book, "ann").entries.map(entry => entry.versions.flat_map(it => it.copies)) == [
+    ["Gruting Yoke, first edition", "Westside Collection, reprint"],
+    ["Gruting Yoke, first edition"],
+  ]
 }

@@ -38,12 +38,19 @@ test "a shared chart is traced into the other pattern and the collection" {
   expect tab.texts(css(".node .counts"))[..2] == ["3 buyers · 4 on the shelf", "2 buyers"]
   expect (tab.count(css(".yarn.faulty")), tab.count(css(".yarn.fixed"))) == (5, 1)
 
-  // The one green thread runs from the second edition to the Norwegian.
+  // Each thread runs from the middle of a source's right side to the middle of its copy's left.
   tab.resize(1400, 1200)
-  (cards, thread) = (tab.bounding_boxes(css(".node")), tab.bounding_box(css(".yarn.fixed .ply")))
-  expect (thread.x - cards[5].x - cards[5].width).abs() < 4.0
-  expect (thread.x + thread.width - cards[6].x).abs() < 4.0
-  expect cards[6].y < thread.y < cards[6].y + cards[6].height
+  (cards, threads) = (tab.bounding_boxes(css(".node")), tab.bounding_boxes(css(".yarn .ply")))
+  for index, (source, copied) in [(0, 1), (0, 2), (0, 3), (3, 4), (0, 5), (5, 6)] {
+    (from, to, thread) = (cards[source], cards[copied], threads[index])
+    gaps = [
+      thread.x - (from.x + from.width),
+      thread.y - (from.y + from.height / 2.0),
+      thread.x + thread.width - to.x,
+      thread.y + thread.height - (to.y + to.height / 2.0),
+    ]
+    expect gaps.all(gap => gap.abs() < 4.0)
+  }
 }
 
 test "the holders are listed once each, with their faulty copies" {
