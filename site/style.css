@@ -21,7 +21,14 @@ h1 { font-size: 2rem; }
 h2 { font-size: 1.3rem; }
 .brand { font-family: var(--font-heading); font-size: 1.15rem; }
 h1, h2, h3 { font-family: var(--font-heading); }
-.shell > main { position: relative; max-width: none; padding-block: 5.75rem 4rem; padding-inline: max(clamp(1rem, 3vw, 2.5rem), 50% - 42rem); }
+
+.shell > main {
+  position: relative;
+  max-width: none;
+  padding-block: 5.75rem 4rem;
+  padding-inline: max(clamp(1rem, 3vw, 2.5rem), 50% - 42rem);
+}
+
 main.flow section { border-top: 1px solid var(--border); }
 
 .eyebrow { color: var(--muted-foreground); font-size: 0.8125rem; }
@@ -44,14 +51,43 @@ main.flow section { border-top: 1px solid var(--border); }
 .cover::after { content: ""; position: absolute; inset: 0; }
 .card:has(.cover):hover { border-color: var(--input); }
 
-nav .count { margin-inline-start: auto; padding: 0 0.45rem; border-radius: 1rem; color: white; background: var(--madder); font-size: 0.75rem; font-weight: 600; line-height: 1.25rem; }
+nav .count {
+  margin-inline-start: auto;
+  padding: 0 0.45rem;
+  border-radius: 1rem;
+  color: white;
+  background: var(--madder);
+  font-size: 0.75rem;
+  font-weight: 600;
+  line-height: 1.25rem;
+}
 
 /* A form's buttons, and whatever is wrong with it, stay in view while its fields scroll. */
-.form-dialog { width: min(40rem, 100% - 1.5rem); max-width: none; padding-bottom: 0; scroll-padding-bottom: 6rem; }
-.form-dialog footer { position: sticky; bottom: 0; flex-wrap: wrap; padding-block: 0.75rem 1.25rem; background: var(--popover); }
+.form-dialog {
+  width: min(40rem, 100% - 1.5rem);
+  max-width: none;
+  padding-bottom: 0;
+  scroll-padding-bottom: 6rem;
+}
+
+.form-dialog footer {
+  position: sticky;
+  bottom: 0;
+  flex-wrap: wrap;
+  padding-block: 0.75rem 1.25rem;
+  background: var(--popover);
+}
+
 .form-dialog footer .alert { flex-basis: 100%; margin: 0; }
 .form-dialog textarea { min-height: 2.25rem; }
-.pair { display: grid; grid-template-columns: repeat(auto-fit, minmax(min(13rem, 100%), 1fr)); gap: 0.9rem; align-items: start; }
+
+.pair {
+  display: grid;
+  grid-template-columns: repeat(auto-fit, minmax(min(13rem, 100%), 1fr));
+  gap: 0.9rem;
+  align-items: start;
+}
+
 .ticks { display: flex; flex-wrap: wrap; align-items: center; gap: 0.4rem 1.1rem; }
 .ticks > label { width: auto; margin: 0; }
 .field { display: grid; gap: 0.375rem; }
@@ -65,5 +101,13 @@ nav .count { margin-inline-start: auto; padding: 0 0.45rem; border-radius: 1rem;
 /* On a phone the nav is a row of icons, and a count sits on its icon's corner. */
 @media (max-width: 48rem) {
   .shell nav a { position: relative; }
-  nav .count { position: absolute; top: 0.1rem; inset-inline-start: 55%; padding: 0 0.3rem; font-size: 0.6875rem; line-height: 1rem; }
+
+  nav .count {
+    position: absolute;
+    top: 0.1rem;
+    inset-inline-start: 55%;
+    padding: 0 0.3rem;
+    font-size: 0.6875rem;
+    line-height: 1rem;
+  }
 }

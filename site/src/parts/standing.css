@@ -1,4 +1,10 @@
-.standing { display: inline-flex; align-items: center; gap: 0.45rem; font-size: 0.875rem; white-space: nowrap; }
+.standing {
+  display: inline-flex;
+  align-items: center;
+  gap: 0.45rem;
+  font-size: 0.875rem;
+  white-space: nowrap;
+}
 
 .mark {
   display: inline-grid;

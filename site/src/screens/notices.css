@@ -1,8 +1,23 @@
-.post { display: grid; grid-template-columns: 17rem minmax(0, 44rem); gap: 2rem; align-items: start; }
+.post {
+  display: grid;
+  grid-template-columns: 17rem minmax(0, 44rem);
+  gap: 2rem;
+  align-items: start;
+}
 
 .recipients { max-height: 70vh; margin: 0; padding: 2px; overflow-y: auto; list-style: none; }
 .recipients li { margin: 0; }
-.recipients a { display: flex; align-items: center; gap: 0.75rem; padding: 0.65rem 0.75rem; border-radius: var(--radius); color: inherit; text-decoration: none; }
+
+.recipients a {
+  display: flex;
+  align-items: center;
+  gap: 0.75rem;
+  padding: 0.65rem 0.75rem;
+  border-radius: var(--radius);
+  color: inherit;
+  text-decoration: none;
+}
+
 .recipients a:hover { background: var(--secondary); }
 .recipients a[aria-current] { background: var(--card); box-shadow: 0 0 0 1px var(--border); }
 .recipients small { display: block; color: var(--muted-foreground); }
@@ -19,7 +34,16 @@
   overflow-wrap: anywhere;
 }
 
-.envelope { display: grid; grid-template-columns: max-content 1fr; gap: 0.15rem 1rem; margin: 0; padding-bottom: 1rem; border-bottom: 1px solid var(--border); font-size: 0.875rem; }
+.envelope {
+  display: grid;
+  grid-template-columns: max-content 1fr;
+  gap: 0.15rem 1rem;
+  margin: 0;
+  padding-bottom: 1rem;
+  border-bottom: 1px solid var(--border);
+  font-size: 0.875rem;
+}
+
 .envelope dt { margin: 0; color: var(--muted-foreground); font-weight: normal; }
 .envelope dd { margin: 0; }
 .letter > p { margin: 0; }

@@ -30,7 +30,16 @@ svg { position: absolute; max-width: none; }
 .names > * { margin: 0; overflow: hidden; text-overflow: ellipsis; white-space: nowrap; }
 h3 { font-size: 1.05rem; }
 .names p, .counts, .source, small { color: var(--muted-foreground); font-size: 0.8125rem; }
-.verdict { grid-row: 2; align-self: center; display: flex; align-items: center; gap: 0.5rem; font-weight: 600; }
+
+.verdict {
+  grid-row: 2;
+  align-self: center;
+  display: flex;
+  align-items: center;
+  gap: 0.5rem;
+  font-weight: 600;
+}
+
 .counts { grid-row: 3; }
 .verdict small { font-weight: normal; }
 
