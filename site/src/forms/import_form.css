@@ -1,3 +1,3 @@
-.rows { min-height: 7rem; max-height: 14rem; }
+label > textarea.rows { min-height: 7rem; max-height: 14rem; }
 .preview { gap: 0.25rem; }
 .preview p { margin: 0; }

@@ -25,7 +25,7 @@ fn buyer_row(email: Email, buyer: Buyer) -> BuyerRow {
 
 const columns = [
   data_table.column("name", "Buyer"),
-  data_table.column("email", "Email"),
+  data_table.column("email", "Email", cell_class: "wide-only"),
   data_table.column("editions", "Owns", cell_class: "wrap"),
   data_table.column("owed", "To be told", cell_class: "wrap"),
 ]
