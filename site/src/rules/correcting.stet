@@ -4,7 +4,15 @@ import ./book { Book, Refusal }
 import ./catalog { Catalog, EditionId }
 import ./correction { Correction, CorrectionId, Finding, Withdrawal, Wording }
 import ./trace
-import ./trace_claims { fix_stops_at_translation }
+import ./trace_claims { differs_only_at, fix_stops_at_translation }
+
+// Whether the rest of the book is as it was, apart from one correction.
+spec fn changes_only(before: Book, after: Book, id: CorrectionId) -> Bool {
+  identical(after, Book { ..before, corrections: after.corrections })
+    and every other: CorrectionId {
+      other == id or identical(after.corrections.get(other), before.corrections.get(other))
+    }
+}
 
 pub fn next_id(book: Book) -> CorrectionId {
   claim not book.corrections.has(result)
@@ -48,35 +56,44 @@ pub fn remove(edit book: Book, id: CorrectionId) {
 
 // With no finding, the edition goes back to what it inherits.
 pub fn set_finding(edit book: Book, id: CorrectionId, edition: EditionId, finding: Finding?) {
+  claim succeeds == (old book).corrections.has(id)
+  claim changes_only(old book, book, id)
+  claim if (old book).corrections.get(id) is some(was) {
+    book.corrections.get(id) is some(now)
+      and identical(now, Correction { ..was, findings: now.findings })
+      and now.findings.get(edition) == finding
+      and differs_only_at(was, now, edition)
+  }
+
+  // Marking one edition as right never makes one in another language fixed.
+  claim if finding == :is_right and (old book).corrections.get(id) is some(was) {
+    every other: EditionId {
+      if trace.standing(book.catalog, book.corrections[id], other) == :fixed
+          and trace.standing(book.catalog, was, other) != :fixed {
+        book.catalog.editions.get(other)?.language == book.catalog.editions.get(edition)?.language
+      }
+    }
+  }
+
   var correction = copy existing(book, id)
+  spec before = correction
   match finding {
-    some(:is_right) => mark_right(book.catalog, edit correction, edition)
-    some(:has_mistake) => correction.findings[edition] = :has_mistake
+    some(seen) => correction.findings[edition] = seen
     none => correction.findings.swap_remove(edition)
   }
 
+  if finding == :is_right {
+    prove every other: EditionId {
+      if trace.text_standing(book.catalog, correction, other) == :fixed
+          and trace.text_standing(book.catalog, before, other) != :fixed {
+        book.catalog.share_language(edition, other)
+      }
+    } by {
+      fix_stops_at_translation(book.catalog, before, correction, edition, other)
+    }
+  }
+
   book.corrections[id] = correction
-}
-
-fn mark_right(catalog: Catalog, edit correction: Correction, marked: EditionId) {
-  // Fixing one edition never marks one in another language as fixed.
-  claim every id: EditionId {
-    if trace.standing(catalog, correction, id) == :fixed
-        and trace.standing(catalog, old correction, id) != :fixed {
-      catalog.editions.get(id)?.language == catalog.editions.get(marked)?.language
-    }
-  }
-
-  spec before = correction
-  correction.findings[marked] = :is_right
-  prove every id: EditionId {
-    if trace.text_standing(catalog, correction, id) == :fixed
-        and trace.text_standing(catalog, before, id) != :fixed {
-      catalog.share_language(marked, id)
-    }
-  } by {
-    fix_stops_at_translation(catalog, before, correction, marked, id)
-  }
 }
 
 // A withdrawal is final, so that each buyer hears of it once too.

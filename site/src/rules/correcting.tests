@@ -73,3 +73,11 @@ test "a correction that's only on a slip has gone out too" {
   slips.mark_slipped(edit book, EditionId(1), [first])
   expect has_gone_out(book, first)
 }
+
+test "marking the original's reprint as right leaves every translation as it was, or to check" {
+  var book = hat_book()
+  publishing.add_edition(edit book, edition("French", hat, 3), [])
+  record(edit book, mistake(hat, 1))
+  set_finding(edit book, first, EditionId(3), :is_right)
+  expect standings(book.catalog, book.corrections[first]) == [:faulty, :faulty, :fixed, :unchecked]
+}
