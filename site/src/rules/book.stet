@@ -21,3 +21,10 @@ pub data Book is Json {
 pub data Refusal { reason: Text }
 
 pub fn Book.shelf(self, edition: EditionId) -> Shelf { @shelves.get(edition) else Shelf {} }
+
+// Whether every buyer is as they were, apart from those at the given addresses.
+pub spec fn keeps_other_buyers(before: Book, after: Book, changed: [Email]) -> Bool {
+  every email: Email {
+    changed.has(email) or identical(after.buyers.get(email), before.buyers.get(email))
+  }
+}

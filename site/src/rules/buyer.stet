@@ -52,7 +52,7 @@ pub fn Buyer.hear(edit self, items: [News], telling: Telling) {
     @heard.has(news) == ((old @heard).has(news) or items.has(news))
   }
 
-  claim @purchases == old @purchases
+  claim @purchases == old @purchases and @name == old @name
 
   for news in items {
     if not @heard.has(news) { @heard[news] = telling }
@@ -71,4 +71,13 @@ pub fn Buyer.absorb(edit self, other: Buyer) {
   for news, telling in other.heard {
     if not @heard.has(news) { @heard[news] = telling }
   }
+}
+
+// A buyer as they stand in the book. Someone who isn't in it has bought and heard nothing.
+pub spec fn purchases_of(buyer: Buyer?) -> [Purchase] {
+  if buyer is some(it) { it.purchases } else { [] }
+}
+
+pub spec fn has_heard(buyer: Buyer?, news: News) -> Bool {
+  buyer is some(it) and it.heard.has(news)
 }

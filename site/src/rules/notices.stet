@@ -1,7 +1,7 @@
 // Works out what each buyer still has to be told.
 import email { Email }
 import time { Date }
-import ./book { Book }
+import ./book { Book, keeps_other_buyers }
 import ./buyer { Buyer, News, Telling }
 import ./catalog { Catalog }
 import ./correction { Correction, CorrectionId }
@@ -92,6 +92,13 @@ pub fn mark_sent(edit book: Book, notice: Notice, date: Date) {
       now.heard.has(news) == (was.heard.has(news) or (to == notice.to and notice.items.has(news)))
     }
   }
+
+  claim identical(
+    book.buyers.get(notice.to)?.purchases,
+    (old book).buyers.get(notice.to)?.purchases,
+  )
+  claim keeps_other_buyers(old book, book, [notice.to])
+  claim identical(book, Book { ..old book, buyers: book.buyers })
 
   if edit book.buyers.get(notice.to) is some(buyer) {
     buyer.hear(notice.items, Telling { date, channel: :notice })

@@ -2,10 +2,9 @@
 import email { Email }
 import time { Date }
 import unicode
-import ./book { Book, Refusal }
-import ./buyer { Buyer, Format, News, Purchase, Telling }
+import ./book { Book, Refusal, keeps_other_buyers }
+import ./buyer { Buyer, Format, News, Purchase, Telling, has_heard, purchases_of }
 import ./catalog { EditionId }
-import ./correction { CorrectionId }
 import ./shelf { Shelf }
 
 pub table Delivery | label: Str                             | format: Format {
@@ -19,16 +18,30 @@ pub data Sale { name: Text, email: Email, edition: EditionId, delivery: Delivery
 
 // A buyer who is already in the book keeps their name. One who gets a slip has heard what's on it.
 pub fn record(edit book: Book, sale: Sale) {
+  spec known = (old book).buyers.get(sale.email)
+  spec stock = (old book).shelves.get(sale.edition) else Shelf {}
+  claim fails
+    == ((sale.delivery == :slipped_copy and stock.slipped == 0)
+      or (sale.delivery == :bare_copy and stock.bare == 0))
   claim if fails { identical(book, old book) }
+
+  // A lost purchase would be a buyer who is never told.
   claim if succeeds {
-    book.buyers.get(sale.email) is some(buyer)
-      and buyer.purchases.last()?.edition == sale.edition
-      and every id: CorrectionId {
-        buyer.heard.has(:correction(id))
-          == (((old book).buyers.get(sale.email) is some(was) and was.heard.has(:correction(id)))
-            or (sale.delivery == :slipped_copy and (old book).shelf(sale.edition).slip.has(id)))
-      }
+    purchases_of(book.buyers.get(sale.email))
+      == purchases_of(known)
+        + [Purchase { edition: sale.edition, format: sale.delivery.format, date: sale.date }]
   }
+
+  claim if succeeds {
+    every news: News {
+      has_heard(book.buyers.get(sale.email), news)
+        == (has_heard(known, news)
+          or (sale.delivery == :slipped_copy and news is :correction(id) and stock.slip.has(id)))
+    }
+  }
+
+  claim keeps_other_buyers(old book, book, [sale.email])
+  claim identical(book, Book { ..old book, buyers: book.buyers, shelves: book.shelves })
 
   shelf = copy book.shelf(sale.edition)
   has_slip = sale.delivery == :slipped_copy
@@ -53,6 +66,17 @@ pub fn Sale.purchase(self) -> Purchase {
 
 // What the buyer has heard stays, since a letter can't be unsent.
 pub fn strike_out(edit book: Book, email: Email, purchase: Purchase) {
+  // Just one copy goes, even if they bought two alike on the same day.
+  claim every kept: Purchase {
+    had = purchases_of((old book).buyers.get(email)).count_of(kept)
+    purchases_of(book.buyers.get(email)).count_of(kept)
+      == if kept == purchase and had > 0 { had - 1 } else { had }
+  }
+
+  claim identical(book.buyers.get(email)?.heard, (old book).buyers.get(email)?.heard)
+  claim keeps_other_buyers(old book, book, [email])
+  claim identical(book, Book { ..old book, buyers: book.buyers })
+
   if edit book.buyers.get(email) is some(buyer) and buyer.purchases.find(purchase) is some(at) {
     buyer.purchases.remove(at)
   }
@@ -60,11 +84,39 @@ pub fn strike_out(edit book: Book, email: Email, purchase: Purchase) {
 
 // If the new address is already in the book, the two entries are one person and are joined.
 pub fn change_details(edit book: Book, was: Email, name: Str, email: Email) {
+  spec moved = (old book).buyers.get(was)
+  spec other = if email == was { none } else { (old book).buyers.get(email) }
+  claim fails == (moved is none)
+  claim if fails { identical(book, old book) }
+
+  // One entry is left, with all that either had bought and all that either had heard.
+  claim if succeeds {
+    (email == was or not book.buyers.has(was))
+      and book.buyers.get(email)?.name == name
+      and purchases_of(book.buyers.get(email)) == purchases_of(other) + purchases_of(moved)
+  }
+
+  claim if succeeds {
+    every news: News {
+      has_heard(book.buyers.get(email), news) == (has_heard(other, news) or has_heard(moved, news))
+    }
+  }
+
+  claim keeps_other_buyers(old book, book, [was, email])
+  claim identical(book, Book { ..old book, buyers: book.buyers })
+
   buyer = book.buyers.swap_remove(was)
     else fail Refusal { reason: "That buyer is no longer in the book." }
   edit joined = book.buyers.get_or_insert(email, Buyer(name))
   joined.absorb(buyer)
   joined.name = name
+}
+
+pub fn remove_buyer(edit book: Book, email: Email) {
+  claim not book.buyers.has(email) and keeps_other_buyers(old book, book, [email])
+  claim identical(book, Book { ..old book, buyers: book.buyers })
+
+  book.buyers.retain((other, _) => other != email)
 }
 
 // The ways that a copy of this edition can be sold, given what's on its shelf.

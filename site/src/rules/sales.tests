@@ -1,4 +1,4 @@
-import ./correction { Withdrawal }
+import ./correction { CorrectionId, Withdrawal }
 import ./fixtures { add_buyer, address, day, hat, hat_book, mistake }
 import ./notices { Notice }
 import ./shelf { Shelf }
@@ -43,4 +43,21 @@ test "joining two entries keeps every purchase, and all that either has heard" {
   change_details(edit book, address("old"), "Ann", address("new"))
   expect book.buyers.map((_, buyer) => (buyer.name, buyer.purchases.size)) == [("Ann", 2)]
   expect notices.drafts(book).is_empty()
+}
+
+test "striking out one of two like sales leaves the other, and its notice" {
+  var book = book_with_shelf()
+  for name in ["ann", "ann", "bo"] { record(edit book, sale(name, :download)) }
+  strike_out(edit book, address("ann"), sale("ann", :download).purchase())
+  expect notices.drafts(book).map(it => it.to) == [address("ann"), address("bo")]
+  strike_out(edit book, address("ann"), sale("ann", :download).purchase())
+  expect notices.drafts(book).map(it => it.to) == [address("bo")]
+}
+
+test "a new name at the same address changes nothing else" {
+  var book = book_with_shelf()
+  record(edit book, sale("ann", :slipped_copy))
+  change_details(edit book, address("ann"), "Ann Ure", address("ann"))
+  expect book.buyers.map((_, it) => (it.name, it.purchases.size, it.heard.size))
+    == [("Ann Ure", 1, 1)]
 }

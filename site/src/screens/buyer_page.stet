@@ -108,6 +108,6 @@ action remove(email: Email, name: Text) {
 
   detail = "Their purchases go too, and so does the record of what they've been told."
   if await dialog.confirm("Remove {name}?", detail, accept: "Remove buyer", is_destructive: true) {
-    state.attempt("Removed {name}.", book => book.buyers.retain((other, _) => other != email))
+    state.attempt("Removed {name}.", book => sales.remove_buyer(edit book, email))
   }
 }
