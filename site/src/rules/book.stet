@@ -28,3 +28,9 @@ pub spec fn keeps_other_buyers(before: Book, after: Book, changed: [Email]) -> B
     changed.has(email) or identical(after.buyers.get(email), before.buyers.get(email))
   }
 }
+
+pub spec fn keeps_other_shelves(before: Book, after: Book, changed: EditionId) -> Bool {
+  every edition: EditionId {
+    edition == changed or identical(after.shelves.get(edition), before.shelves.get(edition))
+  }
+}

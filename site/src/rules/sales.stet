@@ -2,7 +2,7 @@
 import email { Email }
 import time { Date }
 import unicode
-import ./book { Book, Refusal, keeps_other_buyers }
+import ./book { Book, Refusal, keeps_other_buyers, keeps_other_shelves }
 import ./buyer { Buyer, Format, News, Purchase, Telling, has_heard, purchases_of }
 import ./catalog { EditionId }
 import ./shelf { Shelf }
@@ -40,7 +40,16 @@ pub fn record(edit book: Book, sale: Sale) {
     }
   }
 
+  // The copy comes off its shelf, and the rest keep their slips.
+  claim if succeeds {
+    left = book.shelf(sale.edition)
+    left.bare == stock.bare - (if sale.delivery == :bare_copy { 1 } else { 0 })
+      and left.slipped == stock.slipped - (if sale.delivery == :slipped_copy { 1 } else { 0 })
+      and (left.slipped == 0 or left.slip == stock.slip)
+  }
+
   claim keeps_other_buyers(old book, book, [sale.email])
+  claim keeps_other_shelves(old book, book, sale.edition)
   claim identical(book, Book { ..old book, buyers: book.buyers, shelves: book.shelves })
 
   shelf = copy book.shelf(sale.edition)

@@ -10,6 +10,11 @@ pub data Shelf is Json { bare: Copies = 0, slipped: Copies = 0, slip: List<Corre
 
 pub fn Shelf.copies(self) -> Copies { @bare + @slipped }
 
+// How many copies have just this slip inside. An empty slip stands for none.
+pub spec fn Shelf.copies_with(self, slip: [CorrectionId]) -> Int {
+  if slip.is_empty() { @bare } else if @slip == slip { @slipped } else { 0 }
+}
+
 // Makes a shelf that forgets its slip once no copy has one.
 fn shelf_of(bare: Copies, slipped: Copies, slip: [CorrectionId]) -> Shelf {
   Shelf { bare, slipped, slip: if slipped == 0 { [] } else { slip.list() } }
