@@ -79,6 +79,8 @@ pub fn Edition.patterns(self) -> List<PatternId> {
 
 // The editions that print a part, oldest first.
 pub fn Catalog.printings(self, part: Part) -> List<EditionId> {
+  claim every id: EditionId { result.has(id) == @prints(id, part) }
+
   @editions.keys().filter(id => @prints(id, part)).sorted()
 }
 

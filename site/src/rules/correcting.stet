@@ -65,6 +65,11 @@ pub fn set_finding(edit book: Book, id: CorrectionId, edition: EditionId, findin
       and differs_only_at(was, now, edition)
   }
 
+  // Either answer settles the question.
+  claim if succeeds and finding is not none {
+    trace.standing(book.catalog, book.corrections[id], edition) != :unchecked
+  }
+
   // Marking one edition as right never makes one in another language fixed.
   claim if finding == :is_right and (old book).corrections.get(id) is some(was) {
     every other: EditionId {

@@ -1,12 +1,16 @@
 // The figures that the page shows.
 import email { Email }
-import ./buyer { Telling }
+import ./buyer { Buyer, Telling }
 import ./book { Book }
 import ./catalog { EditionId }
 import ./correction { Correction, CorrectionId }
 import ./notices
 import ./slips
 import ./trace
+import ./trace_claims {
+  descends_from, is_exposed, is_known_right, prints_affected_size, standings_are_exact,
+  trace_is_exact,
+}
 
 // Those who hold a copy with a mistake that stands, whether or not they've been told.
 pub fn faulty_holders(book: Book) -> Int {
@@ -25,12 +29,36 @@ pub fn copies_to_open(book: Book) -> Int {
 // A translation that has to be looked at before its buyers can be told, or left in peace.
 pub data Check { correction: CorrectionId, edition: EditionId }
 
-// A copy of an unchecked translation isn't listed, since one look at that settles both.
+// A copy of an unchecked translation isn't asked about, since one look at that settles both.
+spec fn needs_a_look(book: Book, check: Check) -> Bool {
+  correction = book.corrections.get(check.correction) else return false
+  source = book.catalog.source_of(check.edition, correction.part)
+  correction.withdrawal is none
+    and trace.standing(book.catalog, correction, check.edition) == :unchecked
+    and not (source is some(it) and trace.standing(book.catalog, correction, it) == :unchecked)
+}
+
 pub fn checks(book: Book) -> List<Check> {
+  claim every check: Check { result.has(check) == needs_a_look(book, check) }
+
   var found = List<Check>()
   for id, correction in book.corrections {
+    invariant every check: Check {
+      found.has(check) == (needs_a_look(book, check) and not _rest.has(check.correction))
+    }
+
     if correction.is_withdrawn() { continue }
-    for edition in book.catalog.printings(correction.part) {
+    printings = book.catalog.printings(correction.part)
+    spec earlier = found
+    for at, edition in printings {
+      invariant every check: Check {
+        found.has(check)
+          == (earlier.has(check)
+            or (needs_a_look(book, check)
+              and check.correction == id
+              and printings[..at].has(check.edition)))
+      }
+
       source = book.catalog.source_of(edition, correction.part) else continue
       if trace.standing(book.catalog, correction, edition) == :unchecked
           and trace.standing(book.catalog, correction, source) != :unchecked {
@@ -40,6 +68,46 @@ pub fn checks(book: Book) -> List<Check> {
   }
 
   found
+}
+
+// Whether the desk asks about this edition, or about one that it was copied from.
+spec fn is_asked_about(book: Book, id: CorrectionId, edition: EditionId) -> Bool {
+  correction = book.corrections.get(id) else return false
+  any check in checks(book) {
+    check.correction == id and descends_from(book.catalog, correction.part, edition, check.edition)
+  }
+}
+
+// Its buyers hear nothing until it's checked, so no edition is left "To check" without a question.
+pub proof fn unchecked_edition_is_asked_about(book: Book, id: CorrectionId, edition: EditionId) {
+  require book.corrections.has(id) and book.corrections[id].withdrawal is none
+  require trace.standing(book.catalog, book.corrections[id], edition) == :unchecked
+  claim is_asked_about(book, id, edition)
+  decreases max(Int(edition), 0)
+
+  if book.catalog.source_of(edition, book.corrections[id].part) is some(source)
+      and trace.standing(book.catalog, book.corrections[id], source) == :unchecked {
+    unchecked_edition_is_asked_about(book, id, source)
+  } else {
+    prove checks(book).has(Check { correction: id, edition })
+  }
+}
+
+// Nobody knits from a copy that may be wrong while the page says that there's nothing to do.
+pub proof fn nobody_is_overlooked(book: Book, buyer: Buyer, id: CorrectionId, edition: EditionId) {
+  require book.corrections.has(id) and book.corrections[id].withdrawal is none
+  require any bought in buyer.purchases { bought.edition == edition }
+  require is_exposed(book.catalog, book.corrections[id], edition)
+  require prints_affected_size(book.catalog, book.corrections[id], edition)
+  require not is_known_right(book.catalog, book.corrections[id], edition)
+  claim buyer.heard.has(:correction(id))
+    or notices.owed(book, buyer).has(:correction(id))
+    or is_asked_about(book, id, edition)
+
+  standings_are_exact(book.catalog, book.corrections[id], edition)
+  if trace.standing(book.catalog, book.corrections[id], edition) == :unchecked {
+    unchecked_edition_is_asked_about(book, id, edition)
+  }
 }
 
 // How many people own an edition, however many copies each has.

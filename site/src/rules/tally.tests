@@ -1,5 +1,5 @@
 import ./correction { Withdrawal }
-import ./fixtures { add_buyer, catalog_of, day, edition, hat, hat_book, mistake }
+import ./fixtures { add_buyer, catalog_of, day, edition, hat, hat_book, mistake, size }
 
 const first = CorrectionId(1)
 
@@ -26,4 +26,16 @@ test "two copies make one owner, and a withdrawn correction makes no copy faulty
 
   book.corrections[first].withdrawal = Withdrawal { date: day, reason: "" }
   expect faulty_holders(book) == 0
+}
+
+test "a translation that leaves the size out isn't asked about, but a reprint that has it is" {
+  catalog = catalog_of([
+    edition("English", hat, none),
+    edition("English", hat, 1),
+    edition("French", hat, 2, sizes: ["S"]),
+    edition("French", hat, 3),
+  ])
+  var book = Book { catalog }
+  book.corrections[first] = Correction { ..mistake(hat, 1, right_in: [2]), sizes: [size("L")] }
+  expect checks(book) == [Check { correction: first, edition: EditionId(4) }]
 }

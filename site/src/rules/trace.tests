@@ -52,3 +52,15 @@ test "an edition without the size is spared, and still passes the mistake on" {
   correction = Correction { ..mistake(hat, 1), sizes: [size("L")] }
   expect standings(catalog, correction) == [:faulty, :other_sizes, :faulty]
 }
+
+test "a right edition doesn't fix another in its language that wasn't copied from it" {
+  catalog = catalog_of([
+    edition("English", hat, none),
+    edition("English", hat, 1),
+    edition("French", hat, 2),
+    edition("French", hat, 2),
+    edition("English", hat, 4),
+  ])
+  expect standings(catalog, mistake(hat, 1, right_in: [2, 3]))
+    == [:faulty, :fixed, :fixed, :unchecked, :unchecked]
+}

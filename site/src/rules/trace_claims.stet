@@ -1,7 +1,7 @@
 // What a trace promises. Each of these is proved for every catalog and every correction.
 import ./catalog { Catalog, Edition, EditionId, Part }
 import ./correction { Correction }
-import ./trace { standing, text_standing }
+import ./trace { Standing, standing, text_standing }
 
 // Whether `id` was copied, in any number of steps, from an edition where the mistake was seen, with
 // no edition on the way that was seen to be right.
@@ -16,11 +16,56 @@ pub spec fn inherits(catalog: Catalog, correction: Correction, id: EditionId) ->
   inherits(catalog, correction, source)
 }
 
+pub spec fn prints_affected_size(catalog: Catalog, correction: Correction, id: EditionId) -> Bool {
+  edition = catalog.editions.get(id) else return false
+  correction.sizes.is_empty() or any size in edition.sizes { correction.sizes.has(size) }
+}
+
 // Whether the mistake is really on the edition's pages.
 pub spec fn has_mistake(catalog: Catalog, correction: Correction, id: EditionId) -> Bool {
+  inherits(catalog, correction, id) and prints_affected_size(catalog, correction, id)
+}
+
+// Whether the mistake was seen in `id` or in an edition that it descends from, whatever was seen on
+// the way.
+pub spec fn is_exposed(catalog: Catalog, correction: Correction, id: EditionId) -> Bool {
+  decreases max(Int(id), 0)
+
   edition = catalog.editions.get(id) else return false
-  inherits(catalog, correction, id)
-    and (correction.sizes.is_empty() or any size in edition.sizes { correction.sizes.has(size) })
+  piece = edition.pieces.first_where(piece => piece.part == correction.part) else return false
+  if id == correction.origin or correction.findings.get(id) == :has_mistake { return true }
+  source = piece.source else return false
+  is_exposed(catalog, correction, source)
+}
+
+// Whether `id` was seen to be right, or was copied from an edition that was, with no translation on
+// the way and no edition where the mistake was seen.
+pub spec fn is_known_right(catalog: Catalog, correction: Correction, id: EditionId) -> Bool {
+  decreases max(Int(id), 0)
+
+  edition = catalog.editions.get(id) else return false
+  piece = edition.pieces.first_where(piece => piece.part == correction.part) else return false
+  if id == correction.origin or correction.findings.get(id) == :has_mistake { return false }
+  if correction.findings.get(id) == :is_right { return true }
+  source = piece.source else return false
+  catalog.editions.get(source)?.language == edition.language
+    and is_known_right(catalog, correction, source)
+}
+
+// Whether `id` is `ancestor`, or got this part from it in any number of steps.
+pub spec fn descends_from(
+  catalog: Catalog,
+  part: Part,
+  id: EditionId,
+  ancestor: EditionId,
+) -> Bool {
+  decreases max(Int(id), 0)
+
+  if id == ancestor { return true }
+  edition = catalog.editions.get(id) else return false
+  piece = edition.pieces.first_where(piece => piece.part == part) else return false
+  source = piece.source else return false
+  descends_from(catalog, part, source, ancestor)
 }
 
 // The trace reaches every edition that inherited the mistake, and no other.
@@ -34,12 +79,38 @@ pub proof fn trace_is_exact(catalog: Catalog, correction: Correction, id: Editio
   }
 }
 
-// An edition counts as fixed only if one in its own language was seen to be right.
+// Each of the other standings is exact too.
+pub proof fn standings_are_exact(catalog: Catalog, correction: Correction, id: EditionId) {
+  spec text = text_standing(catalog, correction, id)
+  spec exposed = is_exposed(catalog, correction, id)
+  spec known_right = is_known_right(catalog, correction, id)
+  claim (text == :clear) == not exposed
+  claim (text == :fixed) == (exposed and known_right)
+  claim (text == :unchecked)
+    == (exposed and not known_right and not inherits(catalog, correction, id))
+  claim standing(catalog, correction, id)
+    == if exposed and not prints_affected_size(catalog, correction, id) {
+      :other_sizes
+    } else {
+      text
+    }
+
+  decreases max(Int(id), 0)
+
+  trace_is_exact(catalog, correction, id)
+  if catalog.source_of(id, correction.part) is some(source) {
+    standings_are_exact(catalog, correction, source)
+  }
+}
+
+// An edition counts as fixed only if it, or one in its own language that it was copied from, was
+// seen to be right.
 pub proof fn fix_is_in_own_language(catalog: Catalog, correction: Correction, id: EditionId) {
   claim if text_standing(catalog, correction, id) == :fixed {
     any other, finding in correction.findings {
       finding == :is_right
         and catalog.editions.get(other)?.language == catalog.editions.get(id)?.language
+        and descends_from(catalog, correction.part, id, other)
     }
   }
 
