@@ -22,6 +22,9 @@ import ./screens/settings { BookAlert, Settings }
 import ./screens/shelf { ShelfScreen }
 import ./state
 
+// Nothing else may swap the book for another, which would go around what's settled.
+claim never uses state.start_over except [settings.replace_book]
+
 const config = site.Config { base: "./" }
 
 task start_each_screen_at_its_top {

@@ -38,9 +38,17 @@ pub live can_redo = @history.can_redo()
 
 // `done` tells the designer what happened, now and if she undoes it.
 pub fn change(done: Str, make_change: pure fn(edit Book) fails Refusal) {
+  claim if succeeds { links.revise returned _ }
+
+  save(done, book => links.revise(edit book, make_change))
+}
+
+pub fn start_over(done: Str, other: Book) { save(done, book => links.start_over(edit book, other)) }
+
+fn save(done: Str, make_change: pure fn(edit Book) fails Refusal) {
   before = @store.change(saved => {
     was = copy saved
-    links.revise(edit saved, make_change)
+    make_change(edit saved)
     was
   })
 

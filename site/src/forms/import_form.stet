@@ -25,9 +25,10 @@ pub view ImportForm(on.close) {
       fail Refusal { reason: "There are no new sales in that list." }
     }
 
-    state.change("Recorded {found.size.with_noun("sale", "sales")}.", book => {
-      for sale in found { sales.record(edit book, sale) }
-    })
+    state.change(
+      "Recorded {found.size.with_noun("sale", "sales")}.",
+      book => sales.record_all(edit book, found),
+    )
 
     on.close()
   }

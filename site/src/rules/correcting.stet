@@ -3,6 +3,7 @@ import time { Date }
 import ./book { Book, Refusal }
 import ./catalog { Catalog, EditionId }
 import ./correction { Correction, CorrectionId, Finding, Withdrawal, Wording }
+import ./settled { is_out, says_the_same }
 import ./trace
 import ./trace_claims { differs_only_at, fix_stops_at_translation }
 
@@ -21,11 +22,16 @@ pub fn next_id(book: Book) -> CorrectionId {
 }
 
 pub fn record(edit book: Book, correction: Correction) {
+  spec id = next_id(old book)
+  claim identical(book.corrections.get(id), some(correction)) and changes_only(old book, book, id)
+
   book.corrections[next_id(book)] = correction
 }
 
 // Whether anyone has been told of it, or may find it on a slip.
 pub fn has_gone_out(book: Book, id: CorrectionId) -> Bool {
+  claim result == is_out(book, id)
+
   book.buyers.any((_, buyer) => buyer.heard.has(:correction(id)))
     or book.shelves.any((_, shelf) => shelf.slip.has(id))
 }
@@ -33,6 +39,16 @@ pub fn has_gone_out(book: Book, id: CorrectionId) -> Bool {
 // Nobody hears of a correction twice, so a change to what it says would never reach those who have
 // heard. Where it began, and its translations, can still change.
 pub fn amend(edit book: Book, id: CorrectionId, amended: Correction) {
+  claim succeeds
+    == ((old book).corrections.get(id) is some(before)
+      and (says_the_same(before, amended) or not is_out(old book, id)))
+  claim if fails { identical(book, old book) }
+  claim if succeeds {
+    identical(book.corrections.get(id), some(with_history(amended, (old book).corrections[id])))
+  }
+
+  claim changes_only(old book, book, id)
+
   was = copy existing(book, id)
   is_same_news = (amended.part, amended.wording) == (was.part, was.wording)
     and Set.of(amended.sizes) == Set.of(was.sizes)
@@ -45,12 +61,26 @@ pub fn amend(edit book: Book, id: CorrectionId, amended: Correction) {
 
 // What was seen in each edition still holds, unless the correction is now about another part.
 pub fn with_history(amended: Correction, was: Correction) -> Correction {
+  claim identical(result, Correction {
+    ..amended,
+    findings: result.findings,
+    recorded: was.recorded,
+    withdrawal: was.withdrawal,
+  })
+
+  claim every id: EditionId {
+    result.findings.get(id)
+      == if amended.part == was.part and id != amended.origin { was.findings.get(id) } else { none }
+  }
+
   var findings = if amended.part == was.part { was.findings } else { Map() }
   findings.swap_remove(amended.origin)
   Correction { ..amended, findings, recorded: was.recorded, withdrawal: was.withdrawal }
 }
 
 pub fn remove(edit book: Book, id: CorrectionId) {
+  claim not book.corrections.has(id) and changes_only(old book, book, id)
+
   book.corrections.retain((other, _) => other != id)
 }
 
@@ -103,6 +133,17 @@ pub fn set_finding(edit book: Book, id: CorrectionId, edition: EditionId, findin
 
 // A withdrawal is final, so that each buyer hears of it once too.
 pub fn withdraw(edit book: Book, id: CorrectionId, withdrawal: Withdrawal) {
+  claim succeeds == ((old book).corrections.get(id) is some(was) and was.withdrawal is none)
+  claim if fails { identical(book, old book) }
+  claim if succeeds {
+    identical(
+      book.corrections.get(id),
+      some(Correction { ..(old book).corrections[id], withdrawal }),
+    )
+  }
+
+  claim changes_only(old book, book, id)
+
   if existing(book, id).is_withdrawn() { fail Refusal { reason: "No. {id} is already withdrawn." } }
   book.corrections[id].withdrawal = withdrawal
 }

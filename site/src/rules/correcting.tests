@@ -81,3 +81,13 @@ test "marking the original's reprint as right leaves every translation as it was
   set_finding(edit book, first, EditionId(3), :is_right)
   expect standings(book.catalog, book.corrections[first]) == [:faulty, :faulty, :fixed, :unchecked]
 }
+
+test "amending a withdrawn correction doesn't bring it back" {
+  var book = hat_book()
+  add_buyer(edit book, "Ann", [1])
+  record(edit book, mistake(hat, 1))
+  withdraw(edit book, first, Withdrawal { date: day, reason: "I miscounted." })
+  amend(edit book, first, mistake(hat, 1))
+  expect book.corrections[first].withdrawal?.reason == "I miscounted."
+  expect notices.drafts(book).is_empty()
+}

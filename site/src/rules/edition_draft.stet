@@ -104,6 +104,8 @@ pub fn EditionDraft.inherited(self, book: Book) -> List<(CorrectionId, Standing)
 }
 
 pub fn EditionDraft.save(self, edit book: Book) {
+  claim publishing.changes_only(old book, book, @number((old book).catalog))
+
   edition = @so_far(book.catalog)
   if edition.title.is_empty() or edition.label.is_empty() or edition.language.is_empty() {
     fail Refusal { reason: "Give the title, which edition it is, and its language." }

@@ -3,10 +3,14 @@
 import ./book { Book, Refusal }
 import ./catalog { Catalog, Edition, PatternSize }
 import ./correction { Correction, CorrectionId }
+import ./settled
 
 // Makes the whole change, or none of it.
 pub fn revise(edit book: Book, change: fn(edit Book) fails Refusal) {
   claim if fails { identical(book, old book) }
+  claim settled.keeps_what_went_out(old book, book)
+  claim settled.keeps_withdrawals(old book, book)
+  claim settled.keeps_what_was_heard(old book, book)
 
   var revised = copy book
   change(edit revised)
@@ -14,7 +18,19 @@ pub fn revise(edit book: Book, change: fn(edit Book) fails Refusal) {
   book = revised
 }
 
+// Another book owes nothing to the one that it replaces.
+pub fn start_over(edit book: Book, other: Book) {
+  verify(other)
+  book = other
+}
+
 pub fn verify(book: Book) {
+  claim if succeeds {
+    every id: CorrectionId {
+      if settled.is_out(book, id) { book.corrections.has(id) }
+    }
+  }
+
   for _, edition in book.catalog.editions { verify_edition(book.catalog, edition) }
   for id, correction in book.corrections { verify_correction(book.catalog, id, correction) }
 

@@ -104,3 +104,15 @@ pub fn mark_sent(edit book: Book, notice: Notice, date: Date) {
     buyer.hear(notice.items, Telling { date, channel: :notice })
   }
 }
+
+pub fn mark_all_sent(edit book: Book, sent: [Notice], date: Date) {
+  claim every to, was in old book.buyers {
+    book.buyers.get(to) is some(now) and now.purchases == was.purchases and every news: News {
+      now.heard.has(news)
+        == (was.heard.has(news)
+          or any notice in sent { notice.to == to and notice.items.has(news) })
+    }
+  }
+
+  for notice in sent { mark_sent(edit book, notice, date) }
+}

@@ -2,12 +2,25 @@
 import unicode
 import ./book { Book, Refusal }
 import ./catalog { Catalog, Edition, EditionId, Part, Pattern, PatternId, Piece }
-import ./correction { CorrectionId }
+import ./correction { Correction, CorrectionId }
 import ./trace { standing }
 import ./trace_claims { differs_only_at, later_editions_change_nothing }
 
+// Whether nothing has changed but the catalog, and what was seen in one edition.
+pub spec fn changes_only(before: Book, after: Book, edition: EditionId) -> Bool {
+  identical(after, Book { ..before, catalog: after.catalog, corrections: after.corrections })
+    and after.corrections.size == before.corrections.size
+    and every number, was in before.corrections {
+      after.corrections.get(number) is some(now)
+        and identical(now, Correction { ..was, findings: now.findings })
+        and differs_only_at(was, now, edition)
+    }
+}
+
 // With no id, the pattern is a new one.
 pub fn save_pattern(edit book: Book, id: PatternId?, pattern: Pattern) {
+  claim identical(book, Book { ..old book, catalog: book.catalog })
+
   if pattern.name.is_empty() { fail Refusal { reason: "Give the pattern a name." } }
 
   before = copy book.catalog
@@ -24,6 +37,8 @@ pub fn save_pattern(edit book: Book, id: PatternId?, pattern: Pattern) {
 }
 
 pub fn remove_pattern(edit book: Book, id: PatternId) {
+  claim identical(book, Book { ..old book, catalog: book.catalog })
+
   book.catalog.patterns.retain((other, _) => other != id)
 }
 
@@ -36,13 +51,13 @@ pub fn add_edition(edit book: Book, edition: Edition, fixes: [CorrectionId]) {
     }
   }
 
+  claim changes_only(old book, book, (old book).catalog.next_edition_id())
+
   spec before = book
   id = book.catalog.next_edition_id()
   put_edition(edit book.catalog, id, edition)
   for fix in fixes {
-    invariant every number, was in before.corrections {
-      book.corrections.get(number) is some(now) and differs_only_at(was, now, id)
-    }
+    invariant changes_only(before, book, id)
 
     if edit book.corrections.get(fix) is some(correction) { correction.findings[id] = :is_right }
   }
@@ -63,6 +78,8 @@ pub fn add_edition(edit book: Book, edition: Edition, fixes: [CorrectionId]) {
 }
 
 pub fn change_edition(edit book: Book, id: EditionId, edition: Edition) {
+  claim identical(book, Book { ..old book, catalog: book.catalog })
+
   before = copy book.catalog
   if not before.editions.has(id) { fail Refusal { reason: "That edition has been removed." } }
   put_edition(edit book.catalog, id, edition)
@@ -70,6 +87,8 @@ pub fn change_edition(edit book: Book, id: EditionId, edition: Edition) {
 }
 
 pub fn remove_edition(edit book: Book, id: EditionId) {
+  claim changes_only(old book, book, id)
+
   book.catalog.editions.retain((other, _) => other != id)
   for _, edit correction in book.corrections { correction.findings.swap_remove(id) }
 }

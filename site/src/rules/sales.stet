@@ -69,6 +69,24 @@ pub fn record(edit book: Book, sale: Sale) {
   }
 }
 
+pub fn record_all(edit book: Book, sales: [Sale]) {
+  claim if succeeds {
+    every email: Email {
+      purchases_of(book.buyers.get(email))
+        == purchases_of((old book).buyers.get(email))
+          + sales.filter(sale => sale.email == email).map(sale => sale.purchase())
+    }
+  }
+
+  claim every email: Email {
+    every news: News {
+      if has_heard((old book).buyers.get(email), news) { has_heard(book.buyers.get(email), news) }
+    }
+  }
+
+  for sale in sales { record(edit book, sale) }
+}
+
 pub fn Sale.purchase(self) -> Purchase {
   Purchase { edition: @edition, format: @delivery.format, date: @date }
 }

@@ -129,7 +129,5 @@ action mark_all_sent(shown: List<Notice>) {
 fn mark_sent(sent: [Notice]) {
   today = state.today()
   what = if sent is [only] { "the notice to {only.to}" } else { "{sent.size} notices" }
-  state.attempt("Marked {what} as sent.", book => {
-    for notice in sent { notices.mark_sent(edit book, notice, today) }
-  })
+  state.attempt("Marked {what} as sent.", book => notices.mark_all_sent(edit book, sent, today))
 }

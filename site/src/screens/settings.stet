@@ -115,7 +115,7 @@ fn replace_book(new_book: Book, name: Str) {
   is_untouched = state.book == example.book() and not state.is_unreadable
   if is_untouched
       or await dialog.confirm(question, detail, accept: "Replace it", is_destructive: true) {
-    state.attempt("Opened {name}.", book => book = new_book)
+    state.start_over("Opened {name}.", new_book)
     router.push("#desk")
   }
 }

@@ -1,0 +1,48 @@
+// What no change to the book may take back. links.revise claims it, so it's proved for each change
+// that the page makes, including one that's added later.
+import ./book { Book }
+import ./buyer { News }
+import ./catalog { PatternSize }
+import ./correction { Correction, CorrectionId }
+
+// Whether someone has heard the correction, or can find it in a copy on the shelf.
+pub spec fn is_out(book: Book, id: CorrectionId) -> Bool {
+  (any _, buyer in book.buyers { buyer.heard.has(:correction(id)) })
+    or (any _, shelf in book.shelves { shelf.slip.has(id) })
+}
+
+pub spec fn says_the_same(was: Correction, now: Correction) -> Bool {
+  now.part == was.part
+    and now.wording == was.wording
+    and every size: PatternSize { now.sizes.has(size) == was.sizes.has(size) }
+}
+
+// A correction that has gone out stays in the book, with its wording and sizes.
+pub spec fn keeps_what_went_out(before: Book, after: Book) -> Bool {
+  every id, was in before.corrections {
+    if is_out(before, id) {
+      after.corrections.get(id) is some(now) and says_the_same(was, now)
+    }
+  }
+}
+
+// A withdrawn correction never stands again, and keeps its date and reason.
+pub spec fn keeps_withdrawals(before: Book, after: Book) -> Bool {
+  every id, was in before.corrections {
+    if was.withdrawal is not none and after.corrections.get(id) is some(now) {
+      now.withdrawal == was.withdrawal
+    }
+  }
+}
+
+// Someone who is still at the same address has forgotten nothing. sales.change_details says what
+// happens to one who has moved.
+pub spec fn keeps_what_was_heard(before: Book, after: Book) -> Bool {
+  every email, was in before.buyers {
+    if after.buyers.get(email) is some(now) {
+      every news: News {
+        if was.heard.has(news) { now.heard.has(news) }
+      }
+    }
+  }
+}
