@@ -5,7 +5,10 @@ import ./catalog { Catalog, EditionId }
 import ./correction { Correction, CorrectionId, Finding, Withdrawal, Wording }
 import ./settled { is_out, says_the_same }
 import ./trace
-import ./trace_claims { differs_only_at, fix_stops_at_translation }
+import ./trace_claims {
+  differs_only_at, fix_has_a_start, fix_stops_at_translation, mirror_follows_the_fix,
+  mirrored_finding, mirrors,
+}
 
 // Whether the rest of the book is as it was, apart from one correction.
 spec fn changes_only(before: Book, after: Book, id: CorrectionId) -> Bool {
@@ -148,11 +151,44 @@ pub fn withdraw(edit book: Book, id: CorrectionId, withdrawal: Withdrawal) {
   book.corrections[id].withdrawal = withdrawal
 }
 
+// A translation of fixed text is taken to have the change, as it's taken to have any mistake in
+// its source. An edition that prints none of the sizes has no change to take back.
+spec fn printed_the_change(catalog: Catalog, correction: Correction, id: EditionId) -> Bool {
+  trace.standing(catalog, correction, id) is :fixed | :unchecked
+}
+
 // If a correction was wrong, so is each edition that printed it. This is the correction that
 // changes them back, or none if no edition did.
 pub fn reversal(catalog: Catalog, correction: Correction, today: Date) -> Correction? {
+  claim (result is none) == every id: EditionId { not printed_the_change(catalog, correction, id) }
+  claim if result is some(back) {
+    every id: EditionId {
+      (trace.standing(catalog, back, id) == :faulty) == printed_the_change(catalog, correction, id)
+    }
+  }
+
+  // It stands, and says the opposite in every language.
+  claim if result is some(back) {
+    back.withdrawal is none
+      and back.language == correction.language
+      and undoes(back.wording, correction.wording)
+      and every language, wording in correction.translations {
+        back.translations.get(language) is some(it) and undoes(it, wording)
+      }
+  }
+
   var findings = Map<EditionId, Finding>()
-  for id in catalog.printings(correction.part) {
+  printings = catalog.printings(correction.part)
+  for at, id in printings {
+    invariant every other: EditionId {
+      findings.get(other)
+        == if printings[..at].has(other) {
+          mirrored_finding(catalog, correction, other)
+        } else {
+          none
+        }
+    }
+
     match (correction.finding_in(id), trace.text_standing(catalog, correction, id)) {
       (some(_), :fixed) => findings[id] = :has_mistake
       (some(_), :faulty) => findings[id] = :is_right
@@ -160,14 +196,17 @@ pub fn reversal(catalog: Catalog, correction: Correction, today: Date) -> Correc
     }
   }
 
-  // An edition that prints none of the sizes has no change to take back.
-  if not catalog.editions.any((id, _) => trace.standing(catalog, correction, id) == :fixed) {
-    return none
+  prove every id: EditionId {
+    findings.get(id) == mirrored_finding(catalog, correction, id)
   }
 
+  changed = printings.first_where(
+    id => trace.standing(catalog, correction, id) is :fixed | :unchecked
+  ) else return none
+  proof fix_has_a_start(catalog, correction, changed)
   origin = try findings.keys().first_where(id => findings[id] == :has_mistake)
   findings.swap_remove(origin)
-  Correction {
+  back = Correction {
     ..correction,
     origin,
     findings,
@@ -178,6 +217,19 @@ pub fn reversal(catalog: Catalog, correction: Correction, today: Date) -> Correc
     recorded: today,
     withdrawal: none,
   }
+
+  prove mirrors(catalog, correction, back)
+  prove every id: EditionId {
+    (trace.standing(catalog, back, id) == :faulty) == printed_the_change(catalog, correction, id)
+  } by {
+    mirror_follows_the_fix(catalog, correction, back, id)
+  }
+
+  back
+}
+
+spec fn undoes(back: Wording, wording: Wording) -> Bool {
+  back.place == wording.place and back.wrong == wording.right and back.right == wording.wrong
 }
 
 fn reversed(wording: Wording) -> Wording {

@@ -91,3 +91,19 @@ test "amending a withdrawn correction doesn't bring it back" {
   expect book.corrections[first].withdrawal?.reason == "I miscounted."
   expect notices.drafts(book).is_empty()
 }
+
+test "a translation that's still to check is taken to have printed the change" {
+  var book = hat_book()
+  publishing.add_edition(edit book, edition("French", hat, 3), [])
+  back = reversal(book.catalog, mistake(hat, 1, right_in: [3]), day) else panic("3 printed it")
+  expect standings(book.catalog, back) == [:clear, :clear, :faulty, :faulty]
+}
+
+test "a reversal is offered even if only such a translation prints the size" {
+  var book = hat_book()
+  publishing.add_edition(edit book, edition("English", hat, 3, sizes: ["S"]), [])
+  publishing.add_edition(edit book, edition("French", hat, 4), [])
+  correction = Correction { ..mistake(hat, 1, right_in: [4]), sizes: [size("L")] }
+  expect reversal(book.catalog, correction, day).map(back => standings(book.catalog, back))
+    == [:clear, :clear, :clear, :other_sizes, :faulty]
+}

@@ -1,6 +1,6 @@
 // What a trace promises. Each of these is proved for every catalog and every correction.
 import ./catalog { Catalog, Edition, EditionId, Part }
-import ./correction { Correction }
+import ./correction { Correction, Finding }
 import ./trace { Standing, standing, text_standing }
 
 // Whether `id` was copied, in any number of steps, from an edition where the mistake was seen, with
@@ -173,5 +173,57 @@ pub proof fn later_editions_change_nothing(
 
   if before.0.source_of(id, before.1.part) is some(source) {
     later_editions_change_nothing(before, after, added, source)
+  }
+}
+
+// Whether `back` has seen its mistake just where `correction` was seen to be made, and has seen the
+// text to be right just where `correction` had seen its own mistake.
+pub spec fn mirrors(catalog: Catalog, correction: Correction, back: Correction) -> Bool {
+  back.part == correction.part and identical(back.sizes, correction.sizes) and every id: EditionId {
+    back.finding_in(id) == mirrored_finding(catalog, correction, id)
+  }
+}
+
+pub spec fn mirrored_finding(catalog: Catalog, correction: Correction, id: EditionId) -> Finding? {
+  if correction.finding_in(id) is none { return none }
+  match text_standing(catalog, correction, id) {
+    :fixed => Finding.has_mistake
+    :faulty => Finding.is_right
+    else => none
+  }
+}
+
+// Such a correction runs through the editions that were fixed, and through their translations.
+pub proof fn mirror_follows_the_fix(
+  catalog: Catalog,
+  correction: Correction,
+  back: Correction,
+  id: EditionId,
+) {
+  require mirrors(catalog, correction, back)
+  claim (text_standing(catalog, back, id) == :faulty)
+    == (text_standing(catalog, correction, id) is :fixed | :unchecked)
+  claim (standing(catalog, back, id) == :faulty)
+    == (standing(catalog, correction, id) is :fixed | :unchecked)
+  decreases max(Int(id), 0)
+
+  prove back.finding_in(id) == mirrored_finding(catalog, correction, id)
+
+  if catalog.source_of(id, correction.part) is some(source) {
+    mirror_follows_the_fix(catalog, correction, back, source)
+  }
+}
+
+// A fix was first seen somewhere.
+pub proof fn fix_has_a_start(catalog: Catalog, correction: Correction, id: EditionId) {
+  claim if text_standing(catalog, correction, id) is :fixed | :unchecked {
+    any start: EditionId { mirrored_finding(catalog, correction, start) == :has_mistake }
+  }
+
+  decreases max(Int(id), 0)
+
+  if mirrored_finding(catalog, correction, id) != :has_mistake
+      and catalog.source_of(id, correction.part) is some(source) {
+    fix_has_a_start(catalog, correction, source)
   }
 }
