@@ -1,10 +1,11 @@
 // Words a notice or a slip. notices.stet and slips.stet have already chosen what goes in it.
 import ./book { Book }
-import ./catalog { Catalog, EditionId }
+import ./catalog { Catalog, EditionId, PatternSize }
 import ./correction { Correction, CorrectionId, Wording }
 import ./describe
 import ./notices { Notice }
 import ./trace
+import ./trace_claims { has_mistake, trace_is_exact }
 
 // A correction as it stands in some of the reader's copies, which share its wording.
 pub data Version { copies: List<Text>, wording: Wording }
@@ -28,11 +29,51 @@ pub data Letter {
   closing: Text,
 }
 
+// Whether an entry says just what the owner of these editions needs.
+spec fn fits(book: Book, entry: Entry, owned: [EditionId]) -> Bool {
+  catalog = book.catalog
+  correction = book.corrections.get(entry.id) else return false
+  faulty = faulty_copies(catalog, correction, owned)
+  sizes = affected_sizes(catalog, correction, faulty)
+  names_just(catalog, correction, entry.versions, faulty)
+    and entry.is_withdrawn == (correction.withdrawal is not none)
+    and entry.detail
+      == (correction.withdrawal?.reason else describe.sizes(catalog, correction, sizes))
+}
+
+// Whether each of the copies is named, under the wording in its own language, and no other is.
+spec fn names_just(
+  catalog: Catalog,
+  correction: Correction,
+  versions: [Version],
+  copies: [EditionId],
+) -> Bool {
+  (every id in copies {
+    any version in versions { quotes(catalog, correction, version, id) }
+  })
+    and every version in versions {
+      every name in version.copies {
+        any id in copies {
+          name == catalog.editions[id].name() and quotes(catalog, correction, version, id)
+        }
+      }
+    }
+}
+
+spec fn quotes(catalog: Catalog, correction: Correction, version: Version, id: EditionId) -> Bool {
+  edition = catalog.editions.get(id) else return false
+  version.copies.has(edition.name())
+    and version.wording == (correction.translations.get(edition.language) else correction.wording)
+}
+
 pub fn letter(book: Book, notice: Notice) -> Letter {
   claim result.entries.map(entry => entry.id) == notice.items.map(news => news.subject())
+  claim every entry in result.entries {
+    fits(book, entry, book.buyers[notice.to].purchases.map(bought => bought.edition))
+  }
 
   buyer = book.buyers[notice.to]
-  owned = book.catalog.editions.keys().filter(edition => buyer.owns(edition))
+  owned = buyer.purchases.map(bought => bought.edition)
   entries = notice.items.map(news => entry_for(book, news.subject(), owned))
   withdrawals = entries.count(entry => entry.is_withdrawn)
   Letter {
@@ -46,6 +87,7 @@ pub fn letter(book: Book, notice: Notice) -> Letter {
 
 pub fn slip(book: Book, edition: EditionId, ids: [CorrectionId]) -> List<Entry> {
   claim result.map(entry => entry.id) == ids
+  claim every entry in result { fits(book, entry, [edition]) }
 
   ids.map(id => entry_for(book, id, [edition]))
 }
@@ -72,9 +114,11 @@ fn opening(corrections: Int, withdrawals: Int) -> Text {
 
 // An entry names only those of the reader's copies, and their sizes, that have the mistake.
 fn entry_for(book: Book, id: CorrectionId, owned: [EditionId]) -> Entry {
+  claim result.id == id and fits(book, result, owned)
+
   (catalog, correction) = (book.catalog, book.corrections[id])
-  copies = owned.filter(edition => trace.is_faulty(catalog, correction, edition))
-  sizes = correction.sizes.filter(size => copies.any(it => catalog.edition(it).sizes.has(size)))
+  copies = faulty_copies(catalog, correction, owned)
+  sizes = affected_sizes(catalog, correction, copies)
   languages = Set.of(copies.map(edition => catalog.edition(edition).language))
   Entry {
     id,
@@ -87,18 +131,54 @@ fn entry_for(book: Book, id: CorrectionId, owned: [EditionId]) -> Entry {
   }
 }
 
+fn faulty_copies(catalog: Catalog, correction: Correction, owned: [EditionId]) -> List<EditionId> {
+  claim every id: EditionId {
+    result.has(id) == (owned.has(id) and has_mistake(catalog, correction, id))
+  }
+
+  prove every id: EditionId {
+    trace.is_faulty(catalog, correction, id) == has_mistake(catalog, correction, id)
+  } by {
+    trace_is_exact(catalog, correction, id)
+  }
+
+  catalog.editions.keys().filter(id => owned.has(id) and trace.is_faulty(catalog, correction, id))
+}
+
+fn affected_sizes(
+  catalog: Catalog,
+  correction: Correction,
+  copies: [EditionId],
+) -> List<PatternSize> {
+  claim every size: PatternSize {
+    result.has(size)
+      == (correction.sizes.has(size) and any id in copies {
+        catalog.editions.get(id) is some(edition) and edition.sizes.has(size)
+      })
+  }
+
+  correction.sizes.filter(size => copies.any(it => catalog.edition(it).sizes.has(size)))
+}
+
 // A withdrawal is still owed to someone whose sale was struck out, so there may be no copies.
 fn versions(catalog: Catalog, correction: Correction, copies: [EditionId]) -> List<Version> {
+  claim names_just(catalog, correction, result, copies)
+
   if copies.is_empty() { return [Version { copies: [], wording: correction.wording }] }
 
-  copies
-    .group_by(
-      id => correction.translations.get(catalog.edition(id).language) else correction.wording
-    )
-    .map((wording, group) => Version {
-      copies: group.map(id => catalog.edition(id).name()),
-      wording,
-    })
+  var found = List<Version>()
+  for at, id in copies {
+    invariant names_just(catalog, correction, found, copies[..at])
+
+    edition = catalog.edition(id)
+    wording = correction.translations.get(edition.language) else correction.wording
+    match found.find_where(version => version.wording == wording) {
+      some(same) => found[same].copies.push(edition.name())
+      none => found.push(Version { copies: [edition.name()], wording })
+    }
+  }
+
+  found
 }
 
 pub fn Entry.heading(self) -> Text {

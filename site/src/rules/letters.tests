@@ -77,3 +77,11 @@ test "an entry names just those of the reader's copies that have the mistake" {
     ["Gruting Yoke, first edition"],
   ]
 }
+
+test "a slip leaves out a size that only another edition prints" {
+  var book = example.book()
+  (sleeve, yoke) = (CorrectionId(3), PatternId(2))
+  book.corrections[sleeve].sizes = ["L", "XL"].map(name => PatternSize { pattern: yoke, name })
+  expect [3, 5].map(number => slip(book, EditionId(number), [sleeve])[0].detail)
+    == ["Sizes L and XL", "Size L"]
+}
