@@ -107,3 +107,15 @@ test "a reversal is offered even if only such a translation prints the size" {
   expect reversal(book.catalog, correction, day).map(back => standings(book.catalog, back))
     == [:clear, :clear, :clear, :other_sizes, :faulty]
 }
+
+test "a mark on an edition that has gone is refused, so the next edition can't take it over" {
+  var book = hat_book()
+  record(edit book, mistake(hat, 1))
+  revise(edit book, it => publishing.remove_edition(edit it, EditionId(3)))
+  expect revise(
+    edit book,
+    it => set_finding(edit it, first, EditionId(3), :is_right),
+  ) fails Refusal { .. }
+  revise(edit book, it => publishing.add_edition(edit it, edition("French", hat, 1), []))
+  expect standings(book.catalog, book.corrections[first]) == [:faulty, :faulty, :faulty]
+}

@@ -5,9 +5,46 @@ import ./catalog { Catalog, Edition, PatternSize }
 import ./correction { Correction, CorrectionId }
 import ./settled
 
+// Whether everything that the book refers to is in it.
+pub spec fn is_whole(book: Book) -> Bool {
+  catalog = book.catalog
+  (every _, edition in catalog.editions { is_whole_edition(catalog, edition) })
+    and (every _, correction in book.corrections { is_whole_correction(catalog, correction) })
+    and (every _, buyer in book.buyers {
+      (every bought in buyer.purchases { catalog.editions.has(bought.edition) })
+        and every news, _ in buyer.heard { book.corrections.has(news.subject()) }
+    })
+    and every edition, shelf in book.shelves {
+      (shelf.bare + shelf.slipped == 0 or catalog.editions.has(edition))
+        and every id in shelf.slip { book.corrections.has(id) }
+    }
+}
+
+spec fn is_whole_edition(catalog: Catalog, edition: Edition) -> Bool {
+  (any piece in edition.pieces { piece.part is :words(_) })
+    and has_sizes(catalog, edition.sizes)
+    and every piece in edition.pieces {
+      (if piece.part is :words(id) { catalog.patterns.has(id) })
+        and if piece.source is some(source) { catalog.prints(source, piece.part) }
+    }
+}
+
+spec fn is_whole_correction(catalog: Catalog, correction: Correction) -> Bool {
+  catalog.prints(correction.origin, correction.part)
+    and (every edition, _ in correction.findings { catalog.editions.has(edition) })
+    and has_sizes(catalog, correction.sizes)
+    and every size in correction.sizes { catalog.patterns_with(correction.part).has(size.pattern) }
+}
+
+spec fn has_sizes(catalog: Catalog, sizes: [PatternSize]) -> Bool {
+  every size in sizes {
+    catalog.patterns.get(size.pattern) is some(pattern) and pattern.sizes.has(size.name)
+  }
+}
+
 // Makes the whole change, or none of it.
 pub fn revise(edit book: Book, change: fn(edit Book) fails Refusal) {
-  claim if fails { identical(book, old book) }
+  claim if fails { identical(book, old book) } else { is_whole(book) }
   claim settled.keeps_what_went_out(old book, book)
   claim settled.keeps_withdrawals(old book, book)
   claim settled.keeps_what_was_heard(old book, book)
@@ -20,16 +57,15 @@ pub fn revise(edit book: Book, change: fn(edit Book) fails Refusal) {
 
 // Another book owes nothing to the one that it replaces.
 pub fn start_over(edit book: Book, other: Book) {
+  claim succeeds == is_whole(other)
+  claim identical(book, if succeeds { other } else { old book })
+
   verify(other)
   book = other
 }
 
 pub fn verify(book: Book) {
-  claim if succeeds {
-    every id: CorrectionId {
-      if settled.is_out(book, id) { book.corrections.has(id) }
-    }
-  }
+  claim succeeds == is_whole(book)
 
   for _, edition in book.catalog.editions { verify_edition(book.catalog, edition) }
   for id, correction in book.corrections { verify_correction(book.catalog, id, correction) }
@@ -56,6 +92,8 @@ pub fn verify(book: Book) {
 }
 
 fn verify_edition(catalog: Catalog, edition: Edition) {
+  claim succeeds == is_whole_edition(catalog, edition)
+
   if edition.patterns().is_empty() { fail Refusal { reason: "An edition needs a pattern." } }
   if not edition.patterns().all(id => catalog.patterns.has(id)) {
     fail Refusal { reason: "That pattern is in {edition.name()}." }
@@ -75,8 +113,15 @@ fn verify_edition(catalog: Catalog, edition: Edition) {
 }
 
 fn verify_correction(catalog: Catalog, id: CorrectionId, correction: Correction) {
+  claim succeeds == is_whole_correction(catalog, correction)
+
   if not catalog.prints(correction.origin, correction.part) {
     fail Refusal { reason: "That is where the mistake in No. {id} first appeared." }
+  }
+
+  // The next edition to be added could take the same id, and would then seem to have been checked.
+  if not correction.findings.all((edition, _) => catalog.editions.has(edition)) {
+    fail Refusal { reason: "That edition has been removed." }
   }
 
   if missing_size(catalog, correction.sizes) is some(size) {
