@@ -104,7 +104,13 @@ pub fn EditionDraft.inherited(self, book: Book) -> List<(CorrectionId, Standing)
 }
 
 pub fn EditionDraft.save(self, edit book: Book) {
-  claim publishing.changes_only(old book, book, @number((old book).catalog))
+  spec saved = @number((old book).catalog)
+  claim publishing.changes_only(old book, book, saved)
+
+  // Nothing is marked as right unless the designer ticked it.
+  claim every number, was in old book.corrections {
+    @fixes.has(number) or book.corrections[number].findings.get(saved) == was.findings.get(saved)
+  }
 
   edition = @so_far(book.catalog)
   if edition.title.is_empty() or edition.label.is_empty() or edition.language.is_empty() {

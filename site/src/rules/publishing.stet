@@ -2,7 +2,7 @@
 import unicode
 import ./book { Book, Refusal }
 import ./catalog { Catalog, Edition, EditionId, Part, Pattern, PatternId, Piece }
-import ./correction { Correction, CorrectionId }
+import ./correction { Correction, CorrectionId, Finding }
 import ./trace { standing }
 import ./trace_claims { differs_only_at, later_editions_change_nothing }
 
@@ -51,13 +51,28 @@ pub fn add_edition(edit book: Book, edition: Edition, fixes: [CorrectionId]) {
     }
   }
 
-  claim changes_only(old book, book, (old book).catalog.next_edition_id())
+  // The new edition is marked as right for the corrections that were named, and for no other.
+  spec added = (old book).catalog.next_edition_id()
+  claim if fails { identical(book, old book) }
+  claim if succeeds {
+    identical(book.catalog.editions.get(added), some(edition))
+      and every number, was in old book.corrections {
+        book.corrections[number].findings.get(added)
+          == if fixes.has(number) { some(Finding.is_right) } else { was.findings.get(added) }
+      }
+  }
+
+  claim changes_only(old book, book, added)
 
   spec before = book
   id = book.catalog.next_edition_id()
   put_edition(edit book.catalog, id, edition)
-  for fix in fixes {
+  for at, fix in fixes {
     invariant changes_only(before, book, id)
+    invariant every number, was in before.corrections {
+      book.corrections[number].findings.get(id)
+        == if fixes[..at].has(number) { some(Finding.is_right) } else { was.findings.get(id) }
+    }
 
     if edit book.corrections.get(fix) is some(correction) { correction.findings[id] = :is_right }
   }

@@ -8,7 +8,7 @@ import ./notices
 import ./slips
 import ./trace
 import ./trace_claims {
-  descends_from, is_exposed, is_known_right, prints_affected_size, standings_are_exact,
+  descends_from, has_mistake, is_exposed, is_known_right, prints_affected_size, standings_are_exact,
   trace_is_exact,
 }
 
@@ -116,6 +116,14 @@ pub fn owners(book: Book, edition: EditionId) -> Int {
 }
 
 pub fn faulty_editions(book: Book, correction: Correction) -> List<EditionId> {
+  claim every id: EditionId { result.has(id) == has_mistake(book.catalog, correction, id) }
+
+  prove every id: EditionId {
+    trace.is_faulty(book.catalog, correction, id) == has_mistake(book.catalog, correction, id)
+  } by {
+    trace_is_exact(book.catalog, correction, id)
+  }
+
   book.catalog.printings(correction.part)
     .filter(id => trace.is_faulty(book.catalog, correction, id))
 }
@@ -125,7 +133,22 @@ pub data Concerned { email: Email, name: Text, editions: List<EditionId>, told: 
 
 // Those who hold a faulty copy or, once a correction is withdrawn, those who had heard of it.
 pub fn concerned(book: Book, id: CorrectionId, correction: Correction) -> List<Concerned> {
+  claim every it in result { book.buyers.has(it.email) }
+  claim every email, buyer in book.buyers {
+    (any it in result { it.email == email })
+      == if correction.withdrawal is none {
+        any bought in buyer.purchases { has_mistake(book.catalog, correction, bought.edition) }
+      } else {
+        buyer.heard.has(:correction(id))
+      }
+  }
+
   faulty = faulty_editions(book, correction)
+  prove every _, buyer in book.buyers {
+    faulty.filter(edition => buyer.owns(edition)).is_empty()
+      == not any bought in buyer.purchases { has_mistake(book.catalog, correction, bought.edition) }
+  }
+
   book.buyers.filter_map((email, buyer) => {
     heard = buyer.heard.get(:correction(id))
     editions = faulty.filter(edition => buyer.owns(edition))
