@@ -2,11 +2,13 @@
 import json
 import ./backup
 import ./buyer { News }
-import ./catalog { Edition, PatternId }
+import ./catalog { Part, Pattern, PatternId, PatternSize }
 import ./correcting
-import ./correction { Withdrawal }
+import ./correction { Finding, Withdrawal, Wording }
+import ./correction_draft { CorrectionDraft }
+import ./edition_draft { EditionDraft }
 import ./example
-import ./fixtures { address, day, edition, hat, hat_book, mistake, size }
+import ./fixtures { address, day, hat_book }
 import ./letters
 import ./links { revise }
 import ./notices
@@ -14,30 +16,47 @@ import ./publishing
 import ./sales { Sale }
 import ./slips
 import ./tally
+import ./trace { Standing }
 
 // A pick chooses among whatever there is so far.
 type Pick = Int where 0 <= it <= 7
 type Person = ann | bo
 
+// There are two patterns, each in a small and a large size, and they share the star chart.
+type Garment = hat | yoke
+type Section = words(Garment) | star
+type Contents = single(Garment, source: Pick) | collection(hat_source: Pick, yoke_source: Pick)
+
 type Step =
-  | publish(source: Pick, is_german: Bool, has_large: Bool, fix: Pick?)
-  | find(origin: Pick, is_large_only: Bool)
+  | publish(Contents, is_german: Bool, has_large: Bool, fix: Pick?)
+  | find(Garment, is_in_chart: Bool, origin: Pick, is_large_only: Bool)
+  | mark(mistake: Pick, edition: Pick, Finding?)
   | withdraw(Pick)
   | sell(Person, Pick, from_shelf: Bool)
   | restock(Pick)
   | tuck_slips(Pick)
   | send(Person)
 
-// The model has no tracing. Each edition just lists the mistakes on its pages, and each copy on the
-// shelf the slip that's inside it. Editions and mistakes are counted from 0.
+// The model has no tracing. Each edition just has on its pages what it copied, and each copy on the
+// shelf has the slip that's inside it. Editions and mistakes are counted from 0.
+type Page = wrong | mended | retranslated
+
 data Printed {
-  source: Int?,
-  has_large: Bool,
-  mistakes: List<Int> = [],
+  sources: Map<Section, Int?>,
+  is_german: Bool = false,
+  has_large: Bool = true,
+  pages: Map<Int, Page> = Map(),
   shelf: List<List<Int>> = [],
 }
 
-data Mistake { is_large_only: Bool, is_withdrawn: Bool = false }
+data Mistake {
+  section: Section,
+  // The mistake is in just the large size of this garment, or else in every size.
+  large_of: Garment?,
+  origin: Int,
+  marks: Map<Int, Finding> = Map(),
+  is_withdrawn: Bool = false,
+}
 
 data Model {
   editions: List<Printed>,
@@ -46,42 +65,121 @@ data Model {
   told: List<(Person, News)> = [],
 }
 
-fn Model.errata(self, edition: Int) -> List<Int> {
+fn range_of<T>(items: [T]) -> List<Int> { List.filled_by(items.size, number => number) }
+
+fn choose(choices: [Int], pick: Pick) -> Int { choices[pick % choices.size] }
+
+fn Model.printings(self, section: Section) -> List<Int> {
+  range_of(@editions).filter(number => @editions[number].sources.has(section))
+}
+
+// Prints every edition again, oldest first, with what's now known.
+fn Model.reprint(edit self) {
+  for edition in range_of(@editions) {
+    var pages = Map<Int, Page>()
+    for number, it in @mistakes {
+      source = @editions[edition].sources.get(it.section) else continue
+      if source is some(from) and @editions[from].pages.get(number) is some(page) {
+        is_translated = @editions[from].is_german != @editions[edition].is_german
+        pages[number] = if page == :mended and is_translated { :retranslated } else { page }
+      }
+
+      if it.marks.get(edition) == :is_right and pages.has(number) { pages[number] = :mended }
+      if it.marks.get(edition) == :has_mistake or it.origin == edition { pages[number] = :wrong }
+    }
+
+    @editions[edition].pages = pages
+  }
+}
+
+fn Model.standing(self, number: Int, edition: Int) -> Standing {
   printed = @editions[edition]
-  printed.mistakes.filter(
-    it => not @mistakes[it].is_withdrawn and (printed.has_large or not @mistakes[it].is_large_only)
-  )
+  page = printed.pages.get(number) else return :clear
+  if @mistakes[number].large_of is some(garment)
+      and not (printed.has_large and printed.sources.has(:words(garment))) {
+    return :other_sizes
+  }
+
+  match page {
+    :wrong => :faulty
+    :mended => :fixed
+    :retranslated => :unchecked
+  }
+}
+
+fn Model.errata(self, edition: Int) -> List<Int> {
+  range_of(@mistakes)
+    .filter(it => not @mistakes[it].is_withdrawn and @standing(it, edition) == :faulty)
+}
+
+fn Model.owned(self, person: Person) -> List<Int> {
+  range_of(@editions).filter(edition => @sold.has((person, edition)))
 }
 
 fn Model.owed(self, person: Person) -> List<News> {
   var items = List<News>()
   for number, it in @mistakes {
     id = CorrectionId(number + 1)
-    is_held = @sold.any(((who, bought)) => who == person and @errata(bought).has(number))
-    if is_held { items.push(:correction(id)) }
+    if @owned(person).any(edition => @errata(edition).has(number)) { items.push(:correction(id)) }
     if it.is_withdrawn and @told.has((person, :correction(id))) { items.push(:withdrawal(id)) }
   }
 
   items.filter(news => not @told.has((person, news)))
 }
 
+// The desk asks about an edition that's to check, unless its source is too.
+fn Model.questions(self, number: Int) -> List<Int> {
+  if @mistakes[number].is_withdrawn { return [] }
+
+  unchecked = range_of(@editions).filter(edition => @standing(number, edition) == :unchecked)
+  section = @mistakes[number].section
+  unchecked.filter(edition => not unchecked.has(@editions[edition].sources[section] else -1))
+}
+
+fn Model.sources_of(self, contents: Contents) -> List<(Garment, Int)> {
+  picks: List<(Garment, Pick)> = match contents {
+    :single(garment, source) => [(garment, source)]
+    :collection(hat_source, yoke_source) => [(:hat, hat_source), (:yoke, yoke_source)]
+  }
+
+  picks.map(((garment, pick)) => (garment, choose(@printings(:words(garment)), pick)))
+}
+
 fn Model.take_step(edit self, step: Step) {
   count = @editions.size
   match step {
-    :publish(source, _, has_large, fix) => {
-      mistakes = @editions[source % count].mistakes.filter(it => it != fix)
-      @editions.push(Printed { source: source % count, has_large, mistakes })
-    }
-    :find(origin, is_large_only) => {
-      var reached = List<Int>()
-      for number, edit printed in @editions {
-        if number == origin % count or reached.has(printed.source else -1) {
-          reached.push(number)
-          printed.mistakes.push(@mistakes.size)
+    :publish(contents, is_german, has_large, fix) => {
+      copied = @sources_of(contents)
+      var sources = Map.of(copied, ((garment, from)) => (Section.words(garment), some(from)))
+
+      // The chart comes along with a pattern, and in a collection with the older one.
+      sources[:star] = copied.map(((_, from)) => from).min()
+      @editions.push(Printed { sources, is_german, has_large })
+      @reprint()
+
+      // The form has a box only for a mistake that this edition would have, or might.
+      if fix is some(pick) {
+        number = pick % @mistakes.size
+        if not @mistakes[number].is_withdrawn and @standing(number, count) is :faulty | :unchecked {
+          @mistakes[number].marks[count] = :is_right
         }
       }
-
-      @mistakes.push(Mistake { is_large_only })
+    }
+    :find(garment, is_in_chart, origin, is_large_only) => {
+      section: Section = if is_in_chart { :star } else { :words(garment) }
+      @mistakes.push(Mistake {
+        section,
+        large_of: if is_large_only { garment } else { none },
+        origin: choose(@printings(section), origin),
+      })
+    }
+    :mark(mistake, pick, finding) => {
+      number = mistake % @mistakes.size
+      edition = choose(@printings(@mistakes[number].section), pick)
+      match finding {
+        some(seen) => @mistakes[number].marks[edition] = seen
+        none => @mistakes[number].marks.swap_remove(edition)
+      }
     }
     :withdraw(pick) => if pick < @mistakes.size { @mistakes[pick].is_withdrawn = true }
     :sell(person, pick, from_shelf) => {
@@ -98,30 +196,70 @@ fn Model.take_step(edit self, step: Step) {
     }
     :send(person) => @told += @owed(person).map(news => (person, news))
   }
+
+  @reprint()
 }
+
+fn pattern_of(garment: Garment) -> PatternId { PatternId(Int(garment) + 1) }
 
 fn picked(book: Book, pick: Pick) -> EditionId {
   ids = book.catalog.editions.keys()
   ids[pick % ids.size]
 }
 
+fn picked_printing(book: Book, part: Part, pick: Pick) -> EditionId {
+  ids = book.catalog.printings(part)
+  ids[pick % ids.size]
+}
+
+fn picked_correction(book: Book, pick: Pick) -> CorrectionId {
+  CorrectionId(pick % book.corrections.size + 1)
+}
+
+fn add_pattern(edit draft: EditionDraft, book: Book, garment: Garment, source: Pick) {
+  part = Part.words(pattern_of(garment))
+  draft.toggle_pattern(book.catalog, pattern_of(garment))
+  draft.choose_source(book.catalog, part, picked_printing(book, part, source))
+}
+
+// Editions and corrections go in through the drafts that their forms use, which aren't proved.
 fn take_step(edit book: Book, step: Step) {
   match step {
-    :publish(source, is_german, has_large, fix) => {
-      language = if is_german { "German" } else { "English" }
-      sizes: List<Str> = if has_large { ["S", "L"] } else { ["S"] }
-      copied = edition(language, hat, Int(picked(book, source)), sizes)
-      fixes: List<CorrectionId> = if fix is some(number) { [CorrectionId(number + 1)] } else { [] }
-      publishing.add_edition(
-        edit book,
-        Edition { ..copied, label: "{book.catalog.next_edition_id()}" },
-        fixes,
-      )
+    :publish(contents, is_german, has_large, fix) => {
+      var draft = EditionDraft {
+        title: "Knits",
+        label: "{book.catalog.next_edition_id()}",
+        language: if is_german { "german" } else { "English" },
+        published: day,
+      }
+
+      match contents {
+        :single(garment, source) => add_pattern(edit draft, book, garment, source)
+        :collection(hat_source, yoke_source) => {
+          add_pattern(edit draft, book, :hat, hat_source)
+          add_pattern(edit draft, book, :yoke, yoke_source)
+        }
+      }
+
+      draft.sizes.retain(size => has_large or size.name != "L")
+      if fix is some(pick) { draft.fixes.push(picked_correction(book, pick)) }
+      draft.save(edit book)
     }
-    :find(origin, is_large_only) => {
-      var found = mistake(hat, Int(picked(book, origin)))
-      if is_large_only { found.sizes = [size("L")] }
-      correcting.record(edit book, found)
+    :find(garment, is_in_chart, origin, is_large_only) => {
+      part = if is_in_chart { Part.chart("Star") } else { Part.words(pattern_of(garment)) }
+      var draft = CorrectionDraft { wording: Wording { place: "Row 1", wrong: "96", right: "98" } }
+      draft.choose_part(book.catalog, part)
+      draft.origin = picked_printing(book, part, origin)
+      if is_large_only {
+        draft.sizes.push(PatternSize { pattern: pattern_of(garment), name: "L" })
+      }
+
+      correcting.record(edit book, draft.finish(book.catalog, day))
+    }
+    :mark(mistake, pick, finding) => {
+      id = picked_correction(book, mistake)
+      edition = picked_printing(book, book.corrections[id].part, pick)
+      correcting.set_finding(edit book, id, edition, finding)
     }
     :withdraw(pick) => {
       correcting.withdraw(edit book, CorrectionId(pick + 1), Withdrawal {
@@ -159,35 +297,87 @@ fn take_step(edit book: Book, step: Step) {
   }
 }
 
-test "notices and slips agree with a model that has no tracing" (steps: List<Step>) {
+// The hat's three editions, and then the yoke, which takes the star from the hat's latest.
+fn first_editions() -> (Book, Model) {
   var book = hat_book()
-  var model = Model {
-    editions: [none, some(0), some(0)].map(source => Printed { source, has_large: true }),
+  for (id, name) in [(some(PatternId(1)), "Hat"), (none, "Yoke")] {
+    publishing.save_pattern(edit book, id, Pattern { name, sizes: ["S", "L"], charts: ["Star"] })
   }
 
-  opening: List<Step> = [:find(0, false), :restock(0), :tuck_slips(0), :sell(:ann, 1, false)]
-  for step in opening + steps {
-    revise(edit book, it => take_step(edit it, step))
-    model.take_step(step)
+  var yoke = EditionDraft { title: "Yoke", label: "first", published: day }
+  yoke.toggle_pattern(book.catalog, pattern_of(:yoke))
+  yoke.save(edit book)
 
-    drafts = notices.drafts(book)
-    for person in Person.all {
-      expect drafts.filter(it => it.to == address(person.name)).flat_map(it => it.items)
-        == model.owed(person)
+  (
+    book,
+    Model {
+      editions: [
+        first_edition(:hat, none, none),
+        Printed { ..first_edition(:hat, 0, 0), is_german: true },
+        first_edition(:hat, 0, 0),
+        first_edition(:yoke, none, 2),
+      ],
+    },
+  )
+}
+
+fn first_edition(garment: Garment, words: Int?, chart: Int?) -> Printed {
+  Printed { sources: Map.of_pairs([(Section.words(garment), words), (Section.star, chart)]) }
+}
+
+fn compare(book: Book, model: Model) {
+  editions = range_of(model.editions)
+  expect book.corrections.size == model.mistakes.size
+  for id, correction in book.corrections {
+    number = Int(id) - 1
+    expect editions.map(it => trace.standing(book.catalog, correction, EditionId(it + 1)))
+      == editions.map(it => model.standing(number, it))
+    expect tally.checks(book).filter(it => it.correction == id).map(it => Int(it.edition) - 1)
+      == model.questions(number)
+  }
+
+  drafts = notices.drafts(book)
+  for person in Person.all {
+    theirs = drafts.filter(it => it.to == address(person.name))
+    expect theirs.flat_map(it => it.items) == model.owed(person)
+    for entry in theirs.flat_map(it => letters.letter(book, it).entries) {
+      faulty = model.owned(person).filter(it => model.standing(Int(entry.id) - 1, it) == :faulty)
+      expect entry.versions.flat_map(it => it.copies)
+        == faulty.map(it => book.catalog.edition(EditionId(it + 1)).name())
     }
-
-    expect tally.copies_to_open(book) == range_of(model).sum(number => {
-      model.editions[number].shelf.count(inside => inside != model.errata(number))
-    })
   }
 
-  for number in range_of(model) {
+  expect tally.faulty_holders(book)
+    == Person.all.count(person => model.owned(person).any(it => not model.errata(it).is_empty()))
+  expect tally.copies_to_open(book) == editions.sum(number => {
+    model.editions[number].shelf.count(inside => inside != model.errata(number))
+  })
+
+  for number in editions {
     expect slips.slip_for(book, EditionId(number + 1)).map(id => Int(id) - 1)
       == model.errata(number)
   }
 }
 
-fn range_of(model: Model) -> List<Int> { List.filled_by(model.editions.size, number => number) }
+// These leave a slip on the shelf, a faulty copy sold, and a translation to check.
+const opening: List<Step> = [
+  :find(:hat, false, 0, false),
+  :restock(0),
+  :tuck_slips(0),
+  :sell(:ann, 1, false),
+  :find(:hat, true, 0, false),
+  :mark(1, 2, :is_right),
+  :publish(:collection(2, 0), true, true, none),
+]
+
+test "notices and slips agree with a model that has no tracing" (steps: List<Step>) {
+  var (book, model) = first_editions()
+  for step in opening + steps {
+    revise(edit book, it => take_step(edit it, step))
+    model.take_step(step)
+    compare(book, model)
+  }
+}
 
 // Second thoughts about what's already in the book. Many of them have to be refused.
 type Rethink =
