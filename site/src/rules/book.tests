@@ -20,7 +20,7 @@ import ./trace { Standing }
 
 // A pick chooses among whatever there is so far.
 type Pick = Int where 0 <= it <= 7
-type Person = ann | bo
+type Person = ann | bo | cy
 
 // There are two patterns, each in a small and a large size, and they share the star chart.
 type Garment = hat | yoke
@@ -31,8 +31,13 @@ type Step =
   | publish(Contents, is_german: Bool, has_large: Bool, fix: Pick?)
   | find(Garment, is_in_chart: Bool, origin: Pick, is_large_only: Bool)
   | mark(mistake: Pick, edition: Pick, Finding?)
-  | withdraw(Pick)
+  | move_origin(mistake: Pick, origin: Pick)
+  | withdraw(Pick, changes_back: Bool)
+  | save_unchanged(Garment, edition: Pick)
   | sell(Person, Pick, from_shelf: Bool)
+  | strike_out(Person, Pick)
+  | join(was: Person, now: Person)
+  | remove_buyer(Person)
   | restock(Pick)
   | tuck_slips(Pick)
   | send(Person)
@@ -136,6 +141,22 @@ fn Model.questions(self, number: Int) -> List<Int> {
   unchecked.filter(edition => not unchecked.has(@editions[edition].sources[section] else -1))
 }
 
+// What was seen of the change is seen of its reversal, the other way round.
+fn Model.change_back(edit self, number: Int) {
+  it = copy @mistakes[number]
+  editions = range_of(@editions)
+  if not editions.any(edition => @standing(number, edition) is :fixed | :unchecked) { return }
+
+  seen = editions.filter(edition => edition == it.origin or it.marks.has(edition))
+  changed = seen.filter(edition => @editions[edition].pages.get(number) == :mended)
+  var marks = Map.of(changed[1..], edition => (edition, Finding.has_mistake))
+  for edition in seen {
+    if @editions[edition].pages.get(number) == :wrong { marks[edition] = :is_right }
+  }
+
+  @mistakes.push(Mistake { ..it, origin: changed[0], marks, is_withdrawn: false })
+}
+
 fn Model.sources_of(self, contents: Contents) -> List<(Garment, Int)> {
   picks: List<(Garment, Pick)> = match contents {
     :single(garment, source) => [(garment, source)]
@@ -181,13 +202,38 @@ fn Model.take_step(edit self, step: Step) {
         none => @mistakes[number].marks.swap_remove(edition)
       }
     }
-    :withdraw(pick) => if pick < @mistakes.size { @mistakes[pick].is_withdrawn = true }
+    :move_origin(mistake, pick) => {
+      number = mistake % @mistakes.size
+      origin = choose(@printings(@mistakes[number].section), pick)
+      @mistakes[number].origin = origin
+      @mistakes[number].marks.swap_remove(origin)
+    }
+    :withdraw(pick, changes_back) => {
+      number = pick % @mistakes.size
+      if changes_back and not @mistakes[number].is_withdrawn { @change_back(number) }
+      @mistakes[number].is_withdrawn = true
+    }
+    :save_unchanged(_, _) => {}
     :sell(person, pick, from_shelf) => {
       @sold.push((person, pick % count))
       if from_shelf and not @editions[pick % count].shelf.is_empty() {
         slip = @editions[pick % count].shelf.remove(0)
         for number in slip { @told.push((person, :correction(CorrectionId(number + 1)))) }
       }
+    }
+    :strike_out(person, pick) => {
+      owned = @owned(person)
+      if not owned.is_empty() and @sold.find((person, choose(owned, pick))) is some(at) {
+        @sold.remove(at)
+      }
+    }
+    :join(was, now) => {
+      @sold = @sold.map(((person, edition)) => (if person == was { now } else { person }, edition))
+      @told = @told.map(((person, news)) => (if person == was { now } else { person }, news))
+    }
+    :remove_buyer(removed) => {
+      @sold.retain(((person, _)) => person != removed)
+      @told.retain(((person, _)) => person != removed)
     }
     :restock(pick) => @editions[pick % count].shelf.push([])
     :tuck_slips(pick) => {
@@ -261,13 +307,23 @@ fn take_step(edit book: Book, step: Step) {
       edition = picked_printing(book, book.corrections[id].part, pick)
       correcting.set_finding(edit book, id, edition, finding)
     }
-    :withdraw(pick) => {
-      correcting.withdraw(edit book, CorrectionId(pick + 1), Withdrawal {
-        date: day,
-        reason: "",
-      }) catch _ {
-        return
-      }
+    :move_origin(mistake, pick) => {
+      id = picked_correction(book, mistake)
+      var draft = CorrectionDraft.of(book.corrections[id])
+      draft.origin = picked_printing(book, book.corrections[id].part, pick)
+      correcting.amend(edit book, id, draft.finish(book.catalog, day))
+    }
+    :withdraw(pick, changes_back) => {
+      id = picked_correction(book, pick)
+      reversal = correcting.reversal(book.catalog, book.corrections[id], day)
+      correcting.withdraw(edit book, id, Withdrawal { date: day, reason: "" }) catch _ { return }
+      if changes_back and reversal is some(back) { correcting.record(edit book, back) }
+    }
+    :save_unchanged(garment, pick) => {
+      pattern = copy book.catalog.pattern(pattern_of(garment))
+      publishing.save_pattern(edit book, pattern_of(garment), pattern)
+      id = picked(book, pick)
+      EditionDraft.of(id, book.catalog.edition(id)).save(edit book)
     }
     :sell(person, pick, from_shelf) => {
       sold = picked(book, pick)
@@ -282,6 +338,17 @@ fn take_step(edit book: Book, step: Step) {
         date: day,
       })
     }
+    :strike_out(person, pick) => {
+      purchases = copy (book.buyers.get(address(person.name))?.purchases else return)
+      owned = book.catalog.editions.keys().filter(id => purchases.any(it => it.edition == id))
+      if owned.is_empty() { return }
+      struck = purchases.filter(it => it.edition == owned[pick % owned.size])[0]
+      sales.strike_out(edit book, address(person.name), struck)
+    }
+    :join(was, now) => if book.buyers.has(address(was.name)) {
+      sales.change_details(edit book, address(was.name), now.name, address(now.name))
+    }
+    :remove_buyer(person) => sales.remove_buyer(edit book, address(person.name))
     :restock(pick) => {
       id = picked(book, pick)
       slips.recount(edit book, id, book.shelf(id).copies() + 1)
@@ -370,13 +437,38 @@ const opening: List<Step> = [
   :publish(:collection(2, 0), true, true, none),
 ]
 
-test "notices and slips agree with a model that has no tracing" (steps: List<Step>) {
+fn play(steps: [Step]) -> Book {
   var (book, model) = first_editions()
-  for step in opening + steps {
+  for step in opening + steps.list() {
     revise(edit book, it => take_step(edit it, step))
     model.take_step(step)
     compare(book, model)
   }
+
+  book
+}
+
+test "notices and slips agree with a model that has no tracing" (steps: List<Step>) {
+  set_time_limit(2m)
+  book = play(steps)
+  expect backup.read(json.encode(book)) == book
+}
+
+// Random steps seldom line up like this.
+test "a joined buyer who was told of a chart's mistake hears of its withdrawal and its reversal" {
+  book = play([
+    :sell(:bo, 0, true),
+    :send(:bo),
+    :sell(:cy, 4, false),
+    :sell(:cy, 3, false),
+    :join(:bo, :cy),
+    :strike_out(:cy, 0),
+    :withdraw(1, true),
+  ])
+  expect notices.drafts(book).map(it => (it.to, it.items)) == [
+    (address("ann"), [:correction(CorrectionId(1))]),
+    (address("cy"), [:withdrawal(CorrectionId(2)), :correction(CorrectionId(3))]),
+  ]
 }
 
 // Second thoughts about what's already in the book. Many of them have to be refused.
