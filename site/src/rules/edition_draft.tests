@@ -27,3 +27,12 @@ test "a tick is dropped once a change of source has taken its box away" {
   draft.save(edit book)
   expect book.corrections[CorrectionId(1)].finding_in(EditionId(9)) is none
 }
+
+test "a pattern that's copied from another edition brings that edition's charts" {
+  book = example.book()
+  second = EditionId(6)
+  var draft = EditionDraft.following(second, book.catalog.edition(second), day)
+  draft.choose_source(book.catalog, kep, EditionId(1))
+  expect draft.so_far(book.catalog).pieces.map(piece => piece.source)
+    == List.filled(3, some(EditionId(1)))
+}

@@ -35,6 +35,16 @@ test "a chart that was drawn afresh stays so" {
   expect chart_sources(book) == [0, 1, 1, 0]
 }
 
+test "a chart's source that the designer chose stays when its pattern is saved again" {
+  var book = hat_book()
+  save_pattern(edit book, PatternId(1), starry_hat)
+  var redrawn = copy book.catalog.edition(EditionId(3))
+  redrawn.pieces[1].source = EditionId(2)
+  change_edition(edit book, EditionId(3), redrawn)
+  save_pattern(edit book, PatternId(1), Pattern { ..starry_hat, name: "Kep" })
+  expect chart_sources(book) == [0, 1, 2]
+}
+
 test "a corrected edition leaves the earlier ones and their translations faulty" {
   var book = hat_book()
   book.corrections[CorrectionId(1)] = mistake(hat, 1)
