@@ -36,6 +36,9 @@ spec fn fits(book: Book, entry: Entry, owned: [EditionId]) -> Bool {
   faulty = faulty_copies(catalog, correction, owned)
   sizes = affected_sizes(catalog, correction, faulty)
   names_just(catalog, correction, entry.versions, faulty)
+    and (if faulty.is_empty() {
+      entry.versions is [only] and only.wording == correction.wording
+    })
     and entry.is_withdrawn == (correction.withdrawal is not none)
     and entry.detail
       == (correction.withdrawal?.reason else describe.sizes(catalog, correction, sizes))
@@ -51,6 +54,7 @@ spec fn names_just(
   (every id in copies {
     any version in versions { quotes(catalog, correction, version, id) }
   })
+    and (copies.is_empty() or every version in versions { not version.copies.is_empty() })
     and every version in versions {
       every name in version.copies {
         any id in copies {
@@ -163,6 +167,7 @@ fn affected_sizes(
 // A withdrawal is still owed to someone whose sale was struck out, so there may be no copies.
 fn versions(catalog: Catalog, correction: Correction, copies: [EditionId]) -> List<Version> {
   claim names_just(catalog, correction, result, copies)
+  claim if copies.is_empty() { result is [only] and only.wording == correction.wording }
 
   if copies.is_empty() { return [Version { copies: [], wording: correction.wording }] }
 

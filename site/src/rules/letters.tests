@@ -85,3 +85,10 @@ test "a slip leaves out a size that only another edition prints" {
   expect [3, 5].map(number => slip(book, EditionId(number), [sleeve])[0].detail)
     == ["Sizes L and XL", "Size L"]
 }
+
+test "a follow-up still says what to ignore once the sale has been struck out" {
+  var book = example.book()
+  book.buyers[address("hazel.mouat")].purchases.clear()
+  text = letter_to(book, "hazel.mouat").text()
+  expect text.contains("108 stitches.\n  Border, pick-up round\n  Ignore: Pick up 106 sts")
+}

@@ -67,3 +67,17 @@ test "two tabs work through the same notices, and neither can undo the other's" 
   other.click("Mark as sent")
   expect waiting(one).size == 4 and waiting(other) == waiting(one) and one.is_disabled("Undo")
 }
+
+test "what another tab does while the question is open isn't marked as sent" {
+  (one, other) = (open_tab("/#notices"), open_tab("/#corrections/2"))
+  one.click("Mark all as sent")
+  other.click("It has the mistake")
+  other.visit("/#corrections/3")
+  other.click("Withdraw")
+  other.click("Withdraw it")
+  one.click("They've been sent")
+
+  // Callum's letter had No. 3 in it, so he's owed its withdrawal too.
+  expect waiting(one)
+    == ["Callum Isbister No. 3 withdrawn", "Solveig Haugen No. 2", "Tomoko Sato No. 3 withdrawn"]
+}
