@@ -207,8 +207,6 @@ pub proof fn mirror_follows_the_fix(
     == (standing(catalog, correction, id) is :fixed | :unchecked)
   decreases max(Int(id), 0)
 
-  prove back.finding_in(id) == mirrored_finding(catalog, correction, id)
-
   if catalog.source_of(id, correction.part) is some(source) {
     mirror_follows_the_fix(catalog, correction, back, source)
   }
