@@ -28,56 +28,100 @@ in the browser, so download a backup now and then, from the cog. A browser allow
 
 ## Where the brief is silent
 
-These were decided here, and the first two are the ones that the owner might decide otherwise.
+These were decided here, and the first four are the ones that the owner might decide otherwise.
 
 - **A translation of an edition that's already fixed** is neither fixed nor known to be faulty. It's
   "To check", and that correction stays off its notices and slips until the designer answers. The
   desk keeps asking. The same goes for a translation whose source is marked as right afterward.
 - **A buyer with both a faulty and a fixed copy is told,** since they may knit from the faulty one.
+- **A reversal reaches a translation that's still "To check".** If an edition printed a withdrawn
+  change, a correction that changes it back is offered. That's a mistake like any other, so it
+  crosses into the translations of that edition, until one is marked as right.
+- **A translation's wording can still be changed after a correction has gone out,** so that a missing
+  one can be added. Those who have heard aren't told again, and slips aren't flagged as out of date.
 - A published edition doesn't change. A fix is a new edition, and so is a PDF that's been replaced.
 - A buyer is an email address, in any capitals. Two entries for one person can be joined.
 - A slip counts as telling whoever buys that copy. It's made for the copy and not the person, so it
   may repeat what they've heard by notice.
-- Once a correction has gone out, its wording and sizes are settled, and it can't be deleted. A
-  withdrawal is final. If an edition printed the withdrawn change, a correction that changes it back
-  is offered.
+- A correction has gone out while a buyer in the book has heard it, or a slip on the shelf lists it.
+  Its own wording and sizes are then settled, and it can't be deleted. A withdrawal is final.
 - An edition that prints none of the affected sizes is spared, but still passes the mistake on to a
   copy that does print one.
 - Letters are in English. They quote each copy in its own language, where that wording is given.
 
 ## The rules, and what's proved
 
-These are proved for every book, in site/src/rules.
+### Proved
 
-- **Tracing.** An edition is faulty exactly when it prints an affected size, and either was seen to
+These hold for every book. The claims are in site/src/rules.
+
+- **Tracing.** An edition is "Faulty" exactly when it prints an affected size, and either was seen to
   have the mistake or descends from one that was, with none on the way that was seen to be right.
+  The other four standings are exact too. It's "Fixed" only if it was seen to be right, or was copied
+  from one that was, with no translation and no sighting of the mistake on the way.
 - **Nobody is told of a mistake that's absent from their edition.** A buyer's notice lists a
   correction exactly when it stands, one of their editions is faulty, and they haven't heard it.
+  An entry in a letter or a slip names just the reader's faulty copies, quotes each in its own
+  language where that's given, and is given just the affected sizes that those copies print.
+- **Nobody is overlooked.** While a correction stands, each edition that's "To check" has a question
+  about it or about one that it was copied from, and either answer settles the edition that's asked
+  about. So a buyer whose copy may be wrong has been told, is owed a notice, or waits on a question.
 - **Each correction is heard once.** A buyer who is owed anything has one notice, which lists no
   correction twice. Marking it as sent records just what it listed, for just that buyer. Selling a
   copy with a slip records just the slip's corrections.
-- **Fixing the original never marks a translation as fixed.** Marking an edition as right makes none
-  in another language fixed, and adding a corrected edition changes how no earlier one stands.
+- **No purchase is lost.** A sale adds one purchase, and is refused only if the shelf has no such
+  copy. Striking out removes just one. Joining two entries keeps all that either had bought or
+  heard. None of those, nor marking a notice as sent, changes any other buyer or purchase.
+- **Fixing the original never marks a translation as fixed.** Marking an edition as right changes no
+  other mark, and makes none in another language fixed. Adding an edition changes how no earlier one
+  stands, and marks it as right for no correction that wasn't ticked.
 - **A withdrawal prompts a follow-up,** for exactly those who heard the correction and haven't heard
   that it's withdrawn.
-- **A slip** lists exactly the corrections that stand against its edition.
+- **A reversal** makes faulty exactly the editions that were "Fixed" or "To check", and is offered
+  exactly when there's one. It swaps the wrong and the right wording in every language.
+- **A slip** lists exactly the corrections that stand against its edition, once each. A copy on the
+  shelf counts as needing attention exactly when it doesn't have just that slip.
+- **No change takes back what's settled.** A withdrawn correction never stands again. One that has
+  gone out stays in the book, with its wording and sizes. A buyer who is still at the same address
+  has forgotten nothing. This is proved of every change that the page makes, so a new button that
+  broke it would fail `stet prove`.
 
-It's also proved that no operation on a buyer forgets what they've heard. Undo, removing a buyer and
-replacing the book go around that on purpose.
+### Where the proofs stop
 
-It's checked on every change, and whenever a book is loaded, that nothing refers to something that
-has gone, and that no edition is copied from a later one.
+- They go by what the book records. Nothing shows that an edition was really copied from where the
+  book says, that a letter was really sent, or that a slip was really put in.
+- Undo, Redo and replacing the whole book go around what's settled, on purpose. Only Settings may
+  replace it. Removing a buyer drops what they bought and heard.
+- A notice's proof ends at its entries. Turning those into sentences, an email, a CSV file or a
+  printed slip is only tested, and so is how the chosen sizes are worded.
+- No claim says what a screen draws, or that a button passes on the right buyer, edition or notice.
+- A claim says nothing of a call that panics, as one would if a backup had an id of 2^63 - 1.
+
+### Checked as it runs
+
+On every change but Undo and Redo, and whenever a book is loaded, it's checked that nothing refers to
+something that has gone. It's proved that this check refuses just such books, along with those where
+an edition has no pattern, or a correction names sizes of a pattern that doesn't have its part. That
+no edition is copied from a later one is checked whenever the catalog changes or is loaded.
+
+### Only tested
 
 Everything else is only tested. That includes how the forms turn what's typed into patterns, editions
-and corrections, the guess at where a chart came from, matching and joining buyers, withdrawing and
-reversing, importing, the wording of letters and slips, the figures, saving, and all that's drawn.
-Notices and slips are also compared with a plain model, over random histories. The page has been
-tried only in Chromium, and printing only as far as its print styles.
+and corrections, what editing a pattern or an edition does to the catalog, the guess at where a chart
+came from, matching an address, reading an imported list, the other figures, saving, two tabs at
+once, and all that's drawn.
+
+Random histories are also compared with a plain model after each step, for standings, questions,
+notices, the copies that a letter names, and slips. They have two patterns that share a chart,
+collections, translations, marks made afterward, moved origins, withdrawals and reversals, and buyers
+who are joined, removed or have a sale struck out. The page has been tried only in Chromium, and
+printing only as far as its print styles.
 
 ## The code
 
 - site/src/rules has the data and the rules, with no vars or views. Start with catalog.stet,
-  trace.stet and notices.stet. trace_claims.stet says what a trace promises.
+  trace.stet and notices.stet. trace_claims.stet says what a trace promises, and settled.stet what
+  no change may take back.
 - site/src/state.stet saves the book, and has Undo.
 - site/src/screens, forms and parts have the views, each beside its styles and tests.
 
