@@ -83,3 +83,15 @@ test "striking out a sale drops its corrections, but not a follow-up" {
   tab.click("Remove buyer")
   expect tab.count(css("tbody tr")) == 9 and row(tab, "Morag").is_empty()
 }
+
+test "a sale with a slip that's struck out, and entered again as a PDF, has told nobody" {
+  tab = open_tab("/#buyers/ruth.okafor@example.com")
+  (address, yoke) = ("ruth.okafor@example.com", "Gruting Yoke, first edition")
+  sell(tab, "Ruth", address, yoke, got: "A copy from the shelf, with its slip")
+  expect tab.count(css(".history li")) == 2 and not tab.is_visible(css(".owed"))
+
+  tab.click("Strike out {yoke}")
+  sell(tab, "Ruth", address, yoke)
+  expect tab.texts(css(".owed")) == ["Still to be told: No. 2 · No. 3. Open the notice"]
+  expect tab.count(css(".history li")) == 0
+}
