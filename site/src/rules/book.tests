@@ -63,11 +63,13 @@ data Mistake {
   is_withdrawn: Bool = false,
 }
 
+data Sold { person: Person, edition: Int, slip: List<Int> }
+
 data Model {
   editions: List<Printed>,
   mistakes: List<Mistake> = [],
-  sold: List<(Person, Int)> = [],
-  told: List<(Person, News)> = [],
+  sold: List<Sold> = [],
+  sent: List<(Person, News)> = [],
 }
 
 fn range_of<T>(items: [T]) -> List<Int> { List.filled_by(items.size, number => number) }
@@ -118,7 +120,18 @@ fn Model.errata(self, edition: Int) -> List<Int> {
 }
 
 fn Model.owned(self, person: Person) -> List<Int> {
-  range_of(@editions).filter(edition => @sold.has((person, edition)))
+  range_of(@editions).filter(edition => @find_sale(person, edition) is not none)
+}
+
+fn Model.find_sale(self, person: Person, edition: Int) -> Int? {
+  @sold.find_where(it => it.person == person and it.edition == edition)
+}
+
+// A person knows what they've been sent, and what's on the slips in their copies.
+fn Model.knows(self, person: Person, news: News) -> Bool {
+  @sent.has((person, news))
+    or (news is :correction(id)
+      and @sold.any(it => it.person == person and it.slip.has(Int(id) - 1)))
 }
 
 fn Model.owed(self, person: Person) -> List<News> {
@@ -126,10 +139,10 @@ fn Model.owed(self, person: Person) -> List<News> {
   for number, it in @mistakes {
     id = CorrectionId(number + 1)
     if @owned(person).any(edition => @errata(edition).has(number)) { items.push(:correction(id)) }
-    if it.is_withdrawn and @told.has((person, :correction(id))) { items.push(:withdrawal(id)) }
+    if it.is_withdrawn and @knows(person, :correction(id)) { items.push(:withdrawal(id)) }
   }
 
-  items.filter(news => not @told.has((person, news)))
+  items.filter(news => not @knows(person, news))
 }
 
 // The desk asks about an edition that's to check, unless its source is too.
@@ -215,32 +228,31 @@ fn Model.take_step(edit self, step: Step) {
     }
     :save_unchanged(_, _) => {}
     :sell(person, pick, from_shelf) => {
-      @sold.push((person, pick % count))
-      if from_shelf and not @editions[pick % count].shelf.is_empty() {
-        slip = @editions[pick % count].shelf.remove(0)
-        for number in slip { @told.push((person, :correction(CorrectionId(number + 1)))) }
-      }
+      edit shelf = @editions[pick % count].shelf
+      slip: List<Int> = if from_shelf and not shelf.is_empty() { shelf.remove(0) } else { [] }
+      @sold.push(Sold { person, edition: pick % count, slip })
     }
     :strike_out(person, pick) => {
       owned = @owned(person)
-      if not owned.is_empty() and @sold.find((person, choose(owned, pick))) is some(at) {
+      if not owned.is_empty() and @find_sale(person, choose(owned, pick)) is some(at) {
         @sold.remove(at)
       }
     }
     :join(was, now) => {
-      @sold = @sold.map(((person, edition)) => (if person == was { now } else { person }, edition))
-      @told = @told.map(((person, news)) => (if person == was { now } else { person }, news))
+      moved = @sold.filter(it => it.person == was).map(it => Sold { ..it, person: now })
+      @sold = @sold.filter(it => it.person != was) + moved
+      @sent = @sent.map(((person, news)) => (if person == was { now } else { person }, news))
     }
     :remove_buyer(removed) => {
-      @sold.retain(((person, _)) => person != removed)
-      @told.retain(((person, _)) => person != removed)
+      @sold.retain(it => it.person != removed)
+      @sent.retain(((person, _)) => person != removed)
     }
     :restock(pick) => @editions[pick % count].shelf.push([])
     :tuck_slips(pick) => {
       slip = @errata(pick % count)
       for edit inside in @editions[pick % count].shelf { inside = slip }
     }
-    :send(person) => @told += @owed(person).map(news => (person, news))
+    :send(person) => @sent += @owed(person).map(news => (person, news))
   }
 
   @reprint()
@@ -454,6 +466,21 @@ test "notices and slips agree with a model that has no tracing" (steps: List<Ste
   expect backup.read(json.encode(book)) == book
 }
 
+test "any sale that's struck out leaves the notices as they were" (steps: List<Step>) {
+  set_time_limit(2m)
+  before = play(steps)
+  for email, buyer in before.buyers {
+    for edition, _ in before.catalog.editions {
+      for delivery in sales.deliveries(before.shelf(edition)) {
+        var book = copy before
+        sales.record(edit book, Sale { name: buyer.name, email, edition, delivery, date: day })
+        sales.strike_out(edit book, email, copy book.buyers[email].purchases[buyer.purchases.size])
+        expect notices.drafts(book) == notices.drafts(before)
+      }
+    }
+  }
+}
+
 // Random steps seldom line up like this.
 test "a joined buyer who was told of a chart's mistake hears of its withdrawal and its reversal" {
   book = play([
@@ -467,7 +494,10 @@ test "a joined buyer who was told of a chart's mistake hears of its withdrawal a
   ])
   expect notices.drafts(book).map(it => (it.to, it.items)) == [
     (address("ann"), [:correction(CorrectionId(1))]),
-    (address("cy"), [:withdrawal(CorrectionId(2)), :correction(CorrectionId(3))]),
+    (
+      address("cy"),
+      [:correction(CorrectionId(1)), :withdrawal(CorrectionId(2)), :correction(CorrectionId(3))],
+    ),
   ]
 }
 
