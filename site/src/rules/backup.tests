@@ -1,6 +1,7 @@
 import ./catalog { EditionId }
 import ./correction { CorrectionId }
 import ./example
+import ./notices
 
 test "a book reads back as it was written" {
   expect read(json.encode(example.book())) == example.book()
@@ -17,4 +18,9 @@ test "a book with a mark on an edition that it hasn't got isn't read" {
   var book = example.book()
   book.corrections[CorrectionId(2)].findings[EditionId(9)] = :is_right
   expect read(json.encode(book)) is none
+}
+
+test "a book from before sales kept their slips is read, and its buyers still know of them" {
+  text = json.encode(example.book()).replace(`,"slip":[]`, "").replace(`"notice"`, `"slip"`)
+  expect read(text).map(notices.drafts) == notices.drafts(example.book())
 }

@@ -11,7 +11,13 @@ pub table Format | label: Str {
 
 pub Format is Json
 
-pub data Purchase is Json { edition: EditionId, format: Format, date: Date }
+pub data Purchase is Json {
+  edition: EditionId,
+  format: Format,
+  date: Date,
+  // What the slip inside it lists. If the sale is struck out, its slip goes too.
+  slip: List<CorrectionId> = [],
+}
 
 // One thing that a buyer can be told.
 pub type News = correction(CorrectionId) | withdrawal(CorrectionId)
@@ -32,6 +38,8 @@ pub data Telling is Json { date: Date, channel: Channel }
 pub type Buyer {
   pub name: Text,
   pub purchases: List<Purchase> = [],
+  // The notices that they were sent, and in an older book their slips. To ask what they know, which
+  // includes the slips in their purchases, use `knows`.
   pub readonly heard: Map<News, Telling> = Map(),
 }
   // What a buyer has heard is never forgotten or rewritten.
@@ -45,6 +53,26 @@ pub fn Buyer.new(name: Str) -> Buyer { Buyer { name } }
 
 pub fn Buyer.owns(self, edition: EditionId) -> Bool {
   @purchases.any(bought => bought.edition == edition)
+}
+
+pub fn Buyer.knows(self, news: News) -> Bool {
+  @heard.has(news) or (news is :correction(id) and @purchases.any(bought => bought.slip.has(id)))
+}
+
+// How they came to know each thing.
+pub fn Buyer.tellings(self) -> Map<News, Telling> {
+  claim every news: News { result.has(news) == @knows(news) }
+
+  var found = copy @heard
+  for bought in @purchases {
+    for id in bought.slip {
+      if not found.has(:correction(id)) {
+        found[:correction(id)] = Telling { date: bought.date, channel: :slip }
+      }
+    }
+  }
+
+  found
 }
 
 pub fn Buyer.hear(edit self, items: [News], telling: Telling) {
@@ -79,5 +107,5 @@ pub spec fn purchases_of(buyer: Buyer?) -> [Purchase] {
 }
 
 pub spec fn has_heard(buyer: Buyer?, news: News) -> Bool {
-  buyer is some(it) and it.heard.has(news)
+  buyer is some(it) and it.knows(news)
 }

@@ -35,7 +35,7 @@ pub fn record(edit book: Book, correction: Correction) {
 pub fn has_gone_out(book: Book, id: CorrectionId) -> Bool {
   claim result == is_out(book, id)
 
-  book.buyers.any((_, buyer) => buyer.heard.has(:correction(id)))
+  book.buyers.any((_, buyer) => buyer.knows(:correction(id)) or buyer.knows(:withdrawal(id)))
     or book.shelves.any((_, shelf) => shelf.slip.has(id))
 }
 

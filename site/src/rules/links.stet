@@ -12,6 +12,7 @@ pub spec fn is_whole(book: Book) -> Bool {
     and (every _, correction in book.corrections { is_whole_correction(catalog, correction) })
     and (every _, buyer in book.buyers {
       (every bought in buyer.purchases { catalog.editions.has(bought.edition) })
+        and (every bought in buyer.purchases { every id in bought.slip { book.corrections.has(id) } })
         and every news, _ in buyer.heard { book.corrections.has(news.subject()) }
     })
     and every edition, shelf in book.shelves {
@@ -75,7 +76,8 @@ pub fn verify(book: Book) {
       fail Refusal { reason: "{buyer.name} has bought that edition." }
     }
 
-    if not buyer.heard.all((news, _) => book.corrections.has(news.subject())) {
+    if not buyer.heard.all((news, _) => book.corrections.has(news.subject()))
+        or not buyer.purchases.all(bought => bought.slip.all(id => book.corrections.has(id))) {
       fail Refusal { reason: "{buyer.name} has been told of that correction. Withdraw it instead." }
     }
   }

@@ -26,10 +26,10 @@ pub fn holds_faulty_copy(catalog: Catalog, correction: Correction, buyer: Buyer)
 // What a buyer is owed, in the words of the spec.
 pub spec fn is_owed(book: Book, buyer: Buyer, news: News) -> Bool {
   correction = book.corrections.get(news.subject()) else return false
-  not buyer.heard.has(news) and match news {
+  not buyer.knows(news) and match news {
     :correction(_) => correction.withdrawal is none
       and any bought in buyer.purchases { has_mistake(book.catalog, correction, bought.edition) }
-    :withdrawal(id) => correction.withdrawal is not none and buyer.heard.has(:correction(id))
+    :withdrawal(id) => correction.withdrawal is not none and buyer.knows(:correction(id))
   }
 }
 
@@ -54,9 +54,9 @@ pub fn owed(book: Book, buyer: Buyer) -> List<News> {
 }
 
 fn news_of(catalog: Catalog, id: CorrectionId, correction: Correction, buyer: Buyer) -> News? {
-  was_told = buyer.heard.has(:correction(id))
+  was_told = buyer.knows(:correction(id))
   if correction.is_withdrawn() {
-    if was_told and not buyer.heard.has(:withdrawal(id)) { return News.withdrawal(id) }
+    if was_told and not buyer.knows(:withdrawal(id)) { return News.withdrawal(id) }
   } else if not was_told and holds_faulty_copy(catalog, correction, buyer) {
     return News.correction(id)
   }

@@ -3,7 +3,7 @@ import email { Email }
 import time { Date }
 import unicode
 import ./book { Book, Refusal, keeps_other_buyers, keeps_other_shelves }
-import ./buyer { Buyer, Format, News, Purchase, Telling, has_heard, purchases_of }
+import ./buyer { Buyer, Format, News, Purchase, has_heard, purchases_of }
 import ./catalog { EditionId }
 import ./shelf { Shelf }
 
@@ -28,8 +28,14 @@ pub fn record(edit book: Book, sale: Sale) {
   // A lost purchase would be a buyer who is never told.
   claim if succeeds {
     purchases_of(book.buyers.get(sale.email))
-      == purchases_of(known)
-        + [Purchase { edition: sale.edition, format: sale.delivery.format, date: sale.date }]
+      == purchases_of(known) + [
+        Purchase {
+          edition: sale.edition,
+          format: sale.delivery.format,
+          date: sale.date,
+          slip: if sale.delivery == :slipped_copy { stock.slip } else { [] },
+        },
+      ]
   }
 
   claim if succeeds {
@@ -60,16 +66,12 @@ pub fn record(edit book: Book, sale: Sale) {
   }
 
   edit buyer = book.buyers.get_or_insert(sale.email, Buyer(sale.name))
-  buyer.purchases.push(sale.purchase())
-  if has_slip {
-    buyer.hear(shelf.slip.map(id => News.correction(id)), Telling {
-      date: sale.date,
-      channel: :slip,
-    })
-  }
+  buyer.purchases.push(Purchase { ..sale.purchase(), slip: if has_slip { shelf.slip } else { [] } })
 }
 
+// An imported list is of PDFs, so it takes nothing off a shelf.
 pub fn record_all(edit book: Book, sales: [Sale]) {
+  require sales.all(sale => sale.delivery == :download)
   claim if succeeds {
     every email: Email {
       purchases_of(book.buyers.get(email))
@@ -78,9 +80,9 @@ pub fn record_all(edit book: Book, sales: [Sale]) {
     }
   }
 
-  claim every email: Email {
-    every news: News {
-      if has_heard((old book).buyers.get(email), news) { has_heard(book.buyers.get(email), news) }
+  claim every email, was in old book.buyers {
+    book.buyers.get(email) is some(now) and identical(now.heard, was.heard) and every news: News {
+      now.knows(news) == was.knows(news)
     }
   }
 
@@ -91,7 +93,7 @@ pub fn Sale.purchase(self) -> Purchase {
   Purchase { edition: @edition, format: @delivery.format, date: @date }
 }
 
-// What the buyer has heard stays, since a letter can't be unsent.
+// Its slip goes with it. The notices stay, since a letter can't be unsent.
 pub fn strike_out(edit book: Book, email: Email, purchase: Purchase) {
   // Just one copy goes, even if they bought two alike on the same day.
   claim every kept: Purchase {

@@ -58,6 +58,6 @@ test "a new name at the same address changes nothing else" {
   var book = book_with_shelf()
   record(edit book, sale("ann", :slipped_copy))
   change_details(edit book, address("ann"), "Ann Ure", address("ann"))
-  expect book.buyers.map((_, it) => (it.name, it.purchases.size, it.heard.size))
+  expect book.buyers.map((_, it) => (it.name, it.purchases.size, it.tellings().size))
     == [("Ann Ure", 1, 1)]
 }

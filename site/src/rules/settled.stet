@@ -5,9 +5,9 @@ import ./buyer { News }
 import ./catalog { PatternSize }
 import ./correction { Correction, CorrectionId }
 
-// Whether someone has heard the correction, or can find it in a copy on the shelf.
+// Whether someone has heard of the correction, or can find it in a copy on the shelf.
 pub spec fn is_out(book: Book, id: CorrectionId) -> Bool {
-  (any _, buyer in book.buyers { buyer.heard.has(:correction(id)) })
+  (any _, buyer in book.buyers { buyer.knows(:correction(id)) or buyer.knows(:withdrawal(id)) })
     or (any _, shelf in book.shelves { shelf.slip.has(id) })
 }
 
@@ -35,13 +35,14 @@ pub spec fn keeps_withdrawals(before: Book, after: Book) -> Bool {
   }
 }
 
-// Someone who is still at the same address has forgotten nothing. sales.change_details says what
-// happens to one who has moved.
+// Someone who is still at the same address has forgotten nothing, but for the slip in a sale that's
+// struck out. sales.change_details says what happens to one who has moved.
 pub spec fn keeps_what_was_heard(before: Book, after: Book) -> Bool {
   every email, was in before.buyers {
     if after.buyers.get(email) is some(now) {
       every news: News {
-        if was.heard.has(news) { now.heard.has(news) }
+        (if was.heard.has(news) { now.heard.has(news) })
+          and (if was.knows(news) { now.knows(news) or now.purchases.size < was.purchases.size })
       }
     }
   }

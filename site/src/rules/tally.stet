@@ -100,7 +100,7 @@ pub proof fn nobody_is_overlooked(book: Book, buyer: Buyer, id: CorrectionId, ed
   require is_exposed(book.catalog, book.corrections[id], edition)
   require prints_affected_size(book.catalog, book.corrections[id], edition)
   require not is_known_right(book.catalog, book.corrections[id], edition)
-  claim buyer.heard.has(:correction(id))
+  claim buyer.knows(:correction(id))
     or notices.owed(book, buyer).has(:correction(id))
     or is_asked_about(book, id, edition)
 
@@ -139,7 +139,7 @@ pub fn concerned(book: Book, id: CorrectionId, correction: Correction) -> List<C
       == if correction.withdrawal is none {
         any bought in buyer.purchases { has_mistake(book.catalog, correction, bought.edition) }
       } else {
-        buyer.heard.has(:correction(id))
+        buyer.knows(:correction(id))
       }
   }
 
@@ -150,11 +150,12 @@ pub fn concerned(book: Book, id: CorrectionId, correction: Correction) -> List<C
   }
 
   book.buyers.filter_map((email, buyer) => {
-    heard = buyer.heard.get(:correction(id))
+    tellings = buyer.tellings()
+    heard = tellings.get(:correction(id))
     editions = faulty.filter(edition => buyer.owns(edition))
     if correction.is_withdrawn() {
       if heard is none { return none }
-      Concerned { email, name: buyer.name, editions, told: buyer.heard.get(:withdrawal(id)) }
+      Concerned { email, name: buyer.name, editions, told: tellings.get(:withdrawal(id)) }
     } else {
       if editions.is_empty() { return none }
       Concerned { email, name: buyer.name, editions, told: heard }

@@ -81,11 +81,13 @@ view PurchaseRow(email: Email, bought: Purchase) {
 }
 
 view History(buyer: Buyer) {
+  live tellings = buyer.tellings()
+
   <section>
     <h2>"Told"</h2>
-    if buyer.heard.is_empty() { <p class="muted">"Nothing yet."</p> }
+    if @tellings.is_empty() { <p class="muted">"Nothing yet."</p> }
     <ul class="list history">
-      for news, telling in buyer.heard key "{news}" {
+      for news, telling in @tellings key "{news}" {
         <li>
           <div>
             <a href="#corrections/{Int(news.subject())}">{describe.news([news])}</a>
