@@ -1,3 +1,4 @@
+import ./example
 import ./fixtures { add_buyer, day, edition, hat, hat_book, mistake, size }
 import ./links { revise }
 import ./notices
@@ -118,4 +119,11 @@ test "a mark on an edition that has gone is refused, so the next edition can't t
   ) fails Refusal { .. }
   revise(edit book, it => publishing.add_edition(edit it, edition("French", hat, 1), []))
   expect standings(book.catalog, book.corrections[first]) == [:faulty, :faulty, :faulty]
+}
+
+test "the German wording that Jonas was sent can't be changed behind his back" {
+  var book = example.book()
+  var amended = copy book.corrections[first]
+  amended.translations["German"].right = "165 M."
+  expect amend(edit book, first, amended) fails Refusal { .. }
 }
