@@ -106,6 +106,4 @@ pub spec fn purchases_of(buyer: Buyer?) -> [Purchase] {
   if buyer is some(it) { it.purchases } else { [] }
 }
 
-pub spec fn has_heard(buyer: Buyer?, news: News) -> Bool {
-  buyer is some(it) and it.knows(news)
-}
+pub spec fn has_heard(buyer: Buyer?, news: News) -> Bool { buyer is some(it) and it.knows(news) }

@@ -12,7 +12,9 @@ pub spec fn is_whole(book: Book) -> Bool {
     and (every _, correction in book.corrections { is_whole_correction(catalog, correction) })
     and (every _, buyer in book.buyers {
       (every bought in buyer.purchases { catalog.editions.has(bought.edition) })
-        and (every bought in buyer.purchases { every id in bought.slip { book.corrections.has(id) } })
+        and (every bought in buyer.purchases {
+          every id in bought.slip { book.corrections.has(id) }
+        })
         and every news, _ in buyer.heard { book.corrections.has(news.subject()) }
     })
     and every edition, shelf in book.shelves {

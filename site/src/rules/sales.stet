@@ -81,9 +81,9 @@ pub fn record_all(edit book: Book, sales: [Sale]) {
   }
 
   claim every email, was in old book.buyers {
-    book.buyers.get(email) is some(now) and identical(now.heard, was.heard) and every news: News {
-      now.knows(news) == was.knows(news)
-    }
+    book.buyers.get(email) is some(now)
+      and identical(now.heard, was.heard)
+      and every news: News { now.knows(news) == was.knows(news) }
   }
 
   for sale in sales { record(edit book, sale) }

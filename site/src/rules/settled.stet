@@ -11,6 +11,26 @@ pub spec fn is_out(book: Book, id: CorrectionId) -> Bool {
     or (any _, shelf in book.shelves { shelf.slip.has(id) })
 }
 
+// Whether it has reached someone who has that part in this language, or a slip in such a copy.
+pub spec fn is_out_in(book: Book, id: CorrectionId, language: Str) -> Bool {
+  correction = book.corrections.get(id) else return false
+  any number, edition in book.catalog.editions {
+    edition.language == language
+      and edition.prints(correction.part)
+      and (book.shelf(number).slip.has(id)
+        or any _, buyer in book.buyers { buyer.owns(number) and buyer.knows(:correction(id)) })
+  }
+}
+
+// Whether `now` still says all that has gone out of a correction, in every language.
+pub spec fn honors(book: Book, id: CorrectionId, now: Correction) -> Bool {
+  was = book.corrections.get(id) else return false
+  (if is_out(book, id) { says_the_same(was, now) })
+    and every language, wording in was.translations {
+      if is_out_in(book, id, language) { now.translations.get(language) == wording }
+    }
+}
+
 pub spec fn says_the_same(was: Correction, now: Correction) -> Bool {
   now.part == was.part
     and now.wording == was.wording
@@ -19,9 +39,9 @@ pub spec fn says_the_same(was: Correction, now: Correction) -> Bool {
 
 // A correction that has gone out stays in the book, with its wording and sizes.
 pub spec fn keeps_what_went_out(before: Book, after: Book) -> Bool {
-  every id, was in before.corrections {
+  every id, _ in before.corrections {
     if is_out(before, id) {
-      after.corrections.get(id) is some(now) and says_the_same(was, now)
+      after.corrections.get(id) is some(now) and honors(before, id, now)
     }
   }
 }
