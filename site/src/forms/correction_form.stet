@@ -66,6 +66,9 @@ pub view CorrectionForm(id: CorrectionId?, on.close) {
           <WordingFields
             wording={@draft.translations.get(language) else blank}
             suffix=" in {language}"
+            is_settled={
+              id is some(number) and correcting.is_translation_settled(state.book, number, language)
+            }
             on.edit={@draft.translations[language] = value}
           />
         </div>

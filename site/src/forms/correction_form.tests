@@ -82,6 +82,20 @@ test "one that has gone out can gain a translation, but can't be reworded or del
   expect tab.is_visible("Weiß") and tab.count(css(".missing-wording")) == 0
 }
 
+test "a translation that has reached its readers is settled, and one that hasn't can be reworded" {
+  tab = open_tab("/#corrections/1")
+  for count in ["165 m", "156 m"] {
+    tab.click("Edit")
+    for language in ["German", "Norwegian"] { tab.click(css("summary", showing: language)) }
+    expect tab.is_disabled("It should say in German")
+    tab.type("Where in Norwegian", "Topp")
+    tab.type("It says in Norwegian", "144 m")
+    tab.type("It should say in Norwegian", count)
+    tab.click("Save and trace")
+    expect tab.is_visible(count)
+  }
+}
+
 test "one that nobody has heard of can be deleted" {
   tab = start("Simmer Dim Hap")
   word(tab, "4", "5")

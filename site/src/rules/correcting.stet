@@ -3,7 +3,7 @@ import time { Date }
 import ./book { Book, Refusal }
 import ./catalog { Catalog, EditionId }
 import ./correction { Correction, CorrectionId, Finding, Withdrawal, Wording }
-import ./settled { is_out, says_the_same }
+import ./settled { honors, is_out, is_out_in }
 import ./trace
 import ./trace_claims {
   differs_only_at, fix_has_a_start, fix_stops_at_translation, mirror_follows_the_fix,
@@ -39,12 +39,23 @@ pub fn has_gone_out(book: Book, id: CorrectionId) -> Bool {
     or book.shelves.any((_, shelf) => shelf.slip.has(id))
 }
 
+// Whether its wording in another language has reached someone who reads that language.
+pub fn is_translation_settled(book: Book, id: CorrectionId, language: Str) -> Bool {
+  claim result
+    == (is_out_in(book, id, language) and book.corrections[id].translations.has(language))
+
+  correction = book.corrections.get(id) else return false
+  correction.translations.has(language) and book.catalog.editions.any((number, edition) => {
+    if edition.language != language or not edition.prints(correction.part) { return false }
+    book.buyers.any((_, buyer) => buyer.owns(number) and buyer.knows(:correction(id)))
+      or book.shelf(number).slip.has(id)
+  })
+}
+
 // Nobody hears of a correction twice, so a change to what it says would never reach those who have
-// heard. Where it began, and its translations, can still change.
+// heard. Where it began can still change, and a missing translation can be added.
 pub fn amend(edit book: Book, id: CorrectionId, amended: Correction) {
-  claim succeeds
-    == ((old book).corrections.get(id) is some(before)
-      and (says_the_same(before, amended) or not is_out(old book, id)))
+  claim succeeds == honors(old book, id, amended)
   claim if fails { identical(book, old book) }
   claim if succeeds {
     identical(book.corrections.get(id), some(with_history(amended, (old book).corrections[id])))
@@ -55,7 +66,11 @@ pub fn amend(edit book: Book, id: CorrectionId, amended: Correction) {
   was = copy existing(book, id)
   is_same_news = (amended.part, amended.wording) == (was.part, was.wording)
     and Set.of(amended.sizes) == Set.of(was.sizes)
-  if not is_same_news and has_gone_out(book, id) {
+  rewords_settled = was.translations.any((language, wording) => {
+    amended.translations.get(language) != wording and is_translation_settled(book, id, language)
+  })
+
+  if rewords_settled or (not is_same_news and has_gone_out(book, id)) {
     fail Refusal { reason: "No. {id} has gone out. Withdraw it, and record a new correction." }
   }
 

@@ -31,7 +31,7 @@ pub spec fn honors(book: Book, id: CorrectionId, now: Correction) -> Bool {
     }
 }
 
-pub spec fn says_the_same(was: Correction, now: Correction) -> Bool {
+spec fn says_the_same(was: Correction, now: Correction) -> Bool {
   now.part == was.part
     and now.wording == was.wording
     and every size: PatternSize { now.sizes.has(size) == was.sizes.has(size) }
