@@ -103,3 +103,16 @@ test "one that nobody has heard of can be deleted" {
   tab.click("Delete")
   expect tab.count(css(".correction")) == 4
 }
+
+test "moving a new correction's origin to the German edition keeps both its wordings" {
+  tab = start("Voe Kep")
+  word(tab, "96 sts", "98 sts")
+  tab.click(css("summary", showing: "German"))
+  tab.type("Where in German", "Runde 3")
+  tab.type("It says in German", "96 M")
+  tab.type("It should say in German", "98 M")
+  tab.type("It first appeared in", "Voe-Mütze, German edition")
+  tab.click("Save and trace")
+  expect tab.texts(css(".columns .eyebrow"))
+    == ["In English · Yoke, round 3", "In German · Runde 3"]
+}

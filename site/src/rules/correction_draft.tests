@@ -19,3 +19,10 @@ test "moving a correction's origin to a translation leaves each wording in its l
   moved = draft.finish(book.catalog, day)
   expect (moved.language, moved.translations) == ("English", crown.translations)
 }
+
+test "a wording is kept when its language has been renamed in the editions" {
+  var book = example.book()
+  book.catalog.editions[EditionId(2)].language = "Deutsch"
+  crown = book.corrections[CorrectionId(1)]
+  expect CorrectionDraft.of(crown).finish(book.catalog, day).translations == crown.translations
+}
