@@ -69,7 +69,7 @@ pub view CorrectionForm(id: CorrectionId?, on.close) {
             is_settled={
               id is some(number) and correcting.is_translation_settled(state.book, number, language)
             }
-            on.edit={@draft.translations[language] = value}
+            on.edit={@draft.translate(state.catalog, language, value)}
           />
         </div>
       </details>

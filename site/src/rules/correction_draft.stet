@@ -34,6 +34,10 @@ pub fn CorrectionDraft.choose_part(edit self, catalog: Catalog, part: Part?) {
   @origin = if part is some(chosen) { catalog.printings(chosen).min() } else { none }
 }
 
+pub fn CorrectionDraft.translate(edit self, _catalog: Catalog, language: Str, wording: Wording) {
+  @translations[language] = wording
+}
+
 pub fn CorrectionDraft.main_language(self, catalog: Catalog) -> Text? {
   @language else catalog.editions.get(try @origin)?.language
 }

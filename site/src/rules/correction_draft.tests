@@ -26,3 +26,31 @@ test "a wording is kept when its language has been renamed in the editions" {
   crown = book.corrections[CorrectionId(1)]
   expect CorrectionDraft.of(crown).finish(book.catalog, day).translations == crown.translations
 }
+
+type Pick = Int where 0 <= it <= 7
+type FormStep = part(Pick) | origin(Pick) | translation(Pick)
+
+fn picked<T: Copy>(choices: [T], pick: Pick) -> T? { choices.get(pick % max(choices.size, 1)) }
+
+test "whatever order the form is filled in, each wording is saved in its language" (
+  steps: List<FormStep>,
+) {
+  catalog = example.book().catalog
+  original = Wording { place: "Brim", wrong: "96", right: "98" }
+  var draft = CorrectionDraft { wording: original }, typed = Map<Text, Wording>()
+  for step in [FormStep.part(0)].list() + steps {
+    match step {
+      :part(pick) => draft.choose_part(catalog, picked(catalog.printed_parts(), pick))
+      :origin(pick) => draft.origin = picked(catalog.printings(draft.part else continue), pick)
+      :translation(pick) => {
+        language = picked(draft.other_languages(catalog), pick) else continue
+        typed[language] = Wording { ..original, place: "Brim in {language}" }
+        draft.translate(catalog, language, typed[language])
+      }
+    }
+
+    saved = draft.finish(catalog, day)
+    expect (saved.wording, saved.translations) == (original, typed)
+    expect not typed.has(saved.language)
+  }
+}
