@@ -54,6 +54,9 @@ pub view CorrectionForm(id: CorrectionId?, on.close) {
       </p>
     }
     <Whereabouts draft={edit @draft} is_settled={@is_settled}/>
+    if @draft.main_language(state.catalog) is some(language) {
+      <p class="muted main-language">"Wording in {language}"</p>
+    }
     <WordingFields
       wording={@draft.wording}
       is_settled={@is_settled}

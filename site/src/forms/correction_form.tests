@@ -116,3 +116,10 @@ test "moving a new correction's origin to the German edition keeps both its word
   expect tab.texts(css(".columns .eyebrow"))
     == ["In English · Yoke, round 3", "In German · Runde 3"]
 }
+
+test "the form says which language its main wording will be saved in" {
+  tab = start("Voe Kep")
+  expect tab.texts(css(".main-language")) == ["Wording in English"]
+  tab.type("It first appeared in", "Voe-Mütze, German edition")
+  expect tab.texts(css(".main-language")) == ["Wording in German"]
+}

@@ -12,7 +12,7 @@ pub data CorrectionDraft {
   sizes: List<PatternSize> = [],
   origin: EditionId? = none,
   wording: Wording = blank,
-  // A new correction has none, and is in the language of the edition where it began.
+  // Until it's saved or translated it has none, and follows the edition where it began.
   language: Text? = none,
   translations: Map<Text, Wording> = Map(),
 }
@@ -30,11 +30,12 @@ pub fn CorrectionDraft.of(correction: Correction) -> CorrectionDraft {
 
 // Most mistakes were there from the start, so the origin is the part's first printing.
 pub fn CorrectionDraft.choose_part(edit self, catalog: Catalog, part: Part?) {
-  (@part, @sizes, @language) = (part, [], none)
+  (@part, @sizes) = (part, [])
   @origin = if part is some(chosen) { catalog.printings(chosen).min() } else { none }
 }
 
-pub fn CorrectionDraft.translate(edit self, _catalog: Catalog, language: Str, wording: Wording) {
+pub fn CorrectionDraft.translate(edit self, catalog: Catalog, language: Str, wording: Wording) {
+  @language = @main_language(catalog)
   @translations[language] = wording
 }
 
@@ -42,11 +43,11 @@ pub fn CorrectionDraft.main_language(self, catalog: Catalog) -> Text? {
   @language else catalog.editions.get(try @origin)?.language
 }
 
-// The other languages that the part is printed in.
+// The other languages that the part is printed in, or that already have a wording.
 pub fn CorrectionDraft.other_languages(self, catalog: Catalog) -> List<Text> {
   printings = catalog.printings(@part else return [])
-  languages = Set.of(printings.map(id => catalog.edition(id).language)).into_list()
-  languages.filter(language => language != @main_language(catalog))
+  languages = Set.of(printings.map(id => catalog.edition(id).language) + @translations.keys())
+  languages.into_list().filter(language => language != @main_language(catalog))
 }
 
 // The correction as far as it's been typed, which is enough to trace.
