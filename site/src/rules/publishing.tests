@@ -105,3 +105,21 @@ test "a pattern keeps a chart while a correction to that chart names its sizes" 
   revise(edit book, it => save_pattern(edit it, yoke, plain))
   expect standing(book.catalog, book.corrections[chart_mistake], EditionId(3)) == :clear
 }
+
+test "a chart that's noted later isn't taken to come from an edition that wasn't out yet" {
+  var book = example.book()
+  mitts = PatternId(4)
+  published = book.catalog.edition(EditionId(3)).published
+
+  // The latest English printing is then the kep's second edition, which mended the star.
+  remove_edition(edit book, EditionId(8))
+  save_pattern(edit book, none, Pattern { name: "Mitts" })
+  leaflet = book.catalog.next_edition_id()
+  add_edition(
+    edit book,
+    Edition { ..edition("English", :words(mitts), none, sizes: []), published },
+    [],
+  )
+  save_pattern(edit book, mitts, Pattern { name: "Mitts", charts: ["Peerie star"] })
+  expect standing(book.catalog, book.corrections[CorrectionId(2)], leaflet) == :faulty
+}
