@@ -156,6 +156,17 @@ fn relink_charts(edit catalog: Catalog, before: Catalog) {
 // two patterns bring it, the older is the likelier to have a mistake. Anything else comes from its
 // latest printing in the same language, or failing that in the language it was first printed in.
 pub fn likely_source(catalog: Catalog, id: EditionId, edition: Edition, part: Part) -> EditionId? {
+  claim (result is none) == every other in catalog.printings(part) { other >= id }
+  claim if result is some(source) { source < id and catalog.prints(source, part) }
+
+  // Unless the designer named it, a source was out by then, or else is the oldest that there is.
+  claim if result is some(source) and every piece in edition.pieces { piece.source != source } {
+    published = catalog.editions[source].published
+    published <= edition.published or every other in catalog.printings(part) {
+      other >= id or published <= catalog.editions[other].published
+    }
+  }
+
   earlier = catalog.printings(part).filter(other => other < id)
   sources = catalog.patterns_with(part).filter_map(pattern => edition.source_of(:words(pattern)))
   if earlier.first_where(other => sources.has(other)) is some(source) { return source }
