@@ -154,7 +154,7 @@ fn relink_charts(edit catalog: Catalog, before: Catalog) {
 
 // Where edition `id` most likely got a part. A chart usually comes along with its pattern, and if
 // two patterns bring it, the older is the likelier to have a mistake. Anything else comes from its
-// latest printing in the same language, or failing that in the language it was first printed in.
+// latest printing at the time in the same language, or failing that in its first language.
 pub fn likely_source(catalog: Catalog, id: EditionId, edition: Edition, part: Part) -> EditionId? {
   claim (result is none) == every other in catalog.printings(part) { other >= id }
   claim if result is some(source) { source < id and catalog.prints(source, part) }
@@ -168,14 +168,19 @@ pub fn likely_source(catalog: Catalog, id: EditionId, edition: Edition, part: Pa
   }
 
   earlier = catalog.printings(part).filter(other => other < id)
+  oldest = try earlier.min_by(other => catalog.edition(other).published)
   sources = catalog.patterns_with(part).filter_map(pattern => edition.source_of(:words(pattern)))
-  if earlier.first_where(other => sources.has(other)) is some(source) { return source }
+  brought = earlier.filter(other => sources.has(other))
+  if brought.min_by(other => catalog.edition(other).published) is some(source) { return source }
 
-  original = catalog.edition(try earlier.first()).language
-  earlier.max_by(other => {
-    language = catalog.edition(other).language
-    (language == edition.language, language == original, other)
+  original = catalog.edition(oldest).language
+  latest = try earlier.max_by(other => {
+    it = catalog.edition(other)
+    was_out = it.published <= edition.published
+    (was_out, it.language == edition.language, it.language == original, it.published, other)
   })
+
+  if catalog.edition(latest).published <= edition.published { latest } else { oldest }
 }
 
 fn is_same_name(one: Str, other: Str) -> Bool { unicode.name_key(one) == unicode.name_key(other) }
