@@ -44,3 +44,12 @@ test "copies that go missing are taken to be those with slips" {
   expect shelf.recounted(5) == Shelf { bare: 3, slipped: 2, slip: [first] }
   expect shelf.recounted(2) == Shelf { bare: 2 }
 }
+
+test "a lower count doesn't lose sight of the copies that have a withdrawn slip" {
+  var book = hat_book()
+  book.corrections[first] = mistake(hat, 1)
+  book.shelves[english] = Shelf { bare: 3, slipped: 4, slip: [first] }
+  book.corrections[first].withdrawal = Withdrawal { date: day, reason: "" }
+  recount(edit book, english, 3)
+  expect copies_to_open(book, english) == 3
+}
