@@ -52,6 +52,11 @@ pub fn recount(edit book: Book, edition: EditionId, copies: Copies) {
   claim book.shelf(edition).slipped == 0 or book.shelf(edition).slip == was.slip
   claim changes_only(old book, book, edition)
 
+  // Nobody knows which copies have gone, so any that needed attention may still be there.
+  spec slip = slip_for(old book, edition)
+  claim book.shelf(edition).copies_with(slip)
+    <= max(0, copies - (was.copies() - was.copies_with(slip)))
+
   book.shelves[edition] = book.shelf(edition).recounted(copies)
 }
 
