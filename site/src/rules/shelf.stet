@@ -20,13 +20,13 @@ fn shelf_of(bare: Copies, slipped: Copies, slip: [CorrectionId]) -> Shelf {
   Shelf { bare, slipped, slip: if slipped == 0 { [] } else { slip.list() } }
 }
 
-// New copies come bare. If some have gone, nobody knows which, so they're taken to be those with
-// slips, and a bare copy is never passed over.
-pub fn Shelf.recounted(self, copies: Copies) -> Shelf {
-  claim result.copies() == copies
-  claim result.slipped <= @slipped and result.bare >= min(@bare, copies)
+// New copies come bare. If some have gone, nobody knows which, so they're taken to be those that
+// were fit to sell.
+pub fn Shelf.recounted(self, copies: Copies, needs_slip: Bool) -> Shelf {
+  claim result.copies() == copies and result.slipped <= @slipped
+  claim if needs_slip { result.bare >= min(@bare, copies) }
 
-  slipped = (copies - @bare).clamp(0, @slipped)
+  slipped = if needs_slip { (copies - @bare).clamp(0, @slipped) } else { min(copies, @slipped) }
   shelf_of(copies - slipped, slipped, @slip)
 }
 

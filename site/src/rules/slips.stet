@@ -57,7 +57,8 @@ pub fn recount(edit book: Book, edition: EditionId, copies: Copies) {
   claim book.shelf(edition).copies_with(slip)
     <= max(0, copies - (was.copies() - was.copies_with(slip)))
 
-  book.shelves[edition] = book.shelf(edition).recounted(copies)
+  needs_slip = not slip_for(book, edition).is_empty()
+  book.shelves[edition] = book.shelf(edition).recounted(copies, needs_slip)
 }
 
 // Whether the rest of the book is as it was, apart from one shelf.

@@ -39,10 +39,10 @@ test "copies need opening again after a restock, a new correction or a withdrawa
   expect book.shelf(english) == Shelf { bare: 8 }
 }
 
-test "copies that go missing are taken to be those with slips" {
+test "copies that go missing are taken to be those with slips, while a slip is needed" {
   shelf = Shelf { bare: 3, slipped: 4, slip: [first] }
-  expect shelf.recounted(5) == Shelf { bare: 3, slipped: 2, slip: [first] }
-  expect shelf.recounted(2) == Shelf { bare: 2 }
+  expect shelf.recounted(5, needs_slip: true) == Shelf { bare: 3, slipped: 2, slip: [first] }
+  expect shelf.recounted(2, needs_slip: true) == Shelf { bare: 2 }
 }
 
 test "a lower count doesn't lose sight of the copies that have a withdrawn slip" {
