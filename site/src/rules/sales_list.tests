@@ -30,3 +30,14 @@ test "any text is read or refused" (text: Text) {
   list = read(hat_book(), text, EditionId(1), day) catch _ { return }
   expect list.sales.all(sale => not sale.name.is_empty())
 }
+
+test "a header is found under a title" {
+  text =
+    "Sales for March\nProduct,Seller email,Buyer email,Name\nHat,me@example.com,ann@example.com,Ann"
+  expect sales_in(text) == ["Ann ann@example.com 2026-01-01"]
+}
+
+test "a row with several addresses isn't taken to be its first" {
+  expect sales_in("me@example.com,ann@example.com\nme@example.com,bo@example.com").is_empty()
+  expect sales_in("Name,Shop email,Contact email\nAnn,me@example.com,ann@example.com").is_empty()
+}
