@@ -41,3 +41,45 @@ test "a row with several addresses isn't taken to be its first" {
   expect sales_in("me@example.com,ann@example.com\nme@example.com,bo@example.com").is_empty()
   expect sales_in("Name,Shop email,Contact email\nAnn,me@example.com,ann@example.com").is_empty()
 }
+
+table Heading | title: Str {
+  buyer       | "Buyer email"
+  plain       | "Email"
+  contact     | "Contact email"
+}
+
+table Extra | title: Str     | cell: Str {
+  product   | "Product"      | "Hat"
+  seller    | "Seller email" | "me@example.com"
+  shop      | "Shop email"   | "me@example.com"
+  date      | "Date"         | "2025-03-04"
+}
+
+test "however a list is laid out, each row is its buyer's sale or is reported" (
+  before: List<Extra>,
+  after: List<Extra>,
+  heading: Heading?,
+  has_title: Bool,
+) {
+  var lines: List<Text> = if has_title { ["Sales for March"] } else { [] }
+  if heading is some(it) {
+    lines.push((before.map(x => x.title) + [it.title] + after.map(x => x.title)).join(","))
+  }
+
+  buyers: List<Str> = ["ann@example.com", "bo@example.com"]
+  for buyer in buyers {
+    lines.push((before.map(x => x.cell) + [buyer] + after.map(x => x.cell)).join(","))
+  }
+
+  extras = before + after
+  is_unclear = match heading {
+    none => extras.has(:seller) or extras.has(:shop)
+    some(it) => it == :contact and extras.has(:shop)
+  }
+
+  list = read(hat_book(), lines.join("\n"), EditionId(1), day)
+  expect list.repeats == 0
+  expect list.sales.map(it => "{it.email}").join(" ")
+    == if is_unclear { "" } else { buyers.join(" ") }
+  expect [lines.size - 1, lines.size].all(row => list.unread.has(row) == is_unclear)
+}
