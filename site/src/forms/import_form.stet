@@ -93,7 +93,8 @@ view Preview(list: SalesList) {
     }
     if not list.unread.is_empty() {
       <p class="danger">
-        "There's no email address in row {first_few(list.unread.map(row => "{row}"))}."
+        "There's no email address, or more than one, in row {first_few(list.unread.map(row => "{row}"))}. "
+        "If a row has several, head the right column “Buyer email”."
       </p>
     }
   </div>

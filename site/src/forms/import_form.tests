@@ -13,7 +13,7 @@ test "a list is previewed and recorded, and a second import adds nobody" {
   expect tab.texts(css(".preview p")) == [
     "2 new sales: Ina and May",
     "Skipping 1 row for a buyer who already has it.",
-    "There's no email address in row 4.",
+    "There's no email address, or more than one, in row 4. If a row has several, head the right column “Buyer email”.",
   ]
   tab.click("Record these sales")
   expect tab.texts(css("tbody tr", showing: "may@"))

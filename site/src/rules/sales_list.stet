@@ -11,7 +11,7 @@ pub data SalesList {
   sales: List<Sale> = [],
   // How many rows are for someone who already has the edition, or who is further up the list.
   repeats: Int = 0,
-  // The rows with no address, counted from 1.
+  // The rows with no address, or with several that could be the buyer's, counted from 1.
   unread: List<Int> = [],
 }
 
@@ -23,10 +23,10 @@ pub fn read(book: Book, text: Str, edition: EditionId, today: Date) -> SalesList
     fail Refusal { reason: "That list can't be read: {error}" }
   }
 
-  header = if rows.first() is some(first) and is_header(first) { first } else { [] }
+  (header, start) = if header_row(rows) is some(at) { (copy rows[at], at + 1) } else { ([], 0) }
   var list = SalesList {}, seen = Set<Email>()
   for index, row in rows {
-    if (index == 0 and not header.is_empty()) or row.all(cell => cell.is_blank()) { continue }
+    if index < start or row.all(cell => cell.is_blank()) { continue }
     sale = read_row(header, row.map(cell => unicode.trim(cell)), edition, today) else {
       list.unread.push(index + 1)
       continue
@@ -42,16 +42,26 @@ pub fn read(book: Book, text: Str, edition: EditionId, today: Date) -> SalesList
   list
 }
 
-fn is_header(row: [Text]) -> Bool {
-  not row.any(cell => cell.has('@')) and column(row, "email") is not none
+// A title may come before the header, and even mention email, but it has fewer cells.
+fn header_row(rows: [List<Text>]) -> Int? {
+  above_addresses = rows.find_where(row => row.any(cell => cell.has('@'))) else rows.size
+  List
+    .filled_by(above_addresses, at => at)
+    .filter(at => not columns(rows[at], "email").is_empty())
+    .min_by(at => -rows[at].count(cell => not cell.is_blank()))
 }
 
 // A shop's export may also name the product or the seller, so the buyer's column is preferred.
-fn column(header: [Text], word: Str) -> Int? {
+fn columns(header: [Text], word: Str) -> List<Int> {
   titles = header.map(title => unicode.lower(title.trim()).replace("-", ""))
-  titles.find_where(it => it.contains(word) and (it.contains("buyer") or it.contains("customer")))
-    else titles.find_where(it => it == word)
-    else titles.find_where(it => it.contains(word) and not is_about_product(it))
+  best = titles.filter_map(title => rank(title, word)).min() else return []
+  List.filled_by(titles.size, at => at).filter(at => rank(titles[at], word) == best)
+}
+
+fn rank(title: Str, word: Str) -> Int? {
+  if not title.contains(word) { return none }
+  if title.contains("buyer") or title.contains("customer") { return 1 }
+  if title == word { 2 } else if is_about_product(title) { none } else { 3 }
 }
 
 fn is_about_product(title: Str) -> Bool {
@@ -59,16 +69,17 @@ fn is_about_product(title: Str) -> Bool {
 }
 
 fn read_row(header: [Text], row: [Str], edition: EditionId, today: Date) -> Sale? {
-  email = try cells(header, row, "email").filter_map(cell => Email.read(cell)).first()
+  addresses = cells(header, row, "email").filter_map(cell => Email.read(cell))
+  [email] = Set.of(addresses).into_list() else return none
   date = cells(header, row, "date").filter_map(date_in).first() else today
   name = cells(header, row, "name").first_where(is_name) else email.local_part
   Sale { name, email, edition, delivery: :download, date }
 }
 
-// The cell that the header names, or with no header, all of them.
+// The cells that the header names, or with no header, all of them.
 fn cells(header: [Text], row: [Str], word: Str) -> List<Str> {
   if header.is_empty() { return row.list() }
-  [row.get(column(header, word) else return []) else return []]
+  columns(header, word).filter_map(at => row.get(at))
 }
 
 // Any time of day after the date is passed over.

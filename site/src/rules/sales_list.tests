@@ -35,6 +35,7 @@ test "a header is found under a title" {
   text =
     "Sales for March\nProduct,Seller email,Buyer email,Name\nHat,me@example.com,ann@example.com,Ann"
   expect sales_in(text) == ["Ann ann@example.com 2026-01-01"]
+  expect sales_in("Email list,\nName,Email\nCy,no email\nAnn,ann@example.com") == sales_in(text)
 }
 
 test "a row with several addresses isn't taken to be its first" {
