@@ -95,3 +95,9 @@ test "a sale with a slip that's struck out, and entered again as a PDF, has told
   expect tab.texts(css(".owed")) == ["Still to be told: No. 2 · No. 3. Open the notice"]
   expect tab.count(css(".history li")) == 0
 }
+
+test "a double click strikes out one sale" {
+  tab = open_tab("/#buyers/morag.tulloch@example.com")
+  tab.double_click("Strike out Voe Kep, first edition")
+  expect tab.count(css(".purchases li")) == 1
+}
