@@ -121,3 +121,18 @@ test "Ctrl+Z undoes a change, but not from behind a form" {
   tab.press("ctrl+shift+z")
   expect not tab.is_visible("It's right")
 }
+
+test "a double click on any button that changes the book makes one change" {
+  set_time_limit(2m)
+  (screen, button) = each(
+    ("buyers/annika.vogel@example.com", "Strike out Voe-Mütze, German edition"),
+    ("corrections/2", "It's right"),
+    ("corrections/2", "It has the mistake"),
+    ("notices", "Mark as sent"),
+    ("shelf", "Done for Voe Kep, first edition"),
+  )
+  tab = open_tab("/#" + screen)
+  tab.double_click(button)
+  tab.click("Undo")
+  expect tab.is_disabled("Undo")
+}
