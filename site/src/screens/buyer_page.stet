@@ -44,8 +44,9 @@ pub view BuyerPage(email: Email, buyer: Buyer) {
     <section>
       <h2>"Bought"</h2>
       if buyer.purchases.is_empty() { <p class="muted">"Nothing."</p> }
-      <ul class="list purchases">
-        for index, bought in buyer.purchases key index {
+      <ul class="list purchases" tabindex="-1">
+        // Every key changes when a sale goes, so a double click can't strike out the next one too.
+        for index, bought in buyer.purchases key "{index} of {buyer.purchases.size}" {
           <PurchaseRow email={email} bought={bought}/>
         }
       </ul>
