@@ -95,3 +95,18 @@ test "an edition that's been sold can't be removed" {
   expect tab.is_visible("That can't be done. Solveig Haugen has bought that edition.")
   expect tab.count(css(".editions tbody tr")) == 8
 }
+
+test "a form that was opened earlier doesn't erase a chart that another tab has noted" {
+  (one, other) = (open_tab("/#patterns"), open_tab("/#patterns"))
+  for tab in [one, other] {
+    tab.click("Change Simmer Dim Hap")
+    tab.click("Edit")
+  }
+
+  other.type("Charts", "Peerie star,")
+  other.click("Save pattern")
+  one.type("Name", "Simmer Hap")
+  one.click("Save pattern")
+  expect other.texts(css(".pattern .badge")).last() == "Peerie star (shared)"
+  expect one.value("Name") == "Simmer Hap"
+}
