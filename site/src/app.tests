@@ -136,3 +136,25 @@ test "a double click on any button that changes the book makes one change" {
   tab.click("Undo")
   expect tab.is_disabled("Undo")
 }
+
+test "no form saves over what another tab has changed since it opened" {
+  set_time_limit(2m)
+  (screen, menu, field, save) = each(
+    ("patterns", "Change Voe Kep", ("Name", "Kep"), "Save pattern"),
+    ("patterns", "Change Voe Kep, first edition", ("Title", "Kep"), "Save edition"),
+    ("corrections/1", "", ("It first appeared in", "Voe Kep, second edition"), "Save and trace"),
+    ("buyers/ruth.okafor@example.com", "", ("Name", "Ruth Ure"), "Save buyer"),
+  )
+  (one, other) = (open_tab("/#" + screen), open_tab("/#" + screen))
+  for tab in [one, other] {
+    if not menu.is_empty() { tab.click(menu) }
+    tab.click("Edit")
+  }
+
+  other.type(field.0, field.1)
+  other.click(save)
+  saved = other.stored(:unsent, "corrections-book")
+  one.click(save)
+  expect saved is not none and one.stored(:unsent, "corrections-book") == saved
+  expect one.has_text(css("dialog"), "Another tab has changed this")
+}
