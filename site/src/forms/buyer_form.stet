@@ -1,22 +1,25 @@
 // Changes a buyer's name or address.
 import email { Email }
 import router
+import ../rules/book { refuse_if_changed }
 import ../rules/sales
 import ../state
 import ./form_dialog { FormDialog }
 
 pub view BuyerForm(email: Email, initial_name: Str, on.close) {
+  var opened_name: Text? = initial_name
   var name: Text = initial_name
   var address = "{email}"
   var problem: Text? = none
 
   fn save() {
     (new_name, new_email) = sales.read_person(@name, @address)
-    (was, now) = (copy email, "{new_email}")
-    state.change(
-      "Changed {new_name}'s details.",
-      book => sales.change_details(edit book, was, new_name, new_email),
-    )
+    (was, now, opened) = (copy email, "{new_email}", copy @opened_name)
+    state.change("Changed {new_name}'s details.", book => {
+      refuse_if_changed(opened, book.buyers.get(was)?.name)
+      sales.change_details(edit book, was, new_name, new_email)
+    })
+
     on.close()
     router.replace("#buyers/{now}")
   }

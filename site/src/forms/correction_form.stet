@@ -1,6 +1,7 @@
 // Records a correction, or amends one.
 import icons { Icon }
 import router
+import ../rules/book { refuse_if_changed }
 import ../rules/catalog { Part }
 import ../rules/correcting
 import ../rules/correction { Correction, CorrectionId, Wording }
@@ -23,17 +24,13 @@ pub view RecordButton() {
 }
 
 pub view CorrectionForm(id: CorrectionId?, on.close) {
-  var draft = if saved(id) is some(correction) {
-    CorrectionDraft.of(correction)
-  } else {
-    CorrectionDraft {}
-  }
-
+  var opened = saved(id).map(CorrectionDraft.of)
+  var draft = @opened else CorrectionDraft {}
   var problem: Text? = none
   live is_settled = id is some(number) and correcting.has_gone_out(state.book, number)
 
   fn submit() {
-    save(id, @draft) catch refusal {
+    save(id, @opened, @draft) catch refusal {
       @problem = refusal.reason
       return
     }
@@ -83,10 +80,13 @@ pub view CorrectionForm(id: CorrectionId?, on.close) {
 
 fn saved(id: CorrectionId?) -> Correction? { state.book.corrections.get(try id) }
 
-fn save(id: CorrectionId?, draft: CorrectionDraft) {
+fn save(id: CorrectionId?, opened: CorrectionDraft?, draft: CorrectionDraft) {
   correction = draft.finish(state.catalog, state.today())
   if id is some(number) {
-    state.change("Changed No. {number}.", book => correcting.amend(edit book, number, correction))
+    state.change("Changed No. {number}.", book => {
+      refuse_if_changed(opened, book.corrections.get(number).map(CorrectionDraft.of))
+      correcting.amend(edit book, number, correction)
+    })
   } else {
     number = correcting.next_id(state.book)
     state.change("Recorded No. {number}.", book => correcting.record(edit book, correction))

@@ -1,6 +1,7 @@
 // Adds an edition, or changes one.
 import text_search
 import widgets/combobox
+import ../rules/book { refuse_if_changed }
 import ../rules/catalog { Edition, Part, PatternId }
 import ../rules/describe
 import ../rules/edition_draft { EditionDraft }
@@ -14,7 +15,7 @@ pub view EditionForm(initial: EditionDraft, on.close) {
   live charts = @edition.pieces.filter(piece => piece.part is :chart(_))
 
   fn submit() {
-    save(@draft, @edition.name()) catch refusal {
+    save(initial, @draft, @edition.name()) catch refusal {
       @problem = refusal.reason
       return
     }
@@ -54,8 +55,17 @@ pub view EditionForm(initial: EditionDraft, on.close) {
   </FormDialog>
 }
 
-fn save(draft: EditionDraft, name: Str) {
-  state.change("Saved {name}.", book => draft.save(edit book))
+fn save(opened: EditionDraft, draft: EditionDraft, name: Str) {
+  state.change("Saved {name}.", book => {
+    if draft.id is some(id) {
+      refuse_if_changed(
+        some(copy opened),
+        book.catalog.editions.get(id).map(it => EditionDraft.of(id, it)),
+      )
+    }
+
+    draft.save(edit book)
+  })
 }
 
 view Imprint(edit draft: EditionDraft) {

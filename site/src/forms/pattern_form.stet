@@ -2,6 +2,7 @@
 import text_search
 import unicode
 import widgets/combobox { Option }
+import ../rules/book { refuse_if_changed }
 import ../rules/catalog { Catalog, Pattern, PatternId }
 import ../rules/describe
 import ../rules/publishing
@@ -14,7 +15,7 @@ pub view PatternForm(id: PatternId?, initial: Pattern, on.close) {
   live charts = state.catalog.charts_of(state.catalog.patterns.keys())
 
   fn submit() {
-    save(id, Pattern { ..@draft, name: unicode.trim(@draft.name) }) catch refusal {
+    save(id, initial, Pattern { ..@draft, name: unicode.trim(@draft.name) }) catch refusal {
       @problem = refusal.reason
       return
     }
@@ -50,8 +51,14 @@ pub view PatternForm(id: PatternId?, initial: Pattern, on.close) {
   </FormDialog>
 }
 
-fn save(id: PatternId?, pattern: Pattern) {
-  state.change("Saved {pattern.name}.", book => publishing.save_pattern(edit book, id, pattern))
+fn save(id: PatternId?, opened: Pattern, pattern: Pattern) {
+  state.change("Saved {pattern.name}.", book => {
+    if id is some(number) {
+      refuse_if_changed(some(copy opened), book.catalog.patterns.get(number))
+    }
+
+    publishing.save_pattern(edit book, id, pattern)
+  })
 }
 
 // A field of chips, which offers the names that are known and takes new ones.

@@ -20,6 +20,15 @@ pub data Book is Json {
 // Why a change wasn't made, in a sentence for the designer.
 pub data Refusal { reason: Text }
 
+// A form saves all of a record, so it would erase whatever was saved since it opened.
+pub fn refuse_if_changed<T: Equal>(opened: T, now: T) {
+  if now != opened {
+    fail Refusal {
+      reason: "Another tab has changed this since you opened it. Cancel, and open it again.",
+    }
+  }
+}
+
 pub fn Book.shelf(self, edition: EditionId) -> Shelf { @shelves.get(edition) else Shelf {} }
 
 // Whether every buyer is as they were, apart from those at the given addresses.
