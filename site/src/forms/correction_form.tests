@@ -123,3 +123,10 @@ test "the form says which language its main wording will be saved in" {
   tab.type("It first appeared in", "Voe-Mütze, German edition")
   expect tab.texts(css(".main-language")) == ["Wording in German"]
 }
+
+test "a stray Escape doesn't throw away a wording" {
+  tab = start("Voe Kep")
+  word(tab, "96 sts", "98 sts")
+  tab.press("escape")
+  expect tab.count(css(".form-dialog")) == 1
+}

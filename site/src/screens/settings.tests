@@ -51,3 +51,12 @@ test "a change that can't be saved is said to be so, and is in the backup" {
   tab.press("enter")
   expect tab.is_visible("Changed the signature.") and not tab.is_visible("Download a backup now")
 }
+
+test "the browser asks before a change that couldn't be saved is left behind" {
+  tab = open_tab("/#notices")
+  is_full = each(true, false)
+  tab.set_storage_full(is_full)
+  tab.click("Mark as sent")
+  tab.reload()
+  expect tab.browser_messages().has("Leave site?") == is_full
+}
