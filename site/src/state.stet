@@ -1,5 +1,6 @@
 // The book that's open, which is saved in the browser. Every change to it goes through `change`.
 import locale
+import router
 import storage
 import time { Date }
 import extra/undo
@@ -35,6 +36,12 @@ pub live is_unreadable = @store.is_unreadable
 pub live has_save_failed = @store.has_failed
 pub live can_undo = @history.can_undo()
 pub live can_redo = @history.can_redo()
+
+task guard_unsaved_book {
+  run while @has_save_failed
+
+  await router.ask_before_leaving("Your last change isn't saved. Leave anyway?")
+}
 
 // `done` tells the designer what happened, now and if she undoes it.
 pub fn change(done: Str, make_change: pure fn(edit Book) fails Refusal) {

@@ -1,11 +1,34 @@
 // What every form has in common.
+import router
 import widgets/dialog
 
-// A click outside doesn't close it, so a slip of the mouse loses no typing.
+// A click outside doesn't close it, and Escape asks first, so a slip loses no typing.
 pub view FormDialog(title: Str, accept: Str, problem: Str?, on.submit, on.close, children: view()) {
-  <dialog.AlertDialog class="form-dialog" role="dialog" aria-label={title} on.close={on.close()}>
+  var has_typing = false
+
+  task guard_typing {
+    run while @has_typing
+
+    await router.ask_before_leaving("Leave without saving?")
+  }
+
+  action dismiss() {
+    skip if running
+
+    if not @has_typing
+        or await dialog.confirm(
+          "Discard what you've typed?",
+          accept: "Discard it",
+          decline: "Keep editing",
+          is_destructive: true,
+        ) {
+      await on.close()
+    }
+  }
+
+  <dialog.AlertDialog class="form-dialog" role="dialog" aria-label={title} on.close={dismiss()}>
     <h2>{title}</h2>
-    <form on.submit={on.submit()}>
+    <form on.input={@has_typing = true} on.submit={on.submit()}>
       children()
       <footer>
         if problem is some(reason) { <p class="alert danger" role="alert">{reason}</p> }
