@@ -50,3 +50,15 @@ test "with its box cleared nothing is changed back, and slips with nothing left 
   tab.click("Done for Voe Kep, first edition")
   expect tab.texts(css(".job"))[0] == "No slip is needed."
 }
+
+test "a translation that's still to check isn't said to have printed the change" {
+  tab = open_tab("/#corrections/2")
+  tab.click("Withdraw")
+  expect tab.texts(css(".reversal p"))[0] == "The change was printed in Voe Kep, second edition."
+  tab.click("Withdraw it")
+  expect tab.is_disabled(css("[aria-label=Undo]"))
+
+  for step in ["Cancel", "It has the mistake", "Withdraw", "Withdraw it"] { tab.click(step) }
+  tab.visit("/#corrections/5")
+  expect tab.texts(css(".holders tbody td:first-child")) == ["Ruth Okafor"]
+}
