@@ -16,7 +16,7 @@ pub view WithdrawalForm(id: CorrectionId, correction: Correction, on.close) {
 
   fn submit() {
     withdrawal = Withdrawal { date: state.today(), reason: unicode.trim(@reason) }
-    withdraw(id, withdrawal, if @changes_back { @reversal } else { none }) catch refusal {
+    withdraw(id, withdrawal, @changes_back and @reversal is not none) catch refusal {
       @problem = refusal.reason
       return
     }
@@ -53,16 +53,11 @@ pub view WithdrawalForm(id: CorrectionId, correction: Correction, on.close) {
   </FormDialog>
 }
 
-fn withdraw(id: CorrectionId, withdrawal: Withdrawal, reversal: Correction?) {
-  next = correcting.next_id(state.book)
-  done = if reversal is none {
-    "Withdrew No. {id}."
+fn withdraw(id: CorrectionId, withdrawal: Withdrawal, changes_back: Bool) {
+  if changes_back {
+    done = "Withdrew No. {id}, and recorded No. {correcting.next_id(state.book)}."
+    state.change(done, book => correcting.withdraw_and_reverse(edit book, id, withdrawal))
   } else {
-    "Withdrew No. {id}, and recorded No. {next}."
+    state.change("Withdrew No. {id}.", book => correcting.withdraw(edit book, id, withdrawal))
   }
-
-  state.change(done, book => {
-    correcting.withdraw(edit book, id, withdrawal)
-    if reversal is some(back) { correcting.record(edit book, back) }
-  })
 }

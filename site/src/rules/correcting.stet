@@ -166,6 +166,22 @@ pub fn withdraw(edit book: Book, id: CorrectionId, withdrawal: Withdrawal) {
   book.corrections[id].withdrawal = withdrawal
 }
 
+// Withdraws a correction, and records another that changes it back wherever it was printed.
+pub fn withdraw_and_reverse(edit book: Book, id: CorrectionId, withdrawal: Withdrawal) {
+  spec next = next_id(old book)
+  claim if succeeds {
+    every edition: EditionId {
+      (book.corrections.get(next) is some(back)
+          and trace.standing(book.catalog, back, edition) == :faulty)
+        == (trace.standing(book.catalog, (old book).corrections[id], edition) == :fixed)
+    }
+  }
+
+  correction = copy existing(book, id)
+  withdraw(edit book, id, withdrawal)
+  if reversal(book.catalog, correction, withdrawal.date) is some(back) { record(edit book, back) }
+}
+
 // A translation of fixed text is taken to have the change, as it's taken to have any mistake in
 // its source. An edition that prints none of the sizes has no change to take back.
 spec fn printed_the_change(catalog: Catalog, correction: Correction, id: EditionId) -> Bool {
