@@ -2,7 +2,7 @@
 import unicode
 import ../rules/correcting
 import ../rules/correction { Correction, CorrectionId, Withdrawal }
-import ../rules/tally
+import ../rules/trace { Standing }
 import ../state
 import ./form_dialog { FormDialog }
 
@@ -40,10 +40,13 @@ pub view WithdrawalForm(id: CorrectionId, correction: Correction, on.close) {
       }
     </p>
     <label>"Why, for the follow-up" <textarea autofocus value={edit @reason}></textarea></label>
-    if @reversal is some(back) {
-      names = tally.faulty_editions(state.book, back).map(it => state.catalog.edition(it).name())
+    if @reversal is not none {
+      (fixed, unchecked) = (names(correction, :fixed), names(correction, :unchecked))
       <div class="alert warning stack reversal">
-        <p>"The change was printed in {names.join("; ")}."</p>
+        if not fixed.is_empty() { <p>"The change was printed in {fixed}."</p> }
+        if not unchecked.is_empty() {
+          <p>"It may be in {unchecked}. To change it back, cancel and check that first."</p>
+        }
         <label>
           <input type="checkbox" checked={edit @changes_back}/>
           "Record a correction that changes it back"
@@ -51,6 +54,11 @@ pub view WithdrawalForm(id: CorrectionId, correction: Correction, on.close) {
       </div>
     }
   </FormDialog>
+}
+
+fn names(correction: Correction, standing: Standing) -> Text {
+  editions = trace.editions_that_are(state.catalog, correction, standing)
+  editions.map(id => state.catalog.edition(id).name()).join("; ")
 }
 
 fn withdraw(id: CorrectionId, withdrawal: Withdrawal, changes_back: Bool) {

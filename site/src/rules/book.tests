@@ -158,7 +158,7 @@ fn Model.questions(self, number: Int) -> List<Int> {
 fn Model.change_back(edit self, number: Int) {
   it = copy @mistakes[number]
   editions = range_of(@editions)
-  if not editions.any(edition => @standing(number, edition) is :fixed | :unchecked) { return }
+  if not editions.any(edition => @standing(number, edition) == :fixed) { return }
 
   seen = editions.filter(edition => edition == it.origin or it.marks.has(edition))
   changed = seen.filter(edition => @editions[edition].pages.get(number) == :mended)
@@ -223,6 +223,7 @@ fn Model.take_step(edit self, step: Step) {
     }
     :withdraw(pick, changes_back) => {
       number = pick % @mistakes.size
+      if changes_back and not @questions(number).is_empty() { return }
       if changes_back and not @mistakes[number].is_withdrawn { @change_back(number) }
       @mistakes[number].is_withdrawn = true
     }
@@ -327,9 +328,12 @@ fn take_step(edit book: Book, step: Step) {
     }
     :withdraw(pick, changes_back) => {
       id = picked_correction(book, pick)
-      reversal = correcting.reversal(book.catalog, book.corrections[id], day)
-      correcting.withdraw(edit book, id, Withdrawal { date: day, reason: "" }) catch _ { return }
-      if changes_back and reversal is some(back) { correcting.record(edit book, back) }
+      withdrawal = Withdrawal { date: day, reason: "" }
+      if changes_back {
+        correcting.withdraw_and_reverse(edit book, id, withdrawal) catch _ { return }
+      } else {
+        correcting.withdraw(edit book, id, withdrawal) catch _ { return }
+      }
     }
     :save_unchanged(garment, pick) => {
       pattern = copy book.catalog.pattern(pattern_of(garment))
@@ -490,6 +494,8 @@ test "a joined buyer who was told of a chart's mistake hears of its withdrawal a
     :sell(:cy, 3, false),
     :join(:bo, :cy),
     :strike_out(:cy, 0),
+    :withdraw(1, true),  // This is refused until the German collection has been checked.
+    :mark(1, 4, :is_right),
     :withdraw(1, true),
   ])
   expect notices.drafts(book).map(it => (it.to, it.items)) == [

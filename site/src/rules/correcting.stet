@@ -169,6 +169,10 @@ pub fn withdraw(edit book: Book, id: CorrectionId, withdrawal: Withdrawal) {
 // Withdraws a correction, and records another that changes it back wherever it was printed.
 pub fn withdraw_and_reverse(edit book: Book, id: CorrectionId, withdrawal: Withdrawal) {
   spec next = next_id(old book)
+  claim succeeds
+    == ((old book).corrections.get(id) is some(was)
+      and was.withdrawal is none
+      and every edition: EditionId { trace.standing(book.catalog, was, edition) != :unchecked })
   claim if succeeds {
     every edition: EditionId {
       (book.corrections.get(next) is some(back)
@@ -178,23 +182,29 @@ pub fn withdraw_and_reverse(edit book: Book, id: CorrectionId, withdrawal: Withd
   }
 
   correction = copy existing(book, id)
+  if trace.editions_that_are(book.catalog, correction, :unchecked).first() is some(unchecked) {
+    fail Refusal { reason: "Check {book.catalog.edition(unchecked).name()} first." }
+  }
+
+  number = next_id(book)
   withdraw(edit book, id, withdrawal)
-  if reversal(book.catalog, correction, withdrawal.date) is some(back) { record(edit book, back) }
+  if reversal(book.catalog, correction, withdrawal.date) is some(back) {
+    book.corrections[number] = back
+  }
 }
 
-// A translation of fixed text is taken to have the change, as it's taken to have any mistake in
-// its source. An edition that prints none of the sizes has no change to take back.
-spec fn printed_the_change(catalog: Catalog, correction: Correction, id: EditionId) -> Bool {
+// An edition that prints none of the sizes has no change to take back.
+spec fn may_have_the_change(catalog: Catalog, correction: Correction, id: EditionId) -> Bool {
   trace.standing(catalog, correction, id) is :fixed | :unchecked
 }
 
 // If a correction was wrong, so is each edition that printed it. This is the correction that
 // changes them back, or none if no edition did.
 pub fn reversal(catalog: Catalog, correction: Correction, today: Date) -> Correction? {
-  claim (result is none) == every id: EditionId { not printed_the_change(catalog, correction, id) }
+  claim (result is none) == every id: EditionId { not may_have_the_change(catalog, correction, id) }
   claim if result is some(back) {
     every id: EditionId {
-      (trace.standing(catalog, back, id) == :faulty) == printed_the_change(catalog, correction, id)
+      (trace.standing(catalog, back, id) == :faulty) == may_have_the_change(catalog, correction, id)
     }
   }
 
@@ -251,7 +261,7 @@ pub fn reversal(catalog: Catalog, correction: Correction, today: Date) -> Correc
 
   prove mirrors(catalog, correction, back)
   prove every id: EditionId {
-    (trace.standing(catalog, back, id) == :faulty) == printed_the_change(catalog, correction, id)
+    (trace.standing(catalog, back, id) == :faulty) == may_have_the_change(catalog, correction, id)
   } by {
     mirror_follows_the_fix(catalog, correction, back, id)
   }

@@ -93,7 +93,7 @@ test "amending a withdrawn correction doesn't bring it back" {
   expect notices.drafts(book).is_empty()
 }
 
-test "a translation that's still to check is taken to have printed the change" {
+test "a translation that's still to check may have printed the change" {
   var book = hat_book()
   publishing.add_edition(edit book, edition("French", hat, 3), [])
   back = reversal(book.catalog, mistake(hat, 1, right_in: [3]), day) else panic("3 printed it")

@@ -15,12 +15,25 @@ pub fn standing(catalog: Catalog, correction: Correction, id: EditionId) -> Stan
   if found != :clear and not prints_a_size(catalog, correction, id) { :other_sizes } else { found }
 }
 
+pub fn editions_that_are(
+  catalog: Catalog,
+  correction: Correction,
+  wanted: Standing,
+) -> List<EditionId> {
+  claim every id: EditionId {
+    result.has(id)
+      == (catalog.prints(id, correction.part) and standing(catalog, correction, id) == wanted)
+  }
+
+  catalog.printings(correction.part).filter(id => standing(catalog, correction, id) == wanted)
+}
+
 pub fn is_faulty(catalog: Catalog, correction: Correction, id: EditionId) -> Bool {
   standing(catalog, correction, id) == :faulty
 }
 
-// The same, whichever sizes the edition prints. So a mistake still passes through an edition that
-// left its size out, to a later one that puts that size back.
+// An edition's standing, whichever sizes it prints. So a mistake still passes through an edition
+// that left its size out, to a later one that puts that size back.
 pub fn text_standing(catalog: Catalog, correction: Correction, id: EditionId) -> Standing {
   claim terminates
   claim result != :other_sizes
