@@ -1,6 +1,7 @@
 import ./catalog { PatternId, PatternSize }
+import ./correction { Withdrawal }
 import ./example
-import ./fixtures { add_buyer, address }
+import ./fixtures { add_buyer, address, day }
 
 fn letter_to(book: Book, name: Str) -> Letter {
   notice = notices.drafts(book).first_where(it => it.to == address(name)) else panic("no notice")
@@ -91,4 +92,10 @@ test "a follow-up still says what to ignore once the sale has been struck out" {
   book.buyers[address("hazel.mouat")].purchases.clear()
   text = letter_to(book, "hazel.mouat").text()
   expect text.contains("108 stitches.\n  Border, pick-up round\n  Ignore: Pick up 106 sts")
+}
+
+test "a follow-up says which size it's about" {
+  var book = example.book()
+  book.corrections[CorrectionId(3)].withdrawal = Withdrawal { date: day, reason: "I miscounted." }
+  expect letter_to(book, "tomoko.sato").text().contains("Gruting Yoke\nSize XL\nI miscounted.")
 }
