@@ -34,14 +34,18 @@ spec fn fits(book: Book, entry: Entry, owned: [EditionId]) -> Bool {
   catalog = book.catalog
   correction = book.corrections.get(entry.id) else return false
   faulty = faulty_copies(catalog, correction, owned)
-  sizes = affected_sizes(catalog, correction, faulty)
+  sizes = if faulty.is_empty() {
+    correction.sizes
+  } else {
+    affected_sizes(catalog, correction, faulty)
+  }
+
   names_just(catalog, correction, entry.versions, faulty)
     and (if faulty.is_empty() {
       entry.versions is [only] and only.wording == correction.wording
     })
     and entry.is_withdrawn == (correction.withdrawal is not none)
-    and entry.detail
-      == (correction.withdrawal?.reason else describe.sizes(catalog, correction, sizes))
+    and entry.detail == describe.sizes(catalog, correction, sizes)
 }
 
 // Whether each of the copies is named, under the wording in its own language, and no other is.
