@@ -13,7 +13,7 @@ test "a withdrawal is followed up with those who were told, and comes off the sl
 
   tab.click("Not yet")
   expect tab.texts(css(".entry h3")) == ["No. 3 is withdrawn: Gruting Yoke"]
-  expect tab.is_visible("62 was right.")
+  expect tab.texts(css(".entry > .detail")) == ["Size XL", "62 was right."]
   expect tab.texts(css(".recipients a", showing: "Callum"))[0].ends_with("Isbister No. 2")
 
   tab.visit("/#shelf")

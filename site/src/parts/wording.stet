@@ -23,7 +23,8 @@ pub view Change(wording: Wording, is_withdrawn: Bool = false) {
 pub view EntryView(entry: Entry, names_copies: Bool = true) {
   <div class="entry" class.withdrawn={entry.is_withdrawn}>
     <h3>{entry.heading()}</h3>
-    if not entry.detail.is_empty() { <p class="detail">{entry.detail}</p> }
+    <p class="detail">{entry.sizes}</p>
+    if not entry.reason.is_empty() { <p class="detail">{entry.reason}</p> }
     for index, version in entry.versions key index {
       <div class="version">
         if names_copies and not version.copies.is_empty() {

@@ -14,8 +14,9 @@ pub data Entry {
   key id: CorrectionId,
   title: Text,
   is_withdrawn: Bool,
-  // The sizes that are affected, or the reason for a withdrawal.
-  detail: Text,
+  sizes: Text,
+  // Why it was withdrawn, if the designer said.
+  reason: Text,
   versions: List<Version>,
   // The languages of the reader's copies for which the designer has given no wording.
   untranslated: List<Text>,
@@ -45,7 +46,8 @@ spec fn fits(book: Book, entry: Entry, owned: [EditionId]) -> Bool {
       entry.versions is [only] and only.wording == correction.wording
     })
     and entry.is_withdrawn == (correction.withdrawal is not none)
-    and entry.detail == describe.sizes(catalog, correction, sizes)
+    and entry.reason == (correction.withdrawal?.reason else "")
+    and entry.sizes == describe.sizes(catalog, correction, sizes)
 }
 
 // Whether each of the copies is named, under the wording in its own language, and no other is.
@@ -126,13 +128,19 @@ fn entry_for(book: Book, id: CorrectionId, owned: [EditionId]) -> Entry {
 
   (catalog, correction) = (book.catalog, book.corrections[id])
   copies = faulty_copies(catalog, correction, owned)
-  sizes = affected_sizes(catalog, correction, copies)
+  sizes = if copies.is_empty() {
+    copy correction.sizes
+  } else {
+    affected_sizes(catalog, correction, copies)
+  }
+
   languages = Set.of(copies.map(edition => catalog.edition(edition).language))
   Entry {
     id,
     title: catalog.part_name(correction.part),
     is_withdrawn: correction.is_withdrawn(),
-    detail: correction.withdrawal?.reason else describe.sizes(catalog, correction, sizes),
+    sizes: describe.sizes(catalog, correction, sizes),
+    reason: correction.withdrawal?.reason else "",
     versions: versions(catalog, correction, copies),
     untranslated: languages.into_list()
       .filter(it => it != correction.language and not correction.translations.has(it)),
@@ -202,7 +210,7 @@ pub fn Letter.text(self) -> Text {
 }
 
 fn Entry.text(self) -> Text {
-  var lines: List<Text> = [@heading(), @detail]
+  var lines: List<Text> = [@heading(), @sizes, @reason]
   for version in @versions {
     wording = version.wording
     if not version.copies.is_empty() { lines.push("In {version.copies.join("; ")}") }

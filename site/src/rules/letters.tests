@@ -47,6 +47,7 @@ test "a follow-up says what to ignore, and why" {
     I have to take back a correction that I gave you.
 
     No. 4 is withdrawn: Simmer Dim Hap
+    All sizes
     I miscounted. The six shells need all 108 stitches.
     In Simmer Dim Hap, first edition
       Border, pick-up round
@@ -65,9 +66,9 @@ test "a letter leaves out a size that the reader's copy doesn't print" {
     PatternSize { pattern: PatternId(2), name: "L" },
     PatternSize { pattern: PatternId(2), name: "XL" },
   ]
-  expect letter_to(book, "elspeth.jamieson").entries[0].detail
+  expect letter_to(book, "elspeth.jamieson").entries[0].sizes
     == "Sizes Child of Voe Kep; L of Gruting Yoke"
-  expect letter_to(book, "callum.isbister").entries[0].detail == "Sizes L and XL of Gruting Yoke"
+  expect letter_to(book, "callum.isbister").entries[0].sizes == "Sizes L and XL of Gruting Yoke"
 }
 
 test "an entry names just those of the reader's copies that have the mistake" {
@@ -83,7 +84,7 @@ test "a slip leaves out a size that only another edition prints" {
   var book = example.book()
   (sleeve, yoke) = (CorrectionId(3), PatternId(2))
   book.corrections[sleeve].sizes = ["L", "XL"].map(name => PatternSize { pattern: yoke, name })
-  expect [3, 5].map(number => slip(book, EditionId(number), [sleeve])[0].detail)
+  expect [3, 5].map(number => slip(book, EditionId(number), [sleeve])[0].sizes)
     == ["Sizes L and XL", "Size L"]
 }
 
