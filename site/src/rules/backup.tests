@@ -24,3 +24,9 @@ test "a book from before sales kept their slips is read, and its buyers still kn
   text = json.encode(example.book()).replace(`,"slip":[]`, "").replace(`"notice"`, `"slip"`)
   expect read(text).map(notices.drafts) == notices.drafts(example.book())
 }
+
+test "a book whose next edition could have no id isn't read" {
+  var book = example.book()
+  book.catalog.editions[EditionId(Int.max_value())] = book.catalog.edition(EditionId(1))
+  expect read(json.encode(book)) is none
+}
