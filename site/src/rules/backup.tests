@@ -1,7 +1,9 @@
-import ./catalog { EditionId }
+import ./catalog { EditionId, Pattern, PatternId }
+import ./correcting
 import ./correction { CorrectionId }
 import ./example
 import ./notices
+import ./publishing
 
 test "a book reads back as it was written" {
   expect read(json.encode(example.book())) == example.book()
@@ -29,4 +31,20 @@ test "a book whose next edition could have no id isn't read" {
   var book = example.book()
   book.catalog.editions[EditionId(Int.max_value())] = book.catalog.edition(EditionId(1))
   expect read(json.encode(book)) is none
+}
+
+test "a book is read only if its ids count from 1, and there's a next one of each kind" {
+  id = each(Int.min_value(), -2, 0, 99, Int.max_value() - 1, Int.max_value())
+  var book = example.book()
+  match each("pattern", "edition", "correction") {
+    "pattern" => book.catalog.patterns[PatternId(id)] = Pattern { name: "Mitts" }
+    "edition" => book.catalog.editions[EditionId(id)] = book.catalog.edition(EditionId(1))
+    else => book.corrections[CorrectionId(id)] = book.corrections[CorrectionId(1)]
+  }
+
+  restored = read(json.encode(book))
+  expect (restored is not none) == (0 < id < Int.max_value())
+  book = restored else return
+  publishing.save_pattern(edit book, none, Pattern { name: "Socks" })
+  expect book.catalog.next_edition_id() > 0 and correcting.next_id(book) > 0
 }
