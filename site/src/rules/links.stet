@@ -8,7 +8,8 @@ import ./settled
 // Whether everything that the book refers to is in it.
 pub spec fn is_whole(book: Book) -> Bool {
   catalog = book.catalog
-  (every _, edition in catalog.editions { is_whole_edition(catalog, edition) })
+  has_usable_ids(book)
+    and (every _, edition in catalog.editions { is_whole_edition(catalog, edition) })
     and (every _, correction in book.corrections { is_whole_correction(catalog, correction) })
     and (every _, buyer in book.buyers {
       (every bought in buyer.purchases { catalog.editions.has(bought.edition) })
@@ -70,6 +71,7 @@ pub fn start_over(edit book: Book, other: Book) {
 pub fn verify(book: Book) {
   claim succeeds == is_whole(book)
 
+  if not has_usable_ids(book) { fail Refusal { reason: "The book has run out of numbers." } }
   for _, edition in book.catalog.editions { verify_edition(book.catalog, edition) }
   for id, correction in book.corrections { verify_correction(book.catalog, id, correction) }
 
@@ -93,6 +95,13 @@ pub fn verify(book: Book) {
       fail Refusal { reason: "That correction is on a slip on the shelf. Withdraw it instead." }
     }
   }
+}
+
+// Ids count from 1, and the next one has to fit in an Int.
+fn has_usable_ids(book: Book) -> Bool {
+  book.catalog.patterns.all((id, _) => 0 < Int(id) < Int.max_value())
+    and book.catalog.editions.all((id, _) => 0 < Int(id) < Int.max_value())
+    and book.corrections.all((id, _) => 0 < Int(id) < Int.max_value())
 }
 
 fn verify_edition(catalog: Catalog, edition: Edition) {
