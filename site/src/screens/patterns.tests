@@ -110,3 +110,10 @@ test "a form that was opened earlier doesn't erase a chart that another tab has 
   expect other.texts(css(".pattern .badge")).last() == "Peerie star (shared)"
   expect one.value("Name") == "Simmer Hap"
 }
+
+test "a chart that's typed as the page shows it is shared" {
+  tab = open_tab("/#patterns")
+  tab.click("Add a pattern")
+  tab.type("Charts", "Peerie star chart,")
+  expect tab.is_visible("Peerie star is shared with Voe Kep and Gruting Yoke.")
+}
