@@ -117,3 +117,21 @@ test "a chart that's typed as the page shows it is shared" {
   tab.type("Charts", "Peerie star chart,")
   expect tab.is_visible("Peerie star is shared with Voe Kep and Gruting Yoke.")
 }
+
+test "however two patterns spell a chart, a correction has one such chart to choose" {
+  set_time_limit(2m)
+  tab = open_tab("/#patterns")
+  for (pattern, chart) in [
+    ("Voe Kep", each("Wave", "Wave Chart")),
+    ("Gruting Yoke", each("WAVE", "wave chart")),
+  ] {
+    tab.click("Change {pattern}")
+    tab.click("Edit")
+    tab.type("Charts", "{chart},")
+    tab.click("Save pattern")
+  }
+
+  tab.visit("/#corrections")
+  tab.click("Record a correction")
+  expect tab.texts(css("option")).count(name => name.lower_ascii() == "wave chart") == 1
+}
