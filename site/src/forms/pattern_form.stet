@@ -14,6 +14,11 @@ pub view PatternForm(id: PatternId?, initial: Pattern, on.close) {
   var problem: Text? = none
   live charts = state.catalog.charts_of(state.catalog.patterns.keys())
 
+  fn name_charts(typed: [Text]) {
+    names = typed.map(name => publishing.known_chart(state.catalog, name))
+    @draft.charts = publishing.distinct_names(names, @charts)
+  }
+
   fn submit() {
     save(id, initial, Pattern { ..@draft, name: unicode.trim(@draft.name) }) catch refusal {
       @problem = refusal.reason
@@ -31,13 +36,25 @@ pub view PatternForm(id: PatternId?, initial: Pattern, on.close) {
     on.close={on.close()}
   >
     <label>"Name" <input autofocus value={edit @draft.name}/></label>
-    <Names id="sizes" label="Sizes" known={initial.sizes} names={edit @draft.sizes}>
+    <Names
+      id="sizes"
+      label="Sizes"
+      known={initial.sizes}
+      names={@draft.sizes}
+      on.change={@draft.sizes = publishing.distinct_names(value, initial.sizes)}
+    >
       "Put a comma after each. Leave this empty if there's just one size."
       if id is not none {
         " A new size isn't in the editions that you've already recorded."
       }
     </Names>
-    <Names id="charts" label="Charts" known={@charts} names={edit @draft.charts}>
+    <Names
+      id="charts"
+      label="Charts"
+      known={@charts}
+      names={@draft.charts}
+      on.change={name_charts(value)}
+    >
       "Patterns that name the same chart share it, along with any mistake in it."
     </Names>
     for chart in @draft.charts {
@@ -62,7 +79,14 @@ fn save(id: PatternId?, opened: Pattern, pattern: Pattern) {
 }
 
 // A field of chips, which offers the names that are known and takes new ones.
-view Names(id: HtmlName, label: Str, known: [Text], edit names: List<Text>, children: view()) {
+view Names(
+  id: HtmlName,
+  label: Str,
+  known: [Text],
+  names: [Text],
+  on.change: List<Text>,
+  children: view(),
+) {
   var search = ""
 
   <div class="field">
@@ -71,10 +95,10 @@ view Names(id: HtmlName, label: Str, known: [Text], edit names: List<Text>, chil
       id={id}
       allows_custom={true}
       no_options=""
-      chosen={@names.map(option)}
+      chosen={names.map(option)}
       options={known.filter(name => text_search.contains(name, @search)).map(option)}
       on.search={@search = value}
-      on.change={@names = publishing.distinct_names(value.map(it => it.value), known)}
+      on.change={on.change(value.map(it => it.value))}
     />
     <small class="muted">children()</small>
   </div>

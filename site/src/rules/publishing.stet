@@ -190,6 +190,15 @@ pub fn known_spelling(typed: Str, known: [Text]) -> Text {
   known.first_where(name => is_same_name(name, typed)) else unicode.trim(typed)
 }
 
+// The page shows "Wave" as "Wave chart", so either names the same chart.
+pub fn known_chart(catalog: Catalog, typed: Str) -> Text {
+  shown = catalog.part_name(:chart(unicode.trim(typed)))
+  known = catalog.charts_of(catalog.patterns.keys())
+  known.first_where(name => is_same_name(name, typed))
+    else known.first_where(name => is_same_name(catalog.part_name(:chart(name)), shown))
+    else typed
+}
+
 pub fn distinct_names(typed: [Text], known: [Text]) -> List<Text> {
   var names = List<Text>()
   for each_typed in typed {
