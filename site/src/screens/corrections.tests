@@ -1,4 +1,4 @@
-import test_tabs { css, open_tab }
+import test_tabs { css, open_tab, role, wait }
 
 with test_tabs
 
@@ -101,4 +101,19 @@ test "a corrected edition is fixed, and every copy that's already out stays faul
   expect tab.texts(css(".node.fixed .names")).last() == "Voe Kep revised"
   expect tab.texts(css(".node.faulty h3")) == ["Voe Kep", "Voe-Mütze", "Westside Collection"]
   expect tab.texts(css(".holders tbody tr")) == holders
+}
+
+test "the keyboard can show the whole name of each edition in the tree, which its card may cut off" {
+  tab = open_tab("/#corrections/3")
+  tab.focus("Withdraw")
+  for name in [
+    "Gruting Yoke, first edition",
+    "Westside Collection, first printing",
+    "Westside Collection, reprint",
+  ] {
+    tab.press("tab")
+    wait(1s)
+    expect tab.is_focused("Options for {name}")
+    expect tab.texts(role(:tooltip)) == [name]
+  }
 }
