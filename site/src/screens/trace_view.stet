@@ -127,6 +127,7 @@ view EditionMenu(id: CorrectionId, correction: Correction, edition: EditionId) {
   <menus.Menu
     class="ghost icon small"
     aria-label="Options for {state.catalog.edition(edition).name()}"
+    data-tip={state.catalog.edition(edition).name()}
   >
     view label() { <Icon name={icons.ellipsis}/> }
     if edition == correction.origin or trace.is_faulty(state.catalog, correction, edition) {
