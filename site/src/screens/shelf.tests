@@ -60,3 +60,12 @@ test "a translation's slip is in its language, and an unchecked one is flagged" 
   expect tab.has_text(css(".pile", showing: "Voe-Mütze"), "Krone, Runde 1")
   expect tab.texts(css(".held-back")) == ["Check this translation for No. 2 before you sell it."]
 }
+
+test "the screen behind the slips takes up no paper" {
+  tab = open_tab("/#shelf")
+  tab.resize(720, 960)
+  tab.click("Print slips for {each("Gruting Yoke, first edition", "Westside Collection, reprint")}")
+  tab.set_printing(true)
+  expect tab.bounding_box(css("main")).height == 0.0
+  expect tab.bounding_boxes(css("dialog .slip")).all(slip => slip.height > 100.0)
+}
