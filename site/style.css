@@ -111,3 +111,8 @@ nav .count {
     line-height: 1rem;
   }
 }
+
+/* A dialog only covers the screen behind it, which would still be printed as blank sheets. */
+@media print {
+  .shell > main:has(dialog[open]) { height: 0; min-height: 0; padding: 0; overflow: hidden; }
+}
