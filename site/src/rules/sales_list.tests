@@ -84,3 +84,10 @@ test "however a list is laid out, each row is its buyer's sale or is reported" (
     == if is_unclear { "" } else { buyers.join(" ") }
   expect [lines.size - 1, lines.size].all(row => list.unread.has(row) == is_unclear)
 }
+
+test "a buyer with no email isn't taken for a header, wherever they are in the list" {
+  var lines: List<Text> = ["Dot,", "Ann,ann@example.com"]
+  lines.insert(each(0..=2), "Cy,{each("no email", "No e-mail given")}")
+  list = read(hat_book(), lines.join("\n"), EditionId(1), day)
+  expect (list.sales.map(it => it.name), list.unread.size) == (["Ann"], 2)
+}
