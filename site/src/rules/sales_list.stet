@@ -59,7 +59,8 @@ fn columns(header: [Text], word: Str) -> List<Int> {
 }
 
 fn rank(title: Str, word: Str) -> Int? {
-  if not title.contains(word) { return none }
+  // "No email" is a note about a buyer, and not a column's title.
+  if not title.contains(word) or title.starts_with("no ") { return none }
   if title.contains("buyer") or title.contains("customer") { return 1 }
   if title == word { 2 } else if is_about_product(title) { none } else { 3 }
 }
