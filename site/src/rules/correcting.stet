@@ -174,6 +174,12 @@ pub fn withdraw_and_reverse(edit book: Book, id: CorrectionId, withdrawal: Withd
       and was.withdrawal is none
       and every edition: EditionId { trace.standing(book.catalog, was, edition) != :unchecked })
   claim if succeeds {
+    was = (old book).corrections[id]
+    identical(book.corrections.get(id), some(Correction { ..was, withdrawal }))
+      and identical(book.corrections.get(next), reversal(book.catalog, was, withdrawal.date))
+  }
+
+  claim if succeeds {
     every edition: EditionId {
       (book.corrections.get(next) is some(back)
           and trace.standing(book.catalog, back, edition) == :faulty)
