@@ -1,8 +1,13 @@
 import test_tabs { BrowserTab, css, open_tab }
+import ../designer { open_letter, record_correction, waiting, withdraw }
 
 with test_tabs
 
-fn waiting(tab: BrowserTab) -> List<Text> { tab.texts(css(".recipients a > span:last-child")) }
+fn mark_all(tab: BrowserTab) {
+  tab.visit("/#notices")
+  tab.click("Mark all as sent")
+  tab.click("They've been sent")
+}
 
 test "each buyer is listed once, with just what they lack" {
   expect waiting(open_tab("/#notices")) == [
@@ -80,4 +85,35 @@ test "what another tab does while the question is open isn't marked as sent" {
   // Callum's letter had No. 3 in it, so he's owed its withdrawal too.
   expect waiting(one)
     == ["Callum Isbister No. 3 withdrawn", "Solveig Haugen No. 2", "Tomoko Sato No. 3 withdrawn"]
+}
+
+test "a correction that came after the download is still owed, even after a reload" {
+  tab = open_tab("/#notices")
+  tab.click("Download for mail merge")
+  record_correction(tab, "Simmer Dim Hap")
+  tab.reload()
+  mark_all(tab)
+  expect waiting(tab)
+    == ["Morag Tulloch No. 5", "Hazel Mouat No. 5", "Elspeth Jamieson No. 5", "Tomoko Sato No. 5"]
+}
+
+test "only a letter that has left the page is marked with the rest, and as it left" {
+  tab = open_tab("/")
+  open_letter(tab, "Callum")
+  tab.click("Copy")
+  withdraw(tab, 3)
+  mark_all(tab)
+  expect waiting(tab) == [
+    "Morag Tulloch No. 1 · No. 2 · No. 4 withdrawn",
+    "Annika Vogel No. 1 · No. 2",
+    "Callum Isbister No. 3 withdrawn",
+    "Priya Nair No. 2",
+    "Hazel Mouat No. 4 withdrawn",
+    "Elspeth Jamieson No. 2",
+    "Tomoko Sato No. 3 withdrawn",
+  ]
+
+  open_letter(tab, "Priya")
+  tab.click("Mark as sent")
+  expect waiting(tab).size == 6 and not waiting(tab).has("Priya Nair No. 2")
 }

@@ -1,6 +1,22 @@
-import test_tabs { css, open_tab }
+import test_tabs { BrowserTab, css, open_tab }
+import ../designer { record_correction }
 
 with test_tabs
+
+const reprint = "Westside Collection, reprint"
+
+fn print_slips(tab: BrowserTab) {
+  tab.visit("/#shelf")
+  tab.click("Print slips for {reprint}")
+  tab.click("Close")
+}
+
+// Returns what the pile then says.
+fn press_done(tab: BrowserTab) -> Text {
+  tab.visit("/#shelf")
+  tab.click("Done for {reprint}")
+  tab.texts(css(".job"))[3]
+}
 
 test "each pile says what to do, and shows its slip" {
   tab = open_tab("/#shelf")
@@ -68,4 +84,13 @@ test "the screen behind the slips takes up no paper" {
   tab.set_printing(true)
   expect tab.bounding_box(css("main")).height == 0.0
   expect tab.bounding_boxes(css("dialog .slip")).all(slip => slip.height > 100.0)
+}
+
+test "Done records the slip that was printed, and not a correction that came after" {
+  tab = open_tab("/")
+  print_slips(tab)
+  record_correction(tab, "Simmer Dim Hap")
+  expect press_done(tab) == "Replace the old slip in 6 copies."
+  print_slips(tab)
+  expect press_done(tab) == "Every copy has its slip."
 }
