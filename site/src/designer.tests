@@ -34,3 +34,34 @@ pub fn waiting(tab: BrowserTab) -> List<Text> {
   tab.visit("/#notices")
   tab.texts(css(".recipients a > span:last-child"))
 }
+
+// What can become of No. 5, a correction to the yoke's M, before its letter or slip is marked.
+pub type Afterthought = nothing | another | reworded | resized | renumbered | undone
+
+pub fn correct_the_yoke(tab: BrowserTab, right: Str = "98") {
+  begin_correction(tab, "Gruting Yoke", right: right)
+  tab.click("Gruting Yoke, M")
+  tab.click("Save and trace")
+}
+
+pub fn think_again(tab: BrowserTab, afterthought: Afterthought) {
+  tab.visit("/#corrections/5")
+  match afterthought {
+    :nothing => {}
+    :another => record_correction(tab, "Rowan tree chart")
+    :reworded | :resized => {
+      tab.click("Edit")
+      if afterthought == :reworded {
+        tab.type("It should say", "99")
+      } else {
+        tab.click("Gruting Yoke, L")
+      }
+
+      tab.click("Save and trace")
+    }
+    :renumbered | :undone => {
+      tab.click(if afterthought == :undone { "Undo" } else { "Delete" })
+      correct_the_yoke(tab, right: "99")
+    }
+  }
+}

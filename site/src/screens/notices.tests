@@ -1,5 +1,7 @@
 import test_tabs { BrowserTab, css, open_tab }
-import ../designer { open_letter, record_correction, waiting, withdraw }
+import ../designer {
+  Afterthought, correct_the_yoke, open_letter, record_correction, think_again, waiting, withdraw,
+}
 
 with test_tabs
 
@@ -116,4 +118,24 @@ test "only a letter that has left the page is marked with the rest, and as it le
   open_letter(tab, "Priya")
   tab.click("Mark as sent")
   expect waiting(tab).size == 6 and not waiting(tab).has("Priya Nair No. 2")
+}
+
+fn callums_entries(tab: BrowserTab) -> List<Text> {
+  tab.visit("/#notices/callum.isbister@example.com")
+  if tab.is_visible("Dear Callum Isbister,") { tab.texts(css(".entry")) } else { [] }
+}
+
+test "however a letter left and whatever came after, just what it said stops being owed" {
+  set_time_limit(3m)
+  tab = open_tab("/")
+  correct_the_yoke(tab)
+  said = callums_entries(tab)
+  (way_out, marks_all) =
+    each(("Copy", false), ("Open in mail", true), ("Download for mail merge", false))
+  tab.click(way_out)
+  think_again(tab, each(Afterthought.all))
+
+  owed = callums_entries(tab)
+  if marks_all { mark_all(tab) } else { tab.click("Mark as sent") }
+  expect said.size == 3 and callums_entries(tab) == owed.filter(entry => not said.has(entry))
 }

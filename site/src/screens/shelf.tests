@@ -1,5 +1,5 @@
 import test_tabs { BrowserTab, css, open_tab }
-import ../designer { record_correction }
+import ../designer { Afterthought, correct_the_yoke, record_correction, think_again }
 
 with test_tabs
 
@@ -93,4 +93,17 @@ test "Done records the slip that was printed, and not a correction that came aft
   expect press_done(tab) == "Replace the old slip in 6 copies."
   print_slips(tab)
   expect press_done(tab) == "Every copy has its slip."
+}
+
+test "whatever came after the printing, the copies have their slip just if it's the one printed" {
+  set_time_limit(2m)
+  tab = open_tab("/")
+  correct_the_yoke(tab)
+  print_slips(tab)
+  printed = tab.texts(css(".slip", showing: reprint))
+  think_again(tab, each(Afterthought.all))
+
+  job = press_done(tab)
+  expect (job == "Every copy has its slip.")
+    == (tab.texts(css(".slip", showing: reprint)) == printed)
 }
