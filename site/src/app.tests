@@ -29,7 +29,7 @@ test "the desk lists what there is to do, until it's all done" {
 
   for step in [
     "Check a translation", "It's right", "Desk",
-    "Send 6 notices", "Mark all as sent", "They've been sent", "Desk",
+    "Send 6 notices", "Download for mail merge", "Mark all as sent", "They've been sent", "Desk",
     "Voe Kep, first edition", "Done for Voe Kep, first edition",
     "Done for Westside Collection, reprint", "Desk",
   ] {

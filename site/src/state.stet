@@ -6,18 +6,22 @@ import time { Date }
 import extra/undo
 import widgets/toasts
 import ./rules/backup
-import ./rules/book { Book, Refusal }
+import ./rules/book { Book, Outbox, Refusal }
 import ./rules/example
 import ./rules/links
 import ./rules/notices
+import ./rules/outbox
 
 const storage_key = "corrections-book"
 
-// A book, and what was last done to it.
-data Version { book: Book, change: Text }
+// A book, what was last done to it, and how many of the departures it knows of.
+data Version { book: Book, change: Text, departures: Size }
 
 var history = undo.History<Version>.new(max_steps: 30)
 var last_change = ""
+
+// What has left the page since it opened. Undo can't call that back.
+var departures = List<Outbox>()
 
 // Undo would erase another tab's work, so the history ends when one saves.
 live store = storage.slot(
@@ -59,7 +63,7 @@ fn save(done: Str, make_change: pure fn(edit Book) fails Refusal) {
     was
   })
 
-  @history.record(Version { book: before, change: @last_change })
+  @history.record(Version { book: before, change: @last_change, departures: @departures.size })
   @last_change = done
   if not @store.has_failed { toasts.show(done, kind: :success, duration: 3s) }
 }
@@ -74,19 +78,30 @@ pub fn attempt(done: Str, make_change: pure fn(edit Book) fails Refusal) -> igno
   true
 }
 
+// Notes that letters or a slip have left the page, which isn't a step for Undo.
+pub fn note_departure(left: Outbox) {
+  @store.change(saved => links.revise(edit saved, book => outbox.add(edit book, left))) catch _ {
+    panic("noting what has left breaks no link")
+  }
+
+  @departures.push(left)
+}
+
 pub fn undo_change() {
   undone = copy @last_change
-  var version = Version { book: @book, change: undone }
+  var version = Version { book: @book, change: undone, departures: @departures.size }
   if @history.undo(edit version) { go_to(version, "Undone: {undone}") }
 }
 
 pub fn redo_change() {
-  var version = Version { book: @book, change: @last_change }
+  var version = Version { book: @book, change: @last_change, departures: @departures.size }
   if @history.redo(edit version) { go_to(version, "Done again: {version.change}") }
 }
 
 fn go_to(version: Version, message: Str) {
-  @store.set(version.book)
+  var restored = copy version.book
+  for left in @departures[version.departures..] { outbox.add(edit restored, left) }
+  @store.set(restored)
   @last_change = version.change
   toasts.show(message)
 }

@@ -1,7 +1,7 @@
 // The whole register, which is saved as one value.
 import email { Email }
 import json { Json }
-import ./buyer { Buyer }
+import ./buyer { Buyer, News }
 import ./catalog { Catalog, EditionId }
 import ./correction { Correction, CorrectionId }
 import ./shelf { Shelf }
@@ -15,6 +15,23 @@ pub data Book is Json {
   // An address is kept in lower case, so each person has one entry however it was typed.
   buyers: Map<Email, Buyer> = Map(),
   shelves: Map<EditionId, Shelf> = Map(),
+  outbox: Outbox = Outbox {},
+}
+
+// Each buyer's letter and each edition's slip as it last left the page, until it's marked.
+pub data Outbox is Json {
+  letters: Map<Email, List<Quote>> = Map(),
+  slips: Map<EditionId, List<Quote>> = Map(),
+}
+
+// One entry of a letter or a slip that has left the page. Its correction may have gone since.
+pub data Quote is Json {
+  news: News,
+  // The reader's copies at the time, and those of them that the entry was about.
+  owned: List<EditionId>,
+  named: List<EditionId>,
+  // This stands for what it said. A mail merge's own words wouldn't fit in the browser's storage.
+  digest: Text,
 }
 
 // Why a change wasn't made, in a sentence for the designer.

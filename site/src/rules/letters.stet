@@ -128,18 +128,12 @@ fn entry_for(book: Book, id: CorrectionId, owned: [EditionId]) -> Entry {
 
   (catalog, correction) = (book.catalog, book.corrections[id])
   copies = faulty_copies(catalog, correction, owned)
-  sizes = if copies.is_empty() {
-    copy correction.sizes
-  } else {
-    affected_sizes(catalog, correction, copies)
-  }
-
   languages = Set.of(copies.map(edition => catalog.edition(edition).language))
   Entry {
     id,
     title: catalog.part_name(correction.part),
     is_withdrawn: correction.is_withdrawn(),
-    sizes: describe.sizes(catalog, correction, sizes),
+    sizes: describe.sizes(catalog, correction, sizes_to_name(catalog, correction, copies)),
     reason: correction.withdrawal?.reason else "",
     versions: versions(catalog, correction, copies),
     untranslated: languages.into_list()
@@ -147,7 +141,11 @@ fn entry_for(book: Book, id: CorrectionId, owned: [EditionId]) -> Entry {
   }
 }
 
-fn faulty_copies(catalog: Catalog, correction: Correction, owned: [EditionId]) -> List<EditionId> {
+pub fn faulty_copies(
+  catalog: Catalog,
+  correction: Correction,
+  owned: [EditionId],
+) -> List<EditionId> {
   claim every id: EditionId {
     result.has(id) == (owned.has(id) and has_mistake(catalog, correction, id))
   }
@@ -159,6 +157,14 @@ fn faulty_copies(catalog: Catalog, correction: Correction, owned: [EditionId]) -
   }
 
   catalog.editions.keys().filter(id => owned.has(id) and trace.is_faulty(catalog, correction, id))
+}
+
+pub fn sizes_to_name(
+  catalog: Catalog,
+  correction: Correction,
+  copies: [EditionId],
+) -> List<PatternSize> {
+  if copies.is_empty() { correction.sizes } else { affected_sizes(catalog, correction, copies) }
 }
 
 fn affected_sizes(
@@ -177,7 +183,7 @@ fn affected_sizes(
 }
 
 // A withdrawal is still owed to someone whose sale was struck out, so there may be no copies.
-fn versions(catalog: Catalog, correction: Correction, copies: [EditionId]) -> List<Version> {
+pub fn versions(catalog: Catalog, correction: Correction, copies: [EditionId]) -> List<Version> {
   claim names_just(catalog, correction, result, copies)
   claim if copies.is_empty() { result is [only] and only.wording == correction.wording }
 

@@ -9,6 +9,8 @@ import ./settled
 pub spec fn is_whole(book: Book) -> Bool {
   catalog = book.catalog
   has_usable_ids(book)
+    and (every to, _ in book.outbox.letters { book.buyers.has(to) })
+    and (every edition, _ in book.outbox.slips { catalog.editions.has(edition) })
     and (every _, edition in catalog.editions { is_whole_edition(catalog, edition) })
     and (every _, correction in book.corrections { is_whole_correction(catalog, correction) })
     and (every _, buyer in book.buyers {
@@ -94,6 +96,12 @@ pub fn verify(book: Book) {
     if not shelf.slip.all(id => book.corrections.has(id)) {
       fail Refusal { reason: "That correction is on a slip on the shelf. Withdraw it instead." }
     }
+  }
+
+  // Whoever took that address or that id next would be taken to have had it.
+  if not book.outbox.letters.all((to, _) => book.buyers.has(to))
+      or not book.outbox.slips.all((edition, _) => book.catalog.editions.has(edition)) {
+    fail Refusal { reason: "A letter or a slip for that is still to be marked." }
   }
 }
 

@@ -102,9 +102,11 @@ pub fn change_edition(edit book: Book, id: EditionId, edition: Edition) {
 }
 
 pub fn remove_edition(edit book: Book, id: EditionId) {
-  claim changes_only(old book, book, id)
+  claim changes_only(Book { ..old book, outbox: book.outbox }, book, id)
+  claim identical(book.outbox.letters, (old book).outbox.letters)
 
   book.catalog.editions.retain((other, _) => other != id)
+  book.outbox.slips.swap_remove(id)
   for _, edit correction in book.corrections { correction.findings.swap_remove(id) }
 }
 

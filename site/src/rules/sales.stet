@@ -132,20 +132,30 @@ pub fn change_details(edit book: Book, was: Email, name: Str, email: Email) {
   }
 
   claim keeps_other_buyers(old book, book, [was, email])
-  claim identical(book, Book { ..old book, buyers: book.buyers })
+  claim changes_only_buyers(old book, book)
 
   buyer = book.buyers.swap_remove(was)
     else fail Refusal { reason: "That buyer is no longer in the book." }
   edit joined = book.buyers.get_or_insert(email, Buyer(name))
   joined.absorb(buyer)
   joined.name = name
+  if book.outbox.letters.swap_remove(was) is some(quotes) {
+    book.outbox.letters.get_or_insert(email, []).append(quotes)
+  }
 }
 
 pub fn remove_buyer(edit book: Book, email: Email) {
   claim not book.buyers.has(email) and keeps_other_buyers(old book, book, [email])
-  claim identical(book, Book { ..old book, buyers: book.buyers })
+  claim changes_only_buyers(old book, book)
 
   book.buyers.retain((other, _) => other != email)
+  book.outbox.letters.swap_remove(email)
+}
+
+// A letter that isn't marked yet goes along with its buyer.
+spec fn changes_only_buyers(before: Book, after: Book) -> Bool {
+  identical(after, Book { ..before, buyers: after.buyers, outbox: after.outbox })
+    and identical(after.outbox.slips, before.outbox.slips)
 }
 
 // The ways that a copy of this edition can be sold, given what's on its shelf.

@@ -9,10 +9,12 @@ import ../place
 import ../rules/describe
 import ../rules/letters { Letter }
 import ../rules/notices { Notice }
+import ../rules/outbox
 import ../state
 
 pub view Notices() {
   live chosen = state.drafts.first_where(notice => "{notice.to}" == place.item)
+  live unlisted = outbox.unlisted_letters(state.book)
 
   <header>
     <hgroup>
@@ -21,17 +23,24 @@ pub view Notices() {
         "One for each buyer, with just what they haven't heard. Send it, and then mark it as sent."
       </p>
     </hgroup>
-    if not state.drafts.is_empty() {
+    if not state.drafts.is_empty() or not @unlisted.is_empty() {
       <div class="row">
-        <button class="ghost" on.click={download_all()}>
-          <Icon name={icons.download}/>"Download for mail merge"
-        </button>
-        <button class="ghost" on.click={mark_all_sent(state.drafts)}>
+        if not state.drafts.is_empty() {
+          <button class="ghost" on.click={download_all()}>
+            <Icon name={icons.download}/>"Download for mail merge"
+          </button>
+        }
+        <button class="ghost" on.click={mark_all_sent()}>
           <Icon name={icons.check_check}/>"Mark all as sent"
         </button>
       </div>
     }
   </header>
+  if not @unlisted.is_empty() {
+    <p class="alert warning unlisted">
+      "Left the page, and not marked yet: {names(@unlisted)}. The book has changed since, so mark all as sent to draft any follow-up."
+    </p>
+  }
   if (@chosen else state.drafts.first()) is some(open) {
     <div class="post">
       <ul class="recipients" aria-label="Buyers to tell">
@@ -60,19 +69,28 @@ view Recipient(notice: Notice, is_open: Bool) {
 
 view OpenLetter(notice: Notice) {
   live letter = letters.letter(state.book, notice)
+  live has_left = state.book.outbox.letters.has(notice.to)
+  live sent = outbox.as_sent(state.book, notice).items
 
   <article class="stack">
     <div class="row">
-      <a class="button" href={mail_link(notice, @letter)}>
+      <a class="button" href={mail_link(notice, @letter)} on.click={note_departure([notice])}>
         <Icon name={icons.mail}/>"Open in mail"
       </a>
-      <button on.click={await copy_text(@letter.text())}>
+      <button on.click={await copy_letter(notice)}>
         <Icon name={icons.clipboard_copy}/>"Copy"
       </button>
-      <button class="primary end" on.click={mark_sent([notice])}>
+      // The key keeps a double click from marking what's still owed as well.
+      <button key={@has_left} class="primary end" on.click={mark_sent(notice)}>
         <Icon name={icons.check}/>"Mark as sent"
       </button>
     </div>
+    if @sent != notice.items {
+      <p class="alert warning changed">
+        "This letter has changed since it left the page. Marking it now records "
+        if @sent.is_empty() { "nothing." } else { "just {describe.news(@sent)}." }
+      </p>
+    }
     <MissingWording entries={@letter.entries}/>
     <div class="letter">
       <dl class="envelope">
@@ -92,8 +110,15 @@ fn mail_link(notice: Notice, letter: Letter) -> Href {
   "mailto:{address}?subject={letter.subject}&body={letter.text().replace("\n", "\r\n")}"
 }
 
-fn copy_text(text: Str) {
-  if await Clipboard.write(text) {
+fn note_departure(leaving: [Notice]) {
+  state.note_departure(outbox.of_letters(state.book, leaving))
+}
+
+// The book may change while the browser is asked.
+fn copy_letter(notice: Notice) {
+  leaving = outbox.of_letters(state.book, [notice])
+  if await Clipboard.write(letters.letter(state.book, notice).text()) {
+    state.note_departure(leaving)
     toasts.show("Copied the letter.")
   } else {
     toasts.show("This browser wouldn't copy it.", kind: :error)
@@ -116,18 +141,55 @@ fn download_all() {
   // Excel needs the mark at the start to read the file as UTF-8.
   text = "\u{feff}{sheet.take_text()}"
   Files.download(Files.from_bytes("notices-{state.today()}.csv", "text/csv", text.bytes))
+  note_departure(state.drafts)
 }
 
-action mark_all_sent(shown: List<Notice>) {
+const most_names = 10
+
+fn names(of: [Notice]) -> Text {
+  first = of.first_items(most_names).map(notice => state.book.buyers[notice.to].name)
+  describe.listed(
+    if of.size > most_names { first + ["{of.size - most_names} more"] } else { first }
+  )
+}
+
+action mark_all_sent() {
   skip if running
 
-  question = "Mark {shown.size.with_noun("notice", "notices")} as sent?"
-  detail = "The page sends nothing itself, and won't draft these again."
-  if await dialog.confirm(question, detail, accept: "They've been sent") { mark_sent(shown) }
+  recipients = state.book.outbox.letters.keys()
+  skipped = state.drafts.filter(notice => not state.book.outbox.letters.has(notice.to))
+  skipping = "Nothing has been copied, opened in mail or downloaded for {names(skipped)}."
+  count = recipients.size.with_noun("notice", "notices")
+  if recipients.is_empty() {
+    return toasts.show(
+      "Skipped {skipped.size.with_noun("notice", "notices")}. {skipping}",
+      duration: 8s,
+    )
+  }
+
+  (also, detail) = if skipped.is_empty() {
+    ("", "")
+  } else {
+    (", and skipped {skipped.size}", " The rest are skipped. {skipping}")
+  }
+
+  if await dialog.confirm(
+    "Mark {count} as sent?",
+    "The page sends nothing itself. Each is recorded as it last left the page.{detail}",
+    accept: "They've been sent",
+  ) {
+    today = state.today()
+    state.attempt(
+      "Marked {count} as sent{also}.",
+      book => outbox.mark_letters_that_left(edit book, recipients, today),
+    )
+  }
 }
 
-fn mark_sent(sent: [Notice]) {
+fn mark_sent(shown: Notice) {
   today = state.today()
-  what = if sent is [only] { "the notice to {only.to}" } else { "{sent.size} notices" }
-  state.attempt("Marked {what} as sent.", book => notices.mark_all_sent(edit book, sent, today))
+  state.attempt(
+    "Marked the notice to {shown.to} as sent.",
+    book => outbox.mark_letters(edit book, [shown], today),
+  )
 }

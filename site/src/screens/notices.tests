@@ -77,6 +77,7 @@ test "two tabs work through the same notices, and neither can undo the other's" 
 
 test "what another tab does while the question is open isn't marked as sent" {
   (one, other) = (open_tab("/#notices"), open_tab("/#corrections/2"))
+  one.click("Download for mail merge")
   one.click("Mark all as sent")
   other.click("It has the mistake")
   other.visit("/#corrections/3")
@@ -138,4 +139,59 @@ test "however a letter left and whatever came after, just what it said stops bei
   owed = callums_entries(tab)
   if marks_all { mark_all(tab) } else { tab.click("Mark as sent") }
   expect said.size == 3 and callums_entries(tab) == owed.filter(entry => not said.has(entry))
+}
+
+test "Mark all as sent says whom it skips" {
+  tab = open_tab("/#notices")
+  tab.click("Mark all as sent")
+  expect tab.has_text(css("body"), "Skipped 6 notices.") and waiting(tab).size == 6
+
+  tab.click("Copy")
+  tab.click("Mark all as sent")
+  expect tab.has_text(
+    css("dialog"),
+    "downloaded for Annika Vogel, Callum Isbister, Priya Nair, Hazel Mouat and Elspeth Jamieson.",
+  )
+  tab.click("They've been sent")
+  expect tab.is_visible("Marked 1 notice as sent, and skipped 5.")
+}
+
+test "a letter that has changed says so, and a double click marks just the one that left" {
+  tab = open_tab("/#notices")
+  tab.click("Copy")
+  expect tab.count(css(".changed")) == 0
+  record_correction(tab, "Simmer Dim Hap")
+  open_letter(tab, "Morag")
+  expect tab.has_text(css(".changed"), "records just No. 1 · No. 2 · No. 4 withdrawn.")
+  tab.double_click("Mark as sent")
+  expect waiting(tab)[0] == "Morag Tulloch No. 5"
+}
+
+test "Undo doesn't call back a letter that has left the page" {
+  tab = open_tab("/")
+  withdraw(tab, 3)
+  open_letter(tab, "Callum")
+  tab.click("Copy")
+  tab.click("Undo")
+  for _ in 0..2 {
+    open_letter(tab, "Callum")
+    tab.click("Mark as sent")
+    expect waiting(tab)[2] == "Callum Isbister No. 3"
+    tab.click("Undo")
+  }
+}
+
+test "a letter can be marked after all that it said has been withdrawn" {
+  tab = open_tab("/#notices")
+  tab.click("Download for mail merge")
+  mark_all(tab)
+  record_correction(tab, "Simmer Dim Hap")
+  open_letter(tab, "Hazel")
+  tab.click("Copy")
+  withdraw(tab, 5)
+  tab.visit("/#desk")
+  tab.click("Mark 1 letter as sent")
+  expect tab.has_text(css(".unlisted"), "Hazel Mouat")
+  mark_all(tab)
+  expect waiting(tab) == ["Hazel Mouat No. 5 withdrawn"]
 }

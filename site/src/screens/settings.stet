@@ -8,7 +8,7 @@ import widgets/dialog
 import widgets/toasts
 import ../place
 import ../rules/backup
-import ../rules/book { Book }
+import ../rules/book { Book, Outbox }
 import ../rules/catalog { Catalog }
 import ../rules/example
 import ../state
@@ -112,7 +112,8 @@ fn start_empty() {
 fn replace_book(new_book: Book, name: Str) {
   question = "Replace this book with {name}?"
   detail = "Its patterns, buyers and corrections will go. Download a backup first if you want to keep them."
-  is_untouched = state.book == example.book() and not state.is_unreadable
+  is_untouched =
+    Book { ..state.book, outbox: Outbox {} } == example.book() and not state.is_unreadable
   if is_untouched
       or await dialog.confirm(question, detail, accept: "Replace it", is_destructive: true) {
     state.start_over("Opened {name}.", new_book)

@@ -60,3 +60,12 @@ test "the browser asks before a change that couldn't be saved is left behind" {
   tab.reload()
   expect tab.browser_messages().has("Leave site?") == is_full
 }
+
+test "copying a letter leaves the example untouched, with nothing to undo or to lose" {
+  tab = open_tab("/#notices")
+  tab.click("Copy")
+  expect tab.is_disabled("Undo")
+  tab.click("Desk")
+  tab.click("Start my own book")
+  expect tab.texts(css(".stats dd"))[0] == "0 of 0"
+}

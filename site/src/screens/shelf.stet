@@ -7,6 +7,7 @@ import ../rules/catalog { EditionId }
 import ../rules/correction { CorrectionId }
 import ../rules/describe
 import ../rules/letters { Entry }
+import ../rules/outbox
 import ../rules/shelf { Copies }
 import ../rules/slips
 import ../rules/trace
@@ -32,12 +33,20 @@ pub view ShelfScreen() {
 }
 
 view Pile(edition: EditionId) {
-  var is_printing = false
+  // The sheet stays as it was at the press, since that's what Done records.
+  var printing: List<Entry>? = none
   live name = state.catalog.edition(edition).name()
   live copies = state.book.shelf(edition).copies()
   live slip = slips.slip_for(state.book, edition)
   live entries = letters.slip(state.book, edition, @slip)
   live to_open = slips.copies_to_open(state.book, edition)
+  live was_printed = state.book.outbox.slips.has(edition)
+  live is_print_stale = outbox.is_print_stale(state.book, edition)
+
+  fn print() {
+    @printing = @entries
+    state.note_departure(outbox.of_slip(state.book, edition))
+  }
 
   <li class="card pile">
     <div class="stack">
@@ -54,16 +63,23 @@ view Pile(edition: EditionId) {
       <p class="job" class.due={@to_open > 0}>
         {describe.shelf_job(state.book.shelf(edition), @slip)}
       </p>
+      if @is_print_stale {
+        <p class="alert warning changed">
+          "The slips that you last printed are out of date. Done records those, and not what's needed now."
+        </p>
+      }
       <HeldBack edition={edition}/>
       <MissingWording entries={@entries}/>
       <div class="row">
         if not @slip.is_empty() {
-          <button aria-label="Print slips for {@name}" on.click={@is_printing = true}>
+          <button aria-label="Print slips for {@name}" on.click={print()}>
             <Icon name={icons.printer}/>"Print slips"
           </button>
         }
-        if @to_open > 0 {
+        if @to_open > 0 or @is_print_stale {
+          // The key keeps a double click from recording the slip that's shown as well.
           <button
+            key={@was_printed}
             class="primary"
             aria-label="Done for {@name}"
             on.click={mark_done(edition, @slip)}
@@ -73,16 +89,9 @@ view Pile(edition: EditionId) {
         }
       </div>
     </div>
-    if not @slip.is_empty() {
-      <Slip name={@name} entries={@entries}/>
-      if @is_printing {
-        <Sheet
-          name={@name}
-          entries={@entries}
-          count={max(@to_open, 1)}
-          on.close={@is_printing = false}
-        />
-      }
+    if not @slip.is_empty() { <Slip name={@name} entries={@entries}/> }
+    if @printing is some(printed) {
+      <Sheet name={@name} entries={printed} count={max(@to_open, 1)} on.close={@printing = none}/>
     }
   </li>
 }
@@ -156,6 +165,6 @@ fn recount(edition: EditionId, copies: Copies) {
 }
 
 fn mark_done(edition: EditionId, slip: [CorrectionId]) {
-  done = "Brought the slips in {state.catalog.edition(edition).name()} up to date."
-  state.attempt(done, book => slips.mark_slipped(edit book, edition, slip))
+  done = "Recorded the slips in {state.catalog.edition(edition).name()}."
+  state.attempt(done, book => outbox.mark_slips(edit book, edition, slip))
 }

@@ -107,3 +107,18 @@ test "whatever came after the printing, the copies have their slip just if it's 
   expect (job == "Every copy has its slip.")
     == (tab.texts(css(".slip", showing: reprint)) == printed)
 }
+
+test "slips can be recorded after their correction is withdrawn, and then have to come out" {
+  tab = open_tab("/")
+  print_slips(tab)
+  expect tab.count(css(".changed")) == 0
+  tab.visit("/#corrections/2")
+  for step in ["Withdraw", "Record a correction that changes it back", "Withdraw it"] {
+    tab.click(step)
+  }
+
+  tab.visit("/#shelf")
+  expect tab.count(css(".changed")) == 1
+  tab.double_click("Done for {reprint}")
+  expect tab.texts(css(".job"))[3] == "Take the old slip out of 6 copies."
+}

@@ -1,6 +1,7 @@
 // The desk's list of what to do next.
 import icons { Icon }
 import ../rules/describe
+import ../rules/outbox
 import ../rules/slips
 import ../rules/tally
 import ../state
@@ -8,11 +9,12 @@ import ../state
 pub view ToDo() {
   live checks = tally.checks(state.book)
   live follow_ups = state.drafts.count(notice => notice.items.any(news => news is :withdrawal(_)))
+  live unlisted = outbox.unlisted_letters(state.book).size
   live piles = state.catalog.editions.keys().filter(id => slips.copies_to_open(state.book, id) > 0)
 
   <section class="to-do">
     <h2>"To do"</h2>
-    if @checks.is_empty() and state.drafts.is_empty() and @piles.is_empty() {
+    if @checks.is_empty() and state.drafts.is_empty() and @unlisted == 0 and @piles.is_empty() {
       <p class="empty">"Nothing is waiting. Back to the knitting."</p>
     }
     <ul class="cards">
@@ -38,6 +40,15 @@ pub view ToDo() {
           }
         >
           <Icon name={icons.mail}/>
+        </Job>
+      }
+      if @unlisted > 0 {
+        <Job
+          to="#notices"
+          title="Mark {@unlisted.with_noun("letter", "letters")} as sent"
+          detail="A follow-up may be owed."
+        >
+          <Icon name={icons.check_check}/>
         </Job>
       }
       for id in @piles key id {
