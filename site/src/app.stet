@@ -10,13 +10,16 @@ import widgets/tooltips
 import ./parts/knitting { Band }
 import ./place { Screen }
 import ./rules/correction { CorrectionId }
+import ./rules/notices
+import ./rules/outbox
+import ./rules/slips
 import ./rules/tally
 import ./screens/buyer_page { BuyerPage }
 import ./screens/buyers { Buyers }
 import ./screens/correction_page { CorrectionPage }
 import ./screens/corrections { Corrections }
 import ./screens/desk { Desk }
-import ./screens/notices { Notices }
+import ./screens/notices as notices_screen { Notices }
 import ./screens/patterns { Patterns }
 import ./screens/settings { BookAlert, Settings }
 import ./screens/shelf { ShelfScreen }
@@ -24,6 +27,10 @@ import ./state
 
 // Nothing else may swap the book for another, which would go around what's settled.
 claim never uses state.start_over except [settings.replace_book]
+
+// Nothing may record a letter or a slip without looking at what left the page.
+claim never uses notices.mark_sent except [outbox.mark_letters]
+claim never uses slips.mark_slipped except [outbox.mark_slips]
 
 const config = site.Config { base: "./" }
 

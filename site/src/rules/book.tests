@@ -12,6 +12,7 @@ import ./fixtures { address, day, hat_book }
 import ./letters
 import ./links { revise }
 import ./notices
+import ./outbox
 import ./publishing
 import ./sales { Sale }
 import ./slips
@@ -41,6 +42,10 @@ type Step =
   | restock(Pick)
   | tuck_slips(Pick)
   | send(Person)
+  | reword(Pick)
+  | copy_letter(Person)
+  | print_slips(Pick)
+  | mark_all
 
 // The model has no tracing. Each edition just has on its pages what it copied, and each copy on the
 // shelf has the slip that's inside it. Editions and mistakes are counted from 0.
@@ -52,6 +57,7 @@ data Printed {
   has_large: Bool = true,
   pages: Map<Int, Page> = Map(),
   shelf: List<List<Int>> = [],
+  printed: List<Said>? = none,
 }
 
 data Mistake {
@@ -61,7 +67,10 @@ data Mistake {
   origin: Int,
   marks: Map<Int, Finding> = Map(),
   is_withdrawn: Bool = false,
+  rewordings: Int = 0,
 }
+
+data Said { news: News, rewordings: Int }
 
 data Sold { person: Person, edition: Int, slip: List<Int> }
 
@@ -70,6 +79,7 @@ data Model {
   mistakes: List<Mistake> = [],
   sold: List<Sold> = [],
   sent: List<(Person, News)> = [],
+  copied: Map<Person, List<Said>> = Map(),
 }
 
 fn range_of<T>(items: [T]) -> List<Int> { List.filled_by(items.size, number => number) }
@@ -143,6 +153,25 @@ fn Model.owed(self, person: Person) -> List<News> {
   }
 
   items.filter(news => not @knows(person, news))
+}
+
+fn Model.say(self, news: News) -> Said {
+  Said { news, rewordings: @mistakes[Int(news.subject()) - 1].rewordings }
+}
+
+fn Model.unchanged(self, said: [Said]) -> List<News> {
+  said.filter(it => it == @say(it.news)).map(it => it.news)
+}
+
+fn Model.mark(edit self, person: Person, shown: [News]) {
+  items = if @copied.swap_remove(person) is some(said) { @unchanged(said) } else { shown.list() }
+  @sent += items.map(news => (person, news))
+}
+
+fn Model.has_gone_out(self, number: Int) -> Bool {
+  id = CorrectionId(number + 1)
+  Person.all.any(it => @knows(it, :correction(id)) or @knows(it, :withdrawal(id)))
+    or @editions.any(it => it.shelf.any(slip => slip.has(number)))
 }
 
 // The desk asks about an edition that's to check, unless its source is too.
@@ -243,17 +272,39 @@ fn Model.take_step(edit self, step: Step) {
       moved = @sold.filter(it => it.person == was).map(it => Sold { ..it, person: now })
       @sold = @sold.filter(it => it.person != was) + moved
       @sent = @sent.map(((person, news)) => (if person == was { now } else { person }, news))
+      if @copied.swap_remove(was) is some(said) { @copied.get_or_insert(now, []).append(said) }
     }
     :remove_buyer(removed) => {
+      @copied.swap_remove(removed)
       @sold.retain(it => it.person != removed)
       @sent.retain(((person, _)) => person != removed)
     }
     :restock(pick) => @editions[pick % count].shelf.push([])
     :tuck_slips(pick) => {
-      slip = @errata(pick % count)
+      slip = match @editions[pick % count].printed.take() {
+        some(said) => @unchanged(said).map(news => Int(news.subject()) - 1)
+        none => @errata(pick % count)
+      }
+
       for edit inside in @editions[pick % count].shelf { inside = slip }
     }
-    :send(person) => @sent += @owed(person).map(news => (person, news))
+    :send(person) => if not @owed(person).is_empty() { @mark(person, @owed(person)) }
+    :reword(pick) => {
+      number = pick % @mistakes.size
+      if @has_gone_out(number) { return }
+      @mistakes[number].rewordings += 1
+
+      // As with any edit, a mark on the edition where it began goes.
+      @mistakes[number].marks.swap_remove(copy @mistakes[number].origin)
+    }
+    :copy_letter(person) => if not @owed(person).is_empty() {
+      @copied[person] = @owed(person).map(news => @say(news))
+    }
+    :print_slips(pick) => {
+      said = @errata(pick % count).map(number => @say(:correction(CorrectionId(number + 1))))
+      @editions[pick % count].printed = said
+    }
+    :mark_all => for person in Person.all { @mark(person, []) }
   }
 
   @reprint()
@@ -371,12 +422,24 @@ fn take_step(edit book: Book, step: Step) {
     }
     :tuck_slips(pick) => {
       id = picked(book, pick)
-      slips.mark_slipped(edit book, id, slips.slip_for(book, id))
+      outbox.mark_slips(edit book, id, slips.slip_for(book, id))
     }
     :send(person) => {
       notice = notices.drafts(book).first_where(it => it.to == address(person.name)) else return
-      notices.mark_sent(edit book, notice, day)
+      outbox.mark_letters(edit book, [notice], day)
     }
+    :reword(pick) => {
+      id = picked_correction(book, pick)
+      var draft = CorrectionDraft.of(book.corrections[id])
+      draft.wording.right += "0"
+      correcting.amend(edit book, id, draft.finish(book.catalog, day)) catch _ { return }
+    }
+    :copy_letter(person) => {
+      theirs = notices.drafts(book).filter(it => it.to == address(person.name))
+      outbox.add(edit book, outbox.of_letters(book, theirs))
+    }
+    :print_slips(pick) => outbox.add(edit book, outbox.of_slip(book, picked(book, pick)))
+    :mark_all => outbox.mark_letters_that_left(edit book, book.outbox.letters.keys(), day)
   }
 }
 

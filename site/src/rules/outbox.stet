@@ -43,6 +43,8 @@ fn gist(book: Book, news: News, owned: [EditionId], named: [EditionId]) -> Gist?
 fn digest(said: Gist) -> Text { codec.hex(sha256.sha256(json.encode(said))[..8]) }
 
 fn quote(book: Book, news: News, owned: [EditionId]) -> Quote {
+  claim result.news == news and is_current(book, result)
+
   named = letters.faulty_copies(book.catalog, book.corrections[news.subject()], owned)
   said = gist(book, news, owned, named) else panic("the correction was just found")
   Quote { news, owned, named, digest: digest(said) }
@@ -53,7 +55,13 @@ fn is_current(book: Book, quoted: Quote) -> Bool {
   gist(book, quoted.news, quoted.owned, quoted.named) is some(now) and digest(now) == quoted.digest
 }
 
+spec fn says(book: Book, quotes: [Quote], news: News) -> Bool {
+  any quoted in quotes { quoted.news == news and is_current(book, quoted) }
+}
+
 fn still_current(book: Book, quotes: [Quote]) -> List<News> {
+  claim every news: News { result.has(news) == says(book, quotes, news) }
+
   quotes.filter(it => is_current(book, it)).map(it => it.news)
 }
 
@@ -91,12 +99,32 @@ pub fn as_sent(book: Book, shown: Notice) -> Notice {
 }
 
 pub fn mark_letters(edit book: Book, shown: [Notice], date: Date) {
+  // Once a letter has left the page, marking it records all that it still says, and nothing else.
+  claim every to, was in old book.buyers {
+    book.buyers.get(to) is some(now) and now.purchases == was.purchases and every news: News {
+      now.heard.has(news) == (was.heard.has(news) or any notice in shown {
+        notice.to == to and match (old book).outbox.letters.get(to) {
+          some(quotes) => says(old book, quotes, news)
+          none => notice.items.has(news)
+        }
+      })
+    }
+  }
+
+  claim every notice in shown { not book.outbox.letters.has(notice.to) }
+
   notices.mark_all_sent(edit book, shown.map(notice => as_sent(book, notice)), date)
   for notice in shown { book.outbox.letters.swap_remove(notice.to) }
 }
 
 // No letter is shown, so only what has left the page can be recorded.
 pub fn mark_letters_that_left(edit book: Book, recipients: [Email], date: Date) {
+  claim every to, was in old book.buyers {
+    book.buyers.get(to) is some(now) and every news: News {
+      now.heard.has(news) == (was.heard.has(news) or (recipients.has(to) and (old book).outbox.letters.get(to) is some(quotes) and says(old book, quotes, news)))
+    }
+  }
+
   mark_letters(edit book, recipients.map(to => Notice { to, items: [] }), date)
 }
 
@@ -125,6 +153,16 @@ pub fn is_print_stale(book: Book, edition: EditionId) -> Bool {
 }
 
 pub fn mark_slips(edit book: Book, edition: EditionId, shown: [CorrectionId]) {
+  claim book.shelf(edition).copies() == (old book).shelf(edition).copies()
+  claim book.shelf(edition).copies() == 0 or every id: CorrectionId {
+    book.shelf(edition).slip.has(id) == match (old book).outbox.slips.get(edition) {
+      some(quotes) => any quoted in quotes { quoted.news.subject() == id and is_current(old book, quoted) }
+      none => shown.has(id)
+    }
+  }
+
+  claim not book.outbox.slips.has(edition)
+
   slips.mark_slipped(edit book, edition, as_printed(book, edition, shown))
   book.outbox.slips.swap_remove(edition)
 }
