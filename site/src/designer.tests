@@ -65,3 +65,16 @@ pub fn think_again(tab: BrowserTab, afterthought: Afterthought) {
     }
   }
 }
+
+// The form is left open.
+pub fn edit_entry(tab: BrowserTab, name: Str) {
+  tab.visit("/#patterns")
+  tab.click("Change {name}")
+  tab.click("Edit")
+}
+
+// How each edition in a correction's family tree stands.
+pub fn verdicts(tab: BrowserTab, number: Int) -> List<Text> {
+  tab.visit("/#corrections/{number}")
+  tab.texts(css(".node .standing"))
+}

@@ -1,4 +1,5 @@
 import test_tabs { BrowserTab, css, open_tab }
+import ../designer { begin_correction, edit_entry, open_letter, verdicts, waiting }
 
 with test_tabs
 
@@ -134,4 +135,48 @@ test "however two patterns spell a chart, a correction has one such chart to cho
   tab.visit("/#corrections")
   tab.click("Record a correction")
   expect tab.texts(css("option")).count(name => name.lower_ascii() == "wave chart") == 1
+}
+
+fn owed_the_fifth(tab: BrowserTab) -> List<Text> {
+  waiting(tab).filter(it => it.contains("No. 5")).map(it => it.cut(' ').0)
+}
+
+// The tree has the yoke, the hap, and then the collection's two printings.
+fn share_a_corrected_chart_with_the_hap() -> BrowserTab {
+  tab = open_tab("/")
+  begin_correction(tab, "Rowan tree chart")
+  tab.click("Gruting Yoke, XL")
+  tab.click("Save and trace")
+  open_letter(tab, "Tomoko")
+  tab.click("Copy")
+  tab.click("Mark as sent")
+  edit_entry(tab, "Simmer Dim Hap")
+  tab.type("Charts", "Rowan tree,")
+  tab.click("Save pattern")
+  tab
+}
+
+test "a pattern that's noted as sharing a chart later is to check, until its sizes are given" {
+  set_time_limit(2m)
+  tab = share_a_corrected_chart_with_the_hap()
+  expect verdicts(tab, 5) == ["Faulty", "To check", "To check", "To check"]
+  expect owed_the_fifth(tab) == ["Callum"]
+  tab.visit("/#desk")
+  question = "Which sizes of Simmer Dim Hap, if any, have the mistake in No. 5?"
+  expect tab.is_visible(question)
+
+  tab.click("Check a pattern's sizes")
+  if each(true, false) {
+    tab.click("Simmer Dim Hap, One size")
+    tab.click("These are affected")
+    expect verdicts(tab, 5) == ["Faulty", "Faulty", "Faulty", "Faulty"]
+    expect owed_the_fifth(tab) == ["Morag", "Callum", "Hazel", "Elspeth"]
+  } else {
+    tab.click("None is affected")
+    expect verdicts(tab, 5) == ["Faulty", "Other sizes", "Other sizes", "Other sizes"]
+    expect owed_the_fifth(tab) == ["Callum"]
+  }
+
+  tab.visit("/#desk")
+  expect not tab.is_visible(question)
 }
