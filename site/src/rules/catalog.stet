@@ -106,6 +106,10 @@ pub fn Catalog.part_name(self, part: Part) -> Text {
   }
 }
 
+pub fn Catalog.next_pattern_id(self) -> PatternId {
+  PatternId(Int(@patterns.keys().max() else PatternId(0)) + 1)
+}
+
 pub fn Catalog.next_edition_id(self) -> EditionId {
   claim every id, _ in @editions { id < result }
 

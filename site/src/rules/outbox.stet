@@ -102,12 +102,13 @@ pub fn mark_letters(edit book: Book, shown: [Notice], date: Date) {
   // Once a letter has left the page, marking it records all that it still says, and nothing else.
   claim every to, was in old book.buyers {
     book.buyers.get(to) is some(now) and now.purchases == was.purchases and every news: News {
-      now.heard.has(news) == (was.heard.has(news) or any notice in shown {
-        notice.to == to and match (old book).outbox.letters.get(to) {
-          some(quotes) => says(old book, quotes, news)
-          none => notice.items.has(news)
-        }
-      })
+      now.heard.has(news)
+        == (was.heard.has(news) or any notice in shown {
+          notice.to == to and match (old book).outbox.letters.get(to) {
+            some(quotes) => says(old book, quotes, news)
+            none => notice.items.has(news)
+          }
+        })
     }
   }
 
@@ -121,7 +122,11 @@ pub fn mark_letters(edit book: Book, shown: [Notice], date: Date) {
 pub fn mark_letters_that_left(edit book: Book, recipients: [Email], date: Date) {
   claim every to, was in old book.buyers {
     book.buyers.get(to) is some(now) and every news: News {
-      now.heard.has(news) == (was.heard.has(news) or (recipients.has(to) and (old book).outbox.letters.get(to) is some(quotes) and says(old book, quotes, news)))
+      now.heard.has(news)
+        == (was.heard.has(news)
+          or (recipients.has(to)
+            and (old book).outbox.letters.get(to) is some(quotes)
+            and says(old book, quotes, news)))
     }
   }
 
@@ -156,7 +161,9 @@ pub fn mark_slips(edit book: Book, edition: EditionId, shown: [CorrectionId]) {
   claim book.shelf(edition).copies() == (old book).shelf(edition).copies()
   claim book.shelf(edition).copies() == 0 or every id: CorrectionId {
     book.shelf(edition).slip.has(id) == match (old book).outbox.slips.get(edition) {
-      some(quotes) => any quoted in quotes { quoted.news.subject() == id and is_current(old book, quoted) }
+      some(quotes) => any quoted in quotes {
+        quoted.news.subject() == id and is_current(old book, quoted)
+      }
       none => shown.has(id)
     }
   }

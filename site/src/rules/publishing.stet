@@ -17,9 +17,29 @@ pub spec fn changes_only(before: Book, after: Book, edition: EditionId) -> Bool 
     }
 }
 
+spec fn gains(before: Catalog, id: PatternId, pattern: Pattern, part: Part) -> Bool {
+  part is :chart(name)
+    and pattern.charts.has(name)
+    and not (before.patterns.get(id) is some(was) and was.charts.has(name))
+}
+
 // With no id, the pattern is a new one.
 pub fn save_pattern(edit book: Book, id: PatternId?, pattern: Pattern) {
   claim identical(book, Book { ..old book, catalog: book.catalog })
+
+  // Nobody has looked at a pattern's sizes for the mistakes in a chart that it's just been given.
+  spec saved = id else (old book).catalog.next_pattern_id()
+  claim if succeeds {
+    every _, correction in book.corrections {
+      every edition: EditionId {
+        if gains((old book).catalog, saved, pattern, correction.part)
+            and book.catalog.prints(edition, :words(saved))
+            and trace.text_standing(book.catalog, correction, edition) == :faulty {
+          standing(book.catalog, correction, edition) != :other_sizes
+        }
+      }
+    }
+  }
 
   if pattern.name.is_empty() { fail Refusal { reason: "Give the pattern a name." } }
 
@@ -28,11 +48,9 @@ pub fn save_pattern(edit book: Book, id: PatternId?, pattern: Pattern) {
     fail Refusal { reason: "There's already a pattern called {pattern.name}." }
   }
 
-  next_id = PatternId(Int(before.patterns.keys().max() else PatternId(0)) + 1)
-
   // Even a shawl needs a size, or a mistake in some sizes of a shared chart couldn't include it.
   sizes: List<Text> = if pattern.sizes.is_empty() { ["One size"] } else { pattern.sizes }
-  book.catalog.patterns[id else next_id] = Pattern { ..pattern, sizes }
+  book.catalog.patterns[id else before.next_pattern_id()] = Pattern { ..pattern, sizes }
   relink_charts(edit book.catalog, before)
 }
 
