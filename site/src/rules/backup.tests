@@ -1,9 +1,11 @@
-import ./catalog { EditionId, Pattern, PatternId }
+import ./catalog { EditionId, Pattern, PatternId, PatternSize }
 import ./correcting
 import ./correction { CorrectionId }
 import ./example
 import ./notices
 import ./publishing
+import ./tally
+import ./trace
 
 test "a book reads back as it was written" {
   expect read(json.encode(example.book())) == example.book()
@@ -47,4 +49,16 @@ test "a book is read only if its ids count from 1, and there's a next one of eac
   book = restored else return
   publishing.save_pattern(edit book, none, Pattern { name: "Socks" })
   expect book.catalog.next_edition_id() > 0 and correcting.next_id(book) > 0
+}
+
+test "a book from before the outbox and the questions about sizes stands as it did" {
+  var book = example.book()
+  book.corrections[CorrectionId(2)].sizes = [PatternSize { pattern: PatternId(2), name: "XL" }]
+  text = json.encode(book)
+    .replace(`"unanswered":[],`, "")
+    .replace(`,"outbox":{"letters":{},"slips":[]}`, "")
+  expect not text.contains("unanswered") and not text.contains("outbox")
+  expect read(text) == book and tally.size_checks(book).is_empty()
+  expect trace.standing(book.catalog, book.corrections[CorrectionId(2)], EditionId(1))
+    == :other_sizes
 }

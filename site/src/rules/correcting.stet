@@ -1,7 +1,7 @@
 // Records, amends and withdraws corrections.
 import time { Date }
 import ./book { Book, Refusal }
-import ./catalog { Catalog, EditionId }
+import ./catalog { Catalog, EditionId, PatternId, PatternSize }
 import ./correction { Correction, CorrectionId, Finding, Withdrawal, Wording }
 import ./settled { honors, is_out, is_out_in }
 import ./trace
@@ -65,7 +65,9 @@ pub fn amend(edit book: Book, id: CorrectionId, amended: Correction) {
 
   was = copy existing(book, id)
   is_same_news = (amended.part, amended.wording) == (was.part, was.wording)
-    and Set.of(amended.sizes) == Set.of(was.sizes)
+    and amended.sizes.is_empty() == was.sizes.is_empty()
+    and was.sizes.all(size => amended.sizes.has(size))
+    and amended.sizes.all(size => was.sizes.has(size) or was.unanswered.has(size.pattern))
   rewords_settled = was.translations.any((language, wording) => {
     amended.translations.get(language) != wording and is_translation_settled(book, id, language)
   })
@@ -81,6 +83,7 @@ pub fn amend(edit book: Book, id: CorrectionId, amended: Correction) {
 pub fn with_history(amended: Correction, was: Correction) -> Correction {
   claim identical(result, Correction {
     ..amended,
+    unanswered: result.unanswered,
     findings: result.findings,
     recorded: was.recorded,
     withdrawal: was.withdrawal,
@@ -91,9 +94,23 @@ pub fn with_history(amended: Correction, was: Correction) -> Correction {
       == if amended.part == was.part and id != amended.origin { was.findings.get(id) } else { none }
   }
 
+  // A question about a pattern's sizes stays until one of them is ticked, or all of them are meant.
+  claim every pattern: PatternId {
+    result.unanswered.has(pattern)
+      == (was.unanswered.has(pattern)
+        and amended.part == was.part
+        and not amended.sizes.is_empty()
+        and every size in amended.sizes { size.pattern != pattern })
+  }
+
+  unanswered = was.unanswered.filter(
+    pattern => amended.part == was.part
+      and not amended.sizes.is_empty()
+      and amended.sizes.all(size => size.pattern != pattern)
+  )
   var findings = if amended.part == was.part { was.findings } else { Map() }
   findings.swap_remove(amended.origin)
-  Correction { ..amended, findings, recorded: was.recorded, withdrawal: was.withdrawal }
+  Correction { ..amended, unanswered, findings, recorded: was.recorded, withdrawal: was.withdrawal }
 }
 
 pub fn remove(edit book: Book, id: CorrectionId) {
@@ -149,6 +166,36 @@ pub fn set_finding(edit book: Book, id: CorrectionId, edition: EditionId, findin
   book.corrections[id] = correction
 }
 
+// Says which sizes of a pattern that shared the chart later are affected, which may be none.
+pub fn answer_sizes(edit book: Book, id: CorrectionId, pattern: PatternId, names: [Text]) {
+  claim succeeds
+    == ((old book).corrections.get(id) is some(was)
+      and was.unanswered.has(pattern)
+      and not was.sizes.is_empty())
+  claim if fails { identical(book, old book) }
+  claim changes_only(old book, book, id)
+  claim if succeeds {
+    (was, now) = ((old book).corrections[id], book.corrections[id])
+    identical(now, Correction { ..was, sizes: now.sizes, unanswered: now.unanswered })
+      and (every size: PatternSize {
+        now.sizes.has(size)
+          == (was.sizes.has(size) or (size.pattern == pattern and names.has(size.name)))
+      })
+      and every other: PatternId {
+        now.unanswered.has(other) == (was.unanswered.has(other) and other != pattern)
+      }
+  }
+
+  var correction = copy existing(book, id)
+  if not correction.unanswered.has(pattern) or correction.sizes.is_empty() {
+    fail Refusal { reason: "Those sizes have already been given." }
+  }
+
+  correction.sizes += names.map(name => PatternSize { pattern, name })
+  correction.unanswered.retain(other => other != pattern)
+  book.corrections[id] = correction
+}
+
 // A withdrawal is final, so that each buyer hears of it once too.
 pub fn withdraw(edit book: Book, id: CorrectionId, withdrawal: Withdrawal) {
   claim succeeds == ((old book).corrections.get(id) is some(was) and was.withdrawal is none)
@@ -172,6 +219,7 @@ pub fn withdraw_and_reverse(edit book: Book, id: CorrectionId, withdrawal: Withd
   claim succeeds
     == ((old book).corrections.get(id) is some(was)
       and was.withdrawal is none
+      and was.unanswered.is_empty()
       and every edition: EditionId { trace.standing(book.catalog, was, edition) != :unchecked })
   claim if succeeds {
     was = (old book).corrections[id]
@@ -190,6 +238,13 @@ pub fn withdraw_and_reverse(edit book: Book, id: CorrectionId, withdrawal: Withd
   correction = copy existing(book, id)
   if trace.editions_that_are(book.catalog, correction, :unchecked).first() is some(unchecked) {
     fail Refusal { reason: "Check {book.catalog.edition(unchecked).name()} first." }
+  }
+
+  // The reversal is about the same sizes.
+  if correction.unanswered.first() is some(pattern) {
+    fail Refusal {
+      reason: "Say which sizes of {book.catalog.pattern(pattern).name} are affected first.",
+    }
   }
 
   number = next_id(book)

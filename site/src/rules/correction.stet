@@ -1,7 +1,7 @@
 // A mistake, and what the designer knows about it at first hand.
 import json { Json }
 import time { Date }
-import ./catalog { EditionId, Part, PatternSize }
+import ./catalog { EditionId, Part, PatternId, PatternSize }
 
 // This is also the number that buyers see, as in "No. 3".
 pub type CorrectionId = distinct Int
@@ -18,6 +18,9 @@ pub data Correction is Json {
   part: Part,
   // If there are none, the mistake is in every size.
   sizes: List<PatternSize> = [],
+  // The patterns that were noted as sharing its chart after those sizes were chosen, until the
+  // designer says which of theirs are affected.
+  unanswered: List<PatternId> = [],
   // The edition in which the mistake first appeared.
   origin: EditionId,
   findings: Map<EditionId, Finding> = Map(),

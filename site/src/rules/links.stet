@@ -39,6 +39,9 @@ spec fn is_whole_correction(catalog: Catalog, correction: Correction) -> Bool {
   catalog.prints(correction.origin, correction.part)
     and (every edition, _ in correction.findings { catalog.editions.has(edition) })
     and has_sizes(catalog, correction.sizes)
+    and (every pattern in correction.unanswered {
+      catalog.patterns_with(correction.part).has(pattern)
+    })
     and every size in correction.sizes { catalog.patterns_with(correction.part).has(size.pattern) }
 }
 
@@ -152,6 +155,10 @@ fn verify_correction(catalog: Catalog, id: CorrectionId, correction: Correction)
   patterns = catalog.patterns_with(correction.part)
   if not correction.sizes.all(size => patterns.has(size.pattern)) {
     fail Refusal { reason: "No. {id} is about that chart in this pattern's sizes." }
+  }
+
+  if not correction.unanswered.all(pattern => patterns.has(pattern)) {
+    fail Refusal { reason: "No. {id} is waiting for the sizes of that pattern." }
   }
 }
 

@@ -17,6 +17,21 @@ pub spec fn changes_only(before: Book, after: Book, edition: EditionId) -> Bool 
     }
 }
 
+// Whether nothing has changed but the catalog, and which corrections ask about one pattern's sizes.
+spec fn changes_only_questions(before: Book, after: Book, pattern: PatternId) -> Bool {
+  identical(after, Book { ..before, catalog: after.catalog, corrections: after.corrections })
+    and (every number: CorrectionId {
+      after.corrections.has(number) == before.corrections.has(number)
+    })
+    and every number, was in before.corrections {
+      after.corrections.get(number) is some(now)
+        and identical(now, Correction { ..was, unanswered: now.unanswered })
+        and every other: PatternId {
+          other == pattern or now.unanswered.has(other) == was.unanswered.has(other)
+        }
+    }
+}
+
 spec fn gains(before: Catalog, id: PatternId, pattern: Pattern, part: Part) -> Bool {
   part is :chart(name)
     and pattern.charts.has(name)
@@ -25,10 +40,10 @@ spec fn gains(before: Catalog, id: PatternId, pattern: Pattern, part: Part) -> B
 
 // With no id, the pattern is a new one.
 pub fn save_pattern(edit book: Book, id: PatternId?, pattern: Pattern) {
-  claim identical(book, Book { ..old book, catalog: book.catalog })
+  spec saved = id else (old book).catalog.next_pattern_id()
+  claim changes_only_questions(old book, book, saved)
 
   // Nobody has looked at a pattern's sizes for the mistakes in a chart that it's just been given.
-  spec saved = id else (old book).catalog.next_pattern_id()
   claim if succeeds {
     every _, correction in book.corrections {
       every edition: EditionId {
@@ -50,14 +65,30 @@ pub fn save_pattern(edit book: Book, id: PatternId?, pattern: Pattern) {
 
   // Even a shawl needs a size, or a mistake in some sizes of a shared chart couldn't include it.
   sizes: List<Text> = if pattern.sizes.is_empty() { ["One size"] } else { pattern.sizes }
-  book.catalog.patterns[id else before.next_pattern_id()] = Pattern { ..pattern, sizes }
+  number = id else before.next_pattern_id()
+  book.catalog.patterns[number] = Pattern { ..pattern, sizes }
   relink_charts(edit book.catalog, before)
+  had = before.patterns.get(number)?.charts else []
+  for _, edit correction in book.corrections {
+    ask_about_sizes(edit correction, number, had, pattern.charts)
+  }
+}
+
+// A correction that names sizes has a question for a pattern that gains its chart, and none for one
+// that hasn't got it.
+fn ask_about_sizes(edit correction: Correction, id: PatternId, had: [Text], has: [Text]) {
+  if correction.part is :chart(name) and has.has(name) {
+    if not had.has(name) and not correction.sizes.is_empty() { correction.unanswered.push(id) }
+  } else {
+    correction.unanswered.retain(other => other != id)
+  }
 }
 
 pub fn remove_pattern(edit book: Book, id: PatternId) {
-  claim identical(book, Book { ..old book, catalog: book.catalog })
+  claim changes_only_questions(old book, book, id)
 
   book.catalog.patterns.retain((other, _) => other != id)
+  for _, edit correction in book.corrections { correction.unanswered.retain(other => other != id) }
 }
 
 // `fixes` are the corrections that were made in the new edition.

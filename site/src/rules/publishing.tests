@@ -1,8 +1,12 @@
 import ./catalog { PatternSize }
+import ./correcting
+import ./correction { Withdrawal }
+import ./correction_draft { CorrectionDraft }
 import ./example
-import ./fixtures { add_buyer, edition, hat, hat_book, mistake, star }
+import ./fixtures { add_buyer, day, edition, hat, hat_book, mistake, star }
 import ./links { revise }
 import ./slips
+import ./tally
 
 const starry_hat = Pattern { name: "Hat", sizes: ["S", "L"], charts: ["Star"] }
 
@@ -122,4 +126,78 @@ test "a chart that's noted later isn't taken to come from an edition that wasn't
   )
   save_pattern(edit book, mitts, Pattern { name: "Mitts", charts: ["Peerie star"] })
   expect standing(book.catalog, book.corrections[CorrectionId(2)], leaflet) == :faulty
+}
+
+const rowan = CorrectionId(5)
+const hap = PatternId(3)
+const hap_first = EditionId(4)
+
+fn give_the_hap(edit book: Book, charts: [Text]) {
+  pattern = Pattern { ..book.catalog.pattern(hap), charts }
+  revise(edit book, it => save_pattern(edit it, hap, pattern))
+}
+
+// No. 5 is in the yoke's XL, and the hap is given its chart afterward.
+fn book_with_sizes_to_check() -> Book {
+  var book = example.book()
+  book.corrections[rowan] = Correction {
+    ..mistake(:chart("Rowan tree"), 3),
+    sizes: [PatternSize { pattern: PatternId(2), name: "XL" }],
+  }
+
+  give_the_hap(edit book, ["Rowan tree"])
+  book
+}
+
+fn hap_standing(book: Book, id: CorrectionId = rowan) -> trace.Standing {
+  standing(book.catalog, book.corrections[id], hap_first)
+}
+
+test "the question about a pattern's sizes stays until it's answered, and then stays away" {
+  var book = book_with_sizes_to_check()
+  give_the_hap(edit book, ["Old shell", "Rowan tree"])
+  draft = CorrectionDraft.of(book.corrections[rowan])
+  correcting.amend(edit book, rowan, draft.finish(book.catalog, day))
+  expect hap_standing(book) == :sizes_unknown and tally.size_checks(book).size == 1
+
+  correcting.answer_sizes(edit book, rowan, hap, [])
+  give_the_hap(edit book, ["Rowan tree"])
+  expect hap_standing(book) == :other_sizes and tally.size_checks(book).is_empty()
+  expect correcting.answer_sizes(edit book, rowan, hap, ["One size"]) fails Refusal { .. }
+}
+
+test "editing the correction to take in that pattern answers the question" {
+  var book = book_with_sizes_to_check()
+  var draft = CorrectionDraft.of(book.corrections[rowan])
+  draft.sizes = if each(true, false) { [] } else { draft.sizes + book.catalog.sizes_of(hap) }
+  correcting.amend(edit book, rowan, draft.finish(book.catalog, day))
+  expect hap_standing(book) == :faulty and tally.size_checks(book).is_empty()
+}
+
+test "a new pattern with a corrected chart is asked about, until it's removed" {
+  var book = book_with_sizes_to_check()
+  revise(edit book, it => save_pattern(edit it, none, Pattern {
+    name: "Mitts",
+    charts: ["Rowan tree"],
+  }))
+
+  expect tally.size_checks(book).map(it => it.pattern) == [hap, PatternId(4)]
+  revise(edit book, it => remove_pattern(edit it, PatternId(4)))
+  expect tally.size_checks(book).map(it => it.pattern) == [hap]
+}
+
+test "sizes that are still to check bring no reversal, and hold one up" {
+  var book = book_with_sizes_to_check()
+  expect correcting.reversal(book.catalog, book.corrections[rowan], day) is none
+
+  add_edition(edit book, Edition { ..book.catalog.edition(EditionId(3)), label: "revised" }, [
+    rowan,
+  ])
+  withdrawal = Withdrawal { date: day, reason: "" }
+  expect correcting.withdraw_and_reverse(edit book, rowan, withdrawal) fails Refusal {
+    reason: "Say which sizes of Simmer Dim Hap are affected first.",
+  }
+
+  correcting.withdraw(edit book, rowan, withdrawal)
+  expect tally.size_checks(book).is_empty()
 }

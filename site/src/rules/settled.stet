@@ -2,7 +2,6 @@
 // that the page makes, including one that's added later.
 import ./book { Book }
 import ./buyer { News }
-import ./catalog { PatternSize }
 import ./correction { Correction, CorrectionId }
 
 // Whether someone has heard of the correction, or can find it in a copy on the shelf.
@@ -31,10 +30,13 @@ pub spec fn honors(book: Book, id: CorrectionId, now: Correction) -> Bool {
     }
 }
 
+// The one thing that it may gain is the answer about a pattern that shared its chart later.
 spec fn says_the_same(was: Correction, now: Correction) -> Bool {
   now.part == was.part
     and now.wording == was.wording
-    and every size: PatternSize { now.sizes.has(size) == was.sizes.has(size) }
+    and now.sizes.is_empty() == was.sizes.is_empty()
+    and (every size in was.sizes { now.sizes.has(size) })
+    and every size in now.sizes { was.sizes.has(size) or was.unanswered.has(size.pattern) }
 }
 
 // A correction that has gone out stays in the book, with its wording and sizes.

@@ -7,12 +7,17 @@ pub type Standing =
   | clear  // It never had the mistake, or doesn't print that part at all.
   | faulty
   | fixed
-  | unchecked    // It's a translation of fixed text, and nobody has looked at the translation.
+  | unchecked  // It's a translation of fixed text, and nobody has looked at the translation.
+  // It's faulty, unless the sizes of a pattern that came later turn out to spare it.
+  | sizes_unknown
   | other_sizes  // It prints none of the sizes that are affected.
 
 pub fn standing(catalog: Catalog, correction: Correction, id: EditionId) -> Standing {
   found = text_standing(catalog, correction, id)
-  if found != :clear and not prints_a_size(catalog, correction, id) { :other_sizes } else { found }
+  if found == :clear or prints_a_size(catalog, correction, id) { return found }
+
+  is_open = correction.unanswered.any(pattern => catalog.prints(id, :words(pattern)))
+  if found == :faulty and is_open { :sizes_unknown } else { :other_sizes }
 }
 
 pub fn editions_that_are(
@@ -36,7 +41,7 @@ pub fn is_faulty(catalog: Catalog, correction: Correction, id: EditionId) -> Boo
 // that left its size out, to a later one that puts that size back.
 pub fn text_standing(catalog: Catalog, correction: Correction, id: EditionId) -> Standing {
   claim terminates
-  claim result != :other_sizes
+  claim result != :other_sizes and result != :sizes_unknown
   decreases max(Int(id), 0)
 
   if not catalog.prints(id, correction.part) { return :clear }

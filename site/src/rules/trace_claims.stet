@@ -21,6 +21,14 @@ pub spec fn prints_affected_size(catalog: Catalog, correction: Correction, id: E
   correction.sizes.is_empty() or any size in edition.sizes { correction.sizes.has(size) }
 }
 
+// Whether the edition has a pattern whose sizes the designer is still to look at.
+pub spec fn awaits_sizes(catalog: Catalog, correction: Correction, id: EditionId) -> Bool {
+  edition = catalog.editions.get(id) else return false
+  any piece in edition.pieces {
+    piece.part is :words(pattern) and correction.unanswered.has(pattern)
+  }
+}
+
 // Whether the mistake is really on the edition's pages.
 pub spec fn has_mistake(catalog: Catalog, correction: Correction, id: EditionId) -> Bool {
   inherits(catalog, correction, id) and prints_affected_size(catalog, correction, id)
@@ -90,7 +98,11 @@ pub proof fn standings_are_exact(catalog: Catalog, correction: Correction, id: E
     == (exposed and not known_right and not inherits(catalog, correction, id))
   claim standing(catalog, correction, id)
     == if exposed and not prints_affected_size(catalog, correction, id) {
-      :other_sizes
+      if inherits(catalog, correction, id) and awaits_sizes(catalog, correction, id) {
+        :sizes_unknown
+      } else {
+        :other_sizes
+      }
     } else {
       text
     }
@@ -126,6 +138,7 @@ pub spec fn differs_only_at(before: Correction, after: Correction, edition: Edit
   after.part == before.part
     and after.origin == before.origin
     and identical(after.sizes, before.sizes)
+    and identical(after.unanswered, before.unanswered)
     and every other: EditionId {
       other == edition or after.findings.get(other) == before.findings.get(other)
     }

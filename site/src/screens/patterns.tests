@@ -161,6 +161,8 @@ test "a pattern that's noted as sharing a chart later is to check, until its siz
   tab = share_a_corrected_chart_with_the_hap()
   expect verdicts(tab, 5) == ["Faulty", "To check", "To check", "To check"]
   expect owed_the_fifth(tab) == ["Callum"]
+  tab.visit("/#shelf")
+  expect tab.texts(css(".held-back")) == ["Check its sizes for No. 5 before you sell it."]
   tab.visit("/#desk")
   question = "Which sizes of Simmer Dim Hap, if any, have the mistake in No. 5?"
   expect tab.is_visible(question)

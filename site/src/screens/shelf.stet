@@ -96,14 +96,14 @@ view Pile(edition: EditionId) {
   </li>
 }
 
-// A slip leaves out a correction that a translation hasn't been checked for.
+// A slip leaves out a correction that its edition hasn't been checked for.
 view HeldBack(edition: EditionId) {
   for id, correction in state.book.corrections key id {
-    if not correction.is_withdrawn()
-        and trace.standing(state.catalog, correction, edition) == :unchecked {
+    found = trace.standing(state.catalog, correction, edition)
+    if not correction.is_withdrawn() and found is :unchecked | :sizes_unknown {
       <p class="alert warning held-back">
         <span>
-          "Check this translation for "
+          "Check {if found == :unchecked { "this translation" } else { "its sizes" }} for "
           <a href="#corrections/{Int(id)}">"No. {id}"</a>
           " before you sell it."
         </span>

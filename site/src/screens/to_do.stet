@@ -8,13 +8,18 @@ import ../state
 
 pub view ToDo() {
   live checks = tally.checks(state.book)
+  live size_checks = tally.size_checks(state.book)
   live follow_ups = state.drafts.count(notice => notice.items.any(news => news is :withdrawal(_)))
   live unlisted = outbox.unlisted_letters(state.book).size
   live piles = state.catalog.editions.keys().filter(id => slips.copies_to_open(state.book, id) > 0)
 
   <section class="to-do">
     <h2>"To do"</h2>
-    if @checks.is_empty() and state.drafts.is_empty() and @unlisted == 0 and @piles.is_empty() {
+    if @checks.is_empty()
+        and @size_checks.is_empty()
+        and state.drafts.is_empty()
+        and @unlisted == 0
+        and @piles.is_empty() {
       <p class="empty">"Nothing is waiting. Back to the knitting."</p>
     }
     <ul class="cards">
@@ -25,6 +30,15 @@ pub view ToDo() {
           detail="Does {state.catalog.edition(check.edition).name()} have the mistake in No. {check.correction}?"
         >
           <Icon name={icons.languages}/>
+        </Job>
+      }
+      for check in @size_checks key "{check}" {
+        <Job
+          to="#corrections/{Int(check.correction)}"
+          title="Check a pattern's sizes"
+          detail="Which sizes of {state.catalog.pattern(check.pattern).name}, if any, have the mistake in No. {check.correction}?"
+        >
+          <Icon name={icons.ruler}/>
         </Job>
       }
       if not state.drafts.is_empty() {

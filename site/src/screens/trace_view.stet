@@ -3,8 +3,9 @@
 import icons { Icon }
 import widgets/menus
 import ../forms/edition_form { EditionForm }
+import ../forms/form_dialog { Tick, toggle }
 import ../parts/standing { Labeled }
-import ../rules/catalog { EditionId }
+import ../rules/catalog { EditionId, PatternId }
 import ../rules/correcting
 import ../rules/correction { Correction, CorrectionId, Finding }
 import ../rules/edition_draft { EditionDraft }
@@ -32,6 +33,9 @@ pub view TraceView(id: CorrectionId, correction: Correction) {
     for check in tally.checks(state.book) if check.correction == id key check.edition {
       <Question id={id} edition={check.edition}/>
     }
+    for check in tally.size_checks(state.book) if check.correction == id key check.pattern {
+      <SizeQuestion id={id} pattern={check.pattern}/>
+    }
     <div class="scroller">
       <div class="tree" style.width="{@width}px" style.height="{@height}px">
         <svg width={@width} height={@height} aria-hidden="true">
@@ -56,6 +60,39 @@ view Question(id: CorrectionId, edition: EditionId) {
     <div class="row">
       <button on.click={set_finding(id, edition, :is_right)}>"It's right"</button>
       <button on.click={set_finding(id, edition, :has_mistake)}>"It has the mistake"</button>
+    </div>
+  </div>
+}
+
+view SizeQuestion(id: CorrectionId, pattern: PatternId) {
+  var ticked = List<Text>()
+  live name = state.catalog.pattern(pattern).name
+  live sizes = state.catalog.pattern(pattern).sizes
+  live affected = @sizes.filter(size => @ticked.has(size))
+
+  <div class="alert warning question">
+    <p>
+      <strong>{@name}</strong>
+      " was noted as sharing this chart after the sizes were chosen. Which of its sizes are affected? Its notices and slips wait until you've looked."
+    </p>
+    <div class="ticks">
+      for size in @sizes {
+        <Tick
+          aria-label="{@name}, {size}"
+          is_on={@ticked.has(size)}
+          on.toggle={toggle(edit @ticked, size)}
+        >
+          {size}
+        </Tick>
+      }
+    </div>
+    <div class="row">
+      <button disabled={@affected.is_empty()} on.click={answer_sizes(id, pattern, @affected)}>
+        "These are affected"
+      </button>
+      <button disabled={not @affected.is_empty()} on.click={answer_sizes(id, pattern, [])}>
+        "None is affected"
+      </button>
     </div>
   </div>
 }
@@ -111,7 +148,7 @@ fn reason(correction: Correction, edition: EditionId, found: Standing) -> Str {
     :faulty if edition == correction.origin => "It began here"
     :faulty => if is_seen { "Seen here" } else { "Inherited" }
     :fixed => if is_seen { "Checked" } else { "Inherited" }
-    :unchecked | :other_sizes | :clear => ""
+    :unchecked | :sizes_unknown | :other_sizes | :clear => ""
   }
 }
 
@@ -166,4 +203,9 @@ fn set_finding(id: CorrectionId, edition: EditionId, finding: Finding?) {
   }
 
   state.attempt(done, book => correcting.set_finding(edit book, id, edition, finding))
+}
+
+fn answer_sizes(id: CorrectionId, pattern: PatternId, names: [Text]) {
+  done = "Said which sizes of {state.catalog.pattern(pattern).name} have the mistake."
+  state.attempt(done, book => correcting.answer_sizes(edit book, id, pattern, names))
 }
