@@ -24,13 +24,14 @@ type Pick = Int where 0 <= it <= 7
 type Person = ann | bo | cy
 
 // There are two patterns, each in a small and a large size, and they share the star chart.
+// The tree chart is the hat's, until it's noted as being in the yoke too.
 type Garment = hat | yoke
-type Section = words(Garment) | star
+type Section = words(Garment) | star | tree
 type Contents = single(Garment, source: Pick) | collection(hat_source: Pick, yoke_source: Pick)
 
 type Step =
   | publish(Contents, is_german: Bool, has_large: Bool, fix: Pick?)
-  | find(Garment, is_in_chart: Bool, origin: Pick, is_large_only: Bool)
+  | find(Section, origin: Pick, large_of: Garment?)
   | mark(mistake: Pick, edition: Pick, Finding?)
   | move_origin(mistake: Pick, origin: Pick)
   | withdraw(Pick, changes_back: Bool)
@@ -46,6 +47,8 @@ type Step =
   | copy_letter(Person)
   | print_slips(Pick)
   | mark_all
+  | share_tree
+  | answer_sizes(Pick, has_large: Bool)
 
 // The model has no tracing. Each edition just has on its pages what it copied, and each copy on the
 // shelf has the slip that's inside it. Editions and mistakes are counted from 0.
@@ -62,20 +65,29 @@ data Printed {
 
 data Mistake {
   section: Section,
-  // The mistake is in just the large size of this garment, or else in every size.
-  large_of: Garment?,
+  // The mistake is in just the large size of these garments, or else in every size.
+  large_of: List<Garment>,
+  awaits_yoke: Bool = false,
   origin: Int,
   marks: Map<Int, Finding> = Map(),
   is_withdrawn: Bool = false,
   rewordings: Int = 0,
 }
 
-data Said { news: News, rewordings: Int }
+// One entry of a letter or a slip, to the owner of some editions.
+data Said {
+  news: News,
+  owned: List<Int>,
+  named: List<Int>,
+  rewordings: Int,
+  large_of: List<Garment>,
+}
 
 data Sold { person: Person, edition: Int, slip: List<Int> }
 
 data Model {
   editions: List<Printed>,
+  is_tree_shared: Bool = false,
   mistakes: List<Mistake> = [],
   sold: List<Sold> = [],
   sent: List<(Person, News)> = [],
@@ -85,6 +97,14 @@ data Model {
 fn range_of<T>(items: [T]) -> List<Int> { List.filled_by(items.size, number => number) }
 
 fn choose(choices: [Int], pick: Pick) -> Int { choices[pick % choices.size] }
+
+fn Model.has(self, garment: Garment, section: Section) -> Bool {
+  match section {
+    :words(own) => own == garment
+    :star => true
+    :tree => garment == :hat or @is_tree_shared
+  }
+}
 
 fn Model.printings(self, section: Section) -> List<Int> {
   range_of(@editions).filter(number => @editions[number].sources.has(section))
@@ -109,12 +129,17 @@ fn Model.reprint(edit self) {
   }
 }
 
+fn Printed.has_large_of(self, garment: Garment) -> Bool {
+  @has_large and @sources.has(:words(garment))
+}
+
 fn Model.standing(self, number: Int, edition: Int) -> Standing {
   printed = @editions[edition]
   page = printed.pages.get(number) else return :clear
-  if @mistakes[number].large_of is some(garment)
-      and not (printed.has_large and printed.sources.has(:words(garment))) {
-    return :other_sizes
+  it = @mistakes[number]
+  if not it.large_of.is_empty() and not it.large_of.any(garment => printed.has_large_of(garment)) {
+    is_open = it.awaits_yoke and printed.sources.has(:words(:yoke))
+    return if is_open and page == :wrong { :sizes_unknown } else { :other_sizes }
   }
 
   match page {
@@ -155,12 +180,19 @@ fn Model.owed(self, person: Person) -> List<News> {
   items.filter(news => not @knows(person, news))
 }
 
-fn Model.say(self, news: News) -> Said {
-  Said { news, rewordings: @mistakes[Int(news.subject()) - 1].rewordings }
+fn Model.say(self, news: News, owned: [Int], named_before: [Int] = []) -> Said {
+  number = Int(news.subject()) - 1
+  named = owned.filter(it => named_before.has(it) or @standing(number, it) == :faulty)
+  large_of = @mistakes[number].large_of.filter(
+    garment => named.is_empty() or named.any(it => @editions[it].has_large_of(garment))
+  )
+  Said { news, owned, named, rewordings: @mistakes[number].rewordings, large_of }
 }
 
 fn Model.unchanged(self, said: [Said]) -> List<News> {
-  said.filter(it => it == @say(it.news)).map(it => it.news)
+  said
+    .filter(it => it == Said { ..@say(it.news, it.owned, it.named), named: it.named })
+    .map(it => it.news)
 }
 
 fn Model.mark(edit self, person: Person, shown: [News]) {
@@ -217,22 +249,24 @@ fn Model.take_step(edit self, step: Step) {
 
       // The chart comes along with a pattern, and in a collection with the older one.
       sources[:star] = copied.map(((_, from)) => from).min()
+      with_tree = copied.filter(((garment, _)) => garment == :hat or @is_tree_shared)
+      if with_tree.map(((_, from)) => from).min() is some(from) { sources[:tree] = from }
       @editions.push(Printed { sources, is_german, has_large })
       @reprint()
 
       // The form has a box only for a mistake that this edition would have, or might.
       if fix is some(pick) {
         number = pick % @mistakes.size
-        if not @mistakes[number].is_withdrawn and @standing(number, count) is :faulty | :unchecked {
+        if not @mistakes[number].is_withdrawn
+            and @standing(number, count) is :faulty | :unchecked | :sizes_unknown {
           @mistakes[number].marks[count] = :is_right
         }
       }
     }
-    :find(garment, is_in_chart, origin, is_large_only) => {
-      section: Section = if is_in_chart { :star } else { :words(garment) }
+    :find(section, origin, large_of) => {
       @mistakes.push(Mistake {
         section,
-        large_of: if is_large_only { garment } else { none },
+        large_of: Garment.all.filter(it => it == large_of and @has(it, section)),
         origin: choose(@printings(section), origin),
       })
     }
@@ -252,7 +286,10 @@ fn Model.take_step(edit self, step: Step) {
     }
     :withdraw(pick, changes_back) => {
       number = pick % @mistakes.size
-      if changes_back and not @questions(number).is_empty() { return }
+      if changes_back and (@mistakes[number].awaits_yoke or not @questions(number).is_empty()) {
+        return
+      }
+
       if changes_back and not @mistakes[number].is_withdrawn { @change_back(number) }
       @mistakes[number].is_withdrawn = true
     }
@@ -298,13 +335,30 @@ fn Model.take_step(edit self, step: Step) {
       @mistakes[number].marks.swap_remove(copy @mistakes[number].origin)
     }
     :copy_letter(person) => if not @owed(person).is_empty() {
-      @copied[person] = @owed(person).map(news => @say(news))
+      @copied[person] = @owed(person).map(news => @say(news, @owned(person)))
     }
     :print_slips(pick) => {
-      said = @errata(pick % count).map(number => @say(:correction(CorrectionId(number + 1))))
+      said = @errata(pick % count)
+        .map(number => @say(:correction(CorrectionId(number + 1)), [pick % count]))
       @editions[pick % count].printed = said
     }
     :mark_all => for person in Person.all { @mark(person, []) }
+    :share_tree => if not @is_tree_shared {
+      @is_tree_shared = true
+      for edit it in @mistakes {
+        it.awaits_yoke = it.section == :tree and not it.large_of.is_empty()
+      }
+
+      // The first yoke takes it from where it took the star, and the rest along with the yoke.
+      for edit it in @editions {
+        if not it.sources.has(:tree) { it.sources[:tree] = it.sources[:words(:yoke)] else 2 }
+      }
+    }
+    :answer_sizes(pick, has_large) => {
+      edit it = @mistakes[pick % @mistakes.size]
+      if it.awaits_yoke and has_large { it.large_of.push(:yoke) }
+      it.awaits_yoke = false
+    }
   }
 
   @reprint()
@@ -355,12 +409,17 @@ fn take_step(edit book: Book, step: Step) {
       if fix is some(pick) { draft.fixes.push(picked_correction(book, pick)) }
       draft.save(edit book)
     }
-    :find(garment, is_in_chart, origin, is_large_only) => {
-      part = if is_in_chart { Part.chart("Star") } else { Part.words(pattern_of(garment)) }
+    :find(section, origin, large_of) => {
+      part: Part = match section {
+        :words(garment) => :words(pattern_of(garment))
+        :star => :chart("Star")
+        :tree => :chart("Tree")
+      }
+
       var draft = CorrectionDraft { wording: Wording { place: "Row 1", wrong: "96", right: "98" } }
       draft.choose_part(book.catalog, part)
       draft.origin = picked_printing(book, part, origin)
-      if is_large_only {
+      if large_of is some(garment) {
         draft.sizes.push(PatternSize { pattern: pattern_of(garment), name: "L" })
       }
 
@@ -440,15 +499,30 @@ fn take_step(edit book: Book, step: Step) {
     }
     :print_slips(pick) => outbox.add(edit book, outbox.of_slip(book, picked(book, pick)))
     :mark_all => outbox.mark_letters_that_left(edit book, book.outbox.letters.keys(), day)
+    :share_tree => {
+      yoke = Pattern { ..book.catalog.pattern(pattern_of(:yoke)), charts: ["Star", "Tree"] }
+      publishing.save_pattern(edit book, pattern_of(:yoke), yoke)
+    }
+    :answer_sizes(pick, has_large) => {
+      sizes: List<Text> = if has_large { ["L"] } else { [] }
+      correcting.answer_sizes(
+        edit book,
+        picked_correction(book, pick),
+        pattern_of(:yoke),
+        sizes,
+      ) catch _ {
+        return
+      }
+    }
   }
 }
 
 // The hat's three editions, and then the yoke, which takes the star from the hat's latest.
 fn first_editions() -> (Book, Model) {
   var book = hat_book()
-  for (id, name) in [(some(PatternId(1)), "Hat"), (none, "Yoke")] {
-    publishing.save_pattern(edit book, id, Pattern { name, sizes: ["S", "L"], charts: ["Star"] })
-  }
+  hat = Pattern { name: "Hat", sizes: ["S", "L"], charts: ["Star", "Tree"] }
+  publishing.save_pattern(edit book, pattern_of(:hat), hat)
+  publishing.save_pattern(edit book, none, Pattern { ..hat, name: "Yoke", charts: ["Star"] })
 
   var yoke = EditionDraft { title: "Yoke", label: "first", published: day }
   yoke.toggle_pattern(book.catalog, pattern_of(:yoke))
@@ -468,7 +542,9 @@ fn first_editions() -> (Book, Model) {
 }
 
 fn first_edition(garment: Garment, words: Int?, chart: Int?) -> Printed {
-  Printed { sources: Map.of_pairs([(Section.words(garment), words), (Section.star, chart)]) }
+  var sources = Map.of_pairs([(Section.words(garment), words), (Section.star, chart)])
+  if garment == :hat { sources[:tree] = chart }
+  Printed { sources }
 }
 
 fn compare(book: Book, model: Model) {
@@ -480,6 +556,8 @@ fn compare(book: Book, model: Model) {
       == editions.map(it => model.standing(number, it))
     expect tally.checks(book).filter(it => it.correction == id).map(it => Int(it.edition) - 1)
       == model.questions(number)
+    expect tally.size_checks(book).count(it => it.correction == id)
+      == if model.mistakes[number].awaits_yoke and not correction.is_withdrawn() { 1 } else { 0 }
   }
 
   drafts = notices.drafts(book)
@@ -507,11 +585,11 @@ fn compare(book: Book, model: Model) {
 
 // These leave a slip on the shelf, a faulty copy sold, and a translation to check.
 const opening: List<Step> = [
-  :find(:hat, false, 0, false),
+  :find(:words(:hat), 0, none),
   :restock(0),
   :tuck_slips(0),
   :sell(:ann, 1, false),
-  :find(:hat, true, 0, false),
+  :find(:star, 0, none),
   :mark(1, 2, :is_right),
   :publish(:collection(2, 0), true, true, none),
 ]
@@ -568,6 +646,15 @@ test "a joined buyer who was told of a chart's mistake hears of its withdrawal a
       [:correction(CorrectionId(1)), :withdrawal(CorrectionId(2)), :correction(CorrectionId(3))],
     ),
   ]
+}
+
+test "a chart that's shared later agrees with the model, whatever comes before the answer" (
+  steps: List<Step>,
+  has_large: Bool,
+) {
+  set_time_limit(2m)
+  before: List<Step> = [:find(:tree, 0, :hat), :sell(:bo, 3, false), :share_tree]
+  _ = play(before + steps + [:answer_sizes(2, has_large), :mark_all])
 }
 
 // Second thoughts about what's already in the book. Many of them have to be refused.
