@@ -182,3 +182,31 @@ test "a pattern that's noted as sharing a chart later is to check, until its siz
   tab.visit("/#desk")
   expect not tab.is_visible(question)
 }
+
+test "respelling a chart asks before it clears an edition" {
+  set_time_limit(2m)
+  tab = open_tab("/")
+  edit_entry(tab, "Gruting Yoke")
+  tab.click("Remove: Peerie star")
+  tab.type("Charts", "Peerie starn,")
+  tab.click("Save pattern")
+  expect tab.has_text(css("body"), "No. 2 would no longer reach Gruting Yoke, first edition.")
+
+  if each(true, false) {
+    tab.click("Save anyway")
+    expect waiting(tab)[2] == "Callum Isbister No. 3"
+  } else {
+    tab.click("Keep editing")
+    expect tab.is_visible("Remove: Peerie starn")
+    tab.click("Cancel")
+    expect waiting(tab)[2] == "Callum Isbister No. 2 · No. 3"
+  }
+}
+
+test "taking off a chart that has no mistake asks nothing" {
+  tab = open_tab("/")
+  edit_entry(tab, "Simmer Dim Hap")
+  tab.click("Remove: Old shell")
+  tab.click("Save pattern")
+  expect tab.count(css("dialog")) == 0 and tab.texts(css(".pattern .badge")).last() == "Rowan tree"
+}
