@@ -32,6 +32,18 @@ spec fn changes_only_questions(before: Book, after: Book, pattern: PatternId) ->
     }
 }
 
+// Whether an edition was "Faulty" and no longer is, or was "To check" and is now neither.
+spec fn is_spared(before: Book, after: Book, number: CorrectionId, edition: EditionId) -> Bool {
+  was = before.corrections.get(number) else return false
+  now = after.corrections.get(number) else return false
+  was.withdrawal is none and match standing(before.catalog, was, edition) {
+    :faulty => standing(after.catalog, now, edition) != :faulty
+    :unchecked | :sizes_unknown =>
+      standing(after.catalog, now, edition) is :clear | :fixed | :other_sizes
+    :clear | :fixed | :other_sizes => false
+  }
+}
+
 spec fn gains(before: Catalog, id: PatternId, pattern: Pattern, part: Part) -> Bool {
   part is :chart(name)
     and pattern.charts.has(name)
@@ -53,6 +65,13 @@ pub fn save_pattern(edit book: Book, id: PatternId?, pattern: Pattern) {
           standing(book.catalog, correction, edition) != :other_sizes
         }
       }
+    }
+  }
+
+  // No edition is spared from a standing correction behind the designer's back.
+  claim if succeeds {
+    every number: CorrectionId {
+      every edition: EditionId { not is_spared(old book, book, number, edition) }
     }
   }
 
