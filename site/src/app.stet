@@ -7,11 +7,13 @@ import widgets/dialog
 import widgets/shortcuts { Command }
 import widgets/toasts
 import widgets/tooltips
+import ./forms/pattern_form
 import ./parts/knitting { Band }
 import ./place { Screen }
 import ./rules/correction { CorrectionId }
 import ./rules/notices
 import ./rules/outbox
+import ./rules/publishing
 import ./rules/slips
 import ./rules/tally
 import ./screens/buyer_page { BuyerPage }
@@ -31,6 +33,13 @@ claim never uses state.start_over except [settings.replace_book]
 // Nothing may record a letter or a slip without looking at what left the page.
 claim never uses notices.mark_sent except [outbox.mark_letters]
 claim never uses slips.mark_slipped except [outbox.mark_slips]
+
+// No edition counts as agreed to be spared unless the designer has said yes.
+claim before pattern_form.save(_, _, _, agreed) {
+  agreed.is_empty() or dialog.confirm returned true
+}
+
+claim never uses publishing.save_pattern except [pattern_form.save]
 
 const config = site.Config { base: "./" }
 

@@ -2,10 +2,12 @@
 import text_search
 import unicode
 import widgets/combobox { Option }
-import ../rules/book { refuse_if_changed }
+import widgets/dialog
+import ../rules/book { Book, refuse_if_changed }
 import ../rules/catalog { Catalog, Pattern, PatternId }
 import ../rules/describe
 import ../rules/publishing
+import ../rules/sparing { Spared }
 import ../state
 import ./form_dialog { FormDialog }
 
@@ -19,13 +21,16 @@ pub view PatternForm(id: PatternId?, initial: Pattern, on.close) {
     @draft.charts = publishing.distinct_names(names, @charts)
   }
 
-  fn submit() {
-    save(id, initial, Pattern { ..@draft, name: unicode.trim(@draft.name) }) catch refusal {
+  action submit() {
+    skip if running
+
+    pattern = Pattern { ..@draft, name: unicode.trim(@draft.name) }
+    is_saved = await ask_and_save(id, initial, pattern) catch refusal {
       @problem = refusal.reason
       return
     }
 
-    on.close()
+    if is_saved { await on.close() }
   }
 
   <FormDialog
@@ -68,13 +73,35 @@ pub view PatternForm(id: PatternId?, initial: Pattern, on.close) {
   </FormDialog>
 }
 
-fn save(id: PatternId?, opened: Pattern, pattern: Pattern) {
-  state.change("Saved {pattern.name}.", book => {
-    if id is some(number) {
-      refuse_if_changed(some(copy opened), book.catalog.patterns.get(number))
-    }
+// Returns false if the designer declines.
+fn ask_and_save(id: PatternId?, opened: Pattern, pattern: Pattern) -> Bool {
+  refuse_if_stale(state.book, id, opened)
+  spared = publishing.would_spare(state.book, id, pattern)
+  if not spared.is_empty()
+      and not await dialog.confirm(
+        "Take corrections off these editions?",
+        "{describe.spared(state.catalog, spared)} Their notices and slips would leave that out.",
+        accept: "Save anyway",
+        decline: "Keep editing",
+        is_destructive: true,
+      ) {
+    return false
+  }
 
-    publishing.save_pattern(edit book, id, pattern)
+  save(id, opened, pattern, spared)
+  true
+}
+
+fn refuse_if_stale(book: Book, id: PatternId?, opened: Pattern) {
+  if id is some(number) {
+    refuse_if_changed(some(copy opened), copy book.catalog.patterns.get(number))
+  }
+}
+
+fn save(id: PatternId?, opened: Pattern, pattern: Pattern, agreed: [Spared]) {
+  state.change("Saved {pattern.name}.", book => {
+    refuse_if_stale(book, id, opened)
+    publishing.save_pattern(edit book, id, pattern, agreed: agreed)
   })
 }
 

@@ -682,7 +682,8 @@ fn rethink(edit book: Book, change: Rethink) {
         pattern.charts.push("Peerie star")
       }
 
-      publishing.save_pattern(edit book, id, pattern)
+      agreed = publishing.would_spare(book, id, pattern)
+      publishing.save_pattern(edit book, id, pattern, agreed: agreed)
     }
     :drop_pattern(pick) => publishing.remove_pattern(edit book, PatternId(pick))
     :rewrite_afresh(pick) | :drop_piece(pick) => {

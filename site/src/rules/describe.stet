@@ -3,6 +3,7 @@ import ./buyer { News }
 import ./catalog { Catalog, Edition, PatternId, PatternSize }
 import ./correction { Correction, CorrectionId }
 import ./shelf { Shelf }
+import ./sparing { Spared }
 
 // Gives "S, M and L".
 pub fn listed(names: [Text]) -> Text {
@@ -41,6 +42,16 @@ pub fn news(items: [News]) -> Text {
       :withdrawal(id) => "No. {id} withdrawn"
     })
     .join(" · ")
+}
+
+// Gives "No. 2 would no longer reach Gruting Yoke, first edition."
+pub fn spared(catalog: Catalog, all: [Spared]) -> Text {
+  all
+    .group_by(it => it.correction)
+    .map((id, group) => {
+      "No. {id} would no longer reach {group.map(it => catalog.edition(it.edition).name()).join("; ")}."
+    })
+    .join(" ")
 }
 
 // What has to be done to a shelf, so that each copy has just this slip.

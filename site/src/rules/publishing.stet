@@ -3,6 +3,8 @@ import unicode
 import ./book { Book, Refusal }
 import ./catalog { Catalog, Edition, EditionId, Part, Pattern, PatternId, Piece }
 import ./correction { Correction, CorrectionId, Finding }
+import ./links
+import ./sparing { Spared, is_spared }
 import ./trace { standing }
 import ./trace_claims { differs_only_at, later_editions_change_nothing }
 
@@ -32,26 +34,14 @@ spec fn changes_only_questions(before: Book, after: Book, pattern: PatternId) ->
     }
 }
 
-// Whether an edition was "Faulty" and no longer is, or was "To check" and is now neither.
-spec fn is_spared(before: Book, after: Book, number: CorrectionId, edition: EditionId) -> Bool {
-  was = before.corrections.get(number) else return false
-  now = after.corrections.get(number) else return false
-  was.withdrawal is none and match standing(before.catalog, was, edition) {
-    :faulty => standing(after.catalog, now, edition) != :faulty
-    :unchecked | :sizes_unknown =>
-      standing(after.catalog, now, edition) is :clear | :fixed | :other_sizes
-    :clear | :fixed | :other_sizes => false
-  }
-}
-
 spec fn gains(before: Catalog, id: PatternId, pattern: Pattern, part: Part) -> Bool {
   part is :chart(name)
     and pattern.charts.has(name)
     and not (before.patterns.get(id) is some(was) and was.charts.has(name))
 }
 
-// With no id, the pattern is a new one.
-pub fn save_pattern(edit book: Book, id: PatternId?, pattern: Pattern) {
+// With no id, the pattern is a new one. `agreed` is what the designer was warned of, and accepted.
+pub fn save_pattern(edit book: Book, id: PatternId?, pattern: Pattern, agreed: [Spared] = []) {
   spec saved = id else (old book).catalog.next_pattern_id()
   claim changes_only_questions(old book, book, saved)
 
@@ -70,11 +60,25 @@ pub fn save_pattern(edit book: Book, id: PatternId?, pattern: Pattern) {
 
   // No edition is spared from a standing correction behind the designer's back.
   claim if succeeds {
-    every number: CorrectionId {
-      every edition: EditionId { not is_spared(old book, book, number, edition) }
-    }
+    every it: Spared { agreed.has(it) or not is_spared(old book, book, it) }
   }
 
+  before = copy book
+  put_pattern(edit book, id, pattern)
+  if not sparing.between(before, book).all(it => agreed.has(it)) {
+    fail Refusal { reason: "That would take a correction off an edition. Save again to see which." }
+  }
+}
+
+// What the designer has to agree to, before this pattern can be saved.
+pub fn would_spare(book: Book, id: PatternId?, pattern: Pattern) -> List<Spared> {
+  var after = copy book
+  put_pattern(edit after, id, pattern)
+  links.verify(after)
+  sparing.between(book, after)
+}
+
+fn put_pattern(edit book: Book, id: PatternId?, pattern: Pattern) {
   if pattern.name.is_empty() { fail Refusal { reason: "Give the pattern a name." } }
 
   before = copy book.catalog

@@ -103,10 +103,18 @@ test "a pattern keeps a chart while a correction to that chart names its sizes" 
   (yoke, chart_mistake) = (PatternId(2), CorrectionId(2))
   plain = Pattern { ..book.catalog.pattern(yoke), charts: [] }
   book.corrections[chart_mistake].sizes = [PatternSize { pattern: yoke, name: "XL" }]
-  expect revise(edit book, it => save_pattern(edit it, yoke, plain)) fails Refusal { .. }
+  expect would_spare(book, yoke, plain) fails Refusal {
+    reason: "No. 2 is about that chart in this pattern's sizes.",
+  }
+
+  spared = [Spared { correction: chart_mistake, edition: EditionId(3) }]
+  expect revise(edit book, it => save_pattern(edit it, yoke, plain, agreed: spared)) fails Refusal {
+    ..,
+  }
 
   book.corrections[chart_mistake].sizes = []
-  revise(edit book, it => save_pattern(edit it, yoke, plain))
+  agreed = would_spare(book, yoke, plain)
+  revise(edit book, it => save_pattern(edit it, yoke, plain, agreed: agreed))
   expect standing(book.catalog, book.corrections[chart_mistake], EditionId(3)) == :clear
 }
 
@@ -200,4 +208,24 @@ test "sizes that are still to check bring no reversal, and hold one up" {
 
   correcting.withdraw(edit book, rowan, withdrawal)
   expect tally.size_checks(book).is_empty()
+}
+
+test "taking a chart off needs agreeing to for each edition that's to check, unless it's withdrawn" {
+  var book = book_with_sizes_to_check()
+  plain = Pattern { ..book.catalog.pattern(hap), charts: [] }
+  spared = would_spare(book, hap, plain)
+  expect spared == [4, 5, 8].map(it => Spared { correction: rowan, edition: EditionId(it) })
+  expect revise(
+    edit book,
+    it => save_pattern(edit it, hap, plain, agreed: spared[1..]),
+  ) fails Refusal { .. }
+
+  if each(true, false) {
+    revise(edit book, it => save_pattern(edit it, hap, plain, agreed: spared))
+  } else {
+    correcting.withdraw(edit book, rowan, Withdrawal { date: day, reason: "" })
+    give_the_hap(edit book, [])
+  }
+
+  expect book.corrections[rowan].unanswered.is_empty()
 }

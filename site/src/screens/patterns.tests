@@ -1,5 +1,7 @@
 import test_tabs { BrowserTab, css, open_tab }
-import ../designer { begin_correction, edit_entry, open_letter, verdicts, waiting }
+import ../designer {
+  begin_correction, edit_entry, open_letter, record_correction, verdicts, waiting,
+}
 
 with test_tabs
 
@@ -209,4 +211,15 @@ test "taking off a chart that has no mistake asks nothing" {
   tab.click("Remove: Old shell")
   tab.click("Save pattern")
   expect tab.count(css("dialog")) == 0 and tab.texts(css(".pattern .badge")).last() == "Rowan tree"
+}
+
+test "a yes doesn't cover a correction that another tab recorded while the question was open" {
+  (one, other) = (open_tab("/"), open_tab("/"))
+  edit_entry(one, "Gruting Yoke")
+  for step in ["Remove: Peerie star", "Save pattern"] { one.click(step) }
+  record_correction(other, "Peerie star chart")
+  one.click("Save anyway")
+  expect waiting(other)[2] == "Callum Isbister No. 2 · No. 3 · No. 5"
+  one.click("Save pattern")
+  expect one.has_text(css("body"), "No. 5 would no longer reach Gruting Yoke, first edition.")
 }
