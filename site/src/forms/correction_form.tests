@@ -1,4 +1,5 @@
 import test_tabs { BrowserTab, css, open_tab, role }
+import ../designer { begin_correction, open_letter, withdraw }
 
 with test_tabs
 
@@ -129,4 +130,41 @@ test "a stray Escape doesn't throw away a wording" {
   word(tab, "96 sts", "98 sts")
   tab.press("escape")
   expect tab.count(css(".form-dialog")) == 1
+}
+
+test "a follow-up points to the correction that replaces it, and doesn't say to keep to anything" {
+  tab = open_tab("/")
+  withdraw(tab, 3)
+  begin_correction(tab, "Gruting Yoke", wrong: "Cast on 62 sts.", right: "Cast on 66 sts.")
+  tab.click("Gruting Yoke, XL")
+  tab.type("It replaces", "No. 3, Sleeve cuff")
+  tab.click("Save and trace")
+
+  open_letter(tab, "Tomoko")
+  expect tab.texts(css(".change")) == [
+    "Ignore Cast on 64 sts. Replaced by No. 5",
+    "It says Cast on 62 sts. It should say Cast on 66 sts.",
+  ]
+  tab.click("Copy")
+  copied = tab.copied() else ""
+  expect copied.contains("  Ignore: Cast on 64 sts.\n  Replaced by No. 5\n\nNo. 5: Gruting Yoke")
+  expect not copied.contains("Keep to")
+
+  open_letter(tab, "Callum")
+  expect tab.texts(css(".entry h3")) == ["No. 2: Peerie star chart", "No. 5: Gruting Yoke"]
+  expect not tab.has_text(css(".letter"), "No. 3")
+}
+
+test "a follow-up is unchanged for someone whose copy hasn't got the replacement's mistake" {
+  tab = open_tab("/")
+  begin_correction(tab, "Simmer Dim Hap")
+  tab.type("It first appeared in", "Westside Collection, first printing")
+  tab.type("It replaces", "No. 4, Border, pick-up round")
+  tab.click("Save and trace")
+
+  open_letter(tab, "Morag")
+  expect tab.is_visible("Replaced by No. 5") and not tab.is_visible("Keep to")
+  open_letter(tab, "Hazel")
+  expect tab.has_text(css(".letter"), "Keep to Pick up 108 sts along each side.")
+  expect not tab.has_text(css(".letter"), "No. 5")
 }
