@@ -125,6 +125,23 @@ view Whereabouts(edit draft: CorrectionDraft, is_settled: Bool) {
   </div>
   if @chosen is some(part) {
     <Sizes part={part} draft={edit @draft} is_settled={is_settled}/>
+    <Replaces part={part} chosen={edit @draft.replaces}/>
+  }
+}
+
+view Replaces(part: Part, edit chosen: CorrectionId?) {
+  live withdrawn = correcting.replaceable(state.book, part)
+
+  if not @withdrawn.is_empty() {
+    <label>
+      "It replaces"
+      <select value={edit @chosen}>
+        <option value="">"No withdrawn correction"</option>
+        for id in @withdrawn key id {
+          <option value="{id}">"No. {id}, {state.book.corrections[id].wording.place}"</option>
+        }
+      </select>
+    </label>
   }
 }
 

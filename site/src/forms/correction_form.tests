@@ -168,3 +168,17 @@ test "a follow-up is unchanged for someone whose copy hasn't got the replacement
   expect tab.has_text(css(".letter"), "Keep to Pick up 108 sts along each side.")
   expect not tab.has_text(css(".letter"), "No. 5")
 }
+
+test "only that part's withdrawn corrections are offered, and the choice is kept" {
+  tab = start("Simmer Dim Hap")
+  tab.type("It replaces", "No. 4, Border, pick-up round")
+  tab.type("The mistake is in", "Gruting Yoke")
+  expect not tab.is_visible("It replaces")
+  tab.type("The mistake is in", "Simmer Dim Hap")
+  expect tab.value("It replaces") == ""
+
+  tab.type("It replaces", "No. 4, Border, pick-up round")
+  word(tab, "108", "114")
+  for step in ["Save and trace", "Edit", "Save and trace"] { tab.click(step) }
+  expect tab.texts(css(".replaces")) == ["Replaces No. 4"]
+}

@@ -1,7 +1,7 @@
 // Records, amends and withdraws corrections.
 import time { Date }
 import ./book { Book, Refusal }
-import ./catalog { Catalog, EditionId, PatternId, PatternSize }
+import ./catalog { Catalog, EditionId, Part, PatternId, PatternSize }
 import ./correction { Correction, CorrectionId, Finding, Withdrawal, Wording }
 import ./settled { honors, is_out, is_out_in }
 import ./trace
@@ -29,6 +29,11 @@ pub fn record(edit book: Book, correction: Correction) {
   claim identical(book.corrections.get(id), some(correction)) and changes_only(old book, book, id)
 
   book.corrections[next_id(book)] = correction
+}
+
+// The corrections that one to this part can name as replaced.
+pub fn replaceable(book: Book, part: Part) -> List<CorrectionId> {
+  book.corrections.filter((_, it) => it.is_withdrawn() and it.part == part).keys()
 }
 
 // Whether anyone has been told of it, or may find it on a slip.
@@ -269,9 +274,10 @@ pub fn reversal(catalog: Catalog, correction: Correction, today: Date) -> Correc
     }
   }
 
-  // It stands, and says the opposite in every language.
+  // It stands, replaces nothing, and says the opposite in every language.
   claim if result is some(back) {
     back.withdrawal is none
+      and back.replaces is none
       and back.language == correction.language
       and undoes(back.wording, correction.wording)
       and every language, wording in correction.translations {
@@ -318,6 +324,7 @@ pub fn reversal(catalog: Catalog, correction: Correction, today: Date) -> Correc
     ),
     recorded: today,
     withdrawal: none,
+    replaces: none,
   }
 
   prove mirrors(catalog, correction, back)

@@ -39,6 +39,23 @@ test "a finding can be made, and taken back" {
   expect standings(book.catalog, book.corrections[first]) == [:faulty, :faulty, :faulty]
 }
 
+test "a correction can replace only a withdrawn one of the same part, which then has to stay" {
+  var book = example.book()
+  (sleeve, border) = (CorrectionId(3), CorrectionId(4))
+  new = Correction { ..book.corrections[sleeve], replaces: each(sleeve, border, CorrectionId(9)) }
+  expect revise(edit book, it => record(edit it, new)) fails Refusal { .. }
+
+  book.buyers.clear()
+  revise(edit book, it => record(edit it, Correction {
+    ..mistake(it.corrections[border].part, 4),
+    replaces: border,
+  }))
+
+  expect revise(edit book, it => remove(edit it, border)) fails Refusal {
+    reason: "No. 5 needs the withdrawn correction that it replaces.",
+  }
+}
+
 test "a correction is withdrawn just once" {
   var book = hat_book()
   record(edit book, mistake(hat, 1))

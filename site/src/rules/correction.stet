@@ -30,6 +30,8 @@ pub data Correction is Json {
   translations: Map<Text, Wording> = Map(),
   recorded: Date,
   withdrawal: Withdrawal? = none,
+  // A withdrawn correction to the same part, whose place this one takes.
+  replaces: CorrectionId? = none,
 }
 
 pub fn Correction.is_withdrawn(self) -> Bool { @withdrawal is not none }

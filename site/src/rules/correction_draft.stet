@@ -3,7 +3,7 @@ import time { Date }
 import unicode
 import ./book { Refusal }
 import ./catalog { Catalog, EditionId, Part, PatternSize }
-import ./correction { Correction, Wording }
+import ./correction { Correction, CorrectionId, Wording }
 
 pub const blank = Wording { place: "", wrong: "", right: "" }
 
@@ -15,6 +15,7 @@ pub data CorrectionDraft {
   // Until it's saved or translated it has none, and follows the edition where it began.
   language: Text? = none,
   translations: Map<Text, Wording> = Map(),
+  replaces: CorrectionId? = none,
 }
 
 pub fn CorrectionDraft.of(correction: Correction) -> CorrectionDraft {
@@ -25,12 +26,13 @@ pub fn CorrectionDraft.of(correction: Correction) -> CorrectionDraft {
     wording: correction.wording,
     language: correction.language,
     translations: correction.translations,
+    replaces: correction.replaces,
   }
 }
 
 // Most mistakes were there from the start, so the origin is the part's first printing.
 pub fn CorrectionDraft.choose_part(edit self, catalog: Catalog, part: Part?) {
-  (@part, @sizes) = (part, [])
+  (@part, @sizes, @replaces) = (part, [], none)
   @origin = if part is some(chosen) { catalog.printings(chosen).min() } else { none }
 }
 
@@ -63,6 +65,7 @@ pub fn CorrectionDraft.so_far(self, catalog: Catalog, today: Date) -> Correction
     wording: @wording,
     language: try @main_language(catalog),
     recorded: today,
+    replaces: @replaces,
   }
 }
 

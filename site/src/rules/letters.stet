@@ -17,6 +17,8 @@ pub data Entry {
   sizes: Text,
   // Why it was withdrawn, if the designer said.
   reason: Text,
+  // The corrections that the reader needs in its place. With none, they keep to what's printed.
+  replaced_by: List<CorrectionId>,
   versions: List<Version>,
   // The languages of the reader's copies for which the designer has given no wording.
   untranslated: List<Text>,
@@ -48,6 +50,22 @@ spec fn fits(book: Book, entry: Entry, owned: [EditionId]) -> Bool {
     and entry.is_withdrawn == (correction.withdrawal is not none)
     and entry.reason == (correction.withdrawal?.reason else "")
     and entry.sizes == describe.sizes(catalog, correction, sizes)
+    and every other: CorrectionId {
+      entry.replaced_by.has(other) == is_replacement(book, other, entry.id, owned)
+    }
+}
+
+// Whether `id` stands, names `earlier` as replaced, and has its mistake in one of these editions.
+spec fn is_replacement(
+  book: Book,
+  id: CorrectionId,
+  earlier: CorrectionId,
+  owned: [EditionId],
+) -> Bool {
+  correction = book.corrections.get(id) else return false
+  correction.withdrawal is none
+    and correction.replaces == earlier
+    and any edition in owned { has_mistake(book.catalog, correction, edition) }
 }
 
 // Whether each of the copies is named, under the wording in its own language, and no other is.
@@ -135,6 +153,7 @@ fn entry_for(book: Book, id: CorrectionId, owned: [EditionId]) -> Entry {
     is_withdrawn: correction.is_withdrawn(),
     sizes: describe.sizes(catalog, correction, sizes_to_name(catalog, correction, copies)),
     reason: correction.withdrawal?.reason else "",
+    replaced_by: [],
     versions: versions(catalog, correction, copies),
     untranslated: languages.into_list()
       .filter(it => it != correction.language and not correction.translations.has(it)),

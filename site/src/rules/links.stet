@@ -13,6 +13,7 @@ pub spec fn is_whole(book: Book) -> Bool {
     and (every edition, _ in book.outbox.slips { catalog.editions.has(edition) })
     and (every _, edition in catalog.editions { is_whole_edition(catalog, edition) })
     and (every _, correction in book.corrections { is_whole_correction(catalog, correction) })
+    and (every _, correction in book.corrections { has_what_it_replaces(book, correction) })
     and (every _, buyer in book.buyers {
       (every bought in buyer.purchases { catalog.editions.has(bought.edition) })
         and (every bought in buyer.purchases {
@@ -79,6 +80,11 @@ pub fn verify(book: Book) {
   if not has_usable_ids(book) { fail Refusal { reason: "The book has run out of numbers." } }
   for _, edition in book.catalog.editions { verify_edition(book.catalog, edition) }
   for id, correction in book.corrections { verify_correction(book.catalog, id, correction) }
+  for id, correction in book.corrections {
+    if not has_what_it_replaces(book, correction) {
+      fail Refusal { reason: "No. {id} needs the withdrawn correction that it replaces." }
+    }
+  }
 
   for _, buyer in book.buyers {
     if not buyer.purchases.all(bought => book.catalog.editions.has(bought.edition)) {
@@ -106,6 +112,11 @@ pub fn verify(book: Book) {
       or not book.outbox.slips.all((edition, _) => book.catalog.editions.has(edition)) {
     fail Refusal { reason: "A letter or a slip for that is still to be marked." }
   }
+}
+
+fn has_what_it_replaces(book: Book, correction: Correction) -> Bool {
+  id = correction.replaces else return true
+  book.corrections.get(id) is some(it) and it.is_withdrawn() and it.part == correction.part
 }
 
 // Ids count from 1, and the next one has to fit in an Int.

@@ -26,6 +26,11 @@ pub view CorrectionPage(id: CorrectionId, correction: Correction) {
           ". The chart is in {describe.patterns(state.catalog, state.catalog.patterns_with(correction.part))}."
         }
       </p>
+      if correction.replaces is some(earlier) {
+        <p class="replaces">
+          "Replaces " <a href="#corrections/{Int(earlier)}">"No. {earlier}"</a>
+        </p>
+      }
     </hgroup>
     <Actions id={id} correction={correction}/>
   </header>
