@@ -165,7 +165,8 @@ test "a follow-up is unchanged for someone whose copy hasn't got the replacement
   open_letter(tab, "Morag")
   expect tab.is_visible("Replaced by No. 5") and not tab.is_visible("Keep to")
   open_letter(tab, "Hazel")
-  expect tab.has_text(css(".letter"), "Keep to Pick up 108 sts along each side.")
+  expect tab.texts(css(".change"))
+    == ["Ignore Pick up 106 sts along each side. Keep to Pick up 108 sts along each side."]
   expect not tab.has_text(css(".letter"), "No. 5")
 }
 

@@ -8,6 +8,7 @@
 
 dt { color: var(--muted-foreground); font-size: 0.85em; font-weight: normal; margin: 0; }
 dd { margin: 0; white-space: pre-wrap; overflow-wrap: anywhere; }
+.replacement { grid-column: 1 / -1; font-weight: 600; }
 
 del, ins {
   padding: 0.1em 0.35em;

@@ -2,14 +2,19 @@ import ../rules/correction { Wording }
 import ../rules/describe
 import ../rules/letters { Entry }
 
-// What the page says, and what it should say. Once that's withdrawn, the page was right after all.
-pub view Change(wording: Wording, is_withdrawn: Bool = false) {
+// What the page says, and what it should say. Once that's withdrawn, the page was right after all,
+// unless another correction has taken its place.
+pub view Change(wording: Wording, is_withdrawn: Bool = false, replacement: Str? = none) {
   <dl class="change">
     if is_withdrawn {
       <dt>"Ignore"</dt>
       <dd><del>{wording.right}</del></dd>
-      <dt>"Keep to"</dt>
-      <dd><ins>{wording.wrong}</ins></dd>
+      if replacement is some(text) {
+        <dd class="replacement">{text}</dd>
+      } else {
+        <dt>"Keep to"</dt>
+        <dd><ins>{wording.wrong}</ins></dd>
+      }
     } else {
       <dt>"It says"</dt>
       <dd><del>{wording.wrong}</del></dd>
@@ -31,7 +36,11 @@ pub view EntryView(entry: Entry, names_copies: Bool = true) {
           <p class="detail">"In {version.copies.join("; ")}"</p>
         }
         <p class="place">{version.wording.place}</p>
-        <Change wording={version.wording} is_withdrawn={entry.is_withdrawn}/>
+        <Change
+          wording={version.wording}
+          is_withdrawn={entry.is_withdrawn}
+          replacement={entry.replacement()}
+        />
       </div>
     }
   </div>

@@ -31,7 +31,7 @@ type Contents = single(Garment, source: Pick) | collection(hat_source: Pick, yok
 
 type Step =
   | publish(Contents, is_german: Bool, has_large: Bool, fix: Pick?)
-  | find(Section, origin: Pick, large_of: Garment?)
+  | find(Section, origin: Pick, large_of: Garment?, replaces: Pick?)
   | mark(mistake: Pick, edition: Pick, Finding?)
   | move_origin(mistake: Pick, origin: Pick)
   | withdraw(Pick, changes_back: Bool)
@@ -68,6 +68,7 @@ data Mistake {
   // The mistake is in just the large size of these garments, or else in every size.
   large_of: List<Garment>,
   awaits_yoke: Bool = false,
+  replaces: Int? = none,
   origin: Int,
   marks: Map<Int, Finding> = Map(),
   is_withdrawn: Bool = false,
@@ -81,6 +82,7 @@ data Said {
   named: List<Int>,
   rewordings: Int,
   large_of: List<Garment>,
+  replaced_by: List<Int>,
 }
 
 data Sold { person: Person, edition: Int, slip: List<Int> }
@@ -186,7 +188,14 @@ fn Model.say(self, news: News, owned: [Int], named_before: [Int] = []) -> Said {
   large_of = @mistakes[number].large_of.filter(
     garment => named.is_empty() or named.any(it => @editions[it].has_large_of(garment))
   )
-  Said { news, owned, named, rewordings: @mistakes[number].rewordings, large_of }
+  replaced_by = if news is :withdrawal(_) { @replacements(number, owned) } else { [] }
+  Said { news, owned, named, rewordings: @mistakes[number].rewordings, large_of, replaced_by }
+}
+
+fn Model.replacements(self, number: Int, owned: [Int]) -> List<Int> {
+  range_of(@mistakes).filter(
+    it => @mistakes[it].replaces == number and owned.any(edition => @errata(edition).has(it))
+  )
 }
 
 fn Model.unchanged(self, said: [Said]) -> List<News> {
@@ -228,7 +237,7 @@ fn Model.change_back(edit self, number: Int) {
     if @editions[edition].pages.get(number) == :wrong { marks[edition] = :is_right }
   }
 
-  @mistakes.push(Mistake { ..it, origin: changed[0], marks, is_withdrawn: false })
+  @mistakes.push(Mistake { ..it, origin: changed[0], marks, is_withdrawn: false, replaces: none })
 }
 
 fn Model.sources_of(self, contents: Contents) -> List<(Garment, Int)> {
@@ -263,8 +272,15 @@ fn Model.take_step(edit self, step: Step) {
         }
       }
     }
-    :find(section, origin, large_of) => {
+    :find(section, origin, large_of, replaces) => {
+      withdrawn = range_of(@mistakes)
+        .filter(it => @mistakes[it].is_withdrawn and @mistakes[it].section == section)
       @mistakes.push(Mistake {
+        replaces: if replaces is some(pick) {
+          withdrawn.get(pick % max(withdrawn.size, 1))
+        } else {
+          none
+        },
         section,
         large_of: Garment.all.filter(it => it == large_of and @has(it, section)),
         origin: choose(@printings(section), origin),
@@ -409,7 +425,7 @@ fn take_step(edit book: Book, step: Step) {
       if fix is some(pick) { draft.fixes.push(picked_correction(book, pick)) }
       draft.save(edit book)
     }
-    :find(section, origin, large_of) => {
+    :find(section, origin, large_of, replaces) => {
       part: Part = match section {
         :words(garment) => :words(pattern_of(garment))
         :star => :chart("Star")
@@ -421,6 +437,11 @@ fn take_step(edit book: Book, step: Step) {
       draft.origin = picked_printing(book, part, origin)
       if large_of is some(garment) {
         draft.sizes.push(PatternSize { pattern: pattern_of(garment), name: "L" })
+      }
+
+      withdrawn = correcting.replaceable(book, part)
+      if replaces is some(pick) {
+        draft.replaces = withdrawn.get(pick % max(withdrawn.size, 1))
       }
 
       correcting.record(edit book, draft.finish(book.catalog, day))
@@ -568,6 +589,8 @@ fn compare(book: Book, model: Model) {
       faulty = model.owned(person).filter(it => model.standing(Int(entry.id) - 1, it) == :faulty)
       expect entry.versions.flat_map(it => it.copies)
         == faulty.map(it => book.catalog.edition(EditionId(it + 1)).name())
+      expect entry.replaced_by.map(id => Int(id) - 1)
+        == model.replacements(Int(entry.id) - 1, model.owned(person))
     }
   }
 
@@ -585,11 +608,11 @@ fn compare(book: Book, model: Model) {
 
 // These leave a slip on the shelf, a faulty copy sold, and a translation to check.
 const opening: List<Step> = [
-  :find(:words(:hat), 0, none),
+  :find(:words(:hat), 0, none, none),
   :restock(0),
   :tuck_slips(0),
   :sell(:ann, 1, false),
-  :find(:star, 0, none),
+  :find(:star, 0, none, none),
   :mark(1, 2, :is_right),
   :publish(:collection(2, 0), true, true, none),
 ]
@@ -653,8 +676,17 @@ test "a chart that's shared later agrees with the model, whatever comes before t
   has_large: Bool,
 ) {
   set_time_limit(2m)
-  before: List<Step> = [:find(:tree, 0, :hat), :sell(:bo, 3, false), :share_tree]
+  before: List<Step> = [:find(:tree, 0, :hat, none), :sell(:bo, 3, false), :share_tree]
   _ = play(before + steps + [:answer_sizes(2, has_large), :mark_all])
+}
+
+test "a replacement agrees with the model, wherever it began and whatever follows" (
+  origin: Pick,
+  steps: List<Step>,
+) {
+  set_time_limit(2m)
+  before: List<Step> = [:send(:ann), :withdraw(0, false), :find(:words(:hat), origin, none, 0)]
+  _ = play(before + steps)
 }
 
 // Second thoughts about what's already in the book. Many of them have to be refused.

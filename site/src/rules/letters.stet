@@ -153,11 +153,22 @@ fn entry_for(book: Book, id: CorrectionId, owned: [EditionId]) -> Entry {
     is_withdrawn: correction.is_withdrawn(),
     sizes: describe.sizes(catalog, correction, sizes_to_name(catalog, correction, copies)),
     reason: correction.withdrawal?.reason else "",
-    replaced_by: [],
+    replaced_by: replacements(book, id, owned),
     versions: versions(catalog, correction, copies),
     untranslated: languages.into_list()
       .filter(it => it != correction.language and not correction.translations.has(it)),
   }
+}
+
+pub fn replacements(book: Book, earlier: CorrectionId, owned: [EditionId]) -> List<CorrectionId> {
+  claim every id: CorrectionId { result.has(id) == is_replacement(book, id, earlier, owned) }
+
+  book.corrections.keys().filter(id => {
+    it = book.corrections[id]
+    it.replaces == earlier
+      and not it.is_withdrawn()
+      and not faulty_copies(book.catalog, it, owned).is_empty()
+  })
 }
 
 pub fn faulty_copies(
@@ -227,6 +238,12 @@ pub fn Entry.heading(self) -> Text {
   "No. {@id}{if @is_withdrawn { " is withdrawn" } else { "" }}: {@title}"
 }
 
+// What a follow-up says in place of "Keep to".
+pub fn Entry.replacement(self) -> Text? {
+  if @replaced_by.is_empty() { return none }
+  "Replaced by {describe.listed(@replaced_by.map(id => "No. {id}"))}"
+}
+
 pub fn Letter.text(self) -> Text {
   var paragraphs: List<Text> = [@greeting, @opening]
   for entry in @entries { paragraphs.push(entry.text()) }
@@ -241,7 +258,7 @@ fn Entry.text(self) -> Text {
     if not version.copies.is_empty() { lines.push("In {version.copies.join("; ")}") }
     lines.push("  {wording.place}")
     lines += if @is_withdrawn {
-      ["  Ignore: {wording.right}", "  Keep to: {wording.wrong}"]
+      ["  Ignore: {wording.right}", "  {@replacement() else "Keep to: {wording.wrong}"}"]
     } else {
       ["  It says: {wording.wrong}", "  It should say: {wording.right}"]
     }

@@ -100,3 +100,22 @@ test "a follow-up says which size it's about" {
   book.corrections[CorrectionId(3)].withdrawal = Withdrawal { date: day, reason: "I miscounted." }
   expect letter_to(book, "tomoko.sato").text().contains("Gruting Yoke\nSize XL\nI miscounted.")
 }
+
+test "a follow-up names each replacement that stands, and otherwise says what to keep to" {
+  var book = example.book()
+  (border, withdrawal) = (CorrectionId(4), Withdrawal { date: day, reason: "" })
+  for number in [5, 6] {
+    book.corrections[CorrectionId(number)] = Correction {
+      ..book.corrections[border],
+      withdrawal: none,
+      replaces: border,
+    }
+  }
+
+  for (number, expected) in [(5, "Replaced by No. 5 and No. 6"), (6, "Replaced by No. 6")] {
+    expect letter_to(book, "hazel.mouat").entries[0].replacement() == expected
+    book.corrections[CorrectionId(number)].withdrawal = withdrawal
+  }
+
+  expect letter_to(book, "hazel.mouat") == letter_to(example.book(), "hazel.mouat")
+}

@@ -20,6 +20,7 @@ data Gist is Json {
   sizes: List<PatternSize>,
   wordings: List<Wording>,
   reason: Text?,
+  replaced_by: List<CorrectionId>,
 }
 
 // The gist is of the copies that were named, and of any others that have turned out faulty since.
@@ -37,6 +38,7 @@ fn gist(book: Book, news: News, owned: [EditionId], named: [EditionId]) -> Gist?
       .map(version => version.wording)
       .sorted_by(it => (it.place[..], it.wrong[..], it.right[..])),
     reason: if news is :withdrawal(_) { correction.withdrawal?.reason } else { none },
+    replaced_by: if news is :withdrawal(id) { letters.replacements(book, id, owned) } else { [] },
   }
 }
 

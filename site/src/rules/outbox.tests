@@ -110,3 +110,12 @@ test "an edition that takes a removed one's id doesn't take its printed slip" {
   revise(edit book, it => publishing.remove_edition(edit it, EditionId(3)))
   expect book.outbox.slips.is_empty()
 }
+
+test "a follow-up that said to keep to it is still owed, once it names a replacement" {
+  var book = book_with_letters_out()
+  _ = owed_once_marked(edit book)
+  book.corrections[first].withdrawal = Withdrawal { date: day, reason: "" }
+  download(edit book)
+  correcting.record(edit book, Correction { ..mistake(hat, 2), replaces: first })
+  expect owed_once_marked(edit book) == [told, [:withdrawal(first), :correction(CorrectionId(2))]]
+}
