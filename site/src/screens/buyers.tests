@@ -101,3 +101,14 @@ test "a double click strikes out one sale" {
   tab.double_click("Strike out Voe Kep, first edition")
   expect tab.count(css(".purchases li")) == 1
 }
+
+test "removing a buyer warns of a follow-up that they're still owed" {
+  tab = open_tab("/#buyers/hazel.mouat@example.com")
+  tab.click("Remove")
+  expect tab.has_text(css("dialog"), "Hazel Mouat is still owed No. 4's withdrawal.")
+  tab.click("Cancel")
+
+  tab.visit("/#buyers/ruth.okafor@example.com")
+  tab.click("Remove")
+  expect tab.is_visible("Remove buyer") and not tab.has_text(css("dialog"), "owed")
+}
