@@ -5,6 +5,7 @@ import unicode
 import ./book { Book, Refusal, keeps_other_buyers, keeps_other_shelves }
 import ./buyer { Buyer, Format, News, Purchase, has_heard, purchases_of }
 import ./catalog { EditionId }
+import ./notices
 import ./shelf { Shelf }
 
 pub table Delivery | label: Str                             | format: Format {
@@ -145,6 +146,11 @@ pub fn change_details(edit book: Book, was: Email, name: Str, email: Email) {
 }
 
 pub fn remove_buyer(edit book: Book, email: Email) {
+  // Nothing that's owed is dropped behind the designer's back.
+  claim if succeeds and (old book).buyers.get(email) is some(buyer) {
+    every news: News { not notices.is_owed(old book, buyer, news) }
+  }
+
   claim not book.buyers.has(email) and keeps_other_buyers(old book, book, [email])
   claim changes_only_buyers(old book, book)
 
