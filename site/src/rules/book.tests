@@ -495,7 +495,9 @@ fn take_step(edit book: Book, step: Step) {
     :join(was, now) => if book.buyers.has(address(was.name)) {
       sales.change_details(edit book, address(was.name), now.name, address(now.name))
     }
-    :remove_buyer(person) => sales.remove_buyer(edit book, address(person.name))
+    :remove_buyer(person) => if book.buyers.get(address(person.name)) is some(buyer) {
+      sales.remove_buyer(edit book, address(person.name), notices.owed(book, buyer))
+    }
     :restock(pick) => {
       id = picked(book, pick)
       slips.recount(edit book, id, book.shelf(id).copies() + 1)

@@ -44,6 +44,14 @@ pub fn news(items: [News]) -> Text {
     .join(" · ")
 }
 
+// Gives "No. 1 and No. 4's withdrawal".
+pub fn news_in_words(items: [News]) -> Text {
+  listed(items.map(item => match item {
+    :correction(id) => "No. {id}"
+    :withdrawal(id) => "No. {id}'s withdrawal"
+  }))
+}
+
 // Gives "No. 2 would no longer reach Gruting Yoke, first edition."
 pub fn spared(catalog: Catalog, all: [Spared]) -> Text {
   all

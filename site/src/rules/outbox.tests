@@ -99,7 +99,7 @@ test "a correction that's been deleted isn't recorded, and the book can still be
 test "a letter goes along with its buyer to a new address, or out of the book" {
   var book = book_with_letters_out()
   revise(edit book, it => sales.change_details(edit it, address("ann"), "Ann", address("ure")))
-  revise(edit book, it => sales.remove_buyer(edit it, address("bo")))
+  revise(edit book, it => sales.remove_buyer(edit it, address("bo"), untold))
   add_buyer(edit book, "bo", [2])
   expect owed_once_marked(edit book) == [told, untold]
 }

@@ -145,14 +145,22 @@ pub fn change_details(edit book: Book, was: Email, name: Str, email: Email) {
   }
 }
 
-pub fn remove_buyer(edit book: Book, email: Email) {
+// `warned` is what the designer was told that they're still owed.
+pub fn remove_buyer(edit book: Book, email: Email, warned: [News]) {
   // Nothing that's owed is dropped behind the designer's back.
-  claim if succeeds and (old book).buyers.get(email) is some(buyer) {
-    every news: News { not notices.is_owed(old book, buyer, news) }
-  }
+  claim fails
+    == ((old book).buyers.get(email) is some(buyer) and any news: News {
+      notices.is_owed(old book, buyer, news) and not warned.has(news)
+    })
 
-  claim not book.buyers.has(email) and keeps_other_buyers(old book, book, [email])
+  claim if fails { identical(book, old book) } else { not book.buyers.has(email) }
+  claim keeps_other_buyers(old book, book, [email])
   claim changes_only_buyers(old book, book)
+
+  if book.buyers.get(email) is some(buyer)
+      and not notices.owed(book, buyer).all(news => warned.has(news)) {
+    fail Refusal { reason: "{buyer.name} is now owed more than when you were asked." }
+  }
 
   book.buyers.retain((other, _) => other != email)
   book.outbox.letters.swap_remove(email)

@@ -5,7 +5,7 @@ import locale
 import widgets/dialog
 import ../forms/buyer_form { BuyerForm }
 import ../forms/sale_form { SaleForm }
-import ../rules/buyer { Buyer, Purchase }
+import ../rules/buyer { Buyer, News, Purchase }
 import ../rules/describe
 import ../rules/notices
 import ../rules/sales
@@ -27,7 +27,7 @@ pub view BuyerPage(email: Email, buyer: Buyer) {
     <div class="row">
       <button on.click={@is_selling = true}><Icon name={icons.plus}/>"Record a sale"</button>
       <button on.click={@is_editing = true}><Icon name={icons.pencil}/>"Edit"</button>
-      <button class="ghost" on.click={remove(email, buyer.name)}>
+      <button class="ghost" on.click={remove(email, buyer.name, @owed)}>
         <Icon name={icons.trash}/>"Remove"
       </button>
     </div>
@@ -106,11 +106,23 @@ fn strike_out(email: Email, bought: Purchase) {
   state.attempt(done, book => sales.strike_out(edit book, email, bought))
 }
 
-action remove(email: Email, name: Text) {
+action remove(email: Email, name: Text, owed: List<News>) {
   skip if running
 
-  detail = "Their purchases go too, and so does the record of what they've been told."
+  var warnings = List<Text>()
+  if not owed.is_empty() {
+    warnings.push("{name} is still owed {describe.news_in_words(owed)}.")
+  }
+
+  if state.book.outbox.letters.has(email) {
+    warnings.push(
+      "A letter to them has left the page and isn't marked, so it may need a follow-up."
+    )
+  }
+
+  warnings.push("Their purchases go too, and so does the record of what they've been told.")
+  detail = warnings.join(" ")
   if await dialog.confirm("Remove {name}?", detail, accept: "Remove buyer", is_destructive: true) {
-    state.attempt("Removed {name}.", book => sales.remove_buyer(edit book, email))
+    state.attempt("Removed {name}.", book => sales.remove_buyer(edit book, email, owed))
   }
 }

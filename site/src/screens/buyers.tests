@@ -1,4 +1,5 @@
 import test_tabs { BrowserTab, css, open_tab }
+import ../designer { record_correction, waiting }
 
 with test_tabs
 
@@ -111,4 +112,15 @@ test "removing a buyer warns of a follow-up that they're still owed" {
   tab.visit("/#buyers/ruth.okafor@example.com")
   tab.click("Remove")
   expect tab.is_visible("Remove buyer") and not tab.has_text(css("dialog"), "owed")
+}
+
+test "the warning names all that's owed, and a buyer who is then owed more isn't removed" {
+  (one, other) = (open_tab("/#notices"), open_tab("/"))
+  one.click("Copy")
+  one.visit("/#buyers/morag.tulloch@example.com")
+  one.click("Remove")
+  expect one.has_text(css("dialog"), "owed No. 1, No. 2 and No. 4's withdrawal. A letter to them")
+  record_correction(other, "Simmer Dim Hap")
+  one.click("Remove buyer")
+  expect waiting(other)[0] == "Morag Tulloch No. 1 · No. 2 · No. 4 withdrawn · No. 5"
 }
