@@ -69,6 +69,17 @@ pub fn EditionDraft.number(self, catalog: Catalog) -> EditionId {
 
 // The edition as far as it's been typed. Another tab may have removed one of its patterns.
 pub fn EditionDraft.so_far(self, catalog: Catalog) -> Edition {
+  claim result.title == unicode.trim(@title) and result.label == unicode.trim(@label)
+  claim result.language == publishing.known_spelling(@language, catalog.languages())
+  claim result.published == @published
+  claim every size: PatternSize {
+    result.sizes.has(size)
+      == (@sizes.has(size)
+        and @patterns.has(size.pattern)
+        and catalog.patterns.get(size.pattern) is some(it)
+        and it.sizes.has(size.name))
+  }
+
   patterns = @patterns.filter(id => catalog.patterns.has(id))
   var edition = Edition {
     title: unicode.trim(@title),
@@ -110,6 +121,10 @@ pub fn EditionDraft.save(self, edit book: Book) {
   // Nothing is marked as right unless the designer ticked it.
   claim every number, was in old book.corrections {
     @fixes.has(number) or book.corrections[number].findings.get(saved) == was.findings.get(saved)
+  }
+
+  claim if succeeds {
+    publishing.differ_only_in_charts(@so_far((old book).catalog), book.catalog.editions.get(saved))
   }
 
   edition = @so_far(book.catalog)

@@ -1,5 +1,6 @@
 import ./example
 import ./fixtures { day }
+import ./links { revise }
 
 const kep = Part.words(PatternId(1))
 
@@ -35,4 +36,58 @@ test "a pattern that's copied from another edition brings that edition's charts"
   draft.choose_source(book.catalog, kep, EditionId(1))
   expect draft.so_far(book.catalog).pieces.map(piece => piece.source)
     == List.filled(3, some(EditionId(1)))
+}
+
+type Pick = Int where 0 <= it <= 7
+
+type Edit =
+  | title
+  | label
+  | language(Pick)
+  | published
+  | pattern(Pick)
+  | size(Pick)
+  | source(Pick, Pick)
+
+fn fill_in(edit draft: EditionDraft, catalog: Catalog, change: Edit) {
+  match change {
+    :title => draft.title += "s"
+    :label => draft.label += "s"
+    :language(pick) => draft.language = catalog.languages().get(pick) else "French"
+    :published => draft.published = day
+    :pattern(pick) => draft.toggle_pattern(catalog, PatternId(pick % 3 + 1))
+    :size(pick) => {
+      size = draft.patterns.flat_map(id => catalog.sizes_of(id)).get(pick) else return
+      if draft.sizes.has(size) {
+        draft.sizes.retain(it => it != size)
+      } else {
+        draft.sizes.push(size)
+      }
+    }
+    :source(which, pick) => {
+      part = catalog.parts_of(draft.patterns).get(which) else return
+      offered = catalog.printings(part).filter(id => id < draft.number(catalog))
+      draft.choose_source(catalog, part, offered.get(pick))
+    }
+  }
+}
+
+test "an edition is saved just as its form showed it" (pick: Pick, changes: List<Edit>) {
+  var book = example.book()
+  id = EditionId(pick + 1)
+  var draft = EditionDraft.of(id, book.catalog.edition(id))
+  for change in changes { fill_in(edit draft, book.catalog, change) }
+  shown = draft.so_far(book.catalog)
+  revise(edit book, it => draft.save(edit it)) catch _ {
+    // Only taking something out can leave it empty, or leave another without its source.
+    expect changes.any(it => it is :pattern(_) | :size(_))
+    return
+  }
+
+  saved = EditionDraft.of(id, book.catalog.edition(id))
+  expect book.catalog.edition(id) == shown
+  expect (saved.title, saved.label, saved.language, saved.published, saved.patterns)
+    == (draft.title, draft.label, draft.language, draft.published, draft.patterns)
+  expect Set.of(saved.sizes) == Set.of(draft.sizes)
+  expect saved.sources.all((part, source) => source == (draft.sources.get(part) else source))
 }

@@ -34,6 +34,16 @@ spec fn changes_only_questions(before: Book, after: Book, pattern: PatternId) ->
     }
 }
 
+spec fn words_of(pieces: [Piece]) -> [Piece] { pieces.filter(piece => piece.part is :words(_)) }
+
+// Whether an edition is the same in all but its charts, which follow its patterns.
+pub spec fn differ_only_in_charts(before: Edition?, after: Edition?) -> Bool {
+  was = before else return after is none
+  now = after else return false
+  identical(now, Edition { ..was, pieces: now.pieces })
+    and words_of(now.pieces) == words_of(was.pieces)
+}
+
 spec fn gains(before: Catalog, id: PatternId, pattern: Pattern, part: Part) -> Bool {
   part is :chart(name)
     and pattern.charts.has(name)
@@ -44,6 +54,26 @@ spec fn gains(before: Catalog, id: PatternId, pattern: Pattern, part: Part) -> B
 pub fn save_pattern(edit book: Book, id: PatternId?, pattern: Pattern, agreed: [Spared] = []) {
   spec saved = id else (old book).catalog.next_pattern_id()
   claim changes_only_questions(old book, book, saved)
+
+  // It's saved as it was typed, and no other pattern changes. Editions change only in their charts.
+  claim if succeeds {
+    book.catalog.patterns.get(saved) is some(now)
+      and (now.name, now.charts) == (pattern.name, pattern.charts)
+      and if pattern.sizes.is_empty() {
+        now.sizes == ["One size"]
+      } else {
+        now.sizes == pattern.sizes
+      }
+  }
+
+  claim every other: PatternId {
+    other == saved
+      or identical(book.catalog.patterns.get(other), (old book).catalog.patterns.get(other))
+  }
+
+  claim every other: EditionId {
+    differ_only_in_charts((old book).catalog.editions.get(other), book.catalog.editions.get(other))
+  }
 
   // Nobody has looked at a pattern's sizes for the mistakes in a chart that it's just been given.
   claim if succeeds {
@@ -166,6 +196,20 @@ pub fn add_edition(edit book: Book, edition: Edition, fixes: [CorrectionId]) {
 
 pub fn change_edition(edit book: Book, id: EditionId, edition: Edition) {
   claim identical(book, Book { ..old book, catalog: book.catalog })
+  claim identical(book.catalog.patterns, (old book).catalog.patterns)
+
+  // It's saved as it was typed, and the others change only in their charts.
+  claim if succeeds {
+    differ_only_in_charts(edition, book.catalog.editions.get(id))
+  }
+
+  claim every other: EditionId {
+    other == id
+      or differ_only_in_charts(
+        (old book).catalog.editions.get(other),
+        book.catalog.editions.get(other),
+      )
+  }
 
   before = copy book.catalog
   if not before.editions.has(id) { fail Refusal { reason: "That edition has been removed." } }
@@ -202,10 +246,22 @@ fn put_edition(edit catalog: Catalog, id: EditionId, edition: Edition) {
 // The designer often notes that a chart is shared only when she finds a mistake in it. So after a
 // change, each edition gets the charts that its patterns now have. A source that she chose stays.
 fn relink_charts(edit catalog: Catalog, before: Catalog) {
+  claim identical(catalog.patterns, old catalog.patterns)
+  claim every id: EditionId {
+    differ_only_in_charts((old catalog).editions.get(id), catalog.editions.get(id))
+  }
+
+  spec typed = catalog
   for id in catalog.editions.keys().sorted() {
+    invariant every other: EditionId {
+      differ_only_in_charts(typed.editions.get(other), catalog.editions.get(other))
+    }
+
     edition = copy catalog.edition(id)
     var pieces = edition.pieces.filter(piece => piece.part is :words(_))
     for name in catalog.charts_of(edition.patterns()) {
+      invariant words_of(pieces) == words_of(edition.pieces)
+
       part = Part.chart(name)
       is_settled = match edition.source_of(part) {
         some(source) => catalog.prints(source, part)

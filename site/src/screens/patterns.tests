@@ -223,3 +223,71 @@ test "a yes doesn't cover a correction that another tab recorded while the quest
   one.click("Save pattern")
   expect one.has_text(css("body"), "No. 5 would no longer reach Gruting Yoke, first edition.")
 }
+
+fn desk_rows(tab: BrowserTab, name: Str) -> List<Text> {
+  tab.visit("/#desk")
+  tab.texts(css(".standing-chart tbody tr", showing: name))
+}
+
+test "a size that's ticked in an edition is saved, and traced" {
+  tab = open_tab("/")
+  edit_entry(tab, "Westside Collection, first printing")
+  tab.click("Gruting Yoke, XL")
+  tab.click("Save edition")
+  expect desk_rows(tab, "Westside") == [
+    "Westside Collection, first printing 1 Faulty Faulty Faulty",
+    "Westside Collection, reprint 1 Fixed Faulty Other sizes",
+  ]
+  owed = waiting(tab)
+  expect owed[0] == "Morag Tulloch No. 1 · No. 2 · No. 3 · No. 4 withdrawn"
+  expect owed[5] == "Elspeth Jamieson No. 2"
+}
+
+test "everything else in the edition form is saved as typed, and traced" {
+  set_time_limit(2m)
+  tab = open_tab("/")
+  edit_entry(tab, "Voe-lue, Norwegian edition")
+  typed = [
+    ("Title", "Voe Set"),
+    ("Which edition", "leaflet"),
+    ("Language", "Shetlandic"),
+    ("Published", "2025-10-01"),
+  ]
+  for (field, text) in typed { tab.type(field, text) }
+  tab.type("Source of Voe Kep", "From Voe Kep, first edition")
+  tab.click(css("dialog label", text: "Gruting Yoke"))
+  tab.type("Source of Gruting Yoke", "From Gruting Yoke, first edition")
+  tab.type("Source of Peerie star chart", "Newly drawn")
+  tab.type("Source of Crown wheel chart", "From Voe-Mütze, German edition")
+  tab.click("Voe Kep, Child")
+  tab.click("Save edition")
+
+  edit_entry(tab, "Voe Set, leaflet")
+  expect typed.all(((field, text)) => tab.value(field) == text)
+  parts = ["Voe Kep", "Gruting Yoke", "Peerie star chart", "Crown wheel chart", "Rowan tree chart"]
+  expect parts.map(part => tab.value("Source of {part}")) == ["1", "3", "", "2", "3"]
+  expect not tab.is_checked("Voe Kep, Child") and tab.is_checked("Voe Kep, Adult")
+  tab.click("Cancel")
+  expect desk_rows(tab, "Voe Set") == ["Voe Set, leaflet 1 Fixed Never had it Faulty"]
+}
+
+test "a translation that's edited to be in its source's language is fixed along with it" {
+  tab = open_tab("/")
+  edit_entry(tab, "Voe-lue, Norwegian edition")
+  tab.type("Language", "English")
+  tab.click("Save edition")
+  expect desk_rows(tab, "Voe-lue") == ["Voe-lue, Norwegian edition 1 Fixed Fixed Never had it"]
+}
+
+test "everything in the pattern form is saved as typed" {
+  tab = open_tab("/")
+  edit_entry(tab, "Simmer Dim Hap")
+  tab.type("Name", " Mirrie Hap ")
+  tab.type("Sizes", "Half,")
+  tab.click("Remove: Old shell")
+  tab.type("Charts", "Wave,")
+  tab.click("Save pattern")
+  expect tab.texts(css(".pattern h2")) == ["Voe Kep", "Gruting Yoke", "Mirrie Hap"]
+  expect tab.texts(css(".pattern .sizes"))[2] == "One size and Half"
+  expect tab.texts(css(".pattern .badge"))[4..] == ["Wave"]
+}
