@@ -91,3 +91,18 @@ test "an edition is saved just as its form showed it" (pick: Pick, changes: List
   expect Set.of(saved.sizes) == Set.of(draft.sizes)
   expect saved.sources.all((part, source) => source == (draft.sources.get(part) else source))
 }
+
+test "an edition whose chart came with a pattern that's edited out of its source gets another" {
+  var book = example.book()
+  (reprint, hap, shell) = (EditionId(8), PatternId(3), Part.chart("Old shell"))
+  var leaflet = EditionDraft { title: "Hap", label: "leaflet", published: day }
+  leaflet.toggle_pattern(book.catalog, hap)
+  leaflet.choose_source(book.catalog, :words(hap), EditionId(4))
+  leaflet.choose_source(book.catalog, shell, reprint)
+  leaflet.save(edit book)
+
+  var draft = EditionDraft.of(reprint, book.catalog.edition(reprint))
+  draft.toggle_pattern(book.catalog, hap)
+  revise(edit book, it => draft.save(edit it))
+  expect book.catalog.source_of(EditionId(9), shell) == EditionId(4)
+}
