@@ -80,6 +80,9 @@ pub fn attempt(done: Str, make_change: pure fn(edit Book) fails Refusal) -> igno
 
 // Notes that letters or a slip have left the page, which isn't a step for Undo.
 pub fn note_departure(left: Outbox) {
+  // The example is standing in, and just copying from it mustn't overwrite her book.
+  if @is_unreadable { return }
+
   @store.change(saved => links.revise(edit saved, book => outbox.add(edit book, left))) catch _ {
     panic("noting what has left breaks no link")
   }

@@ -147,7 +147,7 @@ pub fn unlisted_letters(book: Book) -> List<Notice> {
 }
 
 // What Done would record.
-pub fn as_printed(book: Book, edition: EditionId, shown: [CorrectionId]) -> List<CorrectionId> {
+fn as_printed(book: Book, edition: EditionId, shown: [CorrectionId]) -> List<CorrectionId> {
   quotes = book.outbox.slips.get(edition) else return shown.list()
   still_current(book, quotes).map(news => news.subject())
 }

@@ -69,3 +69,11 @@ test "copying a letter leaves the example untouched, with nothing to undo or to 
   tab.click("Start my own book")
   expect tab.texts(css(".stats dd"))[0] == "0 of 0"
 }
+
+test "copying a letter doesn't save the example over a book that can't be read" {
+  tab = open_tab("/#notices")
+  tab.store(:unsent, "corrections-book", "damaged")
+  tab.reload()
+  tab.click("Copy")
+  expect tab.stored(:unsent, "corrections-book") == "damaged" and tab.is_visible("Download it")
+}
