@@ -24,38 +24,61 @@ It opens on a made-up book. Try that, and then choose **Start my own book**.
 
 The last 30 changes can be undone, until the page is closed or another tab saves. The book is kept
 in the browser, so download a backup now and then, from the cog. A browser allows about 5 MB, and
-3,000 buyers who had each heard of some eight corrections took half of that.
+3,000 buyers who had each heard of some eight corrections took half of that. A mail merge of eight
+corrections to each of them takes another 2 MB, until it's marked.
 
-Escape and a reload ask before they take what's typed in a form. The browser's Back doesn't, and it
-also drops a signature or a shelf's count that's still being typed.
+## Rules and limits
 
-## Questions for the owner
+### Marking what has gone out
 
-The brief doesn't settle these. Each can leave a buyer untold or misled, so they need an answer
-before the page is relied on.
+- **Marking records a letter as it was last copied, opened in mail or downloaded,** even after a
+  reload or an Undo. Done records the slip as it was at "Print slips". Anything added or reworded
+  since stays owed, and the page says when the letter or slip has changed.
+- If nothing has left the page since a buyer was last marked, "Mark all as sent" skips them and says
+  so, and their own "Mark as sent" records the letter shown. So does Done, with the slip shown.
+- An entry is reworded if its part, wording, sizes or replacement now read differently for the copies
+  that its reader had. That includes a translation or a size that's been added. A new name for a
+  pattern doesn't count, and nor does a copy that's bought since.
+- A correction that's withdrawn after its letter left is still recorded, so the follow-up is owed. If
+  that buyer has no notice any more, the desk and Notices ask for the letter to be marked.
+- A correction hasn't gone out until it's marked, so it can still be reworded or deleted. The book
+  then keeps no record of the words that left: they bring no follow-up, and a slip isn't flagged for
+  them once Done is pressed. To take back something that was sent, mark it first and then withdraw it.
+- The page knows only of its own buttons, and not of text that's selected and copied by hand. Done is
+  for every copy in the pile, however many slips were printed.
 
-1. **Should "Mark as sent" record only what was copied, mailed or downloaded?** It records the notice
-   as it stands. If the book has changed since the mail merge was downloaded, the new items count as
-   told though they never went. Done on the shelf is the same. The page could remember what left it.
-2. **Does a chart's mistake reach a pattern that's noted as sharing it later?** Only if the correction
-   names no sizes. Otherwise that pattern is "Other sizes", even if every size had been ticked, and
-   nothing asks. The desk could ask which of its sizes are affected.
-3. **Can a collection print a shared chart twice?** Here it has one, from one source. If only the
-   other pattern's copy of the chart was wrong, the collection "Never had it" until she marks it. It
-   could be "To check".
-4. **Should a chart be renamable?** A new spelling in one pattern is another chart, so that pattern's
-   editions silently leave the trace. The form could warn, or rename it everywhere.
-5. **Should one correction be able to replace another?** To change one that has gone out, she
-   withdraws it and records another. One letter then says both "Keep to: 62" and "It should say: 66".
-   A slip of the pen in one translation takes the same route, which writes to every language's buyers.
-6. **Is a follow-up owed when an edition turns out to be right?** Those who were told of the mistake
-   get none when it's marked as right, or when the origin is moved. Only a withdrawal brings one.
-7. **Should an import sort a shop's export by product?** Every row is a sale of the chosen edition, so
-   a mixed list tells people of mistakes in patterns that they don't own.
+### Shared charts
+
+- **When a pattern is given a chart that has a correction in some sizes,** the desk asks which of that
+  pattern's sizes are affected, or none. Until then, an edition of it that only its sizes would spare
+  from "Faulty" is "To check", and a reversal waits. She can answer after the correction has gone
+  out. Those who've heard it aren't told again, and a slip that lists it isn't flagged. A chart that
+  was already shared in an older book brings no question.
+- **Taking a chart off a pattern asks first** if that would spare an edition that's "Faulty" or
+  "To check" for a standing correction, and names those editions and corrections. It's refused if
+  the mistake began there, or the correction names that pattern's sizes. Charts can't be renamed, so
+  a new spelling is another chart.
+- A collection has one copy of a shared chart, from the source that she chooses.
+
+### Follow-ups
+
+- **A correction can replace a withdrawn one of the same part.** While it stands, a follow-up to
+  someone with a copy that has its mistake says "Replaced by No. 5" in place of "Keep to". Other
+  follow-ups are unchanged. So if No. 6 replaces No. 5 in turn, a follow-up to No. 3 that hasn't been
+  sent says "Keep to" again. A correction can't be deleted while another replaces it.
+- No follow-up is owed when an edition turns out to be right, since what its buyers were told to knit
+  is still right.
+- **Removing a buyer** names whatever they're still owed, and then drops it.
+
+### Other limits
+
+- An import is of one edition. Every row is a sale of it, so a mixed export has to be split first.
+- If an edition's language or sizes are edited, nobody who has heard a correction hears it again, and
+  its slips aren't flagged.
+- Escape and a reload ask before they take what's typed in a form. The browser's Back doesn't, and it
+  also drops a signature or a shelf's count that's still being typed.
 
 ## Where the brief is silent
-
-These were decided here, and the first five are the ones that the owner might decide otherwise.
 
 - **A translation of an edition that's already fixed** is neither fixed nor known to be faulty. It's
   "To check", and that correction stays off its notices and slips until the designer answers. The
@@ -74,7 +97,8 @@ These were decided here, and the first five are the ones that the owner might de
 - A slip counts as telling whoever buys that copy. It's made for the copy and not the person, so it
   may repeat what they've heard by notice.
 - A correction has gone out while a buyer in the book has heard it, or a slip on the shelf lists it.
-  Its own wording and sizes are then settled, and it can't be deleted. A withdrawal is final.
+  Its own wording and sizes are then settled, but for the answer about a pattern that shares its
+  chart later, and it can't be deleted. A withdrawal is final.
 - An edition that prints none of the affected sizes is spared, but still passes the mistake on to a
   copy that does print one.
 - When a recount is lower, the copies that have gone are taken to be those that were fit to sell.
@@ -90,19 +114,31 @@ These hold for every book. The claims are in site/src/rules.
 
 - **Tracing.** An edition is "Faulty" exactly when it prints an affected size, and either was seen to
   have the mistake or descends from one that was, with none on the way that was seen to be right.
-  The other four standings are exact too. It's "Fixed" only if it was seen to be right, or was copied
+  The other standings are exact too. It's "Fixed" only if it was seen to be right, or was copied
   from one that was, with no translation and no sighting of the mistake on the way.
 - **Nobody is told of a mistake that's absent from their edition.** A buyer's notice lists a
   correction exactly when it stands, one of their editions is faulty, and they haven't heard it.
   An entry in a letter or a slip names just the reader's faulty copies, quotes each in its own
   language where that's given, and is given just the affected sizes that those copies print. A
   follow-up to someone with no such copy is given all the affected sizes.
+- **A follow-up names as its replacements** exactly the standing corrections that replace it and whose
+  mistake is in one of the reader's copies.
 - **Nobody is overlooked.** While a correction stands, each edition that's "To check" has a question
-  about it or about one that it was copied from, and either answer settles the edition that's asked
-  about. So a buyer whose copy may be wrong has been told, is owed a notice, or waits on a question.
+  about it, about one that it was copied from, or about the sizes of one of its patterns. Either
+  answer about a translation settles it. An answer about sizes adds just those, and ends just that
+  question. So a buyer whose copy may be wrong in an affected size has been told, is owed a notice,
+  or waits on a question.
+- **A pattern that's given a chart** has no edition that inherits a mistake in it and is "Other sizes".
 - **Each correction is heard once.** A buyer who is owed anything has one notice, which lists no
-  correction twice. Marking it as sent records just what it listed, for just that buyer. Selling a
-  copy with a slip records just the slip's corrections.
+  correction twice. Selling a copy with a slip records just the slip's corrections.
+- **Marking records just what left the page.** Where the book has noted that a letter or a slip left,
+  marking it records exactly those of its entries whose digest still matches, for just that buyer or
+  pile. Otherwise it records the one shown, and "Mark all as sent" records nothing. Noting what left,
+  and what goes into a digest, are only tested.
+- **An edit is saved as typed.** That covers a pattern's name, sizes and charts, and an edition's
+  title, label, language, date and sizes. The patterns in the edition that the form has built are
+  saved too, with their sources. No other pattern changes, and other editions only in their charts.
+  Building that list of patterns, and each edition's charts and their sources, are only tested.
 - **No purchase is lost.** A sale adds one purchase, and is refused only if the shelf has no such
   copy. Striking out removes just one. Joining two entries keeps all that either had bought or
   heard. None of those, nor marking a notice as sent, changes any other buyer or purchase.
@@ -112,26 +148,26 @@ These hold for every book. The claims are in site/src/rules.
 - **A withdrawal prompts a follow-up,** for exactly those who heard the correction and haven't heard
   that it's withdrawn.
 - **A reversal** makes faulty exactly the editions that were "Fixed". For a correction that stands,
-  it's refused exactly while one is "To check". It swaps the wrong and the right wording in every language.
+  it's refused exactly while a translation is "To check" or a pattern's sizes are unanswered. It swaps
+  the wrong and the right wording in every language, and replaces nothing.
 - **A slip** lists exactly the corrections that stand against its edition, once each. A copy on the
   shelf counts as needing attention exactly when it doesn't have just that slip. A recount leaves
   as many needing attention as there could still be.
 - **A guessed source** prints that part, and was recorded earlier. Unless the edition already copies
   from it, it was out at the time, or else is the oldest of those.
 - **No change takes back what's settled.** A withdrawn correction never stands again. One that has
-  gone out stays in the book, with its wording, its sizes and its settled translations. A buyer who
-  is still at the same address has forgotten no notice, and no slip unless they've lost a purchase.
-  This is proved of every change that the page makes, so a new button that broke it would fail
-  `stet prove`.
+  gone out stays in the book, with its wording, its sizes and its settled translations, and gains no
+  size but of a pattern that it was asking about. A buyer who is still at the same address has
+  forgotten no notice, and no slip unless they've lost a purchase. This is proved of every change
+  that the page makes, so a new button that broke it would fail `stet prove`.
 
 ### Where the proofs stop
 
 - They go by what the book records. Nothing shows that an edition was really copied from where the
   book says, that a letter was really sent, or that a slip was really put in.
 - Undo, Redo and replacing the whole book go around what's settled, on purpose. Only Settings may
-  replace it. Removing a buyer drops what they bought and heard, and any follow-up they were owed.
-- What's settled doesn't include the catalog. If an edition's language or sizes are edited, nobody
-  who has heard a correction hears it again, and its slips aren't flagged.
+  replace it. Removing a buyer drops what they bought and heard.
+- What's settled doesn't include the catalog.
 - A notice's proof ends at its entries. Turning those into sentences, an email, a CSV file or a
   printed slip is only tested, and so is how the chosen sizes are worded.
 - No claim says what a screen draws, or that a button passes on the right buyer, edition or notice.
@@ -141,28 +177,35 @@ These hold for every book. The claims are in site/src/rules.
 
 On every change but Undo and Redo, and whenever a book is loaded, it's checked that nothing refers to
 something that has gone. It's proved that this check refuses just such books, along with those where
-an edition has no pattern, a correction names sizes of a pattern that doesn't have its part, or an id
-is below 1 or has no next. That no edition is copied from one that was recorded after it is checked
-whenever the catalog changes or is loaded.
+an edition has no pattern, a correction names or asks about sizes of a pattern that doesn't have its
+part, a correction replaces one that stands or is of another part, or an id is below 1 or has no next.
+That no edition is copied from one that was recorded after it is checked whenever the catalog changes
+or is loaded.
+
+Each time a pattern is saved, it's checked that no edition is spared from a standing correction but
+those that she agreed to. It's proved that the check finds exactly the spared ones, and that the page
+passes on no agreement without a yes. Each time a buyer is removed, it's checked that they're owed
+nothing but what she was warned of, and it's proved that just such removals go ahead. The wording of
+both questions is only tested.
 
 ### Only tested
 
 Everything else is only tested. That includes how the forms turn what's typed into patterns, editions
-and corrections, what editing a pattern or an edition does to the catalog, which of the possible
-sources is guessed, matching an address or a chart's name, reading an imported list, the other
-figures, saving, two tabs at once, and all that's drawn.
+and corrections, which of the possible sources is guessed, matching an address or a chart's name,
+reading an imported list, the other figures, saving, Undo, two tabs at once, and all that's drawn.
 
 Random histories are also compared with a plain model after each step, for standings, questions,
-notices, the copies that a letter names, and slips. They have two patterns that share a chart,
-collections, translations, marks made afterward, moved origins, withdrawals and reversals, and buyers
-who are joined, removed or have a sale struck out. The page has been tried only in Chromium, and
-printing only as far as a PDF.
+notices, the copies and replacements that a letter names, and slips. They have two patterns that share
+one chart from the start and another later, collections, translations, marks made afterward, moved
+origins, rewordings, withdrawals, reversals and replacements, letters and slips that are marked some
+time after they left, and buyers who are joined, removed or have a sale struck out. The page has been
+tried only in Chromium, and printing only as far as a PDF.
 
 ## The code
 
 - site/src/rules has the data and the rules, with no vars or views. Start with catalog.stet,
   trace.stet and notices.stet. trace_claims.stet says what a trace promises, and settled.stet what
-  no change may take back.
+  no change may take back. outbox.stet keeps track of what has left the page.
 - site/src/state.stet saves the book, and has Undo.
 - site/src/screens, forms and parts have the views, each beside its styles and tests.
 
