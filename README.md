@@ -191,7 +191,7 @@ both questions is only tested.
 ### Only tested
 
 Everything else is only tested. That includes how the forms turn what's typed into patterns, editions
-and corrections, which of the possible sources is guessed, matching an address or a chart's name,
+and corrections, which of the possible sources is guessed, matching an address, a language or a chart,
 reading an imported list, the other figures, saving, Undo, two tabs at once, and all that's drawn.
 
 Random histories are also compared with a plain model after each step, for standings, questions,
