@@ -9,8 +9,7 @@ import ./settled
 pub spec fn is_whole(book: Book) -> Bool {
   catalog = book.catalog
   has_usable_ids(book)
-    and (every to, _ in book.outbox.letters { book.buyers.has(to) })
-    and (every edition, _ in book.outbox.slips { catalog.editions.has(edition) })
+    and has_whole_outbox(book)
     and (every _, edition in catalog.editions { is_whole_edition(catalog, edition) })
     and (every _, correction in book.corrections { is_whole_correction(catalog, correction) })
     and (every _, correction in book.corrections { has_what_it_replaces(book, correction) })
@@ -25,6 +24,11 @@ pub spec fn is_whole(book: Book) -> Bool {
       (shelf.bare + shelf.slipped == 0 or catalog.editions.has(edition))
         and every id in shelf.slip { book.corrections.has(id) }
     }
+}
+
+spec fn has_whole_outbox(book: Book) -> Bool {
+  (every to, _ in book.outbox.letters { book.buyers.has(to) })
+    and every edition, _ in book.outbox.slips { book.catalog.editions.has(edition) }
 }
 
 spec fn is_whole_edition(catalog: Catalog, edition: Edition) -> Bool {
@@ -79,12 +83,11 @@ pub fn verify(book: Book) {
 
   if not has_usable_ids(book) { fail Refusal { reason: "The book has run out of numbers." } }
   for _, edition in book.catalog.editions { verify_edition(book.catalog, edition) }
+  prove every _, edition in book.catalog.editions { is_whole_edition(book.catalog, edition) }
   for id, correction in book.corrections { verify_correction(book.catalog, id, correction) }
-  for id, correction in book.corrections {
-    if not has_what_it_replaces(book, correction) {
-      fail Refusal { reason: "No. {id} needs the withdrawn correction that it replaces." }
-    }
-  }
+  prove every _, correction in book.corrections { is_whole_correction(book.catalog, correction) }
+  verify_replacements(book)
+  verify_outbox(book)
 
   for _, buyer in book.buyers {
     if not buyer.purchases.all(bought => book.catalog.editions.has(bought.edition)) {
@@ -106,11 +109,26 @@ pub fn verify(book: Book) {
       fail Refusal { reason: "That correction is on a slip on the shelf. Withdraw it instead." }
     }
   }
+}
 
-  // Whoever took that address or that id next would be taken to have had it.
+// Whoever took that address or that id next would be taken to have had the letter or the slip.
+fn verify_outbox(book: Book) {
+  claim succeeds == has_whole_outbox(book)
+
   if not book.outbox.letters.all((to, _) => book.buyers.has(to))
       or not book.outbox.slips.all((edition, _) => book.catalog.editions.has(edition)) {
     fail Refusal { reason: "A letter or a slip for that is still to be marked." }
+  }
+}
+
+fn verify_replacements(book: Book) {
+  claim succeeds
+    == every _, correction in book.corrections { has_what_it_replaces(book, correction) }
+
+  for id, correction in book.corrections {
+    if not has_what_it_replaces(book, correction) {
+      fail Refusal { reason: "No. {id} needs the withdrawn correction that it replaces." }
+    }
   }
 }
 
