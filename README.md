@@ -16,7 +16,7 @@ It opens on a made-up book. Try that, and then choose **Start my own book**.
 
 1. Under **Patterns**, list each pattern's sizes and charts. Patterns that name the same chart share
    it. Then add the editions, oldest first, with where each pattern and chart was copied from.
-2. Under **Buyers**, record a sale, or import a list from a shop or a spreadsheet.
+2. Under **Buyers**, record a sale, or import one edition's list or a shop's whole export.
 3. **Record a correction.** Its family tree shows where it has spread. From there you can add a
    corrected edition, say what you found in one, or withdraw the correction.
 4. Under **Notices**, mail, copy or download each letter, and mark it as sent. The page sends nothing.
@@ -64,15 +64,36 @@ corrections to each of them takes another 2 MB, until it's marked.
 
 - **A correction can replace a withdrawn one of the same part.** While it stands, a follow-up to
   someone with a copy that has its mistake says "Replaced by No. 5" in place of "Keep to". Other
-  follow-ups are unchanged. So if No. 6 replaces No. 5 in turn, a follow-up to No. 3 that hasn't been
-  sent says "Keep to" again. A correction can't be deleted while another replaces it.
+  follow-ups are unchanged. Replacements chain: if No. 6 replaces No. 5, which replaced No. 3, it
+  replaces No. 3 too. A correction can't be deleted while another replaces it.
 - No follow-up is owed when an edition turns out to be right, since what its buyers were told to knit
   is still right.
 - **Removing a buyer** names whatever they're still owed, and then drops it.
 
+### Importing a shop's whole export
+
+- **The file has a header,** which is row 1. The columns are guessed, and each can be changed. Email,
+  product and date are required. A known buyer keeps their name.
+- **Each product is linked** to a title in one language, to one edition or to "Not a pattern", as a PDF
+  or printed. One that's named just like one such title starts linked to it, as a PDF. The book
+  remembers links, and asks again for one whose title or edition has gone. A printed sale has no slip,
+  and leaves the shelf alone.
+- **Dates** are like 2026-03-09, or like 09/03/2026, 9.3.2026 and 09/03/26 once she has said whether
+  the day or the month comes first. A missing or impossible one leaves its row out.
+- **A title's row is a sale of the latest edition published by its date.** She picks the edition if
+  it's dated before the first, or on the day a later one came out, or if two tie for latest. Sales
+  already recorded never move.
+- **A repeat** has the buyer, date and format of a sale in the book or further up the file, of any
+  edition that its product covers. It asks nothing.
+- **A status with "refund" or "cancel" in it starts unticked.** A sale that an unticked row matches, and
+  no ticked row does, is offered for striking out. Nothing is struck out without her tick.
+- **The preview counts each row once,** under the first that fits: not a pattern; not a sale; left out
+  for its link, address or date; repeat; left out with no edition picked; new sale. Recording is one
+  change, and is refused if another tab has changed what the preview says.
+
 ### Other limits
 
-- An import is of one edition. Every row is a sale of it, so a mixed export has to be split first.
+- In a one-edition list, every row is a PDF of that edition.
 - If an edition's language or sizes are edited, nobody who has heard a correction hears it again, and
   its slips aren't flagged.
 - Escape and a reload ask before they take what's typed in a form. The browser's Back doesn't, and it
