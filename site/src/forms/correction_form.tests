@@ -155,6 +155,28 @@ test "a follow-up points to the correction that replaces it, and doesn't say to 
   expect not tab.has_text(css(".letter"), "No. 3")
 }
 
+test "a replacement's replacement is named in the follow-up to the first correction" {
+  set_time_limit(2m)
+  tab = open_tab("/")
+  for (earlier, right) in [(3, "Cast on 66 sts."), (5, "Cast on 68 sts.")] {
+    withdraw(tab, earlier)
+    begin_correction(tab, "Gruting Yoke", wrong: "Cast on 62 sts.", right: right)
+    tab.click("Gruting Yoke, XL")
+    tab.type("It replaces", "No. {earlier}, Sleeve cuff")
+    tab.click("Save and trace")
+  }
+
+  open_letter(tab, "Tomoko")
+  expect tab.texts(css(".change")) == [
+    "Ignore Cast on 64 sts. Replaced by No. 6",
+    "It says Cast on 62 sts. It should say Cast on 68 sts.",
+  ]
+  tab.click("Copy")
+  copied = tab.copied() else ""
+  expect copied.contains("  Ignore: Cast on 64 sts.\n  Replaced by No. 6\n\nNo. 6: Gruting Yoke")
+  expect not copied.contains("Keep to") and not copied.contains("No. 5")
+}
+
 test "a follow-up is unchanged for someone whose copy hasn't got the replacement's mistake" {
   tab = open_tab("/")
   begin_correction(tab, "Simmer Dim Hap")

@@ -193,9 +193,14 @@ fn Model.say(self, news: News, owned: [Int], named_before: [Int] = []) -> Said {
 }
 
 fn Model.replacements(self, number: Int, owned: [Int]) -> List<Int> {
-  range_of(@mistakes).filter(
-    it => @mistakes[it].replaces == number and owned.any(edition => @errata(edition).has(it))
-  )
+  range_of(@mistakes)
+    .filter(it => @chain_of(it).has(number) and owned.any(edition => @errata(edition).has(it)))
+}
+
+// A mistake replaces the one that it names, and all that that one replaced.
+fn Model.chain_of(self, number: Int) -> List<Int> {
+  earlier = @mistakes[number].replaces else return []
+  [earlier] + @chain_of(earlier)
 }
 
 fn Model.unchanged(self, said: [Said]) -> List<News> {
@@ -688,6 +693,21 @@ test "a replacement agrees with the model, wherever it began and whatever follow
 ) {
   set_time_limit(2m)
   before: List<Step> = [:send(:ann), :withdraw(0, false), :find(:words(:hat), origin, none, 0)]
+  _ = play(before + steps)
+}
+
+test "a chain of replacements agrees with the model, whatever follows" (
+  origin: Pick,
+  steps: List<Step>,
+) {
+  set_time_limit(2m)
+  before: List<Step> = [
+    :send(:ann),
+    :withdraw(0, false),
+    :find(:words(:hat), 0, none, 0),
+    :withdraw(2, false),
+    :find(:words(:hat), origin, none, 1),
+  ]
   _ = play(before + steps)
 }
 

@@ -55,7 +55,7 @@ spec fn fits(book: Book, entry: Entry, owned: [EditionId]) -> Bool {
     }
 }
 
-// Whether `id` stands, names `earlier` as replaced, and has its mistake in one of these editions.
+// Whether `id` stands, replaces `earlier`, and has its mistake in one of these editions.
 spec fn is_replacement(
   book: Book,
   id: CorrectionId,
@@ -64,8 +64,15 @@ spec fn is_replacement(
 ) -> Bool {
   correction = book.corrections.get(id) else return false
   correction.withdrawal is none
-    and correction.replaces == earlier
+    and leads_to(book, correction.replaces, earlier, book.corrections.size)
     and any edition in owned { has_mistake(book.catalog, correction, edition) }
+}
+
+// Whether `earlier` is `first`, or what that replaced, and so on, in a chain of at most `length`.
+spec fn leads_to(book: Book, first: CorrectionId?, earlier: CorrectionId, length: Int) -> Bool {
+  if length <= 0 { return false }
+  id = first else return false
+  id == earlier or leads_to(book, book.corrections.get(id)?.replaces, earlier, length - 1)
 }
 
 // Whether each of the copies is named, under the wording in its own language, and no other is.
@@ -165,10 +172,27 @@ pub fn replacements(book: Book, earlier: CorrectionId, owned: [EditionId]) -> Li
 
   book.corrections.keys().filter(id => {
     it = book.corrections[id]
-    it.replaces == earlier
-      and not it.is_withdrawn()
+    not it.is_withdrawn()
+      and replaces(book, it, earlier)
       and not faulty_copies(book.catalog, it, owned).is_empty()
   })
+}
+
+// A chain can't be longer than the book, unless it goes round in a circle, as a backup's might.
+fn replaces(book: Book, correction: Correction, earlier: CorrectionId) -> Bool {
+  spec answer = leads_to(book, correction.replaces, earlier, book.corrections.size)
+  claim result == answer
+
+  var next = correction.replaces
+  for step in 0..book.corrections.size {
+    invariant answer == leads_to(book, next, earlier, book.corrections.size - step)
+
+    id = next else return false
+    if id == earlier { return true }
+    next = book.corrections.get(id)?.replaces
+  }
+
+  false
 }
 
 pub fn faulty_copies(

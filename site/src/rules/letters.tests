@@ -119,3 +119,20 @@ test "a follow-up names each replacement that stands, and otherwise says what to
 
   expect letter_to(book, "hazel.mouat") == letter_to(example.book(), "hazel.mouat")
 }
+
+test "a chain of replacements is followed to its end, even one that goes round in a circle" {
+  var book = example.book()
+  border = copy book.corrections[CorrectionId(4)]
+  for number in 5..=7 {
+    book.corrections[CorrectionId(number)] = Correction {
+      ..border,
+      replaces: CorrectionId(number - 1),
+    }
+  }
+
+  book.corrections[CorrectionId(7)].withdrawal = none
+  expect letter_to(book, "hazel.mouat").entries[0].replacement() == "Replaced by No. 7"
+
+  book.corrections[CorrectionId(5)].replaces = CorrectionId(6)
+  expect letter_to(book, "hazel.mouat").entries[0].replacement() is none
+}
