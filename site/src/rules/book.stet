@@ -4,6 +4,7 @@ import json { Json }
 import ./buyer { Buyer, News }
 import ./catalog { Catalog, EditionId }
 import ./correction { Correction, CorrectionId }
+import ./product { Link }
 import ./shelf { Shelf }
 
 pub data Book is Json {
@@ -16,6 +17,8 @@ pub data Book is Json {
   buyers: Map<Email, Buyer> = Map(),
   shelves: Map<EditionId, Shelf> = Map(),
   outbox: Outbox = Outbox {},
+  // What each of her shop's products is, by the key of its name.
+  products: Map<Text, Link> = Map(),
 }
 
 // Each buyer's letter and each edition's slip as it last left the page, until it's marked.

@@ -10,6 +10,7 @@ pub spec fn is_whole(book: Book) -> Bool {
   catalog = book.catalog
   has_usable_ids(book)
     and has_whole_outbox(book)
+    and has_whole_products(book)
     and (every _, edition in catalog.editions { is_whole_edition(catalog, edition) })
     and (every _, correction in book.corrections { is_whole_correction(catalog, correction) })
     and (every _, correction in book.corrections { has_what_it_replaces(book, correction) })
@@ -29,6 +30,13 @@ pub spec fn is_whole(book: Book) -> Bool {
 spec fn has_whole_outbox(book: Book) -> Bool {
   (every to, _ in book.outbox.letters { book.buyers.has(to) })
     and every edition, _ in book.outbox.slips { book.catalog.editions.has(edition) }
+}
+
+// A title is known by its name, so a link to one that has gone can't be taken for another.
+spec fn has_whole_products(book: Book) -> Bool {
+  every _, link in book.products {
+    if link.target is some(:edition(id)) { book.catalog.editions.has(id) }
+  }
 }
 
 spec fn is_whole_edition(catalog: Catalog, edition: Edition) -> Bool {
@@ -88,6 +96,7 @@ pub fn verify(book: Book) {
   prove every _, correction in book.corrections { is_whole_correction(book.catalog, correction) }
   verify_replacements(book)
   verify_outbox(book)
+  verify_products(book)
 
   for _, buyer in book.buyers {
     if not buyer.purchases.all(bought => book.catalog.editions.has(bought.edition)) {
@@ -118,6 +127,16 @@ fn verify_outbox(book: Book) {
   if not book.outbox.letters.all((to, _) => book.buyers.has(to))
       or not book.outbox.slips.all((edition, _) => book.catalog.editions.has(edition)) {
     fail Refusal { reason: "A letter or a slip for that is still to be marked." }
+  }
+}
+
+fn verify_products(book: Book) {
+  claim succeeds == has_whole_products(book)
+
+  for name, link in book.products {
+    if link.target is some(:edition(id)) and not book.catalog.editions.has(id) {
+      fail Refusal { reason: "The product {name} is linked to that edition." }
+    }
   }
 }
 

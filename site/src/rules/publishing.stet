@@ -4,6 +4,7 @@ import ./book { Book, Refusal }
 import ./catalog { Catalog, Edition, EditionId, Part, Pattern, PatternId, Piece }
 import ./correction { Correction, CorrectionId, Finding }
 import ./links
+import ./product { Link, Target }
 import ./sparing { Spared, is_spared }
 import ./trace { standing }
 import ./trace_claims { differs_only_at, later_editions_change_nothing }
@@ -218,12 +219,23 @@ pub fn change_edition(edit book: Book, id: EditionId, edition: Edition) {
 }
 
 pub fn remove_edition(edit book: Book, id: EditionId) {
-  claim changes_only(Book { ..old book, outbox: book.outbox }, book, id)
+  claim changes_only(Book { ..old book, outbox: book.outbox, products: book.products }, book, id)
   claim identical(book.outbox.letters, (old book).outbox.letters)
+
+  // A product that was linked to it is asked for again, and any other keeps its link.
+  claim every name: Text {
+    book.products.get(name) == match (old book).products.get(name) {
+      some(link) if link.target == Target.edition(id) => some(Link { ..link, target: none })
+      else => (old book).products.get(name)
+    }
+  }
 
   book.catalog.editions.retain((other, _) => other != id)
   book.outbox.slips.swap_remove(id)
   for _, edit correction in book.corrections { correction.findings.swap_remove(id) }
+  for _, edit link in book.products {
+    if link.target == Target.edition(id) { link.target = none }
+  }
 }
 
 fn put_edition(edit catalog: Catalog, id: EditionId, edition: Edition) {

@@ -1,0 +1,88 @@
+// What each of a shop's products is, and which edition it was on a given day.
+import json { Json }
+import time { Date }
+import unicode
+import ./buyer { Format }
+import ./catalog { Catalog, Edition, EditionId }
+
+// A title in one language. Both are kept as keys, so that their capitals don't count.
+pub data Title is Json { name: Text, language: Text }
+
+pub type Target = title(Title) | edition(EditionId) | not_a_pattern
+pub Target is Json
+
+// With no target, the designer is asked for one.
+pub data Link is Json { target: Target? = none, format: Format = :download }
+
+pub fn title_of(edition: Edition) -> Title {
+  Title { name: unicode.name_key(edition.title), language: unicode.name_key(edition.language) }
+}
+
+// Each title, with the first edition that was recorded under it.
+pub fn titles(catalog: Catalog) -> Map<Title, EditionId> {
+  var found = Map<Title, EditionId>()
+  for id, edition in catalog.editions { _ = found.get_or_insert(title_of(edition), id) }
+  found
+}
+
+// The editions that a product may have been.
+pub fn covered(catalog: Catalog, target: Target) -> List<EditionId> {
+  claim every id: EditionId {
+    result.has(id)
+      == (catalog.editions.get(id) is some(edition)
+        and (target == :edition(id) or target == :title(title_of(edition))))
+  }
+
+  catalog.editions.keys().filter(id => match target {
+    :title(title) => title_of(catalog.editions[id]) == title
+    :edition(only) => id == only
+    :not_a_pattern => false
+  })
+}
+
+// The link that a product has, given the one that was chosen or remembered. `name` is its key.
+pub fn link_for(catalog: Catalog, name: Str, known: Link?) -> Link {
+  // A link stays as it is while it leads somewhere, and is never swapped for a guess.
+  claim if known is some(link) {
+    result.format == link.format
+      and result.target == if has_gone(catalog, link) { none } else { link.target }
+  }
+
+  if known is some(link) {
+    return if has_gone(catalog, link) { Link { ..link, target: none } } else { link }
+  }
+
+  [only] = titles(catalog).keys().filter(title => title.name == name) else return Link {}
+  Link { target: Target.title(only) }
+}
+
+fn has_gone(catalog: Catalog, link: Link) -> Bool {
+  link.target is some(target) and target != :not_a_pattern and covered(catalog, target).is_empty()
+}
+
+// Whether, of these editions, `id` was the one on sale all that day: it was out, and any other that
+// was out had given way to it before the day began.
+pub spec fn is_current(catalog: Catalog, editions: [EditionId], id: EditionId, date: Date) -> Bool {
+  published = catalog.editions[id].published
+  editions.has(id) and published <= date and every other in editions {
+    other == id
+      or catalog.editions[other].published > date
+      or catalog.editions[other].published < published < date
+  }
+}
+
+// This is none before the first edition, on the day that a later one came out, and for a tie.
+pub fn current(catalog: Catalog, editions: [EditionId], date: Date) -> EditionId? {
+  require editions.all(id => catalog.editions.has(id))
+  claim every id in editions { (result == id) == is_current(catalog, editions, id, date) }
+  claim if result is some(id) { editions.has(id) }
+
+  out = editions.filter(id => catalog.edition(id).published <= date)
+  latest = try out.max_by(id => catalog.edition(id).published)
+  published = catalog.edition(latest).published
+  is_in_doubt = out.any(other => {
+    other != latest and (published == date or catalog.edition(other).published == published)
+  })
+
+  if is_in_doubt { none } else { latest }
+}
