@@ -70,9 +70,9 @@ pub fn record(edit book: Book, sale: Sale) {
   buyer.purchases.push(Purchase { ..sale.purchase(), slip: if has_slip { shelf.slip } else { [] } })
 }
 
-// An imported list is of PDFs, so it takes nothing off a shelf.
+// An imported sale has no slip, and takes nothing off a shelf.
 pub fn record_all(edit book: Book, sales: [Sale]) {
-  require sales.all(sale => sale.delivery == :download)
+  require sales.all(sale => sale.delivery is :download | :other_copy)
   claim if succeeds {
     every email: Email {
       purchases_of(book.buyers.get(email))

@@ -1,7 +1,7 @@
 // What no change to the book may take back. links.revise claims it, so it's proved for each change
 // that the page makes, including one that's added later.
 import ./book { Book }
-import ./buyer { News }
+import ./buyer { Buyer, News, Purchase }
 import ./correction { Correction, CorrectionId }
 
 // Whether someone has heard of the correction, or can find it in a copy on the shelf.
@@ -62,10 +62,17 @@ pub spec fn keeps_withdrawals(before: Book, after: Book) -> Bool {
 pub spec fn keeps_what_was_heard(before: Book, after: Book) -> Bool {
   every email, was in before.buyers {
     if after.buyers.get(email) is some(now) {
-      every news: News {
-        (if was.heard.has(news) { now.heard.has(news) })
-          and (if was.knows(news) { now.knows(news) or now.purchases.size < was.purchases.size })
-      }
+      (every news: News { if was.heard.has(news) { now.heard.has(news) } })
+        and every bought in was.purchases {
+          every id in bought.slip {
+            now.knows(:correction(id)) or sales_like(now, bought) < sales_like(was, bought)
+          }
+        }
     }
   }
+}
+
+// How many of their purchases are of the same edition, format and day, whatever slips they have.
+pub spec fn sales_like(buyer: Buyer, bought: Purchase) -> Int {
+  buyer.purchases.count(it => (it.edition, it.format, it.date) == (bought.edition, bought.format, bought.date))
 }
