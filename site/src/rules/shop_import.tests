@@ -133,3 +133,166 @@ test "a preview that the book has outrun is refused, but not for a change that i
 
   expect change == "signed" and book.buyers.size == 11
 }
+
+// The model knows the example's editions by heart, and compares every row with every sale.
+table Shopper | address: Str {
+  ann         | "ann@example.com"
+  morag       | "MORAG.tulloch@example.com"
+  nobody      | ""
+}
+
+// The kep came out on `first`, and again on `second`. Morag bought it on `bought`.
+table Day    | cell: Str         | date: Str    | kep: Int? {
+  before     | "2023-03-13"      | "2023-03-13" | none
+  first      | "14/03/23"        | "2023-03-14" | 1
+  bought     | "22.4.2023 10:00" | "2023-04-22" | 1
+  second     | "07/04/2025"      | "2025-04-07" | none
+  after      | "2025-04-08"      | "2025-04-08" | 6
+  impossible | "31/02/2026"      | ""           | none
+}
+
+table Item | title: Str    | format: Format {
+  kep      | "Voe Kep"     | :download
+  old_kep  | "Old kep"     | :download
+  new_kep  | "New kep"     | :download
+  leaflet  | "Kep leaflet" | :print
+  yarn     | "Yarn"        | :download
+  mitts    | "Mitts"       | :download
+}
+
+table covers(item: Item) -> List<Int> {
+  :kep                 => [1, 6]
+  :old_kep or :leaflet => [1]
+  :new_kep             => [6]
+  else                 => []
+}
+
+data ShopRow { shopper: Shopper, item: Item, day: Day, is_paid: Bool, picks_second: Bool? }
+data Held { address: Text, date: Text, format: Format, edition: Int }
+
+fn ShopRow.matches(self, sale: Held) -> Bool {
+  (sale.address, sale.date, sale.format)
+      == (@shopper.address.lower_ascii(), @day.date, @item.format)
+    and covers(@item).has(sale.edition)
+}
+
+fn ShopRow.pick(self) -> Int? {
+  @picks_second.map(it => if it { 6 } else { 1 })
+}
+
+fn copies_in(book: Book) -> List<Held> {
+  book.buyers.keys().flat_map(email => book.buyers[email].purchases.map(it => Held {
+    address: "{email}",
+    date: "{it.date}",
+    format: it.format,
+    edition: Int(it.edition),
+  }))
+}
+
+// Returns the heading of each row.
+fn import_in_model(edit copies: List<Held>, rows: [ShopRow], strikes: Bool) -> List<Text> {
+  if strikes {
+    copies.retain(sale => {
+      matching = rows.filter(row => row.matches(sale))
+      matching.is_empty() or matching.any(row => row.is_paid)
+    })
+  }
+
+  var headings = List<Text>()
+  for at, row in rows {
+    edition = if row.item == :kep { row.day.kep else row.pick() } else { covers(row.item).first() }
+    headings.push(
+      if row.item == :yarn {
+        "not a pattern"
+      } else if not row.is_paid {
+        "not a sale"
+      } else if row.item == :mitts or row.shopper == :nobody or row.day == :impossible {
+        "unreadable"
+      } else if copies.any(sale => row.matches(sale))
+          or rows[..at].any(it => ShopRow { ..it, picks_second: row.picks_second } == row) {
+        "repeat"
+      } else if edition is some(number) {
+        address = row.shopper.address.lower_ascii()
+        copies.push(Held { address, date: row.day.date, format: row.item.format, edition: number })
+        "new sale"
+      } else {
+        "no edition"
+      }
+    )
+  }
+
+  headings
+}
+
+fn heading(fate: Fate) -> Text {
+  match fate.outcome {
+    :not_a_pattern => "not a pattern"
+    :not_a_sale => "not a sale"
+    :left_out(:no_edition) => "no edition"
+    :left_out(_) => "unreadable"
+    :repeat => "repeat"
+    :new_sale(_) => "new sale"
+  }
+}
+
+fn answers_for(rows: [ShopRow]) -> Answers {
+  var answers = Answers { date_order: DateOrder.day_first }
+  answers.links["yarn"] = Link { target: Target.not_a_pattern }
+  for item in [Item.old_kep, :new_kep, :leaflet] {
+    target = Target.edition(EditionId(covers(item)[0]))
+    answers.links[item.title.lower_ascii()] = Link { target, format: item.format }
+  }
+
+  for at, row in rows {
+    if row.pick() is some(number) { answers.picks[at + 2] = EditionId(number) }
+  }
+
+  answers
+}
+
+fn compare_import(edit book: Book, rows: [ShopRow], strikes: Bool) {
+  texts = rows.map(it => {
+    "{it.day.cell},{it.item.title},{it.shopper.address},{if it.is_paid { "Paid" } else { "Refunded" }}"
+  })
+
+  (lines, answers) = (lines_of(texts.map(it => it[..])), answers_for(rows))
+  ticked = preview(book, lines, answers, []).offers.filter(_ => strikes).map(it => it.sale)
+  shown = preview(book, lines, answers, ticked)
+  var copies = copies_in(book)
+  expect shown.fates.map(heading) == import_in_model(edit copies, rows, strikes)
+
+  record(edit book, lines, answers, ticked, shown) catch refusal {
+    expect refusal.reason.contains("nothing new")
+  }
+
+  expect copies_in(book).map(it => "{it}").sorted() == copies.map(it => "{it}").sorted()
+
+  recorded = copy book
+  again = preview(book, lines, answers, ticked)
+  expect record(edit book, lines, answers, ticked, again) fails Refusal { .. }
+  expect book == recorded and again.products == shown.products
+}
+
+test "imports agree with a plain model, and the same one again changes nothing" (
+  files: List<(List<ShopRow>, Bool)>,
+) {
+  set_time_limit(2m)
+  var book = example.book()
+  for (rows, strikes) in files { compare_import(edit book, rows, strikes) }
+}
+
+// Random rows seldom meet, so these are all for one buyer on one day.
+test "rows that overlap agree with the model" (
+  on_day: Day,
+  files: List<List<(Item, Bool, Bool?)>>,
+) {
+  set_time_limit(2m)
+  var book = example.book()
+  for file in files {
+    rows = file.map(((item, is_paid, picks_second)) => {
+      ShopRow { shopper: :morag, item, day: on_day, is_paid, picks_second }
+    })
+
+    compare_import(edit book, rows, true)
+  }
+}
