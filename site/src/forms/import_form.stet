@@ -1,6 +1,7 @@
-// Records many sales of one edition at once.
+// Records many sales at once, from one edition's list or a shop's whole export.
 import time { Date }
 import uploads
+import widgets/tabs
 import ../rules/book { Refusal }
 import ../rules/catalog { EditionId }
 import ../rules/describe
@@ -9,16 +10,31 @@ import ../rules/sales_list { SalesList }
 import ../state
 import ./edition_select { EditionSelect }
 import ./form_dialog { FormDialog }
+import ./shop_export { shop_export }
+import ./shop_preview { ShopPreview }
+import ./shop_questions { ColumnChoices, Picks, Products, Refunds, Statuses }
 
 const most_shown = 5
 
+table Kind | tab: Str                | field: Str                    | example: Str                           | hint: Str {
+  list     | "One edition"           | "Its buyers, one to a row"    | "Ann Ure, ann@example.com, 2026-03-09" | "A row with no date like 2026-03-09 is dated today."
+  shop     | "A shop's whole export" | "The export, with its header" | "Date, Product, Email, Status"         | "Or paste it above. Yarn and refunds can stay in."
+}
+
 pub view ImportForm(on.close) {
+  var kind = Kind.list
   var edition: EditionId? = none
   var text = ""
   var today = state.today()
   var problem: Text? = none
+  live shop = shop_export(if @kind == :shop { @text } else { "" }, on.answer: @problem = none)
 
   fn save() {
+    if @kind == :shop { @shop.save() } else { save_list() }
+    on.close()
+  }
+
+  fn save_list() {
     sold = @edition else fail Refusal { reason: "Choose the edition." }
     found = sales_list.read(state.book, @text, sold, @today).sales
     if found.is_empty() {
@@ -29,8 +45,6 @@ pub view ImportForm(on.close) {
       "Recorded {found.size.with_noun("sale", "sales")}.",
       book => sales.record_all(edit book, found),
     )
-
-    on.close()
   }
 
   action open(file: File) {
@@ -50,31 +64,67 @@ pub view ImportForm(on.close) {
     on.submit={save() catch refusal { @problem = refusal.reason }}
     on.close={on.close()}
   >
-    <EditionSelect chosen={edit @edition} editions={state.catalog.editions.keys()}/>
-    <label>
-      "Its buyers, one to a row"
-      <textarea
-        class="rows"
-        placeholder="Ann Ure, ann@example.com, 2026-03-09"
-        value={edit @text}
-      ></textarea>
-    </label>
-    <div class="row">
-      <uploads.FileButton
-        accept=".csv,.tsv,.txt"
-        multiple={false}
-        on.files={for file in value { open(file) }}
-      >
-        "Open a CSV file"
-      </uploads.FileButton>
-      <small class="muted">"A row with no date like 2026-03-09 is dated today."</small>
-    </div>
-    if @edition is some(sold)
-        and not @text.is_blank()
-        and preview(@text, sold, @today) is some(list) {
-      <Preview list={list}/>
-    }
+    <tabs.Tabs
+      id="import"
+      aria-label="What to import"
+      items={Kind.all}
+      selected={@kind}
+      on.select={(@kind, @problem) = (value, none)}
+    >
+      view label(kind) { {kind.tab} }
+    </tabs.Tabs>
+    <tabs.Panel id="import" class="stack import">
+      if @kind == :list {
+        <EditionSelect chosen={edit @edition} editions={state.catalog.editions.keys()}/>
+      }
+      <label>
+        {@kind.field}
+        <textarea class="rows" placeholder={@kind.example} value={edit @text}></textarea>
+      </label>
+      <div class="row">
+        <uploads.FileButton
+          accept=".csv,.tsv,.txt"
+          multiple={false}
+          on.files={for file in value { open(file) }}
+        >
+          "Open a CSV file"
+        </uploads.FileButton>
+        <small class="muted">{@kind.hint}</small>
+      </div>
+      if @kind == :shop {
+        <ShopSteps shop={@shop}/>
+      } else if @edition is some(sold)
+          and not @text.is_blank()
+          and preview(@text, sold, @today) is some(list) {
+        <Preview list={list}/>
+      }
+    </tabs.Panel>
   </FormDialog>
+}
+
+// Each step shows once those that it depends on are answered.
+view ShopSteps(shop: shop_export) {
+  if shop.file_problem is some(reason) { <p class="alert danger">{reason}</p> }
+  if shop.file.rows.is_empty() { return }
+
+  <ColumnChoices shop={shop}/>
+  if not shop.columns.has_required() {
+    <p class="alert warning">"Choose the columns for email, product and date, to go on."</p>
+    return
+  }
+
+  <Products shop={shop}/>
+  <Statuses shop={shop}/>
+  if shop.needs_date_order and shop.answers.date_order is none {
+    <p class="alert warning">
+      "Say above whether the day or the month comes first, to see the preview."
+    </p>
+    return
+  }
+
+  <Picks shop={shop}/>
+  <Refunds shop={shop}/>
+  <ShopPreview shop={shop}/>
 }
 
 // Saving says why a list can't be read, so a half-typed one needn't.

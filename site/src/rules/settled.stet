@@ -62,7 +62,9 @@ pub spec fn keeps_withdrawals(before: Book, after: Book) -> Bool {
 pub spec fn keeps_what_was_heard(before: Book, after: Book) -> Bool {
   every email, was in before.buyers {
     if after.buyers.get(email) is some(now) {
-      (every news: News { if was.heard.has(news) { now.heard.has(news) } })
+      (every news: News {
+        if was.heard.has(news) { now.heard.has(news) }
+      })
         and every bought in was.purchases {
           every id in bought.slip {
             now.knows(:correction(id)) or sales_like(now, bought) < sales_like(was, bought)
@@ -74,5 +76,7 @@ pub spec fn keeps_what_was_heard(before: Book, after: Book) -> Bool {
 
 // How many of their purchases are of the same edition, format and day, whatever slips they have.
 pub spec fn sales_like(buyer: Buyer, bought: Purchase) -> Int {
-  buyer.purchases.count(it => (it.edition, it.format, it.date) == (bought.edition, bought.format, bought.date))
+  buyer.purchases.count(
+    it => (it.edition, it.format, it.date) == (bought.edition, bought.format, bought.date)
+  )
 }

@@ -1,0 +1,16 @@
+section { --gap: 0.6rem; min-width: 0; }
+h3 { font-size: 1.1rem; }
+h3, p { margin: 0; }
+label { max-width: none; }
+select { width: 100%; }
+select.target { min-width: 14rem; }
+select.unanswered { border-color: var(--gorse); box-shadow: 0 0 0 1px var(--gorse); }
+span, label { overflow-wrap: anywhere; }
+.refunds small { display: block; }
+
+.choices {
+  display: grid;
+  grid-template-columns: repeat(auto-fit, minmax(min(10rem, 45%), 1fr));
+  gap: 0.6rem 0.9rem;
+  align-items: end;
+}
