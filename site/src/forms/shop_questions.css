@@ -3,9 +3,10 @@ h3 { font-size: 1.1rem; }
 h3, p { margin: 0; }
 label { max-width: none; }
 select { width: 100%; }
-select.target { min-width: 14rem; }
+.products select { min-width: 8.5rem; }
+.products select.target { min-width: 14rem; }
 select.unanswered { border-color: var(--gorse); box-shadow: 0 0 0 1px var(--gorse); }
-span, label { overflow-wrap: anywhere; }
+span, .ticks, .refunds { overflow-wrap: anywhere; }
 .refunds small { display: block; }
 
 .choices {
