@@ -25,13 +25,14 @@ pub fn titles(catalog: Catalog) -> Map<Title, EditionId> {
   found
 }
 
-// The editions that a product may have been.
+// Whether a product may have been this edition.
+pub spec fn is_covered(catalog: Catalog, target: Target, id: EditionId) -> Bool {
+  edition = catalog.editions.get(id) else return false
+  target == :edition(id) or target == :title(title_of(edition))
+}
+
 pub fn covered(catalog: Catalog, target: Target) -> List<EditionId> {
-  claim every id: EditionId {
-    result.has(id)
-      == (catalog.editions.get(id) is some(edition)
-        and (target == :edition(id) or target == :title(title_of(edition))))
-  }
+  claim every id: EditionId { result.has(id) == is_covered(catalog, target, id) }
 
   catalog.editions.keys().filter(id => match target {
     :title(title) => title_of(catalog.editions[id]) == title
@@ -73,16 +74,14 @@ pub spec fn is_current(catalog: Catalog, editions: [EditionId], id: EditionId, d
 
 // This is none before the first edition, on the day that a later one came out, and for a tie.
 pub fn current(catalog: Catalog, editions: [EditionId], date: Date) -> EditionId? {
-  require editions.all(id => catalog.editions.has(id))
+  proved require every id in editions { catalog.editions.has(id) }
   claim every id in editions { (result == id) == is_current(catalog, editions, id, date) }
   claim if result is some(id) { editions.has(id) }
 
-  out = editions.filter(id => catalog.edition(id).published <= date)
-  latest = try out.max_by(id => catalog.edition(id).published)
-  published = catalog.edition(latest).published
-  is_in_doubt = out.any(other => {
-    other != latest and (published == date or catalog.edition(other).published == published)
-  })
+  out = editions.map(id => (id, catalog.edition(id).published)).filter(((_, day)) => day <= date)
+  (latest, published) = try out.max_by(((_, day)) => day)
+  is_in_doubt =
+    out.any(((other, day)) => other != latest and (published == date or day == published))
 
   if is_in_doubt { none } else { latest }
 }

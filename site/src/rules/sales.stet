@@ -81,11 +81,22 @@ pub fn record_all(edit book: Book, sales: [Sale]) {
     }
   }
 
+  claim every email: Email {
+    every bought: Purchase {
+      purchases_of(book.buyers.get(email)).count_of(bought)
+        == purchases_of((old book).buyers.get(email)).count_of(bought)
+          + sales.count(sale => sale.email == email and sale.purchase() == bought)
+    }
+  }
+
   claim every email, was in old book.buyers {
     book.buyers.get(email) is some(now)
+      and now.name == was.name
       and identical(now.heard, was.heard)
       and every news: News { now.knows(news) == was.knows(news) }
   }
+
+  claim succeeds and identical(book, Book { ..old book, buyers: book.buyers })
 
   for sale in sales { record(edit book, sale) }
 }

@@ -1,10 +1,13 @@
 // Previews a shop's whole export, and records just what the preview showed.
 import email { Email }
+import time { Date }
 import ./book { Book, Refusal }
 import ./buyer { Purchase, purchases_of }
+import ./catalog { Catalog, EditionId }
 import ./product { Link }
 import ./refunds { Recorded }
 import ./sales { Sale }
+import ./settled
 import ./shop_file { Label, Line }
 import ./shop_rows { Answers, Order, Outcome, Reason }
 
@@ -25,24 +28,64 @@ pub data Preview {
   offers: List<Offer>,
 }
 
+spec fn is_latest(catalog: Catalog, id: EditionId, date: Date) -> Bool {
+  edition = catalog.editions[id]
+  edition.published <= date and every other, rival in catalog.editions {
+    if other != id and product.title_of(rival) == product.title_of(edition) {
+      rival.published < edition.published or rival.published > date
+    }
+  }
+}
+
 // `ticked` has the offers that the designer has taken up.
 pub fn preview(book: Book, lines: [Line], answers: Answers, ticked: [Recorded]) -> Preview {
+  spec rows = shop_rows.readings(book, answers, lines)
   claim result.fates.map(it => it.row) == lines.map(it => it.number)
-  claim every offer in result.offers { offer.is_ticked == ticked.has(offer.sale) }
+  claim every at in 0..lines.size {
+    shop_rows.is_counted(book, rows, result.fates.map(it => it.outcome), at)
+  }
+
+  // A new sale is what its row says. Unless the designer chose its edition, that one was out by
+  // then, and no later one of its title was.
+  claim every at, line in lines {
+    if result.fates[at].outcome is :new_sale(sale) {
+      link = shop_rows.link_of(book, answers, line.product.id)
+      line.email == sale.email
+        and line.date.date(answers.date_order) == sale.date
+        and link.format == sale.delivery.format
+        and link.target is some(target)
+        and product.is_covered(book.catalog, target, sale.edition)
+        and (target == :edition(sale.edition)
+          or answers.picks.get(line.number) == sale.edition
+          or is_latest(book.catalog, sale.edition, sale.date))
+    }
+  }
+
+  claim every sale in new_sales(result.fates) {
+    sale.delivery is :download | :other_copy
+      and refunds.is_paid_for(rows, sale.email, sale.purchase())
+  }
+
+  // Nothing is struck out without a tick, and nothing that a row counts as a sale.
+  claim result.offers.map(it => it.sale) == refunds.offers(book, rows)
+  claim every it in result.struck() {
+    ticked.has(it) and not refunds.is_paid_for(rows, it.email, it.purchase)
+  }
 
   readings = shop_rows.readings(book, answers, lines)
   outcomes = shop_rows.outcomes(book, readings)
   fates = List.filled_by(lines.size, at => Fate { row: lines[at].number, outcome: outcomes[at] })
+  prove fates.map(it => it.outcome) == outcomes
   Preview {
     products: tally(lines.map(line => line.product).filter(label => not label.id.is_empty()))
-      .map(((label, rows)) => Product {
+      .map(((label, count)) => Product {
         label,
-        rows,
+        rows: count,
         link: shop_rows.link_of(book, answers, label.id),
       }),
-    statuses: tally(lines.filter_map(line => line.status)).map(((label, rows)) => Status {
+    statuses: tally(lines.filter_map(line => line.status)).map(((label, count)) => Status {
       label,
-      rows,
+      rows: count,
       is_ticked: shop_rows.is_ticked(answers, label),
     }),
     by_edition: by_edition(book, new_sales(fates)),
@@ -106,6 +149,25 @@ pub fn Preview.counts(self) -> Counts {
 
 pub fn needs_date_order(lines: [Line]) -> Bool { lines.any(line => line.date.needs_order()) }
 
+spec fn has_exchanged(before: Book, after: Book, struck: [Recorded], sold: [Sale]) -> Bool {
+  every email: Email {
+    every bought: Purchase {
+      had = purchases_of(before.buyers.get(email)).count_of(bought)
+      lost = struck.count(it => it.email == email and it.purchase == bought)
+      gained = sold.count(it => it.email == email and it.purchase() == bought)
+      purchases_of(after.buyers.get(email)).count_of(bought) == max(had - lost, 0) + gained
+    }
+  }
+}
+
+spec fn keeps_names_and_notices(before: Book, after: Book) -> Bool {
+  every email, was in before.buyers {
+    after.buyers.get(email) is some(now)
+      and now.name == was.name
+      and identical(now.heard, was.heard)
+  }
+}
+
 // `shown` is the preview that the designer saw.
 pub fn record(
   edit book: Book,
@@ -114,25 +176,22 @@ pub fn record(
   ticked: [Recorded],
   shown: Preview,
 ) {
-  claim if succeeds { shown == preview(old book, lines, answers, ticked) }
-  claim if succeeds and needs_date_order(lines) { answers.date_order is not none }
+  spec is_ready = shown == preview(old book, lines, answers, ticked)
+    and (answers.date_order is not none or not needs_date_order(lines))
+  claim if succeeds { is_ready }
+  claim if is_ready and new_sales(shown.fates).size + shown.struck().size > 0 { succeeds }
 
   // Each buyer gains just the new sales that were shown, and loses just those that were ticked.
   claim if succeeds {
-    every email: Email {
-      every bought: Purchase {
-        had = purchases_of((old book).buyers.get(email)).count_of(bought)
-        lost = shown.struck().count(it => it.email == email and it.purchase == bought)
-        gained = new_sales(shown.fates).count(it => it.email == email and it.purchase() == bought)
-        purchases_of(book.buyers.get(email)).count_of(bought) == max(had - lost, 0) + gained
-      }
-    }
+    has_exchanged(old book, book, shown.struck(), new_sales(shown.fates))
   }
 
-  claim every email, was in old book.buyers {
-    book.buyers.get(email) is some(now) and now.name == was.name and identical(now.heard, was.heard)
-  }
+  // The same rows, with the same links and answers, would now bring no new sale.
+  spec rows = shop_rows.readings(old book, answers, lines)
+  claim if succeeds { shop_rows.would_sell_nothing(book, rows) }
 
+  claim keeps_names_and_notices(old book, book) and settled.keeps_what_was_heard(old book, book)
+  claim if fails { identical(book, old book) }
   claim identical(book, Book { ..old book, buyers: book.buyers, products: book.products })
 
   if needs_date_order(lines) and answers.date_order is none {
@@ -151,9 +210,76 @@ pub fn record(
     fail Refusal { reason: "There's nothing new to record from that file." }
   }
 
-  for it in struck { sales.strike_out(edit book, it.email, it.purchase) }
-  sales.record_all(edit book, sold)
+  spec before = book
+  exchange(edit book, struck, sold)
+  prove every at in 0..rows.size {
+    if rows[at] is :ticked(order) and shop_rows.is_in_book(before, order) {
+      shop_rows.is_in_book(book, order)
+    }
+  }
+
+  prove every sale in sold {
+    purchases_of(book.buyers.get(sale.email)).has(sale.purchase())
+  }
+
   for it in relinked { book.products[it.label.id] = it.link }
+  proof shop_rows.second_time_sells_nothing(before, book, rows, shown.fates.map(it => it.outcome))
+}
+
+spec fn is_like(one: Recorded, sale: Sale) -> Bool {
+  one.email == sale.email and Purchase { ..one.purchase, slip: [] } == sale.purchase()
+}
+
+fn exchange(edit book: Book, struck: [Recorded], sold: [Sale]) {
+  proved require every sale in sold {
+    sale.delivery is :download | :other_copy and every it in struck { not is_like(it, sale) }
+  }
+
+  claim succeeds and identical(book, Book { ..old book, buyers: book.buyers })
+  claim has_exchanged(old book, book, struck, sold)
+  claim settled.keeps_what_was_heard(old book, book)
+  claim keeps_names_and_notices(old book, book)
+  claim every email, was in old book.buyers {
+    every bought in was.purchases {
+      book.buyers[email].purchases.has(bought)
+        or any it in struck { it.email == email and it.purchase == bought }
+    }
+  }
+
+  spec before = book
+  for at, it in struck {
+    invariant identical(book, Book { ..before, buyers: book.buyers })
+    invariant has_exchanged(before, book, struck[..at], [])
+    invariant keeps_names_and_notices(before, book)
+    invariant every email, was in before.buyers {
+      every bought: Purchase {
+        settled.sales_like(book.buyers[email], bought) <= settled.sales_like(was, bought)
+      }
+    }
+
+    invariant every email, was in before.buyers {
+      every bought in was.purchases {
+        book.buyers[email].purchases.has(bought)
+          or (settled.sales_like(book.buyers[email], bought) < settled.sales_like(was, bought)
+            and any other in struck { other.email == email and other.purchase == bought })
+      }
+    }
+
+    sales.strike_out(edit book, it.email, it.purchase)
+  }
+
+  spec between = book
+  prove has_exchanged(before, between, struck, [])
+  sales.record_all(edit book, sold)
+  prove every email, was in between.buyers {
+    every bought in was.purchases { book.buyers[email].purchases.has(bought) }
+  }
+
+  prove every it in struck {
+    if between.buyers.get(it.email) is some(was) {
+      settled.sales_like(book.buyers[it.email], it.purchase) == settled.sales_like(was, it.purchase)
+    }
+  }
 }
 
 // A product that never had a link isn't noted, so that it can still take a title that's added

@@ -70,24 +70,98 @@ pub table Reason | label: Str {
 // A row by itself, before it's compared with the book or with other rows.
 pub type Reading = not_a_pattern | unticked(Order?) | unreadable(Reason) | ticked(Order)
 
-pub spec fn reading_of(book: Book, answers: Answers, line: Line) -> Reading {
-  link = link_of(book, answers, line.product.id)
-  read(book.catalog, answers, line, link, covers_of(book.catalog, link))
+// Whether a row is read under the first heading that fits.
+spec fn is_read_as(
+  catalog: Catalog,
+  answers: Answers,
+  line: Line,
+  link: Link,
+  reading: Reading,
+) -> Bool {
+  is_pattern = link.target != Target.not_a_pattern
+  counts = is_ticked(answers, line.status)
+  lack: Reason? = if link.target is none {
+    Reason.no_link
+  } else if line.email is none {
+    Reason.no_address
+  } else if line.date.date(answers.date_order) is none {
+    Reason.no_date
+  } else {
+    none
+  }
+
+  match reading {
+    :not_a_pattern => not is_pattern
+    :unticked(none) => is_pattern and not counts and lack is not none
+    :unticked(some(order)) =>
+      is_pattern and not counts and is_order_of(catalog, answers, line, link, order)
+    :unreadable(reason) => is_pattern and counts and lack == reason
+    :ticked(order) => is_pattern and counts and is_order_of(catalog, answers, line, link, order)
+  }
+}
+
+// Whether an order is the one that its row tells of. Its edition is the one that's linked or that
+// was current, and only failing those the one that was picked.
+spec fn is_order_of(
+  catalog: Catalog,
+  answers: Answers,
+  line: Line,
+  link: Link,
+  order: Order,
+) -> Bool {
+  Occasion { email, date, format } = order.occasion
+  line.email == email
+    and line.date.date(answers.date_order) == date
+    and link.format == format
+    and link.target is not none
+    and are_covers(catalog, link, order.covers)
+    and (if order.edition is some(id) { order.covers.has(id) })
+    and every id in order.covers {
+      is_known =
+        link.target == Target.edition(id) or product.is_current(catalog, order.covers, id, date)
+      if order.asks {
+        not is_known and (order.edition == id) == (answers.picks.get(line.number) == id)
+      } else {
+        order.edition is not none and (order.edition == id) == is_known
+      }
+    }
+}
+
+spec fn are_covers(catalog: Catalog, link: Link, covers: [EditionId]) -> Bool {
+  every id: EditionId {
+    covers.has(id) == (link.target is some(target) and product.is_covered(catalog, target, id))
+  }
 }
 
 pub fn readings(book: Book, answers: Answers, lines: [Line]) -> List<Reading> {
-  claim result == lines.map(line => reading_of(book, answers, line))
+  claim result.size == lines.size
+  claim every at, line in lines {
+    is_read_as(book.catalog, answers, line, link_of(book, answers, line.product.id), result[at])
+  }
 
   // A file has thousands of rows, but few products.
-  products = Map.of(Set.of(lines.map(line => line.product.id)).into_list(), id => {
-    link = link_of(book, answers, id)
-    (id, (link, covers_of(book.catalog, link)))
-  })
+  var products = Map<Text, (Link, List<EditionId>)>(), found = List<Reading>()
+  for at, line in lines {
+    invariant every id, it in products {
+      it.0 == link_of(book, answers, id) and are_covers(book.catalog, it.0, it.1)
+    }
 
-  lines.map(line => {
-    (link, covers) = products[line.product.id]
-    read(book.catalog, answers, line, link, covers)
-  })
+    invariant found.size == at and every above in 0..at {
+      link = link_of(book, answers, lines[above].product.id)
+      is_read_as(book.catalog, answers, lines[above], link, found[above])
+    }
+
+    id = line.product.id
+    if not products.has(id) {
+      link = link_of(book, answers, id)
+      products[id] = (link, covers_of(book.catalog, link))
+    }
+
+    (link, covers) = products[id]
+    found.push(read(book.catalog, answers, line, link, covers))
+  }
+
+  found
 }
 
 fn covers_of(catalog: Catalog, link: Link) -> List<EditionId> {
@@ -101,6 +175,9 @@ fn read(
   link: Link,
   covers: [EditionId],
 ) -> Reading {
+  proved require are_covers(catalog, link, covers)
+  claim is_read_as(catalog, answers, line, link, result)
+
   if link.target == Target.not_a_pattern { return :not_a_pattern }
 
   order = order_in(catalog, answers, line, link, covers)
@@ -117,8 +194,15 @@ fn order_in(
   link: Link,
   covers: [EditionId],
 ) -> Order? {
+  proved require are_covers(catalog, link, covers)
+  claim if result is some(order) { is_order_of(catalog, answers, line, link, order) }
+
   (target, email, date) = (try link.target, try line.email, try line.date.date(answers.date_order))
-  known = if target is :edition(id) { some(id) } else { product.current(catalog, covers, date) }
+  known = if target is :edition(_) {
+    covers.first()
+  } else {
+    product.current(catalog, covers, date)
+  }
 
   // A pick is passed over once its product is linked to something else.
   picked = covers.first_where(id => id == answers.picks.get(line.number))
@@ -172,7 +256,26 @@ pub fn outcomes(book: Book, rows: [Reading]) -> List<Outcome> {
 
   var found = List<Outcome>()
   var ordered = Set<(Occasion, List<EditionId>)>(), sold = Set<(Occasion, EditionId)>()
-  for reading in rows {
+  for at, reading in rows {
+    invariant found.size == at and every above in 0..at { is_counted(book, rows, found, above) }
+    invariant every occasion: Occasion {
+      every covers: List<EditionId> {
+        ordered.has((occasion, covers)) == any above in 0..at {
+          rows[above] is :ticked(other) and other.occasion == occasion and other.covers == covers
+        }
+      }
+    }
+
+    invariant every occasion: Occasion {
+      every id: EditionId {
+        sold.has((occasion, id)) == any above in 0..at {
+          found[above] is :new_sale(sale)
+            and occasion_of(sale.email, sale.purchase()) == occasion
+            and sale.edition == id
+        }
+      }
+    }
+
     match reading {
       :not_a_pattern => found.push(:not_a_pattern)
       :unticked(_) => found.push(:not_a_sale)
@@ -200,4 +303,37 @@ fn has_bought(book: Book, order: Order) -> Bool {
 
   buyer = book.buyers.get(order.occasion.email) else return false
   buyer.purchases.any(bought => order.matches(order.occasion.email, bought))
+}
+
+pub spec fn are_counted(book: Book, rows: [Reading], found: [Outcome]) -> Bool {
+  found.size == rows.size and every at in 0..rows.size { is_counted(book, rows, found, at) }
+}
+
+pub spec fn would_sell_nothing(book: Book, rows: [Reading]) -> Bool {
+  every found: List<Outcome> {
+    if are_counted(book, rows, found) {
+      every outcome in found { outcome is not :new_sale(_) }
+    }
+  }
+}
+
+// Once the new sales are in the book, and no row has lost its match, each is a repeat.
+pub proof fn second_time_sells_nothing(
+  before: Book,
+  after: Book,
+  rows: [Reading],
+  first: [Outcome],
+) {
+  require are_counted(before, rows, first)
+  require every at in 0..rows.size {
+    (if rows[at] is :ticked(order) {
+      (if is_in_book(before, order) { is_in_book(after, order) })
+        and if order.edition is some(id) { order.covers.has(id) }
+    })
+      and if first[at] is :new_sale(sale) {
+        purchases_of(after.buyers.get(sale.email)).has(sale.purchase())
+      }
+  }
+
+  claim would_sell_nothing(after, rows)
 }
