@@ -78,10 +78,30 @@ pub fn current(catalog: Catalog, editions: [EditionId], date: Date) -> EditionId
   claim every id in editions { (result == id) == is_current(catalog, editions, id, date) }
   claim if result is some(id) { editions.has(id) }
 
-  out = editions.map(id => (id, catalog.edition(id).published)).filter(((_, day)) => day <= date)
-  (latest, published) = try out.max_by(((_, day)) => day)
-  is_in_doubt =
-    out.any(((other, day)) => other != latest and (published == date or day == published))
+  var latest: EditionId? = none
+  for at, id in editions {
+    invariant if latest is some(it) { editions.has(it) and catalog.editions[it].published <= date }
+    invariant every other in editions[..at] {
+      published = catalog.editions[other].published
+      published > date or (latest is some(it) and published <= catalog.editions[it].published)
+    }
 
-  if is_in_doubt { none } else { latest }
+    published = catalog.edition(id).published
+    if published > date or (latest is some(it) and published <= catalog.edition(it).published) {
+      continue
+    }
+
+    latest = id
+  }
+
+  found = try latest
+  since = catalog.edition(found).published
+  for other in editions {
+    published = catalog.edition(other).published
+    if other != found and (published == since or (published < since and since == date)) {
+      return none
+    }
+  }
+
+  found
 }
