@@ -89,7 +89,25 @@ corrections to each of them takes another 2 MB, until it's marked.
   no ticked row does, is offered for striking out. Nothing is struck out without her tick.
 - **The preview counts each row once,** under the first that fits: not a pattern; not a sale; left out
   for its link, address or date; repeat; left out with no edition picked; new sale. Recording is one
-  change, and is refused if another tab has changed what the preview says.
+  change. If another tab has changed the preview since her last answer, Record is refused once, and
+  asks her to look again.
+
+These were decided here:
+
+- Blank rows aren't counted, but keep their numbers. A title of one cell above the header is passed
+  over. A row with no product can't be linked, and a blank status starts ticked. A new buyer is named
+  by their first new sale, or by their address if that has no name.
+- A year of two digits is from 1969 to 2068. The order of day and month, the columns and the ticked
+  statuses aren't remembered. Editing the file's text clears the picks and the ticks for striking out.
+- Of two like rows that need an edition picked, the first asks and the second is a repeat, even if the
+  first is then left out. She picks among the title's editions.
+- If a buyer has two sales just alike, one refund offers both, each with its own tick.
+- A link that has gone, or that she took off, isn't guessed again from the product's name. A title is
+  known by its name, so its links work again if an edition takes that name.
+- An import with no new sale, striking or link is refused, and is no step for Undo.
+- Rows are compared with the book as it is now. So a paid row is a new sale again if its sale was
+  struck out by hand, its buyer was removed or given another address, or its product is now linked to
+  another edition or format. The preview counts it.
 
 ### Other limits
 
@@ -142,8 +160,8 @@ These hold for every book. The claims are in site/src/rules.
   An entry in a letter or a slip names just the reader's faulty copies, quotes each in its own
   language where that's given, and is given just the affected sizes that those copies print. A
   follow-up to someone with no such copy is given all the affected sizes.
-- **A follow-up names as its replacements** exactly the standing corrections that replace it and whose
-  mistake is in one of the reader's copies.
+- **A follow-up names as its replacements** exactly the standing corrections that replace it, directly
+  or through a chain, and whose mistake is in one of the reader's copies.
 - **Nobody is overlooked.** While a correction stands, each edition that's "To check" has a question
   about it, about one that it was copied from, or about the sizes of one of its patterns. Either
   answer about a translation settles it. An answer about sizes adds just those, and ends just that
@@ -163,6 +181,17 @@ These hold for every book. The claims are in site/src/rules.
 - **No purchase is lost.** A sale adds one purchase, and is refused only if the shelf has no such
   copy. Striking out removes just one. Joining two entries keeps all that either had bought or
   heard. None of those, nor marking a notice as sent, changes any other buyer or purchase.
+- **Each row of a shop's export is counted once,** under the first heading that fits, and the counts add
+  up to the rows. That starts from rows that have been read, and from each product's link and each
+  status's tick. Splitting the file, reading its cells, guessing a link or a tick, and the counts by
+  edition are only tested.
+- **An imported sale** has its row's buyer and date, and its link's format. Its edition is the linked
+  one, or the one that was current on that date, or failing that the one that she picked.
+- **An import records just what its preview showed,** or nothing if the book would now give another
+  preview. Each buyer gains just its new sales, and loses just the sales that she ticked. The sales
+  offered are exactly those that an unticked row matches and no ticked row does. No known buyer's name
+  or notices change, and nor does a shelf. The same rows, with the same links and picks, then bring no
+  new sale. That links are remembered, and that nothing more is then struck out, are only tested.
 - **Fixing the original never marks a translation as fixed.** Marking an edition as right changes no
   other mark, and makes none in another language fixed. Adding an edition changes how no earlier one
   stands, and marks it as right for no correction that wasn't ticked.
@@ -179,8 +208,9 @@ These hold for every book. The claims are in site/src/rules.
 - **No change takes back what's settled.** A withdrawn correction never stands again. One that has
   gone out stays in the book, with its wording, its sizes and its settled translations, and gains no
   size but of a pattern that it was asking about. A buyer who is still at the same address has
-  forgotten no notice, and no slip unless they've lost a purchase. This is proved of every change
-  that the page makes, so a new button that broke it would fail `stet prove`.
+  forgotten no notice, and no slip unless they've lost a purchase of its edition, format and day. This
+  is proved of every change that the page makes, so a new button that broke it would fail `stet
+  prove`.
 
 ### Where the proofs stop
 
@@ -197,11 +227,11 @@ These hold for every book. The claims are in site/src/rules.
 ### Checked as it runs
 
 On every change but Undo and Redo, and whenever a book is loaded, it's checked that nothing refers to
-something that has gone. It's proved that this check refuses just such books, along with those where
-an edition has no pattern, a correction names or asks about sizes of a pattern that doesn't have its
-part, a correction replaces one that stands or is of another part, or an id is below 1 or has no next.
-That no edition is copied from one that was recorded after it is checked whenever the catalog changes
-or is loaded.
+something that has gone, apart from a product's link to a title, which is asked for again. It's proved
+that this check refuses just such books, along with those where an edition has no pattern, a
+correction names or asks about sizes of a pattern that doesn't have its part, a correction replaces
+one that stands or is of another part, or an id is below 1 or has no next. That no edition is copied
+from one that was recorded after it is checked whenever the catalog changes or is loaded.
 
 Each time a pattern is saved, it's checked that no edition is spared from a standing correction but
 those that she agreed to. It's proved that the check finds exactly the spared ones, and that the page
@@ -213,24 +243,27 @@ both questions is only tested.
 
 Everything else is only tested. That includes how the forms turn what's typed into patterns, editions
 and corrections, which of the possible sources is guessed, matching an address, a language or a chart,
-reading an imported list, the other figures, saving, Undo, two tabs at once, and all that's drawn.
+reading an imported list or file, the other figures, saving, Undo, two tabs at once, and all that's
+drawn.
 
 Random histories are also compared with a plain model after each step, for standings, questions,
 notices, the copies and replacements that a letter names, and slips. They have two patterns that share
 one chart from the start and another later, collections, translations, marks made afterward, moved
 origins, rewordings, withdrawals, reversals and replacements, letters and slips that are marked some
-time after they left, and buyers who are joined, removed or have a sale struck out. The page has been
-tried only in Chromium, and printing only as far as a PDF.
+time after they left, and buyers who are joined, removed or have a sale struck out. Random exports are
+compared with a model of their own, and each is imported twice. The page has been tried only in
+Chromium, and printing only as far as a PDF.
 
 ## The code
 
 - site/src/rules has the data and the rules, with no vars or views. Start with catalog.stet,
   trace.stet and notices.stet. trace_claims.stet says what a trace promises, and settled.stet what
-  no change may take back. outbox.stet keeps track of what has left the page.
+  no change may take back. outbox.stet keeps track of what has left the page. A shop's export is read
+  by shop_file.stet, sorted out by shop_rows.stet and refunds.stet, and recorded by shop_import.stet.
 - site/src/state.stet saves the book, and has Undo.
 - site/src/screens, forms and parts have the views, each beside its styles and tests.
 
-It uses Stet's look, data tables, dialogs, menus, comboboxes, toasts, tooltips, shortcuts, file
+It uses Stet's look, data tables, dialogs, tabs, menus, comboboxes, toasts, tooltips, shortcuts, file
 buttons, icons and undo. These parts might have fitted, and were left:
 
 - extra/tree_view draws an outline to select from. The family tree needs all its branches open, and
@@ -239,4 +272,6 @@ buttons, icons and undo. These parts might have fitted, and were left:
 - extra/diff_view compares documents. A correction is a few words, and has to read the same in a
   plain email.
 - extra/panes would let the list of notices be resized, which nothing in it needs.
+- widgets/combobox isn't used for a product's link, since a plain select groups the few choices.
+- extra/typed_date isn't in this copy of Stet, so shop_date.stet reads the dates.
 - widgets/tabs isn't used for the screens, which are links so that Back and bookmarks work.
