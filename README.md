@@ -189,9 +189,10 @@ These hold for every book. The claims are in site/src/rules.
   one, or the one that was current on that date, or failing that the one that she picked.
 - **An import records just what its preview showed,** or nothing if the book would now give another
   preview. Each buyer gains just its new sales, and loses just the sales that she ticked. The sales
-  offered are exactly those that an unticked row matches and no ticked row does. No known buyer's name
-  or notices change, and nor does a shelf. The same rows, with the same links and picks, then bring no
-  new sale. That links are remembered, and that nothing more is then struck out, are only tested.
+  offered are exactly those that an unticked row matches and no ticked row does. A known buyer keeps
+  their name and the record of what they were sent, and no shelf changes. The same rows, with the same
+  links and picks, then bring no new sale. That links are remembered, and that nothing more is then
+  struck out, are only tested.
 - **Fixing the original never marks a translation as fixed.** Marking an edition as right changes no
   other mark, and makes none in another language fixed. Adding an edition changes how no earlier one
   stands, and marks it as right for no correction that wasn't ticked.
