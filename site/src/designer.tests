@@ -35,6 +35,27 @@ pub fn waiting(tab: BrowserTab) -> List<Text> {
   tab.texts(css(".recipients a > span:last-child"))
 }
 
+pub fn owed(tab: BrowserTab, name: Str) -> List<Text> {
+  waiting(tab).filter(it => it.starts_with(name))
+}
+
+pub fn open_import(tab: BrowserTab) {
+  tab.visit("/#buyers")
+  tab.click("Import sales")
+  tab.click("A shop's whole export")
+}
+
+// The form is left open.
+pub fn paste(tab: BrowserTab, export: Str) {
+  open_import(tab)
+  tab.paste("The export, with its header", export)
+}
+
+// What an import's preview says.
+pub fn counts(tab: BrowserTab) -> Text { tab.texts(css(".preview p, .preview li")).join("; ") }
+
+pub fn saved(tab: BrowserTab) -> Text? { tab.stored(:unsent, "corrections-book") }
+
 // What can become of No. 5, a correction to the yoke's M, before its letter or slip is marked.
 pub type Afterthought = nothing | another | reworded | resized | renumbered | undone
 

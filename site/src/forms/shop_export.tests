@@ -1,5 +1,5 @@
 import test_tabs { BrowserTab, css, open_tab, role, wait }
-import ../designer { edit_entry, open_letter, waiting }
+import ../designer { counts, edit_entry, open_import, open_letter, owed, paste, saved }
 
 with test_tabs
 
@@ -19,17 +19,6 @@ const whole_file = """
 const field = "The export, with its header"
 const record = "Record these sales"
 
-fn open_import(tab: BrowserTab) {
-  tab.visit("/#buyers")
-  tab.click("Import sales")
-  tab.click("A shop's whole export")
-}
-
-fn paste(tab: BrowserTab, text: Str) {
-  open_import(tab)
-  tab.paste(field, text)
-}
-
 fn say_order(tab: BrowserTab, order: DateOrder) {
   tab.type("Which comes first in its dates?", order.label)
 }
@@ -42,20 +31,12 @@ fn link_the_rest(tab: BrowserTab) {
 
 fn links(tab: BrowserTab) -> List<Text> { tab.texts(css(".products option:checked")) }
 
-fn counts(tab: BrowserTab) -> Text { tab.texts(css(".preview p, .preview li")).join("; ") }
-
 fn left_out(tab: BrowserTab) -> List<Text> { tab.texts(css(".left-out tbody td:first-child")) }
 
 fn copies(tab: BrowserTab, name: Str) -> List<Text> {
   tab.visit("/#buyers/{name}@example.com")
   tab.texts(css(".purchases li > div"))
 }
-
-fn owed(tab: BrowserTab, name: Str) -> List<Text> {
-  waiting(tab).filter(it => it.starts_with(name))
-}
-
-fn saved(tab: BrowserTab) -> Text? { tab.stored(:unsent, "corrections-book") }
 
 test "a shop's file is linked, previewed and recorded" {
   set_time_limit(2m)

@@ -1,0 +1,117 @@
+import test_tabs { BrowserTab, css, open_tab }
+import ../designer { counts, open_letter, owed, paste, waiting }
+
+with test_tabs
+
+const header = "Date,Product,Name,Email,Status"
+const anns_file = "{header}\n2024-03-09,Voe Kep,Ann Ure,ann@example.com,Paid"
+
+fn import_file(tab: BrowserTab, export: Str) {
+  paste(tab, export)
+  tab.click("Record these sales")
+}
+
+fn preview_of(tab: BrowserTab, export: Str) -> Text {
+  paste(tab, export)
+  shown = counts(tab)
+  tab.click("Cancel")
+  shown
+}
+
+fn send_notices(tab: BrowserTab) {
+  tab.visit("/#notices")
+  for step in ["Download for mail merge", "Mark all as sent", "They've been sent"] {
+    tab.click(step)
+  }
+}
+
+fn change_address(tab: BrowserTab, was: Str, now: Str) {
+  tab.visit("/#buyers/{was}")
+  tab.click("Edit")
+  tab.type("Email", now)
+  tab.click("Save buyer")
+}
+
+// How many buyers hold a faulty copy, of how many.
+fn holders(tab: BrowserTab) -> Text {
+  tab.visit("/#desk")
+  tab.texts(css(".stats dd"))[0]
+}
+
+// Ann has been told of No. 1 and No. 2, and has moved since.
+fn tab_where_ann_has_moved() -> BrowserTab {
+  tab = open_tab("/")
+  import_file(tab, anns_file)
+  send_notices(tab)
+  change_address(tab, "ann@example.com", "ann@new.example.com")
+  tab
+}
+
+test "a row under a buyer's old address is a repeat, even in a book that's restored" {
+  set_time_limit(3m)
+  tab = tab_where_ann_has_moved()
+  expect preview_of(tab, anns_file).starts_with("0 new sales; 1 repeat;")
+  expect holders(tab) == "8 of 11" and waiting(tab).is_empty()
+
+  tab.visit("/#settings")
+  tab.click("Download a backup")
+  other = open_tab("/#settings", browser: "phone")
+  other.add_file("backup.json", "application/json", tab.downloads()[1].body)
+  other.type("Restore a backup", "backup.json")
+  expect preview_of(other, anns_file).starts_with("0 new sales; 1 repeat;")
+}
+
+test "a refund under a buyer's old address finds their sale" {
+  set_time_limit(2m)
+  tab = tab_where_ann_has_moved()
+  paste(tab, anns_file.replace("Paid", "Refunded"))
+  expect tab.texts(css(".refunds label"))
+    == ["Ann Ure: Voe Kep, first edition ann@new.example.com, PDF, Mar 9, 2024"]
+  tab.click(css(".refunds label"))
+  tab.click("Record these sales")
+  expect holders(tab) == "7 of 11"
+}
+
+test "two entries that are joined don't come apart" {
+  set_time_limit(3m)
+  tab = open_tab("/")
+  file = "{anns_file}\n2024-05-01,Gruting Yoke,Ann Ure,ann.ure@work.example.com,Paid"
+  import_file(tab, file)
+  change_address(tab, "ann.ure@work.example.com", "ann@example.com")
+  send_notices(tab)
+  expect preview_of(tab, file).starts_with("0 new sales; 2 repeats;") and waiting(tab).is_empty()
+
+  change_address(tab, "ann@example.com", "ann@new.example.com")
+  expect preview_of(tab, file).starts_with("0 new sales; 2 repeats;")
+}
+
+test "a new sale under an old address is that buyer's, and their letter goes to the new one" {
+  set_time_limit(2m)
+  tab = tab_where_ann_has_moved()
+  row = "2024-05-01,Gruting Yoke,A Ure"
+  paste(tab, "{header}\n{row},ANN@example.com,Paid\n{row},ann@new.example.com,Paid")
+  expect counts(tab).starts_with("1 new sale; 1 of Gruting Yoke, first edition; 1 repeat;")
+  tab.click("Record these sales")
+  expect holders(tab) == "8 of 11" and waiting(tab) == ["Ann Ure No. 3"]
+  open_letter(tab, "Ann Ure")
+  expect tab.texts(css(".envelope dd"))[0] == "ann@new.example.com"
+}
+
+test "a one-edition list and the sale form know a buyer by their old address" {
+  set_time_limit(2m)
+  tab = open_tab("/")
+  change_address(tab, "jonas.brandt@example.com", "jonas@new.example.com")
+  tab.visit("/#buyers")
+  tab.click("Import sales")
+  tab.type("Edition", "Voe-Mütze, German edition")
+  tab.type("Its buyers, one to a row", "jonas.brandt@example.com")
+  expect counts(tab) == "0 new sales; Skipping 1 row for a buyer who already has it."
+  tab.click("Cancel")
+
+  tab.click("Record a sale")
+  tab.type("Name", "J Brandt")
+  tab.type("Email", "Jonas.Brandt@example.com")
+  tab.type("Edition", "Gruting Yoke, first edition")
+  tab.click("Save sale")
+  expect tab.count(css("tbody tr")) == 10 and owed(tab, "J") == ["Jonas Brandt No. 3"]
+}
