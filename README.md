@@ -70,6 +70,20 @@ corrections to each of them takes another 2 MB, until it's marked.
   is still right.
 - **Removing a buyer** names whatever they're still owed, and then drops it.
 
+### Former addresses
+
+- **An address, current or former, belongs to one buyer at most.** When a buyer's address is changed,
+  or two entries are joined, the address that goes is kept as a former one, along with any that either
+  entry had. Backups keep them, and an older book has none.
+- **A former address, in any capitals, means that buyer** in both imports and in "Record a sale", for
+  new sales, repeats and refunds alike. They keep their name, and letters go only to their current
+  address.
+- Giving a buyer one of their own former addresses makes it current, and the one it replaces former.
+  Another buyer's former address is refused, saying whose it is. Another buyer's current address joins
+  the two.
+- **A removed buyer is forgotten wholly,** with their former addresses, since they may have asked for
+  that. So importing a file with their sales brings them back.
+
 ### Importing a shop's whole export
 
 - **The file has a header,** which is row 1. The columns are guessed, and each can be changed. Email,
@@ -87,6 +101,7 @@ corrections to each of them takes another 2 MB, until it's marked.
   edition that its product covers. It asks nothing.
 - **A status with "refund" or "cancel" in it starts unticked.** A sale that an unticked row matches, and
   no ticked row does, is offered for striking out. Nothing is struck out without her tick.
+- **A sale that was struck out by hand is a new sale again** if a file says that it was paid.
 - **The preview counts each row once,** under the first that fits: not a pattern; not a sale; left out
   for its link, address or date; repeat; left out with no edition picked; new sale. Recording is one
   change. If another tab has changed the preview since her last answer, Record is refused once, and
@@ -105,9 +120,8 @@ These were decided here:
 - A link that has gone, or that she took off, isn't guessed again from the product's name. A title is
   known by its name, so its links work again if an edition takes that name.
 - An import with no new sale, striking or link is refused, and is no step for Undo.
-- Rows are compared with the book as it is now. So a paid row is a new sale again if its sale was
-  struck out by hand, its buyer was removed or given another address, or its product is now linked to
-  another edition or format. The preview counts it.
+- Rows are compared with the book as it is now. So a paid row is also a new sale again if its product
+  is now linked to another edition or format. The preview counts it.
 
 ### Other limits
 
@@ -132,7 +146,7 @@ These were decided here:
   follow-up. The copy doesn't go back on the shelf until she recounts it. In an older book, a slip
   that was recorded apart from its sale stays.
 - A published edition doesn't change. A fix is a new edition, and so is a PDF that's been replaced.
-- A buyer is an email address, in any capitals. Two entries for one person can be joined.
+- A buyer is known by their email addresses, in any capitals. Two entries for one person can be joined.
 - A slip counts as telling whoever buys that copy. It's made for the copy and not the person, so it
   may repeat what they've heard by notice.
 - A correction has gone out while a buyer in the book has heard it, or a slip on the shelf lists it.
@@ -142,7 +156,8 @@ These were decided here:
   copy that does print one.
 - When a recount is lower, the copies that have gone are taken to be those that were fit to sell.
 - A form that edits something is refused if another tab has changed that since it opened.
-- An imported row with two addresses is left out and reported, unless a header says whose they are.
+- An imported row with two addresses is left out and reported, unless a header says whose they are,
+  or both are one buyer's.
 - Letters are in English. They quote each copy in its own language, where that wording is given.
 
 ## The rules, and what's proved

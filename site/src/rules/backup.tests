@@ -2,6 +2,7 @@ import ./catalog { EditionId, Pattern, PatternId, PatternSize }
 import ./correcting
 import ./correction { CorrectionId }
 import ./example
+import ./fixtures { address }
 import ./notices
 import ./publishing
 import ./tally
@@ -61,4 +62,19 @@ test "a book from before the outbox and the questions about sizes stands as it d
   expect read(text) == book and tally.size_checks(book).is_empty()
   expect trace.standing(book.catalog, book.corrections[CorrectionId(2)], EditionId(1))
     == :other_sizes
+}
+
+test "a book from before former addresses has none" {
+  text = json.encode(example.book()).replace(`"former_addresses":{},`, "")
+  expect not text.contains("former") and read(text) == example.book()
+}
+
+test "a book is read only if each former address is one buyer's, and nobody's current one" {
+  (former, current) = (each("Priya", "RUTH.okafor", "priya.nair"), each("priya.nair", "nobody"))
+  text = json.encode(example.book()).replace(
+    `"former_addresses":{}`,
+    `"former_addresses":{"` + "{former}@example.com\":\"{current}@example.com\"}",
+  )
+  expect read(text).map(book => book.current_address(address("priya")))
+    == if former == "Priya" and current == "priya.nair" { some(address(current)) } else { none }
 }

@@ -15,6 +15,8 @@ pub data Book is Json {
   corrections: Map<CorrectionId, Correction> = Map(),
   // An address is kept in lower case, so each person has one entry however it was typed.
   buyers: Map<Email, Buyer> = Map(),
+  // Each address that a buyer used to have, with the one that they have now.
+  former_addresses: Map<Email, Email> = Map(),
   shelves: Map<EditionId, Shelf> = Map(),
   outbox: Outbox = Outbox {},
   // What each of her shop's products is, by the key of its name.
@@ -50,6 +52,14 @@ pub fn refuse_if_changed<T: Equal>(opened: T, now: T) {
 }
 
 pub fn Book.shelf(self, edition: EditionId) -> Shelf { @shelves.get(edition) else Shelf {} }
+
+// Where the buyer that an address means is kept. Any address from outside the book needs this.
+pub fn Book.current_address(self, email: Email) -> Email { @former_addresses.get(email) else email }
+
+// Whether each former address belongs to a buyer, and isn't also someone's current one.
+pub fn Book.has_one_buyer_per_address(self) -> Bool {
+  @former_addresses.all((former, current) => @buyers.has(current) and not @buyers.has(former))
+}
 
 // Whether every buyer is as they were, apart from those at the given addresses.
 pub spec fn keeps_other_buyers(before: Book, after: Book, changed: [Email]) -> Bool {

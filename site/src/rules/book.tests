@@ -91,6 +91,8 @@ data Model {
   editions: List<Printed>,
   is_tree_shared: Bool = false,
   mistakes: List<Mistake> = [],
+  // Whose each address in the book is, whether it's their current one or a former one.
+  owners: Map<Person, Person> = Map(),
   sold: List<Sold> = [],
   sent: List<(Person, News)> = [],
   copied: Map<Person, List<Said>> = Map(),
@@ -315,7 +317,8 @@ fn Model.take_step(edit self, step: Step) {
       @mistakes[number].is_withdrawn = true
     }
     :save_unchanged(_, _) => {}
-    :sell(person, pick, from_shelf) => {
+    :sell(given, pick, from_shelf) => {
+      person = copy @owners.get_or_insert(given, given)
       edit shelf = @editions[pick % count].shelf
       slip: List<Int> = if from_shelf and not shelf.is_empty() { shelf.remove(0) } else { [] }
       @sold.push(Sold { person, edition: pick % count, slip })
@@ -327,12 +330,18 @@ fn Model.take_step(edit self, step: Step) {
       }
     }
     :join(was, now) => {
+      if @owners.get(was) != was or not [was, now].has(@owners.get(now) else now) { return }
+      for person in Person.all {
+        if person == now or @owners.get(person) == was { @owners[person] = now }
+      }
+
       moved = @sold.filter(it => it.person == was).map(it => Sold { ..it, person: now })
       @sold = @sold.filter(it => it.person != was) + moved
       @sent = @sent.map(((person, news)) => (if person == was { now } else { person }, news))
       if @copied.swap_remove(was) is some(said) { @copied.get_or_insert(now, []).append(said) }
     }
     :remove_buyer(removed) => {
+      @owners.retain((_, owner) => owner != removed)
       @copied.swap_remove(removed)
       @sold.retain(it => it.person != removed)
       @sent.retain(((person, _)) => person != removed)
@@ -498,7 +507,14 @@ fn take_step(edit book: Book, step: Step) {
       sales.strike_out(edit book, address(person.name), struck)
     }
     :join(was, now) => if book.buyers.has(address(was.name)) {
-      sales.change_details(edit book, address(was.name), now.name, address(now.name))
+      sales.change_details(
+        edit book,
+        address(was.name),
+        now.name,
+        address(now.name),
+      ) catch refusal {
+        expect refusal.reason.contains("former address")
+      }
     }
     :remove_buyer(person) => if book.buyers.get(address(person.name)) is some(buyer) {
       sales.remove_buyer(edit book, address(person.name), notices.owed(book, buyer))

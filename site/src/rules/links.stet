@@ -9,6 +9,7 @@ import ./settled
 pub spec fn is_whole(book: Book) -> Bool {
   catalog = book.catalog
   has_usable_ids(book)
+    and book.has_one_buyer_per_address()
     and has_whole_outbox(book)
     and has_whole_products(book)
     and (every _, edition in catalog.editions { is_whole_edition(catalog, edition) })
@@ -95,6 +96,7 @@ pub fn verify(book: Book) {
   for id, correction in book.corrections { verify_correction(book.catalog, id, correction) }
   prove every _, correction in book.corrections { is_whole_correction(book.catalog, correction) }
   verify_replacements(book)
+  verify_addresses(book)
   verify_outbox(book)
   verify_products(book)
 
@@ -117,6 +119,14 @@ pub fn verify(book: Book) {
     if not shelf.slip.all(id => book.corrections.has(id)) {
       fail Refusal { reason: "That correction is on a slip on the shelf. Withdraw it instead." }
     }
+  }
+}
+
+fn verify_addresses(book: Book) {
+  claim succeeds == book.has_one_buyer_per_address()
+
+  if not book.has_one_buyer_per_address() {
+    fail Refusal { reason: "A former address has to belong to just one buyer." }
   }
 }
 

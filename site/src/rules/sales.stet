@@ -17,9 +17,11 @@ pub table Delivery | label: Str                             | format: Format {
 
 pub data Sale { name: Text, email: Email, edition: EditionId, delivery: Delivery, date: Date }
 
-// A buyer who is already in the book keeps their name. One who gets a slip has heard what's on it.
+// A buyer who is already in the book, at that address now or before, keeps their name. One who gets
+// a slip has heard what's on it.
 pub fn record(edit book: Book, sale: Sale) {
-  spec known = (old book).buyers.get(sale.email)
+  spec email = (old book).current_address(sale.email)
+  spec known = (old book).buyers.get(email)
   spec stock = (old book).shelves.get(sale.edition) else Shelf {}
   claim fails
     == ((sale.delivery == :slipped_copy and stock.slipped == 0)
@@ -28,7 +30,7 @@ pub fn record(edit book: Book, sale: Sale) {
 
   // A lost purchase would be a buyer who is never told.
   claim if succeeds {
-    purchases_of(book.buyers.get(sale.email))
+    purchases_of(book.buyers.get(email))
       == purchases_of(known) + [
         Purchase {
           edition: sale.edition,
@@ -41,7 +43,7 @@ pub fn record(edit book: Book, sale: Sale) {
 
   claim if succeeds {
     every news: News {
-      has_heard(book.buyers.get(sale.email), news)
+      has_heard(book.buyers.get(email), news)
         == (has_heard(known, news)
           or (sale.delivery == :slipped_copy and news is :correction(id) and stock.slip.has(id)))
     }
@@ -55,7 +57,7 @@ pub fn record(edit book: Book, sale: Sale) {
       and (left.slipped == 0 or left.slip == stock.slip)
   }
 
-  claim keeps_other_buyers(old book, book, [sale.email])
+  claim keeps_other_buyers(old book, book, [email])
   claim keeps_other_shelves(old book, book, sale.edition)
   claim identical(book, Book { ..old book, buyers: book.buyers, shelves: book.shelves })
 
@@ -66,7 +68,8 @@ pub fn record(edit book: Book, sale: Sale) {
       else fail Refusal { reason: "There's no such copy on the shelf." }
   }
 
-  edit buyer = book.buyers.get_or_insert(sale.email, Buyer(sale.name))
+  current = book.current_address(sale.email)
+  edit buyer = book.buyers.get_or_insert(current, Buyer(sale.name))
   buyer.purchases.push(Purchase { ..sale.purchase(), slip: if has_slip { shelf.slip } else { [] } })
 }
 
@@ -77,15 +80,18 @@ pub fn record_all(edit book: Book, sales: [Sale]) {
     every email: Email {
       purchases_of(book.buyers.get(email))
         == purchases_of((old book).buyers.get(email))
-          + sales.filter(sale => sale.email == email).map(sale => sale.purchase())
+          + sales
+            .filter(sale => (old book).current_address(sale.email) == email)
+            .map(sale => sale.purchase())
     }
   }
 
   claim every email: Email {
     every bought: Purchase {
       purchases_of(book.buyers.get(email)).count_of(bought)
-        == purchases_of((old book).buyers.get(email)).count_of(bought)
-          + sales.count(sale => sale.email == email and sale.purchase() == bought)
+        == purchases_of((old book).buyers.get(email)).count_of(bought) + sales.count(
+          sale => (old book).current_address(sale.email) == email and sale.purchase() == bought
+        )
     }
   }
 
@@ -123,11 +129,12 @@ pub fn strike_out(edit book: Book, email: Email, purchase: Purchase) {
   }
 }
 
-// If the new address is already in the book, the two entries are one person and are joined.
+// If the new address is another buyer's current one, the two entries are one person and are joined.
 pub fn change_details(edit book: Book, was: Email, name: Str, email: Email) {
   spec moved = (old book).buyers.get(was)
   spec other = if email == was { none } else { (old book).buyers.get(email) }
-  claim fails == (moved is none)
+  claim fails
+    == (moved is none or ((old book).former_addresses.get(email) is some(owner) and owner != was))
   claim if fails { identical(book, old book) }
 
   // One entry is left, with all that either had bought and all that either had heard.
@@ -146,11 +153,21 @@ pub fn change_details(edit book: Book, was: Email, name: Str, email: Email) {
   claim keeps_other_buyers(old book, book, [was, email])
   claim changes_only_buyers(old book, book)
 
+  if book.former_addresses.get(email) is some(owner) and owner != was {
+    fail Refusal { reason: "That's a former address of {book.buyers[owner].name}." }
+  }
+
   buyer = book.buyers.swap_remove(was)
     else fail Refusal { reason: "That buyer is no longer in the book." }
   edit joined = book.buyers.get_or_insert(email, Buyer(name))
   joined.absorb(buyer)
   joined.name = name
+  book.former_addresses[was] = email
+  book.former_addresses.retain((former, _) => former != email)
+  for _, edit current in book.former_addresses {
+    if current == was { current = email }
+  }
+
   if book.outbox.letters.swap_remove(was) is some(quotes) {
     book.outbox.letters.get_or_insert(email, []).append(quotes)
   }
@@ -174,13 +191,18 @@ pub fn remove_buyer(edit book: Book, email: Email, warned: [News]) {
   }
 
   book.buyers.retain((other, _) => other != email)
+  book.former_addresses.retain((_, current) => current != email)
   book.outbox.letters.swap_remove(email)
 }
 
-// A letter that isn't marked yet goes along with its buyer.
+// A buyer's former addresses go along with them, and so does a letter that isn't marked yet.
 spec fn changes_only_buyers(before: Book, after: Book) -> Bool {
-  identical(after, Book { ..before, buyers: after.buyers, outbox: after.outbox })
-    and identical(after.outbox.slips, before.outbox.slips)
+  identical(after, Book {
+    ..before,
+    buyers: after.buyers,
+    former_addresses: after.former_addresses,
+    outbox: after.outbox,
+  }) and identical(after.outbox.slips, before.outbox.slips)
 }
 
 // The ways that a copy of this edition can be sold, given what's on its shelf.

@@ -27,7 +27,7 @@ pub fn read(book: Book, text: Str, edition: EditionId, today: Date) -> SalesList
   var list = SalesList {}, seen = Set<Email>()
   for index, row in rows {
     if index < start or row.all(cell => cell.is_blank()) { continue }
-    sale = read_row(header, row.map(cell => unicode.trim(cell)), edition, today) else {
+    sale = read_row(book, header, row.map(cell => unicode.trim(cell)), edition, today) else {
       list.unread.push(index + 1)
       continue
     }
@@ -69,8 +69,9 @@ fn is_about_product(title: Str) -> Bool {
   ["product", "item", "pattern", "seller"].any(word => title.contains(word))
 }
 
-fn read_row(header: [Text], row: [Str], edition: EditionId, today: Date) -> Sale? {
-  addresses = cells(header, row, "email").filter_map(cell => Email.read(cell))
+fn read_row(book: Book, header: [Text], row: [Str], edition: EditionId, today: Date) -> Sale? {
+  addresses =
+    cells(header, row, "email").filter_map(cell => book.current_address(try Email.read(cell)))
   [email] = Set.of(addresses).into_list() else return none
   date = cells(header, row, "date").filter_map(date_in).first() else today
   name = cells(header, row, "name").first_where(is_name) else email.local_part

@@ -1,4 +1,4 @@
-import ./fixtures { add_buyer, day, hat_book }
+import ./fixtures { add_buyer, address, day, hat_book }
 
 fn sales_in(text: Str) -> List<Text> {
   read(hat_book(), text, EditionId(1), day).sales.map(it => "{it.name} {it.email} {it.date}")
@@ -24,6 +24,15 @@ test "repeats and rows with no address are counted, and not recorded" {
   text = "ann@example.com\nbo@example.com\nCy\nBO@example.com"
   list = read(book, text, EditionId(1), day)
   expect (list.sales.map(it => it.name), list.repeats, list.unread) == (["bo"], 2, [3])
+}
+
+test "a buyer's former and current addresses are one, in a list or in a row" {
+  var book = hat_book()
+  add_buyer(edit book, "ann", [2])
+  sales.change_details(edit book, address("ann"), "Ann", address("ure"))
+  text = "ANN@example.com\nure@example.com\nann@example.com,ure@example.com"
+  list = read(book, text, EditionId(1), day)
+  expect (list.sales.map(it => it.email), list.repeats, list.unread) == ([address("ure")], 2, [])
 }
 
 test "any text is read or refused" (text: Text) {

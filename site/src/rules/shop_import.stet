@@ -50,7 +50,8 @@ pub fn preview(book: Book, lines: [Line], answers: Answers, ticked: [Recorded]) 
   claim every at, line in lines {
     if result.fates[at].outcome is :new_sale(sale) {
       link = shop_rows.link_of(book, answers, line.product.id)
-      line.email == sale.email
+      line.email is some(written)
+        and book.current_address(written) == sale.email
         and line.date.date(answers.date_order) == sale.date
         and link.format == sale.delivery.format
         and link.target is some(target)

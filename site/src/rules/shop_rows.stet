@@ -29,7 +29,7 @@ pub fn is_ticked(answers: Answers, status: Label?) -> Bool {
   answers.statuses.get(id) else ["refund", "cancel"].all(word => not id.contains(word))
 }
 
-// All that a match goes by, apart from the edition.
+// All that a match goes by, apart from the edition. The address is the buyer's current one.
 pub data Occasion { email: Email, date: Date, format: Format }
 
 pub fn occasion_of(email: Email, bought: Purchase) -> Occasion {
@@ -71,13 +71,7 @@ pub table Reason | label: Str {
 pub type Reading = not_a_pattern | unticked(Order?) | unreadable(Reason) | ticked(Order)
 
 // Whether a row is read under the first heading that fits.
-spec fn is_read_as(
-  catalog: Catalog,
-  answers: Answers,
-  line: Line,
-  link: Link,
-  reading: Reading,
-) -> Bool {
+spec fn is_read_as(book: Book, answers: Answers, line: Line, link: Link, reading: Reading) -> Bool {
   is_pattern = link.target != Target.not_a_pattern
   counts = is_ticked(answers, line.status)
   lack: Reason? = if link.target is none {
@@ -94,31 +88,26 @@ spec fn is_read_as(
     :not_a_pattern => not is_pattern
     :unticked(none) => is_pattern and not counts and lack is not none
     :unticked(some(order)) =>
-      is_pattern and not counts and is_order_of(catalog, answers, line, link, order)
+      is_pattern and not counts and is_order_of(book, answers, line, link, order)
     :unreadable(reason) => is_pattern and counts and lack == reason
-    :ticked(order) => is_pattern and counts and is_order_of(catalog, answers, line, link, order)
+    :ticked(order) => is_pattern and counts and is_order_of(book, answers, line, link, order)
   }
 }
 
 // Whether an order is the one that its row tells of. Its edition is the one that's linked or that
 // was current, and only failing those the one that was picked.
-spec fn is_order_of(
-  catalog: Catalog,
-  answers: Answers,
-  line: Line,
-  link: Link,
-  order: Order,
-) -> Bool {
+spec fn is_order_of(book: Book, answers: Answers, line: Line, link: Link, order: Order) -> Bool {
   Occasion { email, date, format } = order.occasion
-  line.email == email
+  line.email is some(written)
+    and book.current_address(written) == email
     and line.date.date(answers.date_order) == date
     and link.format == format
     and link.target is not none
-    and are_covers(catalog, link, order.covers)
+    and are_covers(book.catalog, link, order.covers)
     and (if order.edition is some(id) { order.covers.has(id) })
     and every id in order.covers {
-      is_known =
-        link.target == Target.edition(id) or product.is_current(catalog, order.covers, id, date)
+      is_known = link.target == Target.edition(id)
+        or product.is_current(book.catalog, order.covers, id, date)
       if order.asks {
         not is_known and (order.edition == id) == (answers.picks.get(line.number) == id)
       } else {
@@ -136,7 +125,7 @@ spec fn are_covers(catalog: Catalog, link: Link, covers: [EditionId]) -> Bool {
 pub fn readings(book: Book, answers: Answers, lines: [Line]) -> List<Reading> {
   claim result.size == lines.size
   claim every at, line in lines {
-    is_read_as(book.catalog, answers, line, link_of(book, answers, line.product.id), result[at])
+    is_read_as(book, answers, line, link_of(book, answers, line.product.id), result[at])
   }
 
   // A file has thousands of rows, but few products.
@@ -148,7 +137,7 @@ pub fn readings(book: Book, answers: Answers, lines: [Line]) -> List<Reading> {
 
     invariant found.size == at and every above in 0..at {
       link = link_of(book, answers, lines[above].product.id)
-      is_read_as(book.catalog, answers, lines[above], link, found[above])
+      is_read_as(book, answers, lines[above], link, found[above])
     }
 
     id = line.product.id
@@ -158,7 +147,7 @@ pub fn readings(book: Book, answers: Answers, lines: [Line]) -> List<Reading> {
     }
 
     (link, covers) = products[id]
-    found.push(read(book.catalog, answers, line, link, covers))
+    found.push(read(book, answers, line, link, covers))
   }
 
   found
@@ -168,46 +157,34 @@ fn covers_of(catalog: Catalog, link: Link) -> List<EditionId> {
   product.covered(catalog, link.target else return [])
 }
 
-fn read(
-  catalog: Catalog,
-  answers: Answers,
-  line: Line,
-  link: Link,
-  covers: [EditionId],
-) -> Reading {
-  proved require are_covers(catalog, link, covers)
-  claim is_read_as(catalog, answers, line, link, result)
+fn read(book: Book, answers: Answers, line: Line, link: Link, covers: [EditionId]) -> Reading {
+  proved require are_covers(book.catalog, link, covers)
+  claim is_read_as(book, answers, line, link, result)
 
   if link.target == Target.not_a_pattern { return :not_a_pattern }
 
-  order = order_in(catalog, answers, line, link, covers)
+  order = order_in(book, answers, line, link, covers)
   if not is_ticked(answers, line.status) { return :unticked(order) }
   if order is some(it) { return :ticked(it) }
   if link.target is none { return :unreadable(:no_link) }
   :unreadable(if line.email is none { :no_address } else { :no_date })
 }
 
-fn order_in(
-  catalog: Catalog,
-  answers: Answers,
-  line: Line,
-  link: Link,
-  covers: [EditionId],
-) -> Order? {
-  proved require are_covers(catalog, link, covers)
-  claim if result is some(order) { is_order_of(catalog, answers, line, link, order) }
+fn order_in(book: Book, answers: Answers, line: Line, link: Link, covers: [EditionId]) -> Order? {
+  proved require are_covers(book.catalog, link, covers)
+  claim if result is some(order) { is_order_of(book, answers, line, link, order) }
 
   (target, email, date) = (try link.target, try line.email, try line.date.date(answers.date_order))
   known = if target is :edition(_) {
     covers.first()
   } else {
-    product.current(catalog, covers, date)
+    product.current(book.catalog, covers, date)
   }
 
   // A pick is passed over once its product is linked to something else.
   picked = covers.first_where(id => id == answers.picks.get(line.number))
   Order {
-    occasion: Occasion { email, date, format: link.format },
+    occasion: Occasion { email: book.current_address(email), date, format: link.format },
     name: if line.name.is_empty() { email.local_part } else { line.name },
     covers,
     edition: known else picked,
