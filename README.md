@@ -78,6 +78,8 @@ corrections to each of them takes another 2 MB, until it's marked.
 - **A former address, in any capitals, means that buyer** in both imports and in "Record a sale", for
   new sales, repeats and refunds alike. They keep their name, and letters go only to their current
   address.
+- **The buyer's page lists them, and one can be forgotten,** since a mistyped address may be someone
+  else's. That changes no purchase and nothing that they've heard. A row under it is then a stranger's.
 - Giving a buyer one of their own former addresses makes it current, and the one it replaces former.
   Another buyer's former address is refused, saying whose it is. Another buyer's current address joins
   the two.

@@ -32,6 +32,11 @@ fn change_address(tab: BrowserTab, was: Str, now: Str) {
   tab.click("Save buyer")
 }
 
+fn former_addresses(tab: BrowserTab, current: Str) -> List<Text> {
+  tab.visit("/#buyers/{current}")
+  tab.texts(css(".former li > div"))
+}
+
 // How many buyers hold a faulty copy, of how many.
 fn holders(tab: BrowserTab) -> Text {
   tab.visit("/#desk")
@@ -50,6 +55,7 @@ fn tab_where_ann_has_moved() -> BrowserTab {
 test "a row under a buyer's old address is a repeat, even in a book that's restored" {
   set_time_limit(3m)
   tab = tab_where_ann_has_moved()
+  expect former_addresses(tab, "ann@new.example.com") == ["ann@example.com"]
   expect preview_of(tab, anns_file).starts_with("0 new sales; 1 repeat;")
   expect holders(tab) == "8 of 11" and waiting(tab).is_empty()
 
@@ -82,6 +88,8 @@ test "two entries that are joined don't come apart" {
   expect preview_of(tab, file).starts_with("0 new sales; 2 repeats;") and waiting(tab).is_empty()
 
   change_address(tab, "ann@example.com", "ann@new.example.com")
+  expect former_addresses(tab, "ann@new.example.com")
+    == ["ann.ure@work.example.com", "ann@example.com"]
   expect preview_of(tab, file).starts_with("0 new sales; 2 repeats;")
 }
 
@@ -114,4 +122,27 @@ test "a one-edition list and the sale form know a buyer by their old address" {
   tab.type("Edition", "Gruting Yoke, first edition")
   tab.click("Save sale")
   expect tab.count(css("tbody tr")) == 10 and owed(tab, "J") == ["Jonas Brandt No. 3"]
+}
+
+test "an address that's forgotten is free for someone else, and Undo brings it back" {
+  set_time_limit(2m)
+  tab = open_tab("/")
+  file = "{header}\n2023-04-13,Voe Kep,Pat Nair,priya.nair@example.com,Paid"
+  change_address(tab, "priya.nair@example.com", "priya@new.example.com")
+  tab.click("Forget priya.nair@example.com")
+  expect former_addresses(tab, "priya@new.example.com").is_empty()
+  import_file(tab, file)
+  expect owed(tab, "P").sorted() == ["Pat Nair No. 1 · No. 2", "Priya Nair No. 2"]
+
+  for _ in 0..2 { tab.click("Undo") }
+  expect former_addresses(tab, "priya@new.example.com") == ["priya.nair@example.com"]
+  expect preview_of(tab, file).starts_with("0 new sales; 1 repeat;")
+}
+
+test "a double click forgets one address" {
+  tab = open_tab("/")
+  change_address(tab, "priya.nair@example.com", "p@example.com")
+  change_address(tab, "p@example.com", "priya@example.com")
+  tab.double_click("Forget priya.nair@example.com")
+  expect former_addresses(tab, "priya@example.com") == ["p@example.com"]
 }

@@ -25,7 +25,12 @@ table Item | title: Str     | edition: Int | first_mistake: Int {
 // Every way that a sale gets into the book.
 type Way = form | list | export
 
-type Step = buy(Mailbox, Item, Way) | move(was: Mailbox, now: Mailbox) | send | remove(Mailbox)
+type Step =
+  | buy(Mailbox, Item, Way)
+  | move(was: Mailbox, now: Mailbox)
+  | send
+  | forget(Mailbox)
+  | remove(Mailbox)
 
 const day = Date.of(2024, 5, 1) else panic("that's a date")
 
@@ -71,6 +76,7 @@ fn step_in_model(edit people: List<Person>, step: Step, name: Str) {
       })
     }
     :send => for edit it in people { it.told += it.owed() }
+    :forget(mailbox) => for edit it in people { it.former.retain(other => other != mailbox) }
     :remove(mailbox) => people.retain(it => it.current != mailbox)
   }
 }
@@ -109,6 +115,9 @@ fn step_in_book(edit book: Book, step: Step, name: Str) {
       sales.change_details(edit book, address(was.name), name, address(now.name)) catch _ { return }
     }
     :send => notices.mark_all_sent(edit book, notices.drafts(book), day)
+    :forget(mailbox) => if book.former_addresses.get(address(mailbox.name)) is some(owner) {
+      sales.forget_address(edit book, copy owner, address(mailbox.name))
+    }
     :remove(mailbox) => if book.buyers.get(address(mailbox.name)) is some(buyer) {
       sales.remove_buyer(edit book, address(mailbox.name), notices.owed(book, buyer))
     }
@@ -120,6 +129,8 @@ fn compare(book: Book, people: [Person]) {
   for person in people {
     buyer = book.buyers[address(person.current.name)]
     expect buyer.name == person.name
+    expect Set.of(book.former_addresses_of(address(person.current.name)))
+      == Set.of(person.former.map(it => address(it.name)))
     expect buyer.purchases.map(it => Int(it.edition)).sorted()
       == person.bought.map(it => it.edition).sorted()
     expect notices.owed(book, buyer) == person.owed().map(it => News.correction(CorrectionId(it)))

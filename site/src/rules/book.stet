@@ -56,6 +56,12 @@ pub fn Book.shelf(self, edition: EditionId) -> Shelf { @shelves.get(edition) els
 // Where the buyer that an address means is kept. Any address from outside the book needs this.
 pub fn Book.current_address(self, email: Email) -> Email { @former_addresses.get(email) else email }
 
+pub fn Book.former_addresses_of(self, email: Email) -> List<Email> {
+  claim every former: Email { result.has(former) == (@former_addresses.get(former) == email) }
+
+  @former_addresses.filter((_, current) => current == email).keys()
+}
+
 // Whether each former address belongs to a buyer, and isn't also someone's current one.
 pub fn Book.has_one_buyer_per_address(self) -> Bool {
   @former_addresses.all((former, current) => @buyers.has(current) and not @buyers.has(former))

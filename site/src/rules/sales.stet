@@ -173,6 +173,23 @@ pub fn change_details(edit book: Book, was: Email, name: Str, email: Email) {
   }
 }
 
+// A mistyped address may be someone else's.
+pub fn forget_address(edit book: Book, email: Email, former: Email) {
+  claim fails == ((old book).former_addresses.get(former) != email)
+  claim if fails { identical(book, old book) } else { not book.former_addresses.has(former) }
+  claim every other: Email {
+    other == former or book.former_addresses.get(other) == (old book).former_addresses.get(other)
+  }
+
+  claim identical(book, Book { ..old book, former_addresses: book.former_addresses })
+
+  if book.former_addresses.get(former) != email {
+    fail Refusal { reason: "That's no longer a former address of this buyer." }
+  }
+
+  book.former_addresses.retain((other, _) => other != former)
+}
+
 // `warned` is what the designer was told that they're still owed.
 pub fn remove_buyer(edit book: Book, email: Email, warned: [News]) {
   // Nothing that's owed is dropped behind the designer's back.

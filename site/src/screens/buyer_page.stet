@@ -53,6 +53,7 @@ pub view BuyerPage(email: Email, buyer: Buyer) {
     </section>
     <History buyer={buyer}/>
   </div>
+  <FormerAddresses email={email}/>
   if @is_selling {
     <SaleForm initial_name={buyer.name} initial_address={@address} on.close={@is_selling = false}/>
   }
@@ -99,6 +100,33 @@ view History(buyer: Buyer) {
       }
     </ul>
   </section>
+}
+
+view FormerAddresses(email: Email) {
+  live addresses = state.book.former_addresses_of(email)
+
+  if not @addresses.is_empty() {
+    <section>
+      <h2>"Former addresses"</h2>
+      <p class="muted">
+        "A sale under one of these is theirs. Forget one if it may be someone else's."
+      </p>
+      <ul class="list former" tabindex="-1">
+        for former in @addresses key "{former}" {
+          <li>
+            <div>"{former}"</div>
+            <button class="ghost small" aria-label="Forget {former}" on.click={forget(email, former)}>
+              "Forget"
+            </button>
+          </li>
+        }
+      </ul>
+    </section>
+  }
+}
+
+fn forget(email: Email, former: Email) {
+  state.attempt("Forgot {former}.", book => sales.forget_address(edit book, email, former))
 }
 
 fn strike_out(email: Email, bought: Purchase) {
