@@ -77,14 +77,14 @@ corrections to each of them takes another 2 MB, until it's marked.
   entry had. Backups keep them, and an older book has none.
 - **A former address, in any capitals, means that buyer** in both imports and in "Record a sale", for
   new sales, repeats and refunds alike. They keep their name, and letters go only to their current
-  address.
+  address. The sale form says whose address it was.
 - **The buyer's page lists them, and one can be forgotten,** since a mistyped address may be someone
   else's. That changes no purchase and nothing that they've heard. A row under it is then a stranger's.
 - Giving a buyer one of their own former addresses makes it current, and the one it replaces former.
   Another buyer's former address is refused, saying whose it is. Another buyer's current address joins
   the two.
 - **A removed buyer is forgotten wholly,** with their former addresses, since they may have asked for
-  that. So importing a file with their sales brings them back.
+  that. So importing a file with their sales brings them back, as the question before removing says.
 
 ### Importing a shop's whole export
 

@@ -1,5 +1,5 @@
 import test_tabs { BrowserTab, css, open_tab }
-import ../designer { counts, open_letter, owed, paste, waiting }
+import ../designer { counts, open_letter, owed, paste, saved, waiting }
 
 with test_tabs
 
@@ -119,6 +119,9 @@ test "a one-edition list and the sale form know a buyer by their old address" {
   tab.click("Record a sale")
   tab.type("Name", "J Brandt")
   tab.type("Email", "Jonas.Brandt@example.com")
+  expect tab.texts(css(".known")) == [
+    "That was Jonas Brandt's address, so this joins their other purchases. Letters go to jonas@new.example.com.",
+  ]
   tab.type("Edition", "Gruting Yoke, first edition")
   tab.click("Save sale")
   expect tab.count(css("tbody tr")) == 10 and owed(tab, "J") == ["Jonas Brandt No. 3"]
@@ -145,4 +148,55 @@ test "a double click forgets one address" {
   change_address(tab, "p@example.com", "priya@example.com")
   tab.double_click("Forget priya.nair@example.com")
   expect former_addresses(tab, "priya@example.com") == ["p@example.com"]
+}
+
+test "a buyer can go back to a former address, but can't be given another buyer's" {
+  tab = open_tab("/")
+  change_address(tab, "priya.nair@example.com", "priya@new.example.com")
+  change_address(tab, "priya@new.example.com", "priya.nair@example.com")
+  expect former_addresses(tab, "priya.nair@example.com") == ["priya@new.example.com"]
+
+  before = saved(tab)
+  change_address(tab, "ruth.okafor@example.com", "Priya@new.example.com")
+  expect tab.has_text(css("dialog [role=alert]"), "That's a former address of Priya Nair,")
+  expect saved(tab) == before
+}
+
+test "forms that are open in other tabs go by the addresses as they are when each is saved" {
+  set_time_limit(2m)
+  (moving, joining, selling, importing) = (
+    open_tab("/"),
+    open_tab("/#buyers/ruth.okafor@example.com"),
+    open_tab("/#buyers"),
+    open_tab("/"),
+  )
+  joining.click("Edit")
+  joining.type("Email", "priya.nair@example.com")
+  selling.click("Record a sale")
+  selling.type("Name", "Priya Nair")
+  selling.type("Email", "priya.nair@example.com")
+  selling.type("Edition", "Simmer Dim Hap, first edition")
+  paste(importing, "{header}\n2024-05-01,Gruting Yoke,P Nair,priya.nair@example.com,Paid")
+
+  change_address(moving, "priya.nair@example.com", "priya@new.example.com")
+  joining.click("Save buyer")
+  expect joining.has_text(css("dialog [role=alert]"), "That's a former address of Priya Nair,")
+  selling.click("Save sale")
+  importing.click("Record these sales")
+  expect importing.has_text(css("dialog"), "Another tab has changed")
+  importing.click("Record these sales")
+  expect moving.count(css(".purchases li")) == 3 and holders(moving) == "7 of 10"
+}
+
+test "a buyer who is removed is forgotten wholly, after a warning that an import brings them back" {
+  set_time_limit(2m)
+  tab = tab_where_ann_has_moved()
+  tab.click("Remove")
+  expect tab.has_text(css("dialog"), "Importing a file with their sales will bring them back.")
+  tab.click("Remove buyer")
+  tab.visit("/#settings")
+  tab.click("Download a backup")
+  backup = tab.downloads()[1].text()
+  expect backup.contains("priya.nair@") and not backup.contains("ann@")
+  expect preview_of(tab, anns_file).starts_with("1 new sale;")
 }

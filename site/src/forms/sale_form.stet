@@ -91,9 +91,14 @@ view Person(edit name: Text, edit address: Text) {
     </div>
     <label>"Email" <input inputmode="email" autocomplete="off" value={edit @address}/></label>
   </div>
-  if Email.read(@address.trim()) is some(email) and state.book.buyers.get(email) is some(buyer) {
+  if Email.read(@address.trim()) is some(email)
+      and state.book.buyers.get(state.book.current_address(email)) is some(buyer) {
     <p class="alert known">
-      "{buyer.name} is already in the book, so this joins their other purchases."
+      if state.book.former_addresses.get(email) is some(current) {
+        "That was {buyer.name}'s address, so this joins their other purchases. Letters go to {current}."
+      } else {
+        "{buyer.name} is already in the book, so this joins their other purchases."
+      }
     </p>
   }
 }

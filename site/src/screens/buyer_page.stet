@@ -148,7 +148,10 @@ action remove(email: Email, name: Text, owed: List<News>) {
     )
   }
 
-  warnings.push("Their purchases go too, and so does the record of what they've been told.")
+  warnings.push(
+    "Their purchases and any former addresses go too, and so does the record of what they've been told."
+  )
+  warnings.push("Importing a file with their sales will bring them back.")
   detail = warnings.join(" ")
   if await dialog.confirm("Remove {name}?", detail, accept: "Remove buyer", is_destructive: true) {
     state.attempt("Removed {name}.", book => sales.remove_buyer(edit book, email, owed))
