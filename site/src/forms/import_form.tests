@@ -1,4 +1,5 @@
-import test_tabs { css, open_tab }
+import test_tabs { BrowserTab, css, open_tab }
+import ../designer { paste }
 
 with test_tabs
 
@@ -26,4 +27,36 @@ test "a list is previewed and recorded, and a second import adds nobody" {
   expect tab.texts(css(".preview p"))[0] == "0 new sales"
   tab.click("Record these sales")
   expect tab.is_visible("There are no new sales in that list.")
+}
+
+const unlinked_file = """
+  Date,Product,Name,Email,Status
+  2024-03-09,Voe Kep,Ann Ure,ann@example.com,Paid
+  2024-03-10,Kep PDF,Bo Lund,bo@example.com,Paid
+  """
+
+// The form scrolls behind its footer, so what's outside that has to be above it.
+fn is_in_sight(tab: BrowserTab, words: Str) -> Bool {
+  (form, footer) = (tab.bounding_box(css("dialog")), tab.bounding_box(css("dialog footer")))
+  [("dialog *", footer.y), ("dialog footer *", form.y + form.height)].any(((within, bottom)) => {
+    target = css(within, text: words)
+    tab.is_visible(target) and tab.bounding_boxes(target).any(box => {
+      form.y <= box.y and box.y + box.height <= bottom and box.x + box.width <= form.x + form.width
+    })
+  })
+}
+
+test "what an export would record is in sight as soon as it's open, and follows a link" {
+  set_time_limit(2m)
+  tab = open_tab("/")
+  tab.resize(each(1200, 390), 800)
+  paste(tab, unlinked_file)
+  expect is_in_sight(tab, "Record these sales")
+  expect is_in_sight(tab, "1 new sale") and is_in_sight(tab, "1 row left out")
+
+  tab.type("Link for Kep PDF", "Voe Kep (English)")
+  for distance in [-5000.0, 150.0, 5000.0] {
+    tab.scroll_by(css("dialog"), 0.0, distance)
+    expect is_in_sight(tab, "2 new sales") and not tab.has_text(css("dialog footer"), "left out")
+  }
 }
