@@ -1,5 +1,5 @@
-import test_tabs { BrowserTab, css, open_tab }
-import ../designer { paste }
+import test_tabs { BrowserTab, css, open_tab, role }
+import ../designer { counts, paste }
 
 with test_tabs
 
@@ -59,4 +59,71 @@ test "what an export would record is in sight as soon as it's open, and follows 
     tab.scroll_by(css("dialog"), 0.0, distance)
     expect is_in_sight(tab, "2 new sales") and not tab.has_text(css("dialog footer"), "left out")
   }
+}
+
+// The numbers that belong with the button, as the whole preview gives them.
+fn totals_in_preview(tab: BrowserTab) -> List<Text> {
+  counts(tab).split_text("; ").list().filter_map(line => match line.words().list() {
+    [_, "new", _] => some("{line}")
+    [count, "left", "out"] if count != "0" =>
+      "{count} {if count == "1" { "row" } else { "rows" }} left out"
+    [count, noun, "in", "your", "book", ..] => "{count} {noun} to strike out"
+    else => none
+  })
+}
+
+fn expect_totals(tab: BrowserTab, totals: [Text]) {
+  for distance in [-5000.0, 250.0, 5000.0] {
+    tab.scroll_by(css("dialog"), 0.0, distance)
+    expect is_in_sight(tab, "Record these sales")
+    expect totals.filter(it => not is_in_sight(tab, it)) == []
+    expect tab.texts(css("dialog footer li")) == totals
+  }
+}
+
+const windows = [(1200, 800), (390, 800), (320, 560), (800, 360)]
+
+test "in any window, and after any kind of answer, the preview's numbers are in sight" {
+  set_time_limit(3m)
+  (width, height) = each(windows)
+  tab = open_tab("/")
+  tab.resize(width, height)
+  paste(
+    tab,
+    unlinked_file + """
+
+      2025-04-07,Voe Kep,Cy Hay,cy@example.com,Paid
+      2024-07-24,Simmer Dim Hap,Hazel,hazel.mouat@example.com,Refunded
+      2024-04-05,Gruting Yoke,Callum,callum.isbister@example.com,Cancelled
+      """,
+  )
+  var seen = Set<List<Text>>()
+  for answer in ["none", "strike", "strike another", "status", "link", "pick", "column"] {
+    match answer {
+      "strike" => tab.click(css(".refunds label", showing: "Hazel"))
+      "strike another" => tab.click(css(".refunds label", showing: "Callum"))
+      "status" => tab.click("Cancelled")
+      "link" => tab.type("Link for Kep PDF", "Not a pattern")
+      "pick" => tab.type("Edition for row 4", "first edition, Mar 14, 2023")
+      "column" => tab.type(role(:field, "Status"), "None")
+      else => {}
+    }
+
+    seen.add(totals_in_preview(tab))
+    expect_totals(tab, totals_in_preview(tab))
+  }
+
+  // Each answer brought new numbers, but for the status, which took back the second striking.
+  expect seen.size == 6
+}
+
+test "in any window, a one-edition list's numbers are in sight too" {
+  set_time_limit(2m)
+  (width, height) = each(windows)
+  tab = open_tab("/#buyers")
+  tab.resize(width, height)
+  tab.click("Import sales")
+  tab.type("Edition", "Voe Kep, first edition")
+  tab.type("Its buyers, one to a row", rows)
+  expect_totals(tab, ["2 new sales", "1 row left out"])
 }
