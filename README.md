@@ -108,9 +108,13 @@ corrections to each of them takes another 2 MB, until it's marked.
   for its link, address or date; repeat; left out with no edition picked; new sale. Recording is one
   change. If another tab has changed the preview since her last answer, Record is refused once, and
   asks her to look again.
+- **"Record these sales" has the preview's numbers beside it,** wherever the form is scrolled to: the
+  new sales, and any rows left out or sales to be struck out.
 
 These were decided here:
 
+- The one-edition list has those numbers beside its button too, and leaves out a row with no address.
+  Until there's a preview, there are no numbers, and Record is refused.
 - Blank rows aren't counted, but keep their numbers. A title of one cell above the header is passed
   over. A row with no product can't be linked, and a blank status starts ticked. A new buyer is named
   by their first new sale, or by their address if that has no name.

@@ -70,6 +70,8 @@ nav .count {
   scroll-padding-bottom: 6rem;
 }
 
+.form-dialog:has(.totals) { scroll-padding-bottom: 9rem; }
+
 .form-dialog footer {
   position: sticky;
   bottom: 0;

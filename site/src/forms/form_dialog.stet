@@ -2,8 +2,17 @@
 import router
 import widgets/dialog
 
-// A click outside doesn't close it, and Escape asks first, so a slip loses no typing.
-pub view FormDialog(title: Str, accept: Str, problem: Str?, on.submit, on.close, children: view()) {
+// A click outside doesn't close it, and Escape asks first, so a slip loses no typing. The summary
+// stays in view with the buttons.
+pub view FormDialog(
+  title: Str,
+  accept: Str,
+  problem: Str?,
+  on.submit,
+  on.close,
+  children: view(),
+  summary: view() = view() {},
+) {
   var has_typing = false
 
   task guard_typing {
@@ -32,6 +41,7 @@ pub view FormDialog(title: Str, accept: Str, problem: Str?, on.submit, on.close,
       children()
       <footer>
         if problem is some(reason) { <p class="alert danger" role="alert">{reason}</p> }
+        summary()
         <button type="button" on.click={on.close()}>"Cancel"</button>
         <button class="primary">{accept}</button>
       </footer>

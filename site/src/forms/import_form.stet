@@ -28,6 +28,11 @@ pub view ImportForm(on.close) {
   var today = state.today()
   var problem: Text? = none
   live shop = shop_export(if @kind == :shop { @text } else { "" }, on.answer: @problem = none)
+  live list = if @kind == :list and @edition is some(sold) and not @text.is_blank() {
+    preview(@text, sold, @today)
+  } else {
+    none
+  }
 
   fn save() {
     if @kind == :shop { @shop.save() } else { save_list() }
@@ -93,13 +98,35 @@ pub view ImportForm(on.close) {
       </div>
       if @kind == :shop {
         <ShopSteps shop={@shop}/>
-      } else if @edition is some(sold)
-          and not @text.is_blank()
-          and preview(@text, sold, @today) is some(list) {
+      } else if @list is some(list) {
         <Preview list={list}/>
       }
     </tabs.Panel>
+    view summary() {
+      if @list is some(list) {
+        <Totals new_sales={list.sales.size} left_out={list.unread.size}/>
+      } else if @shop.has_preview {
+        <Totals
+          new_sales={@shop.counts.new_sales}
+          left_out={@shop.counts.left_out}
+          struck={@shop.struck}
+        />
+      }
+    }
   </FormDialog>
+}
+
+// The preview may be far below, so these go beside the button that records it.
+view Totals(new_sales: Int, left_out: Int, struck: Int = 0) {
+  <ul class="totals" aria-label="What this will record">
+    <li class="badge">{new_sales.with_noun("new sale", "new sales")}</li>
+    if left_out > 0 {
+      <li class="badge danger">"{left_out.with_noun("row", "rows")} left out"</li>
+    }
+    if struck > 0 {
+      <li class="badge warning">"{struck.with_noun("sale", "sales")} to strike out"</li>
+    }
+  </ul>
 }
 
 // Each step shows once those that it depends on are answered.
@@ -115,7 +142,7 @@ view ShopSteps(shop: shop_export) {
 
   <Products shop={shop}/>
   <Statuses shop={shop}/>
-  if shop.needs_date_order and shop.answers.date_order is none {
+  if not shop.has_preview {
     <p class="alert warning">
       "Say above whether the day or the month comes first, to see the preview."
     </p>

@@ -1,5 +1,6 @@
 import test_tabs { BrowserTab, css, open_tab, role }
 import ../designer { counts, paste }
+import ../rules/shop_date { DateOrder }
 
 with test_tabs
 
@@ -126,4 +127,14 @@ test "in any window, a one-edition list's numbers are in sight too" {
   tab.type("Edition", "Voe Kep, first edition")
   tab.type("Its buyers, one to a row", rows)
   expect_totals(tab, ["2 new sales", "1 row left out"])
+}
+
+test "there are no numbers beside the button until there's a preview for them to agree with" {
+  tab = open_tab("/")
+  paste(tab, "Date,Product,Email\n09/03/2024,Voe Kep,ann@example.com")
+  expect counts(tab) == "" and tab.count(css("dialog footer li")) == 0
+  tab.type("Which comes first in its dates?", DateOrder.day_first.label)
+  expect tab.texts(css("dialog footer li")) == ["1 new sale"]
+  tab.type(role(:field, "Email"), "Choose…")
+  expect counts(tab) == "" and tab.count(css("dialog footer li")) == 0
 }

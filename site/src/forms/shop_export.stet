@@ -27,6 +27,12 @@ pub helper shop_export(text: Str, on.answer) {
   live lines = @file.lines(@columns)
   pub live needs_date_order = shop_import.needs_date_order(@lines)
   pub live preview = shop_import.preview(state.book, @lines, @answers, @ticked)
+  pub live counts = @preview.counts()
+  pub live struck = @preview.struck().size
+
+  pub live has_preview = not @file.rows.is_empty()
+    and @columns.has_required()
+    and (@answers.date_order is not none or not @needs_date_order)
 
   task forget_the_last_layout {
     restart on @header
@@ -73,8 +79,8 @@ pub helper shop_export(text: Str, on.answer) {
 
     // If this is refused, she's told to look at the preview as it is now.
     shown = replace(edit @seen, @preview) else @preview
-    (rows, said, struck) = (copy @lines, copy @answers, copy @ticked)
-    state.change(summary(shown), book => shop_import.record(edit book, rows, said, struck, shown))
+    (rows, said, ticks) = (copy @lines, copy @answers, copy @ticked)
+    state.change(summary(shown), book => shop_import.record(edit book, rows, said, ticks, shown))
   }
 }
 

@@ -7,32 +7,31 @@ import ./shop_export { shop_export }
 import ./shop_questions { Pages }
 
 pub view ShopPreview(shop: shop_export) {
-  live counts = shop.preview.counts()
-  live struck = shop.preview.struck().size
+  (counts, struck) = (shop.counts, shop.struck)
 
   <section class="stack">
     <h3>"Preview of {shop.file.rows.size.with_noun("row", "rows")}"</h3>
     <div class="alert stack preview" role="status">
-      <p><strong>{@counts.new_sales.with_noun("new sale", "new sales")}</strong></p>
-      if @counts.new_sales > 0 {
+      <p><strong>{counts.new_sales.with_noun("new sale", "new sales")}</strong></p>
+      if counts.new_sales > 0 {
         <ul>
           for at, (name, count) in shop.preview.by_edition key at {
             <li>"{count.with_commas()} of {name}"</li>
           }
         </ul>
       }
-      <p>{@counts.repeats.with_noun("repeat", "repeats")}</p>
-      <p>"{@counts.not_patterns.with_commas()} not a pattern"</p>
-      <p>"{@counts.not_sales.with_commas()} not a sale"</p>
-      <p class.danger={@counts.left_out > 0}>"{@counts.left_out.with_commas()} left out"</p>
-      if @struck > 0 {
+      <p>{counts.repeats.with_noun("repeat", "repeats")}</p>
+      <p>"{counts.not_patterns.with_commas()} not a pattern"</p>
+      <p>"{counts.not_sales.with_commas()} not a sale"</p>
+      <p class.danger={counts.left_out > 0}>"{counts.left_out.with_commas()} left out"</p>
+      if struck > 0 {
         <p class="struck">
-          <strong>"{@struck.with_noun("sale", "sales")} in your book will be struck out."</strong>
+          <strong>"{struck.with_noun("sale", "sales")} in your book will be struck out."</strong>
         </p>
       }
     </div>
   </section>
-  if @counts.left_out > 0 { <LeftOut shop={shop}/> }
+  if counts.left_out > 0 { <LeftOut shop={shop}/> }
 }
 
 data LeftOutRow { reason: Text, cells: Text }
