@@ -154,7 +154,7 @@ pub fn change_details(edit book: Book, was: Email, name: Str, email: Email) {
   claim changes_only_buyers(old book, book)
 
   if book.former_addresses.get(email) is some(owner) and owner != was {
-    fail Refusal { reason: "That's a former address of {book.buyers[owner].name}, at {owner}. Give that one to join the two, or first forget the former one on their page." }
+    fail Refusal { reason: "That's a former address of {book.buyers[owner].name}, who is now at {owner}. If it isn't theirs, first forget it on their page." }
   }
 
   buyer = book.buyers.swap_remove(was)

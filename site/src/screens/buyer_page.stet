@@ -115,7 +115,7 @@ view FormerAddresses(email: Email) {
         for former in @addresses key "{former}" {
           <li>
             <div>"{former}"</div>
-            <button class="ghost small" aria-label="Forget {former}" on.click={forget(email, former)}>
+            <button class="small" aria-label="Forget {former}" on.click={forget(email, former)}>
               "Forget"
             </button>
           </li>
