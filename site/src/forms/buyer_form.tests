@@ -200,3 +200,16 @@ test "a buyer who is removed is forgotten wholly, after a warning that an import
   expect backup.contains("priya.nair@") and not backup.contains("ann@")
   expect preview_of(tab, anns_file).starts_with("1 new sale;")
 }
+
+test "a letter that left before a change of address was redone is still marked" {
+  set_time_limit(2m)
+  tab = open_tab("/")
+  change_address(tab, "priya.nair@example.com", "priya@new.example.com")
+  tab.click("Undo")
+  tab.visit("/#notices")
+  for step in ["Download for mail merge", "Redo", "Mark all as sent", "They've been sent"] {
+    tab.click(step)
+  }
+
+  expect waiting(tab) == []
+}
