@@ -213,3 +213,40 @@ test "a letter that left before a change of address was redone is still marked" 
 
   expect waiting(tab) == []
 }
+
+// Morag is owed No. 1, No. 2 and a follow-up, and Callum No. 2 and No. 3.
+test "redoing a move or a join keeps just the letters that making it afresh would" {
+  set_time_limit(3m)
+  now = each("morag@new.example.com", "callum.isbister@example.com")
+  readers: List<Str> = each(["Morag"], ["Callum"], ["Morag", "Callum"], ["Callum", "Morag"])
+  (afresh, redone) = (open_tab("/"), open_tab("/", browser: "phone"))
+  change_address(redone, "morag.tulloch@example.com", now)
+  redone.click("Undo")
+  for tab in [afresh, redone] {
+    for name in readers {
+      open_letter(tab, name)
+      tab.click("Copy")
+    }
+  }
+
+  change_address(afresh, "morag.tulloch@example.com", now)
+  redone.click("Redo")
+  for tab in [afresh, redone] {
+    tab.visit("/#notices")
+    tab.click("Mark all as sent")
+    tab.click("They've been sent")
+  }
+
+  expect waiting(redone) == waiting(afresh)
+}
+
+test "Undo doesn't pass a stranger's letter to the buyer who used to have that address" {
+  set_time_limit(2m)
+  tab = open_tab("/")
+  change_address(tab, "priya.nair@example.com", "priya@new.example.com")
+  tab.click("Forget priya.nair@example.com")
+  import_file(tab, "{header}\n2023-04-13,Voe Kep,Pat Nair,priya.nair@example.com,Paid")
+  open_letter(tab, "Pat Nair")
+  for step in ["Copy", "Undo", "Undo", "Mark all as sent"] { tab.click(step) }
+  expect not tab.is_visible("They've been sent") and owed(tab, "P") == ["Priya Nair No. 2"]
+}
