@@ -83,6 +83,8 @@ corrections to each of them takes another 2 MB, until it's marked.
 - Giving a buyer one of their own former addresses makes it current, and the one it replaces former.
   Another buyer's former address is refused, saying whose it is. Another buyer's current address joins
   the two.
+- A letter that has left and isn't marked goes along with its buyer to a new address, after a Redo too.
+  One that left for an address which Undo then takes back stays owed, since that may have been mistyped.
 - **A removed buyer is forgotten wholly,** with their former addresses, since they may have asked for
   that. So importing a file with their sales brings them back, as the question before removing says.
 

@@ -98,12 +98,16 @@ pub fn undo_change() {
 
 pub fn redo_change() {
   var version = Version { book: @book, change: @last_change, departures: @departures.size }
-  if @history.redo(edit version) { go_to(version, "Done again: {version.change}") }
+  if @history.redo(edit version) { go_to(version, "Done again: {version.change}", is_redo: true) }
 }
 
-fn go_to(version: Version, message: Str) {
+fn go_to(version: Version, message: Str, is_redo: Bool = false) {
   var restored = copy version.book
-  for left in @departures[version.departures..] { outbox.add(edit restored, left) }
+  since = @departures[version.departures..]
+  for left in since { outbox.add(edit restored, left) }
+
+  // After an Undo, a letter to a former address may have been a stranger's, once it was forgotten.
+  if is_redo { outbox.forward(edit restored, since) }
   @store.set(restored)
   @last_change = version.change
   toasts.show(message)

@@ -94,6 +94,24 @@ pub fn add(edit book: Book, left: Outbox) {
   }
 }
 
+// The last letter to each address that's now a former one goes along with its buyer.
+pub fn forward(edit book: Book, departures: [Outbox]) {
+  claim identical(book, Book { ..old book, outbox: book.outbox })
+
+  var latest = Map<Email, List<Quote>>()
+  for left in departures {
+    for to, quotes in left.letters {
+      if book.former_addresses.has(to) { latest[to] = quotes }
+    }
+  }
+
+  for to, quotes in latest {
+    edit theirs = book.outbox.letters.get_or_insert(book.current_address(to), [])
+    theirs.retain(it => not quotes.has(it))
+    theirs.extend(quotes)
+  }
+}
+
 // What marking this notice would record.
 pub fn as_sent(book: Book, shown: Notice) -> Notice {
   quotes = book.outbox.letters.get(shown.to) else return shown
