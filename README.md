@@ -204,12 +204,20 @@ These hold for every book. The claims are in site/src/rules.
 - **No purchase is lost.** A sale adds one purchase, and is refused only if the shelf has no such
   copy. Striking out removes just one. Joining two entries keeps all that either had bought or
   heard. None of those, nor marking a notice as sent, changes any other buyer or purchase.
+- **A change of address or a join loses no address.** It keeps exactly the former addresses that the
+  rules above give, and is refused only for another buyer's former address or a buyer who has gone.
+  Every address then still means someone who has bought and heard all that its buyer had, so a row of
+  an export that repeated a sale in the book still does. Neither that nor a sale gives an address two
+  buyers. A sale under a former address is that buyer's. Forgetting an address changes nothing else,
+  and removing a buyer drops just their former addresses. Repeats in a one-edition list, and a letter
+  going along with its buyer, are only tested.
 - **Each row of a shop's export is counted once,** under the first heading that fits, and the counts add
   up to the rows. That starts from rows that have been read, and from each product's link and each
   status's tick. Splitting the file, reading its cells, guessing a link or a tick, and the counts by
   edition are only tested.
-- **An imported sale** has its row's buyer and date, and its link's format. Its edition is the linked
-  one, or the one that was current on that date, or failing that the one that she picked.
+- **An imported sale** has its row's date, the buyer that its address means, and its link's format. Its
+  edition is the linked one, or the one that was current on that date, or failing that the one that she
+  picked.
 - **An import records just what its preview showed,** or nothing if the book would now give another
   preview. Each buyer gains just its new sales, and loses just the sales that she ticked. The sales
   offered are exactly those that an unticked row matches and no ticked row does. A known buyer keeps
@@ -252,10 +260,11 @@ These hold for every book. The claims are in site/src/rules.
 
 On every change but Undo and Redo, and whenever a book is loaded, it's checked that nothing refers to
 something that has gone, apart from a product's link to a title, which is asked for again. It's proved
-that this check refuses just such books, along with those where an edition has no pattern, a
-correction names or asks about sizes of a pattern that doesn't have its part, a correction replaces
-one that stands or is of another part, or an id is below 1 or has no next. That no edition is copied
-from one that was recorded after it is checked whenever the catalog changes or is loaded.
+that this check refuses just such books, along with those where an address is both current and former,
+an edition has no pattern, a correction names or asks about sizes of a pattern that doesn't have its
+part, a correction replaces one that stands or is of another part, or an id is below 1 or has no next.
+That no edition is copied from one that was recorded after it is checked whenever the catalog changes
+or is loaded.
 
 Each time a pattern is saved, it's checked that no edition is spared from a standing correction but
 those that she agreed to. It's proved that the check finds exactly the spared ones, and that the page
@@ -275,8 +284,9 @@ notices, the copies and replacements that a letter names, and slips. They have t
 one chart from the start and another later, collections, translations, marks made afterward, moved
 origins, rewordings, withdrawals, reversals and replacements, letters and slips that are marked some
 time after they left, and buyers who are joined, removed or have a sale struck out. Random exports are
-compared with a model of their own, and each is imported twice. The page has been tried only in
-Chromium, and printing only as far as a PDF.
+compared with a model of their own, and each is imported twice. Random sales, moves, joins and
+forgotten addresses are compared with a model that goes by people, through both imports and single
+sales. The page has been tried only in Chromium, and printing only as far as a PDF.
 
 ## The code
 

@@ -98,7 +98,9 @@ pub fn undo_change() {
 
 pub fn redo_change() {
   var version = Version { book: @book, change: @last_change, departures: @departures.size }
-  if @history.redo(edit version) { go_to(version, "Done again: {version.change}", is_redo: true) }
+  if @history.redo(edit version) {
+    go_to(version, "Done again: {version.change}", is_redo: true)
+  }
 }
 
 fn go_to(version: Version, message: Str, is_redo: Bool = false) {

@@ -1,7 +1,7 @@
 // The whole register, which is saved as one value.
 import email { Email }
 import json { Json }
-import ./buyer { Buyer, News }
+import ./buyer { Buyer, News, has_heard, purchases_of }
 import ./catalog { Catalog, EditionId }
 import ./correction { Correction, CorrectionId }
 import ./product { Link }
@@ -57,7 +57,9 @@ pub fn Book.shelf(self, edition: EditionId) -> Shelf { @shelves.get(edition) els
 pub fn Book.current_address(self, email: Email) -> Email { @former_addresses.get(email) else email }
 
 pub fn Book.former_addresses_of(self, email: Email) -> List<Email> {
-  claim every former: Email { result.has(former) == (@former_addresses.get(former) == email) }
+  claim every former: Email {
+    result.has(former) == (@former_addresses.get(former) == email)
+  }
 
   @former_addresses.filter((_, current) => current == email).keys()
 }
@@ -71,6 +73,18 @@ pub fn Book.has_one_buyer_per_address(self) -> Bool {
 pub spec fn keeps_other_buyers(before: Book, after: Book, changed: [Email]) -> Bool {
   every email: Email {
     changed.has(email) or identical(after.buyers.get(email), before.buyers.get(email))
+  }
+}
+
+// Whether each address, current or former, still means someone who has bought and heard all that
+// its buyer had.
+pub spec fn keeps_each_address(before: Book, after: Book) -> Bool {
+  every email: Email {
+    was = before.buyers.get(before.current_address(email))
+    now = after.buyers.get(after.current_address(email))
+    (every bought in purchases_of(was) { purchases_of(now).has(bought) }) and every news: News {
+      if has_heard(was, news) { has_heard(now, news) }
+    }
   }
 }
 

@@ -2,7 +2,7 @@
 import email { Email }
 import time { Date }
 import unicode
-import ./book { Book, Refusal, keeps_other_buyers, keeps_other_shelves }
+import ./book { Book, Refusal, keeps_each_address, keeps_other_buyers, keeps_other_shelves }
 import ./buyer { Buyer, Format, News, Purchase, has_heard, purchases_of }
 import ./catalog { EditionId }
 import ./notices
@@ -59,6 +59,7 @@ pub fn record(edit book: Book, sale: Sale) {
 
   claim keeps_other_buyers(old book, book, [email])
   claim keeps_other_shelves(old book, book, sale.edition)
+  claim if (old book).has_one_buyer_per_address() { book.has_one_buyer_per_address() }
   claim identical(book, Book { ..old book, buyers: book.buyers, shelves: book.shelves })
 
   shelf = copy book.shelf(sale.edition)
@@ -150,11 +151,33 @@ pub fn change_details(edit book: Book, was: Email, name: Str, email: Email) {
     }
   }
 
+  // Every address that was theirs is now a former one, but for the one that they're given.
+  claim if succeeds {
+    every given: Email {
+      owner = (old book).former_addresses.get(given)
+      book.former_addresses.get(given)
+        == if given == email {
+          none
+        } else if given == was or owner == was {
+          some(email)
+        } else {
+          owner
+        }
+    }
+  }
+
+  // No address comes to have two buyers, or to mean someone who has bought or heard less.
+  claim if (old book).has_one_buyer_per_address() {
+    book.has_one_buyer_per_address() and keeps_each_address(old book, book)
+  }
+
   claim keeps_other_buyers(old book, book, [was, email])
   claim changes_only_buyers(old book, book)
 
   if book.former_addresses.get(email) is some(owner) and owner != was {
-    fail Refusal { reason: "That's a former address of {book.buyers[owner].name}, who is now at {owner}. If it isn't theirs, first forget it on their page." }
+    fail Refusal {
+      reason: "That's a former address of {book.buyers[owner].name}, who is now at {owner}. If it isn't theirs, first forget it on their page.",
+    }
   }
 
   buyer = book.buyers.swap_remove(was)
@@ -199,6 +222,13 @@ pub fn remove_buyer(edit book: Book, email: Email, warned: [News]) {
     })
 
   claim if fails { identical(book, old book) } else { not book.buyers.has(email) }
+  claim if succeeds {
+    every given: Email {
+      owner = (old book).former_addresses.get(given)
+      book.former_addresses.get(given) == if owner == email { none } else { owner }
+    }
+  }
+
   claim keeps_other_buyers(old book, book, [email])
   claim changes_only_buyers(old book, book)
 

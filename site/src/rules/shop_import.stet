@@ -177,6 +177,7 @@ pub fn record(
   ticked: [Recorded],
   shown: Preview,
 ) {
+  require book.has_one_buyer_per_address()
   spec is_ready = shown == preview(old book, lines, answers, ticked)
     and (answers.date_order is not none or not needs_date_order(lines))
   claim if succeeds { is_ready }
@@ -233,7 +234,9 @@ spec fn is_like(one: Recorded, sale: Sale) -> Bool {
 
 fn exchange(edit book: Book, struck: [Recorded], sold: [Sale]) {
   proved require every sale in sold {
-    sale.delivery is :download | :other_copy and every it in struck { not is_like(it, sale) }
+    sale.delivery is :download | :other_copy
+      and not book.former_addresses.has(sale.email)
+      and every it in struck { not is_like(it, sale) }
   }
 
   claim succeeds and identical(book, Book { ..old book, buyers: book.buyers })

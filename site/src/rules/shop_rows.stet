@@ -1,7 +1,7 @@
 // Decides what becomes of each row of a shop's export.
 import email { Email }
 import time { Date }
-import ./book { Book }
+import ./book { Book, keeps_each_address }
 import ./buyer { Format, Purchase, purchases_of }
 import ./catalog { Catalog, EditionId }
 import ./product { Link, Target }
@@ -313,4 +313,16 @@ pub proof fn second_time_sells_nothing(
   }
 
   claim would_sell_nothing(after, rows)
+}
+
+// A row that repeats a sale in the book still does after a change of address or a join, which
+// sales.change_details claims to be changes like this.
+pub proof fn repeat_survives_a_move(before: Book, after: Book, answers: Answers, lines: [Line]) {
+  require keeps_each_address(before, after)
+  require identical(after.catalog, before.catalog) and identical(after.products, before.products)
+  claim every at in 0..lines.size {
+    if readings(before, answers, lines)[at] is :ticked(was) and is_in_book(before, was) {
+      readings(after, answers, lines)[at] is :ticked(now) and is_in_book(after, now)
+    }
+  }
 }
