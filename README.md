@@ -83,6 +83,9 @@ corrections to each of them takes another 2 MB, until it's marked.
 - Giving a buyer one of their own former addresses makes it current, and the one it replaces former.
   Another buyer's former address is refused, saying whose it is. Another buyer's current address joins
   the two.
+- **A change of address or a join turns no repeat into a new sale, and has nobody told again.** In a file
+  that's not yet recorded, two rows for one sale can change places: if a join makes the first a repeat
+  of another edition, which the second doesn't cover, then the second brings that same sale.
 - A letter that has left and isn't marked goes along with its buyer to a new address, after a Redo too.
   One that left for an address which Undo then takes back stays owed, since that may have been mistyped.
 - **A removed buyer is forgotten wholly,** with their former addresses, since they may have asked for

@@ -75,6 +75,19 @@ test "a struck sale takes its slip with it, even as its buyer gains another" {
   expect book.buyers[email].purchases.size == 1 and notices.owed(book, book.buyers[email]).size == 2
 }
 
+test "a join may change which of two like rows is the repeat, but not the sale that they bring" {
+  var book = example.book()
+  import_rows(edit book, ["2024-01-01,Kep,ure@example.com"], answers: linking("kep", 6))
+  import_rows(edit book, ["2024-01-01,Gruting Yoke,ann@example.com"])
+  lines = lines_of(["2024-01-01,Voe Kep,ann@example.com", "2024-01-01,Old kep,ann@example.com"])
+  before = preview(book, lines, linking("old kep", 1), [])
+  sales.change_details(edit book, address("ure"), "Ann", address("ann"))
+  after = preview(book, lines, linking("old kep", 1), [])
+  expect before.fates.map(heading) == ["new sale", "repeat"]
+  expect after.fates.map(heading) == ["repeat", "new sale"]
+  expect new_sales(after.fates) == new_sales(before.fates)
+}
+
 test "a tick for one of two like sales doesn't strike out the other in the next import" {
   var book = example.book()
   edit purchases = book.buyers[address("callum.isbister")].purchases
