@@ -168,7 +168,7 @@ These were decided here:
 - When a recount is lower, the copies that have gone are taken to be those that were fit to sell.
 - A form that edits something is refused if another tab has changed that since it opened.
 - An imported row with two addresses is left out and reported, unless a header says whose they are,
-  or both are one buyer's.
+  or, in a one-edition list, both are one buyer's.
 - Letters are in English. They quote each copy in its own language, where that wording is given.
 
 ## The rules, and what's proved
@@ -208,12 +208,12 @@ These hold for every book. The claims are in site/src/rules.
   copy. Striking out removes just one. Joining two entries keeps all that either had bought or
   heard. None of those, nor marking a notice as sent, changes any other buyer or purchase.
 - **A change of address or a join loses no address.** It keeps exactly the former addresses that the
-  rules above give, and is refused only for another buyer's former address or a buyer who has gone.
-  Every address then still means someone who has bought and heard all that its buyer had, so a row of
-  an export that repeated a sale in the book still does. Neither that nor a sale gives an address two
-  buyers. A sale under a former address is that buyer's. Forgetting an address changes nothing else,
-  and removing a buyer drops just their former addresses. Repeats in a one-edition list, and a letter
-  going along with its buyer, are only tested.
+  rules above give. Past the form's own checks, it's refused only for another buyer's former address or
+  a buyer who has gone. Every address then still means someone who has bought and heard all that its
+  buyer had, so a row of an export that repeated a sale in the book still does. No change of address,
+  join or sale gives an address two buyers. A sale under a former address is that buyer's. Forgetting
+  an address changes nothing else, and removing a buyer drops just their former addresses. Repeats in a
+  one-edition list, and a letter going along with its buyer, are only tested.
 - **Each row of a shop's export is counted once,** under the first heading that fits, and the counts add
   up to the rows. That starts from rows that have been read, and from each product's link and each
   status's tick. Splitting the file, reading its cells, guessing a link or a tick, and the counts by
