@@ -18,7 +18,8 @@ It opens on a made-up book. Try that, and then choose **Start my own book**.
    it. Then add the editions, oldest first, with where each pattern and chart was copied from.
 2. Under **Buyers**, record a sale, or import one edition's list or a shop's whole export.
 3. **Record a correction.** Its family tree shows where it has spread. From there you can add a
-   corrected edition, say what you found in one, or withdraw the correction.
+   corrected edition, reissue every title that has the mistake, say what you found in an edition, or
+   withdraw the correction.
 4. Under **Notices**, mail, copy or download each letter, and mark it as sent. The page sends nothing.
 5. Under **Shelf**, print the slips, tuck them in, and press Done.
 
@@ -60,6 +61,28 @@ corrections to each of them takes another 2 MB, until it's marked.
   a new spelling is another chart.
 - A collection has one copy of a shared chart, from the source that she chooses.
 
+### Reissuing
+
+- **"Reissue" lists each title whose latest edition is "Faulty"** for that correction, all ticked. The
+  latest is the one published last, or on a tie the one recorded last. There's no button for a
+  withdrawn correction, or when there's no title to list.
+- **Each ticked title gets an edition that's like its latest,** and is copied from that in every part.
+  They all have the name and the date that she gives. Each is right for this correction, and any other
+  mistake that it inherits stays.
+- **All of them are added, or none,** and one Undo takes them back. No earlier edition, sale or shelf
+  changes, and everyone is owed just what they were.
+- It's refused if the name is blank, if nothing is ticked, if a ticked title already has an edition
+  called that, or if the date is before a ticked title's latest edition.
+
+These were decided here:
+
+- A title is in one language, and in any capitals, as it is for an import. So a translation is listed
+  by itself, even under the original's title. No two editions may have one name, so ticking both of
+  those is refused, and she reissues them in turn under different names.
+- It's refused if another tab has changed the correction, or the editions listed, since the form opened.
+- Imports keep their rules. If a title is reissued on the day of its latest edition, the two tie, and
+  she picks the edition for each later row. A product that's linked to one edition stays linked to it.
+
 ### Follow-ups
 
 - **A correction can replace a withdrawn one of the same part.** While it stands, a follow-up to
@@ -75,6 +98,8 @@ corrections to each of them takes another 2 MB, until it's marked.
 - **An address, current or former, belongs to one buyer at most.** When a buyer's address is changed,
   or two entries are joined, the address that goes is kept as a former one, along with any that either
   entry had. Backups keep them, and an older book has none.
+- **An address that was changed in an older book may come back once,** as another buyer, since it wasn't
+  kept. Joining the two entries and striking out any doubled sale mends it for good.
 - **A former address, in any capitals, means that buyer** in both imports and in "Record a sale", for
   new sales, repeats and refunds alike. They keep their name, and letters go only to their current
   address. The sale form says whose address it was.
