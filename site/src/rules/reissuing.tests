@@ -1,8 +1,6 @@
-import time { Date }
-import ./catalog { Edition, PatternId }
-import ./correction { CorrectionId }
+import ./catalog { PatternId }
 import ./example
-import ./fixtures { catalog_of, day, edition, hat, mistake, size }
+import ./fixtures { catalog_of, day, edition, hat, hat_book, mistake, size }
 
 fn listed(catalog: Catalog, correction: Correction) -> List<Int> {
   candidates(catalog, correction).map(id => Int(id))
@@ -47,4 +45,67 @@ test "a title isn't listed if its latest edition has dropped the part or the siz
   in_large = Correction { ..mistake(hat, 1), sizes: [size("L")] }
   expect listed(catalog, in_large) == []
   expect listed(catalog, Correction { ..in_large, unanswered: [PatternId(1)] }) == []
+}
+
+const star = CorrectionId(2)
+
+fn revised(ticked: [Int], label: Str = "revised", published: Date = after(365)) -> Reissue {
+  Reissue { label, published, ticked: ticked.map(it => EditionId(it)) }
+}
+
+// The reason, for a refusal that has left the book as it was.
+fn refusal_of(before: Book, reissue: Reissue, number: CorrectionId = star) -> Text? {
+  var book = copy before
+  reissue.save(edit book, number) catch refusal {
+    expect book == before
+    return refusal.reason
+  }
+
+  none
+}
+
+test "each new edition is like its title's latest, and is copied from that in every part" {
+  before = example.book()
+  var book = copy before
+  revised([2, 8], label: " revised ").save(edit book, star)
+  expect book.catalog.editions.size == 10
+  for (added, source) in [(EditionId(9), EditionId(2)), (EditionId(10), EditionId(8))] {
+    (now, was) = (book.catalog.edition(added), before.catalog.edition(source))
+    expect now == Edition { ..was, label: "revised", published: after(365), pieces: now.pieces }
+    expect now.pieces.map(it => it.part) == was.pieces.map(it => it.part)
+    expect now.pieces.all(it => it.source == source)
+  }
+
+  // The yoke was left out.
+  expect listed(book.catalog, book.corrections[star]) == [3]
+}
+
+test "a refusal adds no edition, even of a title that came before the one at fault" {
+  book = example.book()
+  expect refusal_of(book, revised([3, 8], label: " \u{a0}")) == "Say which edition it is."
+  expect refusal_of(book, revised([])) == "Tick at least one title."
+  expect refusal_of(book, revised([3, 8], label: "FIRST printing "))
+    == "There's already an edition called Westside Collection, FIRST printing."
+
+  // The reprint came out on March 2.
+  expect refusal_of(book, revised([3, 8], published: after(59)))
+    == "That date is before Westside Collection, reprint was published."
+  expect refusal_of(book, revised([3, 8], published: after(60))) is none
+}
+
+test "only a title that's listed can be reissued" {
+  (ticked, number) = each((5, 2), (6, 2), (7, 2), (99, 2), (4, 4), (3, 99))
+  expect refusal_of(example.book(), revised([ticked]), number: CorrectionId(number)) is not none
+}
+
+test "a translation under its original's title is reissued in turn, under another name" {
+  var book = hat_book()
+  book.corrections[star] = mistake(hat, 1)
+  expect refusal_of(book, revised([3, 2])) is some(reason)
+    and reason.starts_with("Two editions would be called Hat, revised.")
+
+  revised([3]).save(edit book, star)
+  expect listed(book.catalog, book.corrections[star]) == [2]
+  revised([2], label: "revised in German").save(edit book, star)
+  expect listed(book.catalog, book.corrections[star]) == []
 }
