@@ -4,11 +4,13 @@ import icons { Icon }
 import locale
 import extra/data_table
 import ../forms/correction_form { CorrectionForm }
+import ../forms/reissue_form { ReissueForm }
 import ../forms/withdrawal_form { WithdrawalForm }
 import ../parts/wording { Change }
 import ../rules/correcting
 import ../rules/correction { Correction, CorrectionId }
 import ../rules/describe
+import ../rules/reissuing
 import ../rules/tally
 import ../state
 import ./trace_view { TraceView }
@@ -56,9 +58,13 @@ pub view CorrectionPage(id: CorrectionId, correction: Correction) {
 // A correction that nobody has heard of can just be deleted. Any other has to be withdrawn.
 view Actions(id: CorrectionId, correction: Correction) {
   var is_editing = false
+  var is_reissuing = false
   var is_withdrawing = false
 
   <div class="row">
+    if not reissuing.candidates(state.catalog, correction).is_empty() {
+      <button on.click={@is_reissuing = true}><Icon name={icons.book_copy}/>"Reissue"</button>
+    }
     if not correction.is_withdrawn() {
       <button on.click={@is_editing = true}><Icon name={icons.pencil}/>"Edit"</button>
       <button on.click={@is_withdrawing = true}><Icon name={icons.ban}/>"Withdraw"</button>
@@ -67,6 +73,9 @@ view Actions(id: CorrectionId, correction: Correction) {
       <button class="ghost" on.click={delete(id)}><Icon name={icons.trash}/>"Delete"</button>
     }
     if @is_editing { <CorrectionForm id={id} on.close={@is_editing = false}/> }
+    if @is_reissuing {
+      <ReissueForm id={id} correction={correction} on.close={@is_reissuing = false}/>
+    }
     if @is_withdrawing {
       <WithdrawalForm id={id} correction={correction} on.close={@is_withdrawing = false}/>
     }

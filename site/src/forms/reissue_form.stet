@@ -1,0 +1,69 @@
+// Adds a corrected edition of each title whose latest one has a correction's mistake.
+import locale
+import ../rules/book { Book, refuse_if_changed }
+import ../rules/catalog { Edition, EditionId }
+import ../rules/correction { Correction, CorrectionId }
+import ../rules/reissuing { Reissue }
+import ../state
+import ./form_dialog { FormDialog, Tick, toggle }
+
+// What the form opened on. It doesn't follow another tab, or a title could come in unseen and
+// ticked.
+data Offer { correction: Correction, editions: Map<EditionId, Edition> }
+
+fn offer(book: Book, correction: Correction) -> Offer {
+  listed = reissuing.candidates(book.catalog, correction)
+  Offer { correction, editions: Map.of(listed, id => (id, copy book.catalog.edition(id))) }
+}
+
+pub view ReissueForm(id: CorrectionId, correction: Correction, on.close) {
+  var opened = offer(state.book, correction)
+  var draft = Reissue { published: state.today(), ticked: @opened.editions.keys() }
+  var problem: Text? = none
+
+  fn submit() {
+    save(id, @opened, @draft) catch refusal {
+      @problem = refusal.reason
+      return
+    }
+
+    on.close()
+  }
+
+  <FormDialog
+    title="Reissue for No. {id}"
+    accept="Save editions"
+    problem={@problem}
+    on.submit={submit()}
+    on.close={on.close()}
+  >
+    <div class="pair">
+      <label>
+        "Which edition" <input autofocus placeholder="revised" value={edit @draft.label}/>
+      </label>
+      <label>"Published" <input type="date" required value={edit @draft.published}/></label>
+    </div>
+    <fieldset class="titles">
+      <legend>"Titles whose latest edition has this mistake"</legend>
+      for source, latest in @opened.editions key source {
+        <Tick is_on={@draft.ticked.has(source)} on.toggle={toggle(edit @draft.ticked, source)}>
+          <span class="title">{latest.title}</span>
+          <small class="muted">
+            " {latest.language} · from {latest.label}, {locale.date(latest.published)}"
+          </small>
+        </Tick>
+      }
+      <small class="muted">
+        "Each new edition is right for No. {id}. Any other mistake that it inherits stays."
+      </small>
+    </fieldset>
+  </FormDialog>
+}
+
+fn save(id: CorrectionId, opened: Offer, draft: Reissue) {
+  added = draft.ticked.size.with_noun("corrected edition", "corrected editions")
+  state.change("Added {added}.", book => {
+    refuse_if_changed(some(copy opened), book.corrections.get(id).map(it => offer(book, it)))
+    draft.save(edit book, id)
+  })
+}
