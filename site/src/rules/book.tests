@@ -14,6 +14,7 @@ import ./links { revise }
 import ./notices
 import ./outbox
 import ./publishing
+import ./reissuing { Reissue }
 import ./sales { Sale }
 import ./slips
 import ./tally
@@ -49,12 +50,14 @@ type Step =
   | mark_all
   | share_tree
   | answer_sizes(Pick, has_large: Bool)
+  | reissue(Pick, leaves_english: Bool, leaves_german: Bool)
 
 // The model has no tracing. Each edition just has on its pages what it copied, and each copy on the
 // shelf has the slip that's inside it. Editions and mistakes are counted from 0.
 type Page = wrong | mended | retranslated
 
 data Printed {
+  title: Text = "Knits",
   sources: Map<Section, Int?>,
   is_german: Bool = false,
   has_large: Bool = true,
@@ -247,6 +250,32 @@ fn Model.change_back(edit self, number: Int) {
   @mistakes.push(Mistake { ..it, origin: changed[0], marks, is_withdrawn: false, replaces: none })
 }
 
+// Every edition here comes out on one day, so a title's latest is the one recorded last.
+fn Model.to_reissue(self, number: Int) -> List<Int> {
+  if @mistakes[number].is_withdrawn { return [] }
+
+  titles = @editions.map(it => (copy it.title, it.is_german))
+  Set.of(titles)
+    .map(title => titles.find_last_where(it => it == title) else panic("it's one of them"))
+    .filter(edition => @standing(number, edition) == :faulty)
+}
+
+fn Model.reissue(edit self, number: Int, ticked: [Int]) {
+  // A title in both languages would have two editions of one name.
+  if Set.of(ticked.map(it => @editions[it].title)).size < ticked.size { return }
+
+  for source in ticked {
+    Printed { title, sources, is_german, has_large, .. } = copy @editions[source]
+    @mistakes[number].marks[@editions.size] = :is_right
+    @editions.push(Printed {
+      title,
+      sources: Map.of(sources.keys(), section => (section, some(source))),
+      is_german,
+      has_large,
+    })
+  }
+}
+
 fn Model.sources_of(self, contents: Contents) -> List<(Garment, Int)> {
   picks: List<(Garment, Pick)> = match contents {
     :single(garment, source) => [(garment, source)]
@@ -388,6 +417,12 @@ fn Model.take_step(edit self, step: Step) {
       edit it = @mistakes[pick % @mistakes.size]
       if it.awaits_yoke and has_large { it.large_of.push(:yoke) }
       it.awaits_yoke = false
+    }
+    :reissue(pick, leaves_english, leaves_german) => {
+      number = pick % @mistakes.size
+      ticked = @to_reissue(number)
+        .filter(it => not if @editions[it].is_german { leaves_german } else { leaves_english })
+      @reissue(number, ticked)
     }
   }
 
@@ -558,6 +593,19 @@ fn take_step(edit book: Book, step: Step) {
         return
       }
     }
+    :reissue(pick, leaves_english, leaves_german) => {
+      id = picked_correction(book, pick)
+      ticked = reissuing.candidates(book.catalog, book.corrections[id]).filter(it => {
+        not if book.catalog.edition(it).language == "German" {
+          leaves_german
+        } else {
+          leaves_english
+        }
+      })
+
+      label = "{book.catalog.next_edition_id()}"
+      Reissue { label, published: day, ticked }.save(edit book, id) catch _ { return }
+    }
   }
 }
 
@@ -588,18 +636,21 @@ fn first_editions() -> (Book, Model) {
 fn first_edition(garment: Garment, words: Int?, chart: Int?) -> Printed {
   var sources = Map.of_pairs([(Section.words(garment), words), (Section.star, chart)])
   if garment == :hat { sources[:tree] = chart }
-  Printed { sources }
+  Printed { title: if garment == :hat { "Hat" } else { "Yoke" }, sources }
 }
 
 fn compare(book: Book, model: Model) {
   editions = range_of(model.editions)
   expect book.corrections.size == model.mistakes.size
+  expect book.catalog.editions.size == editions.size
   for id, correction in book.corrections {
     number = Int(id) - 1
     expect editions.map(it => trace.standing(book.catalog, correction, EditionId(it + 1)))
       == editions.map(it => model.standing(number, it))
     expect tally.checks(book).filter(it => it.correction == id).map(it => Int(it.edition) - 1)
       == model.questions(number)
+    expect reissuing.candidates(book.catalog, correction).map(it => Int(it) - 1)
+      == model.to_reissue(number)
     expect tally.size_checks(book).count(it => it.correction == id)
       == if model.mistakes[number].awaits_yoke and not correction.is_withdrawn() { 1 } else { 0 }
   }
@@ -725,6 +776,17 @@ test "a chain of replacements agrees with the model, whatever follows" (
     :find(:words(:hat), origin, none, 1),
   ]
   _ = play(before + steps)
+}
+
+test "reissued titles agree with the model, whatever follows" (origin: Pick, steps: List<Step>) {
+  set_time_limit(2m)
+  before: List<Step> = [
+    :find(:star, origin, none, none),
+    :reissue(2, false, true),
+    :reissue(0, true, false),
+    :sell(:bo, 5, false),
+  ]
+  expect play(before + steps).catalog.editions.size > 5
 }
 
 // Second thoughts about what's already in the book. Many of them have to be refused.
