@@ -255,6 +255,13 @@ These hold for every book. The claims are in site/src/rules.
 - **Fixing the original never marks a translation as fixed.** Marking an edition as right changes no
   other mark, and makes none in another language fixed. Adding an edition changes how no earlier one
   stands, and marks it as right for no correction that wasn't ticked.
+- **Reissuing** lists exactly the titles whose latest edition is "Faulty" for a standing correction. It
+  adds an edition for every ticked title, or changes nothing. Each is like that title's latest, is copied
+  from it in every part, and becomes the latest. It's "Fixed" for that correction, and stands with every
+  other as its source does. Nothing else in the book changes, each earlier edition stands as it did, and
+  each buyer is owed just what they were. It's refused for a blank name, no tick, a title that isn't
+  listed or too early a date. That it's refused for a name that's taken or for another tab's change, that
+  it's accepted otherwise, and which editions count as one title, are only tested.
 - **A withdrawal prompts a follow-up,** for exactly those who heard the correction and haven't heard
   that it's withdrawn.
 - **A reversal** makes faulty exactly the editions that were "Fixed". For a correction that stands,
@@ -309,10 +316,10 @@ drawn.
 
 Random histories are also compared with a plain model after each step, for standings, questions,
 notices, the copies and replacements that a letter names, and slips. They have two patterns that share
-one chart from the start and another later, collections, translations, marks made afterward, moved
-origins, rewordings, withdrawals, reversals and replacements, letters and slips that are marked some
-time after they left, and buyers who are joined, removed or have a sale struck out. Random exports are
-compared with a model of their own, and each is imported twice. Random sales, moves, joins and
+one chart from the start and another later, collections, translations, reissues, marks made afterward,
+moved origins, rewordings, withdrawals, reversals and replacements, letters and slips that are marked
+some time after they left, and buyers who are joined, removed or have a sale struck out. Random exports
+are compared with a model of their own, and each is imported twice. Random sales, moves, joins and
 forgotten addresses are compared with a model that goes by people, through both imports and single
 sales. The page has been tried only in Chromium, and printing only as far as a PDF.
 
@@ -322,6 +329,7 @@ sales. The page has been tried only in Chromium, and printing only as far as a P
   trace.stet and notices.stet. trace_claims.stet says what a trace promises, and settled.stet what
   no change may take back. outbox.stet keeps track of what has left the page. A shop's export is read
   by shop_file.stet, sorted out by shop_rows.stet and refunds.stet, and recorded by shop_import.stet.
+  reissuing.stet reissues titles, and reissuing_claims.stet has the terms of its claims.
 - site/src/state.stet saves the book, and has Undo.
 - site/src/screens, forms and parts have the views, each beside its styles and tests.
 

@@ -166,6 +166,18 @@ pub fn add_edition(edit book: Book, edition: Edition, fixes: [CorrectionId]) {
   }
 
   claim changes_only(old book, book, added)
+  claim identical(book.catalog.patterns, (old book).catalog.patterns)
+  claim every number: CorrectionId {
+    book.corrections.has(number) == (old book).corrections.has(number)
+  }
+
+  claim every other: EditionId {
+    other == added
+      or identical(book.catalog.editions.get(other), (old book).catalog.editions.get(other))
+  }
+
+  claim (old book).catalog.next_edition_id() returns _
+  claim if succeeds { Int(book.catalog.next_edition_id()) == Int(added) + 1 }
 
   spec before = book
   id = book.catalog.next_edition_id()

@@ -3,15 +3,32 @@ import time { Date }
 import unicode
 import ./book { Book, Refusal }
 import ./catalog { Catalog, Edition, EditionId, Piece }
-import ./correction { Correction, CorrectionId }
+import ./correction { Correction, CorrectionId, Finding }
+import ./notices { is_owed }
 import ./product { Title, title_of }
 import ./publishing
-import ./trace
+import ./reissuing_claims {
+  adds_editions, has_successor, reissue_fixes_just_one, fixes_just, follows, is_allowed, is_latest,
+  is_listed, keeps_standings, keeps_what_is_owed, only_marks, same_standings_owe_the_same,
+}
+import ./trace { standing }
+import ./trace_claims { has_mistake, trace_is_exact }
 
-// Each title's latest edition: the one published last, or on a tie the one recorded last.
 fn latest_editions(catalog: Catalog) -> Map<Title, EditionId> {
+  claim every id: EditionId { result.values().has(id) == is_latest(catalog, id) }
+
   var latest = Map<Title, EditionId>()
   for id, edition in catalog.editions {
+    invariant every title, it in latest {
+      catalog.editions.has(it) and title_of(catalog.editions[it]) == title
+    }
+
+    invariant every other, it in catalog.editions {
+      _rest.has(other)
+        or (latest.get(title_of(it)) is some(found)
+          and (it.published, other) <= (catalog.editions[found].published, found))
+    }
+
     title = title_of(edition)
     if latest.get(title) is some(other)
         and (edition.published, id) < (catalog.edition(other).published, other) {
@@ -26,7 +43,15 @@ fn latest_editions(catalog: Catalog) -> Map<Title, EditionId> {
 
 // The titles that can be reissued for a correction, each by its latest edition.
 pub fn candidates(catalog: Catalog, correction: Correction) -> List<EditionId> {
+  claim every id: EditionId { result.has(id) == is_listed(catalog, correction, id) }
+
   if correction.is_withdrawn() { return [] }
+
+  prove every id: EditionId {
+    trace.is_faulty(catalog, correction, id) == has_mistake(catalog, correction, id)
+  } by {
+    trace_is_exact(catalog, correction, id)
+  }
 
   latest_editions(catalog).values().filter(id => trace.is_faulty(catalog, correction, id))
 }
@@ -43,12 +68,63 @@ fn Reissue.successor(self, id: EditionId, latest: Edition) -> Edition {
   }
 }
 
-// Adds all of the editions, or none.
 pub fn Reissue.save(self, edit book: Book, number: CorrectionId) {
+  spec before = old book
+  spec first = Int(before.catalog.next_edition_id())
+
+  // All of the ticked titles get their edition, or none does.
+  claim if fails { identical(book, before) }
+  claim if succeeds {
+    adds_editions(self, before.catalog, book.catalog, first, @ticked.size)
+  }
+
+  claim if succeeds { only_marks(before, book, number, first, @ticked.size) }
+  claim keeps_standings(before, book) and keeps_what_is_owed(before, book)
+  claim if succeeds { is_allowed(self, before, number) }
+
+  claim if succeeds {
+    every id: EditionId {
+      if first <= Int(id) < first + @ticked.size {
+        fixes_just(before, book, number, @ticked[Int(id) - first], id)
+      }
+    }
+  }
+
+  // No ticked title goes on being sold with the mistake, whatever its editions' dates and order.
+  claim if succeeds {
+    every id, edition in book.catalog.editions {
+      if is_latest(book.catalog, id)
+          and any it in @ticked { title_of(before.catalog.editions[it]) == title_of(edition) } {
+        Int(id) >= first
+      }
+    }
+  }
+
   @verify(book, number)
   var reissued = copy book
-  for id in @ticked {
-    publishing.add_edition(edit reissued, @successor(id, book.catalog.edition(id)), [number])
+  for at, id in @ticked {
+    invariant Int(reissued.catalog.next_edition_id()) == first + at
+    invariant adds_editions(self, book.catalog, reissued.catalog, first, at)
+    invariant only_marks(book, reissued, number, first, at)
+    invariant keeps_standings(book, reissued)
+    invariant every it in @ticked[..at] {
+      has_successor(reissued.catalog, first, book.catalog.editions[it])
+    }
+
+    edition = @successor(id, book.catalog.edition(id))
+    publishing.add_edition(edit reissued, edition, [number])
+    prove follows(self, id, book.catalog.editions[id], edition)
+  }
+
+  proof same_standings_owe_the_same(book, reissued, number, first, @ticked.size)
+  prove every id: EditionId {
+    if first <= Int(id) < first + @ticked.size {
+      fixes_just(book, reissued, number, @ticked[Int(id) - first], id)
+    }
+  } by {
+    if first <= Int(id) < first + @ticked.size {
+      reissue_fixes_just_one(self, book, reissued, number, first, id)
+    }
   }
 
   book = reissued
@@ -56,6 +132,8 @@ pub fn Reissue.save(self, edit book: Book, number: CorrectionId) {
 
 // A name that's already in the book is refused as its edition is added.
 fn Reissue.verify(self, book: Book, number: CorrectionId) {
+  claim if succeeds { is_allowed(self, book, number) }
+
   if unicode.trim(@label).is_empty() { fail Refusal { reason: "Say which edition it is." } }
   if @ticked.is_empty() { fail Refusal { reason: "Tick at least one title." } }
 
