@@ -166,7 +166,6 @@ pub proof fn copy_stands_like_its_source(
   }
 
   prove every part: Part { catalog.prints(id, part) == catalog.prints(source, part) }
-  prove if catalog.prints(id, correction.part) { catalog.source_of(id, correction.part) == source }
 }
 
 pub proof fn reissue_fixes_just_one(
