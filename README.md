@@ -200,92 +200,114 @@ These were decided here:
 
 ### Proved
 
-These hold for every book. The claims are in site/src/rules.
+These hold for every book. The claims are in site/src/rules, and the next section has the gaps that
+several of them share.
 
-- **Tracing.** An edition is "Faulty" exactly when it prints an affected size, and either was seen to
-  have the mistake or descends from one that was, with none on the way that was seen to be right.
-  The other standings are exact too. It's "Fixed" only if it was seen to be right, or was copied
-  from one that was, with no translation and no sighting of the mistake on the way.
-- **Nobody is told of a mistake that's absent from their edition.** A buyer's notice lists a
-  correction exactly when it stands, one of their editions is faulty, and they haven't heard it.
-  An entry in a letter or a slip names just the reader's faulty copies, quotes each in its own
-  language where that's given, and is given just the affected sizes that those copies print. A
-  follow-up to someone with no such copy is given all the affected sizes.
-- **A follow-up names as its replacements** exactly the standing corrections that replace it, directly
-  or through a chain, and whose mistake is in one of the reader's copies.
-- **Nobody is overlooked.** While a correction stands, each edition that's "To check" has a question
-  about it, about one that it was copied from, or about the sizes of one of its patterns. Either
-  answer about a translation settles it. An answer about sizes adds just those, and ends just that
-  question. So a buyer whose copy may be wrong in an affected size has been told, is owed a notice,
-  or waits on a question.
-- **A pattern that's given a chart** has no edition that inherits a mistake in it and is "Other sizes".
+#### Which editions have a mistake
+
+- **Tracing.** An edition is "Faulty" exactly when it prints an affected size and has the mistake. It
+  has the mistake if she saw it there, or if it was copied, in any number of steps, from an edition where
+  she did, with none on the way that she marked as right. The other standings are exact too.
+- **Fixing the original never marks a translation as fixed.** An edition is "Fixed" only if she marked it
+  as right, or it was copied from one that she did, with no translation and no sighting of the mistake on
+  the way. Marking an edition as right changes no other mark, and fixes none in another language.
+- **Adding an edition** changes how no earlier one stands. It's marked as right for no correction that
+  she didn't tick.
+- **Nothing is left "To check" without a question.** While a correction stands, she's asked about each such
+  edition, about one that it was copied from, or about the sizes of one of its patterns. Either answer
+  about a translation settles it. An answer about sizes adds just those, and ends just that question.
+- **Giving a pattern a chart doesn't assume that its sizes are safe.** When that's saved, none of its
+  editions that inherit a mistake in the chart is "Other sizes".
+- **A guessed source** prints that part, and was recorded earlier. It was also published by then, unless
+  it's the oldest that there is, or the edition already copies something else from it.
+- **An edit is saved as typed,** and changes no other pattern, and other editions only in their charts. That
+  covers a pattern's name, sizes and charts, and an edition's title, label, language, date and sizes. But a
+  language, size or chart that's already known keeps its capitals. Which patterns and charts the form puts
+  in an edition, and their sources, are only tested.
+- **Reissue lists exactly the titles whose latest edition is "Faulty"** for a standing correction. It adds
+  an edition for every ticked title, or changes nothing. It's refused for a blank name, no tick, a title
+  that isn't listed or too early a date. Refusing a name that's taken is only tested.
+- **A reissued edition is like its title's latest,** is copied from that in every part, and becomes the
+  latest. It's "Fixed" for that correction, and stands with every other as its source does. Nothing else
+  in the book changes: each earlier edition stands as it did, and each buyer is owed just what they were.
+
+#### Who is told what
+
+- **Nobody is told of a mistake that wasn't traced to their edition.** A buyer's notice lists a correction
+  exactly when it stands, one of their editions is "Faulty", and they haven't heard it.
+- **Nobody is overlooked.** A buyer whose copy may be wrong in an affected size has heard that correction,
+  is owed it, or waits on one of her questions.
 - **Each correction is heard once.** A buyer who is owed anything has one notice, which lists no
   correction twice. Selling a copy with a slip records just the slip's corrections.
-- **Marking records just what left the page.** Where the book has noted that a letter or a slip left,
-  marking it records exactly those of its entries whose digest still matches, for just that buyer or
-  pile. Otherwise it records the one shown, and "Mark all as sent" records nothing. Noting what left,
-  and what goes into a digest, are only tested.
-- **An edit is saved as typed.** That covers a pattern's name, sizes and charts, and an edition's
-  title, label, language, date and sizes. The patterns in the edition that the form has built are
-  saved too, with their sources. No other pattern changes, and other editions only in their charts.
-  Building that list of patterns, and each edition's charts and their sources, are only tested.
-- **No purchase is lost.** A sale adds one purchase, and is refused only if the shelf has no such
-  copy. Striking out removes just one. Joining two entries keeps all that either had bought or
-  heard. None of those, nor marking a notice as sent, changes any other buyer or purchase.
-- **A change of address or a join loses no address.** It keeps exactly the former addresses that the
-  rules above give. Past the form's own checks, it's refused only for another buyer's former address or
-  a buyer who has gone. Every address then still means someone who has bought and heard all that its
-  buyer had, so a row of an export that repeated a sale in the book still does. No change of address,
-  join or sale gives an address two buyers. A sale under a former address is that buyer's. Forgetting
-  an address changes nothing else, and removing a buyer drops just their former addresses. Repeats in a
-  one-edition list, and a letter going along with its buyer, are only tested.
-- **Each row of a shop's export is counted once,** under the first heading that fits, and the counts add
-  up to the rows. That starts from rows that have been read, and from each product's link and each
-  status's tick. Splitting the file, reading its cells, guessing a link or a tick, and the counts by
-  edition are only tested.
+- **An entry in a letter or a slip fits its reader.** It names just their faulty copies, and just the affected
+  sizes that those print. It quotes each copy in its own language, where she has given that wording. A
+  follow-up to someone with no faulty copy has all the affected sizes.
+- **A slip** lists exactly the corrections that stand against its edition, once each. A copy on the shelf
+  needs attention exactly when the corrections on its slip, if any, aren't those. After a recount, as many
+  need attention as still could.
+- **Marking records just what left the page.** It records those entries of the letter or slip that still
+  say what they did when it left, for just that buyer or pile. If nothing has left, it records the one
+  that's shown, and "Mark all as sent" records nothing. Noticing that something left, and telling whether
+  an entry has been reworded, are only tested.
+- **A withdrawal prompts a follow-up,** for exactly those who heard the correction and haven't heard that
+  it's withdrawn. The follow-up names exactly the standing corrections that replace it, directly or
+  through a chain, and whose mistake is in one of the reader's copies.
+- **A reversal,** which changes a correction back as she withdraws it, makes faulty exactly the editions
+  that were "Fixed". It swaps the wrong and the right wording in every language, and replaces nothing. For a
+  correction that stands, it's refused exactly while a translation is "To check" or a pattern's sizes are
+  unanswered.
+- **No change takes back what's settled.** A withdrawn correction never stands again. One that has gone
+  out stays in the book, with its wording, its sizes and its settled translations. It can gain sizes only
+  of a pattern that it was asking about. A buyer who stays at one address keeps the record of every notice,
+  and of every slip unless a sale of that edition, format and day is struck out. A new button that broke
+  any of this would fail `stet prove`.
+
+#### Buyers and sales
+
+- **No purchase is lost.** A sale adds one purchase, and striking out removes just one. Joining two entries
+  keeps all that either had bought or heard. None of those, nor marking a notice as sent, changes any other
+  buyer or purchase. Once the form has accepted it, a sale is refused only if the shelf has no such copy.
+- **No address is lost, or comes to have two buyers.** A change of address or a join keeps exactly the former
+  addresses that the rules above give. Each address still leads to all that its buyer had bought and heard,
+  so a row of an export that repeated a sale in the book still does. Once the form has accepted it, the
+  change is refused only for another buyer's former address, or for a buyer who has gone. That an unmarked
+  letter goes along with its buyer is only tested.
+- **A sale under a former address is that buyer's.** Forgetting an address changes nothing else, and
+  removing a buyer drops their former addresses and no one else's.
+
+#### A shop's whole export
+
+None of these is proved of a one-edition list. They start from rows that have been read, and from each
+product's link and each status's tick. Reading the file, and guessing those, are only tested.
+
+- **Each row is counted once,** under the first heading that fits, and the counts add up to the rows. The
+  counts by edition are only tested.
 - **An imported sale** has its row's date, the buyer that its address means, and its link's format. Its
   edition is the linked one, or the one that was current on that date, or failing that the one that she
   picked.
 - **An import records just what its preview showed,** or nothing if the book would now give another
-  preview. Each buyer gains just its new sales, and loses just the sales that she ticked. The sales
-  offered are exactly those that an unticked row matches and no ticked row does. A known buyer keeps
-  their name and the record of what they were sent, and no shelf changes. The same rows, with the same
-  links and picks, then bring no new sale. That links are remembered, and that nothing more is then
-  struck out, are only tested.
-- **Fixing the original never marks a translation as fixed.** Marking an edition as right changes no
-  other mark, and makes none in another language fixed. Adding an edition changes how no earlier one
-  stands, and marks it as right for no correction that wasn't ticked.
-- **Reissuing** lists exactly the titles whose latest edition is "Faulty" for a standing correction. It
-  adds an edition for every ticked title, or changes nothing. Each is like that title's latest, is copied
-  from it in every part, and becomes the latest. It's "Fixed" for that correction, and stands with every
-  other as its source does. Nothing else in the book changes, each earlier edition stands as it did, and
-  each buyer is owed just what they were. It's refused for a blank name, no tick, a title that isn't
-  listed or too early a date. That it's refused for a name that's taken or for another tab's change, that
-  it's accepted otherwise, and which editions count as one title, are only tested.
-- **A withdrawal prompts a follow-up,** for exactly those who heard the correction and haven't heard
-  that it's withdrawn.
-- **A reversal** makes faulty exactly the editions that were "Fixed". For a correction that stands,
-  it's refused exactly while a translation is "To check" or a pattern's sizes are unanswered. It swaps
-  the wrong and the right wording in every language, and replaces nothing.
-- **A slip** lists exactly the corrections that stand against its edition, once each. A copy on the
-  shelf counts as needing attention exactly when it doesn't have just that slip. A recount leaves
-  as many needing attention as there could still be.
-- **A guessed source** prints that part, and was recorded earlier. Unless the edition already copies
-  from it, it was out at the time, or else is the oldest of those.
-- **No change takes back what's settled.** A withdrawn correction never stands again. One that has
-  gone out stays in the book, with its wording, its sizes and its settled translations, and gains no
-  size but of a pattern that it was asking about. A buyer who is still at the same address has
-  forgotten no notice, and no slip unless they've lost a purchase of its edition, format and day. This
-  is proved of every change that the page makes, so a new button that broke it would fail `stet
-  prove`.
+  preview. Each buyer gains just its new sales, and loses just the sales that she ticked. A known buyer
+  keeps their name and the record of what they were sent, and no shelf changes.
+- **The sales offered for striking out** are exactly those that an unticked row matches and no ticked row
+  does.
+- **Importing the same rows again,** with the same links and picks, brings no new sale. That links are
+  remembered, and that nothing more is then struck out, are only tested.
 
 ### Where the proofs stop
 
 - They go by what the book records. Nothing shows that an edition was really copied from where the
   book says, that a letter was really sent, or that a slip was really put in.
+- Each correction is traced by itself. Nothing shows that two in one letter or slip agree, or that the
+  words after "It says" are those in the reader's copy. A reversal and a replacement can disagree
+  (REVIEWS.md, bug 1).
+- What a buyer has heard, and what a slip lists, go by a correction's number alone. So someone who has
+  heard it for one copy may never hear which sizes of another are affected.
+- Most rules say what a change does if it's accepted. Unless a rule says just when it's refused, that it's
+  accepted is only tested. So are the forms' refusals for another tab's change, apart from an export's.
+- Which spellings count as the same title, language or chart is only tested.
 - Undo, Redo and replacing the whole book go around what's settled, on purpose. Only Settings may
   replace it. Removing a buyer drops what they bought and heard.
-- What's settled doesn't include the catalog.
+- Patterns and editions are never settled, so editing one can change who is owed what.
 - A notice's proof ends at its entries. Turning those into sentences, an email, a CSV file or a
   printed slip is only tested, and so is how the chosen sizes are worded.
 - No claim says what a screen draws, or that a button passes on the right buyer, edition or notice.
@@ -293,11 +315,17 @@ These hold for every book. The claims are in site/src/rules.
 
 ### Checked as it runs
 
-On every change but Undo and Redo, and whenever a book is loaded, it's checked that nothing refers to
-something that has gone, apart from a product's link to a title, which is asked for again. It's proved
-that this check refuses just such books, along with those where an address is both current and former,
-an edition has no pattern, a correction names or asks about sizes of a pattern that doesn't have its
-part, a correction replaces one that stands or is of another part, or an id is below 1 or has no next.
+On every change but Undo and Redo, and whenever a book is loaded, the whole book is checked. It's proved
+that the check refuses a book exactly when:
+
+- something refers to something that has gone, apart from a product's link to a title, which is asked
+  for again;
+- an address is both current and former;
+- an edition has no pattern;
+- a correction names or asks about sizes of a pattern that doesn't have its part;
+- a correction replaces one that stands, or one of another part; or
+- an id is below 1, or too large to have a next.
+
 That no edition is copied from one that was recorded after it is checked whenever the catalog changes
 or is loaded.
 
