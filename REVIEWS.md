@@ -89,3 +89,75 @@ These follow the rules as written, and could still hurt.
   at 1.2 s.
 
 No other browser was tried, and nothing was printed.
+
+## 9 January 2027, a second review, at 86fcfef
+
+One serious bug and one rare one, numbered on from those above. The code hasn't changed since that
+review. Each case starts from a fresh made-up book, and was seen on the built page in Chromium.
+
+### Bugs, worst first
+
+**4. An older pattern that's noted as sharing a chart is "Never had it", even after she says that it's
+affected.**
+
+- Input: record a correction to Rowan tree chart, for Gruting Yoke's XL. That's No. 5, and it first
+  appeared in Gruting Yoke, first edition, since the form offers no edition of the kep. Add Rowan tree to
+  Voe Kep's charts. The desk asks "Which sizes of Voe Kep, if any, have the mistake in No. 5?" Tick Adult,
+  and press "These are affected".
+- Right answer: the kep's four editions print Adult, so they're "Faulty", and their buyers and slips get
+  No. 5. Failing that, they're "To check" and the desk goes on asking. SPEC.md has a mistake traced through
+  shared charts, and the owner has already called this a fault for the hap ("A chart's mistake misses a
+  pattern noted as sharing it later", in the ticket of 58b0d16). If the chart is added first and the
+  correction is then recorded for XL and Adult, all four are "Faulty".
+- What it did: No. 5 is headed "Sizes XL of Gruting Yoke; Adult of Voe Kep", but all four editions are
+  "Never had it", and the question has gone from the desk. Annika Vogel, Priya Nair, Solveig Haugen, Ruth
+  Okafor and Jonas Brandt aren't owed No. 5. It's on no slip for the 24 keps on the shelf, and 20 of them say
+  "No slip is needed". Reissue lists no title of the kep. The tree says that the yoke's chart came "From Voe
+  Kep, first edition", which she never said.
+- If No. 5 is in all sizes, the four are "Never had it" and nothing is asked at all.
+- She can get round it by changing "It first appeared in" to the kep, but nothing suggests that.
+
+**5. The mail merge changes an address that begins with - or +.** Such addresses are rare.
+
+- Input: record a sale of Voe Kep, first edition, to -bo-@example.com. Download the mail merge, and mark
+  all as sent.
+- Right answer: the file has the address that the letter shows. Failing that, she's told to send that one by
+  hand.
+- What it did: the Email column has `'-bo-@example.com`, with an apostrophe, which is another address. There's
+  no warning, and the buyer is recorded as told of No. 1 and No. 2. +44@example.com gets the apostrophe too.
+
+### For the owner to decide
+
+These follow the rules as written, and could still hurt.
+
+8. **Should a second letter wipe out the record of an unmarked first one?** Copy Callum Isbister's letter,
+   with No. 2 and No. 3, and send it. Withdraw No. 3, download the mail merge for its follow-ups, and mark all
+   as sent. Callum is recorded as told of No. 2 alone, so he never hears that No. 3 is withdrawn. Only his own
+   letter has a warning, and not the withdrawal, the desk or the download. README.md says both that marking
+   goes by the last letter, and that a correction withdrawn after its letter left "is still recorded".
+9. **Should a guessed source be enough for "Fixed"?** Add a pattern, Mitts, with an edition of 1 June 2025.
+   Then give it Peerie star. It's "Fixed" for No. 2, as copied from the kep's second edition, though nobody
+   has looked, and three other English editions that were out by then are faulty. The pattern's form doesn't
+   show that guess, and the desk asks nothing.
+10. **Should editing an edition's title warn of what the next import will do?** Import a sale of Voe Kep on
+    2025-06-01, which is of the second edition. Change that edition's title to "Voe Kep Hat", and import the
+    same file. The row is now a new sale of the first edition, so its buyer is owed No. 1 and No. 2, which
+    aren't in their copy. The product's link looks just as it did.
+11. **How should she send a letter again when it has bounced?** Copy Callum's letter, mark it, and then mend
+    his address. He counts as told, and once Undo has gone, the page can't draft that letter again. She has
+    to remove him and record his sales afresh.
+
+### What was tried, with no bug found
+
+- Slips printed to PDF: 20 to a pile in dark mode, and a slip of 11 corrections that runs over three pages.
+  The sheet for 9,999 copies opened in under 5 s.
+- Addresses with + ' # & = and braces, in the page's links and in "Open in mail". Wording with & # % +,
+  HTML and a line break, in "Open in mail".
+- A backup with odd characters and unmarked letters: restored, cut short, and the restore undone.
+- A second tab emptying the book under twelve open forms and questions. Nothing broke.
+- An export with a byte order mark, semicolons and old Mac line ends, and its left-out rows imported again.
+- Sizes and charts typed with Enter or with no last comma, Escape six times in a form, slow and fast double
+  clicks on "Mark as sent", and the time zones of Los Angeles and Kiritimati.
+- An export of 20,000 rows for 8,000 buyers, then the mail merge, marking and Undo. Each took under a second.
+
+No other browser or mail program was tried, and nothing went on paper.
