@@ -1,6 +1,7 @@
 import test_tabs { BrowserTab, css, open_tab, wait }
 import ../designer {
-  edit_entry, open_letter, owed, paste, record_correction, saved, verdicts, waiting, withdraw,
+  begin_correction, edit_entry, open_letter, owed, paste, record_correction, saved, verdicts,
+  waiting, withdraw,
 }
 
 with test_tabs
@@ -216,4 +217,45 @@ test "the form fits a phone, and so does the page with all four of its buttons" 
   expect tab.is_visible("Delete") and not tab.overflows_horizontally(css("html"))
   tab.click("Reissue")
   expect not tab.overflows_horizontally(css("dialog"))
+}
+
+fn ticked(tab: BrowserTab) -> List<Text> { tab.texts(css(".titles input:checked + span .title")) }
+
+test "a translation starts unticked, so its next buyer is still told" {
+  set_time_limit(2m)
+  tab = open_tab("/#corrections/2")
+  begin(tab, "revised", date: "2026-12-01")
+  expect titles(tab) == ["Voe-Mütze", yoke, collection] and ticked(tab) == [yoke, collection]
+  expect tab.has_text(css(".unticked"), "Titles that aren't in English start unticked")
+  tab.click("Save editions")
+  expect tab.is_visible("Added 2 corrected editions.")
+
+  paste(tab, "Date,Product,Name,Email,Status\n2026-12-10,Voe-Mütze,Ann Ure,ann@example.com,Paid")
+  tab.click("Record these sales")
+  expect owed(tab, "Ann Ure") == ["Ann Ure No. 1 · No. 2"]
+}
+
+test "a translation that's listed alone is reissued once it's ticked" {
+  tab = open_tab("/#corrections/1")
+  begin(tab, "revised")
+  tab.click("Save editions")
+  expect titles(tab) == ["Voe-Mütze"] and tab.is_visible("Tick at least one title.")
+  toggle_title(tab, "Voe-Mütze")
+  tab.click("Save editions")
+  expect tab.count(css(".node.fixed", showing: "Voe-Mütze revised")) == 1
+}
+
+test "the ticks follow the edition where the mistake began, whatever the wording's language" {
+  set_time_limit(2m)
+  tab = open_tab("/")
+  begin_correction(tab, "Voe Kep")
+  tab.type("It first appeared in", "Voe-Mütze, German edition")
+  tab.click("Save and trace")
+  tab.click("Reissue")
+  expect ticked(tab) == ["Voe-Mütze"] and not tab.is_visible(css(".unticked"))
+
+  for step in ["Cancel", "Edit"] { tab.click(step) }
+  tab.type("It first appeared in", "Voe Kep, first edition")
+  for step in ["Save and trace", "Reissue"] { tab.click(step) }
+  expect ticked(tab) == ["Voe Kep", collection]
 }

@@ -59,6 +59,21 @@ test "a translation of a fixed edition isn't fixed until it's ticked" {
     == ["Voe Kep, French edition 0 Fixed To check Never had it"]
 }
 
+test "a corrected edition that's put in another language isn't fixed until it's ticked" {
+  tab = open_tab("/#corrections/3")
+  tab.click("Options for Gruting Yoke, first edition")
+  tab.click("Add a corrected edition of it")
+  tab.type("Which edition", "French edition")
+  tab.click("No. 2 is right")
+  tab.type("Language", "French")
+  is_ticked = each(false, true)
+  if is_ticked { tab.click("No. 3 is right") }
+  tab.click("Save edition")
+  expect desk_rows(tab, "French") == [
+    "Gruting Yoke, French edition 0 Never had it Fixed {if is_ticked { "Fixed" } else { "Faulty" }}",
+  ]
+}
+
 test "a chart follows its pattern's source, and an edition needs a pattern and a size" {
   tab = open_tab("/#patterns")
   tab.click("Add an edition")
