@@ -18,7 +18,7 @@ fn offer(book: Book, correction: Correction) -> Offer {
 
 pub view ReissueForm(id: CorrectionId, correction: Correction, on.close) {
   var opened = offer(state.book, correction)
-  var draft = Reissue { published: state.today(), ticked: @opened.editions.keys() }
+  var draft = Reissue.offered(state.catalog, correction, state.today())
   var problem: Text? = none
 
   fn submit() {

@@ -59,6 +59,18 @@ pub fn candidates(catalog: Catalog, correction: Correction) -> List<EditionId> {
 // `ticked` has the latest edition of each title that's to be reissued.
 pub data Reissue { label: Text = "", published: Date, ticked: List<EditionId> }
 
+// The form as it opens.
+pub fn Reissue.offered(catalog: Catalog, correction: Correction, today: Date) -> Reissue {
+  // Saving it untouched fixes every title in the mistake's own language, and none in another.
+  claim every id: EditionId {
+    result.ticked.has(id)
+      == (is_listed(catalog, correction, id)
+        and catalog.editions[id].language == catalog.editions.get(correction.origin)?.language)
+  }
+
+  Reissue { published: today, ticked: candidates(catalog, correction) }
+}
+
 fn Reissue.successor(self, id: EditionId, latest: Edition) -> Edition {
   Edition {
     ..latest,
