@@ -63,9 +63,12 @@ corrections to each of them takes another 2 MB, until it's marked.
 
 ### Reissuing
 
-- **"Reissue" lists each title whose latest edition is "Faulty"** for that correction, all ticked. The
-  latest is the one published last, or on a tie the one recorded last. There's no button for a
-  withdrawn correction, or when there's no title to list.
+- **"Reissue" lists each title whose latest edition is "Faulty"** for that correction. The latest is the
+  one published last, or on a tie the one recorded last. There's no button for a withdrawn correction,
+  or when there's no title to list.
+- **Only the titles in the language of the edition where the mistake first appeared start ticked.** The
+  form says why, and she can tick the others. Likewise, "Add a corrected edition of it" loses the tick
+  that it started with if she changes the language.
 - **Each ticked title gets an edition that's like its latest,** and is copied from that in every part.
   They all have the name and the date that she gives. Each is right for this correction, and any other
   mistake that it inherits stays.
@@ -224,9 +227,11 @@ several of them share.
   covers a pattern's name, sizes and charts, and an edition's title, label, language, date and sizes. But a
   language, size or chart that's already known keeps its capitals. Which patterns and charts the form puts
   in an edition, and their sources, are only tested.
-- **Reissue lists exactly the titles whose latest edition is "Faulty"** for a standing correction. It adds
-  an edition for every ticked title, or changes nothing. It's refused for a blank name, no tick, a title
-  that isn't listed or too early a date. Refusing a name that's taken is only tested.
+- **Reissue lists exactly the titles whose latest edition is "Faulty"** for a standing correction, and
+  starts with just those ticked that are in the language where the mistake first appeared. It adds an
+  edition for every ticked title, or changes nothing. It's refused for a blank name, no tick, a title that
+  isn't listed or too early a date. Refusing a name that's taken is only tested, and so is the tick that a
+  single corrected edition starts with.
 - **A reissued edition is like its title's latest,** is copied from that in every part, and becomes the
   latest. It's "Fixed" for that correction, and stands with every other as its source does. Nothing else
   in the book changes: each earlier edition stands as it did, and each buyer is owed just what they were.

@@ -14,6 +14,12 @@ pub view EditionForm(initial: EditionDraft, on.close) {
   live edition = @draft.so_far(state.catalog)
   live charts = @edition.pieces.filter(piece => piece.part is :chart(_))
 
+  // A box that started ticked is for the language that the form opened with.
+  fn set_language(typed: Text) {
+    @draft.language = typed
+    if @edition.language != initial.language { @draft.fixes.retain(id => not initial.fixes.has(id)) }
+  }
+
   fn submit() {
     save(initial, @draft, @edition.name()) catch refusal {
       @problem = refusal.reason
@@ -30,7 +36,7 @@ pub view EditionForm(initial: EditionDraft, on.close) {
     on.submit={submit()}
     on.close={on.close()}
   >
-    <Imprint draft={edit @draft}/>
+    <Imprint draft={edit @draft} on.language={set_language(value)}/>
     <fieldset>
       <legend>"Patterns in it, and where each was copied from"</legend>
       for id, _ in state.catalog.patterns key id {
@@ -68,7 +74,7 @@ fn save(opened: EditionDraft, draft: EditionDraft, name: Str) {
   })
 }
 
-view Imprint(edit draft: EditionDraft) {
+view Imprint(edit draft: EditionDraft, on.language: Text) {
   live languages = state.catalog.languages().filter(it => text_search.contains(it, @draft.language))
 
   <div class="pair">
@@ -81,8 +87,8 @@ view Imprint(edit draft: EditionDraft) {
         text={@draft.language}
         options={@languages}
         no_options=""
-        on.input={@draft.language = value}
-        on.pick={@draft.language = value}
+        on.input={on.language(value)}
+        on.pick={on.language(value)}
       >
         view row(language) { {language} }
       </combobox.Combobox>

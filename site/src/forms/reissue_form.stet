@@ -18,7 +18,9 @@ fn offer(book: Book, correction: Correction) -> Offer {
 
 pub view ReissueForm(id: CorrectionId, correction: Correction, on.close) {
   var opened = offer(state.book, correction)
-  var draft = Reissue.offered(state.catalog, correction, state.today())
+  var offered = Reissue.offered(state.catalog, correction, state.today())
+  var language = state.catalog.edition(correction.origin).language
+  var draft = @offered
   var problem: Text? = none
 
   fn submit() {
@@ -52,6 +54,11 @@ pub view ReissueForm(id: CorrectionId, correction: Correction, on.close) {
             " {latest.language} · from {latest.label}, {locale.date(latest.published)}"
           </small>
         </Tick>
+      }
+      if @offered.ticked.size < @opened.editions.size {
+        <p class="alert unticked">
+          "Titles that aren't in {@language} start unticked, since fixing the {@language} doesn't fix them. Tick one only if you've corrected it too."
+        </p>
       }
       <small class="muted">
         "Each new edition is right for No. {id}. Any other mistake that it inherits stays."

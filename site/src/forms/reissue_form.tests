@@ -242,7 +242,7 @@ test "a translation that's listed alone is reissued once it's ticked" {
   expect titles(tab) == ["Voe-Mütze"] and tab.is_visible("Tick at least one title.")
   toggle_title(tab, "Voe-Mütze")
   tab.click("Save editions")
-  expect tab.count(css(".node.fixed", showing: "Voe-Mütze revised")) == 1
+  expect tab.texts(css(".node.fixed .names"))[0] == "Voe-Mütze revised"
 }
 
 test "the ticks follow the edition where the mistake began, whatever the wording's language" {

@@ -68,7 +68,8 @@ pub fn Reissue.offered(catalog: Catalog, correction: Correction, today: Date) ->
         and catalog.editions[id].language == catalog.editions.get(correction.origin)?.language)
   }
 
-  Reissue { published: today, ticked: candidates(catalog, correction) }
+  ticked = candidates(catalog, correction).filter(id => catalog.share_language(correction.origin, id))
+  Reissue { published: today, ticked }
 }
 
 fn Reissue.successor(self, id: EditionId, latest: Edition) -> Edition {
