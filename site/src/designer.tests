@@ -29,6 +29,17 @@ pub fn open_letter(tab: BrowserTab, name: Str) {
   tab.click(css(".recipients a", showing: name))
 }
 
+pub fn download_letters(tab: BrowserTab) {
+  tab.visit("/#notices")
+  tab.click("Download for mail merge")
+}
+
+pub fn mark_all(tab: BrowserTab) {
+  tab.visit("/#notices")
+  tab.click("Mark all as sent")
+  tab.click("They've been sent")
+}
+
 // Each buyer who has a notice, with what's in it.
 pub fn waiting(tab: BrowserTab) -> List<Text> {
   tab.visit("/#notices")

@@ -1,15 +1,9 @@
 import test_tabs { BrowserTab, css, open_tab }
 import ../designer {
-  Afterthought, correct_the_yoke, open_letter, record_correction, think_again, waiting, withdraw,
+  Afterthought, correct_the_yoke, mark_all, open_letter, record_correction, think_again, waiting, withdraw,
 }
 
 with test_tabs
-
-fn mark_all(tab: BrowserTab) {
-  tab.visit("/#notices")
-  tab.click("Mark all as sent")
-  tab.click("They've been sent")
-}
 
 test "each buyer is listed once, with just what they lack" {
   expect waiting(open_tab("/#notices")) == [

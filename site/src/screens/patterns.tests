@@ -1,6 +1,7 @@
 import test_tabs { BrowserTab, css, open_tab }
 import ../designer {
-  begin_correction, edit_entry, open_letter, record_correction, verdicts, waiting,
+  begin_correction, download_letters, edit_entry, mark_all, open_letter, record_correction,
+  verdicts, waiting,
 }
 
 with test_tabs
@@ -198,6 +199,95 @@ test "a pattern that's noted as sharing a chart later is to check, until its siz
 
   tab.visit("/#desk")
   expect not tab.is_visible(question)
+}
+
+fn give_chart(tab: BrowserTab, pattern: Str, chart: Str) {
+  edit_entry(tab, pattern)
+  tab.type("Charts", "{chart},")
+  tab.click("Save pattern")
+}
+
+fn editions_that_are(tab: BrowserTab, number: Int, verdict: Str) -> List<Text> {
+  found = verdicts(tab, number)
+  names = tab.texts(css(".node .names"))
+  List.filled_by(names.size, at => at).filter(at => found[at] == verdict).map(at => names[at])
+}
+
+const keps: List<Text> = [
+  "Voe Kep first edition",
+  "Voe-Mütze German edition",
+  "Voe Kep second edition",
+  "Voe-lue Norwegian edition",
+]
+
+test "a pattern that's older than a chart's mistake is to check, and then as she answers" {
+  set_time_limit(2m)
+  tab = open_tab("/")
+  begin_correction(tab, "Rowan tree chart")
+  tab.click("Gruting Yoke, XL")
+  tab.click("Save and trace")
+  give_chart(tab, "Voe Kep", "Rowan tree")
+  expect editions_that_are(tab, 5, "To check").filter(it => it.starts_with("Voe")) == keps
+
+  if each(true, false) {
+    tab.click("Voe Kep, Adult")
+    tab.click("These are affected")
+    expect editions_that_are(tab, 5, "Faulty").size == 7
+    expect owed_the_fifth(tab)
+      == ["Morag", "Annika", "Callum", "Priya", "Solveig", "Ruth", "Jonas", "Elspeth", "Tomoko"]
+    tab.visit("/#shelf")
+    pile = tab.texts(css(".pile", showing: "Voe Kep, second edition"))[0]
+    expect pile.contains("Put a slip in 20 copies.") and pile.contains("No. 5: Rowan tree chart")
+  } else {
+    tab.click("None is affected")
+    expect editions_that_are(tab, 5, "Faulty") == ["Gruting Yoke first edition"]
+    expect editions_that_are(tab, 5, "To check").is_empty()
+    expect owed_the_fifth(tab) == ["Callum", "Tomoko"]
+  }
+}
+
+test "a correction in all sizes asks about that pattern too, even once it has gone out" {
+  set_time_limit(2m)
+  tab = open_tab("/")
+  record_correction(tab, "Rowan tree chart")
+  download_letters(tab)
+  mark_all(tab)
+  give_chart(tab, "Voe Kep", "Rowan tree")
+  tab.reload()
+  expect editions_that_are(tab, 5, "To check") == keps and waiting(tab).is_empty()
+  tab.visit("/#shelf")
+  expect tab.texts(css(".held-back")).has("Check its chart for No. 5 before you sell it.")
+  tab.visit("/#desk")
+  expect tab.is_visible("Does Voe Kep have the mistake in No. 5?")
+
+  tab.click("Check a pattern's chart")
+  tab.click("It's affected")
+  expect waiting(tab)
+    == ["Annika Vogel", "Priya Nair", "Solveig Haugen", "Ruth Okafor", "Jonas Brandt"].map(
+      name => "{name} No. 5"
+    )
+}
+
+test "an edition isn't fixed by a guess at where its chart came from" {
+  set_time_limit(2m)
+  tab = open_tab("/#patterns")
+  tab.click("Add a pattern")
+  tab.type("Name", "Mitts")
+  for step in ["Save pattern", "Add an edition"] { tab.click(step) }
+  for (field, text) in [
+    ("Title", "Mitts"), ("Which edition", "leaflet"), ("Published", "2025-06-01"),
+  ] {
+    tab.type(field, text)
+  }
+
+  tab.click(css("dialog label", text: "Mitts"))
+  tab.click("Save edition")
+  give_chart(tab, "Mitts", "Peerie star")
+  expect editions_that_are(tab, 2, "To check").has("Mitts leaflet")
+
+  (answer, verdict) = each(("It's affected", "Faulty"), ("It isn't affected", "Fixed"))
+  tab.click(answer)
+  expect editions_that_are(tab, 2, verdict).has("Mitts leaflet") and not tab.is_visible(answer)
 }
 
 test "respelling a chart asks before it clears an edition" {
