@@ -89,6 +89,22 @@ pub fn save_pattern(edit book: Book, id: PatternId?, pattern: Pattern, agreed: [
     }
   }
 
+  // Wherever the page guesses that an edition got its new chart, only the designer can spare it.
+  claim if succeeds {
+    every _, correction in book.corrections {
+      every edition: EditionId {
+        if gains((old book).catalog, saved, pattern, correction.part)
+            and book.catalog.prints(edition, :words(saved))
+            and book.catalog.prints(edition, correction.part)
+            and not (old book).catalog.prints(edition, correction.part)
+            and correction.withdrawal is none
+            and correction.findings.get(edition) != :is_right {
+          standing(book.catalog, correction, edition) is not (:clear | :fixed | :other_sizes)
+        }
+      }
+    }
+  }
+
   // No edition is spared from a standing correction behind the designer's back.
   claim if succeeds {
     every it: Spared { agreed.has(it) or not is_spared(old book, book, it) }
