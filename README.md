@@ -50,11 +50,20 @@ corrections to each of them takes another 2 MB, until it's marked.
 
 ### Shared charts
 
-- **When a pattern is given a chart that has a correction in some sizes,** the desk asks which of that
-  pattern's sizes are affected, or none. Until then, an edition of it that only its sizes would spare
-  from "Faulty" is "To check", and a reversal waits. She can answer after the correction has gone
-  out. Those who've heard it aren't told again, and a slip that lists it isn't flagged. A chart that
-  was already shared in an older book brings no question.
+- **When a pattern is given a chart that has a standing correction,** the page can only guess where its
+  editions got that chart. So each edition that gains it is "Faulty", or else "To check" until she
+  answers the desk's question, and so is any later copy that has that pattern. A mark that she puts on
+  an edition settles that one. A reversal waits for the answer, and she can give it after the correction
+  has gone out.
+- **The desk asks which of the pattern's sizes are affected, or none.** Ticking one in the correction's
+  own form answers it too. For a correction in all sizes, it asks whether the pattern is affected, and
+  only while one of those editions isn't "Faulty".
+- **If it's affected,** the mistake counts as seen in those editions, so each that prints an affected
+  size is "Faulty". It passes down the tree as ever, even to another pattern's edition that's guessed to
+  be copied from one of them. Those who've heard it aren't told again, and a slip that lists it isn't
+  flagged. If it isn't affected, its editions stand as the tree has them.
+- A chart that was already shared in an older book brings no new question, and its editions stand as
+  they did.
 - **Taking a chart off a pattern asks first** if that would spare an edition that's "Faulty" or
   "To check" for a standing correction, and names those editions and corrections. It's refused if
   the mistake began there, or the correction names that pattern's sizes. Charts can't be renamed, so
@@ -217,10 +226,13 @@ several of them share.
 - **Adding an edition** changes how no earlier one stands. It's marked as right for no correction that
   she didn't tick.
 - **Nothing is left "To check" without a question.** While a correction stands, she's asked about each such
-  edition, about one that it was copied from, or about the sizes of one of its patterns. Either answer
-  about a translation settles it. An answer about sizes adds just those, and ends just that question.
-- **Giving a pattern a chart doesn't assume that its sizes are safe.** When that's saved, none of its
-  editions that inherit a mistake in the chart is "Other sizes".
+  edition, about one that it was copied from, or about one of its patterns. Either answer about a
+  translation settles it. An answer about a pattern adds just those sizes, and ends just that question.
+- **Giving a pattern a chart spares no edition by a guess.** When that's saved, each of its editions that
+  gains the chart is "Faulty" or "To check" for every standing correction to it, unless she had marked
+  that edition as right. None of its editions that inherit the mistake is "Other sizes". If she answers
+  the desk that it's affected, each one that was waiting on a guess is "Faulty" if it prints an affected
+  size, and no mark of hers changes.
 - **A guessed source** prints that part, and was recorded earlier. It was also published by then, unless
   it's the oldest that there is, or the edition already copies something else from it.
 - **An edit is saved as typed,** and changes no other pattern, and other editions only in their charts. That
@@ -259,8 +271,8 @@ several of them share.
   through a chain, and whose mistake is in one of the reader's copies.
 - **A reversal,** which changes a correction back as she withdraws it, makes faulty exactly the editions
   that were "Fixed". It swaps the wrong and the right wording in every language, and replaces nothing. For a
-  correction that stands, it's refused exactly while a translation is "To check" or a pattern's sizes are
-  unanswered.
+  correction that stands, it's refused exactly while a translation is "To check" or the desk is asking
+  about a pattern.
 - **No change takes back what's settled.** A withdrawn correction never stands again. One that has gone
   out stays in the book, with its wording, its sizes and its settled translations. It can gain sizes only
   of a pattern that it was asking about. A buyer who stays at one address keeps the record of every notice,

@@ -213,7 +213,12 @@ view Reach(id: CorrectionId?, draft: CorrectionDraft) {
   var today = state.today()
 
   typed = draft.so_far(state.catalog, @today) else return
-  correction = if saved(id) is some(was) { correcting.with_history(typed, was) } else { typed }
+  correction = if saved(id) is some(was) {
+    correcting.as_amended(state.catalog, typed, was)
+  } else {
+    typed
+  }
+
   editions = tally.faulty_editions(state.book, correction)
   holders = state.book.buyers.count((_, buyer) => editions.any(edition => buyer.owns(edition)))
 

@@ -17,7 +17,9 @@ pub view EditionForm(initial: EditionDraft, on.close) {
   // A box that started ticked is for the language that the form opened with.
   fn set_language(typed: Text) {
     @draft.language = typed
-    if @edition.language != initial.language { @draft.fixes.retain(id => not initial.fixes.has(id)) }
+    if @edition.language != initial.language {
+      @draft.fixes.retain(id => not initial.fixes.has(id))
+    }
   }
 
   fn submit() {
@@ -151,7 +153,7 @@ view Fixes(edit draft: EditionDraft) {
           on.toggle={toggle(edit @draft.fixes, id)}
         >
           "No. {id}, {describe.heading(state.catalog, state.book.corrections[id])}"
-          if standing == :unchecked {
+          if standing is :unchecked | :source_unknown {
             <small class="muted">" (its source doesn't settle this)"</small>
           }
         </Tick>

@@ -20,5 +20,5 @@
 
 .faulty { color: white; background: var(--madder); }
 .fixed { color: white; background: var(--moss); }
-.unchecked, .sizes_unknown { color: #3b2a05; background: var(--gorse); }
+.unchecked, .sizes_unknown, .source_unknown { color: #3b2a05; background: var(--gorse); }
 .clear { background: none; }

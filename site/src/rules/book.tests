@@ -62,6 +62,8 @@ data Printed {
   is_german: Bool = false,
   has_large: Bool = true,
   pages: Map<Int, Page> = Map(),
+  // The mistakes for which its page is only a guess.
+  guesses: List<Int> = [],
   shelf: List<List<Int>> = [],
   printed: List<Said>? = none,
 }
@@ -71,6 +73,8 @@ data Mistake {
   // The mistake is in just the large size of these garments, or else in every size.
   large_of: List<Garment>,
   awaits_yoke: Bool = false,
+  // The editions that were given its chart afterward.
+  late: List<Int> = [],
   replaces: Int? = none,
   origin: Int,
   marks: Map<Int, Finding> = Map(),
@@ -120,7 +124,7 @@ fn Model.printings(self, section: Section) -> List<Int> {
 // Prints every edition again, oldest first, with what's now known.
 fn Model.reprint(edit self) {
   for edition in range_of(@editions) {
-    var pages = Map<Int, Page>()
+    var pages = Map<Int, Page>(), guesses = List<Int>()
     for number, it in @mistakes {
       source = @editions[edition].sources.get(it.section) else continue
       if source is some(from) and @editions[from].pages.get(number) is some(page) {
@@ -130,9 +134,13 @@ fn Model.reprint(edit self) {
 
       if it.marks.get(edition) == :is_right and pages.has(number) { pages[number] = :mended }
       if it.marks.get(edition) == :has_mistake or it.origin == edition { pages[number] = :wrong }
+
+      is_guess =
+        it.late.has(edition) or (source is some(from) and @editions[from].guesses.has(number))
+      if is_guess and not it.marks.has(edition) and it.origin != edition { guesses.push(number) }
     }
 
-    @editions[edition].pages = pages
+    (@editions[edition].pages, @editions[edition].guesses) = (pages, guesses)
   }
 }
 
@@ -142,10 +150,14 @@ fn Printed.has_large_of(self, garment: Garment) -> Bool {
 
 fn Model.standing(self, number: Int, edition: Int) -> Standing {
   printed = @editions[edition]
-  page = printed.pages.get(number) else return :clear
   it = @mistakes[number]
+  is_open = it.awaits_yoke and printed.sources.has(:words(:yoke))
+  if is_open and printed.guesses.has(number) and printed.pages.get(number) != :wrong {
+    return :source_unknown
+  }
+
+  page = printed.pages.get(number) else return :clear
   if not it.large_of.is_empty() and not it.large_of.any(garment => printed.has_large_of(garment)) {
-    is_open = it.awaits_yoke and printed.sources.has(:words(:yoke))
     return if is_open and page == :wrong { :sizes_unknown } else { :other_sizes }
   }
 
@@ -234,6 +246,14 @@ fn Model.questions(self, number: Int) -> List<Int> {
   unchecked.filter(edition => not unchecked.has(@editions[edition].sources[section] else -1))
 }
 
+fn Model.asks_about_yoke(self, number: Int) -> Bool {
+  it = @mistakes[number]
+  it.awaits_yoke
+    and not it.is_withdrawn
+    and (not it.large_of.is_empty()
+      or range_of(@editions).any(edition => @standing(number, edition) == :source_unknown))
+}
+
 // What was seen of the change is seen of its reversal, the other way round.
 fn Model.change_back(edit self, number: Int) {
   it = copy @mistakes[number]
@@ -247,7 +267,15 @@ fn Model.change_back(edit self, number: Int) {
     if @editions[edition].pages.get(number) == :wrong { marks[edition] = :is_right }
   }
 
-  @mistakes.push(Mistake { ..it, origin: changed[0], marks, is_withdrawn: false, replaces: none })
+  @mistakes.push(Mistake {
+    ..it,
+    awaits_yoke: false,
+    late: [],
+    origin: changed[0],
+    marks,
+    is_withdrawn: false,
+    replaces: none,
+  })
 }
 
 // Every edition here comes out on one day, so a title's latest is the one recorded last.
@@ -303,7 +331,8 @@ fn Model.take_step(edit self, step: Step) {
       if fix is some(pick) {
         number = pick % @mistakes.size
         if not @mistakes[number].is_withdrawn
-            and @standing(number, count) is :faulty | :unchecked | :sizes_unknown {
+            and @standing(number, count) is :faulty | :unchecked | :sizes_unknown
+              | :source_unknown {
           @mistakes[number].marks[count] = :is_right
         }
       }
@@ -338,9 +367,7 @@ fn Model.take_step(edit self, step: Step) {
     }
     :withdraw(pick, changes_back) => {
       number = pick % @mistakes.size
-      if changes_back and (@mistakes[number].awaits_yoke or not @questions(number).is_empty()) {
-        return
-      }
+      if changes_back and (@asks_about_yoke(number) or not @questions(number).is_empty()) { return }
 
       if changes_back and not @mistakes[number].is_withdrawn { @change_back(number) }
       @mistakes[number].is_withdrawn = true
@@ -404,8 +431,9 @@ fn Model.take_step(edit self, step: Step) {
     :mark_all => for person in Person.all { @mark(person, []) }
     :share_tree => if not @is_tree_shared {
       @is_tree_shared = true
+      late = range_of(@editions).filter(it => not @editions[it].sources.has(:tree))
       for edit it in @mistakes {
-        it.awaits_yoke = it.section == :tree and not it.large_of.is_empty()
+        if it.section == :tree { (it.awaits_yoke, it.late) = (true, late) }
       }
 
       // The first yoke takes it from where it took the star, and the rest along with the yoke.
@@ -414,8 +442,15 @@ fn Model.take_step(edit self, step: Step) {
       }
     }
     :answer_sizes(pick, has_large) => {
-      edit it = @mistakes[pick % @mistakes.size]
-      if it.awaits_yoke and has_large { it.large_of.push(:yoke) }
+      number = pick % @mistakes.size
+      guessed = @printings(:words(:yoke)).filter(edition => @editions[edition].guesses.has(number))
+      firsts = guessed.filter(edition => not guessed.has(@editions[edition].sources[:tree] else -1))
+      edit it = @mistakes[number]
+      if it.awaits_yoke and has_large {
+        if not it.large_of.is_empty() { it.large_of.push(:yoke) }
+        for edition in firsts { it.marks[edition] = :has_mistake }
+      }
+
       it.awaits_yoke = false
     }
     :reissue(pick, leaves_english, leaves_german) => {
@@ -652,7 +687,7 @@ fn compare(book: Book, model: Model) {
     expect reissuing.candidates(book.catalog, correction).map(it => Int(it) - 1)
       == model.to_reissue(number)
     expect tally.size_checks(book).count(it => it.correction == id)
-      == if model.mistakes[number].awaits_yoke and not correction.is_withdrawn() { 1 } else { 0 }
+      == if model.asks_about_yoke(number) { 1 } else { 0 }
   }
 
   drafts = notices.drafts(book)
@@ -752,6 +787,25 @@ test "a chart that's shared later agrees with the model, whatever comes before t
   set_time_limit(2m)
   before: List<Step> = [:find(:tree, 0, :hat, none), :sell(:bo, 3, false), :share_tree]
   _ = play(before + steps + [:answer_sizes(2, has_large), :mark_all])
+}
+
+// The yoke is guessed to have its tree from the hat's third edition, which is clear, fixed or
+// faulty.
+test "a guessed source agrees with the model, whatever comes before the answer" (
+  origin: Pick,
+  large_of: Garment?,
+  seen: Finding?,
+  steps: List<Step>,
+  has_large: Bool,
+) {
+  set_time_limit(2m)
+  before: List<Step> = [
+    :find(:tree, origin, large_of, none),
+    :mark(2, 2, seen),
+    :sell(:bo, 3, false),
+    :share_tree,
+  ]
+  _ = play(before + steps + [:answer_sizes(2, has_large), :mark(2, 2, :is_right)])
 }
 
 test "a replacement agrees with the model, wherever it began and whatever follows" (

@@ -7,7 +7,7 @@ import ./settled { honors, is_out, is_out_in }
 import ./trace
 import ./trace_claims {
   differs_only_at, fix_has_a_start, fix_stops_at_translation, mirror_follows_the_fix,
-  mirrored_finding, mirrors,
+  mirrored_finding, mirrors, prints_affected_size, sightings_reach, sizes_change_no_text,
 }
 
 // Whether the rest of the book is as it was, apart from one correction.
@@ -63,7 +63,10 @@ pub fn amend(edit book: Book, id: CorrectionId, amended: Correction) {
   claim succeeds == honors(old book, id, amended)
   claim if fails { identical(book, old book) }
   claim if succeeds {
-    identical(book.corrections.get(id), some(with_history(amended, (old book).corrections[id])))
+    identical(
+      book.corrections.get(id),
+      some(as_amended(book.catalog, amended, (old book).corrections[id])),
+    )
   }
 
   claim changes_only(old book, book, id)
@@ -81,14 +84,71 @@ pub fn amend(edit book: Book, id: CorrectionId, amended: Correction) {
     fail Refusal { reason: "No. {id} has gone out. Withdraw it, and record a new correction." }
   }
 
-  book.corrections[id] = with_history(amended, was)
+  book.corrections[id] = as_amended(book.catalog, amended, was)
+}
+
+// Ticking one of a pattern's sizes answers the question about that pattern.
+pub fn as_amended(catalog: Catalog, amended: Correction, was: Correction) -> Correction {
+  answered = was.unanswered.filter(pattern => amended.sizes.any(size => size.pattern == pattern))
+  with_affected(catalog, with_history(amended, was), answered)
+}
+
+// The designer's word that these patterns are affected overrules any guess about their editions.
+fn with_affected(catalog: Catalog, correction: Correction, patterns: [PatternId]) -> Correction {
+  claim identical(result, Correction { ..correction, findings: result.findings })
+  claim every id: EditionId {
+    if is_guessed_in(catalog, correction, patterns, id) {
+      trace.text_standing(catalog, result, id) == :faulty
+    } else {
+      result.findings.get(id) == correction.findings.get(id)
+    }
+  }
+
+  guessed = catalog.printings(correction.part)
+    .filter(id => is_guessed_in(catalog, correction, patterns, id))
+
+  // A copy of one of them is left to inherit it, so that it follows what she later finds there.
+  firsts = guessed.filter(
+    id => not (catalog.source_of(id, correction.part) is some(source) and guessed.has(source))
+  )
+  var marked = copy correction
+  for at, id in firsts {
+    invariant identical(marked, Correction { ..correction, findings: marked.findings })
+    invariant every other: EditionId {
+      marked.findings.get(other)
+        == if firsts[..at].has(other) {
+          some(Finding.has_mistake)
+        } else {
+          correction.findings.get(other)
+        }
+    }
+
+    marked.findings[id] = :has_mistake
+  }
+
+  prove every id in guessed { trace.text_standing(catalog, marked, id) == :faulty } by {
+    sightings_reach(catalog, marked, guessed, id)
+  }
+
+  marked
+}
+
+fn is_guessed_in(
+  catalog: Catalog,
+  correction: Correction,
+  patterns: [PatternId],
+  id: EditionId,
+) -> Bool {
+  patterns.any(pattern => catalog.prints(id, :words(pattern)))
+    and trace.rests_on_a_guess(catalog, correction, id)
 }
 
 // What was seen in each edition still holds, unless the correction is now about another part.
-pub fn with_history(amended: Correction, was: Correction) -> Correction {
+fn with_history(amended: Correction, was: Correction) -> Correction {
   claim identical(result, Correction {
     ..amended,
     unanswered: result.unanswered,
+    guessed: if amended.part == was.part { was.guessed } else { [] },
     findings: result.findings,
     recorded: was.recorded,
     withdrawal: was.withdrawal,
@@ -99,23 +159,27 @@ pub fn with_history(amended: Correction, was: Correction) -> Correction {
       == if amended.part == was.part and id != amended.origin { was.findings.get(id) } else { none }
   }
 
-  // A question about a pattern's sizes stays until one of them is ticked, or all of them are meant.
+  // A pattern stays unanswered until one of its sizes is ticked.
   claim every pattern: PatternId {
     result.unanswered.has(pattern)
       == (was.unanswered.has(pattern)
         and amended.part == was.part
-        and not amended.sizes.is_empty()
         and every size in amended.sizes { size.pattern != pattern })
   }
 
   unanswered = was.unanswered.filter(
-    pattern => amended.part == was.part
-      and not amended.sizes.is_empty()
-      and amended.sizes.all(size => size.pattern != pattern)
+    pattern => amended.part == was.part and amended.sizes.all(size => size.pattern != pattern)
   )
   var findings = if amended.part == was.part { was.findings } else { Map() }
   findings.swap_remove(amended.origin)
-  Correction { ..amended, unanswered, findings, recorded: was.recorded, withdrawal: was.withdrawal }
+  Correction {
+    ..amended,
+    unanswered,
+    guessed: if amended.part == was.part { was.guessed } else { [] },
+    findings,
+    recorded: was.recorded,
+    withdrawal: was.withdrawal,
+  }
 }
 
 pub fn remove(edit book: Book, id: CorrectionId) {
@@ -159,8 +223,8 @@ pub fn set_finding(edit book: Book, id: CorrectionId, edition: EditionId, findin
 
   if finding == :is_right {
     prove every other: EditionId {
-      if trace.text_standing(book.catalog, correction, other) == :fixed
-          and trace.text_standing(book.catalog, before, other) != :fixed {
+      if trace.standing(book.catalog, correction, other) == :fixed
+          and trace.standing(book.catalog, before, other) != :fixed {
         book.catalog.share_language(edition, other)
       }
     } by {
@@ -171,33 +235,73 @@ pub fn set_finding(edit book: Book, id: CorrectionId, edition: EditionId, findin
   book.corrections[id] = correction
 }
 
-// Says which sizes of a pattern that shared the chart later are affected, which may be none.
+// Says which sizes of a pattern that shared the chart later are affected, which may be none. A
+// correction that's in every size stays so.
 pub fn answer_sizes(edit book: Book, id: CorrectionId, pattern: PatternId, names: [Text]) {
-  claim succeeds
-    == ((old book).corrections.get(id) is some(was)
-      and was.unanswered.has(pattern)
-      and not was.sizes.is_empty())
+  claim succeeds == ((old book).corrections.get(id) is some(was) and was.unanswered.has(pattern))
   claim if fails { identical(book, old book) }
   claim changes_only(old book, book, id)
   claim if succeeds {
     (was, now) = ((old book).corrections[id], book.corrections[id])
-    identical(now, Correction { ..was, sizes: now.sizes, unanswered: now.unanswered })
+    identical(now, Correction {
+      ..was,
+      sizes: now.sizes,
+      unanswered: now.unanswered,
+      findings: now.findings,
+    })
       and (every size: PatternSize {
         now.sizes.has(size)
-          == (was.sizes.has(size) or (size.pattern == pattern and names.has(size.name)))
+          == (was.sizes.has(size)
+            or (not was.sizes.is_empty() and size.pattern == pattern and names.has(size.name)))
       })
       and every other: PatternId {
         now.unanswered.has(other) == (was.unanswered.has(other) and other != pattern)
       }
   }
 
-  var correction = copy existing(book, id)
-  if not correction.unanswered.has(pattern) or correction.sizes.is_empty() {
-    fail Refusal { reason: "Those sizes have already been given." }
+  // If the pattern is affected, so is each of its editions that was waiting and prints such a size.
+  claim if succeeds and not names.is_empty() {
+    (was, now) = ((old book).corrections[id], book.corrections[id])
+    every edition: EditionId {
+      if book.catalog.prints(edition, :words(pattern))
+          and trace.standing(book.catalog, was, edition) == :source_unknown
+          and prints_affected_size(book.catalog, now, edition) {
+        trace.standing(book.catalog, now, edition) == :faulty
+      }
+    }
   }
 
-  correction.sizes += names.map(name => PatternSize { pattern, name })
+  // Only a guess about that pattern is overruled, and never what she saw.
+  claim if succeeds {
+    (was, now) = ((old book).corrections[id], book.corrections[id])
+    every edition: EditionId {
+      now.findings.get(edition) == was.findings.get(edition)
+        or (not names.is_empty() and is_guessed_in(book.catalog, was, [pattern], edition))
+    }
+  }
+
+  was = copy existing(book, id)
+  if not was.unanswered.has(pattern) { fail Refusal { reason: "That has already been answered." } }
+
+  var correction = if names.is_empty() {
+    copy was
+  } else {
+    with_affected(book.catalog, was, [pattern])
+  }
+
+  spec marked = correction
+  if not was.sizes.is_empty() {
+    correction.sizes += names.map(name => PatternSize { pattern, name })
+  }
+
   correction.unanswered.retain(other => other != pattern)
+  prove every edition: EditionId {
+    trace.text_standing(book.catalog, correction, edition)
+      == trace.text_standing(book.catalog, marked, edition)
+  } by {
+    sizes_change_no_text(book.catalog, marked, correction, edition)
+  }
+
   book.corrections[id] = correction
 }
 
@@ -224,7 +328,7 @@ pub fn withdraw_and_reverse(edit book: Book, id: CorrectionId, withdrawal: Withd
   claim succeeds
     == ((old book).corrections.get(id) is some(was)
       and was.withdrawal is none
-      and was.unanswered.is_empty()
+      and trace.questions(book.catalog, was).is_empty()
       and every edition: EditionId { trace.standing(book.catalog, was, edition) != :unchecked })
   claim if succeeds {
     was = (old book).corrections[id]
@@ -245,11 +349,16 @@ pub fn withdraw_and_reverse(edit book: Book, id: CorrectionId, withdrawal: Withd
     fail Refusal { reason: "Check {book.catalog.edition(unchecked).name()} first." }
   }
 
-  // The reversal is about the same sizes.
-  if correction.unanswered.first() is some(pattern) {
-    fail Refusal {
-      reason: "Say which sizes of {book.catalog.pattern(pattern).name} are affected first.",
+  // The reversal is about the same sizes, and goes by the same sources.
+  if trace.questions(book.catalog, correction).first() is some(pattern) {
+    name = book.catalog.pattern(pattern).name
+    what = if correction.sizes.is_empty() {
+      "whether {name} is"
+    } else {
+      "which sizes of {name} are"
     }
+
+    fail Refusal { reason: "Say {what} affected first." }
   }
 
   number = next_id(book)
@@ -261,7 +370,7 @@ pub fn withdraw_and_reverse(edit book: Book, id: CorrectionId, withdrawal: Withd
 
 // An edition that prints none of the sizes has no change to take back.
 spec fn may_have_the_change(catalog: Catalog, correction: Correction, id: EditionId) -> Bool {
-  trace.standing(catalog, correction, id) is :fixed | :unchecked
+  trace.traced_standing(catalog, correction, id) is :fixed | :unchecked
 }
 
 // If a correction was wrong, so is each edition that printed it. This is the correction that
@@ -309,13 +418,15 @@ pub fn reversal(catalog: Catalog, correction: Correction, today: Date) -> Correc
   }
 
   changed = printings.first_where(
-    id => trace.standing(catalog, correction, id) is :fixed | :unchecked
+    id => trace.traced_standing(catalog, correction, id) is :fixed | :unchecked
   ) else return none
   proof fix_has_a_start(catalog, correction, changed)
   origin = try findings.keys().first_where(id => findings[id] == :has_mistake)
   findings.swap_remove(origin)
   back = Correction {
     ..correction,
+    unanswered: [],
+    guessed: [],
     origin,
     findings,
     wording: reversed(correction.wording),

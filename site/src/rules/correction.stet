@@ -18,9 +18,11 @@ pub data Correction is Json {
   part: Part,
   // If there are none, the mistake is in every size.
   sizes: List<PatternSize> = [],
-  // The patterns that were noted as sharing its chart after those sizes were chosen, until the
-  // designer says which of theirs are affected.
+  // The patterns that were given its chart after it was recorded, until the designer says whether
+  // they're affected.
   unanswered: List<PatternId> = [],
+  // The editions that gained the chart in that way, whose source for it was guessed.
+  guessed: List<EditionId> = [],
   // The edition in which the mistake first appeared.
   origin: EditionId,
   findings: Map<EditionId, Finding> = Map(),

@@ -111,7 +111,7 @@ pub fn EditionDraft.inherited(self, book: Book) -> List<(CorrectionId, Standing)
   book.corrections
     .filter((_, correction) => not correction.is_withdrawn())
     .map((number, correction) => (number, trace.standing(catalog, correction, id)))
-    .filter(((_, standing)) => standing is :faulty | :unchecked | :sizes_unknown)
+    .filter(((_, standing)) => standing is :faulty | :unchecked | :sizes_unknown | :source_unknown)
 }
 
 pub fn EditionDraft.save(self, edit book: Book) {

@@ -52,6 +52,7 @@ spec fn is_whole_edition(catalog: Catalog, edition: Edition) -> Bool {
 spec fn is_whole_correction(catalog: Catalog, correction: Correction) -> Bool {
   catalog.prints(correction.origin, correction.part)
     and (every edition, _ in correction.findings { catalog.editions.has(edition) })
+    and (every edition in correction.guessed { catalog.editions.has(edition) })
     and has_sizes(catalog, correction.sizes)
     and (every pattern in correction.unanswered {
       catalog.patterns_with(correction.part).has(pattern)
@@ -202,7 +203,8 @@ fn verify_correction(catalog: Catalog, id: CorrectionId, correction: Correction)
   }
 
   // The next edition to be added could take the same id, and would then seem to have been checked.
-  if not correction.findings.all((edition, _) => catalog.editions.has(edition)) {
+  if not correction.findings.all((edition, _) => catalog.editions.has(edition))
+      or not correction.guessed.all(edition => catalog.editions.has(edition)) {
     fail Refusal { reason: "That edition has been removed." }
   }
 

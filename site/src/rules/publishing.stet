@@ -20,18 +20,22 @@ pub spec fn changes_only(before: Book, after: Book, edition: EditionId) -> Bool 
     }
 }
 
-// Whether nothing has changed but the catalog, and which corrections ask about one pattern's sizes.
+// Whether nothing has changed but the catalog, and what the corrections ask about one pattern.
 spec fn changes_only_questions(before: Book, after: Book, pattern: PatternId) -> Bool {
   identical(after, Book { ..before, catalog: after.catalog, corrections: after.corrections })
     and (every number: CorrectionId {
       after.corrections.has(number) == before.corrections.has(number)
     })
     and every number, was in before.corrections {
-      after.corrections.get(number) is some(now)
-        and identical(now, Correction { ..was, unanswered: now.unanswered })
-        and every other: PatternId {
-          other == pattern or now.unanswered.has(other) == was.unanswered.has(other)
-        }
+      after.corrections.get(number) is some(now) and asks_only_about(was, now, pattern)
+    }
+}
+
+spec fn asks_only_about(was: Correction, now: Correction, pattern: PatternId) -> Bool {
+  identical(now, Correction { ..was, unanswered: now.unanswered, guessed: now.guessed })
+    and (every edition in was.guessed { now.guessed.has(edition) })
+    and every other: PatternId {
+      other == pattern or now.unanswered.has(other) == was.unanswered.has(other)
     }
 }
 
@@ -138,20 +142,41 @@ fn put_pattern(edit book: Book, id: PatternId?, pattern: Pattern) {
   number = id else before.next_pattern_id()
   book.catalog.patterns[number] = Pattern { ..pattern, sizes }
   relink_charts(edit book.catalog, before)
-  had = before.patterns.get(number)?.charts else []
   for _, edit correction in book.corrections {
-    ask_about_sizes(edit correction, number, had, pattern.charts)
+    correction = asking(correction, number, before, book.catalog)
   }
 }
 
-// A correction that names sizes has a question for a pattern that gains its chart, and none for one
-// that hasn't got it.
-fn ask_about_sizes(edit correction: Correction, id: PatternId, had: [Text], has: [Text]) {
-  if correction.part is :chart(name) and has.has(name) {
-    if not had.has(name) and not correction.sizes.is_empty() { correction.unanswered.push(id) }
-  } else {
-    correction.unanswered.retain(other => other != id)
+// A correction has a question for a pattern that gains its chart, and none for one that hasn't got
+// it.
+fn asking(correction: Correction, id: PatternId, before: Catalog, after: Catalog) -> Correction {
+  claim asks_only_about(correction, result, id)
+  claim if after.patterns.get(id) is some(pattern) and gains(before, id, pattern, correction.part) {
+    (correction.sizes.is_empty() or result.unanswered.has(id)) and every edition: EditionId {
+      if after.prints(edition, :words(id))
+          and after.prints(edition, correction.part)
+          and not before.prints(edition, correction.part) {
+        result.guessed.has(edition) and result.unanswered.has(id)
+      }
+    }
   }
+
+  var asked = copy correction
+  if not has_chart(after, id, correction.part) {
+    asked.unanswered.retain(other => other != id)
+  } else if not has_chart(before, id, correction.part) {
+    asked.guessed += after.printings(correction.part)
+      .filter(it => not before.prints(it, correction.part) and not correction.guessed.has(it))
+    if not correction.sizes.is_empty() or asked.guessed.any(it => after.prints(it, :words(id))) {
+      asked.unanswered.push(id)
+    }
+  }
+
+  asked
+}
+
+fn has_chart(catalog: Catalog, id: PatternId, part: Part) -> Bool {
+  part is :chart(name) and catalog.patterns.get(id) is some(pattern) and pattern.charts.has(name)
 }
 
 pub fn remove_pattern(edit book: Book, id: PatternId) {
@@ -247,7 +272,21 @@ pub fn change_edition(edit book: Book, id: EditionId, edition: Edition) {
 }
 
 pub fn remove_edition(edit book: Book, id: EditionId) {
-  claim changes_only(Book { ..old book, outbox: book.outbox, products: book.products }, book, id)
+  claim identical(book, Book {
+    ..old book,
+    catalog: book.catalog,
+    corrections: book.corrections,
+    outbox: book.outbox,
+    products: book.products,
+  })
+
+  claim book.corrections.size == (old book).corrections.size
+  claim every number, was in old book.corrections {
+    book.corrections.get(number) is some(now)
+      and identical(now, Correction { ..was, findings: now.findings, guessed: now.guessed })
+      and differs_only_at(was, now, id)
+  }
+
   claim identical(book.outbox.letters, (old book).outbox.letters)
 
   // A product that was linked to it is asked for again, and any other keeps its link.
@@ -260,7 +299,11 @@ pub fn remove_edition(edit book: Book, id: EditionId) {
 
   book.catalog.editions.retain((other, _) => other != id)
   book.outbox.slips.swap_remove(id)
-  for _, edit correction in book.corrections { correction.findings.swap_remove(id) }
+  for _, edit correction in book.corrections {
+    correction.findings.swap_remove(id)
+    correction.guessed.retain(other => other != id)
+  }
+
   for _, edit link in book.products {
     if link.target == Target.edition(id) { link.target = none }
   }

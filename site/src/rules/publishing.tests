@@ -1,7 +1,10 @@
+import json
+import ./backup
 import ./catalog { PatternSize }
 import ./correcting
 import ./correction { Withdrawal }
 import ./correction_draft { CorrectionDraft }
+import ./edition_draft { EditionDraft }
 import ./example
 import ./fixtures { add_buyer, day, edition, hat, hat_book, mistake, star }
 import ./links { revise }
@@ -228,4 +231,75 @@ test "taking a chart off needs agreeing to for each edition that's to check, unl
   }
 
   expect book.corrections[rowan].unanswered.is_empty()
+}
+
+const kep = PatternId(1)
+
+// No. 5 began in the yoke, and the kep, which is older, is given its chart afterward.
+fn book_with_keps_to_check(sizes: [PatternSize] = []) -> Book {
+  var book = example.book()
+  book.corrections[rowan] = Correction { ..mistake(:chart("Rowan tree"), 3), sizes: sizes.list() }
+  var pattern = copy book.catalog.pattern(kep)
+  pattern.charts.push("Rowan tree")
+  revise(edit book, it => save_pattern(edit it, kep, pattern))
+  book
+}
+
+fn kep_standings(book: Book) -> List<trace.Standing> {
+  [1, 2, 6, 7].map(it => standing(book.catalog, book.corrections[rowan], EditionId(it))).list()
+}
+
+test "ticking a size in the correction's own form overrules the guess too" {
+  var book = book_with_keps_to_check(sizes: [PatternSize { pattern: PatternId(2), name: "XL" }])
+  var draft = CorrectionDraft.of(book.corrections[rowan])
+  correcting.amend(edit book, rowan, draft.finish(book.catalog, day))
+  expect kep_standings(book).all(it => it == :source_unknown)
+
+  draft.sizes.push(PatternSize { pattern: kep, name: "Adult" })
+  correcting.amend(edit book, rowan, draft.finish(book.catalog, day))
+  expect kep_standings(book).all(it => it == :faulty) and tally.size_checks(book).is_empty()
+}
+
+test "an answer leaves an edition that she has looked at, and a copy made meanwhile follows it" {
+  var book = book_with_keps_to_check()
+  correcting.set_finding(edit book, rowan, EditionId(2), :is_right)
+  EditionDraft {
+    ..EditionDraft.following(EditionId(6), book.catalog.edition(EditionId(6)), day),
+    label: "third",
+  }.save(edit book)
+
+  expect standing(book.catalog, book.corrections[rowan], EditionId(9)) == :source_unknown
+
+  correcting.answer_sizes(edit book, rowan, kep, ["Adult"])
+  expect kep_standings(book) == [:faulty, :fixed, :faulty, :faulty]
+  expect standing(book.catalog, book.corrections[rowan], EditionId(9)) == :faulty
+}
+
+test "an edition that was faulty by a guess is to check once its guessed source turns out right" {
+  var book = example.book()
+  chart_mistake = CorrectionId(2)
+  give_the_hap(edit book, ["Peerie star"])
+  expect hap_standing(book, id: chart_mistake) == :faulty and tally.size_checks(book).is_empty()
+
+  correcting.set_finding(edit book, chart_mistake, EditionId(3), :is_right)
+  correcting.set_finding(edit book, chart_mistake, EditionId(7), :is_right)
+  expect hap_standing(book, id: chart_mistake) == :source_unknown
+  expect correcting.withdraw_and_reverse(edit book, chart_mistake, Withdrawal {
+    date: day,
+    reason: "",
+  }) fails Refusal { reason: "Say whether Simmer Dim Hap is affected first." }
+}
+
+test "an edition that's waiting can be removed, and the next doesn't take its place" {
+  var book = book_with_keps_to_check()
+  book.buyers.clear()
+  revise(edit book, it => remove_edition(edit it, EditionId(7)))
+  expect book.corrections[rowan].guessed == [1, 2, 6].map(it => EditionId(it))
+}
+
+test "a book from before guesses were kept stands as it did" {
+  var book = book_with_keps_to_check(sizes: [PatternSize { pattern: PatternId(2), name: "XL" }])
+  text = json.encode(book).replace(`"guessed":[1,2,6,7],`, "").replace(`"guessed":[],`, "")
+  book = backup.read(text) else panic("an older book is read")
+  expect not text.contains("guessed") and kep_standings(book).all(it => it == :clear)
 }

@@ -68,7 +68,8 @@ pub fn Reissue.offered(catalog: Catalog, correction: Correction, today: Date) ->
         and catalog.editions[id].language == catalog.editions.get(correction.origin)?.language)
   }
 
-  ticked = candidates(catalog, correction).filter(id => catalog.share_language(correction.origin, id))
+  ticked =
+    candidates(catalog, correction).filter(id => catalog.share_language(correction.origin, id))
   Reissue { published: today, ticked }
 }
 

@@ -131,7 +131,8 @@ pub proof fn same_standings_owe_the_same(
 }
 
 // Whether `id` is "Fixed" for one correction, and stands with every other as `source` did.
-// links.stet refuses a book in which something was seen in an edition that isn't there yet.
+// links.stet refuses a book in which something was seen or guessed of an edition that isn't there
+// yet.
 pub spec fn fixes_just(
   before: Book,
   after: Book,
@@ -140,7 +141,7 @@ pub spec fn fixes_just(
   id: EditionId,
 ) -> Bool {
   every number, was in before.corrections {
-    if was.finding_in(id) is none {
+    if was.finding_in(id) is none and not was.guessed.has(id) {
       standing(after.catalog, after.corrections[number], id)
         == if number == fixed { Standing.fixed } else { standing(before.catalog, was, source) }
     }
@@ -156,7 +157,7 @@ pub proof fn copy_stands_like_its_source(
 ) {
   require catalog.editions.has(source) and catalog.editions.has(id)
   require follows(reissue, source, catalog.editions[source], catalog.editions[id])
-  claim if correction.finding_in(id) is none {
+  claim if correction.finding_in(id) is none and not correction.guessed.has(id) {
     standing(catalog, correction, id) == standing(catalog, correction, source)
   }
 
@@ -193,7 +194,7 @@ pub proof fn reissue_fixes_just_one(
   trace_is_exact(before.catalog, before.corrections[fixed], source)
   prove identical(after.catalog.editions.get(source), before.catalog.editions.get(source))
   prove every number, was in before.corrections {
-    if was.finding_in(id) is none {
+    if was.finding_in(id) is none and not was.guessed.has(id) {
       standing(after.catalog, after.corrections[number], id)
         == if number == fixed { Standing.fixed } else { standing(before.catalog, was, source) }
     }

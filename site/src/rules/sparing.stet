@@ -12,16 +12,16 @@ pub spec fn is_spared(before: Book, after: Book, it: Spared) -> Bool {
   now = after.corrections.get(it.correction) else return false
   was.withdrawal is none and match standing(before.catalog, was, it.edition) {
     :faulty => standing(after.catalog, now, it.edition) != :faulty
-    :unchecked | :sizes_unknown =>
+    :unchecked | :sizes_unknown | :source_unknown =>
       standing(after.catalog, now, it.edition) is :clear | :fixed | :other_sizes
     :clear | :fixed | :other_sizes => false
   }
 }
 
 table concern(found: Standing) -> Int {
-  :faulty                          => 2
-  :unchecked or :sizes_unknown     => 1
-  :clear or :fixed or :other_sizes => 0
+  :faulty                                         => 2
+  :unchecked or :sizes_unknown or :source_unknown => 1
+  :clear or :fixed or :other_sizes                => 0
 }
 
 pub fn between(before: Book, after: Book) -> List<Spared> {

@@ -103,19 +103,24 @@ pub proof fn nobody_is_overlooked(book: Book, buyer: Buyer, id: CorrectionId, ed
   claim buyer.knows(:correction(id))
     or notices.owed(book, buyer).has(:correction(id))
     or is_asked_about(book, id, edition)
+    or has_pattern_asked_about(book, id, edition)
 
   standings_are_exact(book.catalog, book.corrections[id], edition)
+  if trace.standing(book.catalog, book.corrections[id], edition) == :source_unknown {
+    unanswered_edition_is_asked_about(book, id, edition)
+  }
+
   if trace.standing(book.catalog, book.corrections[id], edition) == :unchecked {
     unchecked_edition_is_asked_about(book, id, edition)
   }
 }
 
-// A pattern that was noted as sharing a chart after a correction to that chart had named its sizes.
+// A pattern that was noted as sharing a chart after a correction to that chart was recorded.
 pub data SizeCheck { correction: CorrectionId, pattern: PatternId }
 
 spec fn needs_sizes(book: Book, check: SizeCheck) -> Bool {
   correction = book.corrections.get(check.correction) else return false
-  correction.withdrawal is none and correction.unanswered.has(check.pattern)
+  correction.withdrawal is none and trace.questions(book.catalog, correction).has(check.pattern)
 }
 
 pub fn size_checks(book: Book) -> List<SizeCheck> {
@@ -128,23 +133,32 @@ pub fn size_checks(book: Book) -> List<SizeCheck> {
     }
 
     if not correction.is_withdrawn() {
-      found += correction.unanswered.map(pattern => SizeCheck { correction: id, pattern })
+      found += trace.questions(book.catalog, correction)
+        .map(pattern => SizeCheck { correction: id, pattern })
     }
   }
 
   found
 }
 
-// Nor is an edition left "To check" for its sizes without a question about one of its patterns.
-pub proof fn unknown_sizes_are_asked_about(book: Book, id: CorrectionId, edition: EditionId) {
-  require book.corrections.has(id) and book.corrections[id].withdrawal is none
-  require trace.standing(book.catalog, book.corrections[id], edition) == :sizes_unknown
-  claim any check in size_checks(book) {
+spec fn has_pattern_asked_about(book: Book, id: CorrectionId, edition: EditionId) -> Bool {
+  any check in size_checks(book) {
     check.correction == id and book.catalog.prints(edition, :words(check.pattern))
   }
+}
+
+// Nor is an edition left "To check" for its sizes or its chart's source without a question about
+// one of its patterns.
+pub proof fn unanswered_edition_is_asked_about(book: Book, id: CorrectionId, edition: EditionId) {
+  require book.corrections.has(id) and book.corrections[id].withdrawal is none
+  require trace.standing(book.catalog, book.corrections[id], edition) is :sizes_unknown
+    | :source_unknown
+  claim has_pattern_asked_about(book, id, edition)
 
   prove every pattern in book.corrections[id].unanswered {
-    size_checks(book).has(SizeCheck { correction: id, pattern })
+    if book.catalog.prints(edition, :words(pattern)) {
+      size_checks(book).has(SizeCheck { correction: id, pattern })
+    }
   }
 }
 

@@ -1,5 +1,5 @@
 // Follows a mistake from the edition where it began into every edition that was copied from it.
-import ./catalog { Catalog, EditionId }
+import ./catalog { Catalog, EditionId, PatternId }
 import ./correction { Correction }
 
 // How one edition stands with one mistake.
@@ -10,14 +10,74 @@ pub type Standing =
   | unchecked  // It's a translation of fixed text, and nobody has looked at the translation.
   // It's faulty, unless the sizes of a pattern that came later turn out to spare it.
   | sizes_unknown
+  // Only a guess at where its chart came from would spare it, and its pattern is unanswered.
+  | source_unknown
   | other_sizes  // It prints none of the sizes that are affected.
 
 pub fn standing(catalog: Catalog, correction: Correction, id: EditionId) -> Standing {
+  is_in_doubt = is_unanswered(catalog, correction, id)
+    and rests_on_a_guess(catalog, correction, id)
+    and text_standing(catalog, correction, id) != :faulty
+  if is_in_doubt { :source_unknown } else { traced_standing(catalog, correction, id) }
+}
+
+// An edition's standing, if every source in the book is taken on trust.
+pub fn traced_standing(catalog: Catalog, correction: Correction, id: EditionId) -> Standing {
   found = text_standing(catalog, correction, id)
   if found == :clear or prints_a_size(catalog, correction, id) { return found }
 
-  is_open = correction.unanswered.any(pattern => catalog.prints(id, :words(pattern)))
-  if found == :faulty and is_open { :sizes_unknown } else { :other_sizes }
+  if found == :faulty and is_unanswered(catalog, correction, id) {
+    :sizes_unknown
+  } else {
+    :other_sizes
+  }
+}
+
+fn is_unanswered(catalog: Catalog, correction: Correction, id: EditionId) -> Bool {
+  correction.unanswered.any(pattern => catalog.prints(id, :words(pattern)))
+}
+
+// Whether an edition's trace comes to a guessed source before anything that the designer saw.
+pub fn rests_on_a_guess(catalog: Catalog, correction: Correction, id: EditionId) -> Bool {
+  claim terminates
+  decreases max(Int(id), 0)
+
+  if not catalog.prints(id, correction.part) or correction.finding_in(id) is not none {
+    return false
+  }
+
+  correction.guessed.has(id)
+    or (catalog.source_of(id, correction.part) is some(source)
+      and rests_on_a_guess(catalog, correction, source))
+}
+
+// The patterns that the designer has to answer for. If the mistake is in every size, there's
+// nothing to ask of one whose editions are faulty already.
+pub fn questions(catalog: Catalog, correction: Correction) -> List<PatternId> {
+  claim every pattern: PatternId {
+    result.has(pattern)
+      == (correction.unanswered.has(pattern)
+        and (not correction.sizes.is_empty() or any id: EditionId {
+          catalog.prints(id, :words(pattern))
+            and standing(catalog, correction, id) == :source_unknown
+        }))
+  }
+
+  correction.unanswered.filter(
+    pattern => not correction.sizes.is_empty()
+      or not in_doubt(catalog, correction, pattern).is_empty()
+  )
+}
+
+pub fn in_doubt(catalog: Catalog, correction: Correction, pattern: PatternId) -> List<EditionId> {
+  claim every id: EditionId {
+    result.has(id)
+      == (catalog.prints(id, :words(pattern))
+        and standing(catalog, correction, id) == :source_unknown)
+  }
+
+  editions_that_are(catalog, correction, :source_unknown)
+    .filter(id => catalog.prints(id, :words(pattern)))
 }
 
 pub fn editions_that_are(
@@ -41,7 +101,7 @@ pub fn is_faulty(catalog: Catalog, correction: Correction, id: EditionId) -> Boo
 // that left its size out, to a later one that puts that size back.
 pub fn text_standing(catalog: Catalog, correction: Correction, id: EditionId) -> Standing {
   claim terminates
-  claim result != :other_sizes and result != :sizes_unknown
+  claim result is :clear | :faulty | :fixed | :unchecked
   decreases max(Int(id), 0)
 
   if not catalog.prints(id, correction.part) { return :clear }

@@ -1,7 +1,7 @@
 // What a trace promises. Each of these is proved for every catalog and every correction.
 import ./catalog { Catalog, Edition, EditionId, Part }
 import ./correction { Correction, Finding }
-import ./trace { Standing, standing, text_standing }
+import ./trace { Standing, rests_on_a_guess, standing, text_standing, traced_standing }
 
 // Whether `id` was copied, in any number of steps, from an edition where the mistake was seen, with
 // no edition on the way that was seen to be right.
@@ -60,6 +60,19 @@ pub spec fn is_known_right(catalog: Catalog, correction: Correction, id: Edition
     and is_known_right(catalog, correction, source)
 }
 
+// Whether `id` gained the chart along with its pattern, or was copied from an edition that did,
+// with nothing seen on the way.
+pub spec fn is_guessed(catalog: Catalog, correction: Correction, id: EditionId) -> Bool {
+  decreases max(Int(id), 0)
+
+  edition = catalog.editions.get(id) else return false
+  piece = edition.pieces.first_where(piece => piece.part == correction.part) else return false
+  if id == correction.origin or correction.findings.has(id) { return false }
+  if correction.guessed.has(id) { return true }
+  source = piece.source else return false
+  is_guessed(catalog, correction, source)
+}
+
 // Whether `id` is `ancestor`, or got this part from it in any number of steps.
 pub spec fn descends_from(
   catalog: Catalog,
@@ -96,16 +109,21 @@ pub proof fn standings_are_exact(catalog: Catalog, correction: Correction, id: E
   claim (text == :fixed) == (exposed and known_right)
   claim (text == :unchecked)
     == (exposed and not known_right and not inherits(catalog, correction, id))
+  claim rests_on_a_guess(catalog, correction, id) == is_guessed(catalog, correction, id)
   claim standing(catalog, correction, id)
-    == if exposed and not prints_affected_size(catalog, correction, id) {
-      if inherits(catalog, correction, id) and awaits_sizes(catalog, correction, id) {
-        :sizes_unknown
-      } else {
-        :other_sizes
-      }
-    } else {
-      text
-    }
+    == if is_guessed(catalog, correction, id)
+        and awaits_sizes(catalog, correction, id)
+        and not inherits(catalog, correction, id) {
+          :source_unknown
+        } else if exposed and not prints_affected_size(catalog, correction, id) {
+          if inherits(catalog, correction, id) and awaits_sizes(catalog, correction, id) {
+            :sizes_unknown
+          } else {
+            :other_sizes
+          }
+        } else {
+          text
+        }
 
   decreases max(Int(id), 0)
 
@@ -140,7 +158,9 @@ pub spec fn differs_only_at(before: Correction, after: Correction, edition: Edit
     and identical(after.sizes, before.sizes)
     and identical(after.unanswered, before.unanswered)
     and every other: EditionId {
-      other == edition or after.findings.get(other) == before.findings.get(other)
+      other == edition
+        or (after.findings.get(other) == before.findings.get(other)
+          and after.guessed.has(other) == before.guessed.has(other))
     }
 }
 
@@ -159,6 +179,11 @@ pub proof fn fix_stops_at_translation(
   claim if was == :clear { now == :clear }
   claim if now == :clear and before.findings.get(marked) != :has_mistake { was == :clear }
   claim if now == :fixed and was != :fixed { catalog.share_language(marked, id) }
+  claim if now == :fixed
+      and rests_on_a_guess(catalog, before, id)
+      and not rests_on_a_guess(catalog, after, id) {
+    catalog.share_language(marked, id)
+  }
 
   decreases max(Int(id), 0)
 
@@ -181,11 +206,55 @@ pub proof fn later_editions_change_nothing(
   }
 
   claim text_standing(after.0, after.1, id) == text_standing(before.0, before.1, id)
+  claim rests_on_a_guess(after.0, after.1, id) == rests_on_a_guess(before.0, before.1, id)
   claim standing(after.0, after.1, id) == standing(before.0, before.1, id)
   decreases max(Int(id), 0)
 
   if before.0.source_of(id, before.1.part) is some(source) {
     later_editions_change_nothing(before, after, added, source)
+  }
+}
+
+// A correction's sizes and questions make no difference to which editions' text has the mistake.
+pub proof fn sizes_change_no_text(
+  catalog: Catalog,
+  before: Correction,
+  after: Correction,
+  id: EditionId,
+) {
+  require identical(after, Correction {
+    ..before,
+    sizes: after.sizes,
+    unanswered: after.unanswered,
+  })
+
+  claim text_standing(catalog, after, id) == text_standing(catalog, before, id)
+  decreases max(Int(id), 0)
+
+  if catalog.source_of(id, before.part) is some(source) {
+    sizes_change_no_text(catalog, before, after, source)
+  }
+}
+
+// If the mistake was seen in each of these editions or in its source among them, they all have it.
+pub proof fn sightings_reach(
+  catalog: Catalog,
+  correction: Correction,
+  editions: [EditionId],
+  id: EditionId,
+) {
+  require every it in editions {
+    catalog.prints(it, correction.part) and match correction.finding_in(it) {
+      some(seen) => seen == :has_mistake
+      none => catalog.source_of(it, correction.part) is some(source) and editions.has(source)
+    }
+  }
+
+  claim if editions.has(id) { text_standing(catalog, correction, id) == :faulty }
+  decreases max(Int(id), 0)
+
+  if catalog.source_of(id, correction.part) is some(source) {
+    sightings_reach(catalog, correction, editions, source)
   }
 }
 
@@ -217,7 +286,7 @@ pub proof fn mirror_follows_the_fix(
   claim (text_standing(catalog, back, id) == :faulty)
     == (text_standing(catalog, correction, id) is :fixed | :unchecked)
   claim (standing(catalog, back, id) == :faulty)
-    == (standing(catalog, correction, id) is :fixed | :unchecked)
+    == (traced_standing(catalog, correction, id) is :fixed | :unchecked)
   decreases max(Int(id), 0)
 
   if catalog.source_of(id, correction.part) is some(source) {

@@ -1,6 +1,7 @@
 import test_tabs { BrowserTab, css, open_tab }
 import ../designer {
-  Afterthought, correct_the_yoke, mark_all, open_letter, record_correction, think_again, waiting, withdraw,
+  Afterthought, correct_the_yoke, mark_all, open_letter, record_correction, think_again, waiting,
+  withdraw,
 }
 
 with test_tabs

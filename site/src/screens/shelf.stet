@@ -96,14 +96,21 @@ view Pile(edition: EditionId) {
   </li>
 }
 
+table to_check(found: trace.Standing) -> Str? {
+  :unchecked      => "this translation"
+  :sizes_unknown  => "its sizes"
+  :source_unknown => "its chart"
+  else            => none
+}
+
 // A slip leaves out a correction that its edition hasn't been checked for.
 view HeldBack(edition: EditionId) {
   for id, correction in state.book.corrections key id {
-    found = trace.standing(state.catalog, correction, edition)
-    if not correction.is_withdrawn() and found is :unchecked | :sizes_unknown {
+    if not correction.is_withdrawn()
+        and to_check(trace.standing(state.catalog, correction, edition)) is some(what) {
       <p class="alert warning held-back">
         <span>
-          "Check {if found == :unchecked { "this translation" } else { "its sizes" }} for "
+          "Check {what} for "
           <a href="#corrections/{Int(id)}">"No. {id}"</a>
           " before you sell it."
         </span>

@@ -33,10 +33,16 @@ pub view ToDo() {
         </Job>
       }
       for check in @size_checks key "{check}" {
+        name = state.catalog.pattern(check.pattern).name
+        (what, question) = if state.book.corrections[check.correction].sizes.is_empty() {
+          ("chart", "Does {name}")
+        } else {
+          ("sizes", "Which sizes of {name}, if any,")
+        }
         <Job
           to="#corrections/{Int(check.correction)}"
-          title="Check a pattern's sizes"
-          detail="Which sizes of {state.catalog.pattern(check.pattern).name}, if any, have the mistake in No. {check.correction}?"
+          title="Check a pattern's {what}"
+          detail="{question} have the mistake in No. {check.correction}?"
         >
           <Icon name={icons.ruler}/>
         </Job>

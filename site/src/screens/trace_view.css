@@ -25,7 +25,11 @@ svg { position: absolute; max-width: none; }
 
 .node.faulty { --edge: var(--madder); }
 .node.fixed { --edge: var(--moss); }
-.node.unchecked, .node.sizes_unknown { --edge: var(--gorse); border-style: dashed; }
+.node.unchecked, .node.sizes_unknown, .node.source_unknown {
+  --edge: var(--gorse);
+  border-style: dashed;
+}
+
 .node > p { grid-column: 1 / -1; margin: 0; }
 .names > * { margin: 0; overflow: hidden; text-overflow: ellipsis; white-space: nowrap; }
 h3 { font-size: 1.05rem; }

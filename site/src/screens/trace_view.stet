@@ -34,7 +34,11 @@ pub view TraceView(id: CorrectionId, correction: Correction) {
       <Question id={id} edition={check.edition}/>
     }
     for check in tally.size_checks(state.book) if check.correction == id key check.pattern {
-      <SizeQuestion id={id} pattern={check.pattern}/>
+      if correction.sizes.is_empty() {
+        <PatternQuestion id={id} correction={correction} pattern={check.pattern}/>
+      } else {
+        <SizeQuestion id={id} pattern={check.pattern}/>
+      }
     }
     <div class="scroller">
       <div class="tree" style.width="{@width}px" style.height="{@height}px">
@@ -60,6 +64,23 @@ view Question(id: CorrectionId, edition: EditionId) {
     <div class="row">
       <button on.click={set_finding(id, edition, :is_right)}>"It's right"</button>
       <button on.click={set_finding(id, edition, :has_mistake)}>"It has the mistake"</button>
+    </div>
+  </div>
+}
+
+view PatternQuestion(id: CorrectionId, correction: Correction, pattern: PatternId) {
+  live sizes = state.catalog.pattern(pattern).sizes
+  live editions =
+    trace.in_doubt(state.catalog, correction, pattern).map(it => state.catalog.edition(it).name())
+
+  <div class="alert warning question">
+    <p>
+      <strong>{state.catalog.pattern(pattern).name}</strong>
+      " was noted as sharing this chart after the correction was recorded. Is it affected? Until you've looked, notices and slips wait for {@editions.join("; ")}."
+    </p>
+    <div class="row">
+      <button on.click={answer_sizes(id, pattern, @sizes)}>"It's affected"</button>
+      <button on.click={answer_sizes(id, pattern, [])}>"It isn't affected"</button>
     </div>
   </div>
 }
@@ -148,7 +169,7 @@ fn reason(correction: Correction, edition: EditionId, found: Standing) -> Str {
     :faulty if edition == correction.origin => "It began here"
     :faulty => if is_seen { "Seen here" } else { "Inherited" }
     :fixed => if is_seen { "Checked" } else { "Inherited" }
-    :unchecked | :sizes_unknown | :other_sizes | :clear => ""
+    :unchecked | :sizes_unknown | :source_unknown | :other_sizes | :clear => ""
   }
 }
 
