@@ -119,3 +119,32 @@ test "a follow-up that said to keep to it is still owed, once it names a replace
   correcting.record(edit book, Correction { ..mistake(hat, 2), replaces: first })
   expect owed_once_marked(edit book) == [told, [:withdrawal(first), :correction(CorrectionId(2))]]
 }
+
+test "of two letters with one entry the later counts, but either brings the follow-up" {
+  var book = book_with_letters_out()
+  book.corrections[first].wording.right = "99"
+  download(edit book)
+  var reworded = copy book
+  expect owed_once_marked(edit reworded) == [told, told]
+
+  book.corrections[first].wording.right = "98"
+  if each(true, false) { expect owed_once_marked(edit book) == [untold, untold] }
+  correcting.withdraw(edit book, first, Withdrawal { date: day, reason: "" })
+  expect owed_once_marked(edit book) == [[:withdrawal(first)], [:withdrawal(first)]]
+}
+
+test "the later letter counts after a join too, whichever entry it went to" {
+  var book = book_with_letters_out()
+  book.corrections[first].wording.right = "99"
+  add(edit book, of_letters(book, [notices.drafts(book)[each(0, 1)]]))
+  sales.change_details(edit book, address("ann"), "Bo", address("bo"))
+  (right, owed) = each(("99", told), ("98", untold))
+  book.corrections[first].wording.right = right
+  expect owed_once_marked(edit book) == [owed]
+}
+
+test "a letter that leaves again as it was takes no more room" {
+  var book = book_with_letters_out()
+  download(edit book)
+  expect book.outbox.letters.all((_, quotes) => quotes.size == 1)
+}

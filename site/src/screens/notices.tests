@@ -1,7 +1,7 @@
 import test_tabs { BrowserTab, css, open_tab }
 import ../designer {
-  Afterthought, correct_the_yoke, mark_all, open_letter, record_correction, think_again, waiting,
-  withdraw,
+  Afterthought, correct_the_yoke, download_letters, mark_all, open_letter, record_correction,
+  think_again, waiting, withdraw,
 }
 
 with test_tabs
@@ -189,4 +189,29 @@ test "a letter can be marked after all that it said has been withdrawn" {
   expect tab.has_text(css(".unlisted"), "Hazel Mouat")
   mark_all(tab)
   expect waiting(tab) == ["Hazel Mouat No. 5 withdrawn"]
+}
+
+test "a second mail merge doesn't lose the follow-up to the first" {
+  tab = open_tab("/")
+  download_letters(tab)
+  withdraw(tab, 3)
+  download_letters(tab)
+  tab.reload()
+  mark_all(tab)
+  expect waiting(tab) == ["Callum Isbister No. 3 withdrawn"]
+}
+
+test "two letters to a buyer who has been joined count each correction once" {
+  tab = open_tab("/")
+  download_letters(tab)
+  tab.visit("/#buyers/elspeth.jamieson@example.com")
+  tab.click("Edit")
+  tab.type("Email", "callum.isbister@example.com")
+  tab.press_in("Email", "enter")
+  open_letter(tab, "Elspeth")
+  expect tab.texts(css(".changed")).is_empty()
+
+  withdraw(tab, 3)
+  open_letter(tab, "Elspeth")
+  expect tab.has_text(css(".changed"), "records just No. 2 · No. 3.")
 }
