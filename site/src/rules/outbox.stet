@@ -81,9 +81,26 @@ pub fn of_slip(book: Book, edition: EditionId) -> Outbox {
   Outbox { slips: Map.of_pairs([(edition, quotes)]) }
 }
 
+// Whether an entry like this one has left for that address, and is still to be marked.
+spec fn holds(outbox: Outbox, to: Email, quoted: Quote) -> Bool {
+  outbox.letters.get(to) is some(quotes) and any it in quotes {
+    (it.news, it.owned, it.named, it.digest)
+      == (quoted.news, quoted.owned, quoted.named, quoted.digest)
+  }
+}
+
 // Each letter or slip takes the place of the one that left before it.
 pub fn add(edit book: Book, left: Outbox) {
   claim identical(book, Book { ..old book, outbox: book.outbox })
+
+  // Whatever else leaves, nothing that a buyer may have read is lost, and nothing is made up.
+  claim every to: Email {
+    every quoted: Quote {
+      holds(book.outbox, to, quoted)
+        == (holds((old book).outbox, to, quoted)
+          or (book.buyers.has(to) and holds(left, to, quoted)))
+    }
+  }
 
   for to, quotes in left.letters {
     if book.buyers.has(to) { book.outbox.letters[to] = quotes }
