@@ -32,9 +32,14 @@ corrections to each of them takes another 2 MB, until it's marked.
 
 ### Marking what has gone out
 
-- **Marking records a letter as it was last copied, opened in mail or downloaded,** even after a
-  reload or an Undo. Done records the slip as it was at "Print slips". Anything added or reworded
-  since stays owed, and the page says when the letter or slip has changed.
+- **Marking counts every letter that has been copied, opened in mail or downloaded** for a buyer since
+  they were last marked, even after a reload, an Undo or a join. Where two give the same entry, the later
+  counts. Done records the slip as it was at the last "Print slips". Anything added or reworded since
+  stays owed, and the page says when the letter or slip has changed.
+- If one letter gave a correction as it now reads, and a later one gave it in other words, it stays owed,
+  and the buyer's page has it as "in doubt". It has gone out all the same, and they get any follow-up.
+- A letter that was copied and never sent counts too, so it may bring a needless follow-up. If
+  that's all that a notice has, she can mark it as sent without sending it.
 - If nothing has left the page since a buyer was last marked, "Mark all as sent" skips them and says
   so, and their own "Mark as sent" records the letter shown. So does Done, with the slip shown.
 - An entry is reworded if its part, wording, sizes or replacement now read differently for the copies
@@ -262,11 +267,14 @@ several of them share.
 - **A slip** lists exactly the corrections that stand against its edition, once each. A copy on the shelf
   needs attention exactly when the corrections on its slip, if any, aren't those. After a recount, as many
   need attention as still could.
-- **Marking records just what left the page.** It records those entries of the letter or slip that still
-  say what they did when it left, for just that buyer or pile. If nothing has left, it records the one
-  that's shown, and "Mark all as sent" records nothing. Noticing that something left, and telling whether
-  an entry has been reworded, are only tested.
-- **A withdrawal prompts a follow-up,** for exactly those who heard the correction and haven't heard that
+- **Marking records just what left the page.** It records those entries of the slip, or of the buyer's
+  letters, whose last wording is still what they say, for just that buyer or pile. If nothing has left, it
+  records the one that's shown, and "Mark all as sent" records nothing. Noticing that something left, which
+  of two letters left later, and whether an entry has been reworded, are only tested.
+- **A later letter loses no earlier one.** Noting that a letter has left keeps every entry that's still to be
+  marked. If any of a buyer's letters gave a correction as it now reads, marking them counts that buyer as
+  having had it, for a follow-up.
+- **A withdrawal prompts a follow-up,** for exactly those who had the correction and haven't heard that
   it's withdrawn. The follow-up names exactly the standing corrections that replace it, directly or
   through a chain, and whose mistake is in one of the reader's copies.
 - **A reversal,** which changes a correction back as she withdraws it, makes faulty exactly the editions

@@ -105,11 +105,13 @@ pub fn redo_change() {
 
 fn go_to(version: Version, message: Str, is_redo: Bool = false) {
   var restored = copy version.book
-  since = @departures[version.departures..]
-  for left in since { outbox.add(edit restored, left) }
+  for left in @departures[version.departures..] {
+    // After an Undo, a letter to a former address may have been a stranger's, once it was
+    // forgotten.
+    replayed = if is_redo { outbox.forwarded(restored, left) } else { left }
+    outbox.add(edit restored, replayed)
+  }
 
-  // After an Undo, a letter to a former address may have been a stranger's, once it was forgotten.
-  if is_redo { outbox.forward(edit restored, since) }
   @store.set(restored)
   @last_change = version.change
   toasts.show(message)

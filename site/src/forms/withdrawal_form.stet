@@ -11,7 +11,7 @@ pub view WithdrawalForm(id: CorrectionId, correction: Correction, on.close) {
   var changes_back = true
   var problem: Text? = none
   var today = state.today()
-  live told = state.book.buyers.count((_, buyer) => buyer.knows(:correction(id)))
+  live told = state.book.buyers.count((_, buyer) => buyer.was_given(id))
   live reversal = correcting.reversal(state.catalog, correction, @today)
 
   fn submit() {

@@ -23,7 +23,8 @@ pub data Book is Json {
   products: Map<Text, Link> = Map(),
 }
 
-// Each buyer's letter and each edition's slip as it last left the page, until it's marked.
+// Every letter that has left the page for each buyer, and each edition's last slip, until it's
+// marked.
 pub data Outbox is Json {
   letters: Map<Email, List<Quote>> = Map(),
   slips: Map<EditionId, List<Quote>> = Map(),
@@ -37,6 +38,8 @@ pub data Quote is Json {
   named: List<EditionId>,
   // This stands for what it said. A mail merge's own words wouldn't fit in the browser's storage.
   digest: Text,
+  // A letter that left later has a higher turn, whoever it was to, since buyers can be joined.
+  turn: Int = 0,
 }
 
 // Why a change wasn't made, in a sentence for the designer.

@@ -102,7 +102,8 @@ data Model {
   owners: Map<Person, Person> = Map(),
   sold: List<Sold> = [],
   sent: List<(Person, News)> = [],
-  copied: Map<Person, List<Said>> = Map(),
+  // The entries of every letter that has left and isn't marked, in the order that they left.
+  copied: List<(Person, Said)> = [],
 }
 
 fn range_of<T>(items: [T]) -> List<Int> { List.filled_by(items.size, number => number) }
@@ -188,12 +189,16 @@ fn Model.knows(self, person: Person, news: News) -> Bool {
       and @sold.any(it => it.person == person and it.slip.has(Int(id) - 1)))
 }
 
+fn Model.was_given(self, person: Person, id: CorrectionId) -> Bool {
+  @knows(person, :correction(id)) or @sent.has((person, :unclear(id)))
+}
+
 fn Model.owed(self, person: Person) -> List<News> {
   var items = List<News>()
   for number, it in @mistakes {
     id = CorrectionId(number + 1)
     if @owned(person).any(edition => @errata(edition).has(number)) { items.push(:correction(id)) }
-    if it.is_withdrawn and @knows(person, :correction(id)) { items.push(:withdrawal(id)) }
+    if it.is_withdrawn and @was_given(person, id) { items.push(:withdrawal(id)) }
   }
 
   items.filter(news => not @knows(person, news))
@@ -227,13 +232,20 @@ fn Model.unchanged(self, said: [Said]) -> List<News> {
 }
 
 fn Model.mark(edit self, person: Person, shown: [News]) {
-  items = if @copied.swap_remove(person) is some(said) { @unchanged(said) } else { shown.list() }
-  @sent += items.map(news => (person, news))
+  said = @copied.filter(it => it.0 == person).map(it => it.1)
+  @copied.retain(it => it.0 != person)
+  last_words = Map.of(said, it => (it.news, copy it)).values()
+  @sent += (if said.is_empty() { shown.list() } else { @unchanged(last_words) }).map(
+    news => (person, news)
+  )
+  for news in @unchanged(said) {
+    if news is :correction(id) { @sent.push((person, :unclear(id))) }
+  }
 }
 
 fn Model.has_gone_out(self, number: Int) -> Bool {
   id = CorrectionId(number + 1)
-  Person.all.any(it => @knows(it, :correction(id)) or @knows(it, :withdrawal(id)))
+  Person.all.any(it => @was_given(it, id) or @knows(it, :withdrawal(id)))
     or @editions.any(it => it.shelf.any(slip => slip.has(number)))
 }
 
@@ -394,11 +406,11 @@ fn Model.take_step(edit self, step: Step) {
       moved = @sold.filter(it => it.person == was).map(it => Sold { ..it, person: now })
       @sold = @sold.filter(it => it.person != was) + moved
       @sent = @sent.map(((person, news)) => (if person == was { now } else { person }, news))
-      if @copied.swap_remove(was) is some(said) { @copied.get_or_insert(now, []).append(said) }
+      @copied = @copied.map(((person, said)) => (if person == was { now } else { person }, said))
     }
     :remove_buyer(removed) => {
       @owners.retain((_, owner) => owner != removed)
-      @copied.swap_remove(removed)
+      @copied.retain(it => it.0 != removed)
       @sold.retain(it => it.person != removed)
       @sent.retain(((person, _)) => person != removed)
     }
@@ -420,9 +432,8 @@ fn Model.take_step(edit self, step: Step) {
       // As with any edit, a mark on the edition where it began goes.
       @mistakes[number].marks.swap_remove(copy @mistakes[number].origin)
     }
-    :copy_letter(person) => if not @owed(person).is_empty() {
-      @copied[person] = @owed(person).map(news => @say(news, @owned(person)))
-    }
+    :copy_letter(person) =>
+      @copied += @owed(person).map(news => (person, @say(news, @owned(person))))
     :print_slips(pick) => {
       said = @errata(pick % count)
         .map(number => @say(:correction(CorrectionId(number + 1)), [pick % count]))
@@ -806,6 +817,19 @@ test "a guessed source agrees with the model, whatever comes before the answer" 
     :share_tree,
   ]
   _ = play(before + steps + [:answer_sizes(2, has_large), :mark(2, 2, :is_right)])
+}
+
+test "letters that are marked together agree with the model, whatever comes between them" (
+  first: List<Step>,
+  second: List<Step>,
+  withdrawn: Pick,
+) {
+  set_time_limit(2m)
+  copying: List<Step> = [:copy_letter(:ann), :copy_letter(:bo)]
+  ending: List<Step> = [:join(:ann, :bo), :mark_all, :withdraw(withdrawn, false)]
+  _ = play(
+    [Step.sell(:bo, 0, false)].list() + copying + first + copying + second + copying + ending
+  )
 }
 
 test "a replacement agrees with the model, wherever it began and whatever follows" (

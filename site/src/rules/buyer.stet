@@ -20,12 +20,17 @@ pub data Purchase is Json {
 }
 
 // One thing that a buyer can be told.
-pub type News = correction(CorrectionId) | withdrawal(CorrectionId)
+pub type News =
+  | correction(CorrectionId)
+  | withdrawal(CorrectionId)
+  // A letter gave this correction, but a later one gave it otherwise. So it's still owed.
+  | unclear(CorrectionId)
+
 pub News is Json
 
 pub fn News.subject(self) -> CorrectionId {
   match self {
-    :correction(id) | :withdrawal(id) => id
+    :correction(id) | :withdrawal(id) | :unclear(id) => id
   }
 }
 
@@ -57,6 +62,11 @@ pub fn Buyer.owns(self, edition: EditionId) -> Bool {
 
 pub fn Buyer.knows(self, news: News) -> Bool {
   @heard.has(news) or (news is :correction(id) and @purchases.any(bought => bought.slip.has(id)))
+}
+
+// Whether they may be knitting by a correction, and so have to hear if it's taken back.
+pub fn Buyer.was_given(self, id: CorrectionId) -> Bool {
+  @knows(:correction(id)) or @knows(:unclear(id))
 }
 
 // How they came to know each thing.

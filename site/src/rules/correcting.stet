@@ -40,7 +40,7 @@ pub fn replaceable(book: Book, part: Part) -> List<CorrectionId> {
 pub fn has_gone_out(book: Book, id: CorrectionId) -> Bool {
   claim result == is_out(book, id)
 
-  book.buyers.any((_, buyer) => buyer.knows(:correction(id)) or buyer.knows(:withdrawal(id)))
+  book.buyers.any((_, buyer) => buyer.was_given(id) or buyer.knows(:withdrawal(id)))
     or book.shelves.any((_, shelf) => shelf.slip.has(id))
 }
 

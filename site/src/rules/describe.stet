@@ -40,6 +40,7 @@ pub fn news(items: [News]) -> Text {
     .map(item => match item {
       :correction(id) => "No. {id}"
       :withdrawal(id) => "No. {id} withdrawn"
+      :unclear(id) => "No. {id} in doubt"
     })
     .join(" · ")
 }
@@ -47,7 +48,7 @@ pub fn news(items: [News]) -> Text {
 // Gives "No. 1 and No. 4's withdrawal".
 pub fn news_in_words(items: [News]) -> Text {
   listed(items.map(item => match item {
-    :correction(id) => "No. {id}"
+    :correction(id) | :unclear(id) => "No. {id}"
     :withdrawal(id) => "No. {id}'s withdrawal"
   }))
 }

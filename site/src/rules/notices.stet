@@ -29,7 +29,9 @@ pub spec fn is_owed(book: Book, buyer: Buyer, news: News) -> Bool {
   not buyer.knows(news) and match news {
     :correction(_) => correction.withdrawal is none
       and any bought in buyer.purchases { has_mistake(book.catalog, correction, bought.edition) }
-    :withdrawal(id) => correction.withdrawal is not none and buyer.knows(:correction(id))
+    :withdrawal(id) => correction.withdrawal is not none
+      and (buyer.knows(:correction(id)) or buyer.knows(:unclear(id)))
+    :unclear(_) => false
   }
 }
 
@@ -54,10 +56,9 @@ pub fn owed(book: Book, buyer: Buyer) -> List<News> {
 }
 
 fn news_of(catalog: Catalog, id: CorrectionId, correction: Correction, buyer: Buyer) -> News? {
-  was_told = buyer.knows(:correction(id))
   if correction.is_withdrawn() {
-    if was_told and not buyer.knows(:withdrawal(id)) { return News.withdrawal(id) }
-  } else if not was_told and holds_faulty_copy(catalog, correction, buyer) {
+    if buyer.was_given(id) and not buyer.knows(:withdrawal(id)) { return News.withdrawal(id) }
+  } else if not buyer.knows(:correction(id)) and holds_faulty_copy(catalog, correction, buyer) {
     return News.correction(id)
   }
 

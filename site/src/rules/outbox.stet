@@ -57,14 +57,41 @@ fn is_current(book: Book, quoted: Quote) -> Bool {
   gist(book, quoted.news, quoted.owned, quoted.named) is some(now) and digest(now) == quoted.digest
 }
 
+// Whether the last of these letters to give an entry gave it as it now reads.
 spec fn says(book: Book, quotes: [Quote], news: News) -> Bool {
-  any quoted in quotes { quoted.news == news and is_current(book, quoted) }
+  any quoted in quotes {
+    quoted.news == news and is_current(book, quoted) and every other in quotes {
+      other.news != news or other.turn < quoted.turn or is_current(book, other)
+    }
+  }
 }
 
-fn still_current(book: Book, quotes: [Quote]) -> List<News> {
-  claim every news: News { result.has(news) == says(book, quotes, news) }
+// Whether any of them gave a correction as it now reads.
+spec fn gives(book: Book, quotes: [Quote], id: CorrectionId) -> Bool {
+  any quoted in quotes { quoted.news == :correction(id) and is_current(book, quoted) }
+}
 
-  quotes.filter(it => is_current(book, it)).map(it => it.news)
+spec fn records(book: Book, quotes: [Quote], news: News) -> Bool {
+  says(book, quotes, news)
+    or (news is :unclear(id)
+      and gives(book, quotes, id)
+      and not says(book, quotes, :correction(id)))
+}
+
+fn to_record(book: Book, quotes: [Quote]) -> List<News> {
+  claim every news: News { result.has(news) == records(book, quotes, news) }
+
+  stale = quotes.filter(it => not is_current(book, it))
+  current = quotes.filter(it => not stale.has(it))
+  said = current
+    .filter(it => stale.all(other => other.news != it.news or other.turn < it.turn))
+    .map(it => it.news)
+  prove every news: News { said.has(news) == says(book, quotes, news) }
+  unclear = current
+    .filter(it => it.news is :correction(_) and not said.has(it.news))
+    .map(it => News.unclear(it.news.subject()))
+  prove every news in unclear { records(book, quotes, news) }
+  Set.of(said + unclear).into_list().sorted_by(news => news.subject())
 }
 
 pub fn of_letters(book: Book, leaving: [Notice]) -> Outbox {
@@ -81,15 +108,14 @@ pub fn of_slip(book: Book, edition: EditionId) -> Outbox {
   Outbox { slips: Map.of_pairs([(edition, quotes)]) }
 }
 
+fn is_same_entry(one: Quote, other: Quote) -> Bool { Quote { ..one, turn: other.turn } == other }
+
 // Whether an entry like this one has left for that address, and is still to be marked.
 spec fn holds(outbox: Outbox, to: Email, quoted: Quote) -> Bool {
-  outbox.letters.get(to) is some(quotes) and any it in quotes {
-    (it.news, it.owned, it.named, it.digest)
-      == (quoted.news, quoted.owned, quoted.named, quoted.digest)
-  }
+  outbox.letters.get(to) is some(quotes) and any it in quotes { is_same_entry(it, quoted) }
 }
 
-// Each letter or slip takes the place of the one that left before it.
+// A letter joins those that left before it, and a slip takes the place of the last.
 pub fn add(edit book: Book, left: Outbox) {
   claim identical(book, Book { ..old book, outbox: book.outbox })
 
@@ -102,8 +128,25 @@ pub fn add(edit book: Book, left: Outbox) {
     }
   }
 
+  spec before = book
+  var turn = 0
+  for _, quotes in book.outbox.letters {
+    for it in quotes { turn = max(turn, it.turn + 1) }
+  }
+
   for to, quotes in left.letters {
-    if book.buyers.has(to) { book.outbox.letters[to] = quotes }
+    invariant identical(book, Book { ..before, outbox: book.outbox })
+    invariant every reader: Email {
+      every quoted: Quote {
+        holds(book.outbox, reader, quoted)
+          == (holds(before.outbox, reader, quoted)
+            or (book.buyers.has(reader) and holds(left, reader, quoted) and not _rest.has(reader)))
+      }
+    }
+
+    if book.buyers.has(to) {
+      book.outbox.letters[to] = followed_by(book.outbox.letters.get(to) else [], quotes, turn)
+    }
   }
 
   for edition, quotes in left.slips {
@@ -111,41 +154,55 @@ pub fn add(edit book: Book, left: Outbox) {
   }
 }
 
-// The last letter to each address that's now a former one goes along with its buyer.
-pub fn forward(edit book: Book, departures: [Outbox]) {
-  claim identical(book, Book { ..old book, outbox: book.outbox })
-
-  var latest = Map<Email, List<Quote>>()
-  for left in departures {
-    for to, quotes in left.letters {
-      if book.former_addresses.has(to) { latest[to] = quotes }
-    }
+// An entry that leaves again as it was is kept once, with its later turn.
+fn followed_by(earlier: [Quote], later: [Quote], turn: Int) -> List<Quote> {
+  claim every quoted: Quote {
+    result.any(it => is_same_entry(it, quoted))
+      == (earlier.any(it => is_same_entry(it, quoted))
+        or later.any(it => is_same_entry(it, quoted)))
   }
 
-  for to, quotes in latest {
-    edit theirs = book.outbox.letters.get_or_insert(book.current_address(to), [])
-    theirs.retain(it => not quotes.has(it))
-    theirs.extend(quotes)
+  earlier.filter(it => not later.any(again => is_same_entry(it, again)))
+    + later.map(it => Quote { ..it, turn })
+}
+
+// A letter to an address that's now a former one goes along with its buyer.
+pub fn forwarded(book: Book, left: Outbox) -> Outbox {
+  var readdressed = Map<Email, List<Quote>>()
+  for to, quotes in left.letters {
+    readdressed.get_or_insert(book.current_address(to), []).extend(quotes)
   }
+
+  Outbox { ..left, letters: readdressed }
 }
 
 // What marking this notice would record.
 pub fn as_sent(book: Book, shown: Notice) -> Notice {
   quotes = book.outbox.letters.get(shown.to) else return shown
-  Notice { to: shown.to, items: still_current(book, quotes) }
+  Notice { to: shown.to, items: to_record(book, quotes) }
 }
 
 pub fn mark_letters(edit book: Book, shown: [Notice], date: Date) {
-  // Once a letter has left the page, marking it records all that it still says, and nothing else.
+  // Once letters have left the page, marking records all that they still say, and nothing else.
   claim every to, was in old book.buyers {
     book.buyers.get(to) is some(now) and now.purchases == was.purchases and every news: News {
       now.heard.has(news)
         == (was.heard.has(news) or any notice in shown {
           notice.to == to and match (old book).outbox.letters.get(to) {
-            some(quotes) => says(old book, quotes, news)
+            some(quotes) => records(old book, quotes, news)
             none => notice.items.has(news)
           }
         })
+    }
+  }
+
+  // Whoever had a correction as it now reads, in any of their letters, will hear if it's withdrawn.
+  claim every notice in shown {
+    if book.buyers.get(notice.to) is some(now)
+        and (old book).outbox.letters.get(notice.to) is some(quotes) {
+      every id: CorrectionId {
+        if gives(old book, quotes, id) { now.was_given(id) }
+      }
     }
   }
 
@@ -163,7 +220,7 @@ pub fn mark_letters_that_left(edit book: Book, recipients: [Email], date: Date) 
         == (was.heard.has(news)
           or (recipients.has(to)
             and (old book).outbox.letters.get(to) is some(quotes)
-            and says(old book, quotes, news)))
+            and records(old book, quotes, news)))
     }
   }
 
@@ -176,7 +233,7 @@ pub fn unlisted_letters(book: Book) -> List<Notice> {
   book.outbox.letters.filter_map((to, quotes) => {
     buyer = try book.buyers.get(to)
     if not notices.owed(book, buyer).is_empty() { return none }
-    items = still_current(book, quotes).filter(news => not buyer.knows(news))
+    items = to_record(book, quotes).filter(news => not buyer.knows(news))
     if items.is_empty() { none } else { Notice { to, items } }
   })
 }
@@ -184,7 +241,7 @@ pub fn unlisted_letters(book: Book) -> List<Notice> {
 // What Done would record.
 fn as_printed(book: Book, edition: EditionId, shown: [CorrectionId]) -> List<CorrectionId> {
   quotes = book.outbox.slips.get(edition) else return shown.list()
-  still_current(book, quotes).map(news => news.subject())
+  quotes.filter(it => is_current(book, it)).map(it => it.news.subject())
 }
 
 // Whether the slip that was last printed says anything but what this edition's slip should.

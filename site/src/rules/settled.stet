@@ -6,7 +6,7 @@ import ./correction { Correction, CorrectionId }
 
 // Whether someone has heard of the correction, or can find it in a copy on the shelf.
 pub spec fn is_out(book: Book, id: CorrectionId) -> Bool {
-  (any _, buyer in book.buyers { buyer.knows(:correction(id)) or buyer.knows(:withdrawal(id)) })
+  (any _, buyer in book.buyers { buyer.was_given(id) or buyer.knows(:withdrawal(id)) })
     or (any _, shelf in book.shelves { shelf.slip.has(id) })
 }
 

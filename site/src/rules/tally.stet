@@ -191,7 +191,7 @@ pub fn concerned(book: Book, id: CorrectionId, correction: Correction) -> List<C
       == if correction.withdrawal is none {
         any bought in buyer.purchases { has_mistake(book.catalog, correction, bought.edition) }
       } else {
-        buyer.knows(:correction(id))
+        buyer.was_given(id)
       }
   }
 
@@ -203,14 +203,13 @@ pub fn concerned(book: Book, id: CorrectionId, correction: Correction) -> List<C
 
   book.buyers.filter_map((email, buyer) => {
     tellings = buyer.tellings()
-    heard = tellings.get(:correction(id))
     editions = faulty.filter(edition => buyer.owns(edition))
     if correction.is_withdrawn() {
-      if heard is none { return none }
+      if not buyer.was_given(id) { return none }
       Concerned { email, name: buyer.name, editions, told: tellings.get(:withdrawal(id)) }
     } else {
       if editions.is_empty() { return none }
-      Concerned { email, name: buyer.name, editions, told: heard }
+      Concerned { email, name: buyer.name, editions, told: tellings.get(:correction(id)) }
     }
   })
 }

@@ -70,7 +70,7 @@ view Recipient(notice: Notice, is_open: Bool) {
 view OpenLetter(notice: Notice) {
   live letter = letters.letter(state.book, notice)
   live has_left = state.book.outbox.letters.has(notice.to)
-  live sent = outbox.as_sent(state.book, notice).items
+  live sent = outbox.as_sent(state.book, notice).items.filter(news => news is not :unclear(_))
 
   <article class="stack">
     <div class="row">
@@ -85,7 +85,7 @@ view OpenLetter(notice: Notice) {
         <Icon name={icons.check}/>"Mark as sent"
       </button>
     </div>
-    if @sent != notice.items {
+    if Set.of(@sent) != Set.of(notice.items) {
       <p class="alert warning changed">
         "This letter has changed since it left the page. Marking it now records "
         if @sent.is_empty() { "nothing." } else { "just {describe.news(@sent)}." }
@@ -175,7 +175,7 @@ action mark_all_sent() {
 
   if await dialog.confirm(
     "Mark {count} as sent?",
-    "The page sends nothing itself. Each is recorded as it last left the page.{detail}",
+    "The page sends nothing itself. Every letter that has left the page for them counts.{detail}",
     accept: "They've been sent",
   ) {
     today = state.today()
