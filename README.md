@@ -106,6 +106,22 @@ These were decided here:
   someone with a copy that has its mistake says "Replaced by No. 5" in place of "Keep to". Other
   follow-ups are unchanged. Replacements chain: if No. 6 replaces No. 5, which replaced No. 3, it
   replaces No. 3 too. A correction can't be deleted while another replaces it.
+- **A standing replacement takes the reversal's place,** in the copies and sizes that it covers. It covers
+  a copy that has its mistake, and one that has since been printed with its fix. The reversal stays for
+  the rest, and its tree and Reissue still go by the trace. If the replacement is withdrawn, the reversal
+  is back, and the follow-up says to keep to that. A withdrawn reversal's follow-up says "Replaced by".
+- **Anyone who has the reversal is told that the replacement takes its place,** in the replacement's own
+  entry. So does a letter or a slip that has both. If they've already heard the replacement without that,
+  or their copy prints it, they get an entry that just says which to keep to. A reversal's letter counts
+  once it's marked.
+- **For a copy that printed a withdrawn change, "It says" quotes that change,** with or without a
+  reversal. If the copy has been changed again since, it quotes the last change. A translation that's
+  still to check, with no reversal, is quoted as typed.
+- A reversal in an older book, or one typed by hand, is known by having just the opposite wording of a
+  withdrawn correction to the same part.
+- A correction, its reversal and its replacements are taken to be about one instruction, whatever their
+  "Where" says. So a mistake in another place should replace nothing. Two standing replacements aren't
+  compared with each other, and nor are two reversals. Each copy is quoted once, even if its sizes differ.
 - No follow-up is owed when an edition turns out to be right, since what its buyers were told to knit
   is still right.
 - **Removing a buyer** names whatever they're still owed, and then drops it.
@@ -256,15 +272,24 @@ several of them share.
 #### Who is told what
 
 - **Nobody is told of a mistake that wasn't traced to their edition.** A buyer's notice lists a correction
-  exactly when it stands, one of their editions is "Faulty", and they haven't heard it.
+  exactly when it stands, one of their editions is "Faulty" in a size where nothing has taken its place,
+  and they haven't heard it. It also lists a replacement until they've been told that it takes the place
+  of their reversal, in an edition of theirs that's "Faulty" or "Fixed" for it.
 - **Nobody is overlooked.** A buyer whose copy may be wrong in an affected size has heard that correction,
-  is owed it, or waits on one of her questions.
+  is owed it, or waits on one of her questions, unless a replacement has taken its place there.
+- **A reversal gives way to its correction's replacement.** Where the replacement is "Faulty", the
+  reversal has none of the same sizes left. Only a reversal loses a size, and only to a standing
+  replacement of the same part that reaches that edition. Giving way to one further down a chain, or in an
+  older book, is only tested.
 - **Each correction is heard once.** A buyer who is owed anything has one notice, which lists no
   correction twice. Selling a copy with a slip records just the slip's corrections.
-- **An entry in a letter or a slip fits its reader.** It names just their faulty copies, and just the affected
-  sizes that those print. It quotes each copy in its own language, where she has given that wording. A
-  follow-up to someone with no faulty copy has all the affected sizes.
-- **A slip** lists exactly the corrections that stand against its edition, once each. A copy on the shelf
+- **An entry in a letter or a slip fits its reader.** It names just their copies that need it, and just the
+  affected sizes that those print and that are left to it. It gives each copy's place and new words in its
+  own language, where she has given that wording. "It says" is as she typed it too, except in a replacement
+  or a reversal, where which words are quoted is only tested. A follow-up to someone with no faulty copy
+  has all the affected sizes.
+- **A slip** lists exactly the corrections that stand against its edition, once each, but for a reversal that
+  has no size left there. A copy on the shelf
   needs attention exactly when the corrections on its slip, if any, aren't those. After a recount, as many
   need attention as still could.
 - **Marking records just what left the page.** It records those entries of the slip, or of the buyer's
@@ -276,7 +301,7 @@ several of them share.
   having had it, for a follow-up.
 - **A withdrawal prompts a follow-up,** for exactly those who had the correction and haven't heard that
   it's withdrawn. The follow-up names exactly the standing corrections that replace it, directly or
-  through a chain, and whose mistake is in one of the reader's copies.
+  through a chain, or that take its place as a reversal, and whose mistake is in one of the reader's copies.
 - **A reversal,** which changes a correction back as she withdraws it, makes faulty exactly the editions
   that were "Fixed". It swaps the wrong and the right wording in every language, and replaces nothing. For a
   correction that stands, it's refused exactly while a translation is "To check" or the desk is asking
@@ -322,9 +347,8 @@ product's link and each status's tick. Reading the file, and guessing those, are
 
 - They go by what the book records. Nothing shows that an edition was really copied from where the
   book says, that a letter was really sent, or that a slip was really put in.
-- Each correction is traced by itself. Nothing shows that two in one letter or slip agree, or that the
-  words after "It says" are those in the reader's copy. A reversal and a replacement can disagree
-  (REVIEWS.md, bug 1).
+- Apart from a reversal and a replacement, nothing shows that two corrections in one letter or slip agree.
+  Nothing shows that the words after "It says" are those in the reader's copy.
 - What a buyer has heard, and what a slip lists, go by a correction's number alone. So someone who has
   heard it for one copy may never hear which sizes of another are affected.
 - Most rules say what a change does if it's accepted. Unless a rule says just when it's refused, that it's
@@ -371,7 +395,9 @@ Random histories are also compared with a plain model after each step, for stand
 notices, the copies and replacements that a letter names, and slips. They have two patterns that share
 one chart from the start and another later, collections, translations, reissues, marks made afterward,
 moved origins, rewordings, withdrawals, reversals and replacements, letters and slips that are marked
-some time after they left, and buyers who are joined, removed or have a sale struck out. Random exports
+some time after they left, and buyers who are joined, removed or have a sale struck out. Other histories
+of withdrawing, replacing and reissuing are read as a knitter would read the letters and slips, for one
+count for each copy and size, against words that the copy prints. Random exports
 are compared with a model of their own, and each is imported twice. Random sales, moves, joins and
 forgotten addresses are compared with a model that goes by people, through both imports and single
 sales. The page has been tried only in Chromium, and printing only as far as a PDF.
@@ -380,7 +406,8 @@ sales. The page has been tried only in Chromium, and printing only as far as a P
 
 - site/src/rules has the data and the rules, with no vars or views. Start with catalog.stet,
   trace.stet and notices.stet. trace_claims.stet says what a trace promises, and settled.stet what
-  no change may take back. outbox.stet keeps track of what has left the page. A shop's export is read
+  no change may take back. replacing.stet weighs a reversal against a replacement, and
+  outbox.stet keeps track of what has left the page. A shop's export is read
   by shop_file.stet, sorted out by shop_rows.stet and refunds.stet, and recorded by shop_import.stet.
   reissuing.stet reissues titles, and reissuing_claims.stet has the terms of its claims.
 - site/src/state.stet saves the book, and has Undo.

@@ -12,7 +12,7 @@ pub view WithdrawalForm(id: CorrectionId, correction: Correction, on.close) {
   var problem: Text? = none
   var today = state.today()
   live told = state.book.buyers.count((_, buyer) => buyer.was_given(id))
-  live reversal = correcting.reversal(state.catalog, correction, @today)
+  live reversal = correcting.reversal(state.catalog, id, correction, @today)
 
   fn submit() {
     withdrawal = Withdrawal { date: state.today(), reason: unicode.trim(@reason) }

@@ -24,5 +24,6 @@ ins { background: var(--success-soft); color: var(--foreground); font-weight: 60
 .entry.withdrawn { border-color: var(--input); }
 h3 { margin: 0; font-size: 1.1em; }
 .detail { margin: 0; color: var(--muted-foreground); font-size: 0.9em; }
+.detail.precedence { color: var(--foreground); font-weight: 600; }
 .version { margin-top: 0.5rem; }
 .place { margin: 0 0 0.25rem; font-weight: 600; }

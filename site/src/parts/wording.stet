@@ -4,7 +4,12 @@ import ../rules/letters { Entry }
 
 // What the page says, and what it should say. Once that's withdrawn, the page was right after all,
 // unless another correction has taken its place.
-pub view Change(wording: Wording, is_withdrawn: Bool = false, replacement: Str? = none) {
+pub view Change(
+  wording: Wording,
+  is_withdrawn: Bool = false,
+  is_reminder: Bool = false,
+  replacement: Str? = none,
+) {
   <dl class="change">
     if is_withdrawn {
       <dt>"Ignore"</dt>
@@ -15,6 +20,9 @@ pub view Change(wording: Wording, is_withdrawn: Bool = false, replacement: Str? 
         <dt>"Keep to"</dt>
         <dd><ins>{wording.wrong}</ins></dd>
       }
+    } else if is_reminder {
+      <dt>"Keep to"</dt>
+      <dd><ins>{wording.right}</ins></dd>
     } else {
       <dt>"It says"</dt>
       <dd><del>{wording.wrong}</del></dd>
@@ -30,15 +38,18 @@ pub view EntryView(entry: Entry, names_copies: Bool = true) {
     <h3>{entry.heading()}</h3>
     <p class="detail">{entry.sizes}</p>
     if not entry.reason.is_empty() { <p class="detail">{entry.reason}</p> }
+    if entry.precedence() is some(text) { <p class="detail precedence">{text}</p> }
     for index, version in entry.versions key index {
       <div class="version">
         if names_copies and not version.copies.is_empty() {
           <p class="detail">"In {version.copies.join("; ")}"</p>
         }
+        if entry.narrowing(version) is some(text) { <p class="detail">{text}</p> }
         <p class="place">{version.wording.place}</p>
         <Change
           wording={version.wording}
           is_withdrawn={entry.is_withdrawn}
+          is_reminder={entry.is_reminder}
           replacement={entry.replacement()}
         />
       </div>

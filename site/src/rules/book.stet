@@ -2,7 +2,7 @@
 import email { Email }
 import json { Json }
 import ./buyer { Buyer, News, has_heard, purchases_of }
-import ./catalog { Catalog, EditionId }
+import ./catalog { Catalog, EditionId, PatternSize }
 import ./correction { Correction, CorrectionId }
 import ./product { Link }
 import ./shelf { Shelf }
@@ -38,6 +38,8 @@ pub data Quote is Json {
   named: List<EditionId>,
   // This stands for what it said. A mail merge's own words wouldn't fit in the browser's storage.
   digest: Text,
+  // The sizes of those copies that it left to a replacement. Few have any, and none takes no room.
+  left_out: List<(EditionId, PatternSize)>? = none,
   // A letter that left later has a higher turn, whoever it was to, since buyers can be joined.
   turn: Int = 0,
 }

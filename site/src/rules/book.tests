@@ -76,10 +76,12 @@ data Mistake {
   // The editions that were given its chart afterward.
   late: List<Int> = [],
   replaces: Int? = none,
+  reverses: Int? = none,
   origin: Int,
   marks: Map<Int, Finding> = Map(),
   is_withdrawn: Bool = false,
-  rewordings: Int = 0,
+  wrong: Text = "96",
+  right: Text,
 }
 
 // One entry of a letter or a slip, to the owner of some editions.
@@ -87,10 +89,14 @@ data Said {
   news: News,
   owned: List<Int>,
   named: List<Int>,
-  rewordings: Int,
+  wordings: List<(Text, Text)>,
   large_of: List<Garment>,
   replaced_by: List<Int>,
+  // The sizes of each edition that it left to a replacement.
+  left_out: List<(Int, Fit)>,
 }
+
+data Fit { garment: Garment, is_large: Bool }
 
 data Sold { person: Person, edition: Int, slip: List<Int> }
 
@@ -169,9 +175,106 @@ fn Model.standing(self, number: Int, edition: Int) -> Standing {
   }
 }
 
-fn Model.errata(self, edition: Int) -> List<Int> {
+fn Model.fits(self, number: Int, edition: Int) -> List<Fit> {
+  (it, printed) = (@mistakes[number], @editions[edition])
+  Garment.all
+    .filter(garment => printed.sources.has(:words(garment)) and @has(garment, it.section))
+    .flat_map(garment => [Fit { garment, is_large: false }, Fit { garment, is_large: true }])
+    .filter(fit => printed.has_large or not fit.is_large)
+    .filter(fit => it.large_of.is_empty() or (fit.is_large and it.large_of.has(fit.garment)))
+}
+
+fn Model.first(self, number: Int) -> Int {
+  it = @mistakes[number]
+  @first((it.reverses else it.replaces) else return number)
+}
+
+// The mistakes that are about the same instruction as this one, in some of its sizes in an edition.
+fn Model.kin(self, number: Int, edition: Int, except: [Fit] = []) -> List<Int> {
+  own = @fits(number, edition).filter(fit => not except.has(fit))
   range_of(@mistakes)
-    .filter(it => not @mistakes[it].is_withdrawn and @standing(it, edition) == :faulty)
+    .filter(it => @first(it) == @first(number) and @fits(it, edition).any(fit => own.has(fit)))
+}
+
+// How many copyings back the designer last looked for a mistake.
+fn Model.age(self, number: Int, edition: Int) -> Int {
+  it = @mistakes[number]
+  if edition == it.origin or it.marks.has(edition) { return 0 }
+  1 + @age(number, @editions[edition].sources[it.section] else return 1)
+}
+
+// The standing replacements that take a standing reversal's place in an edition.
+fn Model.rivals(self, number: Int, edition: Int) -> List<Int> {
+  if @mistakes[number].reverses is none or @mistakes[number].is_withdrawn { return [] }
+
+  @kin(number, edition).filter(it => {
+    page = @editions[edition].pages.get(it) else return false
+    @mistakes[it].replaces is not none
+      and not @mistakes[it].is_withdrawn
+      and (page == :wrong or @age(it, edition) < @age(number, edition))
+  })
+}
+
+fn Model.left_out(self, number: Int, edition: Int) -> List<Fit> {
+  rivals = @rivals(number, edition)
+  @fits(number, edition).filter(fit => rivals.any(it => @fits(it, edition).has(fit)))
+}
+
+fn Model.needs(self, number: Int, edition: Int) -> Bool {
+  @standing(number, edition) == :faulty and @left_out(number, edition) != @fits(number, edition)
+}
+
+// What an entry quotes from a copy, or in a follow-up what it says to keep to.
+fn Model.quoted(self, number: Int, edition: Int, is_follow_up: Bool, except: [Fit] = []) -> Text {
+  own = @mistakes[number]
+  if own.replaces is none and (is_follow_up or own.reverses is none) { return own.wrong }
+
+  (kin, pages) = (@kin(number, edition, except: except), @editions[edition].pages)
+  if is_follow_up {
+    back = kin.last_where(
+      it => @mistakes[it].reverses is not none
+        and not @mistakes[it].is_withdrawn
+        and @standing(it, edition) == :faulty
+    ) else return own.wrong
+    return @mistakes[back].right
+  }
+
+  changes = kin.filter(
+    it => @mistakes[it].reverses != number and match pages.get(it) {
+      some(:wrong) => @mistakes[it].reverses is not none
+      some(:mended) =>
+        it != number and (@mistakes[it].is_withdrawn or @mistakes[it].reverses is not none)
+      else => false
+    }
+  )
+
+  last = changes.max_by(it => (-@age(it, edition), it)) else return own.wrong
+  if pages[last] == :wrong { @mistakes[last].wrong } else { @mistakes[last].right }
+}
+
+fn Model.errata(self, edition: Int) -> List<Int> {
+  range_of(@mistakes).filter(it => not @mistakes[it].is_withdrawn and @needs(it, edition))
+}
+
+// The editions of theirs in which a person has to be told that this takes a reversal's place.
+fn Model.overruled(self, person: Person, number: Int) -> List<Int> {
+  owned = @owned(person)
+  reversals = range_of(@mistakes).filter(back => {
+    (@was_given(person, CorrectionId(back + 1)) or owned.any(it => @needs(back, it)))
+      and not @sold.any(
+        it => it.person == person
+          and it.slip.has(back)
+          and it.slip.has(number)
+          and @needs(back, it.edition)
+      )
+  })
+
+  owned.filter(
+    edition => @standing(number, edition) is :faulty | :fixed
+      and reversals.any(
+        back => @standing(back, edition) == :faulty and @rivals(back, edition).has(number)
+      )
+  )
 }
 
 fn Model.owned(self, person: Person) -> List<Int> {
@@ -186,7 +289,8 @@ fn Model.find_sale(self, person: Person, edition: Int) -> Int? {
 fn Model.knows(self, person: Person, news: News) -> Bool {
   @sent.has((person, news))
     or (news is :correction(id)
-      and @sold.any(it => it.person == person and it.slip.has(Int(id) - 1)))
+      and (@sent.has((person, :replacement(id)))
+        or @sold.any(it => it.person == person and it.slip.has(Int(id) - 1))))
 }
 
 fn Model.was_given(self, person: Person, id: CorrectionId) -> Bool {
@@ -197,7 +301,12 @@ fn Model.owed(self, person: Person) -> List<News> {
   var items = List<News>()
   for number, it in @mistakes {
     id = CorrectionId(number + 1)
-    if @owned(person).any(edition => @errata(edition).has(number)) { items.push(:correction(id)) }
+    if it.replaces is not none and not @overruled(person, number).is_empty() {
+      items.push(:replacement(id))
+    } else if not it.is_withdrawn and @owned(person).any(edition => @needs(number, edition)) {
+      items.push(:correction(id))
+    }
+
     if it.is_withdrawn and @was_given(person, id) { items.push(:withdrawal(id)) }
   }
 
@@ -211,12 +320,21 @@ fn Model.say(self, news: News, owned: [Int], named_before: [Int] = []) -> Said {
     garment => named.is_empty() or named.any(it => @editions[it].has_large_of(garment))
   )
   replaced_by = if news is :withdrawal(_) { @replacements(number, owned) } else { [] }
-  Said { news, owned, named, rewordings: @mistakes[number].rewordings, large_of, replaced_by }
+  quoted = named.map(it => @quoted(number, it, news is :withdrawal(_)))
+  wordings = Set.of(if named.is_empty() { [@mistakes[number].wrong].list() } else { quoted })
+    .map(wrong => (wrong, copy @mistakes[number].right))
+    .sorted()
+  left_out = named.flat_map(edition => @left_out(number, edition).map(fit => (edition, fit)))
+  Said { news, owned, named, wordings, large_of, replaced_by, left_out }
 }
 
 fn Model.replacements(self, number: Int, owned: [Int]) -> List<Int> {
-  range_of(@mistakes)
-    .filter(it => @chain_of(it).has(number) and owned.any(edition => @errata(edition).has(it)))
+  is_reversal = @mistakes[number].reverses is not none and @mistakes[number].is_withdrawn
+  range_of(@mistakes).filter(it => {
+    (@chain_of(it).has(number)
+        or (is_reversal and @mistakes[it].replaces is not none and @first(it) == @first(number)))
+      and owned.any(edition => @errata(edition).has(it))
+  })
 }
 
 // A mistake replaces the one that it names, and all that that one replaced.
@@ -225,9 +343,22 @@ fn Model.chain_of(self, number: Int) -> List<Int> {
   [earlier] + @chain_of(earlier)
 }
 
+fn Model.reads_the_same(self, said: Said) -> Bool {
+  said == Said {
+    ..@say(said.news, said.owned, said.named),
+    named: said.named,
+    left_out: said.left_out,
+  }
+}
+
 fn Model.unchanged(self, said: [Said]) -> List<News> {
   said
-    .filter(it => it == Said { ..@say(it.news, it.owned, it.named), named: it.named })
+    .filter(it => @reads_the_same(it))
+    .filter(
+      it => it.left_out.all(
+        ((edition, fit)) => @left_out(Int(it.news.subject()) - 1, edition).has(fit)
+      )
+    )
     .map(it => it.news)
 }
 
@@ -238,8 +369,10 @@ fn Model.mark(edit self, person: Person, shown: [News]) {
   @sent += (if said.is_empty() { shown.list() } else { @unchanged(last_words) }).map(
     news => (person, news)
   )
-  for news in @unchanged(said) {
-    if news is :correction(id) { @sent.push((person, :unclear(id))) }
+  for it in said {
+    if it.news is :correction(id) | :replacement(id) and @reads_the_same(it) {
+      @sent.push((person, :unclear(id)))
+    }
   }
 }
 
@@ -287,6 +420,9 @@ fn Model.change_back(edit self, number: Int) {
     marks,
     is_withdrawn: false,
     replaces: none,
+    reverses: number,
+    wrong: it.right,
+    right: it.wrong,
   })
 }
 
@@ -361,6 +497,7 @@ fn Model.take_step(edit self, step: Step) {
         section,
         large_of: Garment.all.filter(it => it == large_of and @has(it, section)),
         origin: choose(@printings(section), origin),
+        right: "No. {@mistakes.size + 1}: 98",
       })
     }
     :mark(mistake, pick, finding) => {
@@ -427,7 +564,7 @@ fn Model.take_step(edit self, step: Step) {
     :reword(pick) => {
       number = pick % @mistakes.size
       if @has_gone_out(number) { return }
-      @mistakes[number].rewordings += 1
+      @mistakes[number].right += "0"
 
       // As with any edit, a mark on the edition where it began goes.
       @mistakes[number].marks.swap_remove(copy @mistakes[number].origin)
@@ -527,7 +664,8 @@ fn take_step(edit book: Book, step: Step) {
         :tree => :chart("Tree")
       }
 
-      var draft = CorrectionDraft { wording: Wording { place: "Row 1", wrong: "96", right: "98" } }
+      right = "No. {correcting.next_id(book)}: 98"
+      var draft = CorrectionDraft { wording: Wording { place: "Row 1", wrong: "96", right } }
       draft.choose_part(book.catalog, part)
       draft.origin = picked_printing(book, part, origin)
       if large_of is some(garment) {
@@ -706,9 +844,23 @@ fn compare(book: Book, model: Model) {
     theirs = drafts.filter(it => it.to == address(person.name))
     expect theirs.flat_map(it => it.items) == model.owed(person)
     for entry in theirs.flat_map(it => letters.letter(book, it).entries) {
-      faulty = model.owned(person).filter(it => model.standing(Int(entry.id) - 1, it) == :faulty)
-      expect entry.versions.flat_map(it => it.copies)
-        == faulty.map(it => book.catalog.edition(EditionId(it + 1)).name())
+      number = Int(entry.id) - 1
+      faulty = model.owned(person).filter(it => model.needs(number, it))
+      is_reminder =
+        not entry.is_withdrawn and (faulty.is_empty() or model.knows(person, :correction(entry.id)))
+      named = if is_reminder { model.overruled(person, number) } else { faulty }
+      quotes = named.map(it => {
+        words = model.quoted(number, it, entry.is_withdrawn, except: model.left_out(number, it))
+        (book.catalog.edition(EditionId(it + 1)).name(), words)
+      })
+
+      // Copies that are quoted alike are named together.
+      expect entry.is_reminder == is_reminder
+      expect entry.versions
+          .flat_map(it => it.copies.map(name => (name, copy it.wording.wrong)))
+          .sorted()
+        == quotes.sorted()
+      expect entry.versions.size > 1 or entry.versions[0].copies == quotes.map(it => it.0)
       expect entry.replaced_by.map(id => Int(id) - 1)
         == model.replacements(Int(entry.id) - 1, model.owned(person))
     }
@@ -839,6 +991,20 @@ test "a replacement agrees with the model, wherever it began and whatever follow
   set_time_limit(2m)
   before: List<Step> = [:send(:ann), :withdraw(0, false), :find(:words(:hat), origin, none, 0)]
   _ = play(before + steps)
+}
+
+test "a reversal and a replacement agree with the model, whatever comes between and after" (
+  between: List<Step>,
+  origin: Pick,
+  large_of: Garment?,
+  after: List<Step>,
+) {
+  set_time_limit(2m)
+  reversed: List<Step> = [
+    :mark(0, 2, :is_right), :sell(:bo, 2, false), :sell(:cy, 2, false), :mark(0, 3, :is_right),
+    :withdraw(0, true), :send(:bo), :copy_letter(:cy),
+  ]
+  _ = play(reversed + between + [:find(:words(:hat), origin, large_of, 0)] + after)
 }
 
 test "a chain of replacements agrees with the model, whatever follows" (

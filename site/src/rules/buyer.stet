@@ -23,6 +23,8 @@ pub data Purchase is Json {
 pub type News =
   | correction(CorrectionId)
   | withdrawal(CorrectionId)
+  // A correction, along with word that it takes the place of a reversal.
+  | replacement(CorrectionId)
   // A letter gave this correction, but a later one gave it otherwise. So it's still owed.
   | unclear(CorrectionId)
 
@@ -30,8 +32,12 @@ pub News is Json
 
 pub fn News.subject(self) -> CorrectionId {
   match self {
-    :correction(id) | :withdrawal(id) | :unclear(id) => id
+    :correction(id) | :withdrawal(id) | :replacement(id) | :unclear(id) => id
   }
+}
+
+pub fn News.gives(self, id: CorrectionId) -> Bool {
+  self == :correction(id) or self == :replacement(id)
 }
 
 pub type Channel = notice | slip
@@ -61,7 +67,9 @@ pub fn Buyer.owns(self, edition: EditionId) -> Bool {
 }
 
 pub fn Buyer.knows(self, news: News) -> Bool {
-  @heard.has(news) or (news is :correction(id) and @purchases.any(bought => bought.slip.has(id)))
+  @heard.has(news)
+    or (news is :correction(id)
+      and (@heard.has(:replacement(id)) or @purchases.any(bought => bought.slip.has(id))))
 }
 
 // Whether they may be knitting by a correction, and so have to hear if it's taken back.
@@ -79,6 +87,27 @@ pub fn Buyer.tellings(self) -> Map<News, Telling> {
       if not found.has(:correction(id)) {
         found[:correction(id)] = Telling { date: bought.date, channel: :slip }
       }
+    }
+  }
+
+  spec with_slips = found
+  prove every it: News {
+    with_slips.has(it)
+      == (@heard.has(it)
+        or (it is :correction(id) and @purchases.any(bought => bought.slip.has(id))))
+  }
+
+  for news, telling in @heard {
+    invariant every it: News {
+      found.has(it)
+        == (with_slips.has(it)
+          or (it is :correction(id)
+            and @heard.has(:replacement(id))
+            and not _rest.has(:replacement(id))))
+    }
+
+    if news is :replacement(id) and not found.has(:correction(id)) {
+      found[:correction(id)] = telling
     }
   }
 

@@ -150,6 +150,7 @@ fn with_history(amended: Correction, was: Correction) -> Correction {
     unanswered: result.unanswered,
     guessed: if amended.part == was.part { was.guessed } else { [] },
     findings: result.findings,
+    reverses: if amended.part == was.part { was.reverses } else { none },
     recorded: was.recorded,
     withdrawal: was.withdrawal,
   })
@@ -177,6 +178,7 @@ fn with_history(amended: Correction, was: Correction) -> Correction {
     unanswered,
     guessed: if amended.part == was.part { was.guessed } else { [] },
     findings,
+    reverses: if amended.part == was.part { was.reverses } else { none },
     recorded: was.recorded,
     withdrawal: was.withdrawal,
   }
@@ -333,7 +335,7 @@ pub fn withdraw_and_reverse(edit book: Book, id: CorrectionId, withdrawal: Withd
   claim if succeeds {
     was = (old book).corrections[id]
     identical(book.corrections.get(id), some(Correction { ..was, withdrawal }))
-      and identical(book.corrections.get(next), reversal(book.catalog, was, withdrawal.date))
+      and identical(book.corrections.get(next), reversal(book.catalog, id, was, withdrawal.date))
   }
 
   claim if succeeds {
@@ -363,7 +365,7 @@ pub fn withdraw_and_reverse(edit book: Book, id: CorrectionId, withdrawal: Withd
 
   number = next_id(book)
   withdraw(edit book, id, withdrawal)
-  if reversal(book.catalog, correction, withdrawal.date) is some(back) {
+  if reversal(book.catalog, id, correction, withdrawal.date) is some(back) {
     book.corrections[number] = back
   }
 }
@@ -375,7 +377,12 @@ spec fn may_have_the_change(catalog: Catalog, correction: Correction, id: Editio
 
 // If a correction was wrong, so is each edition that printed it. This is the correction that
 // changes them back, or none if no edition did.
-pub fn reversal(catalog: Catalog, correction: Correction, today: Date) -> Correction? {
+pub fn reversal(
+  catalog: Catalog,
+  number: CorrectionId,
+  correction: Correction,
+  today: Date,
+) -> Correction? {
   claim (result is none) == every id: EditionId { not may_have_the_change(catalog, correction, id) }
   claim if result is some(back) {
     every id: EditionId {
@@ -387,6 +394,7 @@ pub fn reversal(catalog: Catalog, correction: Correction, today: Date) -> Correc
   claim if result is some(back) {
     back.withdrawal is none
       and back.replaces is none
+      and back.reverses == number
       and back.language == correction.language
       and undoes(back.wording, correction.wording)
       and every language, wording in correction.translations {
@@ -429,13 +437,14 @@ pub fn reversal(catalog: Catalog, correction: Correction, today: Date) -> Correc
     guessed: [],
     origin,
     findings,
-    wording: reversed(correction.wording),
+    wording: correction.wording.reversed(),
     translations: Map.of_pairs(
-      correction.translations.map((language, it) => (language, reversed(it)))
+      correction.translations.map((language, it) => (language, it.reversed()))
     ),
     recorded: today,
     withdrawal: none,
     replaces: none,
+    reverses: number,
   }
 
   prove mirrors(catalog, correction, back)
@@ -450,10 +459,6 @@ pub fn reversal(catalog: Catalog, correction: Correction, today: Date) -> Correc
 
 spec fn undoes(back: Wording, wording: Wording) -> Bool {
   back.place == wording.place and back.wrong == wording.right and back.right == wording.wrong
-}
-
-fn reversed(wording: Wording) -> Wording {
-  Wording { ..wording, wrong: wording.right, right: wording.wrong }
 }
 
 fn existing(book: Book, id: CorrectionId) -> read Correction {

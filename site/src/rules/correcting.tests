@@ -67,11 +67,11 @@ test "a reversal reaches just the editions that printed the change" {
   var book = hat_book()
   publishing.add_edition(edit book, edition("English", hat, 3), [])
   publishing.add_edition(edit book, edition("French", hat, 3), [])
-  expect reversal(book.catalog, mistake(hat, 1), day) is none
+  expect reversal(book.catalog, first, mistake(hat, 1), day) is none
 
   var correction = mistake(hat, 1, right_in: [3])
   correction.findings[EditionId(5)] = :has_mistake
-  back = reversal(book.catalog, correction, day) else panic("edition 3 printed the change")
+  back = reversal(book.catalog, first, correction, day) else panic("edition 3 printed the change")
   expect back.wording == Wording { place: "Brim", wrong: "98", right: "96" }
   expect standings(book.catalog, back) == [:clear, :clear, :faulty, :faulty, :fixed]
 }
@@ -80,7 +80,7 @@ test "there's nothing to reverse in an edition that left the size out" {
   var book = hat_book()
   publishing.add_edition(edit book, edition("English", hat, 3, sizes: ["S"]), [])
   correction = Correction { ..mistake(hat, 1, right_in: [4]), sizes: [size("L")] }
-  expect reversal(book.catalog, correction, day) is none
+  expect reversal(book.catalog, first, correction, day) is none
 }
 
 test "a correction that's only on a slip has gone out too" {
@@ -113,7 +113,8 @@ test "amending a withdrawn correction doesn't bring it back" {
 test "a translation that's still to check may have printed the change" {
   var book = hat_book()
   publishing.add_edition(edit book, edition("French", hat, 3), [])
-  back = reversal(book.catalog, mistake(hat, 1, right_in: [3]), day) else panic("3 printed it")
+  back =
+    reversal(book.catalog, first, mistake(hat, 1, right_in: [3]), day) else panic("3 printed it")
   expect standings(book.catalog, back) == [:clear, :clear, :faulty, :faulty]
 }
 
@@ -122,7 +123,7 @@ test "a reversal is offered even if only such a translation prints the size" {
   publishing.add_edition(edit book, edition("English", hat, 3, sizes: ["S"]), [])
   publishing.add_edition(edit book, edition("French", hat, 4), [])
   correction = Correction { ..mistake(hat, 1, right_in: [4]), sizes: [size("L")] }
-  expect reversal(book.catalog, correction, day).map(back => standings(book.catalog, back))
+  expect reversal(book.catalog, first, correction, day).map(back => standings(book.catalog, back))
     == [:clear, :clear, :clear, :other_sizes, :faulty]
 }
 

@@ -8,6 +8,8 @@ pub type CorrectionId = distinct Int
 
 pub data Wording is Json { place: Text, wrong: Text, right: Text }
 
+pub fn Wording.reversed(self) -> Wording { Wording { ..self, wrong: @right, right: @wrong } }
+
 // What the designer saw when she looked at one edition. It overrules what that edition inherited.
 pub type Finding = has_mistake | is_right
 pub Finding is Json
@@ -34,9 +36,17 @@ pub data Correction is Json {
   withdrawal: Withdrawal? = none,
   // A withdrawn correction to the same part, whose place this one takes.
   replaces: CorrectionId? = none,
+  // The withdrawn correction that this one changes back, which may have been deleted since.
+  reverses: CorrectionId? = none,
 }
 
 pub fn Correction.is_withdrawn(self) -> Bool { @withdrawal is not none }
+
+pub fn Correction.is_in(self, size: PatternSize) -> Bool { @sizes.is_empty() or @sizes.has(size) }
+
+pub fn Correction.wording_in(self, language: Str) -> Wording {
+  @translations.get(language) else @wording
+}
 
 pub fn Correction.finding_in(self, edition: EditionId) -> Finding? {
   if edition == @origin { Finding.has_mistake } else { @findings.get(edition) }

@@ -22,8 +22,10 @@ pub fn heading(catalog: Catalog, correction: Correction) -> Text {
 
 // Names some of a correction's sizes. A chart's say which pattern they belong to.
 pub fn sizes(catalog: Catalog, correction: Correction, chosen: [PatternSize]) -> Text {
-  if correction.sizes.is_empty() { return "All sizes" }
+  if correction.sizes.is_empty() { "All sizes" } else { some_sizes(catalog, correction, chosen) }
+}
 
+pub fn some_sizes(catalog: Catalog, correction: Correction, chosen: [PatternSize]) -> Text {
   groups = chosen.group_by(size => size.pattern).map((pattern, group) => {
     names = listed(group.map(size => size.name))
     if correction.part is :chart(_) { "{names} of {catalog.pattern(pattern).name}" } else { names }
@@ -36,19 +38,19 @@ expect listed([]) == "" and listed(["S"]) == "S" and listed(["S", "M", "L"]) == 
 
 // Gives "No. 1 · No. 4 withdrawn".
 pub fn news(items: [News]) -> Text {
-  items
-    .map(item => match item {
-      :correction(id) => "No. {id}"
-      :withdrawal(id) => "No. {id} withdrawn"
-      :unclear(id) => "No. {id} in doubt"
-    })
-    .join(" · ")
+  labels = items.map(item => match item {
+    :correction(id) | :replacement(id) => "No. {id}"
+    :withdrawal(id) => "No. {id} withdrawn"
+    :unclear(id) => "No. {id} in doubt"
+  })
+
+  Set.of(labels).into_list().join(" · ")
 }
 
 // Gives "No. 1 and No. 4's withdrawal".
 pub fn news_in_words(items: [News]) -> Text {
   listed(items.map(item => match item {
-    :correction(id) | :unclear(id) => "No. {id}"
+    :correction(id) | :replacement(id) | :unclear(id) => "No. {id}"
     :withdrawal(id) => "No. {id}'s withdrawal"
   }))
 }

@@ -4,21 +4,31 @@ import ./catalog { Catalog, EditionId, PatternSize }
 import ./correction { Correction, CorrectionId, Wording }
 import ./describe
 import ./notices { Notice }
+import ./replacing
 import ./trace
 import ./trace_claims { has_mistake, trace_is_exact }
 
 // A correction as it stands in some of the reader's copies, which share its wording.
-pub data Version { copies: List<Text>, wording: Wording }
+pub data Version {
+  copies: List<Text>,
+  wording: Wording,
+  // The sizes that are left in these copies, if a replacement has taken some.
+  sizes: Text? = none,
+}
 
 pub data Entry {
   key id: CorrectionId,
   title: Text,
   is_withdrawn: Bool,
+  // The reader has heard it, or their copy prints it, so it only says which of two to keep to.
+  is_reminder: Bool,
   sizes: Text,
   // Why it was withdrawn, if the designer said.
   reason: Text,
   // The corrections that the reader needs in its place. With none, they keep to what's printed.
   replaced_by: List<CorrectionId>,
+  // The reader's reversals whose place it takes.
+  in_place_of: List<CorrectionId>,
   versions: List<Version>,
   // The languages of the reader's copies for which the designer has given no wording.
   untranslated: List<Text>,
@@ -36,26 +46,29 @@ pub data Letter {
 spec fn fits(book: Book, entry: Entry, owned: [EditionId]) -> Bool {
   catalog = book.catalog
   correction = book.corrections.get(entry.id) else return false
-  faulty = faulty_copies(catalog, correction, owned)
-  sizes = if faulty.is_empty() {
+  copies =
+    copies_to_name(book, entry.id, owned, if entry.is_reminder { entry.in_place_of } else { [] })
+  sizes = if copies.is_empty() {
     correction.sizes
   } else {
-    affected_sizes(catalog, correction, faulty)
+    affected_sizes(catalog, correction, copies)
   }
 
-  names_just(catalog, correction, entry.versions, faulty)
-    and (if faulty.is_empty() {
-      entry.versions is [only] and only.wording == correction.wording
+  names_just(book, entry.id, entry.versions, copies)
+    and (if copies.is_empty() {
+      entry.versions is [only] and only.wording == correction.wording and only.sizes is none
     })
     and entry.is_withdrawn == (correction.withdrawal is not none)
     and entry.reason == (correction.withdrawal?.reason else "")
-    and entry.sizes == describe.sizes(catalog, correction, sizes)
+    and entry.sizes
+      == (shared_sizes(entry.versions) else describe.sizes(catalog, correction, sizes))
     and every other: CorrectionId {
       entry.replaced_by.has(other) == is_replacement(book, other, entry.id, owned)
     }
 }
 
-// Whether `id` stands, replaces `earlier`, and has its mistake in one of these editions.
+// Whether `id` stands, replaces `earlier` or what that changed back, and has its mistake in one of
+// these editions.
 spec fn is_replacement(
   book: Book,
   id: CorrectionId,
@@ -64,7 +77,9 @@ spec fn is_replacement(
 ) -> Bool {
   correction = book.corrections.get(id) else return false
   correction.withdrawal is none
-    and leads_to(book, correction.replaces, earlier, book.corrections.size)
+    and (leads_to(book, correction.replaces, earlier, book.corrections.size)
+      or (book.corrections.get(earlier)?.withdrawal is not none
+        and replacing.outranks(book, id, earlier)))
     and any edition in owned { has_mistake(book.catalog, correction, edition) }
 }
 
@@ -75,30 +90,25 @@ spec fn leads_to(book: Book, first: CorrectionId?, earlier: CorrectionId, length
   id == earlier or leads_to(book, book.corrections.get(id)?.replaces, earlier, length - 1)
 }
 
-// Whether each of the copies is named, under the wording in its own language, and no other is.
-spec fn names_just(
-  catalog: Catalog,
-  correction: Correction,
-  versions: [Version],
-  copies: [EditionId],
-) -> Bool {
-  (every id in copies {
-    any version in versions { quotes(catalog, correction, version, id) }
+// Whether each of the copies is named, under its own wording and sizes, and no other is.
+spec fn names_just(book: Book, id: CorrectionId, versions: [Version], copies: [EditionId]) -> Bool {
+  (every edition in copies {
+    any version in versions { quotes(book, id, version, edition) }
   })
     and (copies.is_empty() or every version in versions { not version.copies.is_empty() })
     and every version in versions {
       every name in version.copies {
-        any id in copies {
-          name == catalog.editions[id].name() and quotes(catalog, correction, version, id)
+        any edition in copies {
+          name == book.catalog.editions[edition].name() and quotes(book, id, version, edition)
         }
       }
     }
 }
 
-spec fn quotes(catalog: Catalog, correction: Correction, version: Version, id: EditionId) -> Bool {
-  edition = catalog.editions.get(id) else return false
-  version.copies.has(edition.name())
-    and version.wording == (correction.translations.get(edition.language) else correction.wording)
+spec fn quotes(book: Book, id: CorrectionId, version: Version, edition: EditionId) -> Bool {
+  printed = book.catalog.editions.get(edition) else return false
+  version.copies.has(printed.name())
+    and (version.wording, version.sizes) == reading(book, id, edition)
 }
 
 pub fn letter(book: Book, notice: Notice) -> Letter {
@@ -107,10 +117,31 @@ pub fn letter(book: Book, notice: Notice) -> Letter {
     fits(book, entry, book.buyers[notice.to].purchases.map(bought => bought.edition))
   }
 
+  // A replacement names each reversal that the reader might otherwise knit by.
+  claim every at, news in notice.items {
+    result.entries[at].in_place_of
+      == if news is :replacement(id) {
+        notices.reversals_replaced(book, book.buyers[notice.to], id)
+      } else {
+        []
+      }
+  }
+
   buyer = book.buyers[notice.to]
   owned = buyer.purchases.map(bought => bought.edition)
-  entries = notice.items.map(news => entry_for(book, news.subject(), owned))
-  withdrawals = entries.count(entry => entry.is_withdrawn)
+  entries = notice.items.map(news => {
+    :replacement(id) = news else return entry_for(book, news.subject(), owned)
+    is_new = not buyer.knows(:correction(id)) and notices.holds_faulty_copy(book, id, buyer)
+    entry_for(
+      book,
+      id,
+      owned,
+      in_place_of: notices.reversals_replaced(book, buyer, id),
+      is_reminder: not is_new,
+    )
+  })
+
+  withdrawals = entries.count(entry => entry.is_withdrawn or entry.is_reminder)
   Letter {
     subject: subject(book, entries.size - withdrawals),
     greeting: "Dear {buyer.name},",
@@ -122,9 +153,16 @@ pub fn letter(book: Book, notice: Notice) -> Letter {
 
 pub fn slip(book: Book, edition: EditionId, ids: [CorrectionId]) -> List<Entry> {
   claim result.map(entry => entry.id) == ids
-  claim every entry in result { fits(book, entry, [edition]) }
+  claim every entry in result { fits(book, entry, [edition]) and not entry.is_reminder }
 
-  ids.map(id => entry_for(book, id, [edition]))
+  ids.map(id => {
+    entry_for(
+      book,
+      id,
+      [edition],
+      in_place_of: ids.filter(other => notices.takes_place_of(book, id, other, edition)),
+    )
+  })
 }
 
 fn subject(book: Book, corrections: Int) -> Text {
@@ -147,33 +185,78 @@ fn opening(corrections: Int, withdrawals: Int) -> Text {
   }
 }
 
-// An entry names only those of the reader's copies, and their sizes, that have the mistake.
-fn entry_for(book: Book, id: CorrectionId, owned: [EditionId]) -> Entry {
+fn entry_for(
+  book: Book,
+  id: CorrectionId,
+  owned: [EditionId],
+  in_place_of: [CorrectionId] = [],
+  is_reminder: Bool = false,
+) -> Entry {
   claim result.id == id and fits(book, result, owned)
+  claim result.in_place_of == in_place_of and result.is_reminder == is_reminder
 
   (catalog, correction) = (book.catalog, book.corrections[id])
-  copies = faulty_copies(catalog, correction, owned)
+  copies = copies_to_name(book, id, owned, if is_reminder { in_place_of } else { [] })
   languages = Set.of(copies.map(edition => catalog.edition(edition).language))
+  found = versions(book, id, copies)
   Entry {
     id,
     title: catalog.part_name(correction.part),
     is_withdrawn: correction.is_withdrawn(),
-    sizes: describe.sizes(catalog, correction, sizes_to_name(catalog, correction, copies)),
+    is_reminder,
+    sizes: shared_sizes(found)
+      else describe.sizes(catalog, correction, sizes_to_name(catalog, correction, copies)),
     reason: correction.withdrawal?.reason else "",
     replaced_by: replacements(book, id, owned),
-    versions: versions(catalog, correction, copies),
+    in_place_of: in_place_of.list(),
+    versions: found,
     untranslated: languages.into_list()
       .filter(it => it != correction.language and not correction.translations.has(it)),
   }
 }
 
+// An entry names only those of the reader's copies that need it. A reminder names those in which it
+// takes the place of these reversals.
+fn copies_to_name(
+  book: Book,
+  id: CorrectionId,
+  owned: [EditionId],
+  reminded_of: [CorrectionId],
+) -> List<EditionId> {
+  claim every edition: EditionId {
+    result.has(edition)
+      == (owned.has(edition)
+        and if reminded_of.is_empty() {
+          notices.is_needed(book, id, edition)
+        } else {
+          any other in reminded_of { notices.takes_place_of(book, id, other, edition) }
+        })
+  }
+
+  book.catalog.editions.keys().filter(
+    edition => owned.has(edition)
+      and if reminded_of.is_empty() {
+        notices.needs(book, id, edition)
+      } else {
+        reminded_of.any(other => notices.takes_place_of(book, id, other, edition))
+      }
+  )
+}
+
+// The sizes that are left, if they're the same in every copy.
+fn shared_sizes(of: [Version]) -> Text? {
+  first = try of.first()
+  if of.all(version => version.sizes == first.sizes) { first.sizes } else { none }
+}
+
 pub fn replacements(book: Book, earlier: CorrectionId, owned: [EditionId]) -> List<CorrectionId> {
   claim every id: CorrectionId { result.has(id) == is_replacement(book, id, earlier, owned) }
 
+  is_withdrawn = book.corrections.get(earlier)?.withdrawal is not none
   book.corrections.keys().filter(id => {
     it = book.corrections[id]
     not it.is_withdrawn()
-      and replaces(book, it, earlier)
+      and (replaces(book, it, earlier) or (is_withdrawn and replacing.outranks(book, id, earlier)))
       and not faulty_copies(book.catalog, it, owned).is_empty()
   })
 }
@@ -236,22 +319,37 @@ fn affected_sizes(
   correction.sizes.filter(size => copies.any(it => catalog.edition(it).sizes.has(size)))
 }
 
-// A withdrawal is still owed to someone whose sale was struck out, so there may be no copies.
-pub fn versions(catalog: Catalog, correction: Correction, copies: [EditionId]) -> List<Version> {
-  claim names_just(catalog, correction, result, copies)
-  claim if copies.is_empty() { result is [only] and only.wording == correction.wording }
+// A correction's wording for one copy, and the sizes that it has left there.
+fn reading(book: Book, id: CorrectionId, edition: EditionId) -> (Wording, Text?) {
+  correction = book.corrections[id]
+  left_out = replacing.displaced_sizes(book, id, edition)
+  (
+    replacing.wording_for(book, id, edition, correction.is_withdrawn(), left_out: left_out),
+    replacing.sizes_left(book, id, edition)
+      .map(left => describe.some_sizes(book.catalog, correction, left)),
+  )
+}
 
-  if copies.is_empty() { return [Version { copies: [], wording: correction.wording }] }
+// A withdrawal is still owed to someone whose sale was struck out, so there may be no copies.
+fn versions(book: Book, id: CorrectionId, copies: [EditionId]) -> List<Version> {
+  claim names_just(book, id, result, copies)
+  claim if copies.is_empty() {
+    result is [only] and only.wording == book.corrections[id].wording and only.sizes is none
+  }
+
+  if copies.is_empty() {
+    return [Version { copies: [], wording: book.corrections[id].wording }]
+  }
 
   var found = List<Version>()
-  for at, id in copies {
-    invariant names_just(catalog, correction, found, copies[..at])
+  for at, edition in copies {
+    invariant names_just(book, id, found, copies[..at])
 
-    edition = catalog.edition(id)
-    wording = correction.translations.get(edition.language) else correction.wording
-    match found.find_where(version => version.wording == wording) {
-      some(same) => found[same].copies.push(edition.name())
-      none => found.push(Version { copies: [edition.name()], wording })
+    name = book.catalog.edition(edition).name()
+    (wording, sizes) = reading(book, id, edition)
+    match found.find_where(version => version.wording == wording and version.sizes == sizes) {
+      some(same) => found[same].copies.push(name)
+      none => found.push(Version { copies: [name], wording, sizes })
     }
   }
 
@@ -268,6 +366,18 @@ pub fn Entry.replacement(self) -> Text? {
   "Replaced by {describe.listed(@replaced_by.map(id => "No. {id}"))}"
 }
 
+// What a replacement says of the reversals that the reader has.
+pub fn Entry.precedence(self) -> Text? {
+  if @in_place_of.is_empty() { return none }
+  "This takes the place of {describe.listed(@in_place_of.map(id => "No. {id}"))}, in just the sizes and copies named here."
+}
+
+// What some of the copies say of their sizes, if those are fewer than the entry's.
+pub fn Entry.narrowing(self, version: Version) -> Text? {
+  sizes = try version.sizes
+  if sizes == @sizes { none } else { "{sizes} only" }
+}
+
 pub fn Letter.text(self) -> Text {
   var paragraphs: List<Text> = [@greeting, @opening]
   for entry in @entries { paragraphs.push(entry.text()) }
@@ -276,13 +386,15 @@ pub fn Letter.text(self) -> Text {
 }
 
 fn Entry.text(self) -> Text {
-  var lines: List<Text> = [@heading(), @sizes, @reason]
+  var lines: List<Text> = [@heading(), @sizes, @reason, @precedence() else ""]
   for version in @versions {
     wording = version.wording
     if not version.copies.is_empty() { lines.push("In {version.copies.join("; ")}") }
-    lines.push("  {wording.place}")
+    lines += [@narrowing(version) else "", "  {wording.place}"]
     lines += if @is_withdrawn {
       ["  Ignore: {wording.right}", "  {@replacement() else "Keep to: {wording.wrong}"}"]
+    } else if @is_reminder {
+      ["  Keep to: {wording.right}"]
     } else {
       ["  It says: {wording.wrong}", "  It should say: {wording.right}"]
     }

@@ -3,34 +3,84 @@ import email { Email }
 import time { Date }
 import ./book { Book, keeps_other_buyers }
 import ./buyer { Buyer, News, Telling }
-import ./catalog { Catalog }
+import ./catalog { EditionId }
 import ./correction { Correction, CorrectionId }
+import ./replacing
 import ./trace
 import ./trace_claims { has_mistake, trace_is_exact }
 
 pub data Notice { key to: Email, items: List<News> }
 
-pub fn holds_faulty_copy(catalog: Catalog, correction: Correction, buyer: Buyer) -> Bool {
-  claim result == any bought in buyer.purchases { has_mistake(catalog, correction, bought.edition) }
+// Whether an edition has a correction's mistake, in a size where nothing has taken its place.
+pub spec fn is_needed(book: Book, id: CorrectionId, edition: EditionId) -> Bool {
+  correction = book.corrections.get(id) else return false
+  has_mistake(book.catalog, correction, edition) and not replacing.is_displaced(book, id, edition)
+}
 
-  prove every bought in buyer.purchases {
-    trace.is_faulty(catalog, correction, bought.edition)
-      == has_mistake(catalog, correction, bought.edition)
-  } by {
-    trace_is_exact(catalog, correction, bought.edition)
-  }
+pub fn needs(book: Book, id: CorrectionId, edition: EditionId) -> Bool {
+  claim result == is_needed(book, id, edition)
 
-  buyer.purchases.any(bought => trace.is_faulty(catalog, correction, bought.edition))
+  correction = book.corrections.get(id) else return false
+  proof trace_is_exact(book.catalog, correction, edition)
+  trace.is_faulty(book.catalog, correction, edition)
+    and not replacing.is_displaced(book, id, edition)
+}
+
+pub fn holds_faulty_copy(book: Book, id: CorrectionId, buyer: Buyer) -> Bool {
+  claim result == any bought in buyer.purchases { is_needed(book, id, bought.edition) }
+
+  buyer.purchases.any(bought => needs(book, id, bought.edition))
+}
+
+// Whether a reader who has both has to be told that `id` takes the reversal's place in this
+// edition. That waits while the edition is to check.
+pub fn takes_place_of(
+  book: Book,
+  id: CorrectionId,
+  reversal: CorrectionId,
+  edition: EditionId,
+) -> Bool {
+  claim if result { book.catalog.editions.has(edition) }
+
+  replacing.displaces(book, id, reversal, edition)
+    and trace.is_faulty(book.catalog, book.corrections[reversal], edition)
+    and trace.standing(book.catalog, book.corrections[id], edition) is :faulty | :fixed
+}
+
+// Whether a buyer has the reversal or is about to, and no slip of theirs sets it beside `id`.
+pub fn may_mistake(book: Book, buyer: Buyer, id: CorrectionId, reversal: CorrectionId) -> Bool {
+  buyer.purchases.any(bought => takes_place_of(book, id, reversal, bought.edition))
+    and (buyer.was_given(reversal) or holds_faulty_copy(book, reversal, buyer))
+    and not buyer.purchases.any(
+      bought => bought.slip.has(id)
+        and bought.slip.has(reversal)
+        and needs(book, reversal, bought.edition)
+    )
+}
+
+// The reversals whose place a correction takes, as far as this buyer has to know.
+pub fn reversals_replaced(book: Book, buyer: Buyer, id: CorrectionId) -> List<CorrectionId> {
+  claim every other: CorrectionId { result.has(other) == may_mistake(book, buyer, id, other) }
+
+  if book.corrections.get(id)?.replaces is none { return [] }
+  book.corrections.keys().filter(other => may_mistake(book, buyer, id, other))
+}
+
+spec fn lacks_replacement(book: Book, buyer: Buyer, id: CorrectionId) -> Bool {
+  not buyer.knows(:replacement(id))
+    and any other: CorrectionId { may_mistake(book, buyer, id, other) }
 }
 
 // What a buyer is owed, in the words of the spec.
 pub spec fn is_owed(book: Book, buyer: Buyer, news: News) -> Bool {
   correction = book.corrections.get(news.subject()) else return false
   not buyer.knows(news) and match news {
-    :correction(_) => correction.withdrawal is none
-      and any bought in buyer.purchases { has_mistake(book.catalog, correction, bought.edition) }
+    :correction(id) => correction.withdrawal is none
+      and not lacks_replacement(book, buyer, id)
+      and any bought in buyer.purchases { is_needed(book, id, bought.edition) }
     :withdrawal(id) => correction.withdrawal is not none
       and (buyer.knows(:correction(id)) or buyer.knows(:unclear(id)))
+    :replacement(id) => correction.withdrawal is none and lacks_replacement(book, buyer, id)
     :unclear(_) => false
   }
 }
@@ -49,16 +99,19 @@ pub fn owed(book: Book, buyer: Buyer) -> List<News> {
       items.has(news) == (is_owed(book, buyer, news) and not _rest.has(news.subject()))
     }
 
-    if news_of(book.catalog, id, correction, buyer) is some(news) { items.push(news) }
+    if news_of(book, id, correction, buyer) is some(news) { items.push(news) }
   }
 
   items
 }
 
-fn news_of(catalog: Catalog, id: CorrectionId, correction: Correction, buyer: Buyer) -> News? {
+fn news_of(book: Book, id: CorrectionId, correction: Correction, buyer: Buyer) -> News? {
   if correction.is_withdrawn() {
     if buyer.was_given(id) and not buyer.knows(:withdrawal(id)) { return News.withdrawal(id) }
-  } else if not buyer.knows(:correction(id)) and holds_faulty_copy(catalog, correction, buyer) {
+  } else if not reversals_replaced(book, buyer, id).is_empty()
+      and not buyer.knows(:replacement(id)) {
+    return News.replacement(id)
+  } else if not buyer.knows(:correction(id)) and holds_faulty_copy(book, id, buyer) {
     return News.correction(id)
   }
 

@@ -11,6 +11,7 @@ import ./catalog { EditionId, Part, PatternSize }
 import ./correction { CorrectionId, Wording }
 import ./letters
 import ./notices { Notice }
+import ./replacing
 import ./slips
 
 // What an entry tells its reader. Names are left out, since a new one rewords no correction.
@@ -29,14 +30,18 @@ fn gist(book: Book, news: News, owned: [EditionId], named: [EditionId]) -> Gist?
   correction = try book.corrections.get(news.subject())
   copies =
     named.filter(id => catalog.editions.has(id)) + letters.faulty_copies(catalog, correction, owned)
+  wordings =
+    copies.map(id => replacing.wording_for(book, news.subject(), id, news is :withdrawal(_)))
   Gist {
     part: correction.part,
     is_every_size: correction.sizes.is_empty(),
     sizes: letters.sizes_to_name(catalog, correction, copies)
       .sorted_by(size => (size.pattern, size.name[..])),
-    wordings: letters.versions(catalog, correction, copies)
-      .map(version => version.wording)
-      .sorted_by(it => (it.place[..], it.wrong[..], it.right[..])),
+    wordings: (if copies.is_empty() {
+      [correction.wording].list()
+    } else {
+      Set.of(wordings).into_list()
+    }).sorted_by(it => (it.place[..], it.wrong[..], it.right[..])),
     reason: if news is :withdrawal(_) { correction.withdrawal?.reason } else { none },
     replaced_by: if news is :withdrawal(id) { letters.replacements(book, id, owned) } else { [] },
   }
@@ -49,7 +54,16 @@ fn quote(book: Book, news: News, owned: [EditionId]) -> Quote {
 
   named = letters.faulty_copies(book.catalog, book.corrections[news.subject()], owned)
   said = gist(book, news, owned, named) else panic("the correction was just found")
-  Quote { news, owned, named, digest: digest(said) }
+  left_out = named.flat_map(
+    id => replacing.displaced_sizes(book, news.subject(), id).map(size => (id, size))
+  )
+  Quote {
+    news,
+    owned,
+    named,
+    digest: digest(said),
+    left_out: if left_out.is_empty() { none } else { left_out },
+  }
 }
 
 // Whether the correction is still in the book, and would tell that reader the same today.
@@ -57,38 +71,47 @@ fn is_current(book: Book, quoted: Quote) -> Bool {
   gist(book, quoted.news, quoted.owned, quoted.named) is some(now) and digest(now) == quoted.digest
 }
 
-// Whether the last of these letters to give an entry gave it as it now reads.
+// Whether it's current, and gave every size that it now has to. A reversal has more to give once
+// its replacement has gone.
+fn is_complete(book: Book, quoted: Quote) -> Bool {
+  is_current(book, quoted) and (quoted.left_out else []).all(((id, size)) => {
+    replacing.displaced_sizes(book, quoted.news.subject(), id).has(size)
+  })
+}
+
+// Whether the last of these letters to give an entry gave all of it, as it now reads.
 spec fn says(book: Book, quotes: [Quote], news: News) -> Bool {
   any quoted in quotes {
-    quoted.news == news and is_current(book, quoted) and every other in quotes {
-      other.news != news or other.turn < quoted.turn or is_current(book, other)
+    quoted.news == news and is_complete(book, quoted) and every other in quotes {
+      other.news != news or other.turn < quoted.turn or is_complete(book, other)
     }
   }
 }
 
 // Whether any of them gave a correction as it now reads.
 spec fn gives(book: Book, quotes: [Quote], id: CorrectionId) -> Bool {
-  any quoted in quotes { quoted.news == :correction(id) and is_current(book, quoted) }
+  any quoted in quotes { quoted.news.gives(id) and is_current(book, quoted) }
 }
 
 spec fn records(book: Book, quotes: [Quote], news: News) -> Bool {
   says(book, quotes, news)
-    or (news is :unclear(id)
-      and gives(book, quotes, id)
-      and not says(book, quotes, :correction(id)))
+    or (news is :unclear(id) and any quoted in quotes {
+      quoted.news.gives(id) and is_current(book, quoted) and not says(book, quotes, quoted.news)
+    })
 }
 
 fn to_record(book: Book, quotes: [Quote]) -> List<News> {
   claim every news: News { result.has(news) == records(book, quotes, news) }
 
-  stale = quotes.filter(it => not is_current(book, it))
-  current = quotes.filter(it => not stale.has(it))
-  said = current
+  stale = quotes.filter(it => not is_complete(book, it))
+  said = quotes
     .filter(it => stale.all(other => other.news != it.news or other.turn < it.turn))
     .map(it => it.news)
   prove every news: News { said.has(news) == says(book, quotes, news) }
-  unclear = current
-    .filter(it => it.news is :correction(_) and not said.has(it.news))
+  unclear = quotes
+    .filter(
+      it => it.news.gives(it.news.subject()) and not said.has(it.news) and is_current(book, it)
+    )
     .map(it => News.unclear(it.news.subject()))
   prove every news in unclear { records(book, quotes, news) }
   Set.of(said + unclear).into_list().sorted_by(news => news.subject())
@@ -241,14 +264,14 @@ pub fn unlisted_letters(book: Book) -> List<Notice> {
 // What Done would record.
 fn as_printed(book: Book, edition: EditionId, shown: [CorrectionId]) -> List<CorrectionId> {
   quotes = book.outbox.slips.get(edition) else return shown.list()
-  quotes.filter(it => is_current(book, it)).map(it => it.news.subject())
+  quotes.filter(it => is_complete(book, it)).map(it => it.news.subject())
 }
 
 // Whether the slip that was last printed says anything but what this edition's slip should.
 pub fn is_print_stale(book: Book, edition: EditionId) -> Bool {
   quotes = book.outbox.slips.get(edition) else return false
   quotes.map(it => it.news.subject()) != slips.slip_for(book, edition)
-    or not quotes.all(it => is_current(book, it))
+    or not quotes.all(it => is_complete(book, it))
 }
 
 pub fn mark_slips(edit book: Book, edition: EditionId, shown: [CorrectionId]) {
@@ -256,7 +279,7 @@ pub fn mark_slips(edit book: Book, edition: EditionId, shown: [CorrectionId]) {
   claim book.shelf(edition).copies() == 0 or every id: CorrectionId {
     book.shelf(edition).slip.has(id) == match (old book).outbox.slips.get(edition) {
       some(quotes) => any quoted in quotes {
-        quoted.news.subject() == id and is_current(old book, quoted)
+        quoted.news.subject() == id and is_complete(old book, quoted)
       }
       none => shown.has(id)
     }

@@ -199,7 +199,7 @@ test "a new pattern with a corrected chart is asked about, until it's removed" {
 
 test "sizes that are still to check bring no reversal, and hold one up" {
   var book = book_with_sizes_to_check()
-  expect correcting.reversal(book.catalog, book.corrections[rowan], day) is none
+  expect correcting.reversal(book.catalog, rowan, book.corrections[rowan], day) is none
 
   add_edition(edit book, Edition { ..book.catalog.edition(EditionId(3)), label: "revised" }, [
     rowan,

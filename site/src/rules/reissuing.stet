@@ -11,6 +11,7 @@ import ./reissuing_claims {
   adds_editions, has_successor, reissue_fixes_just_one, fixes_just, follows, is_allowed, is_latest,
   is_listed, keeps_standings, keeps_what_is_owed, only_marks, same_standings_owe_the_same,
 }
+import ./replacing
 import ./trace { standing }
 import ./trace_claims { has_mistake, trace_is_exact }
 
@@ -121,6 +122,12 @@ pub fn Reissue.save(self, edit book: Book, number: CorrectionId) {
     invariant adds_editions(self, book.catalog, reissued.catalog, first, at)
     invariant only_marks(book, reissued, number, first, at)
     invariant keeps_standings(book, reissued)
+    invariant if at == 0 {
+      identical(reissued, book)
+    } else {
+      book.catalog.next_edition_id() returns _
+    }
+
     invariant every it in @ticked[..at] {
       has_successor(reissued.catalog, first, book.catalog.editions[it])
     }
@@ -130,7 +137,8 @@ pub fn Reissue.save(self, edit book: Book, number: CorrectionId) {
     prove follows(self, id, book.catalog.editions[id], edition)
   }
 
-  proof same_standings_owe_the_same(book, reissued, number, first, @ticked.size)
+  prove replacing.agree_before(book, reissued, first)
+  proof same_standings_owe_the_same(book, reissued, first)
   prove every id: EditionId {
     if first <= Int(id) < first + @ticked.size {
       fixes_just(book, reissued, number, @ticked[Int(id) - first], id)

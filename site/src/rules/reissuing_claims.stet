@@ -4,9 +4,10 @@ import ./book { Book }
 import ./buyer { News }
 import ./catalog { Catalog, Edition, EditionId, Part }
 import ./correction { Correction, CorrectionId, Finding }
-import ./notices { is_owed }
+import ./notices { holds_faulty_copy, is_needed, is_owed, may_mistake, takes_place_of }
 import ./product { title_of }
 import ./reissuing { Reissue }
+import ./replacing
 import ./trace { Standing, standing }
 import ./trace_claims { has_mistake, trace_is_exact }
 
@@ -76,6 +77,7 @@ pub spec fn only_marks(
   count: Int,
 ) -> Bool {
   identical(after, Book { ..before, catalog: after.catalog, corrections: after.corrections })
+    and after.corrections.size == before.corrections.size
     and (every number: CorrectionId {
       after.corrections.has(number) == before.corrections.has(number)
     })
@@ -109,24 +111,36 @@ pub spec fn keeps_what_is_owed(before: Book, after: Book) -> Bool {
   }
 }
 
-pub proof fn same_standings_owe_the_same(
-  before: Book,
-  after: Book,
-  fixed: CorrectionId,
-  first: Int,
-  count: Int,
-) {
-  require only_marks(before, after, fixed, first, count) and keeps_standings(before, after)
+pub proof fn same_standings_owe_the_same(before: Book, after: Book, first: Int) {
+  require replacing.agree_before(before, after, first) and keeps_standings(before, after)
+  require every id, _ in before.catalog.editions { Int(id) < first }
   claim keeps_what_is_owed(before, after)
 
-  prove every number, was in before.corrections {
+  prove every number: CorrectionId {
     every id, _ in before.catalog.editions {
-      has_mistake(after.catalog, after.corrections[number], id)
-        == has_mistake(before.catalog, was, id)
+      notices.needs(after, number, id) == notices.needs(before, number, id)
+        and is_needed(after, number, id) == is_needed(before, number, id)
+        and every other: CorrectionId {
+          takes_place_of(after, other, number, id) == takes_place_of(before, other, number, id)
+        }
     }
   } by {
-    trace_is_exact(before.catalog, was, id)
-    trace_is_exact(after.catalog, after.corrections[number], id)
+    if before.corrections.has(number) {
+      trace_is_exact(before.catalog, before.corrections[number], id)
+      trace_is_exact(after.catalog, after.corrections[number], id)
+      replacing.later_editions_displace_nothing(before, after, first, number, id)
+    }
+  }
+
+  prove every _, buyer in before.buyers {
+    if every bought in buyer.purchases { before.catalog.editions.has(bought.edition) } {
+      every number: CorrectionId {
+        holds_faulty_copy(after, number, buyer) == holds_faulty_copy(before, number, buyer)
+          and every other: CorrectionId {
+            may_mistake(after, buyer, number, other) == may_mistake(before, buyer, number, other)
+          }
+      }
+    }
   }
 }
 

@@ -2,26 +2,22 @@
 import ./book { Book, keeps_other_shelves }
 import ./catalog { EditionId }
 import ./correction { CorrectionId }
+import ./notices
 import ./shelf { Copies, Shelf }
-import ./trace
-import ./trace_claims { has_mistake, trace_is_exact }
 
 pub fn slip_for(book: Book, edition: EditionId) -> List<CorrectionId> {
   claim every id: CorrectionId {
     result.has(id)
       == (book.corrections.get(id) is some(correction)
         and correction.withdrawal is none
-        and has_mistake(book.catalog, correction, edition))
+        and notices.is_needed(book, id, edition))
   }
 
   claim every id: CorrectionId { result.count_of(id) <= 1 }
 
   var slip = List<CorrectionId>()
   for id, correction in book.corrections {
-    proof trace_is_exact(book.catalog, correction, edition)
-    if not correction.is_withdrawn() and trace.is_faulty(book.catalog, correction, edition) {
-      slip.push(id)
-    }
+    if not correction.is_withdrawn() and notices.needs(book, id, edition) { slip.push(id) }
   }
 
   slip

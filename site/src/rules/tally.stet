@@ -5,6 +5,7 @@ import ./book { Book }
 import ./catalog { EditionId, PatternId }
 import ./correction { Correction, CorrectionId }
 import ./notices
+import ./replacing
 import ./slips
 import ./trace
 import ./trace_claims {
@@ -16,8 +17,8 @@ import ./trace_claims {
 pub fn faulty_holders(book: Book) -> Int {
   book.buyers.count(
     (_, buyer) => book.corrections.any(
-      (_, correction) => not correction.is_withdrawn()
-        and notices.holds_faulty_copy(book.catalog, correction, buyer)
+      (id, correction) => not correction.is_withdrawn()
+        and notices.holds_faulty_copy(book, id, buyer)
     )
   )
 }
@@ -102,6 +103,8 @@ pub proof fn nobody_is_overlooked(book: Book, buyer: Buyer, id: CorrectionId, ed
   require not is_known_right(book.catalog, book.corrections[id], edition)
   claim buyer.knows(:correction(id))
     or notices.owed(book, buyer).has(:correction(id))
+    or notices.owed(book, buyer).has(:replacement(id))
+    or replacing.is_displaced(book, id, edition)
     or is_asked_about(book, id, edition)
     or has_pattern_asked_about(book, id, edition)
 
@@ -189,16 +192,21 @@ pub fn concerned(book: Book, id: CorrectionId, correction: Correction) -> List<C
   claim every email, buyer in book.buyers {
     (any it in result { it.email == email })
       == if correction.withdrawal is none {
-        any bought in buyer.purchases { has_mistake(book.catalog, correction, bought.edition) }
+        any bought in buyer.purchases {
+          has_mistake(book.catalog, correction, bought.edition)
+            and not replacing.is_displaced(book, id, bought.edition)
+        }
       } else {
         buyer.was_given(id)
       }
   }
 
-  faulty = faulty_editions(book, correction)
+  faulty = faulty_editions(book, correction).filter(it => not replacing.is_displaced(book, id, it))
   prove every _, buyer in book.buyers {
-    faulty.filter(edition => buyer.owns(edition)).is_empty()
-      == not any bought in buyer.purchases { has_mistake(book.catalog, correction, bought.edition) }
+    faulty.filter(edition => buyer.owns(edition)).is_empty() == not any bought in buyer.purchases {
+      has_mistake(book.catalog, correction, bought.edition)
+        and not replacing.is_displaced(book, id, bought.edition)
+    }
   }
 
   book.buyers.filter_map((email, buyer) => {

@@ -89,7 +89,7 @@ view History(buyer: Buyer) {
     <h2>"Told"</h2>
     if @tellings.is_empty() { <p class="muted">"Nothing yet."</p> }
     <ul class="list history">
-      for news, telling in @tellings key "{news}" {
+      for news, telling in @tellings if news is not :replacement(_) key "{news}" {
         <li>
           <div>
             <a href="#corrections/{Int(news.subject())}">{describe.news([news])}</a>

@@ -11,6 +11,7 @@ import ../rules/correcting
 import ../rules/correction { Correction, CorrectionId }
 import ../rules/describe
 import ../rules/reissuing
+import ../rules/replacing
 import ../rules/tally
 import ../state
 import ./trace_view { TraceView }
@@ -39,6 +40,7 @@ pub view CorrectionPage(id: CorrectionId, correction: Correction) {
   if correction.withdrawal is some(withdrawal) {
     <p class="alert warning">"Withdrawn on {locale.date(withdrawal.date)}. {withdrawal.reason}"</p>
   }
+  <Displaced id={id} correction={correction}/>
   <div class="columns">
     <div class="card stack">
       <p class="eyebrow">"In {correction.language} · {correction.wording.place}"</p>
@@ -53,6 +55,22 @@ pub view CorrectionPage(id: CorrectionId, correction: Correction) {
   </div>
   if not correction.is_withdrawn() { <TraceView id={id} correction={correction}/> }
   <Holders id={id} correction={correction}/>
+}
+
+// Its tree still has those editions as faulty, so this says why their buyers aren't waiting for it.
+view Displaced(id: CorrectionId, correction: Correction) {
+  live editions = tally.faulty_editions(state.book, correction)
+
+  for other, _ in state.book.corrections key other {
+    if @editions.any(edition => replacing.displaces(state.book, other, id, edition)) {
+      <p class="alert displaced">
+        <span>
+          <a href="#corrections/{Int(other)}">"No. {other}"</a>
+          " takes its place, in the copies and sizes that it covers."
+        </span>
+      </p>
+    }
+  }
 }
 
 // A correction that nobody has heard of can just be deleted. Any other has to be withdrawn.
