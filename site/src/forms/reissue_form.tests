@@ -1,7 +1,7 @@
 import test_tabs { BrowserTab, css, open_tab, wait }
 import ../designer {
-  begin_correction, edit_entry, open_letter, owed, paste, record_correction, saved, verdicts,
-  waiting, withdraw,
+  begin_correction, counts, edit_entry, open_letter, owed, paste, record_correction, saved,
+  verdicts, waiting, withdraw,
 }
 
 with test_tabs
@@ -258,4 +258,47 @@ test "the ticks follow the edition where the mistake began, whatever the wording
   tab.type("It first appeared in", "Voe Kep, first edition")
   for step in ["Save and trace", "Reissue"] { tab.click(step) }
   expect ticked(tab) == ["Voe Kep", collection]
+}
+
+const anns_row =
+  "Date,Product,Name,Email,Status\n2026-12-10,Gruting Yoke,Ann Ure,ann@example.com,Paid"
+
+fn reissue(tab: BrowserTab, number: Int, label: Str) {
+  tab.visit("/#corrections/{number}")
+  begin(tab, label, date: "2026-12-01")
+  tab.click("Save editions")
+}
+
+test "a printed sale needs her pick while only the old printing is on the shelf" {
+  set_time_limit(2m)
+  tab = open_tab("/")
+  reissue(tab, 3, "revised")
+  paste(tab, anns_row)
+  tab.type("Format of Gruting Yoke", "Printed copy")
+  expect counts(tab).starts_with("0 new sales;") and counts(tab).ends_with("1 left out")
+  tab.type("Edition for row 2", "first edition, Feb 20, 2024")
+  tab.click("Record these sales")
+  expect owed(tab, "Ann Ure") == ["Ann Ure No. 2 · No. 3"]
+
+  paste(tab, anns_row)
+  expect counts(tab).starts_with("0 new sales; 1 repeat;") and not tab.is_visible(css(".picks"))
+}
+
+test "a PDF asks nothing, and nor does a printed sale once the reissue is on the shelf" {
+  set_time_limit(2m)
+  tab = open_tab("/")
+  reissue(tab, 3, "revised")
+  is_printed = each(false, true)
+  if is_printed {
+    tab.visit("/#shelf")
+    tab.type("Edition", "Gruting Yoke, revised")
+    tab.type("How many", "3")
+    tab.click("Add to the shelf")
+  }
+
+  paste(tab, anns_row)
+  if is_printed { tab.type("Format of Gruting Yoke", "Printed copy") }
+  expect not tab.is_visible(css(".picks"))
+  tab.click("Record these sales")
+  expect owed(tab, "Ann Ure") == ["Ann Ure No. 2"]
 }
