@@ -4,7 +4,7 @@ import time { Date }
 import ./book { Book, Refusal }
 import ./buyer { Purchase, purchases_of }
 import ./catalog { Catalog, EditionId }
-import ./product { Link }
+import ./product { Link, Target }
 import ./refunds { Recorded }
 import ./sales { Sale }
 import ./settled
@@ -37,6 +37,16 @@ spec fn is_latest(catalog: Catalog, id: EditionId, date: Date) -> Bool {
   }
 }
 
+// Whether the shelf has none of this edition, and some of an earlier one of its title.
+spec fn has_only_older_stock(book: Book, id: EditionId) -> Bool {
+  edition = book.catalog.editions[id]
+  book.shelf(id).copies() == 0 and any other, rival in book.catalog.editions {
+    product.title_of(rival) == product.title_of(edition)
+      and (rival.published, other) < (edition.published, id)
+      and book.shelf(other).copies() > 0
+  }
+}
+
 // `ticked` has the offers that the designer has taken up.
 pub fn preview(book: Book, lines: [Line], answers: Answers, ticked: [Recorded]) -> Preview {
   spec rows = shop_rows.readings(book, answers, lines)
@@ -59,6 +69,16 @@ pub fn preview(book: Book, lines: [Line], answers: Answers, ticked: [Recorded]) 
         and (target == :edition(sale.edition)
           or answers.picks.get(line.number) == sale.edition
           or is_latest(book.catalog, sale.edition, sale.date))
+    }
+  }
+
+  // Nor is a printed copy taken for one that she hasn't got, while she has the old printing to
+  // sell.
+  claim every at, line in lines {
+    if result.fates[at].outcome is :new_sale(sale) and sale.delivery.format == :print {
+      shop_rows.link_of(book, answers, line.product.id).target == Target.edition(sale.edition)
+        or answers.picks.get(line.number) == sale.edition
+        or not has_only_older_stock(book, sale.edition)
     }
   }
 
