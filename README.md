@@ -162,6 +162,10 @@ These were decided here:
 - **A title's row is a sale of the latest edition published by its date.** She picks the edition if
   it's dated before the first, or on the day a later one came out, or if two tie for latest. Sales
   already recorded never move.
+- **She also picks for a title's printed row** if its edition has no copies on the shelf, and an earlier
+  edition of that title has some. This goes by today's shelf, and not by the shelf on the day of the sale.
+  So old stock is still taken for the reissue once it has all been counted off, or once the reissue is on
+  the shelf beside it. To get round that, import before recounting, or link the product to one edition.
 - **A repeat** has the buyer, date and format of a sale in the book or further up the file, of any
   edition that its product covers. It asks nothing.
 - **A status with "refund" or "cancel" in it starts unticked.** A sale that an unticked row matches, and
@@ -334,7 +338,8 @@ product's link and each status's tick. Reading the file, and guessing those, are
   counts by edition are only tested.
 - **An imported sale** has its row's date, the buyer that its address means, and its link's format. Its
   edition is the linked one, or the one that was current on that date, or failing that the one that she
-  picked.
+  picked. Unless she linked or picked it, a printed sale is never of an edition that's off the shelf while
+  an earlier one of its title is on it.
 - **An import records just what its preview showed,** or nothing if the book would now give another
   preview. Each buyer gains just its new sales, and loses just the sales that she ticked. A known buyer
   keeps their name and the record of what they were sent, and no shelf changes.

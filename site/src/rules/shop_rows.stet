@@ -95,7 +95,7 @@ spec fn is_read_as(book: Book, answers: Answers, line: Line, link: Link, reading
 }
 
 // Whether an order is the one that its row tells of. Its edition is the one that's linked or that
-// was current, and only failing those the one that was picked.
+// was current and can't be old stock, and only failing those the one that was picked.
 spec fn is_order_of(book: Book, answers: Answers, line: Line, link: Link, order: Order) -> Bool {
   Occasion { email, date, format } = order.occasion
   line.email is some(written)
@@ -107,13 +107,22 @@ spec fn is_order_of(book: Book, answers: Answers, line: Line, link: Link, order:
     and (if order.edition is some(id) { order.covers.has(id) })
     and every id in order.covers {
       is_known = link.target == Target.edition(id)
-        or product.is_current(book.catalog, order.covers, id, date)
+        or (product.is_current(book.catalog, order.covers, id, date)
+          and not may_be_old_stock(book, order.covers, id, format))
       if order.asks {
         not is_known and (order.edition == id) == (answers.picks.get(line.number) == id)
       } else {
         order.edition is not none and (order.edition == id) == is_known
       }
     }
+}
+
+// Whether a copy is printed, and the shelf has none of this edition but some of an earlier one.
+fn may_be_old_stock(book: Book, covers: [EditionId], id: EditionId, format: Format) -> Bool {
+  format == :print and book.shelf(id).copies() == 0 and covers.any(other => {
+    book.shelf(other).copies() > 0
+      and (book.catalog.edition(other).published, other) < (book.catalog.edition(id).published, id)
+  })
 }
 
 spec fn are_covers(catalog: Catalog, link: Link, covers: [EditionId]) -> Bool {
@@ -177,8 +186,11 @@ fn order_in(book: Book, answers: Answers, line: Line, link: Link, covers: [Editi
   (target, email, date) = (try link.target, try line.email, try line.date.date(answers.date_order))
   known = if target is :edition(_) {
     covers.first()
+  } else if product.current(book.catalog, covers, date) is some(id)
+      and not may_be_old_stock(book, covers, id, link.format) {
+    some(id)
   } else {
-    product.current(book.catalog, covers, date)
+    none
   }
 
   // A pick is passed over once its product is linked to something else.

@@ -1,14 +1,15 @@
 import ./example
 import ./product { Title }
+import ./shelf { Shelf }
 import ./shop_file
 
 const kep = Target.title(Title { name: "voe kep", language: "english" })
 const second_kep = Target.edition(EditionId(6))
 
 // What becomes of each row in the example's book. A new sale is given as its edition's number.
-fn fates(rows: [Str], answers: Answers = Answers {}) -> List<Text> {
+fn fates(rows: [Str], answers: Answers = Answers {}, book: Book = example.book()) -> List<Text> {
   file = shop_file.read("Date,Product,Email,Status\n{rows.join("\n")}")
-  (book, lines) = (example.book(), file.lines(shop_file.guess_columns(file.header)))
+  lines = file.lines(shop_file.guess_columns(file.header))
   outcomes(book, readings(book, answers, lines)).map(outcome => match outcome {
     :not_a_pattern => "not a pattern"
     :not_a_sale => "not a sale"
@@ -82,4 +83,17 @@ test "of two like rows that need a pick only the first asks, and it takes only a
   answers.picks[2] = EditionId(6)
   expect fates([row, row], answers: answers) == ["download of 6", "repeat"]
   expect fates(["2025-04-06,Voe Kep,ann@example.com"], answers: answers) == ["download of 1"]
+}
+
+test "a printed row is picked just when its edition is off the shelf and an earlier one is on it" {
+  var book = example.book()
+  (first, second) = (each(0, 2), each(0, 2))
+  book.shelves[EditionId(1)] = Shelf { bare: first }
+  book.shelves[EditionId(6)] = Shelf { bare: second }
+  rows: List<Str> = ["2024-01-01,Kep,ann@example.com", "2026-01-01,Kep,ann@example.com"]
+  expect fates(rows, answers: linking("kep", kep, format: :print), book: book)
+    == ["other_copy of 1", if first > 0 and second == 0 { "no_edition" } else { "other_copy of 6" }]
+  expect fates(rows, answers: linking("kep", kep), book: book) == ["download of 1", "download of 6"]
+  expect fates(rows, answers: linking("kep", second_kep, format: :print), book: book)
+    == ["other_copy of 6", "other_copy of 6"]
 }
