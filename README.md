@@ -97,8 +97,8 @@ These were decided here:
   by itself, even under the original's title. No two editions may have one name, so ticking both of
   those is refused, and she reissues them in turn under different names.
 - It's refused if another tab has changed the correction, or the editions listed, since the form opened.
-- Imports keep their rules. If a title is reissued on the day of its latest edition, the two tie, and
-  she picks the edition for each later row. A product that's linked to one edition stays linked to it.
+- A product that's linked to one edition stays linked to it, and Reissue doesn't mention that. Its later
+  sales are owed the correction, until she links it to the title or to the new edition.
 
 ### Follow-ups
 
@@ -159,9 +159,9 @@ These were decided here:
   and leaves the shelf alone.
 - **Dates** are like 2026-03-09, or like 09/03/2026, 9.3.2026 and 09/03/26 once she has said whether
   the day or the month comes first. A missing or impossible one leaves its row out.
-- **A title's row is a sale of the latest edition published by its date.** She picks the edition if
-  it's dated before the first, or on the day a later one came out, or if two tie for latest. Sales
-  already recorded never move.
+- **A title's row is a sale of the latest edition published by its date.** On a tie that's the one
+  recorded last, as in Reissue. She picks the edition if it's dated before the first, or on the day a
+  later one came out. Sales already recorded never move.
 - **She also picks for a title's printed row** if its edition has no copies on the shelf, and an earlier
   edition of that title has some. This goes by today's shelf, and not by the shelf on the day of the sale.
   So old stock is still taken for the reissue once it has all been counted off, or once the reissue is on

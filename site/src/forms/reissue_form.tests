@@ -302,3 +302,19 @@ test "a PDF asks nothing, and nor does a printed sale once the reissue is on the
   tab.click("Record these sales")
   expect owed(tab, "Ann Ure") == ["Ann Ure No. 2"]
 }
+
+test "of two reissues on one day an import takes the last, but asks about that day itself" {
+  set_time_limit(2m)
+  tab = open_tab("/")
+  reissue(tab, 2, "revised")
+  reissue(tab, 3, "revised again")
+  paste(tab, anns_row.replace("12-10", "12-01"))
+  expect tab.is_visible("Edition for row 2") and counts(tab).ends_with("1 left out")
+  tab.click("Cancel")
+
+  paste(tab, anns_row)
+  expect counts(tab).starts_with("1 new sale; 1 of Gruting Yoke, revised again;")
+  expect not tab.is_visible(css(".picks"))
+  tab.click("Record these sales")
+  expect tab.is_visible("Recorded 1 sale.") and owed(tab, "Ann Ure").is_empty()
+}

@@ -221,7 +221,7 @@ pub view Picks(shop: shop_export) {
     <section class="stack picks">
       <h3>"Editions to pick"</h3>
       <p class="muted">
-        "These are dated before the first edition, or on the day a later one came out, or two editions tie. Or they're printed, and the shelf has only an earlier edition than their date gives."
+        "These are dated before the first edition, or on the day a later one came out. Or they're printed, and the shelf has only an earlier edition than their date gives."
       </p>
       <data_table.Table table={@table} label="Editions to pick">
         view cell(row, field) {

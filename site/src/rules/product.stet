@@ -62,17 +62,18 @@ fn has_gone(catalog: Catalog, link: Link) -> Bool {
 }
 
 // Whether, of these editions, `id` was the one on sale all that day: it was out, and any other that
-// was out had given way to it before the day began.
+// was out had given way to it before the day began. Of two that came out together, the one that was
+// recorded last is the later.
 pub spec fn is_current(catalog: Catalog, editions: [EditionId], id: EditionId, date: Date) -> Bool {
   published = catalog.editions[id].published
   editions.has(id) and published <= date and every other in editions {
     other == id
       or catalog.editions[other].published > date
-      or catalog.editions[other].published < published < date
+      or ((catalog.editions[other].published, other) < (published, id) and published < date)
   }
 }
 
-// This is none before the first edition, on the day that a later one came out, and for a tie.
+// This is none before the first edition, and on the day that a later one came out.
 pub fn current(catalog: Catalog, editions: [EditionId], date: Date) -> EditionId? {
   proved require every id in editions { catalog.editions.has(id) }
   claim every id in editions { (result == id) == is_current(catalog, editions, id, date) }
@@ -83,11 +84,13 @@ pub fn current(catalog: Catalog, editions: [EditionId], date: Date) -> EditionId
     invariant if latest is some(it) { editions.has(it) and catalog.editions[it].published <= date }
     invariant every other in editions[..at] {
       published = catalog.editions[other].published
-      published > date or (latest is some(it) and published <= catalog.editions[it].published)
+      published > date
+        or (latest is some(it) and (published, other) <= (catalog.editions[it].published, it))
     }
 
     published = catalog.edition(id).published
-    if published > date or (latest is some(it) and published <= catalog.edition(it).published) {
+    if published > date
+        or (latest is some(it) and (published, id) <= (catalog.edition(it).published, it)) {
       continue
     }
 
@@ -95,13 +98,7 @@ pub fn current(catalog: Catalog, editions: [EditionId], date: Date) -> EditionId
   }
 
   found = try latest
-  since = catalog.edition(found).published
-  for other in editions {
-    published = catalog.edition(other).published
-    if other != found and (published == since or (published < since and since == date)) {
-      return none
-    }
-  }
-
-  found
+  took_over_that_day = catalog.edition(found).published == date
+    and editions.any(other => other != found and catalog.edition(other).published <= date)
+  if took_over_that_day { none } else { found }
 }

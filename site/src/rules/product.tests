@@ -45,12 +45,12 @@ test "the current edition is the latest that was out, but not on the day it took
     == [none, some(1), some(1), none, some(6), some(6)]
 }
 
-test "editions go by their dates and not the order they were recorded in, and a tie is asked about" {
+test "editions go by their dates and only a tie by the order they were recorded in" {
   between = with_another("Voe Kep", published: "2024-01-01")
   expect kep_on(between, "2024-06-01") == 9 and kep_on(between, "2026-01-01") == 6
 
   tied = with_another("Voe Kep", published: "2023-03-14")
-  expect kep_on(tied, "2023-03-14") is none and kep_on(tied, "2024-06-01") is none
+  expect kep_on(tied, "2023-03-14") is none and kep_on(tied, "2024-06-01") == 9
   expect kep_on(tied, "2026-01-01") == 6
 }
 

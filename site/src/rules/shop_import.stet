@@ -32,18 +32,8 @@ spec fn is_latest(catalog: Catalog, id: EditionId, date: Date) -> Bool {
   edition = catalog.editions[id]
   edition.published <= date and every other, rival in catalog.editions {
     if other != id and product.title_of(rival) == product.title_of(edition) {
-      rival.published < edition.published or rival.published > date
+      (rival.published, other) < (edition.published, id) or rival.published > date
     }
-  }
-}
-
-// Whether the shelf has none of this edition, and some of an earlier one of its title.
-spec fn has_only_older_stock(book: Book, id: EditionId) -> Bool {
-  edition = book.catalog.editions[id]
-  book.shelf(id).copies() == 0 and any other, rival in book.catalog.editions {
-    product.title_of(rival) == product.title_of(edition)
-      and (rival.published, other) < (edition.published, id)
-      and book.shelf(other).copies() > 0
   }
 }
 
@@ -78,7 +68,7 @@ pub fn preview(book: Book, lines: [Line], answers: Answers, ticked: [Recorded]) 
     if result.fates[at].outcome is :new_sale(sale) and sale.delivery.format == :print {
       shop_rows.link_of(book, answers, line.product.id).target == Target.edition(sale.edition)
         or answers.picks.get(line.number) == sale.edition
-        or not has_only_older_stock(book, sale.edition)
+        or not shop_rows.has_only_older_stock(book, sale.edition)
     }
   }
 

@@ -108,7 +108,7 @@ spec fn is_order_of(book: Book, answers: Answers, line: Line, link: Link, order:
     and every id in order.covers {
       is_known = link.target == Target.edition(id)
         or (product.is_current(book.catalog, order.covers, id, date)
-          and not may_be_old_stock(book, order.covers, id, format))
+          and not (format == :print and has_only_older_stock(book, id)))
       if order.asks {
         not is_known and (order.edition == id) == (answers.picks.get(line.number) == id)
       } else {
@@ -117,11 +117,24 @@ spec fn is_order_of(book: Book, answers: Answers, line: Line, link: Link, order:
     }
 }
 
-// Whether a copy is printed, and the shelf has none of this edition but some of an earlier one.
+// Whether the shelf has none of this edition, and some of an earlier one of its title.
+pub spec fn has_only_older_stock(book: Book, id: EditionId) -> Bool {
+  opaque
+
+  edition = book.catalog.editions.get(id) else return false
+  book.shelf(id).copies() == 0 and any other, rival in book.catalog.editions {
+    product.title_of(rival) == product.title_of(edition)
+      and (rival.published, other) < (edition.published, id)
+      and book.shelf(other).copies() > 0
+  }
+}
+
+// `covers` has all the editions of one title.
 fn may_be_old_stock(book: Book, covers: [EditionId], id: EditionId, format: Format) -> Bool {
+  edition = book.catalog.editions.get(id) else return false
   format == :print and book.shelf(id).copies() == 0 and covers.any(other => {
-    book.shelf(other).copies() > 0
-      and (book.catalog.edition(other).published, other) < (book.catalog.edition(id).published, id)
+    rival = book.catalog.editions.get(other) else return false
+    (rival.published, other) < (edition.published, id) and book.shelf(other).copies() > 0
   })
 }
 
