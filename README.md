@@ -198,6 +198,25 @@ These were decided here:
 
 ### Other limits
 
+- **A buyer hears a correction once, even if another copy of theirs has it in other sizes.** That includes
+  a slip that names fewer sizes than their other copy has. To get round it, write to them by hand, or
+  withdraw the correction and record a replacement, which everyone then hears.
+- **A slip isn't flagged when its correction gains sizes,** and whoever buys that copy counts as told. After
+  answering about a pattern, print the slips again for any pile that has it, and swap them. Do the same if
+  a correction that's already on a slip beside a reversal comes to replace just some of its sizes.
+- **A letter that has been marked can't be drafted again,** say if it bounced. Undo the marking if that's
+  still possible, or send it on from her own mail. Failing those, remove the buyer and record their sales
+  afresh.
+- **An address with accents, such as info@müller.de, isn't accepted,** in an import or a sale. If they're
+  only in its domain, its plain spelling works, as in info@xn--mller-kva.de. Otherwise she needs another.
+- **The mail merge puts an apostrophe before an address that begins with - or +,** with no warning, and
+  marking counts that buyer as told. Take it out of the file, or send that letter with "Open in mail".
+- **Changing an edition's title takes it out of its old title,** with no warning. Importing a file again
+  then brings its sales again, as sales of another edition. Retitle all of a title's editions together and
+  link the product afresh, or leave the old rows out of the file. The preview counts them as new sales.
+- **A one-edition list takes a first row with no address for its header,** and doesn't count it as left
+  out. If it doesn't know a header's words, it names buyers by their addresses and dates their sales today.
+  To be safe, begin the list with "Name,Email,Date".
 - In a one-edition list, every row is a PDF of that edition.
 - If an edition's language or sizes are edited, nobody who has heard a correction hears it again, and
   its slips aren't flagged.

@@ -161,3 +161,8 @@ These follow the rules as written, and could still hurt.
 - An export of 20,000 rows for 8,000 buyers, then the mail merge, marking and Undo. Each took under a second.
 
 No other browser or mail program was tried, and nothing went on paper.
+
+## What became of these
+
+Bugs 1, 3 and 4 are fixed, and questions 3, 4, 8 and 9 changed the rules. The owner has left the rest as
+they are, and README.md gives each as a limit.
