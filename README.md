@@ -112,7 +112,7 @@ These were decided here:
   is back, and the follow-up says to keep to that. A withdrawn reversal's follow-up says "Replaced by".
 - **Anyone who has the reversal is told that the replacement takes its place,** in the replacement's own
   entry. So does a letter or a slip that has both. If they've already heard the replacement without that,
-  or their copy prints it, they get an entry that just says which to keep to. A reversal's letter counts
+  or their copy prints it in all of the reversal's sizes, they get an entry that just says which to keep to. A reversal's letter counts
   once it's marked.
 - **For a copy that printed a withdrawn change, "It says" quotes that change,** with or without a
   reversal. If the copy has been changed again since, it quotes the last change. A translation that's
@@ -297,7 +297,8 @@ several of them share.
 - **Nobody is told of a mistake that wasn't traced to their edition.** A buyer's notice lists a correction
   exactly when it stands, one of their editions is "Faulty" in a size where nothing has taken its place,
   and they haven't heard it. It also lists a replacement until they've been told that it takes the place
-  of their reversal, in an edition of theirs that's "Faulty" or "Fixed" for it.
+  of their reversal, in an edition of theirs that's "Faulty" for it, or "Fixed" with no size left to
+  the reversal.
 - **Nobody is overlooked.** A buyer whose copy may be wrong in an affected size has heard that correction,
   is owed it, or waits on one of her questions, unless a replacement has taken its place there.
 - **A reversal gives way to its correction's replacement.** Where the replacement is "Faulty", the

@@ -269,12 +269,12 @@ fn Model.overruled(self, person: Person, number: Int) -> List<Int> {
       )
   })
 
-  owned.filter(
-    edition => @standing(number, edition) is :faulty | :fixed
-      and reversals.any(
-        back => @standing(back, edition) == :faulty and @rivals(back, edition).has(number)
-      )
-  )
+  owned.filter(edition => reversals.any(back => {
+    found = @standing(number, edition)
+    @standing(back, edition) == :faulty
+      and @rivals(back, edition).has(number)
+      and (found == :faulty or (found == :fixed and not @needs(back, edition)))
+  }))
 }
 
 fn Model.owned(self, person: Person) -> List<Int> {

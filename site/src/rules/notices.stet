@@ -33,7 +33,8 @@ pub fn holds_faulty_copy(book: Book, id: CorrectionId, buyer: Buyer) -> Bool {
 }
 
 // Whether a reader who has both has to be told that `id` takes the reversal's place in this
-// edition. That waits while the edition is to check.
+// edition. That waits while the edition is to check. One that prints the fix for some sizes is just
+// given the reversal for the rest.
 pub fn takes_place_of(
   book: Book,
   id: CorrectionId,
@@ -44,7 +45,11 @@ pub fn takes_place_of(
 
   replacing.displaces(book, id, reversal, edition)
     and trace.is_faulty(book.catalog, book.corrections[reversal], edition)
-    and trace.standing(book.catalog, book.corrections[id], edition) is :faulty | :fixed
+    and match trace.standing(book.catalog, book.corrections[id], edition) {
+      :faulty => true
+      :fixed => replacing.is_displaced(book, reversal, edition)
+      else => false
+    }
 }
 
 // Whether a buyer has the reversal or is about to, and no slip of theirs sets it beside `id`.

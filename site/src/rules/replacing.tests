@@ -10,6 +10,7 @@ import ./fixtures { add_buyer, address, day, mistake }
 import ./letters
 import ./notices
 import ./outbox
+import ./reissuing { Reissue }
 import ./sales { Sale }
 import ./slips
 
@@ -162,4 +163,15 @@ test "a replacement that's withdrawn before its letter is marked is still follow
   correcting.withdraw(edit book, replacement, withdrawal)
   outbox.mark_letters_that_left(edit book, book.outbox.letters.keys(), day)
   expect owed_to(book) == [:withdrawal(replacement)]
+}
+
+test "a copy that prints the replacement for one size is told just the reversal, for the other" {
+  var book = reversed_book()
+  replace_crown(edit book, sizes: ["Adult"])
+  Reissue { label: "revised", published: day, ticked: [second] }.save(edit book, replacement)
+  add_buyer(edit book, "ann", [9])
+  expect owed_to(book, name: "ann") == [:correction(reversal)]
+  expect letter_to(book, name: "ann").contains("No. 5: Voe Kep\nSize Large\n")
+  send_all(edit book)
+  expect owed_to(book, name: "ann").is_empty()
 }
