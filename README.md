@@ -26,7 +26,7 @@ It opens on a made-up book. Try that, and then choose **Start my own book**.
 The last 30 changes can be undone, until the page is closed or another tab saves. The book is kept
 in the browser, so download a backup now and then, from the cog. A browser allows about 5 MB, and
 3,000 buyers who had each heard of some eight corrections took half of that. A mail merge of eight
-corrections to each of them takes another 2 MB, until it's marked.
+corrections to each of them takes a little over 2 MB more, until it's marked.
 
 ## Rules and limits
 
@@ -44,7 +44,8 @@ corrections to each of them takes another 2 MB, until it's marked.
   so, and their own "Mark as sent" records the letter shown. So does Done, with the slip shown.
 - An entry is reworded if its part, wording, sizes or replacement now read differently for the copies
   that its reader had. That includes a translation or a size that's been added. A new name for a
-  pattern doesn't count, and nor does a copy that's bought since.
+  pattern doesn't count, and nor does a copy that's bought since. A reversal that has since lost sizes to a
+  replacement is recorded as it left, and one that has got them back stays owed.
 - A correction that's withdrawn after its letter left is still recorded, so the follow-up is owed. If
   that buyer has no notice any more, the desk and Notices ask for the letter to be marked.
 - A correction hasn't gone out until it's marked, so it can still be reworded or deleted. The book
@@ -303,8 +304,8 @@ several of them share.
   is owed it, or waits on one of her questions, unless a replacement has taken its place there.
 - **A reversal gives way to its correction's replacement.** Where the replacement is "Faulty", the
   reversal has none of the same sizes left. Only a reversal loses a size, and only to a standing
-  replacement of the same part that reaches that edition. Giving way to one further down a chain, or in an
-  older book, is only tested.
+  replacement of the same part that reaches that edition. Giving way to one further down a chain, and
+  knowing a reversal by its wording, are only tested.
 - **Each correction is heard once.** A buyer who is owed anything has one notice, which lists no
   correction twice. Selling a copy with a slip records just the slip's corrections.
 - **An entry in a letter or a slip fits its reader.** It names just their copies that need it, and just the

@@ -3,6 +3,7 @@ import time { Date }
 import ./book { Book, Refusal }
 import ./catalog { Catalog, EditionId, Part, PatternId, PatternSize }
 import ./correction { Correction, CorrectionId, Finding, Withdrawal, Wording }
+import ./replacing
 import ./settled { honors, is_out, is_out_in }
 import ./trace
 import ./trace_claims {
@@ -26,9 +27,12 @@ pub fn next_id(book: Book) -> CorrectionId {
 
 pub fn record(edit book: Book, correction: Correction) {
   spec id = next_id(old book)
-  claim identical(book.corrections.get(id), some(correction)) and changes_only(old book, book, id)
+  claim book.corrections.get(id) is some(now)
+    and identical(now, Correction { ..correction, reverses: now.reverses })
+  claim changes_only(old book, book, id)
 
-  book.corrections[next_id(book)] = correction
+  number = next_id(book)
+  book.corrections[number] = replacing.noting_reversal(book, number, correction)
 }
 
 // The corrections that one to this part can name as replaced.

@@ -68,7 +68,9 @@ pub fn reversals_replaced(book: Book, buyer: Buyer, id: CorrectionId) -> List<Co
   claim every other: CorrectionId { result.has(other) == may_mistake(book, buyer, id, other) }
 
   if book.corrections.get(id)?.replaces is none { return [] }
-  book.corrections.keys().filter(other => may_mistake(book, buyer, id, other))
+  book.corrections.keys().filter(
+    other => book.corrections[other].reverses is not none and may_mistake(book, buyer, id, other)
+  )
 }
 
 spec fn lacks_replacement(book: Book, buyer: Buyer, id: CorrectionId) -> Bool {

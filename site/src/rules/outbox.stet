@@ -131,7 +131,9 @@ pub fn of_slip(book: Book, edition: EditionId) -> Outbox {
   Outbox { slips: Map.of_pairs([(edition, quotes)]) }
 }
 
-fn is_same_entry(one: Quote, other: Quote) -> Bool { Quote { ..one, turn: other.turn } == other }
+fn is_same_entry(one: Quote, other: Quote) -> Bool {
+  one.digest == other.digest and Quote { ..one, turn: other.turn } == other
+}
 
 // Whether an entry like this one has left for that address, and is still to be marked.
 spec fn holds(outbox: Outbox, to: Email, quoted: Quote) -> Bool {

@@ -5,31 +5,20 @@ import ./catalog { Catalog, EditionId, PatternSize }
 import ./correction { Correction, CorrectionId, Wording }
 import ./trace { text_standing }
 
-// The correction that this one changes back. One from an older book, or one that was typed by hand,
-// is known by its wording.
-fn reverses(book: Book, id: CorrectionId) -> CorrectionId? {
-  it = try book.corrections.get(id)
-  if it.reverses is not none or it.replaces is not none { return it.reverses }
+// A reversal from an older book, or one that's typed by hand, is known by its wording.
+pub fn noting_reversal(book: Book, id: CorrectionId, correction: Correction) -> Correction {
+  claim identical(result, Correction { ..correction, reverses: result.reverses })
 
-  last_undone(book, id)
-}
+  if correction.reverses is not none or correction.replaces is not none { return correction }
 
-fn last_undone(book: Book, id: CorrectionId) -> CorrectionId? {
-  claim if result is some(found) { undoes(book, id, found) }
-  claim every other: CorrectionId {
-    if undoes(book, id, other) { result is some(found) and other <= found }
-  }
-
-  book.corrections.keys().filter(other => undoes(book, id, other)).max()
-}
-
-fn undoes(book: Book, id: CorrectionId, earlier: CorrectionId) -> Bool {
-  was = book.corrections.get(earlier) else return false
-  was.is_withdrawn()
-    and earlier < id
-    and book.corrections.get(id) is some(it)
-    and it.part == was.part
-    and it.wording == was.wording.reversed()
+  opposite = correction.wording.reversed()
+  undone = book.corrections.filter(
+    (other, it) => other < id
+      and it.is_withdrawn()
+      and it.part == correction.part
+      and it.wording == opposite
+  )
+  Correction { ..correction, reverses: undone.keys().max() }
 }
 
 // Where a chain of reversals and replacements began. A backup's might go round in a circle.
@@ -38,7 +27,8 @@ fn first_of(book: Book, id: CorrectionId, most_steps: Int) -> CorrectionId {
   decreases max(most_steps, 0)
 
   if most_steps <= 0 { return id }
-  earlier = (reverses(book, id) else book.corrections.get(id)?.replaces) else return id
+  it = book.corrections.get(id) else return id
+  earlier = (it.reverses else it.replaces) else return id
   first_of(book, earlier, most_steps - 1)
 }
 
@@ -56,7 +46,7 @@ pub fn outranks(book: Book, id: CorrectionId, reversal: CorrectionId) -> Bool {
     and not it.is_withdrawn()
     and (it.reverses is none or id > reversal)
     and it.part == book.corrections.get(reversal)?.part
-    and reverses(book, reversal) is not none
+    and book.corrections.get(reversal)?.reverses is not none
     and are_linked(book, id, reversal)
 }
 
@@ -109,7 +99,8 @@ fn covers(
 pub fn displaces(book: Book, id: CorrectionId, reversal: CorrectionId, edition: EditionId) -> Bool {
   it = book.corrections.get(id) else return false
   back = book.corrections.get(reversal) else return false
-  not back.is_withdrawn()
+  back.reverses is not none
+    and not back.is_withdrawn()
     and outranks(book, id, reversal)
     and covers(book.catalog, it, back, edition)
 }
@@ -130,9 +121,10 @@ pub fn displaced_sizes(book: Book, id: CorrectionId, edition: EditionId) -> List
 }
 
 fn has_rival(book: Book, id: CorrectionId, edition: EditionId) -> Bool {
-  book.corrections.any(
-    (other, it) => it.replaces is not none and displaces(book, other, id, edition)
-  )
+  book.corrections.get(id)?.reverses is not none
+    and book.corrections.any(
+      (other, it) => it.replaces is not none and displaces(book, other, id, edition)
+    )
 }
 
 // The sizes that a correction still has to give for this edition, if it has lost any.
@@ -190,10 +182,7 @@ pub proof fn only_a_reversal_gives_way(
   size: PatternSize,
 ) {
   require displaced_sizes(book, id, edition).has(size)
-  claim book.corrections[id].reverses is not none or any _, other in book.corrections {
-    other.withdrawal is not none and other.wording.reversed() == book.corrections[id].wording
-  }
-
+  claim book.corrections[id].reverses is not none
   claim any other, it in book.corrections {
     other != id
       and it.replaces is not none
@@ -221,7 +210,7 @@ pub fn wording_for(
   claim result.place == typed.place and result.right == typed.right
   claim result.wrong == typed.wrong
     or correction.replaces is not none
-    or reverses(book, id) is not none
+    or correction.reverses is not none
 
   own = book.corrections[id].wording_in(book.catalog.edition(edition).language)
   words = if is_follow_up {
@@ -241,7 +230,7 @@ fn printed_words(
   left_out: [PatternSize],
 ) -> Text? {
   (catalog, correction) = (book.catalog, book.corrections[id])
-  if correction.replaces is none and reverses(book, id) is none { return none }
+  if correction.replaces is none and correction.reverses is none { return none }
 
   language = catalog.edition(edition).language
   sizes = sizes_in(catalog, correction, edition).filter(size => not left_out.has(size))
@@ -250,11 +239,10 @@ fn printed_words(
     if not are_linked(book, id, other) or not sizes.any(size => it.is_in(size)) { continue }
 
     // Withdrawing a correction, or changing it back, doesn't alter how it read.
-    reversed = reverses(book, other)
-    if reversed == id { continue }
+    if it.reverses == id { continue }
     words = match text_standing(catalog, it, edition) {
-      :faulty if reversed is not none => it.wording_in(language).wrong
-      :fixed if other != id and (it.is_withdrawn() or reversed is not none) =>
+      :faulty if it.reverses is not none => it.wording_in(language).wrong
+      :fixed if other != id and (it.is_withdrawn() or it.reverses is not none) =>
         it.wording_in(language).right
       else => continue
     }
@@ -275,7 +263,7 @@ fn restored_words(book: Book, id: CorrectionId, edition: EditionId) -> Text? {
     it = book.corrections[other]
     not it.is_withdrawn()
       and are_linked(book, id, other)
-      and reverses(book, other) is not none
+      and it.reverses is not none
       and trace.is_faulty(catalog, it, edition)
       and share_a_size(catalog, correction, it, edition)
   })
@@ -301,15 +289,12 @@ pub spec fn agree_before(one: Book, other: Book, first: Int) -> Bool {
 
 proof fn links_agree(one: Book, other: Book, first: Int, id: CorrectionId, most_steps: Int) {
   require agree_before(one, other, first)
-  claim reverses(other, id) == reverses(one, id)
   claim first_of(other, id, most_steps) == first_of(one, id, most_steps)
   decreases max(most_steps, 0)
 
-  prove every earlier: CorrectionId { undoes(other, id, earlier) == undoes(one, id, earlier) }
-  prove last_undone(other, id) == last_undone(one, id)
-
   if most_steps > 0
-      and (reverses(one, id) else one.corrections.get(id)?.replaces) is some(earlier) {
+      and one.corrections.get(id) is some(it)
+      and (it.reverses else it.replaces) is some(earlier) {
     links_agree(one, other, first, earlier, most_steps - 1)
   }
 }

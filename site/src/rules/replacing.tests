@@ -175,3 +175,17 @@ test "a copy that prints the replacement for one size is told just the reversal,
   send_all(edit book)
   expect owed_to(book, name: "ann").is_empty()
 }
+
+test "a reversal that's typed by hand gives way too" {
+  var book = example.book()
+  correcting.withdraw(edit book, crown, withdrawal)
+  was = copy book.corrections[crown]
+  correcting.record(edit book, Correction {
+    ..mistake(was.part, 6),
+    sizes: was.sizes,
+    wording: was.wording.reversed(),
+  })
+
+  replace_crown(edit book)
+  expect slips.slip_for(book, second) == [replacement]
+}
