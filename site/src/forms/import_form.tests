@@ -30,6 +30,24 @@ test "a list is previewed and recorded, and a second import adds nobody" {
   expect tab.is_visible("There are no new sales in that list.")
 }
 
+test "the preview names five buyers, and Mark all as sent names ten of those that it skips" {
+  tab = open_tab("/#buyers")
+  tab.click("Import sales")
+  tab.type("Edition", "Voe Kep, first edition")
+  names = ["Ann A", "Bo B", "Cy C", "Di D", "Ed E", "Fay F", "Gus G"]
+  list = names.map(name => "{name},{name.cut(' ').0}@example.com")
+  tab.paste("Its buyers, one to a row", list.join("\n"))
+  expect tab.texts(css(".preview p")) == ["7 new sales: Ann A, Bo B, Cy C, Di D, Ed E and 2 more"]
+  tab.click("Record these sales")
+
+  tab.visit("/#notices")
+  tab.click("Mark all as sent")
+  known = "Morag Tulloch, Annika Vogel, Callum Isbister, Priya Nair, Hazel Mouat, Elspeth Jamieson"
+  expect tab.is_visible(
+    "Skipped 13 notices. Nothing has been copied, opened in mail or downloaded for {known}, Ann A, Bo B, Cy C, Di D and 3 more."
+  )
+}
+
 const unlinked_file = """
   Date,Product,Name,Email,Status
   2024-03-09,Voe Kep,Ann Ure,ann@example.com,Paid

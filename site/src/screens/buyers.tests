@@ -124,3 +124,13 @@ test "the warning names all that's owed, and a buyer who is then owed more isn't
   one.click("Remove buyer")
   expect waiting(other)[0] == "Morag Tulloch No. 1 · No. 2 · No. 4 withdrawn · No. 5"
 }
+
+test "the warning says what's owed first, and then that a letter isn't marked" {
+  tab = open_tab("/#notices/callum.isbister@example.com")
+  tab.click("Copy")
+  tab.visit("/#buyers/callum.isbister@example.com")
+  tab.click("Remove")
+  expect tab.texts(css("dialog p"))[0].starts_with(
+    "Callum Isbister is still owed No. 2 and No. 3. A letter to them has left the page and isn't marked, so it may need a follow-up."
+  )
+}

@@ -1,7 +1,7 @@
 import test_tabs { BrowserTab, css, open_tab }
 import ../designer {
-  Afterthought, correct_the_yoke, download_letters, mark_all, open_letter, record_correction,
-  think_again, waiting, withdraw,
+  Afterthought, begin_correction, correct_the_yoke, download_letters, mark_all, open_letter,
+  record_correction, think_again, waiting, withdraw,
 }
 
 with test_tabs
@@ -214,4 +214,46 @@ test "two letters to a buyer who has been joined count each correction once" {
   withdraw(tab, 3)
   open_letter(tab, "Elspeth")
   expect tab.has_text(css(".changed"), "records just No. 2 · No. 3.")
+}
+
+test "a correction that's reworded and reworded back is in doubt, and still brings a follow-up" {
+  set_time_limit(2m)
+  tab = open_tab("/")
+  begin_correction(tab, "Gruting Yoke")
+  tab.type("Where", "Hem")
+  tab.click("Save and trace")
+  for right in ["99", "98"] {
+    open_letter(tab, "Tomoko")
+    tab.click("Copy")
+    tab.visit("/#corrections/5")
+    tab.click("Edit")
+    tab.type("It should say", right)
+    tab.click("Save and trace")
+  }
+
+  open_letter(tab, "Tomoko")
+  expect tab.texts(css(".changed"))
+    == ["This letter has changed since it left the page. Marking it now records nothing."]
+  tab.click("Mark as sent")
+  tab.visit("/#buyers/tomoko.sato@example.com")
+  expect tab.texts(css(".owed")) == ["Still to be told: No. 5. Open the notice"]
+  expect tab.texts(css(".history a")) == ["No. 2", "No. 3", "No. 5 in doubt"]
+
+  tab.visit("/#corrections/5")
+  expect tab.is_visible("Withdraw") and not tab.is_visible("Delete")
+  withdraw(tab, 5)
+  expect waiting(tab).filter(it => it.contains("No. 5")) == ["Tomoko Sato No. 5 withdrawn"]
+}
+
+test "the mail merge begins with a byte order mark, and has an apostrophe before a + address" {
+  tab = open_tab("/#buyers")
+  tab.click("Record a sale")
+  tab.type("Name", "Ann Ure")
+  tab.type("Email", "+ann@example.com")
+  tab.type("Edition", "Voe Kep, first edition")
+  tab.click("Save sale")
+  download_letters(tab)
+  file = tab.downloads()[0]
+  expect file.body.starts_with("\u{feff}Email,")
+  expect csv.rows(file.text(), ',')[7][..2] == ["'+ann@example.com", "Ann Ure"]
 }

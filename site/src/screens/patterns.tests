@@ -268,6 +268,19 @@ test "a correction in all sizes asks about that pattern too, even once it has go
     )
 }
 
+test "a new edition's form says so if a mistake depends on a guessed source" {
+  set_time_limit(2m)
+  tab = open_tab("/")
+  begin_correction(tab, "Rowan tree chart")
+  tab.type("Where", "Row 3")
+  tab.click("Save and trace")
+  give_chart(tab, "Voe Kep", "Rowan tree")
+  tab.click("Change Voe Kep, second edition")
+  tab.click("Make a new edition or translation of it")
+  expect tab.texts(css(".fixes label"))
+    == ["No. 5, Rowan tree chart: Row 3 (its source doesn't settle this)"]
+}
+
 test "an edition isn't fixed by a guess at where its chart came from" {
   set_time_limit(2m)
   tab = open_tab("/#patterns")

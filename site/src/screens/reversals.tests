@@ -101,8 +101,13 @@ test "someone who had both before either was marked is then told which to keep t
   send(tab, "Ruth")
   expect entries(tab, "Ruth")
     == ["No. 6: Voe Kep Sizes Adult and Large {in_place} {in_second} Keep to {says_150}"]
+  expect tab.is_visible("A knitting pattern correction is withdrawn (Ishbel Leask)")
+  expect tab.is_visible("I have to take back a correction that I gave you.")
   send(tab, "Ruth")
+  expect (tab.copied() else "").contains("  {crown}\n  Keep to: {says_150}\n\nWith apologies")
   expect owed(tab, "Ruth").is_empty()
+  tab.visit("/#buyers/ruth.okafor@example.com")
+  expect tab.texts(css(".history a")) == ["No. 5", "No. 6"] and not tab.is_visible(css(".owed"))
 }
 
 test "an edition that's reissued with the replacement isn't sent the reversal" {
