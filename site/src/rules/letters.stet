@@ -1,12 +1,11 @@
 // Words a notice or a slip. notices.stet and slips.stet have already chosen what goes in it.
 import ./book { Book }
 import ./catalog { Catalog, EditionId, PatternSize }
+import ./copy_wording
 import ./correction { Correction, CorrectionId, Wording }
 import ./describe
 import ./notices { Notice }
 import ./replacing
-import ./trace
-import ./trace_claims { has_mistake, trace_is_exact }
 
 // A correction as it stands in some of the reader's copies, which share its wording.
 pub data Version {
@@ -63,31 +62,8 @@ spec fn fits(book: Book, entry: Entry, owned: [EditionId]) -> Bool {
     and entry.sizes
       == (shared_sizes(entry.versions) else describe.sizes(catalog, correction, sizes))
     and every other: CorrectionId {
-      entry.replaced_by.has(other) == is_replacement(book, other, entry.id, owned)
+      entry.replaced_by.has(other) == replacing.is_replacement(book, other, entry.id, owned)
     }
-}
-
-// Whether `id` stands, replaces `earlier` or what that changed back, and has its mistake in one of
-// these editions.
-spec fn is_replacement(
-  book: Book,
-  id: CorrectionId,
-  earlier: CorrectionId,
-  owned: [EditionId],
-) -> Bool {
-  correction = book.corrections.get(id) else return false
-  correction.withdrawal is none
-    and (leads_to(book, correction.replaces, earlier, book.corrections.size)
-      or (book.corrections.get(earlier)?.withdrawal is not none
-        and replacing.outranks(book, id, earlier)))
-    and any edition in owned { has_mistake(book.catalog, correction, edition) }
-}
-
-// Whether `earlier` is `first`, or what that replaced, and so on, in a chain of at most `length`.
-spec fn leads_to(book: Book, first: CorrectionId?, earlier: CorrectionId, length: Int) -> Bool {
-  if length <= 0 { return false }
-  id = first else return false
-  id == earlier or leads_to(book, book.corrections.get(id)?.replaces, earlier, length - 1)
 }
 
 // Whether each of the copies is named, under its own wording and sizes, and no other is.
@@ -121,7 +97,7 @@ pub fn letter(book: Book, notice: Notice) -> Letter {
   claim every at, news in notice.items {
     result.entries[at].in_place_of
       == if news is :replacement(id) {
-        notices.reversals_replaced(book, book.buyers[notice.to], id)
+        replacing.reversals_replaced(book, book.buyers[notice.to], id)
       } else {
         []
       }
@@ -131,12 +107,12 @@ pub fn letter(book: Book, notice: Notice) -> Letter {
   owned = buyer.purchases.map(bought => bought.edition)
   entries = notice.items.map(news => {
     :replacement(id) = news else return entry_for(book, news.subject(), owned)
-    is_new = not buyer.knows(:correction(id)) and notices.holds_faulty_copy(book, id, buyer)
+    is_new = not buyer.knows(:correction(id)) and replacing.has_copy_that_needs(book, id, buyer)
     entry_for(
       book,
       id,
       owned,
-      in_place_of: notices.reversals_replaced(book, buyer, id),
+      in_place_of: replacing.reversals_replaced(book, buyer, id),
       is_reminder: not is_new,
     )
   })
@@ -160,7 +136,7 @@ pub fn slip(book: Book, edition: EditionId, ids: [CorrectionId]) -> List<Entry> 
       book,
       id,
       [edition],
-      in_place_of: ids.filter(other => notices.takes_place_of(book, id, other, edition)),
+      in_place_of: ids.filter(other => replacing.must_say_it_displaces(book, id, other, edition)),
     )
   })
 }
@@ -207,7 +183,7 @@ fn entry_for(
     sizes: shared_sizes(found)
       else describe.sizes(catalog, correction, sizes_to_name(catalog, correction, copies)),
     reason: correction.withdrawal?.reason else "",
-    replaced_by: replacements(book, id, owned),
+    replaced_by: replacing.replacements(book, id, owned),
     in_place_of: in_place_of.list(),
     versions: found,
     untranslated: languages.into_list()
@@ -227,18 +203,18 @@ fn copies_to_name(
     result.has(edition)
       == (owned.has(edition)
         and if reminded_of.is_empty() {
-          notices.is_needed(book, id, edition)
+          replacing.is_needed(book, id, edition)
         } else {
-          any other in reminded_of { notices.takes_place_of(book, id, other, edition) }
+          any other in reminded_of { replacing.must_say_it_displaces(book, id, other, edition) }
         })
   }
 
   book.catalog.editions.keys().filter(
     edition => owned.has(edition)
       and if reminded_of.is_empty() {
-        notices.needs(book, id, edition)
+        replacing.needs(book, id, edition)
       } else {
-        reminded_of.any(other => notices.takes_place_of(book, id, other, edition))
+        reminded_of.any(other => replacing.must_say_it_displaces(book, id, other, edition))
       }
   )
 }
@@ -247,53 +223,6 @@ fn copies_to_name(
 fn shared_sizes(of: [Version]) -> Text? {
   first = try of.first()
   if of.all(version => version.sizes == first.sizes) { first.sizes } else { none }
-}
-
-pub fn replacements(book: Book, earlier: CorrectionId, owned: [EditionId]) -> List<CorrectionId> {
-  claim every id: CorrectionId { result.has(id) == is_replacement(book, id, earlier, owned) }
-
-  is_withdrawn = book.corrections.get(earlier)?.withdrawal is not none
-  book.corrections.keys().filter(id => {
-    it = book.corrections[id]
-    not it.is_withdrawn()
-      and (replaces(book, it, earlier) or (is_withdrawn and replacing.outranks(book, id, earlier)))
-      and not faulty_copies(book.catalog, it, owned).is_empty()
-  })
-}
-
-// A chain can't be longer than the book, unless it goes round in a circle, as a backup's might.
-fn replaces(book: Book, correction: Correction, earlier: CorrectionId) -> Bool {
-  spec answer = leads_to(book, correction.replaces, earlier, book.corrections.size)
-  claim result == answer
-
-  var next = correction.replaces
-  for step in 0..book.corrections.size {
-    invariant answer == leads_to(book, next, earlier, book.corrections.size - step)
-
-    id = next else return false
-    if id == earlier { return true }
-    next = book.corrections.get(id)?.replaces
-  }
-
-  false
-}
-
-pub fn faulty_copies(
-  catalog: Catalog,
-  correction: Correction,
-  owned: [EditionId],
-) -> List<EditionId> {
-  claim every id: EditionId {
-    result.has(id) == (owned.has(id) and has_mistake(catalog, correction, id))
-  }
-
-  prove every id: EditionId {
-    trace.is_faulty(catalog, correction, id) == has_mistake(catalog, correction, id)
-  } by {
-    trace_is_exact(catalog, correction, id)
-  }
-
-  catalog.editions.keys().filter(id => owned.has(id) and trace.is_faulty(catalog, correction, id))
 }
 
 pub fn sizes_to_name(
@@ -324,7 +253,7 @@ fn reading(book: Book, id: CorrectionId, edition: EditionId) -> (Wording, Text?)
   correction = book.corrections[id]
   left_out = replacing.displaced_sizes(book, id, edition)
   (
-    replacing.wording_for(book, id, edition, correction.is_withdrawn(), left_out: left_out),
+    copy_wording.wording_for(book, id, edition, correction.is_withdrawn(), left_out: left_out),
     replacing.sizes_left(book, id, edition)
       .map(left => describe.some_sizes(book.catalog, correction, left)),
   )

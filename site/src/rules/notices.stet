@@ -3,79 +3,14 @@ import email { Email }
 import time { Date }
 import ./book { Book, keeps_other_buyers }
 import ./buyer { Buyer, News, Telling }
-import ./catalog { EditionId }
 import ./correction { Correction, CorrectionId }
-import ./replacing
-import ./trace
-import ./trace_claims { has_mistake, trace_is_exact }
+import ./replacing { has_copy_that_needs, is_needed, may_knit_by_reversal, reversals_replaced }
 
 pub data Notice { key to: Email, items: List<News> }
 
-// Whether an edition has a correction's mistake, in a size where nothing has taken its place.
-pub spec fn is_needed(book: Book, id: CorrectionId, edition: EditionId) -> Bool {
-  correction = book.corrections.get(id) else return false
-  has_mistake(book.catalog, correction, edition) and not replacing.is_displaced(book, id, edition)
-}
-
-pub fn needs(book: Book, id: CorrectionId, edition: EditionId) -> Bool {
-  claim result == is_needed(book, id, edition)
-
-  correction = book.corrections.get(id) else return false
-  proof trace_is_exact(book.catalog, correction, edition)
-  trace.is_faulty(book.catalog, correction, edition)
-    and not replacing.is_displaced(book, id, edition)
-}
-
-pub fn holds_faulty_copy(book: Book, id: CorrectionId, buyer: Buyer) -> Bool {
-  claim result == any bought in buyer.purchases { is_needed(book, id, bought.edition) }
-
-  buyer.purchases.any(bought => needs(book, id, bought.edition))
-}
-
-// Whether a reader who has both has to be told that `id` takes the reversal's place in this
-// edition. That waits while the edition is to check. One that prints the fix for some sizes is just
-// given the reversal for the rest.
-pub fn takes_place_of(
-  book: Book,
-  id: CorrectionId,
-  reversal: CorrectionId,
-  edition: EditionId,
-) -> Bool {
-  claim if result { book.catalog.editions.has(edition) }
-
-  replacing.displaces(book, id, reversal, edition)
-    and trace.is_faulty(book.catalog, book.corrections[reversal], edition)
-    and match trace.standing(book.catalog, book.corrections[id], edition) {
-      :faulty => true
-      :fixed => replacing.is_displaced(book, reversal, edition)
-      else => false
-    }
-}
-
-// Whether a buyer has the reversal or is about to, and no slip of theirs sets it beside `id`.
-pub fn may_mistake(book: Book, buyer: Buyer, id: CorrectionId, reversal: CorrectionId) -> Bool {
-  buyer.purchases.any(bought => takes_place_of(book, id, reversal, bought.edition))
-    and (buyer.was_given(reversal) or holds_faulty_copy(book, reversal, buyer))
-    and not buyer.purchases.any(
-      bought => bought.slip.has(id)
-        and bought.slip.has(reversal)
-        and needs(book, reversal, bought.edition)
-    )
-}
-
-// The reversals whose place a correction takes, as far as this buyer has to know.
-pub fn reversals_replaced(book: Book, buyer: Buyer, id: CorrectionId) -> List<CorrectionId> {
-  claim every other: CorrectionId { result.has(other) == may_mistake(book, buyer, id, other) }
-
-  if book.corrections.get(id)?.replaces is none { return [] }
-  book.corrections.keys().filter(
-    other => book.corrections[other].reverses is not none and may_mistake(book, buyer, id, other)
-  )
-}
-
 spec fn lacks_replacement(book: Book, buyer: Buyer, id: CorrectionId) -> Bool {
   not buyer.knows(:replacement(id))
-    and any other: CorrectionId { may_mistake(book, buyer, id, other) }
+    and any other: CorrectionId { may_knit_by_reversal(book, buyer, id, other) }
 }
 
 // What a buyer is owed, in the words of the spec.
@@ -118,7 +53,7 @@ fn news_of(book: Book, id: CorrectionId, correction: Correction, buyer: Buyer) -
   } else if not reversals_replaced(book, buyer, id).is_empty()
       and not buyer.knows(:replacement(id)) {
     return News.replacement(id)
-  } else if not buyer.knows(:correction(id)) and holds_faulty_copy(book, id, buyer) {
+  } else if not buyer.knows(:correction(id)) and has_copy_that_needs(book, id, buyer) {
     return News.correction(id)
   }
 

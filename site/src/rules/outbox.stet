@@ -8,11 +8,13 @@ import time { Date }
 import ./book { Book, Outbox, Quote }
 import ./buyer { News }
 import ./catalog { EditionId, Part, PatternSize }
+import ./copy_wording
 import ./correction { CorrectionId, Wording }
 import ./letters
 import ./notices { Notice }
 import ./replacing
 import ./slips
+import ./trace
 
 // What an entry tells its reader. Names are left out, since a new one rewords no correction.
 data Gist is Json {
@@ -29,9 +31,9 @@ fn gist(book: Book, news: News, owned: [EditionId], named: [EditionId]) -> Gist?
   catalog = book.catalog
   correction = try book.corrections.get(news.subject())
   copies =
-    named.filter(id => catalog.editions.has(id)) + letters.faulty_copies(catalog, correction, owned)
+    named.filter(id => catalog.editions.has(id)) + trace.faulty_copies(catalog, correction, owned)
   wordings =
-    copies.map(id => replacing.wording_for(book, news.subject(), id, news is :withdrawal(_)))
+    copies.map(id => copy_wording.wording_for(book, news.subject(), id, news is :withdrawal(_)))
   Gist {
     part: correction.part,
     is_every_size: correction.sizes.is_empty(),
@@ -43,7 +45,7 @@ fn gist(book: Book, news: News, owned: [EditionId], named: [EditionId]) -> Gist?
       Set.of(wordings).into_list()
     }).sorted_by(it => (it.place[..], it.wrong[..], it.right[..])),
     reason: if news is :withdrawal(_) { correction.withdrawal?.reason } else { none },
-    replaced_by: if news is :withdrawal(id) { letters.replacements(book, id, owned) } else { [] },
+    replaced_by: if news is :withdrawal(id) { replacing.replacements(book, id, owned) } else { [] },
   }
 }
 
@@ -52,7 +54,7 @@ fn digest(said: Gist) -> Text { codec.hex(sha256.sha256(json.encode(said))[..8])
 fn quote(book: Book, news: News, owned: [EditionId]) -> Quote {
   claim result.news == news and is_current(book, result)
 
-  named = letters.faulty_copies(book.catalog, book.corrections[news.subject()], owned)
+  named = trace.faulty_copies(book.catalog, book.corrections[news.subject()], owned)
   said = gist(book, news, owned, named) else panic("the correction was just found")
   left_out = named.flat_map(
     id => replacing.displaced_sizes(book, news.subject(), id).map(size => (id, size))

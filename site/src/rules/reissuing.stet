@@ -11,7 +11,7 @@ import ./reissuing_claims {
   adds_editions, has_successor, reissue_fixes_just_one, fixes_just, follows, is_allowed, is_latest,
   is_listed, keeps_standings, keeps_what_is_owed, only_marks, same_standings_owe_the_same,
 }
-import ./replacing
+import ./replacing_claims
 import ./trace { standing }
 import ./trace_claims { has_mistake, trace_is_exact }
 
@@ -137,7 +137,7 @@ pub fn Reissue.save(self, edit book: Book, number: CorrectionId) {
     prove follows(self, id, book.catalog.editions[id], edition)
   }
 
-  prove replacing.agree_before(book, reissued, first)
+  prove replacing_claims.agree_before(book, reissued, first)
   proof same_standings_owe_the_same(book, reissued, first)
   prove every id: EditionId {
     if first <= Int(id) < first + @ticked.size {

@@ -4,10 +4,11 @@ import ./book { Book }
 import ./buyer { News }
 import ./catalog { Catalog, Edition, EditionId, Part }
 import ./correction { Correction, CorrectionId, Finding }
-import ./notices { holds_faulty_copy, is_needed, is_owed, may_mistake, takes_place_of }
+import ./notices { is_owed }
 import ./product { title_of }
 import ./reissuing { Reissue }
-import ./replacing
+import ./replacing { has_copy_that_needs, is_needed, may_knit_by_reversal, must_say_it_displaces }
+import ./replacing_claims
 import ./trace { Standing, standing }
 import ./trace_claims { has_mistake, trace_is_exact }
 
@@ -112,32 +113,34 @@ pub spec fn keeps_what_is_owed(before: Book, after: Book) -> Bool {
 }
 
 pub proof fn same_standings_owe_the_same(before: Book, after: Book, first: Int) {
-  require replacing.agree_before(before, after, first) and keeps_standings(before, after)
+  require replacing_claims.agree_before(before, after, first) and keeps_standings(before, after)
   require every id, _ in before.catalog.editions { Int(id) < first }
   claim keeps_what_is_owed(before, after)
 
   prove every number: CorrectionId {
     every id, _ in before.catalog.editions {
-      notices.needs(after, number, id) == notices.needs(before, number, id)
+      replacing.needs(after, number, id) == replacing.needs(before, number, id)
         and is_needed(after, number, id) == is_needed(before, number, id)
         and every other: CorrectionId {
-          takes_place_of(after, other, number, id) == takes_place_of(before, other, number, id)
+          must_say_it_displaces(after, other, number, id)
+            == must_say_it_displaces(before, other, number, id)
         }
     }
   } by {
     if before.corrections.has(number) {
       trace_is_exact(before.catalog, before.corrections[number], id)
       trace_is_exact(after.catalog, after.corrections[number], id)
-      replacing.later_editions_displace_nothing(before, after, first, number, id)
+      replacing_claims.later_editions_displace_nothing(before, after, first, number, id)
     }
   }
 
   prove every _, buyer in before.buyers {
     if every bought in buyer.purchases { before.catalog.editions.has(bought.edition) } {
       every number: CorrectionId {
-        holds_faulty_copy(after, number, buyer) == holds_faulty_copy(before, number, buyer)
+        has_copy_that_needs(after, number, buyer) == has_copy_that_needs(before, number, buyer)
           and every other: CorrectionId {
-            may_mistake(after, buyer, number, other) == may_mistake(before, buyer, number, other)
+            may_knit_by_reversal(after, buyer, number, other)
+              == may_knit_by_reversal(before, buyer, number, other)
           }
       }
     }

@@ -1,9 +1,26 @@
-// A withdrawn correction, its reversal and its replacements are all about one instruction. This
-// works out which of them a copy goes by, and which of their wordings it prints.
+// Works out which corrections a copy goes by.
+//
+// A reversal changes a withdrawn correction back, and a replacement gives other words in its place.
+// All three are about one instruction, and a knitter has to be left with one thing to knit. Each of
+// these questions builds on those before it:
+//
+// 1. In the whole book, does a replacement come before a reversal? That's `outranks`.
+// 2. In one edition, does it take the reversal's place? It `displaces` the reversal if it outranks
+//    it, and also `covers` that edition.
+// 3. How much of the reversal is left there? It may be `is_displaced_at_all`,
+//    `is_displaced_in_size` or `is_wholly_displaced`. An edition `needs` any mistake of its own
+//    that isn't wholly displaced.
+// 4. Does that edition's reader have to be told which to keep to? That's `must_say_it_displaces`.
+// 5. Could one buyer, with all that they own and have heard, still go by the wrong one? That's
+//    `may_knit_by_reversal`.
+//
+// The file ends with the replacements that a follow-up names. copy_wording.stet chooses the words.
 import ./book { Book }
+import ./buyer { Buyer }
 import ./catalog { Catalog, EditionId, PatternSize }
-import ./correction { Correction, CorrectionId, Wording }
-import ./trace { text_standing }
+import ./correction { Correction, CorrectionId }
+import ./trace { marked_at, text_standing }
+import ./trace_claims { has_mistake, trace_is_exact }
 
 // A reversal from an older book, or one that's typed by hand, is known by its wording.
 pub fn noting_reversal(book: Book, id: CorrectionId, correction: Correction) -> Correction {
@@ -22,7 +39,7 @@ pub fn noting_reversal(book: Book, id: CorrectionId, correction: Correction) -> 
 }
 
 // Where a chain of reversals and replacements began. A backup's might go round in a circle.
-fn first_of(book: Book, id: CorrectionId, most_steps: Int) -> CorrectionId {
+pub fn first_of(book: Book, id: CorrectionId, most_steps: Int) -> CorrectionId {
   claim terminates
   decreases max(most_steps, 0)
 
@@ -32,10 +49,34 @@ fn first_of(book: Book, id: CorrectionId, most_steps: Int) -> CorrectionId {
   first_of(book, earlier, most_steps - 1)
 }
 
-fn are_linked(book: Book, one: CorrectionId, other: CorrectionId) -> Bool {
+// Whether two corrections are about the same instruction.
+pub fn are_linked(book: Book, one: CorrectionId, other: CorrectionId) -> Bool {
   most_steps = book.corrections.size
   book.corrections.get(one)?.part == book.corrections.get(other)?.part
     and first_of(book, one, most_steps) == first_of(book, other, most_steps)
+}
+
+// Whether a correction is about this size, among those that an edition prints.
+fn is_about(catalog: Catalog, correction: Correction, size: PatternSize) -> Bool {
+  correction.is_in(size) and match correction.part {
+    :words(pattern) => size.pattern == pattern
+    :chart(name) => catalog.patterns.get(size.pattern) is some(it) and it.charts.has(name)
+  }
+}
+
+pub fn sizes_in(catalog: Catalog, correction: Correction, edition: EditionId) -> List<PatternSize> {
+  printed = catalog.editions.get(edition) else return []
+  printed.sizes.filter(size => is_about(catalog, correction, size))
+}
+
+pub fn share_a_size(
+  catalog: Catalog,
+  one: Correction,
+  other: Correction,
+  edition: EditionId,
+) -> Bool {
+  printed = catalog.editions.get(edition) else return false
+  printed.sizes.any(size => is_about(catalog, one, size) and other.is_in(size))
 }
 
 // Whether `id` is a standing replacement for the instruction that `reversal` changes back. A
@@ -48,34 +89,6 @@ pub fn outranks(book: Book, id: CorrectionId, reversal: CorrectionId) -> Bool {
     and it.part == book.corrections.get(reversal)?.part
     and book.corrections.get(reversal)?.reverses is not none
     and are_linked(book, id, reversal)
-}
-
-// Whether a correction is about this size, among those that an edition prints.
-fn is_about(catalog: Catalog, correction: Correction, size: PatternSize) -> Bool {
-  correction.is_in(size) and match correction.part {
-    :words(pattern) => size.pattern == pattern
-    :chart(name) => catalog.patterns.get(size.pattern) is some(it) and it.charts.has(name)
-  }
-}
-
-fn sizes_in(catalog: Catalog, correction: Correction, edition: EditionId) -> List<PatternSize> {
-  printed = catalog.editions.get(edition) else return []
-  printed.sizes.filter(size => is_about(catalog, correction, size))
-}
-
-fn share_a_size(catalog: Catalog, one: Correction, other: Correction, edition: EditionId) -> Bool {
-  printed = catalog.editions.get(edition) else return false
-  printed.sizes.any(size => is_about(catalog, one, size) and other.is_in(size))
-}
-
-// The edition whose mark this one goes by. A copy has a higher id than its source, so of two marks
-// on the way, the higher is about the later printing.
-fn marked_at(catalog: Catalog, correction: Correction, id: EditionId) -> EditionId {
-  claim terminates
-  decreases max(Int(id), 0)
-
-  if correction.finding_in(id) is not none { return id }
-  marked_at(catalog, correction, catalog.source_of(id, correction.part) else return id)
 }
 
 // A replacement covers a copy that has its mistake, and one that has since been printed with its
@@ -105,8 +118,21 @@ pub fn displaces(book: Book, id: CorrectionId, reversal: CorrectionId, edition: 
     and covers(book.catalog, it, back, edition)
 }
 
+// Whether any replacement displaces it in this edition. Only a reversal can be displaced.
+fn is_displaced_at_all(book: Book, id: CorrectionId, edition: EditionId) -> Bool {
+  book.corrections.get(id)?.reverses is not none
+    and book.corrections.any(
+      (other, it) => it.replaces is not none and displaces(book, other, id, edition)
+    )
+}
+
 // Whether a replacement has taken a correction's place in this size of this edition.
-fn has_lost(book: Book, id: CorrectionId, edition: EditionId, size: PatternSize) -> Bool {
+pub fn is_displaced_in_size(
+  book: Book,
+  id: CorrectionId,
+  edition: EditionId,
+  size: PatternSize,
+) -> Bool {
   book.corrections.any(
     (other, it) => it.replaces is not none
       and it.is_in(size)
@@ -114,247 +140,152 @@ fn has_lost(book: Book, id: CorrectionId, edition: EditionId, size: PatternSize)
   )
 }
 
-pub fn displaced_sizes(book: Book, id: CorrectionId, edition: EditionId) -> List<PatternSize> {
-  correction = book.corrections.get(id) else return []
-  if not has_rival(book, id, edition) { return [] }
-  sizes_in(book.catalog, correction, edition).filter(size => has_lost(book, id, edition, size))
+// Whether it has lost every size, and so has nothing to tell this edition's readers.
+pub fn is_wholly_displaced(book: Book, id: CorrectionId, edition: EditionId) -> Bool {
+  correction = book.corrections.get(id) else return false
+  printed = book.catalog.editions.get(edition) else return false
+  is_displaced_at_all(book, id, edition)
+    and printed.sizes.all(
+      size => not is_about(book.catalog, correction, size)
+        or is_displaced_in_size(book, id, edition, size)
+    )
 }
 
-fn has_rival(book: Book, id: CorrectionId, edition: EditionId) -> Bool {
-  book.corrections.get(id)?.reverses is not none
-    and book.corrections.any(
-      (other, it) => it.replaces is not none and displaces(book, other, id, edition)
-    )
+pub fn displaced_sizes(book: Book, id: CorrectionId, edition: EditionId) -> List<PatternSize> {
+  correction = book.corrections.get(id) else return []
+  if not is_displaced_at_all(book, id, edition) { return [] }
+  sizes_in(book.catalog, correction, edition)
+    .filter(size => is_displaced_in_size(book, id, edition, size))
 }
 
 // The sizes that a correction still has to give for this edition, if it has lost any.
 pub fn sizes_left(book: Book, id: CorrectionId, edition: EditionId) -> List<PatternSize>? {
-  claim is_displaced(book, id, edition) == (result is some(left) and left.is_empty())
+  claim is_wholly_displaced(book, id, edition) == (result is some(left) and left.is_empty())
 
   correction = try book.corrections.get(id)
-  if not has_rival(book, id, edition) { return none }
-  sizes_in(book.catalog, correction, edition).filter(size => not has_lost(book, id, edition, size))
+  if not is_displaced_at_all(book, id, edition) { return none }
+  sizes_in(book.catalog, correction, edition)
+    .filter(size => not is_displaced_in_size(book, id, edition, size))
 }
 
-// Whether it has lost them all, and so has nothing to tell this edition's readers.
-pub fn is_displaced(book: Book, id: CorrectionId, edition: EditionId) -> Bool {
+// Whether an edition has a correction's mistake, in a size where nothing has taken its place.
+pub spec fn is_needed(book: Book, id: CorrectionId, edition: EditionId) -> Bool {
   correction = book.corrections.get(id) else return false
-  printed = book.catalog.editions.get(edition) else return false
-  has_rival(book, id, edition)
-    and printed.sizes.all(
-      size => not is_about(book.catalog, correction, size) or has_lost(book, id, edition, size)
+  has_mistake(book.catalog, correction, edition) and not is_wholly_displaced(book, id, edition)
+}
+
+pub fn needs(book: Book, id: CorrectionId, edition: EditionId) -> Bool {
+  claim result == is_needed(book, id, edition)
+
+  correction = book.corrections.get(id) else return false
+  proof trace_is_exact(book.catalog, correction, edition)
+  trace.is_faulty(book.catalog, correction, edition) and not is_wholly_displaced(book, id, edition)
+}
+
+// A copy that's faulty for a reversal doesn't count, if that's wholly displaced there.
+pub fn has_copy_that_needs(book: Book, id: CorrectionId, buyer: Buyer) -> Bool {
+  claim result == any bought in buyer.purchases { is_needed(book, id, bought.edition) }
+
+  buyer.purchases.any(bought => needs(book, id, bought.edition))
+}
+
+// Whether `id` displaces the reversal in this edition, and a reader who has both has to be told so.
+// That waits while the edition is to check. One that prints the fix for some sizes is just
+// given the reversal for the rest.
+pub fn must_say_it_displaces(
+  book: Book,
+  id: CorrectionId,
+  reversal: CorrectionId,
+  edition: EditionId,
+) -> Bool {
+  claim if result { book.catalog.editions.has(edition) }
+
+  displaces(book, id, reversal, edition)
+    and trace.is_faulty(book.catalog, book.corrections[reversal], edition)
+    and match trace.standing(book.catalog, book.corrections[id], edition) {
+      :faulty => true
+      :fixed => is_wholly_displaced(book, reversal, edition)
+      else => false
+    }
+}
+
+// Whether a buyer has the reversal or is about to, and no slip of theirs sets it beside `id`.
+pub fn may_knit_by_reversal(
+  book: Book,
+  buyer: Buyer,
+  id: CorrectionId,
+  reversal: CorrectionId,
+) -> Bool {
+  buyer.purchases.any(bought => must_say_it_displaces(book, id, reversal, bought.edition))
+    and (buyer.was_given(reversal) or has_copy_that_needs(book, reversal, buyer))
+    and not buyer.purchases.any(
+      bought => bought.slip.has(id)
+        and bought.slip.has(reversal)
+        and needs(book, reversal, bought.edition)
     )
 }
 
-// Where a correction's replacement has its mistake, its reversal gives none of the same sizes.
-pub proof fn reversal_gives_way(
-  book: Book,
-  id: CorrectionId,
-  reversal: CorrectionId,
-  edition: EditionId,
-  size: PatternSize,
-) {
-  require book.corrections.has(id) and book.corrections.has(reversal)
-
-  spec it = book.corrections[id]
-  spec back = book.corrections[reversal]
-
-  require it.replaces is not none
-    and it.reverses is none
-    and back.reverses == it.replaces
-    and back.part == it.part
-  require it.withdrawal is none and back.withdrawal is none
-  require trace.is_faulty(book.catalog, it, edition) and it.is_in(size)
-  require sizes_in(book.catalog, back, edition).has(size)
-
-  claim sizes_left(book, reversal, edition) is some(left) and not left.has(size)
-
-  prove displaces(book, id, reversal, edition)
-  prove has_lost(book, reversal, edition, size)
-}
-
-// No size is left with nothing: one that a correction loses is given by a replacement that stands,
-// or is already printed with that replacement's fix.
-pub proof fn only_a_reversal_gives_way(
-  book: Book,
-  id: CorrectionId,
-  edition: EditionId,
-  size: PatternSize,
-) {
-  require displaced_sizes(book, id, edition).has(size)
-  claim book.corrections[id].reverses is not none
-  claim any other, it in book.corrections {
-    other != id
-      and it.replaces is not none
-      and it.withdrawal is none
-      and it.part == book.corrections[id].part
-      and it.is_in(size)
-      and text_standing(book.catalog, it, edition) != :clear
-  }
-}
-
-// A correction as it reads for one copy, in all of its sizes but those left out. In a follow-up,
-// `wrong` is what the reader is to keep to.
-pub fn wording_for(
-  book: Book,
-  id: CorrectionId,
-  edition: EditionId,
-  is_follow_up: Bool,
-  left_out: [PatternSize] = [],
-) -> Wording {
-  // It's in the copy's own language, where that's given. Only a replacement or a reversal can quote
-  // anything but what was typed.
-  spec correction = book.corrections[id]
-  spec typed =
-    correction.translations.get(book.catalog.editions[edition].language) else correction.wording
-  claim result.place == typed.place and result.right == typed.right
-  claim result.wrong == typed.wrong
-    or correction.replaces is not none
-    or correction.reverses is not none
-
-  own = book.corrections[id].wording_in(book.catalog.edition(edition).language)
-  words = if is_follow_up {
-    restored_words(book, id, edition)
-  } else {
-    printed_words(book, id, edition, left_out)
+// The reversals whose place a correction takes, as far as this buyer has to know.
+pub fn reversals_replaced(book: Book, buyer: Buyer, id: CorrectionId) -> List<CorrectionId> {
+  claim every other: CorrectionId {
+    result.has(other) == may_knit_by_reversal(book, buyer, id, other)
   }
 
-  Wording { ..own, wrong: words else own.wrong }
+  if book.corrections.get(id)?.replaces is none { return [] }
+  book.corrections.keys().filter(
+    other => book.corrections[other].reverses is not none
+      and may_knit_by_reversal(book, buyer, id, other)
+  )
 }
 
-// What a copy says, if a withdrawn correction or a reversal has changed it.
-fn printed_words(
+// Whether `id` stands, replaces `earlier` or what that changed back, and has its mistake in one of
+// these editions.
+pub spec fn is_replacement(
   book: Book,
   id: CorrectionId,
-  edition: EditionId,
-  left_out: [PatternSize],
-) -> Text? {
-  (catalog, correction) = (book.catalog, book.corrections[id])
-  if correction.replaces is none and correction.reverses is none { return none }
-
-  language = catalog.edition(edition).language
-  sizes = sizes_in(catalog, correction, edition).filter(size => not left_out.has(size))
-  var latest: ((EditionId, CorrectionId), Text)? = none
-  for other, it in book.corrections {
-    if not are_linked(book, id, other) or not sizes.any(size => it.is_in(size)) { continue }
-
-    // Withdrawing a correction, or changing it back, doesn't alter how it read.
-    if it.reverses == id { continue }
-    words = match text_standing(catalog, it, edition) {
-      :faulty if it.reverses is not none => it.wording_in(language).wrong
-      :fixed if other != id and (it.is_withdrawn() or it.reverses is not none) =>
-        it.wording_in(language).right
-      else => continue
-    }
-
-    when = (marked_at(catalog, it, edition), other)
-    if not (latest is some((since, _)) and since > when) { latest = (when, words) }
-  }
-
-  latest.map(it => it.1)
+  earlier: CorrectionId,
+  owned: [EditionId],
+) -> Bool {
+  correction = book.corrections.get(id) else return false
+  correction.withdrawal is none
+    and (leads_to(book, correction.replaces, earlier, book.corrections.size)
+      or (book.corrections.get(earlier)?.withdrawal is not none and outranks(book, id, earlier)))
+    and any edition in owned { has_mistake(book.catalog, correction, edition) }
 }
 
-// What a reversal gives for a copy, once the replacement that took its place is withdrawn.
-fn restored_words(book: Book, id: CorrectionId, edition: EditionId) -> Text? {
-  (catalog, correction) = (book.catalog, book.corrections[id])
-  if correction.replaces is none { return none }
+// Whether `earlier` is `first`, or what that replaced, and so on, in a chain of at most `length`.
+spec fn leads_to(book: Book, first: CorrectionId?, earlier: CorrectionId, length: Int) -> Bool {
+  if length <= 0 { return false }
+  id = first else return false
+  id == earlier or leads_to(book, book.corrections.get(id)?.replaces, earlier, length - 1)
+}
 
-  reversal = try book.corrections.keys().last_where(other => {
-    it = book.corrections[other]
+// The corrections that a follow-up to `earlier` names, for the owner of these editions.
+pub fn replacements(book: Book, earlier: CorrectionId, owned: [EditionId]) -> List<CorrectionId> {
+  claim every id: CorrectionId { result.has(id) == is_replacement(book, id, earlier, owned) }
+
+  is_withdrawn = book.corrections.get(earlier)?.withdrawal is not none
+  book.corrections.keys().filter(id => {
+    it = book.corrections[id]
     not it.is_withdrawn()
-      and are_linked(book, id, other)
-      and it.reverses is not none
-      and trace.is_faulty(catalog, it, edition)
-      and share_a_size(catalog, correction, it, edition)
+      and (replaces(book, it, earlier) or (is_withdrawn and outranks(book, id, earlier)))
+      and not trace.faulty_copies(book.catalog, it, owned).is_empty()
   })
-
-  book.corrections[reversal].wording_in(catalog.edition(edition).language).right
 }
 
-// Whether two books differ, as far as this file goes, only in the editions from `first` on.
-pub spec fn agree_before(one: Book, other: Book, first: Int) -> Bool {
-  identical(other.catalog.patterns, one.catalog.patterns)
-    and (every id: EditionId {
-      Int(id) >= first or identical(other.catalog.editions.get(id), one.catalog.editions.get(id))
-    })
-    and other.corrections.size == one.corrections.size
-    and (every id: CorrectionId { other.corrections.has(id) == one.corrections.has(id) })
-    and every id, was in one.corrections {
-      now = other.corrections[id]
-      identical(now, Correction { ..was, findings: now.findings }) and every edition: EditionId {
-        Int(edition) >= first or now.findings.get(edition) == was.findings.get(edition)
-      }
-    }
-}
+// A chain can't be longer than the book, unless it goes round in a circle, as a backup's might.
+fn replaces(book: Book, correction: Correction, earlier: CorrectionId) -> Bool {
+  spec answer = leads_to(book, correction.replaces, earlier, book.corrections.size)
+  claim result == answer
 
-proof fn links_agree(one: Book, other: Book, first: Int, id: CorrectionId, most_steps: Int) {
-  require agree_before(one, other, first)
-  claim first_of(other, id, most_steps) == first_of(one, id, most_steps)
-  decreases max(most_steps, 0)
+  var next = correction.replaces
+  for step in 0..book.corrections.size {
+    invariant answer == leads_to(book, next, earlier, book.corrections.size - step)
 
-  if most_steps > 0
-      and one.corrections.get(id) is some(it)
-      and (it.reverses else it.replaces) is some(earlier) {
-    links_agree(one, other, first, earlier, most_steps - 1)
-  }
-}
-
-proof fn traces_agree(one: Book, other: Book, first: Int, id: CorrectionId, edition: EditionId) {
-  require agree_before(one, other, first) and one.corrections.has(id) and Int(edition) < first
-
-  spec was = one.corrections[id]
-  spec now = other.corrections[id]
-  claim text_standing(other.catalog, now, edition) == text_standing(one.catalog, was, edition)
-  claim marked_at(other.catalog, now, edition) == marked_at(one.catalog, was, edition)
-
-  decreases max(Int(edition), 0)
-
-  if one.catalog.source_of(edition, was.part) is some(source) {
-    traces_agree(one, other, first, id, source)
-  }
-}
-
-proof fn displacing_agrees(
-  one: Book,
-  other: Book,
-  first: Int,
-  id: CorrectionId,
-  reversal: CorrectionId,
-  edition: EditionId,
-) {
-  require agree_before(one, other, first) and Int(edition) < first
-  claim displaces(other, id, reversal, edition) == displaces(one, id, reversal, edition)
-
-  if one.corrections.has(id) and one.corrections.has(reversal) {
-    links_agree(one, other, first, id, one.corrections.size)
-    links_agree(one, other, first, reversal, one.corrections.size)
-    traces_agree(one, other, first, id, edition)
-    traces_agree(one, other, first, reversal, edition)
-  }
-}
-
-// Later editions make no difference to which corrections an earlier one goes by.
-pub proof fn later_editions_displace_nothing(
-  one: Book,
-  other: Book,
-  first: Int,
-  reversal: CorrectionId,
-  edition: EditionId,
-) {
-  require agree_before(one, other, first) and one.corrections.has(reversal) and Int(edition) < first
-  claim every id: CorrectionId {
-    displaces(other, id, reversal, edition) == displaces(one, id, reversal, edition)
+    id = next else return false
+    if id == earlier { return true }
+    next = book.corrections.get(id)?.replaces
   }
 
-  claim is_displaced(other, reversal, edition) == is_displaced(one, reversal, edition)
-
-  prove every id: CorrectionId {
-    displaces(other, id, reversal, edition) == displaces(one, id, reversal, edition)
-  } by {
-    displacing_agrees(one, other, first, id, reversal, edition)
-  }
-
-  prove every size: PatternSize {
-    has_lost(other, reversal, edition, size) == has_lost(one, reversal, edition, size)
-  }
+  false
 }

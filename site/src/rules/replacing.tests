@@ -3,7 +3,7 @@ import ./backup
 import ./buyer { News }
 import ./catalog { PatternId }
 import ./correcting
-import ./correction { Withdrawal }
+import ./correction { Withdrawal, Wording }
 import ./correction_draft { CorrectionDraft }
 import ./example
 import ./fixtures { add_buyer, address, day, mistake }

@@ -2,7 +2,7 @@
 import ./book { Book, keeps_other_shelves }
 import ./catalog { EditionId }
 import ./correction { CorrectionId }
-import ./notices
+import ./replacing
 import ./shelf { Copies, Shelf }
 
 pub fn slip_for(book: Book, edition: EditionId) -> List<CorrectionId> {
@@ -10,14 +10,14 @@ pub fn slip_for(book: Book, edition: EditionId) -> List<CorrectionId> {
     result.has(id)
       == (book.corrections.get(id) is some(correction)
         and correction.withdrawal is none
-        and notices.is_needed(book, id, edition))
+        and replacing.is_needed(book, id, edition))
   }
 
   claim every id: CorrectionId { result.count_of(id) <= 1 }
 
   var slip = List<CorrectionId>()
   for id, correction in book.corrections {
-    if not correction.is_withdrawn() and notices.needs(book, id, edition) { slip.push(id) }
+    if not correction.is_withdrawn() and replacing.needs(book, id, edition) { slip.push(id) }
   }
 
   slip

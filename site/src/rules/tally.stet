@@ -18,7 +18,7 @@ pub fn faulty_holders(book: Book) -> Int {
   book.buyers.count(
     (_, buyer) => book.corrections.any(
       (id, correction) => not correction.is_withdrawn()
-        and notices.holds_faulty_copy(book, id, buyer)
+        and replacing.has_copy_that_needs(book, id, buyer)
     )
   )
 }
@@ -104,7 +104,7 @@ pub proof fn nobody_is_overlooked(book: Book, buyer: Buyer, id: CorrectionId, ed
   claim buyer.knows(:correction(id))
     or notices.owed(book, buyer).has(:correction(id))
     or notices.owed(book, buyer).has(:replacement(id))
-    or replacing.is_displaced(book, id, edition)
+    or replacing.is_wholly_displaced(book, id, edition)
     or is_asked_about(book, id, edition)
     or has_pattern_asked_about(book, id, edition)
 
@@ -194,18 +194,19 @@ pub fn concerned(book: Book, id: CorrectionId, correction: Correction) -> List<C
       == if correction.withdrawal is none {
         any bought in buyer.purchases {
           has_mistake(book.catalog, correction, bought.edition)
-            and not replacing.is_displaced(book, id, bought.edition)
+            and not replacing.is_wholly_displaced(book, id, bought.edition)
         }
       } else {
         buyer.was_given(id)
       }
   }
 
-  faulty = faulty_editions(book, correction).filter(it => not replacing.is_displaced(book, id, it))
+  faulty =
+    faulty_editions(book, correction).filter(it => not replacing.is_wholly_displaced(book, id, it))
   prove every _, buyer in book.buyers {
     faulty.filter(edition => buyer.owns(edition)).is_empty() == not any bought in buyer.purchases {
       has_mistake(book.catalog, correction, bought.edition)
-        and not replacing.is_displaced(book, id, bought.edition)
+        and not replacing.is_wholly_displaced(book, id, bought.edition)
     }
   }
 

@@ -1,6 +1,7 @@
 // Follows a mistake from the edition where it began into every edition that was copied from it.
 import ./catalog { Catalog, EditionId, PatternId }
 import ./correction { Correction }
+import ./trace_claims { has_mistake, trace_is_exact }
 
 // How one edition stands with one mistake.
 pub type Standing =
@@ -97,6 +98,24 @@ pub fn is_faulty(catalog: Catalog, correction: Correction, id: EditionId) -> Boo
   standing(catalog, correction, id) == :faulty
 }
 
+pub fn faulty_copies(
+  catalog: Catalog,
+  correction: Correction,
+  owned: [EditionId],
+) -> List<EditionId> {
+  claim every id: EditionId {
+    result.has(id) == (owned.has(id) and has_mistake(catalog, correction, id))
+  }
+
+  prove every id: EditionId {
+    is_faulty(catalog, correction, id) == has_mistake(catalog, correction, id)
+  } by {
+    trace_is_exact(catalog, correction, id)
+  }
+
+  catalog.editions.keys().filter(id => owned.has(id) and is_faulty(catalog, correction, id))
+}
+
 // An edition's standing, whichever sizes it prints. So a mistake still passes through an edition
 // that left its size out, to a later one that puts that size back.
 pub fn text_standing(catalog: Catalog, correction: Correction, id: EditionId) -> Standing {
@@ -117,6 +136,16 @@ pub fn text_standing(catalog: Catalog, correction: Correction, id: EditionId) ->
     some(:has_mistake) => :faulty
     some(:is_right) => if inherited == :clear { :clear } else { :fixed }
   }
+}
+
+// The edition whose mark this one goes by. A copy has a higher id than its source, so of two marks
+// on the way, the higher is about the later printing.
+pub fn marked_at(catalog: Catalog, correction: Correction, id: EditionId) -> EditionId {
+  claim terminates
+  decreases max(Int(id), 0)
+
+  if correction.finding_in(id) is not none { return id }
+  marked_at(catalog, correction, catalog.source_of(id, correction.part) else return id)
 }
 
 // A mistake crosses into another language, but a fix doesn't.
