@@ -1,56 +1,39 @@
 import ../rules/correction { Wording }
 import ../rules/describe
-import ../rules/letters { Entry }
+import ../rules/entry { Entry, Kind }
+import ../rules/letters
 
-// What the page says, and what it should say. Once that's withdrawn, the page was right after all,
-// unless another correction has taken its place.
-pub view Change(
-  wording: Wording,
-  is_withdrawn: Bool = false,
-  is_reminder: Bool = false,
-  replacement: Str? = none,
-) {
+// What a copy says, and what to knit instead.
+pub view Change(kind: Kind, wording: Wording, replaced_by: Str? = none) {
   <dl class="change">
-    if is_withdrawn {
-      <dt>"Ignore"</dt>
-      <dd><del>{wording.right}</del></dd>
-      if replacement is some(text) {
-        <dd class="replacement">{text}</dd>
-      } else {
-        <dt>"Keep to"</dt>
-        <dd><ins>{wording.wrong}</ins></dd>
+    for index, line in letters.advice(kind, wording, replaced_by) key index {
+      match line {
+        :avoid(label, words) => { <dt>{label}</dt><dd><del>{words}</del></dd> }
+        :knit(label, words) => { <dt>{label}</dt><dd><ins>{words}</ins></dd> }
+        :see(text) => <dd class="replacement">{text}</dd>
       }
-    } else if is_reminder {
-      <dt>"Keep to"</dt>
-      <dd><ins>{wording.right}</ins></dd>
-    } else {
-      <dt>"It says"</dt>
-      <dd><del>{wording.wrong}</del></dd>
-      <dt>"It should say"</dt>
-      <dd><ins>{wording.right}</ins></dd>
     }
   </dl>
 }
 
 // One correction in a letter. A slip is for a single edition, so it needn't name the copies.
 pub view EntryView(entry: Entry, names_copies: Bool = true) {
-  <div class="entry" class.withdrawn={entry.is_withdrawn}>
-    <h3>{entry.heading()}</h3>
+  <div class="entry" class.withdrawn={entry.kind == :follow_up}>
+    <h3>{letters.heading(entry)}</h3>
     <p class="detail">{entry.sizes}</p>
     if not entry.reason.is_empty() { <p class="detail">{entry.reason}</p> }
-    if entry.precedence() is some(text) { <p class="detail precedence">{text}</p> }
+    if letters.precedence(entry) is some(text) { <p class="detail precedence">{text}</p> }
     for index, version in entry.versions key index {
       <div class="version">
         if names_copies and not version.copies.is_empty() {
           <p class="detail">"In {version.copies.join("; ")}"</p>
         }
-        if entry.narrowing(version) is some(text) { <p class="detail">{text}</p> }
+        if letters.narrowing(entry, version) is some(text) { <p class="detail">{text}</p> }
         <p class="place">{version.wording.place}</p>
         <Change
+          kind={entry.kind}
           wording={version.wording}
-          is_withdrawn={entry.is_withdrawn}
-          is_reminder={entry.is_reminder}
-          replacement={entry.replacement()}
+          replaced_by={letters.replacement(entry)}
         />
       </div>
     }

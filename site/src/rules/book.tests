@@ -846,16 +846,17 @@ fn compare(book: Book, model: Model) {
     for entry in theirs.flat_map(it => letters.letter(book, it).entries) {
       number = Int(entry.id) - 1
       faulty = model.owned(person).filter(it => model.needs(number, it))
+      is_follow_up = entry.kind == :follow_up
       is_reminder =
-        not entry.is_withdrawn and (faulty.is_empty() or model.knows(person, :correction(entry.id)))
+        not is_follow_up and (faulty.is_empty() or model.knows(person, :correction(entry.id)))
       named = if is_reminder { model.overruled(person, number) } else { faulty }
       quotes = named.map(it => {
-        words = model.quoted(number, it, entry.is_withdrawn, except: model.left_out(number, it))
+        words = model.quoted(number, it, is_follow_up, except: model.left_out(number, it))
         (book.catalog.edition(EditionId(it + 1)).name(), words)
       })
 
       // Copies that are quoted alike are named together.
-      expect entry.is_reminder == is_reminder
+      expect (entry.kind == :reminder) == is_reminder
       expect entry.versions
           .flat_map(it => it.copies.map(name => (name, copy it.wording.wrong)))
           .sorted()

@@ -4,6 +4,7 @@ import ./book { Book }
 import ./catalog { EditionId, Part, PatternId, PatternSize }
 import ./correcting
 import ./correction { Correction, CorrectionId, Withdrawal, Wording }
+import ./entry
 import ./example
 import ./fixtures { add_buyer, address, day }
 import ./letters { Letter }
@@ -175,7 +176,7 @@ fn live_through(thoughts: [Thought]) {
     book = life.book
     for notice in notices.drafts(book) { life.check(letters.letter(book, notice)) }
     for id, _ in book.catalog.editions {
-      entries = letters.slip(book, id, slips.slip_for(book, id))
+      entries = entry.on_slip(book, id, slips.slip_for(book, id))
       life.check(Letter {
         subject: "",
         greeting: "Errata",

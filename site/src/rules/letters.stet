@@ -1,37 +1,9 @@
-// Words a notice or a slip. notices.stet and slips.stet have already chosen what goes in it.
+// Puts a letter, or an entry of a slip, into sentences. entry.stet has chosen all that they say.
 import ./book { Book }
-import ./catalog { Catalog, EditionId, PatternSize }
-import ./copy_wording
-import ./correction { Correction, CorrectionId, Wording }
+import ./correction { Wording }
 import ./describe
+import ./entry { Entry, Kind, Version }
 import ./notices { Notice }
-import ./replacing
-
-// A correction as it stands in some of the reader's copies, which share its wording.
-pub data Version {
-  copies: List<Text>,
-  wording: Wording,
-  // The sizes that are left in these copies, if a replacement has taken some.
-  sizes: Text? = none,
-}
-
-pub data Entry {
-  key id: CorrectionId,
-  title: Text,
-  is_withdrawn: Bool,
-  // The reader has heard it, or their copy prints it, so it only says which of two to keep to.
-  is_reminder: Bool,
-  sizes: Text,
-  // Why it was withdrawn, if the designer said.
-  reason: Text,
-  // The corrections that the reader needs in its place. With none, they keep to what's printed.
-  replaced_by: List<CorrectionId>,
-  // The reader's reversals whose place it takes.
-  in_place_of: List<CorrectionId>,
-  versions: List<Version>,
-  // The languages of the reader's copies for which the designer has given no wording.
-  untranslated: List<Text>,
-}
 
 pub data Letter {
   subject: Text,
@@ -41,104 +13,21 @@ pub data Letter {
   closing: Text,
 }
 
-// Whether an entry says just what the owner of these editions needs.
-spec fn fits(book: Book, entry: Entry, owned: [EditionId]) -> Bool {
-  catalog = book.catalog
-  correction = book.corrections.get(entry.id) else return false
-  copies =
-    copies_to_name(book, entry.id, owned, if entry.is_reminder { entry.in_place_of } else { [] })
-  sizes = if copies.is_empty() {
-    correction.sizes
-  } else {
-    affected_sizes(catalog, correction, copies)
-  }
-
-  names_just(book, entry.id, entry.versions, copies)
-    and (if copies.is_empty() {
-      entry.versions is [only] and only.wording == correction.wording and only.sizes is none
-    })
-    and entry.is_withdrawn == (correction.withdrawal is not none)
-    and entry.reason == (correction.withdrawal?.reason else "")
-    and entry.sizes
-      == (shared_sizes(entry.versions) else describe.sizes(catalog, correction, sizes))
-    and every other: CorrectionId {
-      entry.replaced_by.has(other) == replacing.is_replacement(book, other, entry.id, owned)
-    }
-}
-
-// Whether each of the copies is named, under its own wording and sizes, and no other is.
-spec fn names_just(book: Book, id: CorrectionId, versions: [Version], copies: [EditionId]) -> Bool {
-  (every edition in copies {
-    any version in versions { quotes(book, id, version, edition) }
-  })
-    and (copies.is_empty() or every version in versions { not version.copies.is_empty() })
-    and every version in versions {
-      every name in version.copies {
-        any edition in copies {
-          name == book.catalog.editions[edition].name() and quotes(book, id, version, edition)
-        }
-      }
-    }
-}
-
-spec fn quotes(book: Book, id: CorrectionId, version: Version, edition: EditionId) -> Bool {
-  printed = book.catalog.editions.get(edition) else return false
-  version.copies.has(printed.name())
-    and (version.wording, version.sizes) == reading(book, id, edition)
-}
-
 pub fn letter(book: Book, notice: Notice) -> Letter {
-  claim result.entries.map(entry => entry.id) == notice.items.map(news => news.subject())
-  claim every entry in result.entries {
-    fits(book, entry, book.buyers[notice.to].purchases.map(bought => bought.edition))
-  }
+  claim identical(result.entries, entry.in_notice(book, notice))
 
-  // A replacement names each reversal that the reader might otherwise knit by.
-  claim every at, news in notice.items {
-    result.entries[at].in_place_of
-      == if news is :replacement(id) {
-        replacing.reversals_replaced(book, book.buyers[notice.to], id)
-      } else {
-        []
-      }
-  }
+  entries = entry.in_notice(book, notice)
+  corrections = entries.count(it => it.kind == :correction)
 
-  buyer = book.buyers[notice.to]
-  owned = buyer.purchases.map(bought => bought.edition)
-  entries = notice.items.map(news => {
-    :replacement(id) = news else return entry_for(book, news.subject(), owned)
-    is_new = not buyer.knows(:correction(id)) and replacing.has_copy_that_needs(book, id, buyer)
-    entry_for(
-      book,
-      id,
-      owned,
-      in_place_of: replacing.reversals_replaced(book, buyer, id),
-      is_reminder: not is_new,
-    )
-  })
-
-  withdrawals = entries.count(entry => entry.is_withdrawn or entry.is_reminder)
+  // A follow-up takes back its correction, and a reminder takes back a reversal.
+  taken_back = entries.size - corrections
   Letter {
-    subject: subject(book, entries.size - withdrawals),
-    greeting: "Dear {buyer.name},",
-    opening: opening(entries.size - withdrawals, withdrawals),
+    subject: subject(book, corrections),
+    greeting: "Dear {book.buyers[notice.to].name},",
+    opening: opening(corrections, taken_back),
     entries,
     closing: "With apologies, and happy knitting,\n{book.designer}".trim(),
   }
-}
-
-pub fn slip(book: Book, edition: EditionId, ids: [CorrectionId]) -> List<Entry> {
-  claim result.map(entry => entry.id) == ids
-  claim every entry in result { fits(book, entry, [edition]) and not entry.is_reminder }
-
-  ids.map(id => {
-    entry_for(
-      book,
-      id,
-      [edition],
-      in_place_of: ids.filter(other => replacing.must_say_it_displaces(book, id, other, edition)),
-    )
-  })
 }
 
 fn subject(book: Book, corrections: Int) -> Text {
@@ -151,181 +40,71 @@ fn subject(book: Book, corrections: Int) -> Text {
   if book.designer.is_empty() { what } else { "{what} ({book.designer})" }
 }
 
-fn opening(corrections: Int, withdrawals: Int) -> Text {
+fn opening(corrections: Int, taken_back: Int) -> Text {
   found = if corrections == 1 { "a mistake" } else { "{corrections} mistakes" }
-  earlier = if withdrawals == 1 { "a correction" } else { "{withdrawals} corrections" }
-  match (corrections, withdrawals) {
+  earlier = if taken_back == 1 { "a correction" } else { "{taken_back} corrections" }
+  match (corrections, taken_back) {
     (_, 0) => "I've found {found} in what you bought from me."
     (0, _) => "I have to take back {earlier} that I gave you."
     else => "I've found {found} in what you bought from me, and I have to take back {earlier} that I gave you."
   }
 }
 
-fn entry_for(
-  book: Book,
-  id: CorrectionId,
-  owned: [EditionId],
-  in_place_of: [CorrectionId] = [],
-  is_reminder: Bool = false,
-) -> Entry {
-  claim result.id == id and fits(book, result, owned)
-  claim result.in_place_of == in_place_of and result.is_reminder == is_reminder
-
-  (catalog, correction) = (book.catalog, book.corrections[id])
-  copies = copies_to_name(book, id, owned, if is_reminder { in_place_of } else { [] })
-  languages = Set.of(copies.map(edition => catalog.edition(edition).language))
-  found = versions(book, id, copies)
-  Entry {
-    id,
-    title: catalog.part_name(correction.part),
-    is_withdrawn: correction.is_withdrawn(),
-    is_reminder,
-    sizes: shared_sizes(found)
-      else describe.sizes(catalog, correction, sizes_to_name(catalog, correction, copies)),
-    reason: correction.withdrawal?.reason else "",
-    replaced_by: replacing.replacements(book, id, owned),
-    in_place_of: in_place_of.list(),
-    versions: found,
-    untranslated: languages.into_list()
-      .filter(it => it != correction.language and not correction.translations.has(it)),
-  }
-}
-
-// An entry names only those of the reader's copies that need it. A reminder names those in which it
-// takes the place of these reversals.
-fn copies_to_name(
-  book: Book,
-  id: CorrectionId,
-  owned: [EditionId],
-  reminded_of: [CorrectionId],
-) -> List<EditionId> {
-  claim every edition: EditionId {
-    result.has(edition)
-      == (owned.has(edition)
-        and if reminded_of.is_empty() {
-          replacing.is_needed(book, id, edition)
-        } else {
-          any other in reminded_of { replacing.must_say_it_displaces(book, id, other, edition) }
-        })
-  }
-
-  book.catalog.editions.keys().filter(
-    edition => owned.has(edition)
-      and if reminded_of.is_empty() {
-        replacing.needs(book, id, edition)
-      } else {
-        reminded_of.any(other => replacing.must_say_it_displaces(book, id, other, edition))
-      }
-  )
-}
-
-// The sizes that are left, if they're the same in every copy.
-fn shared_sizes(of: [Version]) -> Text? {
-  first = try of.first()
-  if of.all(version => version.sizes == first.sizes) { first.sizes } else { none }
-}
-
-pub fn sizes_to_name(
-  catalog: Catalog,
-  correction: Correction,
-  copies: [EditionId],
-) -> List<PatternSize> {
-  if copies.is_empty() { correction.sizes } else { affected_sizes(catalog, correction, copies) }
-}
-
-fn affected_sizes(
-  catalog: Catalog,
-  correction: Correction,
-  copies: [EditionId],
-) -> List<PatternSize> {
-  claim every size: PatternSize {
-    result.has(size)
-      == (correction.sizes.has(size) and any id in copies {
-        catalog.editions.get(id) is some(edition) and edition.sizes.has(size)
-      })
-  }
-
-  correction.sizes.filter(size => copies.any(it => catalog.edition(it).sizes.has(size)))
-}
-
-// A correction's wording for one copy, and the sizes that it has left there.
-fn reading(book: Book, id: CorrectionId, edition: EditionId) -> (Wording, Text?) {
-  correction = book.corrections[id]
-  left_out = replacing.displaced_sizes(book, id, edition)
-  (
-    copy_wording.wording_for(book, id, edition, correction.is_withdrawn(), left_out: left_out),
-    replacing.sizes_left(book, id, edition)
-      .map(left => describe.some_sizes(book.catalog, correction, left)),
-  )
-}
-
-// A withdrawal is still owed to someone whose sale was struck out, so there may be no copies.
-fn versions(book: Book, id: CorrectionId, copies: [EditionId]) -> List<Version> {
-  claim names_just(book, id, result, copies)
-  claim if copies.is_empty() {
-    result is [only] and only.wording == book.corrections[id].wording and only.sizes is none
-  }
-
-  if copies.is_empty() {
-    return [Version { copies: [], wording: book.corrections[id].wording }]
-  }
-
-  var found = List<Version>()
-  for at, edition in copies {
-    invariant names_just(book, id, found, copies[..at])
-
-    name = book.catalog.edition(edition).name()
-    (wording, sizes) = reading(book, id, edition)
-    match found.find_where(version => version.wording == wording and version.sizes == sizes) {
-      some(same) => found[same].copies.push(name)
-      none => found.push(Version { copies: [name], wording, sizes })
-    }
-  }
-
-  found
-}
-
-pub fn Entry.heading(self) -> Text {
-  "No. {@id}{if @is_withdrawn { " is withdrawn" } else { "" }}: {@title}"
+pub fn heading(entry: Entry) -> Text {
+  "No. {entry.id}{if entry.kind == :follow_up { " is withdrawn" } else { "" }}: {entry.title}"
 }
 
 // What a follow-up says in place of "Keep to".
-pub fn Entry.replacement(self) -> Text? {
-  if @replaced_by.is_empty() { return none }
-  "Replaced by {describe.listed(@replaced_by.map(id => "No. {id}"))}"
+pub fn replacement(entry: Entry) -> Text? {
+  if entry.replaced_by.is_empty() { return none }
+  "Replaced by {describe.listed(entry.replaced_by.map(id => "No. {id}"))}"
 }
 
 // What a replacement says of the reversals that the reader has.
-pub fn Entry.precedence(self) -> Text? {
-  if @in_place_of.is_empty() { return none }
-  "This takes the place of {describe.listed(@in_place_of.map(id => "No. {id}"))}, in just the sizes and copies named here."
+pub fn precedence(entry: Entry) -> Text? {
+  if entry.in_place_of.is_empty() { return none }
+  "This takes the place of {describe.listed(entry.in_place_of.map(id => "No. {id}"))}, in just the sizes and copies named here."
 }
 
 // What some of the copies say of their sizes, if those are fewer than the entry's.
-pub fn Entry.narrowing(self, version: Version) -> Text? {
+pub fn narrowing(entry: Entry, version: Version) -> Text? {
   sizes = try version.sizes
-  if sizes == @sizes { none } else { "{sizes} only" }
+  if sizes == entry.sizes { none } else { "{sizes} only" }
+}
+
+// One line of what to knit, for both the plain letter and the page.
+pub type Advice = avoid(label: Str, words: Str) | knit(label: Str, words: Str) | see(Str)
+
+// Once a correction is withdrawn, the copy was right after all, unless another has taken its place.
+pub fn advice(kind: Kind, wording: Wording, replaced_by: Str?) -> List<Advice> {
+  match kind {
+    :correction => [:avoid("It says", wording.wrong), :knit("It should say", wording.right)]
+    :follow_up => [
+      :avoid("Ignore", wording.right),
+      if replaced_by is some(text) { :see(text) } else { :knit("Keep to", wording.wrong) },
+    ]
+    :reminder => [:knit("Keep to", wording.right)]
+  }
 }
 
 pub fn Letter.text(self) -> Text {
   var paragraphs: List<Text> = [@greeting, @opening]
-  for entry in @entries { paragraphs.push(entry.text()) }
+  for it in @entries { paragraphs.push(paragraph(it)) }
   paragraphs.push(@closing)
   paragraphs.join("\n\n")
 }
 
-fn Entry.text(self) -> Text {
-  var lines: List<Text> = [@heading(), @sizes, @reason, @precedence() else ""]
-  for version in @versions {
-    wording = version.wording
+fn paragraph(entry: Entry) -> Text {
+  var lines: List<Text> = [heading(entry), entry.sizes, entry.reason, precedence(entry) else ""]
+  replaced_by = replacement(entry)
+  for version in entry.versions {
     if not version.copies.is_empty() { lines.push("In {version.copies.join("; ")}") }
-    lines += [@narrowing(version) else "", "  {wording.place}"]
-    lines += if @is_withdrawn {
-      ["  Ignore: {wording.right}", "  {@replacement() else "Keep to: {wording.wrong}"}"]
-    } else if @is_reminder {
-      ["  Keep to: {wording.right}"]
-    } else {
-      ["  It says: {wording.wrong}", "  It should say: {wording.right}"]
+    lines += [narrowing(entry, version) else "", "  {version.wording.place}"]
+    for line in advice(entry.kind, version.wording, replaced_by) {
+      lines.push(match line {
+        :avoid(label, words) | :knit(label, words) => "  {label}: {words}"
+        :see(text) => "  {text}"
+      })
     }
   }
 

@@ -1,5 +1,5 @@
-import ./catalog { PatternId, PatternSize }
-import ./correction { Withdrawal }
+import ./catalog { EditionId, PatternId, PatternSize }
+import ./correction { Correction, CorrectionId, Withdrawal }
 import ./example
 import ./fixtures { add_buyer, address, day }
 
@@ -84,7 +84,7 @@ test "a slip leaves out a size that only another edition prints" {
   var book = example.book()
   (sleeve, yoke) = (CorrectionId(3), PatternId(2))
   book.corrections[sleeve].sizes = ["L", "XL"].map(name => PatternSize { pattern: yoke, name })
-  expect [3, 5].map(number => slip(book, EditionId(number), [sleeve])[0].sizes)
+  expect [3, 5].map(number => entry.on_slip(book, EditionId(number), [sleeve])[0].sizes)
     == ["Sizes L and XL", "Size L"]
 }
 
@@ -113,7 +113,7 @@ test "a follow-up names each replacement that stands, and otherwise says what to
   }
 
   for (number, expected) in [(5, "Replaced by No. 5 and No. 6"), (6, "Replaced by No. 6")] {
-    expect letter_to(book, "hazel.mouat").entries[0].replacement() == expected
+    expect replacement(letter_to(book, "hazel.mouat").entries[0]) == expected
     book.corrections[CorrectionId(number)].withdrawal = withdrawal
   }
 
@@ -131,8 +131,8 @@ test "a chain of replacements is followed to its end, even one that goes round i
   }
 
   book.corrections[CorrectionId(7)].withdrawal = none
-  expect letter_to(book, "hazel.mouat").entries[0].replacement() == "Replaced by No. 7"
+  expect replacement(letter_to(book, "hazel.mouat").entries[0]) == "Replaced by No. 7"
 
   book.corrections[CorrectionId(5)].replaces = CorrectionId(6)
-  expect letter_to(book, "hazel.mouat").entries[0].replacement() is none
+  expect replacement(letter_to(book, "hazel.mouat").entries[0]) is none
 }

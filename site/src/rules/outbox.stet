@@ -10,7 +10,7 @@ import ./buyer { News }
 import ./catalog { EditionId, Part, PatternSize }
 import ./copy_wording
 import ./correction { CorrectionId, Wording }
-import ./letters
+import ./entry
 import ./notices { Notice }
 import ./replacing
 import ./slips
@@ -37,7 +37,7 @@ fn gist(book: Book, news: News, owned: [EditionId], named: [EditionId]) -> Gist?
   Gist {
     part: correction.part,
     is_every_size: correction.sizes.is_empty(),
-    sizes: letters.sizes_to_name(catalog, correction, copies)
+    sizes: entry.sizes_to_name(catalog, correction, copies)
       .sorted_by(size => (size.pattern, size.name[..])),
     wordings: (if copies.is_empty() {
       [correction.wording].list()

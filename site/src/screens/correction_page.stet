@@ -10,6 +10,7 @@ import ../parts/wording { Change }
 import ../rules/correcting
 import ../rules/correction { Correction, CorrectionId }
 import ../rules/describe
+import ../rules/entry
 import ../rules/reissuing
 import ../rules/replacing
 import ../rules/tally
@@ -44,12 +45,12 @@ pub view CorrectionPage(id: CorrectionId, correction: Correction) {
   <div class="columns">
     <div class="card stack">
       <p class="eyebrow">"In {correction.language} · {correction.wording.place}"</p>
-      <Change wording={correction.wording} is_withdrawn={correction.is_withdrawn()}/>
+      <Change kind={entry.kind_of(correction)} wording={correction.wording}/>
     </div>
     for language, wording in correction.translations key language {
       <div class="card stack">
         <p class="eyebrow">"In {language} · {wording.place}"</p>
-        <Change wording={wording} is_withdrawn={correction.is_withdrawn()}/>
+        <Change kind={entry.kind_of(correction)} wording={wording}/>
       </div>
     }
   </div>

@@ -3,6 +3,7 @@ import ../forms/correction_form { RecordButton }
 import ../parts/wording { Change }
 import ../rules/correction { Correction, CorrectionId }
 import ../rules/describe
+import ../rules/entry
 import ../rules/tally
 import ../state
 
@@ -39,7 +40,7 @@ view CorrectionCard(id: CorrectionId, correction: Correction) {
         </a>
       </h2>
     </div>
-    <Change wording={correction.wording} is_withdrawn={correction.is_withdrawn()}/>
+    <Change kind={entry.kind_of(correction)} wording={correction.wording}/>
     <p class="row badges">
       if correction.is_withdrawn() {
         <span class="badge">"Withdrawn"</span>

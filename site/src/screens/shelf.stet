@@ -6,7 +6,7 @@ import ../parts/wording { EntryView, MissingWording }
 import ../rules/catalog { EditionId }
 import ../rules/correction { CorrectionId }
 import ../rules/describe
-import ../rules/letters { Entry }
+import ../rules/entry { Entry }
 import ../rules/outbox
 import ../rules/shelf { Copies }
 import ../rules/slips
@@ -38,7 +38,7 @@ view Pile(edition: EditionId) {
   live name = state.catalog.edition(edition).name()
   live copies = state.book.shelf(edition).copies()
   live slip = slips.slip_for(state.book, edition)
-  live entries = letters.slip(state.book, edition, @slip)
+  live entries = entry.on_slip(state.book, edition, @slip)
   live to_open = slips.copies_to_open(state.book, edition)
   live was_printed = state.book.outbox.slips.has(edition)
   live is_print_stale = outbox.is_print_stale(state.book, edition)
@@ -122,7 +122,7 @@ view HeldBack(edition: EditionId) {
 view Slip(name: Str, entries: [Entry]) {
   <div class="slip">
     <p class="slip-title"><strong>"Errata"</strong>" {name}"</p>
-    for entry in entries { <EntryView entry={entry} names_copies={false}/> }
+    for it in entries { <EntryView entry={it} names_copies={false}/> }
     if not state.book.designer.is_empty() {
       <p class="signed">"With apologies, {state.book.designer}"</p>
     }
