@@ -4,8 +4,8 @@ import ./correction { CorrectionId }
 import ./example
 import ./fixtures { address }
 import ./notices
+import ./pattern_questions
 import ./publishing
-import ./tally
 import ./trace
 
 test "a book reads back as it was written" {
@@ -59,7 +59,7 @@ test "a book from before the outbox and the questions about sizes stands as it d
     .replace(`"unanswered":[],`, "")
     .replace(`,"outbox":{"letters":{},"slips":[]}`, "")
   expect not text.contains("unanswered") and not text.contains("outbox")
-  expect read(text) == book and tally.size_checks(book).is_empty()
+  expect read(text) == book and pattern_questions.open_in(book).is_empty()
   expect trace.standing(book.catalog, book.corrections[CorrectionId(2)], EditionId(1))
     == :other_sizes
 }

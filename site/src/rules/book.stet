@@ -58,6 +58,11 @@ pub fn refuse_if_changed<T: Equal>(opened: T, now: T) {
 
 pub fn Book.shelf(self, edition: EditionId) -> Shelf { @shelves.get(edition) else Shelf {} }
 
+// For a number that comes from a form or a button. Another tab may have deleted its correction.
+pub fn Book.existing_correction(self, id: CorrectionId) -> read Correction {
+  @corrections.get(id) else fail Refusal { reason: "No. {id} has been removed." }
+}
+
 // Where the buyer that an address means is kept. Any address from outside the book needs this.
 pub fn Book.current_address(self, email: Email) -> Email { @former_addresses.get(email) else email }
 
@@ -97,4 +102,12 @@ pub spec fn keeps_other_shelves(before: Book, after: Book, changed: EditionId) -
   every edition: EditionId {
     edition == changed or identical(after.shelves.get(edition), before.shelves.get(edition))
   }
+}
+
+// Whether the rest of the book is as it was, apart from one correction.
+pub spec fn changes_only_correction(before: Book, after: Book, id: CorrectionId) -> Bool {
+  identical(after, Book { ..before, corrections: after.corrections })
+    and every other: CorrectionId {
+      other == id or identical(after.corrections.get(other), before.corrections.get(other))
+    }
 }

@@ -13,6 +13,7 @@ import ./letters
 import ./links { revise }
 import ./notices
 import ./outbox
+import ./pattern_questions { Answer }
 import ./publishing
 import ./reissuing { Reissue }
 import ./sales { Sale }
@@ -49,7 +50,7 @@ type Step =
   | print_slips(Pick)
   | mark_all
   | share_tree
-  | answer_sizes(Pick, has_large: Bool)
+  | answer(Pick, has_large: Bool)
   | reissue(Pick, leaves_english: Bool, leaves_german: Bool)
 
 // The model has no tracing. Each edition just has on its pages what it copied, and each copy on the
@@ -589,7 +590,7 @@ fn Model.take_step(edit self, step: Step) {
         if not it.sources.has(:tree) { it.sources[:tree] = it.sources[:words(:yoke)] else 2 }
       }
     }
-    :answer_sizes(pick, has_large) => {
+    :answer(pick, has_large) => {
       number = pick % @mistakes.size
       guessed = @printings(:words(:yoke)).filter(edition => @editions[edition].guesses.has(number))
       firsts = guessed.filter(edition => not guessed.has(@editions[edition].sources[:tree] else -1))
@@ -766,13 +767,13 @@ fn take_step(edit book: Book, step: Step) {
       yoke = Pattern { ..book.catalog.pattern(pattern_of(:yoke)), charts: ["Star", "Tree"] }
       publishing.save_pattern(edit book, pattern_of(:yoke), yoke)
     }
-    :answer_sizes(pick, has_large) => {
-      sizes: List<Text> = if has_large { ["L"] } else { [] }
-      correcting.answer_sizes(
+    :answer(pick, has_large) => {
+      given: Answer = if has_large { :affected_in(["L"]) } else { :unaffected }
+      pattern_questions.answer(
         edit book,
         picked_correction(book, pick),
         pattern_of(:yoke),
-        sizes,
+        given,
       ) catch _ {
         return
       }
@@ -835,7 +836,7 @@ fn compare(book: Book, model: Model) {
       == model.questions(number)
     expect reissuing.candidates(book.catalog, correction).map(it => Int(it) - 1)
       == model.to_reissue(number)
-    expect tally.size_checks(book).count(it => it.correction == id)
+    expect pattern_questions.open_in(book).count(it => it.correction == id)
       == if model.asks_about_yoke(number) { 1 } else { 0 }
   }
 
@@ -950,7 +951,7 @@ test "a chart that's shared later agrees with the model, whatever comes before t
 ) {
   set_time_limit(2m)
   before: List<Step> = [:find(:tree, 0, :hat, none), :sell(:bo, 3, false), :share_tree]
-  _ = play(before + steps + [:answer_sizes(2, has_large), :mark_all])
+  _ = play(before + steps + [:answer(2, has_large), :mark_all])
 }
 
 // The yoke is guessed to have its tree from the hat's third edition, which is clear, fixed or
@@ -969,7 +970,7 @@ test "a guessed source agrees with the model, whatever comes before the answer" 
     :sell(:bo, 3, false),
     :share_tree,
   ]
-  _ = play(before + steps + [:answer_sizes(2, has_large), :mark(2, 2, :is_right)])
+  _ = play(before + steps + [:answer(2, has_large), :mark(2, 2, :is_right)])
 }
 
 test "letters that are marked together agree with the model, whatever comes between them" (

@@ -1,22 +1,15 @@
 // Records, amends and withdraws corrections.
 import time { Date }
-import ./book { Book, Refusal }
+import ./book { Book, Refusal, changes_only_correction }
 import ./catalog { Catalog, EditionId, Part, PatternId, PatternSize }
 import ./correction { Correction, CorrectionId, Finding, Withdrawal, Wording }
+import ./pattern_questions
 import ./replacing
 import ./settled { honors, is_out, is_out_in }
 import ./trace
 import ./trace_claims {
   differs_only_at, fix_has_a_start, fix_stops_at_translation, mirror_follows_the_fix,
   mirrored_finding, mirrors, prints_affected_size, sightings_reach, sizes_change_no_text,
-}
-
-// Whether the rest of the book is as it was, apart from one correction.
-spec fn changes_only(before: Book, after: Book, id: CorrectionId) -> Bool {
-  identical(after, Book { ..before, corrections: after.corrections })
-    and every other: CorrectionId {
-      other == id or identical(after.corrections.get(other), before.corrections.get(other))
-    }
 }
 
 pub fn next_id(book: Book) -> CorrectionId {
@@ -29,7 +22,7 @@ pub fn record(edit book: Book, correction: Correction) {
   spec id = next_id(old book)
   claim book.corrections.get(id) is some(now)
     and identical(now, Correction { ..correction, reverses: now.reverses })
-  claim changes_only(old book, book, id)
+  claim changes_only_correction(old book, book, id)
 
   number = next_id(book)
   book.corrections[number] = replacing.noting_reversal(book, number, correction)
@@ -73,9 +66,9 @@ pub fn amend(edit book: Book, id: CorrectionId, amended: Correction) {
     )
   }
 
-  claim changes_only(old book, book, id)
+  claim changes_only_correction(old book, book, id)
 
-  was = copy existing(book, id)
+  was = copy book.existing_correction(id)
   is_same_news = (amended.part, amended.wording) == (was.part, was.wording)
     and amended.sizes.is_empty() == was.sizes.is_empty()
     and was.sizes.all(size => amended.sizes.has(size))
@@ -91,105 +84,58 @@ pub fn amend(edit book: Book, id: CorrectionId, amended: Correction) {
   book.corrections[id] = as_amended(book.catalog, amended, was)
 }
 
-// Ticking one of a pattern's sizes answers the question about that pattern.
+// The correction as an edit leaves it.
 pub fn as_amended(catalog: Catalog, amended: Correction, was: Correction) -> Correction {
-  answered = was.unanswered.filter(pattern => amended.sizes.any(size => size.pattern == pattern))
-  with_affected(catalog, with_history(amended, was), answered)
+  pattern_questions.answered_by_ticks(catalog, with_history(amended, was))
 }
 
-// The designer's word that these patterns are affected overrules any guess about their editions.
-fn with_affected(catalog: Catalog, correction: Correction, patterns: [PatternId]) -> Correction {
-  claim identical(result, Correction { ..correction, findings: result.findings })
-  claim every id: EditionId {
-    if is_guessed_in(catalog, correction, patterns, id) {
-      trace.text_standing(catalog, result, id) == :faulty
-    } else {
-      result.findings.get(id) == correction.findings.get(id)
-    }
-  }
-
-  guessed = catalog.printings(correction.part)
-    .filter(id => is_guessed_in(catalog, correction, patterns, id))
-
-  // A copy of one of them is left to inherit it, so that it follows what she later finds there.
-  firsts = guessed.filter(
-    id => not (catalog.source_of(id, correction.part) is some(source) and guessed.has(source))
-  )
-  var marked = copy correction
-  for at, id in firsts {
-    invariant identical(marked, Correction { ..correction, findings: marked.findings })
-    invariant every other: EditionId {
-      marked.findings.get(other)
-        == if firsts[..at].has(other) {
-          some(Finding.has_mistake)
-        } else {
-          correction.findings.get(other)
-        }
-    }
-
-    marked.findings[id] = :has_mistake
-  }
-
-  prove every id in guessed { trace.text_standing(catalog, marked, id) == :faulty } by {
-    sightings_reach(catalog, marked, guessed, id)
-  }
-
-  marked
-}
-
-fn is_guessed_in(
-  catalog: Catalog,
-  correction: Correction,
-  patterns: [PatternId],
-  id: EditionId,
-) -> Bool {
-  patterns.any(pattern => catalog.prints(id, :words(pattern)))
-    and trace.rests_on_a_guess(catalog, correction, id)
-}
-
-// What was seen in each edition still holds, unless the correction is now about another part.
+// What was seen, guessed and asked still holds, unless the correction is now about another part.
 fn with_history(amended: Correction, was: Correction) -> Correction {
   claim identical(result, Correction {
     ..amended,
     unanswered: result.unanswered,
-    guessed: if amended.part == was.part { was.guessed } else { [] },
+    guessed: result.guessed,
     findings: result.findings,
-    reverses: if amended.part == was.part { was.reverses } else { none },
+    reverses: result.reverses,
     recorded: was.recorded,
     withdrawal: was.withdrawal,
   })
 
-  claim every id: EditionId {
-    result.findings.get(id)
-      == if amended.part == was.part and id != amended.origin { was.findings.get(id) } else { none }
+  claim if amended.part == was.part {
+    identical(result.unanswered, was.unanswered)
+      and identical(result.guessed, was.guessed)
+      and result.reverses == was.reverses
+      and every id: EditionId {
+        result.findings.get(id) == if id == amended.origin { none } else { was.findings.get(id) }
+      }
+  } else {
+    result.unanswered.is_empty()
+      and result.guessed.is_empty()
+      and result.findings.is_empty()
+      and result.reverses is none
   }
 
-  // A pattern stays unanswered until one of its sizes is ticked.
-  claim every pattern: PatternId {
-    result.unanswered.has(pattern)
-      == (was.unanswered.has(pattern)
-        and amended.part == was.part
-        and every size in amended.sizes { size.pattern != pattern })
-  }
-
-  unanswered = was.unanswered.filter(
-    pattern => amended.part == was.part and amended.sizes.all(size => size.pattern != pattern)
-  )
-  var findings = if amended.part == was.part { was.findings } else { Map() }
-  findings.swap_remove(amended.origin)
-  Correction {
+  var now = Correction {
     ..amended,
-    unanswered,
-    guessed: if amended.part == was.part { was.guessed } else { [] },
-    findings,
-    reverses: if amended.part == was.part { was.reverses } else { none },
+    unanswered: [],
+    guessed: [],
+    findings: Map(),
+    reverses: none,
     recorded: was.recorded,
     withdrawal: was.withdrawal,
   }
+
+  if amended.part == was.part {
+    (now.unanswered, now.guessed) = (was.unanswered, was.guessed)
+    (now.findings, now.reverses) = (was.findings, was.reverses)
+    now.findings.swap_remove(amended.origin)
+  }
+
+  now
 }
 
 pub fn remove(edit book: Book, id: CorrectionId) {
-  claim not book.corrections.has(id) and changes_only(old book, book, id)
+  claim not book.corrections.has(id) and changes_only_correction(old book, book, id)
 
   book.corrections.retain((other, _) => other != id)
 }
@@ -197,7 +143,7 @@ pub fn remove(edit book: Book, id: CorrectionId) {
 // With no finding, the edition goes back to what it inherits.
 pub fn set_finding(edit book: Book, id: CorrectionId, edition: EditionId, finding: Finding?) {
   claim succeeds == (old book).corrections.has(id)
-  claim changes_only(old book, book, id)
+  claim changes_only_correction(old book, book, id)
   claim if (old book).corrections.get(id) is some(was) {
     book.corrections.get(id) is some(now)
       and identical(now, Correction { ..was, findings: now.findings })
@@ -220,7 +166,7 @@ pub fn set_finding(edit book: Book, id: CorrectionId, edition: EditionId, findin
     }
   }
 
-  var correction = copy existing(book, id)
+  var correction = copy book.existing_correction(id)
   spec before = correction
   match finding {
     some(seen) => correction.findings[edition] = seen
@@ -241,76 +187,6 @@ pub fn set_finding(edit book: Book, id: CorrectionId, edition: EditionId, findin
   book.corrections[id] = correction
 }
 
-// Says which sizes of a pattern that shared the chart later are affected, which may be none. A
-// correction that's in every size stays so.
-pub fn answer_sizes(edit book: Book, id: CorrectionId, pattern: PatternId, names: [Text]) {
-  claim succeeds == ((old book).corrections.get(id) is some(was) and was.unanswered.has(pattern))
-  claim if fails { identical(book, old book) }
-  claim changes_only(old book, book, id)
-  claim if succeeds {
-    (was, now) = ((old book).corrections[id], book.corrections[id])
-    identical(now, Correction {
-      ..was,
-      sizes: now.sizes,
-      unanswered: now.unanswered,
-      findings: now.findings,
-    })
-      and (every size: PatternSize {
-        now.sizes.has(size)
-          == (was.sizes.has(size)
-            or (not was.sizes.is_empty() and size.pattern == pattern and names.has(size.name)))
-      })
-      and every other: PatternId {
-        now.unanswered.has(other) == (was.unanswered.has(other) and other != pattern)
-      }
-  }
-
-  // If the pattern is affected, so is each of its editions that was waiting and prints such a size.
-  claim if succeeds and not names.is_empty() {
-    (was, now) = ((old book).corrections[id], book.corrections[id])
-    every edition: EditionId {
-      if book.catalog.prints(edition, :words(pattern))
-          and trace.standing(book.catalog, was, edition) == :source_unknown
-          and prints_affected_size(book.catalog, now, edition) {
-        trace.standing(book.catalog, now, edition) == :faulty
-      }
-    }
-  }
-
-  // Only a guess about that pattern is overruled, and never what she saw.
-  claim if succeeds {
-    (was, now) = ((old book).corrections[id], book.corrections[id])
-    every edition: EditionId {
-      now.findings.get(edition) == was.findings.get(edition)
-        or (not names.is_empty() and is_guessed_in(book.catalog, was, [pattern], edition))
-    }
-  }
-
-  was = copy existing(book, id)
-  if not was.unanswered.has(pattern) { fail Refusal { reason: "That has already been answered." } }
-
-  var correction = if names.is_empty() {
-    copy was
-  } else {
-    with_affected(book.catalog, was, [pattern])
-  }
-
-  spec marked = correction
-  if not was.sizes.is_empty() {
-    correction.sizes += names.map(name => PatternSize { pattern, name })
-  }
-
-  correction.unanswered.retain(other => other != pattern)
-  prove every edition: EditionId {
-    trace.text_standing(book.catalog, correction, edition)
-      == trace.text_standing(book.catalog, marked, edition)
-  } by {
-    sizes_change_no_text(book.catalog, marked, correction, edition)
-  }
-
-  book.corrections[id] = correction
-}
-
 // A withdrawal is final, so that each buyer hears of it once too.
 pub fn withdraw(edit book: Book, id: CorrectionId, withdrawal: Withdrawal) {
   claim succeeds == ((old book).corrections.get(id) is some(was) and was.withdrawal is none)
@@ -322,9 +198,12 @@ pub fn withdraw(edit book: Book, id: CorrectionId, withdrawal: Withdrawal) {
     )
   }
 
-  claim changes_only(old book, book, id)
+  claim changes_only_correction(old book, book, id)
 
-  if existing(book, id).is_withdrawn() { fail Refusal { reason: "No. {id} is already withdrawn." } }
+  if book.existing_correction(id).is_withdrawn() {
+    fail Refusal { reason: "No. {id} is already withdrawn." }
+  }
+
   book.corrections[id].withdrawal = withdrawal
 }
 
@@ -334,7 +213,7 @@ pub fn withdraw_and_reverse(edit book: Book, id: CorrectionId, withdrawal: Withd
   claim succeeds
     == ((old book).corrections.get(id) is some(was)
       and was.withdrawal is none
-      and trace.questions(book.catalog, was).is_empty()
+      and pattern_questions.patterns_asked(book.catalog, was).is_empty()
       and every edition: EditionId { trace.standing(book.catalog, was, edition) != :unchecked })
   claim if succeeds {
     was = (old book).corrections[id]
@@ -350,13 +229,13 @@ pub fn withdraw_and_reverse(edit book: Book, id: CorrectionId, withdrawal: Withd
     }
   }
 
-  correction = copy existing(book, id)
+  correction = copy book.existing_correction(id)
   if trace.editions_that_are(book.catalog, correction, :unchecked).first() is some(unchecked) {
     fail Refusal { reason: "Check {book.catalog.edition(unchecked).name()} first." }
   }
 
   // The reversal is about the same sizes, and goes by the same sources.
-  if trace.questions(book.catalog, correction).first() is some(pattern) {
+  if pattern_questions.patterns_asked(book.catalog, correction).first() is some(pattern) {
     name = book.catalog.pattern(pattern).name
     what = if correction.sizes.is_empty() {
       "whether {name} is"
@@ -463,8 +342,4 @@ pub fn reversal(
 
 spec fn undoes(back: Wording, wording: Wording) -> Bool {
   back.place == wording.place and back.wrong == wording.right and back.right == wording.wrong
-}
-
-fn existing(book: Book, id: CorrectionId) -> read Correction {
-  book.corrections.get(id) else fail Refusal { reason: "No. {id} has been removed." }
 }

@@ -4,6 +4,7 @@ import ./book { Book, Refusal }
 import ./catalog { Catalog, Edition, EditionId, Part, Pattern, PatternId, Piece }
 import ./correction { Correction, CorrectionId, Finding }
 import ./links
+import ./pattern_questions { asks_only_about, gains }
 import ./product { Link, Target }
 import ./sparing { Spared, is_spared }
 import ./trace { standing }
@@ -31,14 +32,6 @@ spec fn changes_only_questions(before: Book, after: Book, pattern: PatternId) ->
     }
 }
 
-spec fn asks_only_about(was: Correction, now: Correction, pattern: PatternId) -> Bool {
-  identical(now, Correction { ..was, unanswered: now.unanswered, guessed: now.guessed })
-    and (every edition in was.guessed { now.guessed.has(edition) })
-    and every other: PatternId {
-      other == pattern or now.unanswered.has(other) == was.unanswered.has(other)
-    }
-}
-
 spec fn words_of(pieces: [Piece]) -> [Piece] { pieces.filter(piece => piece.part is :words(_)) }
 
 // Whether an edition is the same in all but its charts, which follow its patterns.
@@ -47,12 +40,6 @@ pub spec fn differ_only_in_charts(before: Edition?, after: Edition?) -> Bool {
   now = after else return false
   identical(now, Edition { ..was, pieces: now.pieces })
     and words_of(now.pieces) == words_of(was.pieces)
-}
-
-spec fn gains(before: Catalog, id: PatternId, pattern: Pattern, part: Part) -> Bool {
-  part is :chart(name)
-    and pattern.charts.has(name)
-    and not (before.patterns.get(id) is some(was) and was.charts.has(name))
 }
 
 // With no id, the pattern is a new one. `agreed` is what the designer was warned of, and accepted.
@@ -143,40 +130,8 @@ fn put_pattern(edit book: Book, id: PatternId?, pattern: Pattern) {
   book.catalog.patterns[number] = Pattern { ..pattern, sizes }
   relink_charts(edit book.catalog, before)
   for _, edit correction in book.corrections {
-    correction = asking(correction, number, before, book.catalog)
+    correction = pattern_questions.raise(correction, number, before, book.catalog)
   }
-}
-
-// A correction has a question for a pattern that gains its chart, and none for one that hasn't got
-// it.
-fn asking(correction: Correction, id: PatternId, before: Catalog, after: Catalog) -> Correction {
-  claim asks_only_about(correction, result, id)
-  claim if after.patterns.get(id) is some(pattern) and gains(before, id, pattern, correction.part) {
-    (correction.sizes.is_empty() or result.unanswered.has(id)) and every edition: EditionId {
-      if after.prints(edition, :words(id))
-          and after.prints(edition, correction.part)
-          and not before.prints(edition, correction.part) {
-        result.guessed.has(edition) and result.unanswered.has(id)
-      }
-    }
-  }
-
-  var asked = copy correction
-  if not has_chart(after, id, correction.part) {
-    asked.unanswered.retain(other => other != id)
-  } else if not has_chart(before, id, correction.part) {
-    asked.guessed += after.printings(correction.part)
-      .filter(it => not before.prints(it, correction.part) and not correction.guessed.has(it))
-    if not correction.sizes.is_empty() or asked.guessed.any(it => after.prints(it, :words(id))) {
-      asked.unanswered.push(id)
-    }
-  }
-
-  asked
-}
-
-fn has_chart(catalog: Catalog, id: PatternId, part: Part) -> Bool {
-  part is :chart(name) and catalog.patterns.get(id) is some(pattern) and pattern.charts.has(name)
 }
 
 pub fn remove_pattern(edit book: Book, id: PatternId) {

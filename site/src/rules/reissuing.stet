@@ -159,10 +159,7 @@ fn Reissue.verify(self, book: Book, number: CorrectionId) {
   if unicode.trim(@label).is_empty() { fail Refusal { reason: "Say which edition it is." } }
   if @ticked.is_empty() { fail Refusal { reason: "Tick at least one title." } }
 
-  correction = book.corrections.get(number)
-    else fail Refusal { reason: "No. {number} has been removed." }
-
-  listed = candidates(book.catalog, correction)
+  listed = candidates(book.catalog, book.existing_correction(number))
   if not @ticked.all(id => listed.has(id)) {
     fail Refusal { reason: "One of those titles no longer needs reissuing." }
   }

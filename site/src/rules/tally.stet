@@ -2,15 +2,16 @@
 import email { Email }
 import ./buyer { Buyer, Telling }
 import ./book { Book }
-import ./catalog { EditionId, PatternId }
+import ./catalog { EditionId }
 import ./correction { Correction, CorrectionId }
 import ./notices
+import ./pattern_questions { has_pattern_asked_about, unanswered_edition_is_asked_about }
 import ./replacing
 import ./slips
 import ./trace
 import ./trace_claims {
-  awaits_sizes, descends_from, has_mistake, is_exposed, is_known_right, prints_affected_size,
-  standings_are_exact, trace_is_exact,
+  descends_from, has_mistake, is_exposed, is_known_right, prints_affected_size, standings_are_exact,
+  trace_is_exact,
 }
 
 // Those who hold a copy with a mistake that stands, whether or not they've been told.
@@ -115,53 +116,6 @@ pub proof fn nobody_is_overlooked(book: Book, buyer: Buyer, id: CorrectionId, ed
 
   if trace.standing(book.catalog, book.corrections[id], edition) == :unchecked {
     unchecked_edition_is_asked_about(book, id, edition)
-  }
-}
-
-// A pattern that was noted as sharing a chart after a correction to that chart was recorded.
-pub data SizeCheck { correction: CorrectionId, pattern: PatternId }
-
-spec fn needs_sizes(book: Book, check: SizeCheck) -> Bool {
-  correction = book.corrections.get(check.correction) else return false
-  correction.withdrawal is none and trace.questions(book.catalog, correction).has(check.pattern)
-}
-
-pub fn size_checks(book: Book) -> List<SizeCheck> {
-  claim every check: SizeCheck { result.has(check) == needs_sizes(book, check) }
-
-  var found = List<SizeCheck>()
-  for id, correction in book.corrections {
-    invariant every check: SizeCheck {
-      found.has(check) == (needs_sizes(book, check) and not _rest.has(check.correction))
-    }
-
-    if not correction.is_withdrawn() {
-      found += trace.questions(book.catalog, correction)
-        .map(pattern => SizeCheck { correction: id, pattern })
-    }
-  }
-
-  found
-}
-
-spec fn has_pattern_asked_about(book: Book, id: CorrectionId, edition: EditionId) -> Bool {
-  any check in size_checks(book) {
-    check.correction == id and book.catalog.prints(edition, :words(check.pattern))
-  }
-}
-
-// Nor is an edition left "To check" for its sizes or its chart's source without a question about
-// one of its patterns.
-pub proof fn unanswered_edition_is_asked_about(book: Book, id: CorrectionId, edition: EditionId) {
-  require book.corrections.has(id) and book.corrections[id].withdrawal is none
-  require trace.standing(book.catalog, book.corrections[id], edition) is :sizes_unknown
-    | :source_unknown
-  claim has_pattern_asked_about(book, id, edition)
-
-  prove every pattern in book.corrections[id].unanswered {
-    if book.catalog.prints(edition, :words(pattern)) {
-      size_checks(book).has(SizeCheck { correction: id, pattern })
-    }
   }
 }
 

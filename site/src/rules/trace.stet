@@ -1,5 +1,5 @@
 // Follows a mistake from the edition where it began into every edition that was copied from it.
-import ./catalog { Catalog, EditionId, PatternId }
+import ./catalog { Catalog, EditionId }
 import ./correction { Correction }
 import ./trace_claims { has_mistake, trace_is_exact }
 
@@ -16,10 +16,10 @@ pub type Standing =
   | other_sizes  // It prints none of the sizes that are affected.
 
 pub fn standing(catalog: Catalog, correction: Correction, id: EditionId) -> Standing {
-  is_in_doubt = is_unanswered(catalog, correction, id)
+  is_waiting = is_unanswered(catalog, correction, id)
     and rests_on_a_guess(catalog, correction, id)
     and text_standing(catalog, correction, id) != :faulty
-  if is_in_doubt { :source_unknown } else { traced_standing(catalog, correction, id) }
+  if is_waiting { :source_unknown } else { traced_standing(catalog, correction, id) }
 }
 
 // An edition's standing, if every source in the book is taken on trust.
@@ -50,35 +50,6 @@ pub fn rests_on_a_guess(catalog: Catalog, correction: Correction, id: EditionId)
   correction.guessed.has(id)
     or (catalog.source_of(id, correction.part) is some(source)
       and rests_on_a_guess(catalog, correction, source))
-}
-
-// The patterns that the designer has to answer for. If the mistake is in every size, there's
-// nothing to ask of one whose editions are faulty already.
-pub fn questions(catalog: Catalog, correction: Correction) -> List<PatternId> {
-  claim every pattern: PatternId {
-    result.has(pattern)
-      == (correction.unanswered.has(pattern)
-        and (not correction.sizes.is_empty() or any id: EditionId {
-          catalog.prints(id, :words(pattern))
-            and standing(catalog, correction, id) == :source_unknown
-        }))
-  }
-
-  correction.unanswered.filter(
-    pattern => not correction.sizes.is_empty()
-      or not in_doubt(catalog, correction, pattern).is_empty()
-  )
-}
-
-pub fn in_doubt(catalog: Catalog, correction: Correction, pattern: PatternId) -> List<EditionId> {
-  claim every id: EditionId {
-    result.has(id)
-      == (catalog.prints(id, :words(pattern))
-        and standing(catalog, correction, id) == :source_unknown)
-  }
-
-  editions_that_are(catalog, correction, :source_unknown)
-    .filter(id => catalog.prints(id, :words(pattern)))
 }
 
 pub fn editions_that_are(

@@ -21,8 +21,8 @@ pub spec fn prints_affected_size(catalog: Catalog, correction: Correction, id: E
   correction.sizes.is_empty() or any size in edition.sizes { correction.sizes.has(size) }
 }
 
-// Whether the edition has a pattern whose sizes the designer is still to look at.
-pub spec fn awaits_sizes(catalog: Catalog, correction: Correction, id: EditionId) -> Bool {
+// Whether the edition has a pattern that the designer is still to answer for.
+pub spec fn awaits_answer(catalog: Catalog, correction: Correction, id: EditionId) -> Bool {
   edition = catalog.editions.get(id) else return false
   any piece in edition.pieces {
     piece.part is :words(pattern) and correction.unanswered.has(pattern)
@@ -112,11 +112,11 @@ pub proof fn standings_are_exact(catalog: Catalog, correction: Correction, id: E
   claim rests_on_a_guess(catalog, correction, id) == is_guessed(catalog, correction, id)
   claim standing(catalog, correction, id)
     == if is_guessed(catalog, correction, id)
-        and awaits_sizes(catalog, correction, id)
+        and awaits_answer(catalog, correction, id)
         and not inherits(catalog, correction, id) {
           :source_unknown
         } else if exposed and not prints_affected_size(catalog, correction, id) {
-          if inherits(catalog, correction, id) and awaits_sizes(catalog, correction, id) {
+          if inherits(catalog, correction, id) and awaits_answer(catalog, correction, id) {
             :sizes_unknown
           } else {
             :other_sizes

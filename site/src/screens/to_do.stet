@@ -2,13 +2,14 @@
 import icons { Icon }
 import ../rules/describe
 import ../rules/outbox
+import ../rules/pattern_questions
 import ../rules/slips
 import ../rules/tally
 import ../state
 
 pub view ToDo() {
   live checks = tally.checks(state.book)
-  live size_checks = tally.size_checks(state.book)
+  live questions = pattern_questions.open_in(state.book)
   live follow_ups = state.drafts.count(notice => notice.items.any(news => news is :withdrawal(_)))
   live unlisted = outbox.unlisted_letters(state.book).size
   live piles = state.catalog.editions.keys().filter(id => slips.copies_to_open(state.book, id) > 0)
@@ -16,7 +17,7 @@ pub view ToDo() {
   <section class="to-do">
     <h2>"To do"</h2>
     if @checks.is_empty()
-        and @size_checks.is_empty()
+        and @questions.is_empty()
         and state.drafts.is_empty()
         and @unlisted == 0
         and @piles.is_empty() {
@@ -32,17 +33,17 @@ pub view ToDo() {
           <Icon name={icons.languages}/>
         </Job>
       }
-      for check in @size_checks key "{check}" {
-        name = state.catalog.pattern(check.pattern).name
-        (what, question) = if state.book.corrections[check.correction].sizes.is_empty() {
+      for asked in @questions key "{asked}" {
+        name = state.catalog.pattern(asked.pattern).name
+        (what, question) = if state.book.corrections[asked.correction].sizes.is_empty() {
           ("chart", "Does {name}")
         } else {
           ("sizes", "Which sizes of {name}, if any,")
         }
         <Job
-          to="#corrections/{Int(check.correction)}"
+          to="#corrections/{Int(asked.correction)}"
           title="Check a pattern's {what}"
-          detail="{question} have the mistake in No. {check.correction}?"
+          detail="{question} have the mistake in No. {asked.correction}?"
         >
           <Icon name={icons.ruler}/>
         </Job>

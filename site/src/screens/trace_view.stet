@@ -10,6 +10,7 @@ import ../rules/correcting
 import ../rules/correction { Correction, CorrectionId, Finding }
 import ../rules/edition_draft { EditionDraft }
 import ../rules/family_tree { Node }
+import ../rules/pattern_questions { Answer, SizeNames }
 import ../rules/tally
 import ../rules/trace { Standing }
 import ../state
@@ -31,13 +32,13 @@ pub view TraceView(id: CorrectionId, correction: Correction) {
       "Use an edition's menu to add a corrected one, or to say what you found when you looked at it."
     </p>
     for check in tally.checks(state.book) if check.correction == id key check.edition {
-      <Question id={id} edition={check.edition}/>
+      <TranslationQuestion id={id} edition={check.edition}/>
     }
-    for check in tally.size_checks(state.book) if check.correction == id key check.pattern {
+    for asked in pattern_questions.open_in(state.book) if asked.correction == id key asked.pattern {
       if correction.sizes.is_empty() {
-        <PatternQuestion id={id} correction={correction} pattern={check.pattern}/>
+        <WhetherAffected id={id} correction={correction} pattern={asked.pattern}/>
       } else {
-        <SizeQuestion id={id} pattern={check.pattern}/>
+        <WhichSizes id={id} pattern={asked.pattern}/>
       }
     }
     <div class="scroller">
@@ -55,7 +56,7 @@ pub view TraceView(id: CorrectionId, correction: Correction) {
   </section>
 }
 
-view Question(id: CorrectionId, edition: EditionId) {
+view TranslationQuestion(id: CorrectionId, edition: EditionId) {
   <div class="alert warning question">
     <p>
       <strong>{state.catalog.edition(edition).name()}</strong>
@@ -68,10 +69,9 @@ view Question(id: CorrectionId, edition: EditionId) {
   </div>
 }
 
-view PatternQuestion(id: CorrectionId, correction: Correction, pattern: PatternId) {
-  live sizes = state.catalog.pattern(pattern).sizes
-  live editions =
-    trace.in_doubt(state.catalog, correction, pattern).map(it => state.catalog.edition(it).name())
+view WhetherAffected(id: CorrectionId, correction: Correction, pattern: PatternId) {
+  live editions = pattern_questions.waiting_editions(state.catalog, correction, pattern)
+    .map(it => state.catalog.edition(it).name())
 
   <div class="alert warning question">
     <p>
@@ -79,17 +79,17 @@ view PatternQuestion(id: CorrectionId, correction: Correction, pattern: PatternI
       " was noted as sharing this chart after the correction was recorded. Is it affected? Until you've looked, notices and slips wait for {@editions.join("; ")}."
     </p>
     <div class="row">
-      <button on.click={answer_sizes(id, pattern, @sizes)}>"It's affected"</button>
-      <button on.click={answer_sizes(id, pattern, [])}>"It isn't affected"</button>
+      <button on.click={answer(id, pattern, :affected)}>"It's affected"</button>
+      <button on.click={answer(id, pattern, :unaffected)}>"It isn't affected"</button>
     </div>
   </div>
 }
 
-view SizeQuestion(id: CorrectionId, pattern: PatternId) {
+view WhichSizes(id: CorrectionId, pattern: PatternId) {
   var ticked = List<Text>()
   live name = state.catalog.pattern(pattern).name
   live sizes = state.catalog.pattern(pattern).sizes
-  live affected = @sizes.filter(size => @ticked.has(size))
+  live affected = SizeNames.of(@sizes.filter(size => @ticked.has(size)))
 
   <div class="alert warning question">
     <p>
@@ -108,10 +108,13 @@ view SizeQuestion(id: CorrectionId, pattern: PatternId) {
       }
     </div>
     <div class="row">
-      <button disabled={@affected.is_empty()} on.click={answer_sizes(id, pattern, @affected)}>
+      <button
+        disabled={@affected is none}
+        on.click={answer(id, pattern, :affected_in(@affected else return))}
+      >
         "These are affected"
       </button>
-      <button disabled={not @affected.is_empty()} on.click={answer_sizes(id, pattern, [])}>
+      <button disabled={@affected is not none} on.click={answer(id, pattern, :unaffected)}>
         "None is affected"
       </button>
     </div>
@@ -226,7 +229,7 @@ fn set_finding(id: CorrectionId, edition: EditionId, finding: Finding?) {
   state.attempt(done, book => correcting.set_finding(edit book, id, edition, finding))
 }
 
-fn answer_sizes(id: CorrectionId, pattern: PatternId, names: [Text]) {
+fn answer(id: CorrectionId, pattern: PatternId, given: Answer) {
   done = "Said which sizes of {state.catalog.pattern(pattern).name} have the mistake."
-  state.attempt(done, book => correcting.answer_sizes(edit book, id, pattern, names))
+  state.attempt(done, book => pattern_questions.answer(edit book, id, pattern, given))
 }
