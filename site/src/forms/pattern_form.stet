@@ -8,6 +8,7 @@ import ../rules/catalog { Catalog, Pattern, PatternId }
 import ../rules/describe
 import ../rules/publishing
 import ../rules/sparing { Spared }
+import ../rules/spelling
 import ../state
 import ./form_dialog { FormDialog }
 
@@ -17,8 +18,8 @@ pub view PatternForm(id: PatternId?, initial: Pattern, on.close) {
   live charts = state.catalog.charts_of(state.catalog.patterns.keys())
 
   fn name_charts(typed: [Text]) {
-    names = typed.map(name => publishing.known_chart(state.catalog, name))
-    @draft.charts = publishing.distinct_names(names, @charts)
+    names = typed.map(name => spelling.known_chart(state.catalog, name))
+    @draft.charts = spelling.distinct_names(names, @charts)
   }
 
   action submit() {
@@ -46,7 +47,7 @@ pub view PatternForm(id: PatternId?, initial: Pattern, on.close) {
       label="Sizes"
       known={initial.sizes}
       names={@draft.sizes}
-      on.change={@draft.sizes = publishing.distinct_names(value, initial.sizes)}
+      on.change={@draft.sizes = spelling.distinct_names(value, initial.sizes)}
     >
       "Put a comma after each. Leave this empty if there's just one size."
       if id is not none {

@@ -3,6 +3,7 @@ import unicode
 import ../rules/correcting
 import ../rules/correction { Correction, CorrectionId, Withdrawal }
 import ../rules/trace { Standing }
+import ../rules/withdrawing
 import ../state
 import ./form_dialog { FormDialog }
 
@@ -12,7 +13,7 @@ pub view WithdrawalForm(id: CorrectionId, correction: Correction, on.close) {
   var problem: Text? = none
   var today = state.today()
   live told = state.book.buyers.count((_, buyer) => buyer.was_given(id))
-  live reversal = correcting.reversal(state.catalog, id, correction, @today)
+  live reversal = withdrawing.reversal(state.catalog, id, correction, @today)
 
   fn submit() {
     withdrawal = Withdrawal { date: state.today(), reason: unicode.trim(@reason) }
@@ -64,8 +65,8 @@ fn names(correction: Correction, standing: Standing) -> Text {
 fn withdraw(id: CorrectionId, withdrawal: Withdrawal, changes_back: Bool) {
   if changes_back {
     done = "Withdrew No. {id}, and recorded No. {correcting.next_id(state.book)}."
-    state.change(done, book => correcting.withdraw_and_reverse(edit book, id, withdrawal))
+    state.change(done, book => withdrawing.withdraw_and_reverse(edit book, id, withdrawal))
   } else {
-    state.change("Withdrew No. {id}.", book => correcting.withdraw(edit book, id, withdrawal))
+    state.change("Withdrew No. {id}.", book => withdrawing.withdraw(edit book, id, withdrawal))
   }
 }

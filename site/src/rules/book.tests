@@ -20,6 +20,7 @@ import ./sales { Sale }
 import ./slips
 import ./tally
 import ./trace { Standing }
+import ./withdrawing
 
 // A pick chooses among whatever there is so far.
 type Pick = Int where 0 <= it <= 7
@@ -695,9 +696,9 @@ fn take_step(edit book: Book, step: Step) {
       id = picked_correction(book, pick)
       withdrawal = Withdrawal { date: day, reason: "" }
       if changes_back {
-        correcting.withdraw_and_reverse(edit book, id, withdrawal) catch _ { return }
+        withdrawing.withdraw_and_reverse(edit book, id, withdrawal) catch _ { return }
       } else {
-        correcting.withdraw(edit book, id, withdrawal) catch _ { return }
+        withdrawing.withdraw(edit book, id, withdrawal) catch _ { return }
       }
     }
     :save_unchanged(garment, pick) => {

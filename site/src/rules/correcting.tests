@@ -1,15 +1,13 @@
+import ./correction { Withdrawal, Wording }
 import ./example
-import ./fixtures { add_buyer, day, edition, hat, hat_book, mistake, size }
+import ./fixtures { add_buyer, day, edition, hat, hat_book, mistake, size, standings }
 import ./links { revise }
 import ./notices
 import ./publishing
 import ./slips
+import ./withdrawing
 
 const first = CorrectionId(1)
-
-fn standings(catalog: Catalog, correction: Correction) -> List<trace.Standing> {
-  catalog.editions.map((id, _) => trace.standing(catalog, correction, id))
-}
 
 test "what a correction says is settled once it has gone out, but where it began isn't" {
   var book = hat_book()
@@ -56,33 +54,6 @@ test "a correction can replace only a withdrawn one of the same part, which then
   }
 }
 
-test "a correction is withdrawn just once" {
-  var book = hat_book()
-  record(edit book, mistake(hat, 1))
-  withdraw(edit book, first, Withdrawal { date: day, reason: "" })
-  expect withdraw(edit book, first, Withdrawal { date: day, reason: "" }) fails Refusal { .. }
-}
-
-test "a reversal reaches just the editions that printed the change" {
-  var book = hat_book()
-  publishing.add_edition(edit book, edition("English", hat, 3), [])
-  publishing.add_edition(edit book, edition("French", hat, 3), [])
-  expect reversal(book.catalog, first, mistake(hat, 1), day) is none
-
-  var correction = mistake(hat, 1, right_in: [3])
-  correction.findings[EditionId(5)] = :has_mistake
-  back = reversal(book.catalog, first, correction, day) else panic("edition 3 printed the change")
-  expect back.wording == Wording { place: "Brim", wrong: "98", right: "96" }
-  expect standings(book.catalog, back) == [:clear, :clear, :faulty, :faulty, :fixed]
-}
-
-test "there's nothing to reverse in an edition that left the size out" {
-  var book = hat_book()
-  publishing.add_edition(edit book, edition("English", hat, 3, sizes: ["S"]), [])
-  correction = Correction { ..mistake(hat, 1, right_in: [4]), sizes: [size("L")] }
-  expect reversal(book.catalog, first, correction, day) is none
-}
-
 test "a correction that's only on a slip has gone out too" {
   var book = hat_book()
   record(edit book, mistake(hat, 1))
@@ -104,27 +75,10 @@ test "amending a withdrawn correction doesn't bring it back" {
   var book = hat_book()
   add_buyer(edit book, "Ann", [1])
   record(edit book, mistake(hat, 1))
-  withdraw(edit book, first, Withdrawal { date: day, reason: "I miscounted." })
+  withdrawing.withdraw(edit book, first, Withdrawal { date: day, reason: "I miscounted." })
   amend(edit book, first, mistake(hat, 1))
   expect book.corrections[first].withdrawal?.reason == "I miscounted."
   expect notices.drafts(book).is_empty()
-}
-
-test "a translation that's still to check may have printed the change" {
-  var book = hat_book()
-  publishing.add_edition(edit book, edition("French", hat, 3), [])
-  back =
-    reversal(book.catalog, first, mistake(hat, 1, right_in: [3]), day) else panic("3 printed it")
-  expect standings(book.catalog, back) == [:clear, :clear, :faulty, :faulty]
-}
-
-test "a reversal is offered even if only such a translation prints the size" {
-  var book = hat_book()
-  publishing.add_edition(edit book, edition("English", hat, 3, sizes: ["S"]), [])
-  publishing.add_edition(edit book, edition("French", hat, 4), [])
-  correction = Correction { ..mistake(hat, 1, right_in: [4]), sizes: [size("L")] }
-  expect reversal(book.catalog, first, correction, day).map(back => standings(book.catalog, back))
-    == [:clear, :clear, :clear, :other_sizes, :faulty]
 }
 
 test "a mark on an edition that has gone is refused, so the next edition can't take it over" {

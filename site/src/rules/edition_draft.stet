@@ -5,6 +5,7 @@ import ./book { Book, Refusal }
 import ./catalog { Catalog, Edition, EditionId, Part, PatternId, PatternSize, Piece }
 import ./correction { CorrectionId }
 import ./publishing
+import ./spelling
 import ./trace { Standing }
 
 pub data EditionDraft {
@@ -70,7 +71,7 @@ pub fn EditionDraft.number(self, catalog: Catalog) -> EditionId {
 // The edition as far as it's been typed. Another tab may have removed one of its patterns.
 pub fn EditionDraft.so_far(self, catalog: Catalog) -> Edition {
   claim result.title == unicode.trim(@title) and result.label == unicode.trim(@label)
-  claim result.language == publishing.known_spelling(@language, catalog.languages())
+  claim result.language == spelling.known_spelling(@language, catalog.languages())
   claim result.published == @published
   claim every size: PatternSize {
     result.sizes.has(size)
@@ -84,7 +85,7 @@ pub fn EditionDraft.so_far(self, catalog: Catalog) -> Edition {
   var edition = Edition {
     title: unicode.trim(@title),
     label: unicode.trim(@label),
-    language: publishing.known_spelling(@language, catalog.languages()),
+    language: spelling.known_spelling(@language, catalog.languages()),
     published: @published,
     pieces: [],
     sizes: patterns.flat_map(id => catalog.sizes_of(id)).filter(size => @sizes.has(size)),

@@ -5,6 +5,7 @@ import ./book { Book }
 import ./buyer { Buyer, Purchase }
 import ./catalog { Catalog, Edition, EditionId, Part, Pattern, PatternId, PatternSize, Piece }
 import ./correction { Correction, Wording }
+import ./trace { Standing, standing }
 
 pub const hat = Part.words(PatternId(1))
 pub const star = Part.chart("Star")
@@ -62,4 +63,8 @@ pub fn add_buyer(edit book: Book, name: Str, editions: [Int]) {
   }
 
   book.buyers[address(name)] = buyer
+}
+
+pub fn standings(catalog: Catalog, correction: Correction) -> List<Standing> {
+  catalog.editions.map((id, _) => standing(catalog, correction, id))
 }

@@ -12,6 +12,7 @@ import ./notices
 import ./outbox
 import ./reissuing { Reissue }
 import ./slips
+import ./withdrawing
 
 const kep = PatternId(1)
 const sizes: List<Text> = ["Child", "Adult", "Large"]
@@ -91,9 +92,9 @@ fn Life.think(edit self, thought: Thought) {
     :withdraw(changes_back) => if not current.is_withdrawn() {
       withdrawal = Withdrawal { date: day, reason: "" }
       if changes_back {
-        correcting.withdraw_and_reverse(edit @book, @latest, withdrawal)
+        withdrawing.withdraw_and_reverse(edit @book, @latest, withdrawal)
       } else {
-        correcting.withdraw(edit @book, @latest, withdrawal)
+        withdrawing.withdraw(edit @book, @latest, withdrawal)
       }
     }
     :replace(cover, origin) => if current.is_withdrawn() {

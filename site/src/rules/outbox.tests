@@ -5,6 +5,7 @@ import ./fixtures { add_buyer, address, day, hat, hat_book, mistake, size }
 import ./links { revise }
 import ./publishing
 import ./sales { Sale }
+import ./withdrawing
 
 const first = CorrectionId(1)
 const told: List<News> = []
@@ -74,7 +75,7 @@ test "another copy, or a new name for the pattern, doesn't make anyone hear it t
 test "a letter is recorded though its copy has turned out right, so a withdrawal reaches it" {
   var book = book_with_letters_out()
   correcting.set_finding(edit book, first, EditionId(2), :is_right)
-  correcting.withdraw(edit book, first, Withdrawal { date: day, reason: "" })
+  withdrawing.withdraw(edit book, first, Withdrawal { date: day, reason: "" })
   expect unlisted_letters(book).map(it => it.to) == [address("ann"), address("bo")]
   expect owed_once_marked(edit book) == [[:withdrawal(first)], [:withdrawal(first)]]
 }
@@ -129,7 +130,7 @@ test "of two letters with one entry the later counts, but either brings the foll
 
   book.corrections[first].wording.right = "98"
   if each(true, false) { expect owed_once_marked(edit book) == [untold, untold] }
-  correcting.withdraw(edit book, first, Withdrawal { date: day, reason: "" })
+  withdrawing.withdraw(edit book, first, Withdrawal { date: day, reason: "" })
   expect owed_once_marked(edit book) == [[:withdrawal(first)], [:withdrawal(first)]]
 }
 

@@ -10,6 +10,7 @@ import ./fixtures { day, mistake }
 import ./links { revise }
 import ./publishing { add_edition, remove_edition, remove_pattern, save_pattern, would_spare }
 import ./sparing { Spared }
+import ./withdrawing
 
 const rowan = CorrectionId(5)
 const hap = PatternId(3)
@@ -80,17 +81,17 @@ test "a new pattern with a corrected chart is asked about, until it's removed" {
 
 test "sizes that are still to check bring no reversal, and hold one up" {
   var book = book_with_sizes_to_check()
-  expect correcting.reversal(book.catalog, rowan, book.corrections[rowan], day) is none
+  expect withdrawing.reversal(book.catalog, rowan, book.corrections[rowan], day) is none
 
   add_edition(edit book, Edition { ..book.catalog.edition(EditionId(3)), label: "revised" }, [
     rowan,
   ])
   withdrawal = Withdrawal { date: day, reason: "" }
-  expect correcting.withdraw_and_reverse(edit book, rowan, withdrawal) fails Refusal {
+  expect withdrawing.withdraw_and_reverse(edit book, rowan, withdrawal) fails Refusal {
     reason: "Say which sizes of Simmer Dim Hap are affected first.",
   }
 
-  correcting.withdraw(edit book, rowan, withdrawal)
+  withdrawing.withdraw(edit book, rowan, withdrawal)
   expect open_in(book).is_empty()
 }
 
@@ -107,7 +108,7 @@ test "taking a chart off needs agreeing to for each edition that's to check, unl
   if each(true, false) {
     revise(edit book, it => save_pattern(edit it, hap, plain, agreed: spared))
   } else {
-    correcting.withdraw(edit book, rowan, Withdrawal { date: day, reason: "" })
+    withdrawing.withdraw(edit book, rowan, Withdrawal { date: day, reason: "" })
     give_the_hap(edit book, [])
   }
 
@@ -165,7 +166,7 @@ test "an edition that was faulty by a guess is to check once its guessed source 
   correcting.set_finding(edit book, chart_mistake, EditionId(3), :is_right)
   correcting.set_finding(edit book, chart_mistake, EditionId(7), :is_right)
   expect hap_standing(book, id: chart_mistake) == :source_unknown
-  expect correcting.withdraw_and_reverse(edit book, chart_mistake, Withdrawal {
+  expect withdrawing.withdraw_and_reverse(edit book, chart_mistake, Withdrawal {
     date: day,
     reason: "",
   }) fails Refusal { reason: "Say whether Simmer Dim Hap is affected first." }

@@ -1,5 +1,4 @@
 // Adds, changes and removes patterns and editions.
-import unicode
 import ./book { Book, Refusal }
 import ./catalog { Catalog, Edition, EditionId, Part, Pattern, PatternId, Piece }
 import ./correction { Correction, CorrectionId, Finding }
@@ -7,6 +6,7 @@ import ./links
 import ./pattern_questions { asks_only_about, gains }
 import ./product { Link, Target }
 import ./sparing { Spared, is_spared }
+import ./spelling { is_same_name }
 import ./trace { standing }
 import ./trace_claims { differs_only_at, later_editions_change_nothing }
 
@@ -349,32 +349,4 @@ pub fn likely_source(catalog: Catalog, id: EditionId, edition: Edition, part: Pa
   })
 
   if catalog.edition(latest).published <= edition.published { latest } else { oldest }
-}
-
-fn is_same_name(one: Str, other: Str) -> Bool { unicode.name_key(one) == unicode.name_key(other) }
-
-// A chart or a language that's typed again in other capitals is the one that's already known.
-pub fn known_spelling(typed: Str, known: [Text]) -> Text {
-  known.first_where(name => is_same_name(name, typed)) else unicode.trim(typed)
-}
-
-// The page shows "Wave" as "Wave chart", so either names the same chart.
-pub fn known_chart(catalog: Catalog, typed: Str) -> Text {
-  shown = catalog.part_name(:chart(unicode.trim(typed)))
-  known = catalog.charts_of(catalog.patterns.keys())
-  known.first_where(name => is_same_name(name, typed))
-    else known.first_where(name => is_same_name(catalog.part_name(:chart(name)), shown))
-    else typed
-}
-
-pub fn distinct_names(typed: [Text], known: [Text]) -> List<Text> {
-  var names = List<Text>()
-  for each_typed in typed {
-    name = known_spelling(each_typed, known)
-    if not name.is_empty() and not names.any(other => is_same_name(other, name)) {
-      names.push(name)
-    }
-  }
-
-  names
 }

@@ -90,10 +90,6 @@ test "an edition doesn't inherit the findings of a removed one whose id it takes
   expect standing(book.catalog, book.corrections[CorrectionId(1)], EditionId(3)) == :faulty
 }
 
-expect known_spelling(" peerie STAR", ["Wave", "Peerie star"]) == "Peerie star"
-expect known_spelling(" Tree ", ["Wave"]) == "Tree"
-expect distinct_names(["wave", " ", "Tree", "TREE"], ["Wave"]) == ["Wave", "Tree"]
-
 test "a pattern keeps a chart while a correction to that chart names its sizes" {
   var book = example.book()
   (yoke, chart_mistake) = (PatternId(2), CorrectionId(2))

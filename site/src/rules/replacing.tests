@@ -13,6 +13,7 @@ import ./outbox
 import ./reissuing { Reissue }
 import ./sales { Sale }
 import ./slips
+import ./withdrawing
 
 const crown = CorrectionId(1)
 const reversal = CorrectionId(5)
@@ -22,7 +23,7 @@ const withdrawal = Withdrawal { date: day, reason: "" }
 
 fn reversed_book() -> Book {
   var book = example.book()
-  correcting.withdraw_and_reverse(edit book, crown, withdrawal)
+  withdrawing.withdraw_and_reverse(edit book, crown, withdrawal)
   book
 }
 
@@ -105,7 +106,7 @@ test "a reversal that's withdrawn names the replacement, and doesn't say to keep
   var book = reversed_book()
   send_all(edit book)
   replace_crown(edit book)
-  correcting.withdraw(edit book, reversal, withdrawal)
+  withdrawing.withdraw(edit book, reversal, withdrawal)
   expect letter_to(book).contains("Replaced by No. 6") and not letter_to(book).contains("Keep to")
 }
 
@@ -114,7 +115,7 @@ test "a withdrawn replacement goes back to the reversal, whatever it was typed a
   replace_crown(edit book)
   book.corrections[replacement].wording.wrong = "156"
   send_all(edit book)
-  correcting.withdraw(edit book, replacement, withdrawal)
+  withdrawing.withdraw(edit book, replacement, withdrawal)
   expect owed_to(book) == [:correction(reversal), :withdrawal(replacement)]
   expect letter_to(book).contains("Keep to: (K10, k2tog) to end. 144 sts.")
 }
@@ -160,7 +161,7 @@ test "a replacement that's withdrawn before its letter is marked is still follow
   send_all(edit book)
   replace_crown(edit book)
   download(edit book)
-  correcting.withdraw(edit book, replacement, withdrawal)
+  withdrawing.withdraw(edit book, replacement, withdrawal)
   outbox.mark_letters_that_left(edit book, book.outbox.letters.keys(), day)
   expect owed_to(book) == [:withdrawal(replacement)]
 }
@@ -178,7 +179,7 @@ test "a copy that prints the replacement for one size is told just the reversal,
 
 test "a reversal that's typed by hand gives way too" {
   var book = example.book()
-  correcting.withdraw(edit book, crown, withdrawal)
+  withdrawing.withdraw(edit book, crown, withdrawal)
   was = copy book.corrections[crown]
   correcting.record(edit book, Correction {
     ..mistake(was.part, 6),

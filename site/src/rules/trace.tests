@@ -1,8 +1,4 @@
-import ./fixtures { catalog_of, edition, hat, mistake, size, star }
-
-fn standings(catalog: Catalog, correction: Correction) -> List<Standing> {
-  catalog.editions.map((id, _) => standing(catalog, correction, id))
-}
+import ./fixtures { catalog_of, edition, hat, mistake, size, standings, star }
 
 test "a mistake runs down to copies and translations, and never up or sideways" {
   catalog = catalog_of([
