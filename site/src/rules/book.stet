@@ -36,7 +36,8 @@ pub data Quote is Json {
   // The reader's copies at the time, and those of them that the entry was about.
   owned: List<EditionId>,
   named: List<EditionId>,
-  // This stands for what it said. A mail merge's own words wouldn't fit in the browser's storage.
+  // This stands for what it said, as outbox.Gist explains. A mail merge's own words wouldn't fit in
+  // the browser's storage.
   digest: Text,
   // The sizes of those copies that it left to a replacement. Few have any, and none takes no room.
   left_out: List<(EditionId, PatternSize)>? = none,

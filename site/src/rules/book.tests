@@ -296,7 +296,7 @@ fn Model.knows(self, person: Person, news: News) -> Bool {
 }
 
 fn Model.was_given(self, person: Person, id: CorrectionId) -> Bool {
-  @knows(person, :correction(id)) or @sent.has((person, :unclear(id)))
+  @knows(person, :correction(id)) or @sent.has((person, :in_doubt(id)))
 }
 
 fn Model.owed(self, person: Person) -> List<News> {
@@ -373,7 +373,7 @@ fn Model.mark(edit self, person: Person, shown: [News]) {
   )
   for it in said {
     if it.news is :correction(id) | :replacement(id) and @reads_the_same(it) {
-      @sent.push((person, :unclear(id)))
+      @sent.push((person, :in_doubt(id)))
     }
   }
 }

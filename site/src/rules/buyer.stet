@@ -26,13 +26,14 @@ pub type News =
   // A correction, along with word that it takes the place of a reversal.
   | replacement(CorrectionId)
   // A letter gave this correction, but a later one gave it otherwise. So it's still owed.
-  | unclear(CorrectionId)
+  | in_doubt(CorrectionId)
 
-pub News is Json
+// Saved books have the older name.
+pub News is Json { in_doubt as "unclear" }
 
 pub fn News.subject(self) -> CorrectionId {
   match self {
-    :correction(id) | :withdrawal(id) | :replacement(id) | :unclear(id) => id
+    :correction(id) | :withdrawal(id) | :replacement(id) | :in_doubt(id) => id
   }
 }
 
@@ -74,7 +75,7 @@ pub fn Buyer.knows(self, news: News) -> Bool {
 
 // Whether they may be knitting by a correction, and so have to hear if it's taken back.
 pub fn Buyer.was_given(self, id: CorrectionId) -> Bool {
-  @knows(:correction(id)) or @knows(:unclear(id))
+  @knows(:correction(id)) or @knows(:in_doubt(id))
 }
 
 // How they came to know each thing.

@@ -41,7 +41,7 @@ pub fn news(items: [News]) -> Text {
   labels = items.map(item => match item {
     :correction(id) | :replacement(id) => "No. {id}"
     :withdrawal(id) => "No. {id} withdrawn"
-    :unclear(id) => "No. {id} in doubt"
+    :in_doubt(id) => "No. {id} in doubt"
   })
 
   Set.of(labels).into_list().join(" · ")
@@ -50,7 +50,7 @@ pub fn news(items: [News]) -> Text {
 // Gives "No. 1 and No. 4's withdrawal".
 pub fn news_in_words(items: [News]) -> Text {
   listed(items.map(item => match item {
-    :correction(id) | :replacement(id) | :unclear(id) => "No. {id}"
+    :correction(id) | :replacement(id) | :in_doubt(id) => "No. {id}"
     :withdrawal(id) => "No. {id}'s withdrawal"
   }))
 }

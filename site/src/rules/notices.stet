@@ -21,9 +21,9 @@ pub spec fn is_owed(book: Book, buyer: Buyer, news: News) -> Bool {
       and not lacks_replacement(book, buyer, id)
       and any bought in buyer.purchases { is_needed(book, id, bought.edition) }
     :withdrawal(id) => correction.withdrawal is not none
-      and (buyer.knows(:correction(id)) or buyer.knows(:unclear(id)))
+      and (buyer.knows(:correction(id)) or buyer.knows(:in_doubt(id)))
     :replacement(id) => correction.withdrawal is none and lacks_replacement(book, buyer, id)
-    :unclear(_) => false
+    :in_doubt(_) => false
   }
 }
 

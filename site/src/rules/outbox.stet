@@ -1,5 +1,11 @@
 // Keeps track of the letters and slips that have left the page, so that marking one records just
 // what it said, whatever has happened to the book since.
+//
+// An entry that has left is kept as a Quote, which `awaits_marking`. One Quote `reads_the_same` if
+// it hasn't been reworded since, and `needs_no_resending` if it lacks no size either.
+//
+// A buyer may have had several letters. `marking_records` whatever the `last_letter_tells` them. If
+// `any_letter_gave` a correction as it now reads, but the last didn't, that's recorded as in doubt.
 import codec
 import email { Email }
 import json { Json }
@@ -17,6 +23,11 @@ import ./slips
 import ./trace
 
 // What an entry tells its reader. Names are left out, since a new one rewords no correction.
+//
+// Don't rename, reorder, add or drop a field here, or in Part, PatternSize or Wording. A saved book
+// keeps a digest of this JSON, with its fields' names, so a letter or a slip that has already left
+// would seem reworded, and marking it would record nothing. Changing what `gist` puts in a field
+// does the same. The compiler can't see this, and saved_books.tests guards it.
 data Gist is Json {
   part: Part,
   is_every_size: Bool,
@@ -52,7 +63,7 @@ fn gist(book: Book, news: News, owned: [EditionId], named: [EditionId]) -> Gist?
 fn digest(said: Gist) -> Text { codec.hex(sha256.sha256(json.encode(said))[..8]) }
 
 fn quote(book: Book, news: News, owned: [EditionId]) -> Quote {
-  claim result.news == news and is_current(book, result)
+  claim result.news == news and reads_the_same(book, result)
 
   named = trace.faulty_copies(book.catalog, book.corrections[news.subject()], owned)
   said = gist(book, news, owned, named) else panic("the correction was just found")
@@ -69,54 +80,57 @@ fn quote(book: Book, news: News, owned: [EditionId]) -> Quote {
 }
 
 // Whether the correction is still in the book, and would tell that reader the same today.
-fn is_current(book: Book, quoted: Quote) -> Bool {
+fn reads_the_same(book: Book, quoted: Quote) -> Bool {
   gist(book, quoted.news, quoted.owned, quoted.named) is some(now) and digest(now) == quoted.digest
 }
 
-// Whether it's current, and gave every size that it now has to. A reversal has more to give once
-// its replacement has gone.
-fn is_complete(book: Book, quoted: Quote) -> Bool {
-  is_current(book, quoted) and (quoted.left_out else []).all(((id, size)) => {
+// Whether it reads the same, and gave every size that it now has to. A reversal has more to give
+// once its replacement has gone.
+fn needs_no_resending(book: Book, quoted: Quote) -> Bool {
+  reads_the_same(book, quoted) and (quoted.left_out else []).all(((id, size)) => {
     replacing.displaced_sizes(book, quoted.news.subject(), id).has(size)
   })
 }
 
 // Whether the last of these letters to give an entry gave all of it, as it now reads.
-spec fn says(book: Book, quotes: [Quote], news: News) -> Bool {
+spec fn last_letter_tells(book: Book, quotes: [Quote], news: News) -> Bool {
   any quoted in quotes {
-    quoted.news == news and is_complete(book, quoted) and every other in quotes {
-      other.news != news or other.turn < quoted.turn or is_complete(book, other)
+    quoted.news == news and needs_no_resending(book, quoted) and every other in quotes {
+      other.news != news or other.turn < quoted.turn or needs_no_resending(book, other)
     }
   }
 }
 
 // Whether any of them gave a correction as it now reads.
-spec fn gives(book: Book, quotes: [Quote], id: CorrectionId) -> Bool {
-  any quoted in quotes { quoted.news.gives(id) and is_current(book, quoted) }
+spec fn any_letter_gave(book: Book, quotes: [Quote], id: CorrectionId) -> Bool {
+  any quoted in quotes { quoted.news.gives(id) and reads_the_same(book, quoted) }
 }
 
-spec fn records(book: Book, quotes: [Quote], news: News) -> Bool {
-  says(book, quotes, news)
-    or (news is :unclear(id) and any quoted in quotes {
-      quoted.news.gives(id) and is_current(book, quoted) and not says(book, quotes, quoted.news)
+// Whether marking these letters counts their reader as told of this, or notes that it's in doubt.
+spec fn marking_records(book: Book, quotes: [Quote], news: News) -> Bool {
+  last_letter_tells(book, quotes, news)
+    or (news is :in_doubt(id) and any quoted in quotes {
+      quoted.news.gives(id)
+        and reads_the_same(book, quoted)
+        and not last_letter_tells(book, quotes, quoted.news)
     })
 }
 
 fn to_record(book: Book, quotes: [Quote]) -> List<News> {
-  claim every news: News { result.has(news) == records(book, quotes, news) }
+  claim every news: News { result.has(news) == marking_records(book, quotes, news) }
 
-  stale = quotes.filter(it => not is_complete(book, it))
+  stale = quotes.filter(it => not needs_no_resending(book, it))
   said = quotes
     .filter(it => stale.all(other => other.news != it.news or other.turn < it.turn))
     .map(it => it.news)
-  prove every news: News { said.has(news) == says(book, quotes, news) }
-  unclear = quotes
+  prove every news: News { said.has(news) == last_letter_tells(book, quotes, news) }
+  in_doubt = quotes
     .filter(
-      it => it.news.gives(it.news.subject()) and not said.has(it.news) and is_current(book, it)
+      it => it.news.gives(it.news.subject()) and not said.has(it.news) and reads_the_same(book, it)
     )
-    .map(it => News.unclear(it.news.subject()))
-  prove every news in unclear { records(book, quotes, news) }
-  Set.of(said + unclear).into_list().sorted_by(news => news.subject())
+    .map(it => News.in_doubt(it.news.subject()))
+  prove every news in in_doubt { marking_records(book, quotes, news) }
+  Set.of(said + in_doubt).into_list().sorted_by(news => news.subject())
 }
 
 pub fn of_letters(book: Book, leaving: [Notice]) -> Outbox {
@@ -138,7 +152,7 @@ fn is_same_entry(one: Quote, other: Quote) -> Bool {
 }
 
 // Whether an entry like this one has left for that address, and is still to be marked.
-spec fn holds(outbox: Outbox, to: Email, quoted: Quote) -> Bool {
+spec fn awaits_marking(outbox: Outbox, to: Email, quoted: Quote) -> Bool {
   outbox.letters.get(to) is some(quotes) and any it in quotes { is_same_entry(it, quoted) }
 }
 
@@ -149,9 +163,9 @@ pub fn add(edit book: Book, left: Outbox) {
   // Whatever else leaves, nothing that a buyer may have read is lost, and nothing is made up.
   claim every to: Email {
     every quoted: Quote {
-      holds(book.outbox, to, quoted)
-        == (holds((old book).outbox, to, quoted)
-          or (book.buyers.has(to) and holds(left, to, quoted)))
+      awaits_marking(book.outbox, to, quoted)
+        == (awaits_marking((old book).outbox, to, quoted)
+          or (book.buyers.has(to) and awaits_marking(left, to, quoted)))
     }
   }
 
@@ -165,9 +179,11 @@ pub fn add(edit book: Book, left: Outbox) {
     invariant identical(book, Book { ..before, outbox: book.outbox })
     invariant every reader: Email {
       every quoted: Quote {
-        holds(book.outbox, reader, quoted)
-          == (holds(before.outbox, reader, quoted)
-            or (book.buyers.has(reader) and holds(left, reader, quoted) and not _rest.has(reader)))
+        awaits_marking(book.outbox, reader, quoted)
+          == (awaits_marking(before.outbox, reader, quoted)
+            or (book.buyers.has(reader)
+              and awaits_marking(left, reader, quoted)
+              and not _rest.has(reader)))
       }
     }
 
@@ -216,7 +232,7 @@ pub fn mark_letters(edit book: Book, shown: [Notice], date: Date) {
       now.heard.has(news)
         == (was.heard.has(news) or any notice in shown {
           notice.to == to and match (old book).outbox.letters.get(to) {
-            some(quotes) => records(old book, quotes, news)
+            some(quotes) => marking_records(old book, quotes, news)
             none => notice.items.has(news)
           }
         })
@@ -228,7 +244,7 @@ pub fn mark_letters(edit book: Book, shown: [Notice], date: Date) {
     if book.buyers.get(notice.to) is some(now)
         and (old book).outbox.letters.get(notice.to) is some(quotes) {
       every id: CorrectionId {
-        if gives(old book, quotes, id) { now.was_given(id) }
+        if any_letter_gave(old book, quotes, id) { now.was_given(id) }
       }
     }
   }
@@ -247,7 +263,7 @@ pub fn mark_letters_that_left(edit book: Book, recipients: [Email], date: Date) 
         == (was.heard.has(news)
           or (recipients.has(to)
             and (old book).outbox.letters.get(to) is some(quotes)
-            and records(old book, quotes, news)))
+            and marking_records(old book, quotes, news)))
     }
   }
 
@@ -268,14 +284,14 @@ pub fn unlisted_letters(book: Book) -> List<Notice> {
 // What Done would record.
 fn as_printed(book: Book, edition: EditionId, shown: [CorrectionId]) -> List<CorrectionId> {
   quotes = book.outbox.slips.get(edition) else return shown.list()
-  quotes.filter(it => is_complete(book, it)).map(it => it.news.subject())
+  quotes.filter(it => needs_no_resending(book, it)).map(it => it.news.subject())
 }
 
 // Whether the slip that was last printed says anything but what this edition's slip should.
 pub fn is_print_stale(book: Book, edition: EditionId) -> Bool {
   quotes = book.outbox.slips.get(edition) else return false
   quotes.map(it => it.news.subject()) != slips.slip_for(book, edition)
-    or not quotes.all(it => is_complete(book, it))
+    or not quotes.all(it => needs_no_resending(book, it))
 }
 
 pub fn mark_slips(edit book: Book, edition: EditionId, shown: [CorrectionId]) {
@@ -283,7 +299,7 @@ pub fn mark_slips(edit book: Book, edition: EditionId, shown: [CorrectionId]) {
   claim book.shelf(edition).copies() == 0 or every id: CorrectionId {
     book.shelf(edition).slip.has(id) == match (old book).outbox.slips.get(edition) {
       some(quotes) => any quoted in quotes {
-        quoted.news.subject() == id and is_complete(old book, quoted)
+        quoted.news.subject() == id and needs_no_resending(old book, quoted)
       }
       none => shown.has(id)
     }

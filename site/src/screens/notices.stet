@@ -70,7 +70,7 @@ view Recipient(notice: Notice, is_open: Bool) {
 view OpenLetter(notice: Notice) {
   live letter = letters.letter(state.book, notice)
   live has_left = state.book.outbox.letters.has(notice.to)
-  live sent = outbox.as_sent(state.book, notice).items.filter(news => news is not :unclear(_))
+  live sent = outbox.as_sent(state.book, notice).items.filter(news => news is not :in_doubt(_))
 
   <article class="stack">
     <div class="row">
