@@ -7,7 +7,7 @@ import ../rules/correcting
 import ../rules/correction { Correction, CorrectionId, Wording }
 import ../rules/correction_draft { CorrectionDraft, blank }
 import ../rules/describe
-import ../rules/tally
+import ../rules/trace
 import ../state
 import ./form_dialog { FormDialog, Tick, toggle }
 
@@ -219,7 +219,7 @@ view Reach(id: CorrectionId?, draft: CorrectionDraft) {
     typed
   }
 
-  editions = tally.faulty_editions(state.book, correction)
+  editions = trace.faulty_editions(state.catalog, correction)
   holders = state.book.buyers.count((_, buyer) => editions.any(edition => buyer.owns(edition)))
 
   <p class="alert reach" role="status">

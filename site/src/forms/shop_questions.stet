@@ -8,6 +8,7 @@ import ../rules/product { Link, Target }
 import ../rules/shop_date { DateOrder }
 import ../rules/shop_file { Columns }
 import ../rules/shop_import { Product, Question }
+import ../rules/title { titles }
 import ../state
 import ./form_dialog { Tick }
 import ./shop_export { shop_export }
@@ -139,13 +140,13 @@ pub view Products(shop: shop_export) {
 }
 
 view TargetChoice(sold: Product, on.link: Link) {
-  live titles = product.titles(state.catalog).map((title, first) => {
+  live by_title = titles(state.catalog).map((title, first) => {
     edition = state.catalog.edition(first)
     (Target.title(title), "{edition.title} ({edition.language})")
   })
 
   live editions = state.catalog.editions.map((id, edition) => (Target.edition(id), edition.name()))
-  live targets = [Target.not_a_pattern] + (@titles + @editions).map(((target, _)) => target)
+  live targets = [Target.not_a_pattern] + (@by_title + @editions).map(((target, _)) => target)
 
   <select
     aria-label="Link for {sold.label.shown}"
@@ -156,7 +157,7 @@ view TargetChoice(sold: Product, on.link: Link) {
   >
     <option value="">"Choose…"</option>
     <option value="{Target.not_a_pattern}">"Not a pattern"</option>
-    for (heading, group) in [("A title, by date", @titles), ("One edition", @editions)]
+    for (heading, group) in [("A title, by date", @by_title), ("One edition", @editions)]
         key heading {
       <optgroup label={heading}>
         for (target, name) in group key "{target}" { <option value="{target}">{name}</option> }

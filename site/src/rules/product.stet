@@ -1,29 +1,15 @@
 // What each of a shop's products is, and which edition it was on a given day.
 import json { Json }
 import time { Date }
-import unicode
 import ./buyer { Format }
-import ./catalog { Catalog, Edition, EditionId }
-
-// A title in one language. Both are kept as keys, so that their capitals don't count.
-pub data Title is Json { name: Text, language: Text }
+import ./catalog { Catalog, EditionId }
+import ./title { Title, recency, title_of, titles }
 
 pub type Target = title(Title) | edition(EditionId) | not_a_pattern
 pub Target is Json
 
 // With no target, the designer is asked for one.
 pub data Link is Json { target: Target? = none, format: Format = :download }
-
-pub fn title_of(edition: Edition) -> Title {
-  Title { name: unicode.name_key(edition.title), language: unicode.name_key(edition.language) }
-}
-
-// Each title, with the first edition that was recorded under it.
-pub fn titles(catalog: Catalog) -> Map<Title, EditionId> {
-  var found = Map<Title, EditionId>()
-  for id, edition in catalog.editions { _ = found.get_or_insert(title_of(edition), id) }
-  found
-}
 
 // Whether a product may have been this edition.
 pub spec fn is_covered(catalog: Catalog, target: Target, id: EditionId) -> Bool {
@@ -88,9 +74,9 @@ pub fn current(catalog: Catalog, editions: [EditionId], date: Date) -> EditionId
         or (latest is some(it) and (published, other) <= (catalog.editions[it].published, it))
     }
 
-    published = catalog.edition(id).published
-    if published > date
-        or (latest is some(it) and (published, id) <= (catalog.edition(it).published, it)) {
+    edition = catalog.edition(id)
+    if edition.published > date
+        or (latest is some(it) and recency(id, edition) <= recency(it, catalog.edition(it))) {
       continue
     }
 

@@ -1,5 +1,6 @@
 import ./backup
 import ./book { Refusal }
+import ./catalog { Edition }
 import ./example
 import ./links
 import ./publishing

@@ -3,58 +3,22 @@ import time { Date }
 import unicode
 import ./book { Book, Refusal }
 import ./catalog { Catalog, Edition, EditionId, Piece }
-import ./correction { Correction, CorrectionId, Finding }
-import ./notices { is_owed }
-import ./product { Title, title_of }
+import ./correction { Correction, CorrectionId }
 import ./publishing
 import ./reissuing_claims {
-  adds_editions, has_successor, reissue_fixes_just_one, fixes_just, follows, is_allowed, is_latest,
-  is_listed, keeps_standings, keeps_what_is_owed, only_marks, same_standings_owe_the_same,
+  adds_editions, has_successor, reissue_fixes_just_one, fixes_just, follows, is_allowed, is_listed,
+  keeps_standings, keeps_what_is_owed, only_marks, same_standings_owe_the_same,
 }
 import ./replacing_claims
-import ./trace { standing }
-import ./trace_claims { has_mistake, trace_is_exact }
-
-fn latest_editions(catalog: Catalog) -> Map<Title, EditionId> {
-  claim every id: EditionId { result.values().has(id) == is_latest(catalog, id) }
-
-  var latest = Map<Title, EditionId>()
-  for id, edition in catalog.editions {
-    invariant every title, it in latest {
-      catalog.editions.has(it) and title_of(catalog.editions[it]) == title
-    }
-
-    invariant every other, it in catalog.editions {
-      _rest.has(other)
-        or (latest.get(title_of(it)) is some(found)
-          and (it.published, other) <= (catalog.editions[found].published, found))
-    }
-
-    title = title_of(edition)
-    if latest.get(title) is some(other)
-        and (edition.published, id) < (catalog.edition(other).published, other) {
-      continue
-    }
-
-    latest[title] = id
-  }
-
-  latest
-}
+import ./title { is_latest_of_title, latest_editions, title_of }
+import ./trace
 
 // The titles that can be reissued for a correction, each by its latest edition.
 pub fn candidates(catalog: Catalog, correction: Correction) -> List<EditionId> {
   claim every id: EditionId { result.has(id) == is_listed(catalog, correction, id) }
 
   if correction.is_withdrawn() { return [] }
-
-  prove every id: EditionId {
-    trace.is_faulty(catalog, correction, id) == has_mistake(catalog, correction, id)
-  } by {
-    trace_is_exact(catalog, correction, id)
-  }
-
-  latest_editions(catalog).values().filter(id => trace.is_faulty(catalog, correction, id))
+  trace.faulty_among(catalog, correction, latest_editions(catalog).values())
 }
 
 // `ticked` has the latest edition of each title that's to be reissued.
@@ -108,7 +72,7 @@ pub fn Reissue.save(self, edit book: Book, number: CorrectionId) {
   // No ticked title goes on being sold with the mistake, whatever its editions' dates and order.
   claim if succeeds {
     every id, edition in book.catalog.editions {
-      if is_latest(book.catalog, id)
+      if is_latest_of_title(book.catalog, id)
           and any it in @ticked { title_of(before.catalog.editions[it]) == title_of(edition) } {
         Int(id) >= first
       }

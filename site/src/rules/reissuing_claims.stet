@@ -5,25 +5,17 @@ import ./buyer { News }
 import ./catalog { Catalog, Edition, EditionId, Part }
 import ./correction { Correction, CorrectionId, Finding }
 import ./notices { is_owed }
-import ./product { title_of }
 import ./reissuing { Reissue }
 import ./replacing { has_copy_that_needs, is_needed, may_knit_by_reversal, must_say_it_displaces }
 import ./replacing_claims
+import ./title { is_latest_of_title, title_of }
 import ./trace { Standing, standing }
 import ./trace_claims { has_mistake, trace_is_exact }
 
-// Whether, of its title's editions, this was published last, or on a tie was recorded last.
-pub spec fn is_latest(catalog: Catalog, id: EditionId) -> Bool {
-  edition = catalog.editions.get(id) else return false
-  every other, it in catalog.editions {
-    title_of(it) != title_of(edition)
-      or it.published < edition.published
-      or (it.published == edition.published and other <= id)
-  }
-}
-
 pub spec fn is_listed(catalog: Catalog, correction: Correction, id: EditionId) -> Bool {
-  correction.withdrawal is none and is_latest(catalog, id) and has_mistake(catalog, correction, id)
+  correction.withdrawal is none
+    and is_latest_of_title(catalog, id)
+    and has_mistake(catalog, correction, id)
 }
 
 // Whether it passes every rule but the one about names.

@@ -10,6 +10,7 @@ import ./sales { Sale }
 import ./settled
 import ./shop_file { Label, Line }
 import ./shop_rows { Answers, Order, Outcome, Reason }
+import ./title { title_of }
 
 pub data Product { label: Label, rows: Int, link: Link }
 pub data Status { label: Label, rows: Int, is_ticked: Bool }
@@ -28,10 +29,11 @@ pub data Preview {
   offers: List<Offer>,
 }
 
-spec fn is_latest(catalog: Catalog, id: EditionId, date: Date) -> Bool {
+// Whether an edition was out by that day, and no later one of its title was.
+spec fn was_latest_on(catalog: Catalog, id: EditionId, date: Date) -> Bool {
   edition = catalog.editions[id]
   edition.published <= date and every other, rival in catalog.editions {
-    if other != id and product.title_of(rival) == product.title_of(edition) {
+    if other != id and title_of(rival) == title_of(edition) {
       (rival.published, other) < (edition.published, id) or rival.published > date
     }
   }
@@ -58,7 +60,7 @@ pub fn preview(book: Book, lines: [Line], answers: Answers, ticked: [Recorded]) 
         and product.is_covered(book.catalog, target, sale.edition)
         and (target == :edition(sale.edition)
           or answers.picks.get(line.number) == sale.edition
-          or is_latest(book.catalog, sale.edition, sale.date))
+          or was_latest_on(book.catalog, sale.edition, sale.date))
     }
   }
 

@@ -8,6 +8,7 @@ import ./product { Link, Target }
 import ./sales { Sale }
 import ./shop_date { DateOrder }
 import ./shop_file { Label, Line }
+import ./title { recency, title_of }
 
 // What the designer has said about a file. Links and statuses go by their label's id, and picks by
 // their row's number.
@@ -123,7 +124,7 @@ pub spec fn has_only_older_stock(book: Book, id: EditionId) -> Bool {
 
   edition = book.catalog.editions.get(id) else return false
   book.shelf(id).copies() == 0 and any other, rival in book.catalog.editions {
-    product.title_of(rival) == product.title_of(edition)
+    title_of(rival) == title_of(edition)
       and (rival.published, other) < (edition.published, id)
       and book.shelf(other).copies() > 0
   }
@@ -134,7 +135,7 @@ fn may_be_old_stock(book: Book, covers: [EditionId], id: EditionId, format: Form
   edition = book.catalog.editions.get(id) else return false
   format == :print and book.shelf(id).copies() == 0 and covers.any(other => {
     rival = book.catalog.editions.get(other) else return false
-    (rival.published, other) < (edition.published, id) and book.shelf(other).copies() > 0
+    recency(other, rival) < recency(id, edition) and book.shelf(other).copies() > 0
   })
 }
 

@@ -1,7 +1,7 @@
 import ./example
-import ./product { Title }
 import ./shelf { Shelf }
 import ./shop_file
+import ./title { Title }
 
 const kep = Target.title(Title { name: "voe kep", language: "english" })
 const second_kep = Target.edition(EditionId(6))

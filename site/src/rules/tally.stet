@@ -11,7 +11,6 @@ import ./slips
 import ./trace
 import ./trace_claims {
   descends_from, has_mistake, is_exposed, is_known_right, prints_affected_size, standings_are_exact,
-  trace_is_exact,
 }
 
 // Those who hold a copy with a mistake that stands, whether or not they've been told.
@@ -124,19 +123,6 @@ pub fn owners(book: Book, edition: EditionId) -> Int {
   book.buyers.count((_, buyer) => buyer.owns(edition))
 }
 
-pub fn faulty_editions(book: Book, correction: Correction) -> List<EditionId> {
-  claim every id: EditionId { result.has(id) == has_mistake(book.catalog, correction, id) }
-
-  prove every id: EditionId {
-    trace.is_faulty(book.catalog, correction, id) == has_mistake(book.catalog, correction, id)
-  } by {
-    trace_is_exact(book.catalog, correction, id)
-  }
-
-  book.catalog.printings(correction.part)
-    .filter(id => trace.is_faulty(book.catalog, correction, id))
-}
-
 // Someone whom a correction concerns. If it's withdrawn, `told` is about the follow-up.
 pub data Concerned { email: Email, name: Text, editions: List<EditionId>, told: Telling? }
 
@@ -155,8 +141,8 @@ pub fn concerned(book: Book, id: CorrectionId, correction: Correction) -> List<C
       }
   }
 
-  faulty =
-    faulty_editions(book, correction).filter(it => not replacing.is_wholly_displaced(book, id, it))
+  faulty = trace.faulty_editions(book.catalog, correction)
+    .filter(it => not replacing.is_wholly_displaced(book, id, it))
   prove every _, buyer in book.buyers {
     faulty.filter(edition => buyer.owns(edition)).is_empty() == not any bought in buyer.purchases {
       has_mistake(book.catalog, correction, bought.edition)

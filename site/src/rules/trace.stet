@@ -69,6 +69,33 @@ pub fn is_faulty(catalog: Catalog, correction: Correction, id: EditionId) -> Boo
   standing(catalog, correction, id) == :faulty
 }
 
+// Those of these editions that are "Faulty", in the order given. This goes by the trace alone, so
+// it keeps one where a reversal has been displaced. To leave that out, use replacing.needs.
+pub fn faulty_among(
+  catalog: Catalog,
+  correction: Correction,
+  editions: [EditionId],
+) -> List<EditionId> {
+  claim every id: EditionId {
+    result.has(id) == (editions.has(id) and has_mistake(catalog, correction, id))
+  }
+
+  prove every id: EditionId {
+    is_faulty(catalog, correction, id) == has_mistake(catalog, correction, id)
+  } by {
+    trace_is_exact(catalog, correction, id)
+  }
+
+  editions.filter(id => is_faulty(catalog, correction, id))
+}
+
+pub fn faulty_editions(catalog: Catalog, correction: Correction) -> List<EditionId> {
+  claim every id: EditionId { result.has(id) == has_mistake(catalog, correction, id) }
+
+  faulty_among(catalog, correction, catalog.printings(correction.part))
+}
+
+// A reader's faulty editions, once each and in the catalog's order.
 pub fn faulty_copies(
   catalog: Catalog,
   correction: Correction,
@@ -78,13 +105,7 @@ pub fn faulty_copies(
     result.has(id) == (owned.has(id) and has_mistake(catalog, correction, id))
   }
 
-  prove every id: EditionId {
-    is_faulty(catalog, correction, id) == has_mistake(catalog, correction, id)
-  } by {
-    trace_is_exact(catalog, correction, id)
-  }
-
-  catalog.editions.keys().filter(id => owned.has(id) and is_faulty(catalog, correction, id))
+  faulty_among(catalog, correction, catalog.editions.keys().filter(id => owned.has(id)))
 }
 
 // An edition's standing, whichever sizes it prints. So a mistake still passes through an edition

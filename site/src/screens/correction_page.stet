@@ -14,6 +14,7 @@ import ../rules/entry
 import ../rules/reissuing
 import ../rules/replacing
 import ../rules/tally
+import ../rules/trace
 import ../state
 import ./trace_view { TraceView }
 
@@ -60,7 +61,7 @@ pub view CorrectionPage(id: CorrectionId, correction: Correction) {
 
 // Its tree still has those editions as faulty, so this says why their buyers aren't waiting for it.
 view Displaced(id: CorrectionId, correction: Correction) {
-  live editions = tally.faulty_editions(state.book, correction)
+  live editions = trace.faulty_editions(state.catalog, correction)
 
   for other, _ in state.book.corrections key other {
     if @editions.any(edition => replacing.displaces(state.book, other, id, edition)) {

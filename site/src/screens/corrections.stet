@@ -5,6 +5,7 @@ import ../rules/correction { Correction, CorrectionId }
 import ../rules/describe
 import ../rules/entry
 import ../rules/tally
+import ../rules/trace
 import ../state
 
 pub view Corrections() {
@@ -27,7 +28,7 @@ pub view Corrections() {
 
 view CorrectionCard(id: CorrectionId, correction: Correction) {
   live waiting = tally.concerned(state.book, id, correction).count(it => it.told is none)
-  live faulty = tally.faulty_editions(state.book, correction).size
+  live faulty = trace.faulty_editions(state.catalog, correction).size
 
   <li class="card stack correction" class.withdrawn={correction.is_withdrawn()}>
     <div>
