@@ -10,7 +10,6 @@ pub view BuyerForm(email: Email, initial_name: Str, on.close) {
   var opened_name: Text? = initial_name
   var name: Text = initial_name
   var address = "{email}"
-  var problem: Text? = none
 
   fn save() {
     (new_name, new_email) = sales.read_person(@name, @address)
@@ -20,17 +19,10 @@ pub view BuyerForm(email: Email, initial_name: Str, on.close) {
       sales.change_details(edit book, was, new_name, new_email)
     })
 
-    on.close()
     router.replace("#buyers/{now}")
   }
 
-  <FormDialog
-    title="Edit buyer"
-    accept="Save buyer"
-    problem={@problem}
-    on.submit={save() catch refusal { @problem = refusal.reason }}
-    on.close={on.close()}
-  >
+  <FormDialog title="Edit buyer" accept="Save buyer" save={() => save()} on.close={on.close()}>
     <label>"Name" <input autofocus value={edit @name}/></label>
     <label>
       "Email"

@@ -26,23 +26,12 @@ pub view RecordButton() {
 pub view CorrectionForm(id: CorrectionId?, on.close) {
   var opened = saved(id).map(CorrectionDraft.of)
   var draft = @opened else CorrectionDraft {}
-  var problem: Text? = none
   live is_settled = id is some(number) and correcting.has_gone_out(state.book, number)
-
-  fn submit() {
-    save(id, @opened, @draft) catch refusal {
-      @problem = refusal.reason
-      return
-    }
-
-    on.close()
-  }
 
   <FormDialog
     title={if id is some(number) { "Edit No. {number}" } else { "Record a correction" }}
     accept="Save and trace"
-    problem={@problem}
-    on.submit={submit()}
+    save={() => save(id, @opened, @draft)}
     on.close={on.close()}
   >
     if @is_settled {

@@ -10,7 +10,6 @@ import ./form_dialog { FormDialog, Tick, toggle }
 
 pub view EditionForm(initial: EditionDraft, on.close) {
   var draft = initial
-  var problem: Text? = none
   live edition = @draft.so_far(state.catalog)
   live charts = @edition.pieces.filter(piece => piece.part is :chart(_))
 
@@ -22,20 +21,10 @@ pub view EditionForm(initial: EditionDraft, on.close) {
     }
   }
 
-  fn submit() {
-    save(initial, @draft, @edition.name()) catch refusal {
-      @problem = refusal.reason
-      return
-    }
-
-    on.close()
-  }
-
   <FormDialog
     title={if initial.id is none { "Add an edition" } else { "Edit an edition" }}
     accept="Save edition"
-    problem={@problem}
-    on.submit={submit()}
+    save={() => save(initial, @draft, @edition.name())}
     on.close={on.close()}
   >
     <Imprint draft={edit @draft} on.language={set_language(value)}/>

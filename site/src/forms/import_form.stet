@@ -9,7 +9,7 @@ import ../rules/sales
 import ../rules/sales_list { SalesList }
 import ../state
 import ./edition_select { EditionSelect }
-import ./form_dialog { FormDialog }
+import ./form_dialog { ReportingDialog }
 import ./shop_export { shop_export }
 import ./shop_preview { ShopPreview }
 import ./shop_questions { ColumnChoices, Picks, Products, Refunds, Statuses }
@@ -32,11 +32,6 @@ pub view ImportForm(on.close) {
     preview(@text, sold, @today)
   } else {
     none
-  }
-
-  fn save() {
-    if @kind == :shop { @shop.save() } else { save_list() }
-    on.close()
   }
 
   fn save_list() {
@@ -62,11 +57,11 @@ pub view ImportForm(on.close) {
     }
   }
 
-  <FormDialog
+  <ReportingDialog
     title="Import sales"
     accept="Record these sales"
-    problem={@problem}
-    on.submit={save() catch refusal { @problem = refusal.reason }}
+    save={() => if @kind == :shop { @shop.save() } else { save_list() }}
+    problem={edit @problem}
     on.close={on.close()}
   >
     <tabs.Tabs
@@ -113,7 +108,7 @@ pub view ImportForm(on.close) {
         />
       }
     }
-  </FormDialog>
+  </ReportingDialog>
 }
 
 // The preview may be far below, so these go beside the button that records it.

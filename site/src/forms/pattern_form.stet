@@ -4,17 +4,16 @@ import unicode
 import widgets/combobox { Option }
 import widgets/dialog
 import ../rules/book { Book, refuse_if_changed }
-import ../rules/catalog { Catalog, Pattern, PatternId }
+import ../rules/catalog { Pattern, PatternId }
 import ../rules/describe
 import ../rules/publishing
 import ../rules/sparing { Spared }
 import ../rules/spelling
 import ../state
-import ./form_dialog { FormDialog }
+import ./form_dialog { Declined, FormDialog }
 
 pub view PatternForm(id: PatternId?, initial: Pattern, on.close) {
   var draft = initial
-  var problem: Text? = none
   live charts = state.catalog.charts_of(state.catalog.patterns.keys())
 
   fn name_charts(typed: [Text]) {
@@ -22,23 +21,10 @@ pub view PatternForm(id: PatternId?, initial: Pattern, on.close) {
     @draft.charts = spelling.distinct_names(names, @charts)
   }
 
-  action submit() {
-    skip if running
-
-    pattern = Pattern { ..@draft, name: unicode.trim(@draft.name) }
-    is_saved = await ask_and_save(id, initial, pattern) catch refusal {
-      @problem = refusal.reason
-      return
-    }
-
-    if is_saved { await on.close() }
-  }
-
   <FormDialog
     title={if id is none { "Add a pattern" } else { "Edit {initial.name}" }}
     accept="Save pattern"
-    problem={@problem}
-    on.submit={submit()}
+    save={() => await ask_and_save(id, initial, @draft)}
     on.close={on.close()}
   >
     <label>"Name" <input autofocus value={edit @draft.name}/></label>
@@ -74,8 +60,8 @@ pub view PatternForm(id: PatternId?, initial: Pattern, on.close) {
   </FormDialog>
 }
 
-// Returns false if the designer declines.
-fn ask_and_save(id: PatternId?, opened: Pattern, pattern: Pattern) -> Bool {
+fn ask_and_save(id: PatternId?, opened: Pattern, typed: Pattern) {
+  pattern = Pattern { ..typed, name: unicode.trim(typed.name) }
   refuse_if_stale(state.book, id, opened)
   spared = publishing.would_spare(state.book, id, pattern)
   if not spared.is_empty()
@@ -86,11 +72,10 @@ fn ask_and_save(id: PatternId?, opened: Pattern, pattern: Pattern) -> Bool {
         decline: "Keep editing",
         is_destructive: true,
       ) {
-    return false
+    fail Declined {}
   }
 
   save(id, opened, pattern, spared)
-  true
 }
 
 fn refuse_if_stale(book: Book, id: PatternId?, opened: Pattern) {

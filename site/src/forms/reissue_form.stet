@@ -21,22 +21,11 @@ pub view ReissueForm(id: CorrectionId, correction: Correction, on.close) {
   var offered = Reissue.offered(state.catalog, correction, state.today())
   var language = state.catalog.edition(correction.origin).language
   var draft = @offered
-  var problem: Text? = none
-
-  fn submit() {
-    save(id, @opened, @draft) catch refusal {
-      @problem = refusal.reason
-      return
-    }
-
-    on.close()
-  }
 
   <FormDialog
     title="Reissue for No. {id}"
     accept="Save editions"
-    problem={@problem}
-    on.submit={submit()}
+    save={() => save(id, @opened, @draft)}
     on.close={on.close()}
   >
     <div class="pair">

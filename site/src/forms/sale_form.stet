@@ -18,7 +18,6 @@ pub view SaleForm(initial_name: Str = "", initial_address: Str = "", on.close) {
   var edition: EditionId? = none
   var delivery = Delivery.download
   var date = state.today()
-  var problem: Text? = none
   live deliveries = sales.deliveries(state.book.shelf(@edition else EditionId(0)))
 
   task keep_delivery_possible {
@@ -32,16 +31,9 @@ pub view SaleForm(initial_name: Str = "", initial_address: Str = "", on.close) {
     sold = @edition else fail Refusal { reason: "Choose the edition." }
     sale = Sale { name: buyer, email, edition: sold, delivery: @delivery, date: @date }
     state.change("Recorded a sale to {buyer}.", book => sales.record(edit book, sale))
-    on.close()
   }
 
-  <FormDialog
-    title="Record a sale"
-    accept="Save sale"
-    problem={@problem}
-    on.submit={save() catch refusal { @problem = refusal.reason }}
-    on.close={on.close()}
-  >
+  <FormDialog title="Record a sale" accept="Save sale" save={() => save()} on.close={on.close()}>
     <Person name={edit @name} address={edit @address}/>
     <div class="pair">
       <EditionSelect chosen={edit @edition} editions={state.catalog.editions.keys()}/>

@@ -10,26 +10,19 @@ import ./form_dialog { FormDialog }
 pub view WithdrawalForm(id: CorrectionId, correction: Correction, on.close) {
   var reason = ""
   var changes_back = true
-  var problem: Text? = none
   var today = state.today()
   live told = state.book.buyers.count((_, buyer) => buyer.was_given(id))
   live reversal = withdrawing.reversal(state.catalog, id, correction, @today)
 
-  fn submit() {
+  fn save() {
     withdrawal = Withdrawal { date: state.today(), reason: unicode.trim(@reason) }
-    withdraw(id, withdrawal, @changes_back and @reversal is not none) catch refusal {
-      @problem = refusal.reason
-      return
-    }
-
-    on.close()
+    withdraw(id, withdrawal, @changes_back and @reversal is not none)
   }
 
   <FormDialog
     title="Withdraw No. {id}"
     accept="Withdraw it"
-    problem={@problem}
-    on.submit={submit()}
+    save={() => save()}
     on.close={on.close()}
   >
     <p class="outcome">
