@@ -3,14 +3,22 @@ import test_tabs { BrowserTab, css }
 
 with test_tabs
 
-// The form is left open, to be added to and saved.
-pub fn begin_correction(tab: BrowserTab, part: Str, wrong: Str = "96", right: Str = "98") {
+// These three leave the form open, to be added to and saved.
+pub fn choose_part(tab: BrowserTab, part: Str) {
   tab.visit("/#corrections")
   tab.click("Record a correction")
   tab.type("The mistake is in", part)
+}
+
+pub fn type_wording(tab: BrowserTab, wrong: Str, right: Str) {
   for (field, text) in [("Where", "Sleeve cuff"), ("It says", wrong), ("It should say", right)] {
     tab.type(field, text)
   }
+}
+
+pub fn begin_correction(tab: BrowserTab, part: Str, wrong: Str = "96", right: Str = "98") {
+  choose_part(tab, part)
+  type_wording(tab, wrong, right)
 }
 
 pub fn record_correction(tab: BrowserTab, part: Str) {
@@ -22,6 +30,15 @@ pub fn withdraw(tab: BrowserTab, number: Int) {
   tab.visit("/#corrections/{number}")
   tab.click("Withdraw")
   tab.click("Withdraw it")
+}
+
+// Saves the form with the ticks that it starts with.
+pub fn reissue(tab: BrowserTab, number: Int, label: Str) {
+  tab.visit("/#corrections/{number}")
+  tab.click("Reissue")
+  tab.type("Which edition", label)
+  tab.type("Published", "2026-12-01")
+  tab.click("Save editions")
 }
 
 pub fn open_letter(tab: BrowserTab, name: Str) {

@@ -1,5 +1,5 @@
 import test_tabs { BrowserTab, css, open_tab }
-import ../designer { counts, open_letter, owed, paste, saved, waiting }
+import ../designer { counts, download_letters, mark_all, open_letter, owed, paste, saved, waiting }
 
 with test_tabs
 
@@ -16,13 +16,6 @@ fn preview_of(tab: BrowserTab, export: Str) -> Text {
   shown = counts(tab)
   tab.click("Cancel")
   shown
-}
-
-fn send_notices(tab: BrowserTab) {
-  tab.visit("/#notices")
-  for step in ["Download for mail merge", "Mark all as sent", "They've been sent"] {
-    tab.click(step)
-  }
 }
 
 fn change_address(tab: BrowserTab, was: Str, now: Str) {
@@ -47,7 +40,8 @@ fn holders(tab: BrowserTab) -> Text {
 fn tab_where_ann_has_moved() -> BrowserTab {
   tab = open_tab("/")
   import_file(tab, anns_file)
-  send_notices(tab)
+  download_letters(tab)
+  mark_all(tab)
   change_address(tab, "ann@example.com", "ann@new.example.com")
   tab
 }
@@ -84,7 +78,8 @@ test "two entries that are joined don't come apart" {
   file = "{anns_file}\n2024-05-01,Gruting Yoke,Ann Ure,ann.ure@work.example.com,Paid"
   import_file(tab, file)
   change_address(tab, "ann.ure@work.example.com", "ann@example.com")
-  send_notices(tab)
+  download_letters(tab)
+  mark_all(tab)
   expect preview_of(tab, file).starts_with("0 new sales; 2 repeats;") and waiting(tab).is_empty()
 
   change_address(tab, "ann@example.com", "ann@new.example.com")

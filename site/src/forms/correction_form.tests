@@ -1,23 +1,11 @@
-import test_tabs { BrowserTab, css, open_tab, role }
-import ../designer { begin_correction, open_letter, withdraw }
+import test_tabs { css, open_tab, role }
+import ../designer { begin_correction, choose_part, open_letter, type_wording, withdraw }
 
 with test_tabs
 
-fn start(part: Str) -> BrowserTab {
-  tab = open_tab("/#corrections")
-  tab.click("Record a correction")
-  tab.type("The mistake is in", part)
-  tab
-}
-
-fn word(tab: BrowserTab, wrong: Str, right: Str) {
-  tab.type("Where", "Yoke, round 3")
-  tab.type("It says", wrong)
-  tab.type("It should say", right)
-}
-
 test "the form shows a correction's reach as its sizes and origin change" {
-  tab = start("Gruting Yoke")
+  tab = open_tab("/")
+  choose_part(tab, "Gruting Yoke")
   expect tab.texts(css(".reach")) == ["This reaches 3 editions, held by 4 buyers."]
   tab.click("Gruting Yoke, XL")
   expect tab.texts(css(".reach")) == ["This reaches 1 edition, held by 2 buyers."]
@@ -31,10 +19,11 @@ test "the form shows a correction's reach as its sizes and origin change" {
 }
 
 test "a new correction is traced, and joins the notices" {
-  tab = start("Peerie star chart")
+  tab = open_tab("/")
+  choose_part(tab, "Peerie star chart")
   expect tab.is_visible("This chart is shared by Voe Kep and Gruting Yoke.")
   tab.click("Gruting Yoke, XL")
-  word(tab, "Start at stitch 3", "Start at stitch 5")
+  type_wording(tab, "Start at stitch 3", "Start at stitch 5")
   tab.click("Save and trace")
   expect tab.texts(css(".scope"))[0].starts_with("Size XL of Gruting Yoke.")
   expect tab.texts(css(".node.faulty h3")) == ["Gruting Yoke"]
@@ -42,16 +31,17 @@ test "a new correction is traced, and joins the notices" {
 }
 
 test "sizes are named in the pattern's order" {
-  tab = start("Gruting Yoke")
+  tab = open_tab("/")
+  choose_part(tab, "Gruting Yoke")
   for size in ["XL", "S", "L"] { tab.click("Gruting Yoke, {size}") }
-  word(tab, "4", "5")
+  type_wording(tab, "4", "5")
   tab.click("Save and trace")
   expect tab.texts(css(".scope")) == ["Sizes S, L and XL"]
 }
 
 test "a wording that's unfinished or changes nothing is refused, and the typing stays" {
-  tab = start("Voe Kep")
-  word(tab, "96 sts", " 96 sts ")
+  tab = open_tab("/")
+  begin_correction(tab, "Voe Kep", wrong: "96 sts", right: " 96 sts ")
   tab.click("Save and trace")
   expect tab.texts(role(:alert)).has("The English wording is the same before and after.")
 
@@ -98,36 +88,36 @@ test "a translation that has reached its readers is settled, and one that hasn't
 }
 
 test "one that nobody has heard of can be deleted" {
-  tab = start("Simmer Dim Hap")
-  word(tab, "4", "5")
+  tab = open_tab("/")
+  begin_correction(tab, "Simmer Dim Hap", wrong: "4", right: "5")
   tab.click("Save and trace")
   tab.click("Delete")
   expect tab.count(css(".correction")) == 4
 }
 
 test "moving a new correction's origin to the German edition keeps both its wordings" {
-  tab = start("Voe Kep")
-  word(tab, "96 sts", "98 sts")
+  tab = open_tab("/")
+  begin_correction(tab, "Voe Kep", wrong: "96 sts", right: "98 sts")
   tab.click(css("summary", showing: "German"))
   tab.type("Where in German", "Runde 3")
   tab.type("It says in German", "96 M")
   tab.type("It should say in German", "98 M")
   tab.type("It first appeared in", "Voe-Mütze, German edition")
   tab.click("Save and trace")
-  expect tab.texts(css(".columns .eyebrow"))
-    == ["In English · Yoke, round 3", "In German · Runde 3"]
+  expect tab.texts(css(".columns .eyebrow")) == ["In English · Sleeve cuff", "In German · Runde 3"]
 }
 
 test "the form says which language its main wording will be saved in" {
-  tab = start("Voe Kep")
+  tab = open_tab("/")
+  choose_part(tab, "Voe Kep")
   expect tab.texts(css(".main-language")) == ["Wording in English"]
   tab.type("It first appeared in", "Voe-Mütze, German edition")
   expect tab.texts(css(".main-language")) == ["Wording in German"]
 }
 
 test "a stray Escape doesn't throw away a wording" {
-  tab = start("Voe Kep")
-  word(tab, "96 sts", "98 sts")
+  tab = open_tab("/")
+  begin_correction(tab, "Voe Kep", wrong: "96 sts", right: "98 sts")
   tab.press("escape")
   expect tab.count(css(".form-dialog")) == 1
 }
@@ -193,7 +183,8 @@ test "a follow-up is unchanged for someone whose copy hasn't got the replacement
 }
 
 test "only that part's withdrawn corrections are offered, and the choice is kept" {
-  tab = start("Simmer Dim Hap")
+  tab = open_tab("/")
+  choose_part(tab, "Simmer Dim Hap")
   tab.type("It replaces", "No. 4, Border, pick-up round")
   tab.type("The mistake is in", "Gruting Yoke")
   expect not tab.is_visible("It replaces")
@@ -201,7 +192,7 @@ test "only that part's withdrawn corrections are offered, and the choice is kept
   expect tab.value("It replaces") == ""
 
   tab.type("It replaces", "No. 4, Border, pick-up round")
-  word(tab, "108", "114")
+  type_wording(tab, "108", "114")
   for step in ["Save and trace", "Edit", "Save and trace"] { tab.click(step) }
   expect tab.texts(css(".replaces")) == ["Replaces No. 4"]
 }

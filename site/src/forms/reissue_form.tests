@@ -1,6 +1,6 @@
 import test_tabs { BrowserTab, css, open_tab, wait }
 import ../designer {
-  begin_correction, counts, edit_entry, open_letter, owed, paste, record_correction, saved,
+  begin_correction, edit_entry, open_letter, owed, paste, record_correction, reissue, saved,
   verdicts, waiting, withdraw,
 }
 
@@ -25,11 +25,6 @@ fn begin(tab: BrowserTab, label: Str, date: Str? = none) {
   tab.click("Reissue")
   tab.type("Which edition", label)
   if date is some(day) { tab.type("Published", day) }
-}
-
-fn reissue_both(tab: BrowserTab) {
-  begin(tab, "revised", date: "2026-12-01")
-  tab.click("Save editions")
 }
 
 fn open_edition(tab: BrowserTab, name: Str) {
@@ -88,7 +83,7 @@ test "every title is reissued at once, nobody is owed otherwise, and one Undo ta
 test "a reissued edition has its source's patterns, sizes and other mistakes" {
   set_time_limit(2m)
   tab = open_fifth()
-  reissue_both(tab)
+  reissue(tab, 5, "revised")
   tab.visit("/#desk")
   expect tab.texts(css(".standing-chart tbody tr"))[8..] == [
     "Gruting Yoke, revised 0 Never had it Faulty Faulty Fixed",
@@ -107,7 +102,7 @@ test "a reissued edition has its source's patterns, sizes and other mistakes" {
 test "an imported sale from after the reissue isn't taken for a faulty copy" {
   set_time_limit(2m)
   tab = open_fifth()
-  reissue_both(tab)
+  reissue(tab, 5, "revised")
   paste(tab, """
     Date,Product,Name,Email,Status
     2026-11-20,Gruting Yoke,Bo Lund,bo@example.com,Paid
@@ -135,7 +130,7 @@ test "an unticked title is left out and listed again, and the date starts as tod
   expect tab.value("Published") == "2027-03-01"  // Each test's clock starts on this day.
 }
 
-test "just the latest edition counts, and a withdrawn correction has no button" {
+test "just the latest edition and a withdrawn correction has no button" {
   set_time_limit(2m)
   tab = open_fifth()
   tab.click("Options for Westside Collection, reprint")
@@ -186,7 +181,7 @@ test "a reissue is refused if another tab has changed the correction or its titl
   begin(one, "third")
   other = open_tab("/#corrections/5")
   match each(Meanwhile.all) {
-    :reissued => reissue_both(other)
+    :reissued => reissue(other, 5, "revised")
     :withdrawn => withdraw(other, 5)
     :reworded => {
       other.click("Edit")
@@ -258,63 +253,4 @@ test "the ticks follow the edition where the mistake began, whatever the wording
   tab.type("It first appeared in", "Voe Kep, first edition")
   for step in ["Save and trace", "Reissue"] { tab.click(step) }
   expect ticked(tab) == ["Voe Kep", collection]
-}
-
-const anns_row =
-  "Date,Product,Name,Email,Status\n2026-12-10,Gruting Yoke,Ann Ure,ann@example.com,Paid"
-
-fn reissue(tab: BrowserTab, number: Int, label: Str) {
-  tab.visit("/#corrections/{number}")
-  begin(tab, label, date: "2026-12-01")
-  tab.click("Save editions")
-}
-
-test "a printed sale needs her pick while only the old printing is on the shelf" {
-  set_time_limit(2m)
-  tab = open_tab("/")
-  reissue(tab, 3, "revised")
-  paste(tab, anns_row)
-  tab.type("Format of Gruting Yoke", "Printed copy")
-  expect counts(tab).starts_with("0 new sales;") and counts(tab).ends_with("1 left out")
-  tab.type("Edition for row 2", "first edition, Feb 20, 2024")
-  tab.click("Record these sales")
-  expect owed(tab, "Ann Ure") == ["Ann Ure No. 2 · No. 3"]
-
-  paste(tab, anns_row)
-  expect counts(tab).starts_with("0 new sales; 1 repeat;") and not tab.is_visible(css(".picks"))
-}
-
-test "a PDF asks nothing, and nor does a printed sale once the reissue is on the shelf" {
-  set_time_limit(2m)
-  tab = open_tab("/")
-  reissue(tab, 3, "revised")
-  is_printed = each(false, true)
-  if is_printed {
-    tab.visit("/#shelf")
-    tab.type("Edition", "Gruting Yoke, revised")
-    tab.type("How many", "3")
-    tab.click("Add to the shelf")
-  }
-
-  paste(tab, anns_row)
-  if is_printed { tab.type("Format of Gruting Yoke", "Printed copy") }
-  expect not tab.is_visible(css(".picks"))
-  tab.click("Record these sales")
-  expect owed(tab, "Ann Ure") == ["Ann Ure No. 2"]
-}
-
-test "of two reissues on one day an import takes the last, but asks about that day itself" {
-  set_time_limit(2m)
-  tab = open_tab("/")
-  reissue(tab, 2, "revised")
-  reissue(tab, 3, "revised again")
-  paste(tab, anns_row.replace("12-10", "12-01"))
-  expect tab.is_visible("Edition for row 2") and counts(tab).ends_with("1 left out")
-  tab.click("Cancel")
-
-  paste(tab, anns_row)
-  expect counts(tab).starts_with("1 new sale; 1 of Gruting Yoke, revised again;")
-  expect not tab.is_visible(css(".picks"))
-  tab.click("Record these sales")
-  expect tab.is_visible("Recorded 1 sale.") and owed(tab, "Ann Ure").is_empty()
 }

@@ -1,5 +1,5 @@
 import test_tabs { BrowserTab, css, open_tab, role, wait }
-import ../designer { counts, edit_entry, open_import, open_letter, owed, paste, saved }
+import ../designer { counts, edit_entry, open_import, open_letter, owed, paste, reissue, saved }
 
 with test_tabs
 
@@ -364,4 +364,57 @@ test "5,000 rows for 3,000 new buyers are all counted, recorded and saved" {
   tab.reload()
   paste(tab, "Date,Product,Email,Name\n{rows.join("\n")}")
   expect counts(tab) == "0 new sales; 5,000 repeats; 0 not a pattern; 0 not a sale; 0 left out"
+}
+
+const anns_row =
+  "Date,Product,Name,Email,Status\n2026-12-10,Gruting Yoke,Ann Ure,ann@example.com,Paid"
+
+test "a printed sale needs her pick while only the old printing is on the shelf" {
+  set_time_limit(2m)
+  tab = open_tab("/")
+  reissue(tab, 3, "revised")
+  paste(tab, anns_row)
+  tab.type("Format of Gruting Yoke", "Printed copy")
+  expect counts(tab).starts_with("0 new sales;") and counts(tab).ends_with("1 left out")
+  tab.type("Edition for row 2", "first edition, Feb 20, 2024")
+  tab.click(record)
+  expect owed(tab, "Ann Ure") == ["Ann Ure No. 2 · No. 3"]
+
+  paste(tab, anns_row)
+  expect counts(tab).starts_with("0 new sales; 1 repeat;") and not tab.is_visible(css(".picks"))
+}
+
+test "a PDF asks nothing, and nor does a printed sale once the reissue is on the shelf" {
+  set_time_limit(2m)
+  tab = open_tab("/")
+  reissue(tab, 3, "revised")
+  is_printed = each(false, true)
+  if is_printed {
+    tab.visit("/#shelf")
+    tab.type("Edition", "Gruting Yoke, revised")
+    tab.type("How many", "3")
+    tab.click("Add to the shelf")
+  }
+
+  paste(tab, anns_row)
+  if is_printed { tab.type("Format of Gruting Yoke", "Printed copy") }
+  expect not tab.is_visible(css(".picks"))
+  tab.click(record)
+  expect owed(tab, "Ann Ure") == ["Ann Ure No. 2"]
+}
+
+test "of two reissues on one day an import takes the last, but asks about that day itself" {
+  set_time_limit(2m)
+  tab = open_tab("/")
+  reissue(tab, 2, "revised")
+  reissue(tab, 3, "revised again")
+  paste(tab, anns_row.replace("12-10", "12-01"))
+  expect tab.is_visible("Edition for row 2") and counts(tab).ends_with("1 left out")
+  tab.click("Cancel")
+
+  paste(tab, anns_row)
+  expect counts(tab).starts_with("1 new sale; 1 of Gruting Yoke, revised again;")
+  expect not tab.is_visible(css(".picks"))
+  tab.click(record)
+  expect tab.is_visible("Recorded 1 sale.") and owed(tab, "Ann Ure").is_empty()
 }

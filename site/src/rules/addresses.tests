@@ -6,7 +6,7 @@ import ./buyer { News }
 import ./catalog { EditionId }
 import ./correction { CorrectionId }
 import ./example
-import ./fixtures { address }
+import ./fixtures { address, lines_of }
 import ./links { revise }
 import ./notices
 import ./sales { Sale }
@@ -82,9 +82,7 @@ fn step_in_model(edit people: List<Person>, step: Step, name: Str) {
 }
 
 fn export_of(mailbox: Mailbox, item: Item, status: Str, name: Str = "") -> List<Line> {
-  row = "{day},{item.title},{name},{mailbox.name.upper_ascii()}@Example.com,{status}"
-  file = shop_file.read("Date,Product,Name,Email,Status\n{row}")
-  file.lines(shop_file.guess_columns(file.header))
+  lines_of(["{day},{item.title},{mailbox.name.upper_ascii()}@Example.com,{status},{name}"])
 }
 
 fn list_of(book: Book, mailbox: Mailbox, item: Item, name: Str = "") -> List<Sale> {

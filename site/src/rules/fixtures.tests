@@ -1,10 +1,16 @@
-// Small books for the tests of the rules.
+// Small books, and the steps that several tests of the rules take.
 import email { Email }
 import time { Date }
 import ./book { Book }
-import ./buyer { Buyer, Purchase }
+import ./buyer { Buyer, Format, Purchase }
 import ./catalog { Catalog, Edition, EditionId, Part, Pattern, PatternId, PatternSize, Piece }
 import ./correction { Correction, Wording }
+import ./letters { Letter }
+import ./notices
+import ./outbox
+import ./product { Link, Target }
+import ./shop_file { Line }
+import ./shop_rows { Answers }
 import ./trace { Standing, standing }
 
 pub const hat = Part.words(PatternId(1))
@@ -67,4 +73,28 @@ pub fn add_buyer(edit book: Book, name: Str, editions: [Int]) {
 
 pub fn standings(catalog: Catalog, correction: Correction) -> List<Standing> {
   catalog.editions.map((id, _) => standing(catalog, correction, id))
+}
+
+// As the mail merge does.
+pub fn download(edit book: Book) {
+  outbox.add(edit book, outbox.of_letters(book, notices.drafts(book)))
+}
+
+pub fn send_all(edit book: Book) { outbox.mark_letters(edit book, notices.drafts(book), day) }
+
+pub fn letter_to(book: Book, name: Str) -> Letter {
+  notice = notices.drafts(book).first_where(it => it.to == address(name)) else panic("no notice")
+  letters.letter(book, notice)
+}
+
+// The rows of a shop's export, which may leave out their last cells.
+pub fn lines_of(rows: [Str]) -> List<Line> {
+  file = shop_file.read("Date,Product,Email,Status,Name\n{rows.join("\n")}")
+  file.lines(shop_file.guess_columns(file.header))
+}
+
+pub fn linking(name: Str, target: Target?, format: Format = :download) -> Answers {
+  var answers = Answers {}
+  answers.links[name] = Link { target, format }
+  answers
 }

@@ -1,12 +1,7 @@
 import ./catalog { EditionId, PatternId, PatternSize }
 import ./correction { Correction, CorrectionId, Withdrawal }
 import ./example
-import ./fixtures { add_buyer, address, day }
-
-fn letter_to(book: Book, name: Str) -> Letter {
-  notice = notices.drafts(book).first_where(it => it.to == address(name)) else panic("no notice")
-  letter(book, notice)
-}
+import ./fixtures { add_buyer, address, day, letter_to }
 
 test "a letter quotes each copy in its own language, and each correction once" {
   annika = letter_to(example.book(), "annika.vogel")

@@ -1,14 +1,10 @@
 import ./correction { Withdrawal }
-import ./fixtures { add_buyer, address, day, hat, hat_book, mistake }
+import ./fixtures { add_buyer, address, day, hat, hat_book, mistake, send_all }
 
 const first = CorrectionId(1)
 const second = CorrectionId(2)
 
 fn notice(name: Str, items: [News]) -> Notice { Notice { to: address(name), items } }
-
-fn send_all(edit book: Book) {
-  for draft in drafts(book) { mark_sent(edit book, draft, day) }
-}
 
 test "a buyer with two faulty copies hears once, and one with a fixed copy never" {
   var book = hat_book()

@@ -1,7 +1,7 @@
 import ./backup
 import ./correcting
 import ./correction { Correction, Withdrawal }
-import ./fixtures { add_buyer, address, day, hat, hat_book, mistake, size }
+import ./fixtures { add_buyer, address, day, download, hat, hat_book, mistake, size }
 import ./links { revise }
 import ./publishing
 import ./sales { Sale }
@@ -10,8 +10,6 @@ import ./withdrawing
 const first = CorrectionId(1)
 const told: List<News> = []
 const untold: List<News> = [:correction(first)]
-
-fn download(edit book: Book) { add(edit book, of_letters(book, notices.drafts(book))) }
 
 // Ann has the English hat, Bo the German one, and each has been written a letter about No. 1.
 fn book_with_letters_out() -> Book {

@@ -1,14 +1,11 @@
 import ./example
-import ./fixtures { address }
-import ./shop_file
+import ./fixtures { address, lines_of }
 import ./shop_rows { Answers }
 
 const refund = "2024-04-05,Gruting Yoke,callum.isbister@example.com,Refunded"
 
 fn offered(book: Book, rows: [Str]) -> List<Text> {
-  file = shop_file.read("Date,Product,Email,Status\n{rows.join("\n")}")
-  lines = file.lines(shop_file.guess_columns(file.header))
-  offers(book, shop_rows.readings(book, Answers {}, lines))
+  offers(book, shop_rows.readings(book, Answers {}, lines_of(rows)))
     .map(it => "{it.email.local_part} {it.purchase.edition}, {it.nth} of {it.alike}")
 }
 

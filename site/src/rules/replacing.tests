@@ -6,8 +6,7 @@ import ./correcting
 import ./correction { Withdrawal, Wording }
 import ./correction_draft { CorrectionDraft }
 import ./example
-import ./fixtures { add_buyer, address, day, mistake }
-import ./letters
+import ./fixtures { add_buyer, address, day, download, letter_to, mistake, send_all }
 import ./notices
 import ./outbox
 import ./reissuing { Reissue }
@@ -19,6 +18,7 @@ const crown = CorrectionId(1)
 const reversal = CorrectionId(5)
 const replacement = CorrectionId(6)
 const second = EditionId(6)
+const ruth = "ruth.okafor"
 const withdrawal = Withdrawal { date: day, reason: "" }
 
 fn reversed_book() -> Book {
@@ -36,19 +36,8 @@ fn replace_crown(edit book: Book, sizes: [Str] = ["Adult", "Large"], origin: Int
   })
 }
 
-fn send_all(edit book: Book) { outbox.mark_letters(edit book, notices.drafts(book), day) }
-
-fn download(edit book: Book) {
-  outbox.add(edit book, outbox.of_letters(book, notices.drafts(book)))
-}
-
-fn owed_to(book: Book, name: Str = "ruth.okafor") -> List<News> {
+fn owed_to(book: Book, name: Str = ruth) -> List<News> {
   notices.owed(book, book.buyers[address(name)])
-}
-
-fn letter_to(book: Book, name: Str = "ruth.okafor") -> Text {
-  letters.letter(book, notices.Notice { to: address(name), items: owed_to(book, name: name) })
-    .text()
 }
 
 fn sell_from_shelf(edit book: Book, name: Str) {
@@ -81,7 +70,7 @@ test "a reversal gives each copy just the sizes that are left in it" {
   var book = reversed_book()
   add_buyer(edit book, "ann", [6, 8])
   replace_crown(edit book, sizes: ["Adult"], origin: 5)
-  expect letter_to(book, name: "ann").contains("""
+  expect letter_to(book, "ann").text().contains("""
     No. 5: Voe Kep
     Sizes Adult and Large
     In Voe Kep, second edition
@@ -98,7 +87,8 @@ test "a size that the withdrawn change didn't touch is quoted as typed, and keep
   var book = reversed_book()
   replace_crown(edit book, sizes: ["Child"])
   expect owed_to(book) == [:correction(reversal), :correction(replacement)]
-  expect letter_to(book)
+  expect letter_to(book, ruth)
+    .text()
     .contains("Size Child\nIn Voe Kep, second edition\n  Crown, round 1\n  It says: 144\n")
 }
 
@@ -107,7 +97,8 @@ test "a reversal that's withdrawn names the replacement, and doesn't say to keep
   send_all(edit book)
   replace_crown(edit book)
   withdrawing.withdraw(edit book, reversal, withdrawal)
-  expect letter_to(book).contains("Replaced by No. 6") and not letter_to(book).contains("Keep to")
+  expect letter_to(book, ruth).text().contains("Replaced by No. 6")
+    and not letter_to(book, ruth).text().contains("Keep to")
 }
 
 test "a withdrawn replacement goes back to the reversal, whatever it was typed as changing" {
@@ -117,7 +108,7 @@ test "a withdrawn replacement goes back to the reversal, whatever it was typed a
   send_all(edit book)
   withdrawing.withdraw(edit book, replacement, withdrawal)
   expect owed_to(book) == [:correction(reversal), :withdrawal(replacement)]
-  expect letter_to(book).contains("Keep to: (K10, k2tog) to end. 144 sts.")
+  expect letter_to(book, ruth).text().contains("Keep to: (K10, k2tog) to end. 144 sts.")
 }
 
 test "a copy that's marked right for the replacement loses the reversal only if it can print that" {
@@ -129,8 +120,8 @@ test "a copy that's marked right for the replacement loses the reversal only if 
 
   book.corrections[replacement].wording.right = "(K12, k2tog) to end. 156 sts."
   expect slips.slip_for(book, second).is_empty()
-  expect letter_to(book).contains("I have to take back a correction that I gave you.")
-  expect letter_to(book).contains("Keep to: (K12, k2tog) to end. 156 sts.")
+  expect letter_to(book, ruth).text().contains("I have to take back a correction that I gave you.")
+  expect letter_to(book, ruth).text().contains("Keep to: (K12, k2tog) to end. 156 sts.")
 }
 
 test "a slip with the reversal alone brings a notice, but one that has both needs none" {
@@ -172,7 +163,7 @@ test "a copy that prints the replacement for one size is told just the reversal,
   Reissue { label: "revised", published: day, ticked: [second] }.save(edit book, replacement)
   add_buyer(edit book, "ann", [9])
   expect owed_to(book, name: "ann") == [:correction(reversal)]
-  expect letter_to(book, name: "ann").contains("No. 5: Voe Kep\nSize Large\n")
+  expect letter_to(book, "ann").text().contains("No. 5: Voe Kep\nSize Large\n")
   send_all(edit book)
   expect owed_to(book, name: "ann").is_empty()
 }

@@ -1,16 +1,12 @@
 import ./buyer { Format }
 import ./catalog { EditionId }
 import ./example
-import ./fixtures { address, day }
+import ./fixtures { address, day, lines_of, linking }
 import ./notices
 import ./product { Target }
 import ./shop_date { DateOrder }
-import ./shop_file
 
-fn lines_of(rows: [Str]) -> List<Line> {
-  file = shop_file.read("Date,Product,Email,Status,Name\n{rows.join("\n")}")
-  file.lines(shop_file.guess_columns(file.header))
-}
+fn only(edition: Int) -> Target { :edition(EditionId(edition)) }
 
 // Takes up every offer.
 fn import_rows(edit book: Book, rows: [Str], answers: Answers = Answers {}) {
@@ -18,12 +14,6 @@ fn import_rows(edit book: Book, rows: [Str], answers: Answers = Answers {}) {
   ticked = preview(book, lines, answers, []).offers.map(it => it.sale)
   shown = preview(book, lines, answers, ticked)
   record(edit book, lines, answers, ticked, shown)
-}
-
-fn linking(name: Str, edition: Int?, format: Format = :download) -> Answers {
-  var answers = Answers {}
-  answers.links[name] = Link { target: edition.map(it => Target.edition(EditionId(it))), format }
-  answers
 }
 
 test "each product and status is listed once, as it was first written" {
@@ -50,7 +40,7 @@ test "a printed sale has no slip and leaves the shelf alone, so its buyer is owe
   import_rows(
     edit book,
     ["2026-01-01,Yoke,ann@example.com"],
-    answers: linking("yoke", 3, format: :print),
+    answers: linking("yoke", only(3), format: :print),
   )
   ann = book.buyers[address("ann")]
   expect ann.purchases == [Purchase { edition: EditionId(3), format: :print, date: day }]
@@ -71,18 +61,18 @@ test "a struck sale takes its slip with it, even as its buyer gains another" {
   rows: List<Str> = [
     "2026-01-01,Yoke,ann@example.com,Refunded", "2026-01-02,Yoke,ann@example.com,Paid",
   ]
-  import_rows(edit book, rows, answers: linking("yoke", 3, format: :print))
+  import_rows(edit book, rows, answers: linking("yoke", only(3), format: :print))
   expect book.buyers[email].purchases.size == 1 and notices.owed(book, book.buyers[email]).size == 2
 }
 
 test "a join may change which of two like rows is the repeat, but not the sale that they bring" {
   var book = example.book()
-  import_rows(edit book, ["2024-01-01,Kep,ure@example.com"], answers: linking("kep", 6))
+  import_rows(edit book, ["2024-01-01,Kep,ure@example.com"], answers: linking("kep", only(6)))
   import_rows(edit book, ["2024-01-01,Gruting Yoke,ann@example.com"])
   lines = lines_of(["2024-01-01,Voe Kep,ann@example.com", "2024-01-01,Old kep,ann@example.com"])
-  before = preview(book, lines, linking("old kep", 1), [])
+  before = preview(book, lines, linking("old kep", only(1)), [])
   sales.change_details(edit book, address("ure"), "Ann", address("ann"))
-  after = preview(book, lines, linking("old kep", 1), [])
+  after = preview(book, lines, linking("old kep", only(1)), [])
   expect before.fates.map(heading) == ["new sale", "repeat"]
   expect after.fates.map(heading) == ["repeat", "new sale"]
   expect new_sales(after.fates) == new_sales(before.fates)
@@ -104,8 +94,8 @@ test "a link is remembered, changed and taken off, but a product that never had 
   rows: List<Str> = [",Voe Kep", ",Mitts"]
   import_rows(edit book, rows)
   expect book.products.keys() == ["voe kep"]
-  for edition in [some(6), none] {
-    answers = linking("voe kep", edition)
+  for target in [some(only(6)), none] {
+    answers = linking("voe kep", target)
     import_rows(edit book, rows, answers: answers)
     expect preview(book, lines_of(rows), Answers {}, []).products[0].link
       == answers.links["voe kep"]
@@ -134,7 +124,7 @@ test "a preview that the book has outrun is refused, but not for a change that i
     "sold" => import_rows(edit book, ["2026-01-01,Voe Kep,ann@example.com"])
     "renamed" => book.catalog.editions[EditionId(6)].label = "revised"
     "redated" => book.catalog.editions[EditionId(6)].published = day
-    "relinked" => import_rows(edit book, [",Voe Kep"], answers: linking("voe kep", 1))
+    "relinked" => import_rows(edit book, [",Voe Kep"], answers: linking("voe kep", only(1)))
     else => book.designer = "Jess Tait"
   }
 

@@ -1,6 +1,6 @@
 import ./example
+import ./fixtures { lines_of, linking }
 import ./shelf { Shelf }
-import ./shop_file
 import ./title { Title }
 
 const kep = Target.title(Title { name: "voe kep", language: "english" })
@@ -8,21 +8,13 @@ const second_kep = Target.edition(EditionId(6))
 
 // What becomes of each row in the example's book. A new sale is given as its edition's number.
 fn fates(rows: [Str], answers: Answers = Answers {}, book: Book = example.book()) -> List<Text> {
-  file = shop_file.read("Date,Product,Email,Status\n{rows.join("\n")}")
-  lines = file.lines(shop_file.guess_columns(file.header))
-  outcomes(book, readings(book, answers, lines)).map(outcome => match outcome {
+  outcomes(book, readings(book, answers, lines_of(rows))).map(outcome => match outcome {
     :not_a_pattern => "not a pattern"
     :not_a_sale => "not a sale"
     :left_out(reason) => "{reason.name}"
     :repeat => "repeat"
     :new_sale(sale) => "{sale.delivery.name} of {sale.edition}"
   })
-}
-
-fn linking(name: Str, target: Target, format: Format = :download) -> Answers {
-  var answers = Answers {}
-  answers.links[name] = Link { target, format }
-  answers
 }
 
 test "a row is counted under the first heading that fits" {
