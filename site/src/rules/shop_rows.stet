@@ -120,8 +120,6 @@ spec fn is_order_of(book: Book, answers: Answers, line: Line, link: Link, order:
 
 // Whether the shelf has none of this edition, and some of an earlier one of its title.
 pub spec fn has_only_older_stock(book: Book, id: EditionId) -> Bool {
-  opaque
-
   edition = book.catalog.editions.get(id) else return false
   book.shelf(id).copies() == 0 and any other, rival in book.catalog.editions {
     title_of(rival) == title_of(edition)
