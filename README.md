@@ -1,86 +1,226 @@
 # Knitting Pattern Corrections Book
 
-A designer's register of patterns, editions, buyers and corrections. It traces each mistake into
-every edition that inherited it, drafts one notice for each buyer with just what they lack, and
-prints slips for the copies still on the shelf. It's a web page with no server, written in Stet,
-whose pages are experimental.
+This is a web page for a knitwear designer who sells patterns singly, in collections and in
+translation, and who sometimes finds a mistake in one. She is the page's only user, and "she" below
+always means her. She records her editions, her sales and her corrections. The page traces each mistake
+into every edition that inherited it, drafts one letter for each buyer with just what they lack, and
+prints errata slips for the copies still on her shelf. It has no server, and it sends nothing itself.
 
-    stet run --watch    # serves it at http://127.0.0.1:8080, and needs Node 22.15 or later
-    stet test           # some tests need Chromium
-    stet prove
-    stet release        # writes site/dist, which works in any folder of a static host
+## Starting it
 
-## Using it
+The page is written in Stet, whose support for pages is experimental. You need Stet, and Node 22.15 or
+later. Run this in the project's folder, and open http://127.0.0.1:8080.
 
-It opens on a made-up book. Try that, and then choose **Start my own book**.
+    stet run --watch
 
-1. Under **Patterns**, list each pattern's sizes and charts. Patterns that name the same chart share
-   it. Then add the editions, oldest first, with where each pattern and chart was copied from.
+To publish it, run `stet release`, which writes site/dist. That works in any folder of a static host.
+
+## An example
+
+The page opens on the made-up book of a designer called Ishbel Leask. Say that she has found a wrong
+stitch count in one size of her Gruting Yoke.
+
+1. Press **Record a correction**. Under "The mistake is in", choose Gruting Yoke, and tick the size M.
+2. Type `Hem` under "Where", `Cast on 96 sts.` under "It says", and `Cast on 98 sts.` under "It should
+   say". The form says "This reaches 3 editions, held by 4 buyers."
+3. Press **Save and trace**. The correction becomes No. 5. Its family tree shows that the yoke's first
+   edition is "Faulty", and so are both printings of the Westside Collection, which copied it.
+4. Open **Notices**, choose Tomoko Sato, and press **Copy**. Tomoko has already heard the yoke's earlier
+   corrections, so the letter has only the new one.
+
+       Dear Tomoko Sato,
+
+       I've found a mistake in what you bought from me.
+
+       No. 5: Gruting Yoke
+       Size M
+       In Gruting Yoke, first edition
+         Hem
+         It says: Cast on 96 sts.
+         It should say: Cast on 98 sts.
+
+       With apologies, and happy knitting,
+       Ishbel Leask
+
+5. Ishbel would now send that from her own mail. Press **Mark as sent**, and Tomoko leaves the list.
+6. Open **Shelf**. The pile of "Westside Collection, reprint" says "Put a slip in 6 copies." Press its
+   **Print slips**, which shows six slips with these words. No. 2 is an earlier mistake in that edition.
+
+       Errata  Westside Collection, reprint
+
+       No. 2: Peerie star chart
+       All sizes
+       Row 7, stitch 4
+       It says        Moorit
+       It should say  Shetland white
+
+       No. 5: Gruting Yoke
+       Size M
+       Hem
+       It says        Cast on 96 sts.
+       It should say  Cast on 98 sts.
+
+       With apologies, Ishbel Leask
+
+7. Press **Close**, and then that pile's **Done**. It now says "Every copy has its slip."
+
+## What is proved, in short
+
+It is proved, for every book, that a mistake is traced into just the editions that inherited it, and
+that fixing an original never marks a translation as fixed. It is also proved that a buyer's notice
+lists no correction twice, that it tells them of no mistake that wasn't traced to their copies, and that a
+withdrawn correction brings a follow-up to just those who had it. The proofs go by what the book records,
+and they end before anything is put into words. The forms, the sentences of letters and slips, reading a
+file, saving, Undo and all that's drawn are only tested.
+[The full account](#what-is-proved-in-full) follows the rules.
+
+## Words that the book uses
+
+- A **part** is something that a mistake can be in, which is either a pattern's words or a chart.
+- An **edition** is a pattern, a collection or a translation as it went out. The book notes which
+  earlier edition each of its parts was copied from, and calls that its **source**.
+- A **title** is all the editions that have one name in one language, whatever their capitals. Voe Kep's
+  first and second editions are one title, and a translation is another, even under the same name. A
+  title's **latest** edition is the one published last, or on a tie the one recorded last.
+- A correction **stands** until she **withdraws** it, because it was itself wrong. A **follow-up** tells
+  a buyer that it's withdrawn.
+- A **reversal** is a correction that changes a withdrawn one back, in the editions that printed it.
+- A **replacement** is a correction that gives other words in place of a withdrawn one. Say that she
+  corrected 144 stitches to 156, and withdrew that. A reversal says 144 again, and a replacement says 150.
+- A **notice** is what one buyer still has to be told, and a **letter** puts it into words. A **slip**
+  goes inside a printed copy. Each correction or follow-up in a letter or a slip is an **entry**.
+- The **desk** is the first screen, which lists what needs doing and the questions that she has to answer.
+
+## Keeping a book of your own
+
+Press **Start my own book**, and then work through these screens.
+
+1. Under **Patterns**, list each pattern's sizes and charts. Then add the editions, oldest first, with
+   where each pattern and chart was copied from.
 2. Under **Buyers**, record a sale, or import one edition's list or a shop's whole export.
-3. **Record a correction.** Its family tree shows where it has spread. From there you can add a
-   corrected edition, reissue every title that has the mistake, say what you found in an edition, or
-   withdraw the correction.
-4. Under **Notices**, mail, copy or download each letter, and mark it as sent. The page sends nothing.
+3. Record a correction. From its page you can add a corrected edition, reissue every title that has the
+   mistake, say what you found in an edition, or withdraw the correction.
+4. Under **Notices**, mail, copy or download each letter, and mark it as sent.
 5. Under **Shelf**, print the slips, tuck them in, and press Done.
 
-The last 30 changes can be undone, until the page is closed or another tab saves. The book is kept
-in the browser, so download a backup now and then, from the cog. A browser allows about 5 MB, and
-3,000 buyers who had each heard of some eight corrections took half of that. A mail merge of eight
-corrections to each of them takes a little over 2 MB more, until it's marked.
+## The rules
 
-## Rules and limits
+Each subject has its rules first, and then its limits. An "older book" is one that was saved by an earlier
+version of the page.
 
-### Marking what has gone out
+### Saving and Undo
 
-- **Marking counts every letter that has been copied, opened in mail or downloaded** for a buyer since
-  they were last marked, even after a reload, an Undo or a join. Where two give the same entry, the later
-  counts. Done records the slip as it was at the last "Print slips". Anything added or reworded since
-  stays owed, and the page says when the letter or slip has changed.
-- If one letter gave a correction as it now reads, and a later one gave it in other words, it stays owed,
-  and the buyer's page has it as "in doubt". It has gone out all the same, and they get any follow-up.
-- A letter that was copied and never sent counts too, so it may bring a needless follow-up. If
-  that's all that a notice has, she can mark it as sent without sending it.
-- If nothing has left the page since a buyer was last marked, "Mark all as sent" skips them and says
-  so, and their own "Mark as sent" records the letter shown. So does Done, with the slip shown.
-- An entry is reworded if its part, wording, sizes or replacement now read differently for the copies
-  that its reader had. That includes a translation or a size that's been added. A new name for a
-  pattern doesn't count, and nor does a copy that's bought since. A reversal that has since lost sizes to a
-  replacement is recorded as it left, and one that has got them back stays owed.
-- A correction that's withdrawn after its letter left is still recorded, so the follow-up is owed. If
-  that buyer has no notice any more, the desk and Notices ask for the letter to be marked.
-- A correction hasn't gone out until it's marked, so it can still be reworded or deleted. The book
-  then keeps no record of the words that left: they bring no follow-up, and a slip isn't flagged for
-  them once Done is pressed. To take back something that was sent, mark it first and then withdraw it.
-- The page knows only of its own buttons, and not of text that's selected and copied by hand. Done is
-  for every copy in the pile, however many slips were printed.
+- The book is kept in the browser, so she should download a backup now and then, from the cog. If the
+  browser can't save a change, the page says so until it can.
+- The last 30 changes can be undone, until the page is closed or another tab saves.
+- A form that edits something is refused if another tab has changed that since it opened. For Reissue,
+  that means the correction and the editions listed.
+- Escape and a reload ask before they take what's typed in a form.
+
+Limits:
+
+- **A browser holds about 5 MB.** A book of 3,000 buyers who had each heard some eight corrections took
+  half of that. A mail merge of eight corrections to each of them takes a little over 2 MB more, until
+  it's marked.
+- **The browser's Back takes what's typed without asking,** and that includes a signature or a shelf's
+  count that's still being typed.
+
+### Editions and translations
+
+- A published edition doesn't change. A fix is a new edition, and so is a PDF that's been replaced. No
+  two editions may have one name.
+- An edition that prints none of the affected sizes is spared, but still passes the mistake on to a copy
+  that does print one.
+- **A translation of an edition that's already fixed** is neither fixed nor known to be faulty. It's
+  "To check", and that correction stays off its notices and slips until she answers. The desk keeps
+  asking. The same goes for a translation whose source is marked as right afterward.
+
+Limits:
+
+- **If an edition's language or sizes are edited,** nobody who has heard a correction hears it again, and
+  its slips aren't flagged.
+- **Changing an edition's title takes it out of its old title,** with no warning. Importing a file again
+  then brings its sales again, as sales of another edition, and the preview counts them as new. She can
+  retitle all of a title's editions together and link the product afresh, or leave the old rows out.
 
 ### Shared charts
 
+- Patterns that name the same chart share it. A collection has one copy of a shared chart, from the source
+  that she chooses. Charts can't be renamed, so a new spelling is another chart.
 - **When a pattern is given a chart that has a standing correction,** the page can only guess where its
   editions got that chart. So each edition that gains it is "Faulty", or else "To check" until she
   answers the desk's question, and so is any later copy that has that pattern. A mark that she puts on
-  an edition settles that one. A reversal waits for the answer, and she can give it after the correction
-  has gone out.
+  an edition settles that one.
 - **The desk asks which of the pattern's sizes are affected, or none.** Ticking one in the correction's
   own form answers it too. For a correction in all sizes, it asks whether the pattern is affected, and
-  only while one of those editions isn't "Faulty".
+  only while one of those editions isn't "Faulty". She can answer after the correction has gone out.
 - **If it's affected,** the mistake counts as seen in those editions, so each that prints an affected
   size is "Faulty". It passes down the tree as ever, even to another pattern's edition that's guessed to
-  be copied from one of them. Those who've heard it aren't told again, and a slip that lists it isn't
-  flagged. If it isn't affected, its editions stand as the tree has them.
-- A chart that was already shared in an older book brings no new question, and its editions stand as
-  they did.
+  be copied from one of them. If it isn't affected, its editions stand as the tree has them.
 - **Taking a chart off a pattern asks first** if that would spare an edition that's "Faulty" or
   "To check" for a standing correction, and names those editions and corrections. It's refused if
-  the mistake began there, or the correction names that pattern's sizes. Charts can't be renamed, so
-  a new spelling is another chart.
-- A collection has one copy of a shared chart, from the source that she chooses.
+  the mistake began there, or the correction names that pattern's sizes.
+
+Limits:
+
+- **Her answer doesn't reach those who have already heard the correction,** and a slip that lists it isn't
+  flagged when it gains sizes. Whoever buys that copy counts as told. So after answering, she should
+  print the slips again for any pile that has it, and swap them.
+- **A chart that was already shared in an older book brings no new question,** and its editions stand as
+  they did.
+
+### Changing a correction
+
+- **A correction has gone out** while a buyer in the book has heard it, or a slip on the shelf lists it.
+  Its own wording and sizes are then settled, but for the answer about a pattern that shares its chart
+  later, and it can't be deleted.
+- **A translation's wording is settled** once the correction has reached someone who has that part in
+  that language, or a slip in such a copy. A missing one can still be added, and is then settled at
+  once. Those who had the original wording aren't told again, and their slips aren't flagged.
+
+Limits:
+
+- **A correction hasn't gone out until its letter or slip is marked,** so it can still be reworded or
+  deleted. The book then keeps no record of the words that left. They bring no follow-up, and a slip isn't
+  flagged for them once Done is pressed. To take back something that was sent, she should mark it first
+  and then withdraw it.
+
+### Withdrawals, reversals and replacements
+
+- **A withdrawal is final, and brings a follow-up** to each buyer who had the correction. None is owed
+  when an edition just turns out to be right, since what its buyers were told to knit is still right.
+- **If an edition printed the withdrawn change, a reversal is offered.** It waits for every translation
+  that's "To check", and for any question about a pattern. A withdrawal by itself doesn't wait.
+- A reversal in an older book, or one typed by hand, is known by having just the opposite wording of a
+  withdrawn correction to the same part.
+- **A correction can replace a withdrawn one of the same part.** While it stands, a follow-up to
+  someone with a copy that has its mistake says "Replaced by No. 5" in place of "Keep to". So does the
+  follow-up to a withdrawn reversal, and other follow-ups are unchanged. If No. 6 replaces No. 5, which
+  replaced No. 3, it replaces No. 3 too. A correction can't be deleted while another replaces it.
+- **A standing replacement takes the reversal's place,** in the copies and sizes that it covers. It covers
+  a copy that has its mistake, and one that has since been printed with its fix. The reversal stays for
+  the rest, and its tree and Reissue still go by the trace. If the replacement is withdrawn, the reversal
+  is back, and the follow-up says to keep to that.
+- **Anyone who has the reversal is told that the replacement takes its place,** in the replacement's own
+  entry, and so is the reader of a letter or a slip that has both. If they've already heard the
+  replacement without that, or their copy prints it in all of the reversal's sizes, they get an entry that
+  just says which to keep to. A reversal's letter counts once it's marked.
+- **For a copy that printed a withdrawn change, "It says" quotes that change,** with or without a
+  reversal. If the copy has been changed again since, it quotes the last change. A translation that's
+  still to check, with no reversal, is quoted as typed. Each copy is quoted once, even if its sizes differ.
+
+Limits:
+
+- **A correction, its reversal and its replacements are taken to be about one instruction,** whatever their
+  "Where" says. So a mistake in another place should replace nothing. Two standing replacements aren't
+  compared with each other, and nor are two reversals.
+- **A slip isn't flagged if a correction that's already on it, beside a reversal, comes to replace just
+  some of that reversal's sizes.** She should print those slips again, and swap them.
 
 ### Reissuing
 
-- **"Reissue" lists each title whose latest edition is "Faulty"** for that correction. The latest is the
-  one published last, or on a tie the one recorded last. There's no button for a withdrawn correction,
-  or when there's no title to list.
+- **"Reissue" lists each title whose latest edition is "Faulty"** for that correction. There's no button
+  for a withdrawn correction, or when there's no title to list.
 - **Only the titles in the language of the edition where the mistake first appeared start ticked.** The
   form says why, and she can tick the others. Likewise, "Add a corrected edition of it" loses the tick
   that it started with if she changes the language.
@@ -92,168 +232,149 @@ corrections to each of them takes a little over 2 MB more, until it's marked.
 - It's refused if the name is blank, if nothing is ticked, if a ticked title already has an edition
   called that, or if the date is before a ticked title's latest edition.
 
-These were decided here:
+Limits:
 
-- A title is in one language, and in any capitals, as it is for an import. So a translation is listed
-  by itself, even under the original's title. No two editions may have one name, so ticking both of
-  those is refused, and she reissues them in turn under different names.
-- It's refused if another tab has changed the correction, or the editions listed, since the form opened.
-- A product that's linked to one edition stays linked to it, and Reissue doesn't mention that. Its later
-  sales are owed the correction, until she links it to the title or to the new edition.
+- **A translation that has its original's name can't be reissued along with it,** since the two editions
+  would have one name. She can reissue them in turn, under different names.
+- **A shop's product that's linked to one edition stays linked to it,** and Reissue doesn't mention that.
+  Its later sales are owed the correction, until she links it to the title or to the new edition.
 
-### Follow-ups
+### Letters and slips
 
-- **A correction can replace a withdrawn one of the same part.** While it stands, a follow-up to
-  someone with a copy that has its mistake says "Replaced by No. 5" in place of "Keep to". Other
-  follow-ups are unchanged. Replacements chain: if No. 6 replaces No. 5, which replaced No. 3, it
-  replaces No. 3 too. A correction can't be deleted while another replaces it.
-- **A standing replacement takes the reversal's place,** in the copies and sizes that it covers. It covers
-  a copy that has its mistake, and one that has since been printed with its fix. The reversal stays for
-  the rest, and its tree and Reissue still go by the trace. If the replacement is withdrawn, the reversal
-  is back, and the follow-up says to keep to that. A withdrawn reversal's follow-up says "Replaced by".
-- **Anyone who has the reversal is told that the replacement takes its place,** in the replacement's own
-  entry. So does a letter or a slip that has both. If they've already heard the replacement without that,
-  or their copy prints it in all of the reversal's sizes, they get an entry that just says which to keep to. A reversal's letter counts
-  once it's marked.
-- **For a copy that printed a withdrawn change, "It says" quotes that change,** with or without a
-  reversal. If the copy has been changed again since, it quotes the last change. A translation that's
-  still to check, with no reversal, is quoted as typed.
-- A reversal in an older book, or one typed by hand, is known by having just the opposite wording of a
-  withdrawn correction to the same part.
-- A correction, its reversal and its replacements are taken to be about one instruction, whatever their
-  "Where" says. So a mistake in another place should replace nothing. Two standing replacements aren't
-  compared with each other, and nor are two reversals. Each copy is quoted once, even if its sizes differ.
-- No follow-up is owed when an edition turns out to be right, since what its buyers were told to knit
-  is still right.
-- **Removing a buyer** names whatever they're still owed, and then drops it.
-
-### Former addresses
-
-- **An address, current or former, belongs to one buyer at most.** When a buyer's address is changed,
-  or two entries are joined, the address that goes is kept as a former one, along with any that either
-  entry had. Backups keep them, and an older book has none.
-- **An address that was changed in an older book may come back once,** as another buyer, since it wasn't
-  kept. Joining the two entries and striking out any doubled sale mends it for good.
-- **A former address, in any capitals, means that buyer** in both imports and in "Record a sale", for
-  new sales, repeats and refunds alike. They keep their name, and letters go only to their current
-  address. The sale form says whose address it was.
-- **The buyer's page lists them, and one can be forgotten,** since a mistyped address may be someone
-  else's. That changes no purchase and nothing that they've heard. A row under it is then a stranger's.
-- Giving a buyer one of their own former addresses makes it current, and the one it replaces former.
-  Another buyer's former address is refused, saying whose it is. Another buyer's current address joins
-  the two.
-- **A change of address or a join turns no repeat into a new sale, and has nobody told again.** In a file
-  that's not yet recorded, two rows for one sale can change places: if a join makes the first a repeat
-  of another edition, which the second doesn't cover, then the second brings that same sale.
-- A letter that has left and isn't marked goes along with its buyer to a new address, after a Redo too.
-  One that left for an address which Undo then takes back stays owed, since that may have been mistyped.
-- **A removed buyer is forgotten wholly,** with their former addresses, since they may have asked for
-  that. So importing a file with their sales brings them back, as the question before removing says.
-
-### Importing a shop's whole export
-
-- **The file has a header,** which is row 1. The columns are guessed, and each can be changed. Email,
-  product and date are required. A known buyer keeps their name.
-- **Each product is linked** to a title in one language, to one edition or to "Not a pattern", as a PDF
-  or printed. One that's named just like one such title starts linked to it, as a PDF. The book
-  remembers links, and asks again for one whose title or edition has gone. A printed sale has no slip,
-  and leaves the shelf alone.
-- **Dates** are like 2026-03-09, or like 09/03/2026, 9.3.2026 and 09/03/26 once she has said whether
-  the day or the month comes first. A missing or impossible one leaves its row out.
-- **A title's row is a sale of the latest edition published by its date.** On a tie that's the one
-  recorded last, as in Reissue. She picks the edition if it's dated before the first, or on the day a
-  later one came out. Sales already recorded never move.
-- **She also picks for a title's printed row** if its edition has no copies on the shelf, and an earlier
-  edition of that title has some. This goes by today's shelf, and not by the shelf on the day of the sale.
-  So old stock is still taken for the reissue once it has all been counted off, or once the reissue is on
-  the shelf beside it. To get round that, import before recounting, or link the product to one edition.
-- **A repeat** has the buyer, date and format of a sale in the book or further up the file, of any
-  edition that its product covers. It asks nothing.
-- **A status with "refund" or "cancel" in it starts unticked.** A sale that an unticked row matches, and
-  no ticked row does, is offered for striking out. Nothing is struck out without her tick.
-- **A sale that was struck out by hand is a new sale again** if a file says that it was paid.
-- **The preview counts each row once,** under the first that fits: not a pattern; not a sale; left out
-  for its link, address or date; repeat; left out with no edition picked; new sale. Recording is one
-  change. If another tab has changed the preview since her last answer, Record is refused once, and
-  asks her to look again.
-- **"Record these sales" has the preview's numbers beside it,** wherever the form is scrolled to: the
-  new sales, and any rows left out or sales to be struck out.
-
-These were decided here:
-
-- The one-edition list has those numbers beside its button too, and leaves out a row with no address.
-  Until there's a preview, there are no numbers, and Record is refused.
-- Blank rows aren't counted, but keep their numbers. A title of one cell above the header is passed
-  over. A row with no product can't be linked, and a blank status starts ticked. A new buyer is named
-  by their first new sale, or by their address if that has no name.
-- A year of two digits is from 1969 to 2068. The order of day and month, the columns and the ticked
-  statuses aren't remembered. Editing the file's text clears the picks and the ticks for striking out.
-- Of two like rows that need an edition picked, the first asks and the second is a repeat, even if the
-  first is then left out. She picks among the title's editions.
-- If a buyer has two sales just alike, one refund offers both, each with its own tick.
-- A link that has gone, or that she took off, isn't guessed again from the product's name. A title is
-  known by its name, so its links work again if an edition takes that name.
-- An import with no new sale, striking or link is refused, and is no step for Undo.
-- Rows are compared with the book as it is now. So a paid row is also a new sale again if its product
-  is now linked to another edition or format. The preview counts it.
-
-### Other limits
-
-- **A buyer hears a correction once, even if another copy of theirs has it in other sizes.** That includes
-  a slip that names fewer sizes than their other copy has. To get round it, write to them by hand, or
-  withdraw the correction and record a replacement, which everyone then hears.
-- **A slip isn't flagged when its correction gains sizes,** and whoever buys that copy counts as told. After
-  answering about a pattern, print the slips again for any pile that has it, and swap them. Do the same if
-  a correction that's already on a slip beside a reversal comes to replace just some of its sizes.
-- **A letter that has been marked can't be drafted again,** say if it bounced. Undo the marking if that's
-  still possible, or send it on from her own mail. Failing those, remove the buyer and record their sales
-  afresh.
-- **An address with accents, such as info@müller.de, isn't accepted,** in an import or a sale. If they're
-  only in its domain, its plain spelling works, as in info@xn--mller-kva.de. Otherwise she needs another.
-- **The mail merge puts an apostrophe before an address that begins with - or +,** with no warning, and
-  marking counts that buyer as told. Take it out of the file, or send that letter with "Open in mail".
-- **Changing an edition's title takes it out of its old title,** with no warning. Importing a file again
-  then brings its sales again, as sales of another edition. Retitle all of a title's editions together and
-  link the product afresh, or leave the old rows out of the file. The preview counts them as new sales.
-- **A one-edition list takes a first row with no address for its header,** and doesn't count it as left
-  out. If it doesn't know a header's words, it names buyers by their addresses and dates their sales today.
-  To be safe, begin the list with "Name,Email,Date".
-- In a one-edition list, every row is a PDF of that edition.
-- If an edition's language or sizes are edited, nobody who has heard a correction hears it again, and
-  its slips aren't flagged.
-- Escape and a reload ask before they take what's typed in a form. The browser's Back doesn't, and it
-  also drops a signature or a shelf's count that's still being typed.
-
-## Where the brief is silent
-
-- **A translation of an edition that's already fixed** is neither fixed nor known to be faulty. It's
-  "To check", and that correction stays off its notices and slips until the designer answers. The
-  desk keeps asking. The same goes for a translation whose source is marked as right afterward.
-- **A buyer with both a faulty and a fixed copy is told,** since they may knit from the faulty one.
-- **A reversal waits for every translation that's "To check".** If an edition printed a withdrawn
-  change, a correction that changes it back is offered. A withdrawal by itself doesn't wait.
-- **A translation's wording is settled** once the correction has reached someone who has that part in
-  that language, or a slip in such a copy. A missing one can still be added, and is then settled at
-  once. Those who had the original wording aren't told again, and their slips aren't flagged.
+- A buyer's letter has just the corrections that they lack. **One who has both a faulty and a fixed copy
+  is told,** since they may knit from the faulty one.
+- Letters are in English. They quote each copy in its own language, where that wording is given.
+- **A slip counts as telling whoever buys that copy.** It's made for the copy and not the person, so it
+  may repeat what they've heard by notice.
 - **A sale that's struck out takes its slip with it,** so that slip has told nobody and brings no
   follow-up. The copy doesn't go back on the shelf until she recounts it. In an older book, a slip
   that was recorded apart from its sale stays.
-- A published edition doesn't change. A fix is a new edition, and so is a PDF that's been replaced.
-- A buyer is known by their email addresses, in any capitals. Two entries for one person can be joined.
-- A slip counts as telling whoever buys that copy. It's made for the copy and not the person, so it
-  may repeat what they've heard by notice.
-- A correction has gone out while a buyer in the book has heard it, or a slip on the shelf lists it.
-  Its own wording and sizes are then settled, but for the answer about a pattern that shares its
-  chart later, and it can't be deleted. A withdrawal is final.
-- An edition that prints none of the affected sizes is spared, but still passes the mistake on to a
-  copy that does print one.
 - When a recount is lower, the copies that have gone are taken to be those that were fit to sell.
-- A form that edits something is refused if another tab has changed that since it opened.
-- An imported row with two addresses is left out and reported, unless a header says whose they are,
-  or, in a one-edition list, both are one buyer's.
-- Letters are in English. They quote each copy in its own language, where that wording is given.
 
-## The rules, and what's proved
+Limits:
+
+- **A buyer hears a correction once, even if another copy of theirs has it in other sizes.** That includes
+  a slip that names fewer sizes than their other copy has. She can write to them by hand, or withdraw the
+  correction and record a replacement, which everyone then hears.
+- **The mail merge puts an apostrophe before an address that begins with - or +,** with no warning, and
+  marking counts that buyer as told. She can take it out of the file, or send that letter with "Open in
+  mail".
+
+### Marking what has gone out
+
+- **Marking counts every letter that has been copied, opened in mail or downloaded** for a buyer since
+  they were last marked, even after a reload, an Undo or a join. Where two give the same entry, the later
+  counts. Done records the slip as it was at the last "Print slips". Anything added or reworded since
+  stays owed, and the page says when the letter or slip has changed.
+- An entry is reworded if its part, wording, sizes or replacement now read differently for the copies
+  that its reader had. That includes a translation or a size that's been added. A new name for a
+  pattern doesn't count, and nor does a copy that's bought since. A reversal that has since lost sizes to a
+  replacement is recorded as it left, and one that has got them back stays owed.
+- If one letter gave a correction as it now reads, and a later one gave it in other words, it stays owed,
+  and the buyer's page has it as "in doubt". It has gone out all the same, and they get any follow-up.
+- A correction that's withdrawn after its letter left is still recorded, so the follow-up is owed. If
+  that buyer has no notice any more, the desk and Notices ask for the letter to be marked.
+- If nothing has left the page since a buyer was last marked, "Mark all as sent" skips them and says
+  so, and their own "Mark as sent" records the letter shown. So does Done, with the slip shown.
+- A letter that has left and isn't marked goes along with its buyer to a new address, after a Redo too.
+  One that left for an address which Undo then takes back stays owed, since that may have been mistyped.
+
+Limits:
+
+- **The page knows only of its own buttons,** and not of text that's selected and copied by hand. Done is
+  for every copy in the pile, however many slips were printed.
+- **A letter that was copied and never sent counts too,** so it may bring a needless follow-up. If that's
+  all that a notice has, she can mark it as sent without sending it.
+- **A letter that has been marked can't be drafted again,** say if it bounced. She can undo the marking if
+  that's still possible, or send it on from her own mail. Failing those, she can remove the buyer and
+  record their sales afresh.
+
+### Buyers and their addresses
+
+- **A buyer is known by their email addresses, in any capitals,** and an address, current or former,
+  belongs to one buyer at most. Giving a buyer another buyer's current address joins the two.
+- **When an address is changed, or two buyers are joined, the address that goes is kept as a former one,**
+  along with any that either buyer had. Backups keep them, and an older book has none. Giving a buyer one
+  of their own former addresses makes it current, and the one it replaces former. Another buyer's former
+  address is refused, saying whose it is.
+- **A former address means that buyer** in both imports and in "Record a sale", for new sales, repeats and
+  refunds alike. They keep their name, and letters go only to their current address. The sale form says
+  whose address it was.
+- **The buyer's page lists former addresses, and one can be forgotten,** since a mistyped address may be
+  someone else's. That changes no purchase and nothing that they've heard. A row under it is then a
+  stranger's.
+- **A change of address or a join turns no repeat into a new sale, and has nobody told again.** In a file
+  that's not yet recorded, two rows for one sale can change places: if a join makes the first a repeat
+  of another edition, which the second doesn't cover, then the second brings that same sale.
+- **Removing a buyer names whatever they're still owed, and then forgets them wholly,** with what's owed
+  and their former addresses, since they may have asked for that. So importing a file with their sales
+  brings them back, as the question before removing says.
+
+Limits:
+
+- **An address that was changed in an older book may come back once,** as another buyer, since it wasn't
+  kept. Joining the two and striking out any doubled sale mends it for good.
+- **An address with accents, such as info@müller.de, isn't accepted,** in an import or a sale. If they're
+  only in its domain, its plain spelling works, as in info@xn--mller-kva.de. Otherwise she needs another.
+
+### Importing sales
+
+She can import one edition's list, in which every row is a PDF of that edition, or a shop's whole export.
+
+- **"Record these sales" has the preview's numbers beside it,** wherever the form is scrolled to. They are
+  the new sales, and any rows left out or sales to be struck out. Until there's a preview, there are no
+  numbers, and Record is refused.
+- A row with no address is left out. One with two addresses is left out and reported, unless a header says
+  whose they are, or, in a one-edition list, both are one buyer's.
+
+The rest of these rules are for a shop's whole export.
+
+- **The file has a header,** which is row 1, though a line of one cell above it is passed over. The columns
+  are guessed, and each can be changed. Email, product and date are required. Blank rows aren't counted,
+  but keep their numbers.
+- A known buyer keeps their name. A new one is named by their first new sale, or by their address if that
+  has no name.
+- **Each product is linked** to a title, to one edition or to "Not a pattern", as a PDF or printed. One
+  that has the name of just one title starts linked to it, as a PDF. A row with no product can't be linked.
+  A printed sale has no slip, and leaves the shelf alone.
+- **The book remembers links,** and asks again for one whose title or edition has gone. A link that has
+  gone, or that she took off, isn't guessed again from the product's name. A title's links work again if
+  an edition takes its name.
+- The order of day and month, the columns and the ticked statuses aren't remembered. Editing the file's
+  text clears the editions that she picked, and the ticks for striking out.
+- **Dates** are like 2026-03-09, or like 09/03/2026, 9.3.2026 and 09/03/26 once she has said whether
+  the day or the month comes first. A year of two digits is from 1969 to 2068. A missing or impossible
+  date leaves its row out.
+- **A title's row is a sale of the latest edition published by its date.** She picks among the title's
+  editions if it's dated before the first, or on the day a later one came out. She also picks for a
+  printed row if its edition has no copies on the shelf, and an earlier edition of that title has some.
+  Sales already recorded never move.
+- **A repeat** has the buyer, date and format of a sale in the book or further up the file, of any
+  edition that its product covers. It asks nothing. Of two like rows that need an edition picked, the
+  first asks and the second is a repeat, even if the first is then left out.
+- **Rows are compared with the book as it is now.** So a paid row is a new sale again if its sale was struck
+  out by hand, or its product is now linked to another edition or format. The preview counts it.
+- **A status with "refund" or "cancel" in it starts unticked,** and any other starts ticked, even a blank
+  one. A sale that an unticked row matches, and no ticked row does, is offered for striking out. Nothing
+  is struck out without her tick. If a buyer has two sales just alike, one refund offers both, each with
+  its own tick.
+- **The preview counts each row once,** under the first that fits: not a pattern; not a sale; left out
+  for its link, address or date; repeat; left out with no edition picked; new sale.
+- **Recording is one change.** If another tab has changed the preview since her last answer, Record is
+  refused once, and asks her to look again. An import with no new sale, striking or link is refused, and
+  is no step for Undo.
+
+Limits:
+
+- **A one-edition list takes a first row with no address for its header,** and doesn't count it as left
+  out. If it doesn't know a header's words, it names buyers by their addresses and dates their sales today.
+  Its preview shows no dates, and a shop's export later counts those sales as new. To be safe, she should
+  begin the list with "Name,Email,Date".
+- **A printed row goes by today's shelf,** and not by the shelf on the day of the sale. So old stock is
+  still taken for the reissue once it has all been counted off, or once the reissue is on the shelf beside
+  it. She can import before recounting, or link the product to one edition.
+
+## What is proved, in full
 
 ### Proved
 
@@ -339,7 +460,7 @@ several of them share.
 
 #### Buyers and sales
 
-- **No purchase is lost.** A sale adds one purchase, and striking out removes just one. Joining two entries
+- **No purchase is lost.** A sale adds one purchase, and striking out removes just one. Joining two buyers
   keeps all that either had bought or heard. None of those, nor marking a notice as sent, changes any other
   buyer or purchase. Once the form has accepted it, a sale is refused only if the shelf has no such copy.
 - **No address is lost, or comes to have two buyers.** A change of address or a join keeps exactly the former
@@ -426,18 +547,34 @@ of withdrawing, replacing and reissuing are read as a knitter would read the let
 count for each copy and size, against words that the copy prints. Random exports
 are compared with a model of their own, and each is imported twice. Random sales, moves, joins and
 forgotten addresses are compared with a model that goes by people, through both imports and single
-sales. The page has been tried only in Chromium, and printing only as far as a PDF.
+sales. Two books that an earlier version saved are opened, and their letters and slips are marked.
+
+The page has been tried only in Chromium, and printing only as far as a PDF. No letter has been opened
+in a mail program.
 
 ## The code
 
-- site/src/rules has the data and the rules, with no vars or views. Start with catalog.stet,
-  trace.stet and notices.stet. trace_claims.stet says what a trace promises, and settled.stet what
-  no change may take back. replacing.stet weighs a reversal against a replacement, and
-  outbox.stet keeps track of what has left the page. A shop's export is read
-  by shop_file.stet, sorted out by shop_rows.stet and refunds.stet, and recorded by shop_import.stet.
-  reissuing.stet reissues titles, and reissuing_claims.stet has the terms of its claims.
+    stet test     # some tests need Chromium
+    stet prove
+
+site/src/rules has the data and the rules, with no vars or views. Start with catalog.stet, trace.stet
+and notices.stet. A file whose name ends in `_claims` has the terms and the lemmas for its namesake's claims.
+
+| Subject | Files in site/src/rules |
+|-|-|
+| The book | book.stet holds it all, and backup.stet reads a saved one. links.stet checks that it's whole, and settled.stet says what no change may take back. |
+| Patterns and editions | catalog.stet has them, and publishing.stet changes them. title.stet groups editions and finds the latest, and reissuing.stet adds corrected ones. spelling.stet matches typed names. |
+| Tracing | trace.stet says how each edition stands. pattern_questions.stet raises, lists and answers the question about a pattern that shares a chart later. |
+| Corrections | correcting.stet records and amends them, and withdrawing.stet withdraws them and builds reversals. replacing.stet works out which of them a copy goes by, and copy_wording.stet which words it prints. |
+| Letters and slips | notices.stet and slips.stet choose the corrections, entry.stet chooses the copies and sizes that each names, and letters.stet writes the sentences. outbox.stet keeps track of what has left the page. |
+| Sales | sales.stet records them, and sales_list.stet reads one edition's list. A shop's export is read by shop_file.stet, linked by product.stet, sorted out by shop_rows.stet and refunds.stet, and recorded by shop_import.stet. |
+
 - site/src/state.stet saves the book, and has Undo.
-- site/src/screens, forms and parts have the views, each beside its styles and tests.
+- site/src/screens, forms and parts have the views, each beside its styles and tests. forms/form_dialog.stet
+  saves each form, shows its refusal and closes it.
+- The tests share their helpers in site/src/designer.tests and rules/fixtures.tests. rules/histories has the
+  steps, the model and the driver for the random histories in rules/book.tests. site/src/saved_books has
+  books that an earlier version saved.
 
 It uses Stet's look, data tables, dialogs, tabs, menus, comboboxes, toasts, tooltips, shortcuts, file
 buttons, icons and undo. These parts might have fitted, and were left:

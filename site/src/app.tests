@@ -158,3 +158,56 @@ test "no form saves over what another tab has changed since it opened" {
   expect saved is not none and one.stored(:unsent, "corrections-book") == saved
   expect one.has_text(css("dialog"), "Another tab has changed this")
 }
+
+test "README.md's example runs as shown, from a correction to a letter and a slip" {
+  set_time_limit(2m)
+  tab = open_tab("/")
+  tab.click("Record a correction")
+  tab.type("The mistake is in", "Gruting Yoke")
+  tab.click("Gruting Yoke, M")
+  tab.type("Where", "Hem")
+  tab.type("It says", "Cast on 96 sts.")
+  tab.type("It should say", "Cast on 98 sts.")
+  expect tab.is_visible("This reaches 3 editions, held by 4 buyers.")
+  tab.click("Save and trace")
+  expect tab.texts(css(".node.faulty .names")) == [
+    "Gruting Yoke first edition",
+    "Westside Collection first printing",
+    "Westside Collection reprint",
+  ]
+
+  tab.click(css("nav a", showing: "Notices"))
+  tab.click(css(".recipients a", showing: "Tomoko Sato"))
+  tab.click("Copy")
+  expect tab.copied() == """
+    Dear Tomoko Sato,
+
+    I've found a mistake in what you bought from me.
+
+    No. 5: Gruting Yoke
+    Size M
+    In Gruting Yoke, first edition
+      Hem
+      It says: Cast on 96 sts.
+      It should say: Cast on 98 sts.
+
+    With apologies, and happy knitting,
+    Ishbel Leask
+    """
+  tab.click("Mark as sent")
+  expect not tab.has_text(css(".recipients"), "Tomoko Sato")
+
+  tab.click(css("nav a", showing: "Shelf"))
+  expect tab.texts(css(".job"))[3] == "Put a slip in 6 copies."
+  tab.click("Print slips for Westside Collection, reprint")
+  slip = [
+    "Errata Westside Collection, reprint",
+    "No. 2: Peerie star chart All sizes Row 7, stitch 4 It says Moorit It should say Shetland white",
+    "No. 5: Gruting Yoke Size M Hem It says Cast on 96 sts. It should say Cast on 98 sts.",
+    "With apologies, Ishbel Leask",
+  ]
+  expect tab.texts(css("dialog .slip")) == List.filled(6, slip.join(" "))
+  tab.click("Close")
+  tab.click("Done for Westside Collection, reprint")
+  expect tab.texts(css(".job"))[3] == "Every copy has its slip."
+}
