@@ -267,7 +267,8 @@ pub fn replacements(book: Book, earlier: CorrectionId, owned: [EditionId]) -> Li
   is_withdrawn = book.corrections.get(earlier)?.withdrawal is not none
   book.corrections.keys().filter(id => {
     it = book.corrections[id]
-    not it.is_withdrawn()
+    it.replaces is not none
+      and not it.is_withdrawn()
       and (replaces(book, it, earlier) or (is_withdrawn and outranks(book, id, earlier)))
       and not trace.faulty_copies(book.catalog, it, owned).is_empty()
   })
