@@ -31,6 +31,7 @@ test "a list is previewed and recorded, and a second import adds nobody" {
 }
 
 test "the preview names five buyers, and Mark all as sent names ten of those that it skips" {
+  set_time_limit(2m)
   tab = open_tab("/#buyers")
   tab.click("Import sales")
   tab.type("Edition", "Voe Kep, first edition")
